@@ -1,0 +1,72 @@
+// The rows of the equipment logs.
+import ./dubai
+import ./plant { Kind, Plant }
+import ./sheet { Mistake }
+
+// Events with the same time are taken in this order. Starts come before stops, so a compressor
+// that trips in the second that it starts isn't left running and counted as capacity.
+pub type Action =
+  | compressor_running  // It was found running. This isn't a start.
+  | start_request
+  | valve_open
+  | pump_start
+  | compressor_start
+  | stop_request
+  | trip
+  | pump_trip
+  | compressor_stop
+  | pump_stop
+  | valve_close
+
+pub data Event { at: Moment, action: Action, tag: Text }
+
+type Word = start | stop | trip | running | open | close
+
+table action_of(kind: Kind, word: Word) -> Action? {
+  :chiller                | :start             => :start_request
+  :chiller                | :stop              => :stop_request
+  :chiller or :compressor | :trip              => :trip
+  :chiller or :compressor | :running           => :compressor_running
+  :compressor             | :start             => :compressor_start
+  :compressor             | :stop              => :compressor_stop
+  :pump                   | :start or :running => :pump_start
+  :pump                   | :stop              => :pump_stop
+  :pump                   | :trip              => :pump_trip
+  :valve                  | :open              => :valve_open
+  :valve                  | :close             => :valve_close
+  _                       | _                  => none
+}
+
+// Unknown equipment is refused and not skipped, since a mistyped tag could hide a stop.
+pub fn parse(text: Str, plant: Plant) -> List<Event> {
+  var events = List<Event>()
+  sheet.each_row(text, ["time", "equipment", "event"], (line, cells) => {
+    at = dubai.parse_cell(cells[0], line)
+    tag = cells[1]
+    kind = plant.kind_of(tag)
+      else fail Mistake { line, message: "the plant file has no equipment called \"{tag}\"" }
+    action = parse_action(kind, cells[2]) else fail Mistake {
+      line,
+      message: "\"{cells[2]}\" isn't an event of a {kind.name}, which has: {words_for(kind)}",
+    }
+
+    events.push(Event { at, action, tag })
+  })
+
+  events
+}
+
+fn parse_action(kind: Kind, cell: Str) -> Action? {
+  action_of(kind, try Word.from_name(cell.lower_ascii()))
+}
+
+fn words_for(kind: Kind) -> Text {
+  Word.all.filter(word => action_of(kind, word) is not none).map(word => word.name).join(", ")
+}
+
+// Puts the rows of all the logs in one order, and drops those that were exported twice.
+pub fn merge(take events: List<Event>) -> List<Event> {
+  events.sort_by(event => (event.at, Int(event.action), event.tag[..]))
+  events.dedup()
+  events
+}

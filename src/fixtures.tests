@@ -1,0 +1,29 @@
+// A small plant, and short ways to write what happens in it on one day.
+import ./dubai
+import ./events { Event }
+import ./plant { Plant }
+
+pub const plant_file = """
+  chiller,capacity_tr,valves,pumps,compressor
+  A,1000,A-V1 A-V2,P1|P2,A-C
+  B,1000,B-V1 B-V2,P1|P2,B-C
+  C,1000,C-V1 C-V2,P1|P2,C-C
+  D,2000,D-V1 D-V2,P1|P2 P3,D-C
+  """
+
+pub fn small_plant() -> Plant { plant.parse(plant_file) }
+
+pub fn at(clock: Str) -> Moment { dubai.parse("2026-07-14 {clock}") else panic("not a time") }
+
+// Turns "09:00 A start; 09:01 A-V1 open" into rows of CSV.
+pub fn rows(script: Str) -> Text {
+  script.replace("\n", ";")
+    .split(';')
+    .filter(row => not row.is_blank())
+    .map(row => "2026-07-14 {row.trim().replace(" ", ",")}\n")
+    .join("")
+}
+
+pub fn log(script: Str) -> List<Event> {
+  events.merge(events.parse("time,equipment,event\n{rows(script)}", small_plant()))
+}
