@@ -1,0 +1,158 @@
+// Assembles one chiller's events into attempts to start it.
+import ./events { Event }
+import ./plant { Chiller }
+
+pub type Progress =
+  | waiting
+  | already(Text)  // This tag was open or running before the attempt began.
+  | done(Text, Moment)
+  | tripped(Text, Moment)
+
+// A valve that has to open, or a bank of pumps of which one has to run.
+pub data Step { tags: List<Text>, progress: Progress }
+
+pub type Cause = timed_out | canceled | tripped | valve_closed(Text)
+
+pub type Outcome =
+  | started(Moment)
+  | failed(Moment, Cause)
+  | found_running(Moment)  // It worked, but the compressor's start wasn't logged.
+  | unfinished             // The logs end before its time is up.
+
+pub data Attempt {
+  began: Moment,
+  is_requested: Bool,
+  valves: List<Step>,
+  pumps: List<Step>,
+  outcome: Outcome = :unfinished,
+}
+
+pub type Stage = valves | pumps | compressor
+
+pub fn Step.is_ready(self) -> Bool { @progress is :already(_) | :done(_, _) }
+
+// The first stage that the attempt didn't get through.
+pub fn Attempt.stall(self) -> Stage {
+  if not @valves.all(step => step.is_ready()) { return :valves }
+  if not @pumps.all(step => step.is_ready()) { return :pumps }
+  :compressor
+}
+
+pub fn Attempt.compressor_start(self) -> Moment? {
+  if @outcome is :started(at) { at } else { none }
+}
+
+spec fn compressor_starts(events: [Event]) -> [Moment] {
+  events.filter(event => event.action is :compressor_start).map(event => event.at)
+}
+
+// `events` are those of this chiller's equipment, in order. An attempt has `limit` to start the
+// compressor.
+pub fn assemble(
+  chiller: Chiller,
+  events: [Event],
+  limit: Duration,
+  log_end: Moment,
+) -> List<Attempt> {
+  // Each compressor start belongs to exactly one attempt, and no attempt invents one.
+  claim result.filter_map(attempt => attempt.compressor_start()) == compressor_starts(events)
+
+  var attempts = List<Attempt>(), current: Attempt? = none, equipment = Equipment {}
+  for index, event in events {
+    invariant attempts.filter_map(attempt => attempt.compressor_start())
+      == compressor_starts(events[..index])
+
+    if current is some(attempt) and event.at > attempt.began + limit {
+      attempts.push(attempt.timed_out(limit))
+      current = none
+    }
+
+    if current is none and equipment.begins_attempt(event) {
+      current = equipment.new_attempt(chiller, event.at)
+    }
+
+    if edit current is some(attempt) { attempt.record(event) }
+    if current is some(attempt) and outcome_of(event) is some(outcome) {
+      attempts.push(Attempt { ..attempt, outcome })
+      current = none
+    }
+
+    equipment.record(event)
+  }
+
+  if current is some(attempt) {
+    is_overdue = log_end > attempt.began + limit
+    attempts.push(if is_overdue { attempt.timed_out(limit) } else { attempt })
+  }
+
+  attempts
+}
+
+// Returns none if an attempt carries on after this event.
+fn outcome_of(event: Event) -> Outcome? {
+  match event.action {
+    :compressor_start => :started(event.at)
+    :compressor_running => :found_running(event.at)
+    :stop_request => :failed(event.at, :canceled)
+    :trip => :failed(event.at, :tripped)
+    :valve_close => :failed(event.at, :valve_closed(event.tag))
+    :start_request | :valve_open | :pump_start | :pump_trip | :pump_stop | :compressor_stop => none
+  }
+}
+
+fn Attempt.timed_out(self, limit: Duration) -> Attempt {
+  Attempt { ..self, outcome: :failed(@began + limit, :timed_out) }
+}
+
+// An ordinary pump stop doesn't undo a step, because a failed start turns its pump off again, and
+// that isn't where it stalled.
+fn Attempt.record(edit self, event: Event) {
+  if event.action is :start_request and event.at == @began { @is_requested = true }
+  for edit step in @valves {
+    if event.action is :valve_open and step.tags.has(event.tag) and not step.is_ready() {
+      step.progress = :done(event.tag, event.at)
+    }
+  }
+
+  for edit step in @pumps {
+    if not step.tags.has(event.tag) { continue }
+    if event.action is :pump_trip { step.progress = :tripped(event.tag, event.at) }
+    if event.action is :pump_start and step.progress is not :done(_, _) {
+      step.progress = :done(event.tag, event.at)
+    }
+  }
+}
+
+// What the logs have shown so far. `active` has the open valves and the running pumps.
+type Equipment { active: Set<Text> = Set(), is_running: Bool = false }
+
+fn Equipment.record(edit self, event: Event) {
+  match event.action {
+    :valve_open | :pump_start => @active.add(event.tag)
+    :valve_close | :pump_stop | :pump_trip => @active.swap_remove(event.tag)
+    :compressor_start | :compressor_running => @is_running = true
+    :compressor_stop | :trip => @is_running = false
+    :start_request | :stop_request => {}
+  }
+}
+
+// A pump never begins an attempt, since it may be starting for another chiller.
+fn Equipment.begins_attempt(self, event: Event) -> Bool {
+  if event.action is :compressor_start { return true }
+  if @is_running { return false }
+  event.action is :start_request or (event.action is :valve_open and not @active.has(event.tag))
+}
+
+fn Equipment.new_attempt(self, chiller: Chiller, began: Moment) -> Attempt {
+  Attempt {
+    began,
+    is_requested: false,
+    valves: chiller.valves.map(valve => @new_step([valve])),
+    pumps: chiller.pump_banks.map(bank => @new_step(bank)),
+  }
+}
+
+fn Equipment.new_step(self, take tags: List<Text>) -> Step {
+  active = tags.first_where(tag => @active.has(tag))
+  Step { progress: if active is some(tag) { :already(tag) } else { :waiting }, tags }
+}
