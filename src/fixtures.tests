@@ -2,6 +2,7 @@
 import ./dubai
 import ./events { Event }
 import ./plant { Plant }
+import ./spans { Span }
 
 pub const plant_file = """
   chiller,capacity_tr,valves,pumps,compressor
@@ -27,3 +28,5 @@ pub fn rows(script: Str) -> Text {
 pub fn log(script: Str) -> List<Event> {
   events.merge(events.parse("time,equipment,event\n{rows(script)}", small_plant()))
 }
+
+pub fn span(from: Str, until: Str) -> Span { Span { from: at(from), until: at(until) } }

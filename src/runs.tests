@@ -1,0 +1,66 @@
+import ./fixtures { at, log, small_plant, span }
+
+// Chiller A's runs, in logs that go from 06:00 to noon.
+fn runs_in(script: Str) -> List<Run> {
+  events = log(script)
+  attempts = attempts.assemble(small_plant().chillers[0], events, 15m, at("12:00"))
+  assemble(events, attempts, 15m, span("06:00", "12:00"))
+}
+
+fn only_run(script: Str) -> Run {
+  [run] = runs_in(script) else panic("expected one run")
+  run
+}
+
+test "a run goes from its attempt's compressor start to the stop" {
+  expect only_run("08:00 A start; 09:00 A start; 09:05 A-C start; 10:00 A-C stop") == Run {
+    span: span("09:05", "10:00"),
+    sure: span("09:05", "10:00"),
+    opening: :started(1),
+    ending: :stopped,
+  }
+
+  expect only_run("09:00 A-C start; 10:00 A-C running").sure.has(at("12:00"))
+}
+
+test "a trip and a stop are one ending, whichever is logged first" {
+  run = only_run(
+    "09:00 A-C start; " + each(
+      "10:00 A trip; 10:00:02 A-C stop",
+      "10:00 A-C stop; 10:00:02 A trip",
+      "10:00 A-C trip; 11:00 A-C trip; 11:30 A-C stop",
+    )
+  )
+  expect run.ending == :tripped
+  expect run.span == span("09:00", "10:00")
+}
+
+test "a trip during an attempt isn't a run, and doesn't change the run before" {
+  expect runs_in("09:00 A start; 09:05 A-C trip; 10:00 A-C stop").is_empty()
+  expect runs_in("09:00 A start; 09:20 A-C trip").is_empty()
+  expect only_run("08:00 A-C start; 09:00 A-C stop; 09:02 A start; 09:05 A trip").ending == :stopped
+}
+
+test "a run whose stop is missing is never sure" {
+  runs = runs_in("09:00 A-C start; 10:00 A-C start; 11:00 A-C stop")
+  expect runs.map(run => run.span) == [span("09:00", "10:00"), span("10:00", "11:00")]
+  expect runs[0].ending == :unlogged and runs[0].sure.length() == 0s
+}
+
+test "a run whose start is missing may go back to when it was last known to be off" {
+  expect only_run("09:00 A-C trip") == Run {
+    span: span("06:00", "09:00"),
+    sure: span("09:00", "09:00"),
+    opening: :unlogged,
+    ending: :tripped,
+  }
+
+  expect runs_in("07:00 A-C start; 08:00 A-C stop; 09:00 A-C stop")[1].span
+    == span("08:00", "09:00")
+  found = only_run("07:00 A-C running; 08:00 A-C stop")
+  expect (found.span, found.sure) == (span("06:00", "08:00"), span("07:00", "08:00"))
+}
+
+test "a run isn't sure after one of its valves has closed" {
+  expect only_run("09:00 A-C start; 10:00 A-V1 close").sure == span("09:00", "10:00")
+}
