@@ -3,8 +3,10 @@ import time
 import ./attempts { Attempt, Step }
 import ./dubai
 import ./review { Review }
+import ./runs { Run }
+import ./shutdowns { Shutdown }
 
-pub type Topic = start | failed_start | other
+pub type Topic = start | failed_start | trip | other
 
 pub data Entry { at: Moment, chiller: Text, topic: Topic, headline: Text, details: List<Text> }
 
@@ -13,6 +15,12 @@ pub fn of(review: Review) -> List<Entry> {
   var entries = List<Entry>()
   for history in review.histories {
     for attempt in history.attempts { entries.push(attempt_entry(history.chiller.name, attempt)) }
+    for index, run in history.runs {
+      entries.append(gap_entries(history.chiller.name, run, review.first_event))
+      if history.shutdowns[index] is some(shutdown) {
+        entries.push(stop_entry(history.chiller.name, run, shutdown))
+      }
+    }
   }
 
   entries.sort_by(entry => entry.at)
@@ -80,4 +88,60 @@ fn failure(cause: attempts.Cause) -> Text {
     :tripped => "tripped"
     :valve_closed(tag) => "{tag} closed"
   }
+}
+
+fn stop_entry(chiller: Str, run: Run, shutdown: Shutdown) -> Entry {
+  at = run.span.until
+  (topic, word) = if run.ending is :tripped { (Topic.trip, "TRIP") } else { (Topic.other, "stop") }
+  headline = if run.opening is :started(_) {
+    "{word} after {length(run.span.length())}"
+  } else {
+    word
+  }
+
+  Entry { at, chiller, topic, headline, details: [stop_sequence(shutdown, dubai.date(at))] }
+}
+
+fn stop_sequence(shutdown: Shutdown, day: time.Date) -> Text {
+  var parts = List<Text>()
+  if shutdown.requested is some(at) { parts.push("requested {dubai.clock(at, day)}") }
+  for pump in shutdown.pumps {
+    state = if pump.action is :pump_trip { "tripped" } else { "off" }
+    parts.push("{pump.tag} {state} {dubai.clock(pump.at, day)}")
+  }
+
+  for valve in shutdown.valves {
+    parts.push("{valve.tag} closed {dubai.clock(valve.at, day)}")
+  }
+
+  for valve in shutdown.valves_left_open { parts.push("{valve} not seen closing") }
+  parts.join(", ")
+}
+
+// Points out each part of a run that the logs leave in doubt.
+fn gap_entries(chiller: Str, run: Run, first_event: Moment) -> List<Entry> {
+  var notes = List<(Moment, Text)>()
+  if run.opening is :found_running { notes.push((run.sure.from, "found running")) }
+  if run.opening is :unlogged {
+    since = if run.span.from == first_event {
+      Text("the logs began")
+    } else {
+      dubai.clock(run.span.from, dubai.date(run.span.until))
+    }
+
+    notes.push((run.span.until, "gap in the logs: no start, so it may have run since {since}"))
+  } else if run.ending is :unlogged {
+    since = dubai.clock(run.sure.from, dubai.date(run.span.until))
+    notes.push((run.span.until, "gap in the logs: no stop for the run from {since}"))
+  } else if run.sure.until < run.span.until {
+    notes.push((run.sure.until, "a valve closed with the compressor on, so it may not be cooling"))
+  }
+
+  notes.map(((at, headline)) => Entry { at, chiller, topic: :other, headline, details: [] })
+}
+
+fn length(duration: Duration) -> Text {
+  minutes = duration / 1m
+  if minutes == 0 { return "{duration.seconds()}s" }
+  if minutes < 60 { "{minutes}m" } else { "{minutes / 60}h{(minutes % 60).zero_pad(2)}m" }
 }

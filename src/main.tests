@@ -29,6 +29,7 @@ test "separate logs become one timeline" with scenarios {
 
     Compressor starts: 1
     Failed starts: 1
+    Trips while running: 0
 
     """
   with_tool(() => {

@@ -56,5 +56,6 @@ fn wrap(list: Str, indent: Size) -> Text {
 fn summary(of_day: [Entry]) -> Text {
   starts = of_day.count(entry => entry.topic is :start)
   failures = of_day.count(entry => entry.topic is :failed_start)
-  "Compressor starts: {starts}\nFailed starts: {failures}\n"
+  trips = of_day.count(entry => entry.topic is :trip)
+  "Compressor starts: {starts}\nFailed starts: {failures}\nTrips while running: {trips}\n"
 }
