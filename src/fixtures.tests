@@ -1,4 +1,5 @@
 // A small plant, and short ways to write what happens in it on one day.
+import ./demand { Demand }
 import ./dubai
 import ./events { Event }
 import ./plant { Plant }
@@ -30,3 +31,8 @@ pub fn log(script: Str) -> List<Event> {
 }
 
 pub fn span(from: Str, until: Str) -> Span { Span { from: at(from), until: at(until) } }
+
+// Reads a script such as "09:00 800; 10:00 1200".
+pub fn readings(script: Str, hold: Duration = 24h) -> Demand {
+  demand.parse("time,demand_tr\n{rows(script)}", hold)
+}
