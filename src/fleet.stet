@@ -1,0 +1,148 @@
+// Sets the capacity of the running chillers beside the recorded demand.
+import ./demand { Demand }
+import ./plant { Tons }
+import ./runs { Run }
+import ./spans { Span }
+
+// The positions of a chiller in the fleet, and of a run among that chiller's.
+pub data RunId { chiller: Int, run: Int }
+
+pub data Machine { capacity: Tons, runs: List<Run> }
+  where every run in runs {
+    run.span.from <= run.sure.from <= run.sure.until <= run.span.until
+  },
+    every i in 1..runs.size { runs[i - 1].span.until <= runs[i].span.from }
+
+pub data Fleet { machines: List<Machine> }
+
+// `:sure` counts the chillers that are known to be cooling, and `:possible` those that may be.
+pub type Bound = sure | possible
+
+fn counted_span(run: Run, bound: Bound) -> Span {
+  if bound is :sure { run.sure } else { run.span }
+}
+
+// The capacity of the chillers that are running at one moment, apart from the runs in `left_out`.
+pub spec fn Fleet.capacity(self, bound: Bound, left_out: Set<RunId>, at: Moment) -> Int {
+  range_list(0, @machines.size)
+    .sum(chiller => @machines[chiller].contribution(chiller, bound, left_out, at))
+}
+
+spec fn Machine.contribution(
+  self,
+  chiller: Int,
+  bound: Bound,
+  left_out: Set<RunId>,
+  at: Moment,
+) -> Int {
+  is_running = any run in 0..@runs.size {
+    counted_span(@runs[run], bound).has(at) and not left_out.has(RunId { chiller, run })
+  }
+
+  if is_running { @capacity } else { 0 }
+}
+
+// A capacity, and a time until which it stays the same.
+data Supply { tons: Int, until: Moment }
+
+fn Machine.supply(self, chiller: Int, bound: Bound, left_out: Set<RunId>, span: Span) -> Supply {
+  require span.from < span.until
+  claim span.from < result.until <= span.until
+  claim every at: Moment {
+    if span.from <= at < result.until { @contribution(chiller, bound, left_out, at) == result.tons }
+  }
+
+  run = @runs.partition_point(each => counted_span(each, bound).until <= span.from)
+  if run == @runs.size { return Supply { tons: 0, until: span.until } }
+  counted = counted_span(@runs[run], bound)
+  if span.from < counted.from {
+    return Supply { tons: 0, until: min(counted.from, span.until) }
+  }
+
+  tons = if left_out.has(RunId { chiller, run }) { 0 } else { @capacity }
+  Supply { tons, until: min(counted.until, span.until) }
+}
+
+fn Fleet.supply(self, bound: Bound, left_out: Set<RunId>, span: Span) -> Supply {
+  require span.from < span.until
+  claim span.from < result.until <= span.until
+  claim every at: Moment {
+    if span.from <= at < result.until { @capacity(bound, left_out, at) == result.tons }
+  }
+
+  var total = Supply { tons: 0, until: span.until }
+  for chiller, machine in @machines {
+    invariant span.from < total.until <= span.until
+    invariant every at: Moment {
+      if span.from <= at < total.until {
+        total.tons == range_list(0, chiller)
+          .sum(each => @machines[each].contribution(each, bound, left_out, at))
+      }
+    }
+
+    own = machine.supply(chiller, bound, left_out, span)
+    total = Supply { tons: total.tons + own.tons, until: min(total.until, own.until) }
+  }
+
+  total
+}
+
+// A span in which neither the demand nor the capacity changes.
+pub data Stretch { span: Span, demand: Tons?, sure: Int, possible: Int }
+
+pub fn Stretch.is_covered(self) -> Bool { @demand is some(tons) and tons <= @sure }
+
+pub spec fn Fleet.shows(
+  self,
+  stretch: Stretch,
+  demand: Demand,
+  left_out: Set<RunId>,
+  at: Moment,
+) -> Bool {
+  stretch.demand == demand.recorded(at)
+    and stretch.sure == @capacity(:sure, left_out, at)
+    and stretch.possible == @capacity(:possible, left_out, at)
+}
+
+// Cuts `span` into stretches, in order.
+pub fn Fleet.stretches(self, span: Span, demand: Demand, left_out: Set<RunId>) -> List<Stretch> {
+  claim every at: Moment {
+    if span.has(at) {
+      any stretch in result { stretch.span.has(at) }
+    }
+  }
+
+  claim every stretch in result {
+    span.from <= stretch.span.from < stretch.span.until <= span.until
+  }
+
+  claim every stretch in result {
+    every at: Moment {
+      if stretch.span.has(at) { @shows(stretch, demand, left_out, at) }
+    }
+  }
+
+  var stretches = List<Stretch>(), from = span.from
+  while from < span.until {
+    rest = Span { from, until: span.until }
+    sure = @supply(:sure, left_out, rest)
+    possible = @supply(:possible, left_out, rest)
+
+    // Demand changes far more often than capacity does, so the capacity is looked up once for
+    // these.
+    steady_until = min(sure.until, possible.until)
+    while from < steady_until {
+      level = demand.level(Span { from, until: steady_until })
+      stretches.push(Stretch {
+        span: Span { from, until: level.until },
+        demand: level.tons,
+        sure: sure.tons,
+        possible: possible.tons,
+      })
+
+      from = level.until
+    }
+  }
+
+  stretches
+}

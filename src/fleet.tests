@@ -1,0 +1,31 @@
+import ./fixtures { readings, span }
+
+fn run(whole: Span, sure: Span) -> Run {
+  Run { span: whole, sure, opening: :found_running, ending: :stopped }
+}
+
+fn two_machines() -> Fleet {
+  Fleet {
+    machines: [
+      Machine { capacity: 1000, runs: [run(span("08:00", "11:00"), span("09:00", "11:00"))] },
+      Machine { capacity: 500, runs: [run(span("10:00", "12:00"), span("10:00", "12:00"))] },
+    ],
+  }
+}
+
+test "a stretch ends at each change of demand or capacity" {
+  expect two_machines().stretches(span("08:30", "11:30"), readings("09:00 900; 10:30 1600"), Set())
+    == [
+      Stretch { span: span("08:30", "09:00"), demand: none, sure: 0, possible: 1000 },
+      Stretch { span: span("09:00", "10:00"), demand: 900, sure: 1000, possible: 1000 },
+      Stretch { span: span("10:00", "10:30"), demand: 900, sure: 1500, possible: 1500 },
+      Stretch { span: span("10:30", "11:00"), demand: 1600, sure: 1500, possible: 1500 },
+      Stretch { span: span("11:00", "11:30"), demand: 1600, sure: 500, possible: 500 },
+    ]
+}
+
+test "a run that is left out adds no capacity" {
+  left_out = Set.of([RunId { chiller: 0, run: 0 }])
+  expect two_machines().stretches(span("10:00", "10:30"), readings("09:00 500"), left_out)
+    == [Stretch { span: span("10:00", "10:30"), demand: 500, sure: 500, possible: 500 }]
+}
