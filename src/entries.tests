@@ -1,7 +1,7 @@
-import ./fixtures { log, small_plant }
+import ./fixtures { log, readings, small_plant }
 
 fn entries_in(script: Str) -> List<Entry> {
-  of(review.of(small_plant(), log(script), review.Settings {}))
+  of(review.of(small_plant(), log(script), readings(""), review.Settings {}))
 }
 
 fn headlines_in(script: Str) -> List<Text> { entries_in(script).map(entry => entry.headline) }

@@ -15,6 +15,8 @@ pub data Machine { capacity: Tons, runs: List<Run> }
 
 pub data Fleet { machines: List<Machine> }
 
+pub fn Fleet.run(self, id: RunId) -> read Run { @machines[id.chiller].runs[id.run] }
+
 // `:sure` counts the chillers that are known to be cooling, and `:possible` those that may be.
 pub type Bound = sure | possible
 

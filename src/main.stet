@@ -3,6 +3,7 @@ import cli
 import io
 import system
 import time
+import ./demand
 import ./dubai
 import ./events { Event }
 import ./plant
@@ -15,10 +16,14 @@ type Logs = List<cli.File> where it.size > 0
 
 // Rebuilds a cooling plant's start and stop sequences, and judges which starts the demand required.
 data Options {
-  logs: Logs,                    // CSV with time, equipment, event
-  plant: cli.File,               // CSV with chiller, capacity_tr, valves, pumps, compressor
-  day: time.Date?,               // show only this day, such as 2026-07-14
+  logs: Logs,  // CSV with time, equipment, event
+  plant: cli.File,  // CSV with chiller, capacity_tr, valves, pumps, compressor
+  demand: cli.File,  // CSV with time, demand_tr
+  day: time.Date?,  // show only this day, such as 2026-07-14
   sequence_limit: Period = 15m,  // the longest that a start or a stop sequence may take
+  swap_window: Period = 15m,  // how close a start and a stop have to be to make a swap
+  recovery: Period = 1h,  // how long the plant has to do without a tripped chiller to write it off
+  hold: Period = 30m,  // the longest that one demand reading stands
 }
 
 Options is cli.Cli { logs as "EVENTS" }
@@ -41,8 +46,15 @@ fn run(options: Options) {
 
   if log.is_empty() { fail Failure.bad_input("the logs have no events") }
 
-  settings = review.Settings { sequence_limit: options.sequence_limit }
-  reviewed = review.of(equipment, log, settings)
+  recorded = load(options.demand, text => demand.parse(text, options.hold))
+
+  settings = review.Settings {
+    sequence_limit: options.sequence_limit,
+    swap_window: options.swap_window,
+    recovery: options.recovery,
+  }
+
+  reviewed = review.of(equipment, log, recorded, settings)
   first_day = dubai.date(reviewed.first_event)
   last_day = dubai.date(reviewed.last_event)
   if options.day is some(day) and not first_day <= day <= last_day {

@@ -2,7 +2,7 @@
 import server/scenarios { CommandResult, run_command, start_command, write_file }
 import ./fixtures { rows }
 
-const inputs = "--plant plant.csv valves.csv machines.csv"
+const inputs = "--plant plant.csv --demand demand.csv valves.csv machines.csv"
 
 fn write_log(name: Str, script: Str) { write_file(name, "time,equipment,event\n{rows(script)}") }
 
@@ -10,6 +10,7 @@ fn with_tool(scene: fn()) {
   scenarios.run(main, autostart: false, files: [("plant.csv", fixtures.plant_file)], () => {
     write_log("valves.csv", "09:01 A-V1 open; 09:01 A-V2 open; 09:31 B-V1 open")
     write_log("machines.csv", "09:02 P1 start; 09:04 A-C start; 09:30 B start; 09:40 B stop")
+    write_file("demand.csv", "time,demand_tr\n{rows("09:00 800")}")
     scene()
   })
 }
@@ -43,7 +44,7 @@ test "bad input is refused, and nothing is printed" with scenarios {
   with_tool(() => {
     expect run_command("{inputs} x") == refusal(2, "\"x\": no such file or folder")
     expect run_command("{inputs} --sequence-limit 0s").exit_code == 2
-    expect run_command("--plant plant.csv").exit_code == 2
+    expect run_command("--plant plant.csv --demand demand.csv").exit_code == 2
     expect run_command("{inputs} --day 2026-07-15")
       == refusal(1, "the logs go from 2026-07-14 to 2026-07-14, and don't cover 2026-07-15")
     write_log("valves.csv", "09:00 Z open")

@@ -1,13 +1,19 @@
 // Works out what happened in the plant, and what to make of it.
 import ./attempts { Attempt }
+import ./demand { Demand }
 import ./events { Event }
+import ./fleet { Fleet, Machine, RunId }
 import ./plant { Chiller, Plant }
 import ./runs { Run }
 import ./shutdowns { Shutdown }
 import ./spans { Span }
+import ./swaps { Start }
 
 pub data Settings {
   sequence_limit: Duration = 15m,  // The longest that a start or a stop sequence may take.
+  swap_window: Duration = 15m,     // How close a start and a stop have to be to make a swap.
+  // How long the plant has to do without a tripped chiller to write it off.
+  recovery: Duration = 1h,
 }
 
 pub data History {
@@ -17,10 +23,15 @@ pub data History {
   shutdowns: List<Shutdown?>,  // One for each run, which is none if its end isn't in the logs.
 }
 
-pub data Review { first_event: Moment, last_event: Moment, histories: List<History> }
+pub data Review {
+  first_event: Moment,
+  last_event: Moment,
+  histories: List<History>,
+  starts: List<Start>,
+}
 
 // `log` has the rows of all the logs, in any order.
-pub fn of(plant: Plant, take log: List<Event>, settings: Settings) -> Review {
+pub fn of(plant: Plant, take log: List<Event>, demand: Demand, settings: Settings) -> Review {
   require not log.is_empty()
 
   merged = events.merge(log)
@@ -30,7 +41,34 @@ pub fn of(plant: Plant, take log: List<Event>, settings: Settings) -> Review {
   histories =
     plant.chillers.map(chiller => { history_of(chiller, merged, settings.sequence_limit, period) })
 
-  Review { first_event, last_event, histories }
+  fleet = Fleet {
+    machines: histories.map(each => Machine { capacity: each.chiller.capacity, runs: each.runs }),
+  }
+
+  var starts = starts_in(histories)
+  _ = swaps.find_replacements(edit starts, failures_in(histories), fleet, demand, settings.recovery)
+  swaps.find_swaps(edit starts, fleet, settings.swap_window)
+  Review { first_event, last_event, histories, starts }
+}
+
+fn starts_in(histories: [History]) -> List<Start> {
+  var starts = List<Start>()
+  for chiller, history in histories {
+    for run, each in history.runs {
+      :started(attempt) = each.opening else continue
+      began = history.attempts[attempt].began
+      starts.push(Start { id: RunId { chiller, run }, began, at: each.span.from })
+    }
+  }
+
+  starts.sorted_by(start => start.at)
+}
+
+fn failures_in(histories: [History]) -> List<Moment> {
+  histories
+    .flat_map(history => history.attempts.filter(attempt => attempt.outcome is :failed(_, _)))
+    .map(attempt => attempt.began)
+    .sorted()
 }
 
 fn history_of(chiller: Chiller, log: [Event], limit: Duration, period: Span) -> History {

@@ -20,10 +20,11 @@ expect_text() {
 
 printf 'chiller,capacity_tr,valves,pumps,compressor\nA,1000,V,P,C\n' > plant.csv
 printf 'time,equipment,event\n2026-07-14 09:00,V,open\n2026-07-14 09:05,V,close\n' > events.csv
-expect_exit 0 "$PROGRAM" --plant plant.csv events.csv
+printf 'time,demand_tr\n2026-07-14 09:00,800\n' > demand.csv
+expect_exit 0 "$PROGRAM" --plant plant.csv --demand demand.csv events.csv
 expect_text out "stalled at the pumps: P didn't start"
 
-expect_exit 2 "$PROGRAM" --plant plant.csv missing
+expect_exit 2 "$PROGRAM" --plant plant.csv --demand demand.csv missing
 expect_text err 'no such file or folder'
 
 expect_exit 0 "$PROGRAM" --help

@@ -1,0 +1,128 @@
+// Finds the starts that took over from another chiller, after its trip or its ordinary stop.
+import ./demand { Demand }
+import ./fleet { Fleet, RunId }
+import ./runs { Ending, Run }
+import ./spans { Span }
+
+// The end of a run.
+pub data Stop { id: RunId, at: Moment }
+
+pub type Role = extra | swap(Stop) | replacement(List<Stop>)
+
+// A compressor start. Its attempt began at `began`.
+pub data Start { id: RunId, began: Moment, at: Moment, role: Role = :extra }
+
+// Capacity that a trip took away, for as long as no start had made it up.
+pub data Outage { trip: Stop, until: Moment, tons: Int }
+
+fn stops_in(fleet: Fleet, ending: Ending) -> List<Stop> {
+  var stops = List<Stop>()
+  for chiller, machine in fleet.machines {
+    for run, each in machine.runs {
+      if each.ending == ending {
+        stops.push(Stop { id: RunId { chiller, run }, at: each.span.until })
+      }
+    }
+  }
+
+  stops.sorted_by(stop => stop.at)
+}
+
+// Marks the replacements among `starts`, and returns the outages in order of their trips. `starts`
+// and `failures`, the times at which failed attempts began, have to be in order.
+pub fn find_replacements(
+  edit starts: List<Start>,
+  failures: [Moment],
+  fleet: Fleet,
+  demand: Demand,
+  recovery: Duration,
+) -> List<Outage> {
+  // Each of these lasts until its chiller is back, unless a start makes it up first.
+  var owed = stops_in(fleet, :tripped).map(trip => whole_outage(trip, fleet))
+  var made_up = List<Outage>(), open = List<Int>(), next = 0
+  for edit start in starts {
+    while next < owed.size and owed[next].trip.at <= start.at {
+      open.push(next)
+      next += 1
+    }
+
+    open.retain(index => {
+      since_trip = Span { from: owed[index].trip.at, until: start.began }
+      owed[index].tons > 0 and not has_recovered(since_trip, failures, fleet, demand, recovery)
+    })
+
+    // A chiller that comes back makes up its own trip first, and then the oldest.
+    var spare = Int(fleet.machines[start.id.chiller].capacity), replaced = List<Stop>()
+    for index in open.sorted_by(index => owed[index].trip.id.chiller != start.id.chiller) {
+      edit outage = owed[index]
+      if spare == 0 or outage.trip.at > start.began or outage.trip.id == start.id { continue }
+      tons = min(spare, outage.tons)
+      spare -= tons
+      replaced.push(outage.trip)
+      if is_abandoned(fleet.run(start.id), recovery) { continue }
+      outage.tons -= tons
+      made_up.push(Outage { trip: outage.trip, until: start.at, tons })
+    }
+
+    if not replaced.is_empty() { start.role = :replacement(replaced) }
+  }
+
+  (made_up + owed.filter(outage => outage.tons > 0)).sorted_by(outage => outage.trip.at)
+}
+
+// A replacement that is soon stopped again leaves the trip open for the next one.
+fn is_abandoned(run: Run, recovery: Duration) -> Bool {
+  run.ending is :stopped and run.span.length() < recovery
+}
+
+const never_back = Moment.from_seconds(500_000_000_000)  // Later than any log's time.
+
+fn whole_outage(trip: Stop, fleet: Fleet) -> Outage {
+  machine = fleet.machines[trip.id.chiller]
+  until = machine.runs.get(trip.id.run + 1)?.sure.from else never_back
+  Outage { trip, until, tons: machine.capacity }
+}
+
+// Whether the plant showed that it could do without a tripped chiller: it carried the recorded
+// demand for an unbroken `recovery`, and didn't try to start anything in that time.
+fn has_recovered(
+  since_trip: Span,
+  failures: [Moment],
+  fleet: Fleet,
+  demand: Demand,
+  recovery: Duration,
+) -> Bool {
+  var calm_since = since_trip.from
+  var next_failure = failures.partition_point(began => began < since_trip.from)
+  for stretch in fleet.stretches(since_trip, demand, Set()) {
+    while failures.get(next_failure) is some(began) and began < stretch.span.until {
+      if stretch.is_covered() and began - calm_since >= recovery { return true }
+      calm_since = max(calm_since, began)
+      next_failure += 1
+    }
+
+    if not stretch.is_covered() { calm_since = stretch.span.until }
+    if stretch.span.until - calm_since >= recovery { return true }
+  }
+
+  false
+}
+
+// Pairs each remaining start with an ordinary stop of another chiller, at most `window` before its
+// attempt or after its compressor start. The new run has to start later and end later than the old.
+pub fn find_swaps(edit starts: List<Start>, fleet: Fleet, window: Duration) {
+  stops = stops_in(fleet, :stopped)
+  var taken = Set<RunId>()
+  for edit start in starts {
+    if start.role is not :extra { continue }
+    for stop in stops[stops.partition_point(stop => stop.at < start.began - window)..] {
+      if stop.at > start.at + window { break }
+      if stop.id.chiller == start.id.chiller or taken.has(stop.id) { continue }
+      if fleet.run(stop.id).span.from < start.at and stop.at < fleet.run(start.id).span.until {
+        start.role = :swap(stop)
+        taken.add(stop.id)
+        break
+      }
+    }
+  }
+}

@@ -1,0 +1,66 @@
+import ./fixtures { log, readings, small_plant }
+import ./review
+
+// Describes each start's role. A and B are running at 08:00. D is twice the size of the others.
+fn roles(script: Str, demand: Str = "08:00 1800") -> List<Text> {
+  events = log("08:00 A-C running; 08:00 B-C running; {script}")
+  reviewed = review.of(small_plant(), events, readings(demand), review.Settings {})
+  reviewed.starts.map(start => match start.role {
+    :extra => "{name(start.id)} extra"
+    :swap(stop) => "{name(start.id)} swaps {name(stop.id)}"
+    :replacement(trips) => "{name(start.id)} replaces {trips.map(trip => name(trip.id)).join("+")}"
+  })
+}
+
+fn name(id: RunId) -> Text { small_plant().chillers[id.chiller].name }
+
+test "starts replace a trip until its capacity is made up" {
+  expect roles("09:00 A trip; 09:05 C-C start; 09:10 D-C start") == ["C replaces A", "D extra"]
+  expect roles("09:00 A trip; 09:01 B trip; 09:05 D-C start") == ["D replaces A+B"]
+  expect roles("08:00 D-C running; 09:00 D trip; 09:01 A trip; 09:05 A-C start; 09:06 C-C start")
+    == ["A replaces A", "C replaces D"]
+  expect roles("08:00 D-C running; 09:00 D trip; 09:05 C-C start; 09:06 D-C start")
+    == ["C replaces D", "D replaces D"]
+}
+
+test "a trip stays open for as long as the plant is short, or its demand is unknown" {
+  expect roles("09:00 A trip; 23:00 C-C start", each("08:00 1800", "")) == ["C replaces A"]
+  expect roles("09:00 A trip; 11:00 C-C start", "08:00 900; 09:59 1100; 10:01 900")
+    == ["C replaces A"]
+}
+
+test "a trip is written off once the plant has done without it for an hour" {
+  expect roles("09:00 A trip; 09:59:59 C-C start", "08:00 900") == ["C replaces A"]
+  expect roles("09:00 A trip; 10:00 C-C start", "08:00 900") == ["C extra"]
+  expect roles("09:00 A trip; 15:00 C-C start", "08:00 1800; 12:00 900; 13:00 1800") == ["C extra"]
+}
+
+test "failed starts keep a trip open, but don't reopen it" {
+  expect roles("09:00 A trip; 09:40 C start; 10:30 C-C start", "08:00 900") == ["C replaces A"]
+  expect roles("09:00 A trip; 10:00 C start; 10:30 C-C start", "08:00 900") == ["C extra"]
+}
+
+test "a replacement that is soon stopped again hasn't made up the trip" {
+  expect roles("09:00 A trip; 09:05 C-C start; 09:10 C-C stop; 09:40 D-C start")
+    == ["C replaces A", "D replaces A"]
+  expect roles("09:00 A trip; 09:05 C-C start; 10:05 C-C stop; 10:40 D-C start")
+    == ["C replaces A", "D extra"]
+}
+
+test "a start doesn't replace its own trip, or one that came after its attempt began" {
+  expect roles("09:00 C-C start; 09:00 C-C trip") == ["C extra"]
+  expect roles("09:00 C start; 09:02 A trip; 09:04 C-C start; 09:10 D-C start")
+    == ["C extra", "D replaces A"]
+}
+
+test "a swap may stop the old chiller first or last, and pairs one with one" {
+  expect roles("09:00 C-C start; {each("08:45", "09:15")} A-C stop") == ["C swaps A"]
+  expect roles("09:00 C-C start; {each("08:44:59", "09:15:01")} A-C stop") == ["C extra"]
+  expect roles("09:00 A-C stop; 09:05 C-C start; 09:06 D-C start") == ["C swaps A", "D extra"]
+}
+
+test "a restart, or a run that ends before the other, isn't a swap" {
+  expect roles("09:00 A-C stop; 09:05 A-C start") == ["A extra"]
+  expect roles("09:00 C-C start; 09:05 C-C stop; 09:10 A-C stop") == ["C extra"]
+  expect roles("09:00 C-C start; 09:02 D-C start; 09:05 D-C stop") == ["C extra", "D extra"]
+}
