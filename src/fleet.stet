@@ -44,6 +44,17 @@ spec fn Machine.contribution(
   if is_running { @capacity } else { 0 }
 }
 
+// Leaving out one run makes no difference outside that run.
+pub proof fn Fleet.same_capacity(self, a: Set<RunId>, b: Set<RunId>, id: RunId, at: Moment) {
+  require 0 <= id.chiller < @machines.size and 0 <= id.run < @machines[id.chiller].runs.size
+  require every other: RunId {
+    if other != id { a.has(other) == b.has(other) }
+  }
+
+  require a.has(id) == b.has(id) or not @run(id).span.has(at)
+  claim @capacity(:sure, a, at) == @capacity(:sure, b, at)
+}
+
 // A capacity, and a time until which it stays the same.
 data Supply { tons: Int, until: Moment }
 
@@ -93,6 +104,11 @@ fn Fleet.supply(self, bound: Bound, left_out: Set<RunId>, span: Span) -> Supply 
 pub data Stretch { span: Span, demand: Tons?, sure: Int, possible: Int }
 
 pub fn Stretch.is_covered(self) -> Bool { @demand is some(tons) and tons <= @sure }
+
+// Whether the demand is more than all that may be running could meet, even with `extra` tons.
+pub fn Stretch.exceeds(self, extra: Int) -> Bool {
+  @demand is some(tons) and tons > @possible + extra
+}
 
 pub spec fn Fleet.shows(
   self,

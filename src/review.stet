@@ -8,6 +8,7 @@ import ./runs { Run }
 import ./shutdowns { Shutdown }
 import ./spans { Span }
 import ./swaps { Start }
+import ./verdicts { Judgment }
 
 pub data Settings {
   sequence_limit: Duration = 15m,  // The longest that a start or a stop sequence may take.
@@ -27,7 +28,7 @@ pub data Review {
   first_event: Moment,
   last_event: Moment,
   histories: List<History>,
-  starts: List<Start>,
+  judgments: List<Judgment>,  // One for each compressor start, in order.
 }
 
 // `log` has the rows of all the logs, in any order.
@@ -46,9 +47,11 @@ pub fn of(plant: Plant, take log: List<Event>, demand: Demand, settings: Setting
   }
 
   var starts = starts_in(histories)
-  _ = swaps.find_replacements(edit starts, failures_in(histories), fleet, demand, settings.recovery)
+  outages =
+    swaps.find_replacements(edit starts, failures_in(histories), fleet, demand, settings.recovery)
   swaps.find_swaps(edit starts, fleet, settings.swap_window)
-  Review { first_event, last_event, histories, starts }
+  judgments = verdicts.judge(starts, outages, fleet, demand).judgments
+  Review { first_event, last_event, histories, judgments }
 }
 
 fn starts_in(histories: [History]) -> List<Start> {

@@ -15,6 +15,8 @@ pub data Start { id: RunId, began: Moment, at: Moment, role: Role = :extra }
 // Capacity that a trip took away, for as long as no start had made it up.
 pub data Outage { trip: Stop, until: Moment, tons: Int }
 
+pub fn Outage.has(self, at: Moment) -> Bool { @trip.at <= at < @until }
+
 fn stops_in(fleet: Fleet, ending: Ending) -> List<Stop> {
   var stops = List<Stop>()
   for chiller, machine in fleet.machines {

@@ -5,7 +5,7 @@ import ./review
 fn roles(script: Str, demand: Str = "08:00 1800") -> List<Text> {
   events = log("08:00 A-C running; 08:00 B-C running; {script}")
   reviewed = review.of(small_plant(), events, readings(demand), review.Settings {})
-  reviewed.starts.map(start => match start.role {
+  reviewed.judgments.map(judgment => judgment.start).map(start => match start.role {
     :extra => "{name(start.id)} extra"
     :swap(stop) => "{name(start.id)} swaps {name(stop.id)}"
     :replacement(trips) => "{name(start.id)} replaces {trips.map(trip => name(trip.id)).join("+")}"

@@ -1,0 +1,70 @@
+import ./fixtures { at, log, readings, small_plant, span }
+import ./review
+
+// A is running at 08:00. It has 1000 TR, as B and C do.
+fn judged(script: Str, demand: Str, hold: Duration = 24h) -> List<Judgment> {
+  events = log("08:00 A-C running; {script}")
+  review.of(small_plant(), events, readings(demand, hold), review.Settings {}).judgments
+}
+
+fn verdicts(script: Str, demand: Str) -> List<Verdict> {
+  judged(script, demand).map(judgment => judgment.verdict)
+}
+
+const short_run = "09:00 B-C start; 09:30 B-C stop"
+
+test "a start is unnecessary if the others could just have covered it" {
+  expect judged(short_run, "08:00 900; 09:10 1000; 09:20 950; 09:30 1500")[0].finding
+    == :covered(Stretch { span: span("09:10", "09:20"), demand: 1000, sure: 1000, possible: 1000 })
+  expect verdicts(short_run, "08:00 1000") == [:unnecessary]
+}
+
+test "one moment's shortfall makes a start needed" {
+  expect verdicts(short_run, "08:00 900; 09:29:59 1000.01") == [:needed]
+  expect verdicts("{short_run}; 09:29:59 A-C stop", "08:00 900") == [:needed]
+  expect verdicts("09:00 B-C start; 10:00 A-C stop; 11:00 B-C stop", "08:00 900") == [:needed]
+}
+
+test "a run of no length is judged at its instant" {
+  expect verdicts("09:00 B-C start; 09:00 B-C trip", "08:00 1500") == [:needed]
+  expect verdicts("09:00 B-C start; 09:00 B-C trip", "08:00 900") == [:unnecessary]
+}
+
+test "of two runs that could cover each other, only the later is unnecessary" {
+  expect verdicts(
+    "09:00 B-C start; 09:01 C-C start; 10:00 B-C stop; 10:00 C-C stop",
+    "08:00 900; 09:30 1500",
+  ) == [:needed, :unnecessary]
+}
+
+test "a replacement is neither added demand nor unnecessary" {
+  expect verdicts("08:55 A trip; {short_run}", each("08:00 900", "08:00 5000", "08:00 0", ""))
+    == [:replacement]
+}
+
+test "a run that was only needed because another tripped isn't added demand" {
+  script = "09:00 B-C start; 09:10 A trip; 11:00 B-C stop"
+  expect verdicts(script, "08:00 900") == [:replacement]
+  expect verdicts(script, "08:00 900; 10:00 1100") == [:needed]
+  expect verdicts("{script}; 09:20 C-C start", "08:00 900") == [:replacement, :replacement]
+  expect verdicts("{script}; 09:20 C-C start", "08:00 900; 10:00 1100") == [:needed, :replacement]
+}
+
+test "a swap is unnecessary only if the others could have covered it" {
+  expect verdicts("08:00 C-C running; 08:55 C-C stop; {short_run}", "08:00 1500") == [:swap]
+  expect verdicts("08:00 C-C running; 08:55 C-C stop; {short_run}", "08:00 900") == [:unnecessary]
+}
+
+test "a gap in the records leaves a start undecided" {
+  expect judged(short_run, "09:00 900", hold: 29m)[0].finding == :unknown(:no_reading(at("09:29")))
+  expect judged("09:00 B-C start", "08:00 900")[0].finding == :unknown(:still_running)
+  expect judged("08:30 B-C start; {short_run}", "08:00 900")[0].finding == :unknown(:stop_unlogged)
+  expect judged("{short_run}; 12:00 C-C stop", "08:00 1500")[0].finding
+    == :unknown(:equipment_unsure(at("09:00")))
+  expect verdicts("08:30 A-V1 close; {short_run}", "08:00 900") == [:undecided]
+}
+
+test "a shortfall decides a start, whatever else is missing" {
+  expect verdicts("09:00 B-C start", "08:00 1500") == [:needed]
+  expect verdicts(short_run, "09:15 1500") == [:needed]
+}
