@@ -2,19 +2,22 @@
 import time
 import ./attempts { Attempt, Step }
 import ./dubai
+import ./fleet { Stretch }
 import ./review { Review }
 import ./runs { Run }
 import ./shutdowns { Shutdown }
+import ./swaps { Stop }
+import ./verdicts { Finding, Judgment, Verdict }
 
-pub type Topic = start | failed_start | trip | other
+pub type Topic = start(verdict: Verdict, is_short: Bool) | failed_start | trip | other
 
 pub data Entry { at: Moment, chiller: Text, topic: Topic, headline: Text, details: List<Text> }
 
-// Returns the entries in order of time.
-pub fn of(review: Review) -> List<Entry> {
+// Returns the entries in order of time. A run that lasts no longer than `short` is called short.
+pub fn of(review: Review, short: Duration) -> List<Entry> {
   var entries = List<Entry>()
   for history in review.histories {
-    for attempt in history.attempts { entries.push(attempt_entry(history.chiller.name, attempt)) }
+    entries.append(history.attempts.filter_map(each => attempt_entry(history.chiller.name, each)))
     for index, run in history.runs {
       entries.append(gap_entries(history.chiller.name, run, review.first_event))
       if history.shutdowns[index] is some(shutdown) {
@@ -23,19 +26,81 @@ pub fn of(review: Review) -> List<Entry> {
     }
   }
 
+  entries.append(review.judgments.map(judgment => start_entry(judgment, review, short)))
   entries.sort_by(entry => entry.at)
   entries
 }
 
-fn attempt_entry(chiller: Str, attempt: Attempt) -> Entry {
+// Returns none for an attempt that started its compressor, since that is shown with its judgment.
+fn attempt_entry(chiller: Str, attempt: Attempt) -> Entry? {
   (topic, headline) = match attempt.outcome {
-    :started(_) => (Topic.start, Text("start"))
+    :started(_) => return none
     :failed(_, _) => (Topic.failed_start, "FAILED START, stalled at {stall(attempt)}")
-    :found_running(_) => (Topic.other, Text("start, though the compressor's wasn't logged"))
+    :found_running(_) => (Topic.other, Text("gap in the logs: an attempt with no compressor start"))
     :unfinished => (Topic.other, Text("start still under way when the logs end"))
   }
 
   Entry { at: attempt.began, chiller, topic, headline, details: [start_sequence(attempt)] }
+}
+
+fn start_entry(judgment: Judgment, review: Review, short: Duration) -> Entry {
+  history = review.histories[judgment.start.id.chiller]
+  run = history.runs[judgment.start.id.run]
+  :started(attempt) = run.opening else panic("only a run that started is judged")
+  day = dubai.date(judgment.start.began)
+  is_short = run.has_logged_end() and run.span.length() <= short
+  var headline = "start: {verdict(judgment.verdict)}"
+  if took_over(judgment, review, day) is some(words) { headline.add(", {words}") }
+  if is_short { headline.add(", short run of {length(run.span.length())}") }
+  Entry {
+    at: judgment.start.began,
+    chiller: history.chiller.name,
+    topic: :start(judgment.verdict, is_short),
+    headline,
+    details: [start_sequence(history.attempts[attempt]), evidence(judgment.finding, day)],
+  }
+}
+
+fn verdict(verdict: Verdict) -> Text {
+  if verdict is :unnecessary { verdict.name.upper_ascii() } else { verdict.name }
+}
+
+fn took_over(judgment: Judgment, review: Review, day: time.Date) -> Text? {
+  match judgment.start.role {
+    :replacement(trips) => {
+      "took over from {trips.map(trip => stopped(trip, "tripped", review, day)).join(" and ")}"
+    }
+    :swap(stop) => "took over from {stopped(stop, "stopped", review, day)}"
+    :extra => {
+      :short_after_trip(_, trip) = judgment.finding else return none
+      "stood in for {stopped(trip, "tripped", review, day)}"
+    }
+  }
+}
+
+fn stopped(stop: Stop, how: Str, review: Review, day: time.Date) -> Text {
+  "{review.histories[stop.id.chiller].chiller.name} ({how} {dubai.clock(stop.at, day)})"
+}
+
+fn evidence(finding: Finding, day: time.Date) -> Text {
+  match finding {
+    :covered(stretch) =>
+      "the others had enough throughout, with least to spare {balance(stretch, stretch.sure, day)}"
+    :short(stretch) => "the others fell short {balance(stretch, stretch.possible, day)}"
+    :short_after_trip(stretch, _) =>
+      "the others only fell short because of a trip, {balance(stretch, stretch.possible, day)}"
+    :unknown(:still_running) =>
+      "the others had enough so far, but it is still running when the logs end"
+    :unknown(:stop_unlogged) => "its stop is missing from the logs"
+    :unknown(:no_reading(at)) => "there is no demand reading for {dubai.clock(at, day)}"
+    :unknown(:equipment_unsure(at)) =>
+      "the logs leave in doubt what was running at {dubai.clock(at, day)}"
+  }
+}
+
+fn balance(stretch: Stretch, capacity: Int, day: time.Date) -> Text {
+  demand = stretch.demand else panic("a stretch with no reading is evidence of nothing")
+  "at {dubai.clock(stretch.span.from, day)}: demand {demand} TR, capacity {capacity} TR"
 }
 
 fn stall(attempt: Attempt) -> Text {

@@ -1,7 +1,7 @@
 import ./fixtures { log, readings, small_plant }
 
-fn entries_in(script: Str) -> List<Entry> {
-  of(review.of(small_plant(), log(script), readings(""), review.Settings {}))
+fn entries_in(script: Str, demand: Str = "") -> List<Entry> {
+  of(review.of(small_plant(), log(script), readings(demand), review.Settings {}), 1h)
 }
 
 fn headlines_in(script: Str) -> List<Text> { entries_in(script).map(entry => entry.headline) }
@@ -26,4 +26,30 @@ test "what the logs leave in doubt is pointed out" {
     .has("gap in the logs: no stop for the run from 08:00:00")
   expect headlines_in("08:00 A-C running; 09:00 A-V1 close")
     == ["found running", "a valve closed with the compressor on, so it may not be cooling"]
+}
+
+// The headline and the evidence of B's start, with A running beside it.
+fn start_of_b(script: Str, demand: Str) -> (Text, Text) {
+  entries = entries_in("08:00 A-C running; 09:00 B-C start; {script}", demand)
+  entry = entries.first_where(each => each.chiller == "B") else panic("B started")
+  (entry.headline, entry.details[1])
+}
+
+test "a start shows its verdict and the evidence" {
+  expect start_of_b("10:00 B-C stop", "08:00 900")
+    == (
+      "start: UNNECESSARY, short run of 1h00m",
+      "the others had enough throughout, with least to spare at 09:00:00: demand 900 TR, capacity 1000 TR",
+    )
+  expect start_of_b("10:01 B-C stop", "08:00 900; 09:30 1200")
+    == ("start: needed", "the others fell short at 09:30:00: demand 1200 TR, capacity 1000 TR")
+  expect start_of_b("", "") == ("start: undecided", "there is no demand reading for 09:00:00")
+}
+
+test "a start names the chiller that it took over from" {
+  expect start_of_b("08:55 A trip", "").0
+    == "start: replacement, took over from A (tripped 08:55:00)"
+  expect start_of_b("09:05 A-C stop", "").0 == "start: swap, took over from A (stopped 09:05:00)"
+  expect start_of_b("09:05 A trip", "08:00 900").0
+    == "start: replacement, stood in for A (tripped 09:05:00)"
 }

@@ -20,6 +20,7 @@ data Options {
   plant: cli.File,  // CSV with chiller, capacity_tr, valves, pumps, compressor
   demand: cli.File,  // CSV with time, demand_tr
   day: time.Date?,  // show only this day, such as 2026-07-14
+  short: Period = 1h,  // the longest run that is called short
   sequence_limit: Period = 15m,  // the longest that a start or a stop sequence may take
   swap_window: Period = 15m,  // how close a start and a stop have to be to make a swap
   recovery: Period = 1h,  // how long the plant has to do without a tripped chiller to write it off
@@ -61,7 +62,7 @@ fn run(options: Options) {
     fail Failure.bad_input("the logs go from {first_day} to {last_day}, and don't cover {day}")
   }
 
-  io.with_stdout(add => add(timeline.render(reviewed, options.day))) catch e {
+  io.with_stdout(add => add(timeline.render(reviewed, options.day, options.short))) catch e {
     fail Failure.write_failed("the output is incomplete: {e.text()}")
   }
 }

@@ -23,12 +23,14 @@ test "separate logs become one timeline" with scenarios {
   expected = """
     Tuesday 2026-07-14
 
-    09:01:00  A  start
+    09:01:00  A  start: needed
                    A-V1 open 09:01:00, A-V2 open 09:01:00, P1 on 09:02:00, compressor on 09:04:00
+                   the others fell short at 09:04:00: demand 800 TR, capacity 0 TR
     09:30:00  B  FAILED START, stalled at the valves: B-V2 didn't open
                    requested, B-V1 open 09:31:00, P1 already on, canceled 09:40:00
 
-    Compressor starts: 1
+    Compressor starts: 1 (1 needed)
+    Short runs that the others could have covered: 0
     Failed starts: 1
     Trips while running: 0
 
@@ -37,6 +39,22 @@ test "separate logs become one timeline" with scenarios {
     expect run_command(inputs) == CommandResult { stdout: expected }
     expect run_command("{inputs} valves.csv --day 2026-07-14") == CommandResult { stdout: expected }
     expect run_command("{inputs} --sequence-limit 5m").stdout.contains("timed out 09:35:00")
+  })
+}
+
+test "each option changes the judgment that it is about" with scenarios {
+  with_tool(() => {
+    write_log("valves.csv", "")
+    write_log("machines.csv", "08:00 A-C running; 09:00 B-C start; 09:25 B-C stop")
+    expect run_command(inputs).stdout.contains("could have covered: 1 (B 09:00:00)")
+    expect run_command("{inputs} --short 24m").stdout.contains("could have covered: 0\n")
+    expect run_command("{inputs} --hold 24m").stdout.contains("(1 undecided)")
+    write_log("machines.csv", "08:00 A-C running; 09:00 A-C stop; 09:20 B-C start")
+    expect run_command(inputs).stdout.contains("(1 needed)")
+    expect run_command("{inputs} --swap-window 20m").stdout.contains("(1 swap)")
+    write_log("machines.csv", "08:00 A-C running; 08:00 C-C running; 09:00 A trip; 09:20 B-C start")
+    expect run_command(inputs).stdout.contains("(1 replacement)")
+    expect run_command("{inputs} --recovery 20m").stdout.contains("(1 undecided)")
   })
 }
 

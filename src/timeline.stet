@@ -3,12 +3,13 @@ import time
 import ./dubai
 import ./entries { Entry }
 import ./review { Review }
+import ./verdicts { Verdict }
 
 const weekdays = ["Monday", "Tuesday", "Wednesday", "Thursday", "Friday", "Saturday", "Sunday"]
 
 // Shows `only_day`, or else every day on which something happened.
-pub fn render(review: Review, only_day: time.Date?) -> Text {
-  all = entries.of(review)
+pub fn render(review: Review, only_day: time.Date?, short: Duration) -> Text {
+  all = entries.of(review, short)
   if only_day is some(day) {
     return render_day(review, day, all.filter(entry => dubai.date(entry.at) == day))
   }
@@ -54,8 +55,24 @@ fn wrap(list: Str, indent: Size) -> Text {
 }
 
 fn summary(of_day: [Entry]) -> Text {
-  starts = of_day.count(entry => entry.topic is :start)
-  failures = of_day.count(entry => entry.topic is :failed_start)
-  trips = of_day.count(entry => entry.topic is :trip)
-  "Compressor starts: {starts}\nFailed starts: {failures}\nTrips while running: {trips}\n"
+  starts = of_day.count(entry => entry.topic is :start(_, _))
+  by_verdict = Verdict.all.filter_map(verdict => {
+    count = of_day.count(entry => entry.topic is :start(given, _) and given == verdict)
+    if count == 0 { none } else { some("{count} {verdict.name}") }
+  })
+
+  short_runs = of_day
+    .filter(entry => entry.topic is :start(:unnecessary, true))
+    .map(entry => "{entry.chiller} {dubai.clock(entry.at, dubai.date(entry.at))}")
+  """
+    Compressor starts: {starts}{in_brackets(by_verdict)}
+    Short runs that the others could have covered: {short_runs.size}{in_brackets(short_runs)}
+    Failed starts: {of_day.count(entry => entry.topic is :failed_start)}
+    Trips while running: {of_day.count(entry => entry.topic is :trip)}
+
+    """
+}
+
+fn in_brackets(items: [Text]) -> Text {
+  if items.is_empty() { "" } else { " ({items.join(", ")})" }
 }
