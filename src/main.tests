@@ -23,6 +23,13 @@ test "separate logs become one timeline" with scenarios {
   expected = """
     Tuesday 2026-07-14
 
+       00    02    04    06    08    10    12    14    16    18    20    22
+    A  ???????????????????????????###??????????????????????????????????????????
+    B  ????????????????????????????x???????????????????????????????????????????
+    C  ????????????????????????????.???????????????????????????????????????????
+    D  ????????????????????????????.???????????????????????????????????????????
+       . off  ? not known  # running  u unnecessary  x failed start  ! trip
+
     09:01:00  A  start: needed
                    A-V1 open 09:01:00, A-V2 open 09:01:00, P1 on 09:02:00, compressor on 09:04:00
                    the others fell short at 09:04:00: demand 800 TR, capacity 0 TR

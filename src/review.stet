@@ -8,7 +8,7 @@ import ./runs { Run }
 import ./shutdowns { Shutdown }
 import ./spans { Span }
 import ./swaps { Start }
-import ./verdicts { Judgment }
+import ./verdicts { Judgment, Verdicts }
 
 pub data Settings {
   sequence_limit: Duration = 15m,  // The longest that a start or a stop sequence may take.
@@ -29,6 +29,7 @@ pub data Review {
   last_event: Moment,
   histories: List<History>,
   judgments: List<Judgment>,  // One for each compressor start, in order.
+  unnecessary: Set<RunId>,
 }
 
 // `log` has the rows of all the logs, in any order.
@@ -50,8 +51,8 @@ pub fn of(plant: Plant, take log: List<Event>, demand: Demand, settings: Setting
   outages =
     swaps.find_replacements(edit starts, failures_in(histories), fleet, demand, settings.recovery)
   swaps.find_swaps(edit starts, fleet, settings.swap_window)
-  judgments = verdicts.judge(starts, outages, fleet, demand).judgments
-  Review { first_event, last_event, histories, judgments }
+  Verdicts { judgments, unnecessary } = verdicts.judge(starts, outages, fleet, demand)
+  Review { first_event, last_event, histories, judgments, unnecessary }
 }
 
 fn starts_in(histories: [History]) -> List<Start> {

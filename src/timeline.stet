@@ -1,5 +1,6 @@
 // Lays a review out as text, a day at a time.
 import time
+import ./chart
 import ./dubai
 import ./entries { Entry }
 import ./review { Review }
@@ -26,7 +27,7 @@ pub fn render(review: Review, only_day: time.Date?, short: Duration) -> Text {
 
 fn render_day(review: Review, day: time.Date, of_day: [Entry]) -> Text {
   width = review.histories.map(history => history.chiller.name.char_count()).max() else 0
-  var text = "{weekdays[day.weekday() - 1]} {day}\n\n"
+  var text = "{weekdays[day.weekday() - 1]} {day}\n\n{chart.render(review, day, of_day, width)}\n"
   for entry in of_day {
     margin = "{dubai.clock(entry.at, day)}  {entry.chiller.pad_end(width)}  "
     text.add("{margin}{entry.headline}\n")
