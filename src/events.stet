@@ -1,6 +1,6 @@
 // The rows of the equipment logs.
 import ./dubai
-import ./plant { Kind, Plant }
+import ./plant { Chiller, Kind, Plant }
 import ./sheet { Mistake }
 
 // Events with the same time are taken in this order. Starts come before stops, so a compressor
@@ -69,4 +69,13 @@ pub fn merge(take events: List<Event>) -> List<Event> {
   events.sort_by(event => (event.at, Int(event.action), event.tag[..]))
   events.dedup()
   events
+}
+
+// The events of one chiller's equipment. A "running" row at the very time of a compressor start
+// only confirms that start, and would otherwise read as an earlier run.
+pub fn of_chiller(log: [Event], chiller: Chiller) -> List<Event> {
+  var own = log.filter(event => chiller.uses(event.tag))
+  starts = Set.of(own.filter(event => event.action is :compressor_start).map(event => event.at))
+  own.retain(event => not (event.action is :compressor_running and starts.has(event.at)))
+  own
 }

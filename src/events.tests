@@ -1,4 +1,4 @@
-import ./fixtures { at, log }
+import ./fixtures { at, log, small_plant }
 
 test "a word's meaning depends on the equipment" {
   expect log("09:00 A start; 09:01 A-V1 OPEN; 09:02 P1 start; 09:03 A-C Start") == [
@@ -28,4 +28,9 @@ test "a row that isn't understood is refused" {
   }
 
   expect log("9am A start") fails Mistake { line: 2, .. }
+}
+
+test "a chiller's events include its shared pumps, but no echo of its start" {
+  all = log("09:00 P1 start; 09:00 P3 start; 09:01 B start; 09:05 A-C start; 09:05 A running")
+  expect of_chiller(all, small_plant().chillers[0]) == log("09:00 P1 start; 09:05 A-C start")
 }

@@ -40,8 +40,9 @@ pub fn of(plant: Plant, take log: List<Event>, demand: Demand, settings: Setting
   first_event = merged[0].at
   last_event = merged[merged.size - 1].at
   period = Span { from: first_event, until: last_event }
-  histories =
-    plant.chillers.map(chiller => { history_of(chiller, merged, settings.sequence_limit, period) })
+  histories = plant.chillers.map(chiller => {
+    history_of(chiller, events.of_chiller(merged, chiller), settings.sequence_limit, period)
+  })
 
   fleet = Fleet {
     machines: histories.map(each => Machine { capacity: each.chiller.capacity, runs: each.runs }),
@@ -75,8 +76,7 @@ fn failures_in(histories: [History]) -> List<Moment> {
     .sorted()
 }
 
-fn history_of(chiller: Chiller, log: [Event], limit: Duration, period: Span) -> History {
-  events = log.filter(event => chiller.uses(event.tag))
+fn history_of(chiller: Chiller, events: [Event], limit: Duration, period: Span) -> History {
   attempts = attempts.assemble(chiller, events, limit, period.until)
   runs = runs.assemble(events, attempts, limit, period)
   shutdowns = runs.map(run => {
