@@ -1,0 +1,179 @@
+// Checks the rules in NOTES.md on random days, against a model that replays the raw rows minute by
+// minute. The model calls none of the program's code.
+import random
+import ./fixtures { at, small_plant }
+import ./timeline
+
+const names = ["A", "B", "C", "D"]
+const capacities = [1000, 1000, 1000, 2000]
+const minutes = 240
+const hold = 30
+
+data Row { minute: Int, tag: Text, word: Text }
+data Day { rows: List<Row>, demand: List<(Int, Int)> }
+
+// A tidy day has every row, and a messy one has any rows at all.
+fn random_day(seed: u64, is_tidy: Bool) -> Day {
+  var rng = random.new(seed), day = Day { rows: [], demand: [] }, is_on = [false; 4]
+  for minute in 0..minutes {
+    if minute % 20 == 0 and (is_tidy or rng.below(5) > 0) {
+      day.demand.push((minute, 1000 * rng.below(3) + rng.below(2)))
+    }
+
+    chiller = rng.below(4)
+    name = names[chiller]
+    if is_tidy and rng.below(6) == 0 {
+      word = if not is_on[chiller] { "start" } else if rng.below(5) == 0 { "trip" } else { "stop" }
+      day.rows.push(Row { minute, tag: "{name}-C", word })
+      is_on[chiller] = not is_on[chiller]
+    }
+
+    while not is_tidy and rng.below(4) == 0 {
+      choices: List<Text> = [
+        "{name}-C start",
+        "{name}-C start",
+        "{name}-C stop",
+        "{name}-C stop",
+        "{name}-C trip",
+        "{name}-C running",
+        "{name} start",
+        "{name} stop",
+        "{name}-V1 open",
+        "{name}-V1 close",
+        "P1 start",
+        "P1 trip",
+      ]
+      (tag, word) = choices[rng.below(choices.size)].cut(' ')
+      day.rows.push(Row { minute, tag, word: word else panic("each choice has two words") })
+    }
+  }
+
+  day.rows.push(Row { minute: minutes, tag: "P2", word: "stop" })
+  day
+}
+
+fn clock(minute: Int) -> Text { "{(minute / 60).zero_pad(2)}:{(minute % 60).zero_pad(2)}" }
+
+fn minute_of(moment: Moment) -> Int { (moment - at("00:00")) / 1m }
+
+fn Day.reviewed(self) -> Review {
+  log = fixtures.rows(@rows.map(row => "{clock(row.minute)} {row.tag} {row.word}").join(";"))
+  readings = @demand.map(((minute, tons)) => "{clock(minute)} {tons}").join(";")
+  of(
+    small_plant(),
+    events.parse("time,equipment,event\n{log}", small_plant()),
+    fixtures.readings(readings, 1m * hold),
+    Settings {},
+  )
+}
+
+fn Day.times(self, chiller: Int, words: [Str]) -> List<Int> {
+  tag = "{names[chiller]}-C"
+  @rows.filter(row => row.tag == tag and words.has(row.word)).map(row => row.minute)
+}
+
+fn Day.is_running(self, chiller: Int, minute: Int) -> Bool {
+  on = @times(chiller, ["start", "running"]).last_where(each => each <= minute) else return false
+  not @times(chiller, ["stop", "trip"]).any(each => on <= each <= minute)
+}
+
+fn Day.demand_at(self, minute: Int) -> Int? {
+  @demand.last_where(((from, _)) => from <= minute < from + hold).map(((_, tons)) => tons)
+}
+
+data ModelRun { chiller: Int, from: Int, until: Int? }
+
+fn Day.run_of(self, judgment: Judgment) -> ModelRun {
+  chiller = judgment.start.id.chiller
+  from = minute_of(judgment.start.at)
+  until = @times(chiller, ["stop", "trip"]).first_where(each => each >= from)
+  ModelRun { chiller, from, until }
+}
+
+fn ModelRun.end(self) -> Int { max(@until else (minutes + 1), @from + 1) }
+
+// Whether the demand is on record and met throughout `run`, with it and `others` left out.
+fn Day.is_covered(self, run: ModelRun, others: [ModelRun]) -> Bool {
+  for minute in run.from..run.end() {
+    var capacity = 0
+    for chiller in 0..4 {
+      is_left_out = chiller == run.chiller
+        or others.any(other => other.chiller == chiller and other.from <= minute < other.end())
+      if @is_running(chiller, minute) and not is_left_out { capacity += capacities[chiller] }
+    }
+
+    tons = @demand_at(minute) else return false
+    if tons > capacity { return false }
+  }
+
+  true
+}
+
+fn Day.unnecessary_runs(self, review: Review) -> List<ModelRun> {
+  review.judgments.filter(each => each.verdict is :unnecessary).map(each => @run_of(each))
+}
+
+test "the plant would have coped without all of its unnecessary starts" (seed: u64, is_tidy: Bool) {
+  day = random_day(seed, is_tidy)
+  unnecessary = day.unnecessary_runs(day.reviewed())
+  for run in unnecessary {
+    expect run.until is not none and day.is_covered(run, unnecessary)
+  }
+}
+
+test "with whole records, no unnecessary start is missed and no finished run is undecided" (
+  seed: u64,
+) {
+  day = random_day(seed, is_tidy: true)
+  review = day.reviewed()
+  unnecessary = day.unnecessary_runs(review)
+  for judgment in review.judgments {
+    run = day.run_of(judgment)
+    if run.until is not none { expect judgment.verdict is not :undecided }
+    if judgment.verdict is :needed or (judgment.verdict is :swap and run.until is not none) {
+      expect not day.is_covered(run, unnecessary)
+    }
+  }
+}
+
+test "the first start in the hour after a trip is a replacement" (seed: u64) {
+  day = random_day(seed, is_tidy: true)
+  judgments = day.reviewed().judgments
+  for row in day.rows {
+    if row.word != "trip" { continue }
+    next = judgments.first_where(each => minute_of(each.start.at) >= row.minute) else continue
+    if minute_of(next.start.at) < row.minute + 60 { expect next.verdict == :replacement }
+  }
+}
+
+test "each compressor start has one attempt, one judgment and one line" (seed: u64, is_tidy: Bool) {
+  day = random_day(seed, is_tidy)
+  review = day.reviewed()
+  for chiller, history in review.histories {
+    var expected = day.times(chiller, ["start"])
+    expected.dedup()
+    expect history.attempts.filter_map(each => each.compressor_start()).map(minute_of) == expected
+    judged = review.judgments.filter(each => each.start.id.chiller == chiller)
+    expect judged.map(each => minute_of(each.start.at)) == expected
+  }
+
+  expect timeline.render(review, none, 1h).count("compressor on 0") == review.judgments.size
+}
+
+test "order and repeated rows don't change the timeline" (seed: u64) {
+  day = random_day(seed, is_tidy: false)
+  var rng = random.new(seed)
+  var jumbled = Day { rows: day.rows + day.rows, demand: day.demand + day.demand }
+  rng.shuffle(edit jumbled.rows)
+  rng.shuffle(edit jumbled.demand)
+  expect timeline.render(jumbled.reviewed(), none, 1h) == timeline.render(day.reviewed(), none, 1h)
+}
+
+test "the random days reach every verdict" {
+  judgments = List
+    .filled_by(20, seed => random_day(u64(seed), seed % 2 == 0))
+    .flat_map(day => day.reviewed().judgments)
+  for verdict in verdicts.Verdict.all {
+    expect judgments.count(each => each.verdict == verdict) >= 10
+  }
+}
