@@ -1,0 +1,32 @@
+#!/bin/sh
+# Reviews a year of a 20-chiller plant, with a demand reading for every minute.
+#
+# Chillers 1 to 10 run all year. Each of the others makes three 30-minute runs a day, one at a time.
+# The demand is above the base chillers' capacity from 08:00 to 16:00, which has their second run.
+set -eu
+
+awk 'BEGIN {
+  print "chiller,capacity_tr,valves,pumps,compressor" > "plant.csv"
+  print "time,equipment,event" > "events.csv"
+  print "time,demand_tr" > "demand.csv"
+  for (c = 1; c <= 20; c++) print "CH" c ",2500,V" c ",P1|P2,C" c > "plant.csv"
+  for (c = 1; c <= 10; c++) print "2026-01-01 00:00,C" c ",running" > "events.csv"
+  split("31 28 31 30 31 30 31 31 30 31 30 31", days)
+  for (month = 1; month <= 12; month++) for (d = 1; d <= days[month]; d++) {
+    day = sprintf("2026-%02d-%02d", month, d)
+    for (m = 0; m < 1440; m++) {
+      print at(m) "," (m >= 480 && m < 960 ? 26000 : 24000) + m % 7 > "demand.csv"
+    }
+    for (c = 11; c <= 20; c++) for (shift = 0; shift < 3; shift++) {
+      m = shift * 480 + (c - 11) * 48
+      event(m, "V" c, "open"); event(m, "P1", "start"); event(m + 1, "C" c, "start")
+      event(m + 31, "C" c, "stop"); event(m + 32, "P1", "stop"); event(m + 33, "V" c, "close")
+    }
+  }
+}
+function at(m) { return sprintf("%s %02d:%02d", day, m / 60, m % 60) }
+function event(m, tag, word) { print at(m) "," tag "," word > "events.csv" }'
+
+"$PROGRAM" --plant plant.csv --demand demand.csv events.csv > out
+days=$(grep -cx 'Compressor starts: 30 (10 needed, 20 unnecessary)' out)
+[ "$days" = 365 ] || { echo "only $days days have the expected summary"; exit 1; }
