@@ -39,8 +39,15 @@ pub fn find_replacements(
   demand: Demand,
   recovery: Duration,
 ) -> List<Outage> {
+  trips = stops_in(fleet, :tripped)
+  first_trip = trips.first() else return []
+  last_start = starts.last() else return trips.map(trip => whole_outage(trip, fleet))
+  calm = calm_spans(Span { from: first_trip.at, until: last_start.at }, failures, fleet, demand)
+    .filter(span => span.length() >= recovery)
+  write_offs = trips.map(trip => write_off_time(trip.at, calm, recovery))
+
   // Each of these lasts until its chiller is back, unless a start makes it up first.
-  var owed = stops_in(fleet, :tripped).map(trip => whole_outage(trip, fleet))
+  var owed = trips.map(trip => whole_outage(trip, fleet))
   var made_up = List<Outage>(), open = List<Int>(), next = 0
   for edit start in starts {
     while next < owed.size and owed[next].trip.at <= start.at {
@@ -48,10 +55,7 @@ pub fn find_replacements(
       next += 1
     }
 
-    open.retain(index => {
-      since_trip = Span { from: owed[index].trip.at, until: start.began }
-      owed[index].tons > 0 and not has_recovered(since_trip, failures, fleet, demand, recovery)
-    })
+    open.retain(index => owed[index].tons > 0 and start.began < write_offs[index])
 
     // A chiller that comes back makes up its own trip first, and then the oldest.
     var spare = Int(fleet.machines[start.id.chiller].capacity), replaced = List<Stop>()
@@ -77,37 +81,44 @@ fn is_abandoned(run: Run, recovery: Duration) -> Bool {
   run.ending is :stopped and run.span.length() < recovery
 }
 
-const never_back = Moment.from_seconds(500_000_000_000)  // Later than any log's time.
+const far_future = Moment.from_seconds(500_000_000_000)  // Later than any log's time.
 
 fn whole_outage(trip: Stop, fleet: Fleet) -> Outage {
   machine = fleet.machines[trip.id.chiller]
-  until = machine.runs.get(trip.id.run + 1)?.sure.from else never_back
+  until = machine.runs.get(trip.id.run + 1)?.sure.from else far_future
   Outage { trip, until, tons: machine.capacity }
 }
 
-// Whether the plant showed that it could do without a tripped chiller: it carried the recorded
-// demand for an unbroken `recovery`, and didn't try to start anything in that time.
-fn has_recovered(
-  since_trip: Span,
-  failures: [Moment],
-  fleet: Fleet,
-  demand: Demand,
-  recovery: Duration,
-) -> Bool {
-  var calm_since = since_trip.from
-  var next_failure = failures.partition_point(began => began < since_trip.from)
-  for stretch in fleet.stretches(since_trip, demand, Set()) {
-    while failures.get(next_failure) is some(began) and began < stretch.span.until {
-      if stretch.is_covered() and began - calm_since >= recovery { return true }
-      calm_since = max(calm_since, began)
-      next_failure += 1
+// The parts of `span` in which the plant carried the recorded demand and no failed attempt began.
+fn calm_spans(span: Span, failures: [Moment], fleet: Fleet, demand: Demand) -> List<Span> {
+  var calm = List<Span>(), since = span.from
+  var next_failure = failures.partition_point(began => began < span.from)
+  for stretch in fleet.stretches(span, demand, Set()) {
+    if not stretch.is_covered() {
+      if since < stretch.span.from { calm.push(Span { from: since, until: stretch.span.from }) }
+      since = stretch.span.until
     }
 
-    if not stretch.is_covered() { calm_since = stretch.span.until }
-    if stretch.span.until - calm_since >= recovery { return true }
+    while failures.get(next_failure) is some(began) and began < stretch.span.until {
+      if since < began { calm.push(Span { from: since, until: began }) }
+      since = max(since, began)
+      next_failure += 1
+    }
   }
 
-  false
+  calm.push(Span { from: since, until: span.until })
+  calm
+}
+
+// When the plant has shown that it can do without a tripped chiller, by staying calm for
+// `recovery`.
+fn write_off_time(trip: Moment, calm: [Span], recovery: Duration) -> Moment {
+  for span in calm[calm.partition_point(each => each.until <= trip)..] {
+    recovered = max(span.from, trip) + recovery
+    if recovered <= span.until { return recovered }
+  }
+
+  far_future
 }
 
 // Pairs each remaining start with an ordinary stop of another chiller, at most `window` before its

@@ -30,3 +30,9 @@ function event(m, tag, word) { print at(m) "," tag "," word > "events.csv" }'
 "$PROGRAM" --plant plant.csv --demand demand.csv events.csv > out
 days=$(grep -cx 'Compressor starts: 30 (10 needed, 20 unnecessary)' out)
 [ "$days" = 365 ] || { echo "only $days days have the expected summary"; exit 1; }
+
+# A trip on the first day that is never made up, so that every later start has to consider it.
+printf 'time,equipment,event\n2026-01-01 00:00:30,C1,trip\n' > trip.csv
+timeout 30 "$PROGRAM" --plant plant.csv --demand demand.csv events.csv trip.csv > out
+days=$(grep -cx 'Compressor starts: 30 (30 replacement)' out)
+[ "$days" = 365 ] || { echo "only $days days count the starts as replacements"; exit 1; }
