@@ -88,3 +88,40 @@ test "a reader that goes away ends the tool with 141" with scenarios {
     expect process.wait_for_exit(1m) == 141
   })
 }
+
+const sample: [(Str, [u8])] = embed "../sample/"
+
+test "the sample day has the summary that README.md shows" with scenarios {
+  with_tool(() => {
+    for (name, contents) in sample { write_file(name, contents) }
+    result = run_command("--plant plant.csv --demand demand.csv chillers.csv valves.csv pumps.csv")
+    expect result.stdout.lines().last_items(4) == [
+      "Compressor starts: 5 (2 needed, 1 unnecessary, 1 replacement, 1 swap)",
+      "Short runs that the others could have covered: 1 (CH-3 08:10:00)",
+      "Failed starts: 1",
+      "Trips while running: 1",
+    ]
+  })
+}
+
+// Changes one byte of one input, or cuts that input off there.
+test "damaged input is reviewed or refused, and never crashes" (
+  file: u8,
+  position: u16,
+  new_byte: u8?,
+) with scenarios {
+  with_tool(() => {
+    for (name, contents) in sample { write_file(name, contents) }
+    (name, contents) = sample[Int(file) % sample.size]
+    var damaged = copy contents
+    index = Int(position) % damaged.size
+    if new_byte is some(byte) { damaged[index] = byte } else { damaged.truncate(index) }
+    write_file(name, damaged)
+    result = run_command("--plant plant.csv --demand demand.csv chillers.csv valves.csv pumps.csv")
+    if damaged.utf8() is none {
+      expect result.exit_code == 2
+    } else {
+      expect result.exit_code == if result.stdout.is_empty() { 1 } else { 0 }
+    }
+  })
+}

@@ -59,6 +59,12 @@ pub fn judge(starts: [Start], outages: [Outage], fleet: Fleet, demand: Demand) -
     if judgment.start.role is :replacement(_) { judgment.verdict is :replacement }
   }
 
+  // No start goes unjudged, and none is called needed without a shortfall to show for it.
+  claim result.judgments.size == starts.size
+  claim every judgment in result.judgments {
+    if judgment.verdict is :needed { judgment.finding is :short(_) }
+  }
+
   var judgments = List<Judgment>(), left_out = Set<RunId>()
   for start in reverse starts {
     invariant every judgment in judgments {
