@@ -15,5 +15,21 @@ SPEC.md is a short brief. These are the choices that the owner is most likely to
 2. Leaving out all the unnecessary starts together would not have left the plant short.
 3. Replacing a tripped chiller is never counted as added demand.
 4. Each compressor start belongs to exactly one attempt.
-5. A gap in the records is never taken as evidence, for a start or against it.
+5. A gap that shows in the records is never taken as evidence, for a start or against it.
 6. The order of rows and files, and rows that were exported twice, make no difference to the timeline.
+
+## Other rules
+- A chiller with no rows is taken to be off, and the logs are taken to cover the time from their first event to their last.
+- Rows with the same time are taken with starts before stops, so a compressor that starts and trips in one second ends up off. That run is judged at its one instant.
+- A repeated start request, or one for a running chiller, doesn't begin another attempt.
+- A compressor that starts after its attempt has timed out gets a new attempt, and the old one stays failed.
+- A pump that trips during an attempt stalls it at the pumps, unless a pump of that bank then starts or the compressor starts anyway.
+- A trip that is logged within `--sequence-limit` after a compressor's stop makes that stop a trip. After a trip, further stops and trips are ignored until the next attempt.
+- A compressor that starts twice with no stop, or stops with no start, only may have been running. It is never counted as cover, and it can keep another start from being called needed. The same goes for a chiller once one of its valves closes, and before its `running` row.
+- A trip can take several starts to make up, and one large chiller can make up several trips. A chiller makes up its own trip first, and then the oldest.
+- A replacement that is stopped on purpose within `--recovery` leaves the trip open for the next start.
+- A swap pairs one start with one stop of another chiller, whatever their capacities. It is called unnecessary if the others could have covered the new run.
+- The capacity in a start's evidence leaves out later starts that were called unnecessary.
+- Demand is rounded up to a whole TR, and isn't interpolated. Two different readings for one time are refused.
+- A start is listed on the day that its attempt began. A day with nothing to list is left out, unless `--day` asks for it.
+- A pump's stop is listed with each chiller that had just stopped and could use it.
