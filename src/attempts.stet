@@ -1,6 +1,7 @@
 // Assembles one chiller's events into attempts to start it.
 import ./events { Event }
 import ./plant { Chiller }
+import ./spans { Span }
 
 pub type Progress =
   | waiting
@@ -40,6 +41,16 @@ pub fn Attempt.stall(self) -> Stage {
 
 pub fn Attempt.compressor_start(self) -> Moment? {
   if @outcome is :started(at) { at } else { none }
+}
+
+// The time for which it was under way.
+pub fn Attempt.span(self, log_end: Moment) -> Span {
+  until = match @outcome {
+    :started(at) | :failed(at, _) | :found_running(at) => at
+    :unfinished => log_end
+  }
+
+  Span { from: @began, until }
 }
 
 spec fn compressor_starts(events: [Event]) -> [Moment] {

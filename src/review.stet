@@ -49,8 +49,8 @@ pub fn of(plant: Plant, take log: List<Event>, demand: Demand, settings: Setting
   }
 
   var starts = starts_in(histories)
-  outages =
-    swaps.find_replacements(edit starts, failures_in(histories), fleet, demand, settings.recovery)
+  tries = tries_in(histories, last_event)
+  outages = swaps.find_replacements(edit starts, tries, fleet, demand, settings.recovery)
   swaps.find_swaps(edit starts, fleet, settings.swap_window)
   Verdicts { judgments, unnecessary } = verdicts.judge(starts, outages, fleet, demand)
   Review { first_event, last_event, histories, judgments, unnecessary }
@@ -69,11 +69,8 @@ fn starts_in(histories: [History]) -> List<Start> {
   starts.sorted_by(start => start.at)
 }
 
-fn failures_in(histories: [History]) -> List<Moment> {
-  histories
-    .flat_map(history => history.attempts.filter(attempt => attempt.outcome is :failed(_, _)))
-    .map(attempt => attempt.began)
-    .sorted()
+fn tries_in(histories: [History], log_end: Moment) -> List<Span> {
+  histories.flat_map(history => history.attempts.map(attempt => attempt.span(log_end)))
 }
 
 fn history_of(chiller: Chiller, events: [Event], limit: Duration, period: Span) -> History {

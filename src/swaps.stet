@@ -1,4 +1,5 @@
 // Finds the starts that took over from another chiller, after its trip or its ordinary stop.
+import ./calm
 import ./demand { Demand }
 import ./fleet { Fleet, RunId }
 import ./runs { Ending, Run }
@@ -31,10 +32,10 @@ fn stops_in(fleet: Fleet, ending: Ending) -> List<Stop> {
 }
 
 // Marks the replacements among `starts`, and returns the outages in order of their trips. `starts`
-// and `failures`, the times at which failed attempts began, have to be in order.
+// has to be in order. `tries` has the span of every attempt.
 pub fn find_replacements(
   edit starts: List<Start>,
-  failures: [Moment],
+  tries: [Span],
   fleet: Fleet,
   demand: Demand,
   recovery: Duration,
@@ -42,9 +43,9 @@ pub fn find_replacements(
   trips = stops_in(fleet, :tripped)
   first_trip = trips.first() else return []
   last_start = starts.last() else return trips.map(trip => whole_outage(trip, fleet))
-  calm = calm_spans(Span { from: first_trip.at, until: last_start.at }, failures, fleet, demand)
-    .filter(span => span.length() >= recovery)
-  write_offs = trips.map(trip => write_off_time(trip.at, calm, recovery))
+  period = Span { from: first_trip.at, until: last_start.at }
+  calm_spans = calm.spans(period, tries, fleet, demand, recovery)
+  write_offs = trips.map(trip => write_off_time(trip.at, calm_spans, recovery))
 
   // Each of these lasts until its chiller is back, unless a start makes it up first.
   var owed = trips.map(trip => whole_outage(trip, fleet))
@@ -87,27 +88,6 @@ fn whole_outage(trip: Stop, fleet: Fleet) -> Outage {
   machine = fleet.machines[trip.id.chiller]
   until = machine.runs.get(trip.id.run + 1)?.sure.from else far_future
   Outage { trip, until, tons: machine.capacity }
-}
-
-// The parts of `span` in which the plant carried the recorded demand and no failed attempt began.
-fn calm_spans(span: Span, failures: [Moment], fleet: Fleet, demand: Demand) -> List<Span> {
-  var calm = List<Span>(), since = span.from
-  var next_failure = failures.partition_point(began => began < span.from)
-  for stretch in fleet.stretches(span, demand, Set()) {
-    if not stretch.is_covered() {
-      if since < stretch.span.from { calm.push(Span { from: since, until: stretch.span.from }) }
-      since = stretch.span.until
-    }
-
-    while failures.get(next_failure) is some(began) and began < stretch.span.until {
-      if since < began { calm.push(Span { from: since, until: began }) }
-      since = max(since, began)
-      next_failure += 1
-    }
-  }
-
-  calm.push(Span { from: since, until: span.until })
-  calm
 }
 
 // When the plant has shown that it can do without a tripped chiller, by staying calm for

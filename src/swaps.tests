@@ -40,6 +40,20 @@ test "failed starts keep a trip open, but don't reopen it" {
   expect roles("09:00 A trip; 10:00 C start; 10:30 C-C start", "08:00 900") == ["C extra"]
 }
 
+test "a start that works keeps a trip open too" {
+  half_made_up = "08:00 D-C running; 08:30 B-C stop; 09:00 D trip; 09:40 B-C start; 10:10 C-C start"
+  expect roles(half_made_up, "08:00 900; 09:45 1800; 10:15 2600")
+    == ["B replaces D", "C replaces D"]
+  abandoned = "09:00 B trip; 09:40 C-C start; 09:50 C-C stop; 10:10 B-C start"
+  expect roles(abandoned, "08:00 900; 10:15 1800") == ["C replaces B", "B replaces B"]
+}
+
+test "the hour without a start is counted from the end of the last attempt" {
+  failed = "09:00 A trip; " + each("09:40 C start; 09:50 C stop", "09:35 C start")
+  expect roles("{failed}; 10:49:59 C-C start", "08:00 900") == ["C replaces A"]
+  expect roles("{failed}; 10:50 C-C start", "08:00 900") == ["C extra"]
+}
+
 test "a replacement that is soon stopped again hasn't made up the trip" {
   expect roles("09:00 A trip; 09:05 C-C start; 09:10 C-C stop; 09:40 D-C start")
     == ["C replaces A", "D replaces A"]
