@@ -27,7 +27,8 @@ SPEC.md is a short brief. These are the choices that the owner is most likely to
 - A trip that is logged within `--sequence-limit` after a compressor's stop makes that stop a trip. After a trip, further stops and trips are ignored until the next attempt.
 - A compressor that starts twice with no stop, or stops with no start, only may have been running. It is never counted as cover, and it can keep another start from being called needed. The same goes for a chiller once one of its valves closes, and before its `running` row.
 - A trip can take several starts to make up, and one large chiller can make up several trips. A chiller makes up its own trip first, and then the oldest.
-- A replacement that is stopped on purpose within `--recovery` leaves the trip open for the next start.
+- Starts take up open trips in the order that their attempts began, whichever compressor comes on first. The capacity is missing until that compressor does, so another run that was only needed meanwhile is a replacement too.
+- A replacement that is stopped on purpose within `--recovery` leaves the trip open for the next start, even if it was the tripped chiller itself.
 - A swap pairs one start with one stop of another chiller, whatever their capacities. It is called unnecessary if the others could have covered the new run.
 - The capacity in a start's evidence leaves out later starts that were called unnecessary.
 - Demand is rounded up to a whole TR, and isn't interpolated. Two different readings for one time are refused.

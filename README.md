@@ -55,7 +55,7 @@ An attempt begins with a start request, a valve opening or the compressor itself
 
 | Verdict | Meaning |
 |-|-|
-| replacement | It made up for a tripped chiller, or it was already under way and was only needed because of a trip. A trip stays open until it is made up, or the plant has done without it for `--recovery` (1h). |
+| replacement | It made up for a tripped chiller, or it was only needed while a tripped chiller's capacity was missing. A trip stays open until it is made up, or the plant has done without it for `--recovery` (1h). |
 | unnecessary | The other running chillers had enough capacity throughout its run. The run is called short up to `--short` (1h). |
 | swap | Another chiller was stopped within `--swap-window` (15m) of it. |
 | needed | At some moment the demand was more than the others could meet. Only this is added demand. |

@@ -2,11 +2,10 @@
 import time
 import ./attempts { Attempt, Step }
 import ./dubai
-import ./fleet { Stretch }
+import ./fleet { Stop, Stretch }
 import ./review { Review }
 import ./runs { Run }
 import ./shutdowns { Shutdown }
-import ./swaps { Stop }
 import ./verdicts { Finding, Judgment, Verdict }
 
 pub type Topic = start(verdict: Verdict, is_short: Bool) | failed_start | trip | other

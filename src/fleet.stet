@@ -1,7 +1,7 @@
 // Sets the capacity of the running chillers beside the recorded demand.
 import ./demand { Demand }
 import ./plant { Tons }
-import ./runs { Run }
+import ./runs { Ending, Run }
 import ./spans { Span }
 
 // The positions of a chiller in the fleet, and of a run among that chiller's.
@@ -16,6 +16,23 @@ pub data Machine { capacity: Tons, runs: List<Run> }
 pub data Fleet { machines: List<Machine> }
 
 pub fn Fleet.run(self, id: RunId) -> read Run { @machines[id.chiller].runs[id.run] }
+
+// The end of a run.
+pub data Stop { id: RunId, at: Moment }
+
+// The ends of the runs that ended in one way, in order.
+pub fn Fleet.stops(self, ending: Ending) -> List<Stop> {
+  var stops = List<Stop>()
+  for chiller, machine in @machines {
+    for run, each in machine.runs {
+      if each.ending == ending {
+        stops.push(Stop { id: RunId { chiller, run }, at: each.span.until })
+      }
+    }
+  }
+
+  stops.sorted_by(stop => stop.at)
+}
 
 // `:sure` counts the chillers that are known to be cooling, and `:possible` those that may be.
 pub type Bound = sure | possible

@@ -8,6 +8,7 @@ import ./runs { Run }
 import ./shutdowns { Shutdown }
 import ./spans { Span }
 import ./swaps { Start }
+import ./trips
 import ./verdicts { Judgment, Verdicts }
 
 pub data Settings {
@@ -50,12 +51,15 @@ pub fn of(plant: Plant, take log: List<Event>, demand: Demand, settings: Setting
 
   var starts = starts_in(histories)
   tries = tries_in(histories, last_event)
-  outages = swaps.find_replacements(edit starts, tries, fleet, demand, settings.recovery)
+  var trips = trips.of(fleet, tries, demand, settings.recovery, last_event)
+  swaps.find_replacements(edit starts, edit trips, fleet, settings.recovery)
+  starts.sort_by(start => (start.at, start.id.chiller))
   swaps.find_swaps(edit starts, fleet, settings.swap_window)
-  Verdicts { judgments, unnecessary } = verdicts.judge(starts, outages, fleet, demand)
+  Verdicts { judgments, unnecessary } = verdicts.judge(starts, trips, fleet, demand)
   Review { first_event, last_event, histories, judgments, unnecessary }
 }
 
+// Returns the starts in the order that their attempts began.
 fn starts_in(histories: [History]) -> List<Start> {
   var starts = List<Start>()
   for chiller, history in histories {
@@ -66,7 +70,7 @@ fn starts_in(histories: [History]) -> List<Start> {
     }
   }
 
-  starts.sorted_by(start => start.at)
+  starts.sorted_by(start => (start.began, start.at))
 }
 
 fn tries_in(histories: [History], log_end: Moment) -> List<Span> {

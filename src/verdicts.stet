@@ -1,9 +1,10 @@
 // Judges whether the demand required each start.
 import ./demand { Demand }
-import ./fleet { Fleet, RunId, Stretch }
+import ./fleet { Fleet, RunId, Stop, Stretch }
 import ./runs { Run }
 import ./spans { Span }
-import ./swaps { Outage, Role, Start, Stop }
+import ./swaps { Role, Start }
+import ./trips { Trip }
 
 pub type Doubt = still_running | stop_unlogged | no_reading(Moment) | equipment_unsure(Moment)
 
@@ -11,7 +12,7 @@ pub type Doubt = still_running | stop_unlogged | no_reading(Moment) | equipment_
 pub type Finding =
   | covered(Stretch)                 // The stretch with the least to spare.
   | short(Stretch)                   // The first shortfall that no trip explains.
-  | short_after_trip(Stretch, Stop)  // They would only have been short for a trip during the run.
+  | short_after_trip(Stretch, Stop)  // They would only have been short because of a trip.
   | unknown(Doubt)
 
 // Only `:needed` counts as added demand.
@@ -43,8 +44,8 @@ spec fn is_met_throughout(run: Run, fleet: Fleet, demand: Demand, left_out: Set<
 }
 
 // Judges the latest start first, and then leaves it out of the plant if it was unnecessary. So two
-// runs can't each be dismissed because of the other. `starts` and `outages` are in order of time.
-pub fn judge(starts: [Start], outages: [Outage], fleet: Fleet, demand: Demand) -> Verdicts {
+// runs can't each be dismissed because of the other. `starts` and `trips` are in order of time.
+pub fn judge(starts: [Start], trips: [Trip], fleet: Fleet, demand: Demand) -> Verdicts {
   // Without any of the unnecessary runs, the demand is still met throughout each of them.
   claim every judgment in result.judgments {
     if judgment.verdict is :unnecessary {
@@ -78,7 +79,7 @@ pub fn judge(starts: [Start], outages: [Outage], fleet: Fleet, demand: Demand) -
     spec before = left_out
     if not left_out.add(start.id) { panic("each run has one start") }
     run = fleet.run(start.id)
-    finding = examine(run, outages_during(start, run, outages), fleet, demand, left_out)
+    finding = examine(run, trips_during(start, run, trips), fleet, demand, left_out)
     verdict = verdict_for(start.role, finding)
     if verdict is not :unnecessary { left_out.swap_remove(start.id) }
 
@@ -98,26 +99,19 @@ pub fn judge(starts: [Start], outages: [Outage], fleet: Fleet, demand: Demand) -
   Verdicts { judgments, unnecessary: left_out }
 }
 
-// The outages of other chillers that tripped after this start's attempt began.
-fn outages_during(start: Start, run: Run, outages: [Outage]) -> List<Outage> {
-  later = outages[outages.partition_point(outage => outage.trip.at <= start.began)..]
-  later[..later.partition_point(outage => outage.trip.at <= run.span.until)].filter(
-    outage => outage.trip.id != start.id
+// The trips that hadn't been written off when this start's attempt began, and that may leave the
+// plant short during its run. An earlier trip can, while the start that took it up is under way.
+fn trips_during(start: Start, run: Run, trips: [Trip]) -> List<Trip> {
+  open = trips[trips.partition_point(trip => trip.written_off <= start.began)..]
+  open[..open.partition_point(trip => trip.stop.at <= run.span.until)].filter(
+    trip => trip.stop.id != start.id and not trip.is_over(run.span.from)
   )
 }
 
-fn tons_out(outages: [Outage], at: Moment) -> Int {
-  outages.sum(outage => if outage.has(at) { outage.tons } else { 0 })
-}
+fn tons_out(trips: [Trip], at: Moment) -> Int { trips.sum(trip => trip.tons_out(at)) }
 
 // `left_out` has to include the run itself.
-fn examine(
-  run: Run,
-  outages: [Outage],
-  fleet: Fleet,
-  demand: Demand,
-  left_out: Set<RunId>,
-) -> Finding {
+fn examine(run: Run, trips: [Trip], fleet: Fleet, demand: Demand, left_out: Set<RunId>) -> Finding {
   claim (result is :covered(_))
     == (run.has_logged_end() and is_met_throughout(run, fleet, demand, left_out))
 
@@ -127,7 +121,7 @@ fn examine(
       and demand.recorded(stretch.span.from) is some(tons)
       and tons
         > fleet.capacity(:possible, left_out, stretch.span.from)
-          + tons_out(outages, stretch.span.from)
+          + tons_out(trips, stretch.span.from)
   }
 
   stretches = fleet.stretches(run.span.at_least_an_instant(), demand, left_out)
@@ -137,7 +131,7 @@ fn examine(
     return :covered(tightest else panic("a run lasts at least an instant"))
   }
 
-  if find_shortfall(stretches, run.sure.at_least_an_instant(), outages) is some(finding) {
+  if find_shortfall(stretches, run.sure.at_least_an_instant(), trips) is some(finding) {
     return finding
   }
 
@@ -147,12 +141,12 @@ fn examine(
   :unknown(if stretch.demand is none { :no_reading(at) } else { :equipment_unsure(at) })
 }
 
-fn find_shortfall(stretches: [Stretch], cooling: Span, outages: [Outage]) -> Finding? {
+fn find_shortfall(stretches: [Stretch], cooling: Span, trips: [Trip]) -> Finding? {
   short = stretches.filter(stretch => cooling.has(stretch.span.from) and stretch.exceeds(0))
-  unexplained = short.first_where(stretch => stretch.exceeds(tons_out(outages, stretch.span.from)))
+  unexplained = short.first_where(stretch => stretch.exceeds(tons_out(trips, stretch.span.from)))
   if unexplained is some(stretch) { return :short(stretch) }
   first = try short.first()
-  outage = outages.first_where(outage => outage.has(first.span.from))
-    else panic("an outage explains every shortfall")
-  :short_after_trip(first, outage.trip)
+  trip = trips.first_where(trip => trip.tons_out(first.span.from) > 0)
+    else panic("a trip explains every shortfall")
+  :short_after_trip(first, trip.stop)
 }

@@ -50,6 +50,36 @@ test "a run that was only needed because another tripped isn't added demand" {
   expect verdicts("{script}; 09:20 C-C start", "08:00 900; 10:00 1100") == [:needed, :replacement]
 }
 
+// B trips, and C and then D are asked to start. D's compressor may be the quicker.
+fn race(d_starts: Str, demand: Str) -> List<Verdict> {
+  script = """
+    08:00 B-C running; 09:00 B trip; 09:58 C start; 10:01 D start; {d_starts} D-C start
+    10:05 C-C start; 12:00 C-C stop; 12:30 D-C stop
+    """
+  judged(script, demand).sorted_by(each => each.start.began).map(each => each.verdict)
+}
+
+test "the first attempt after a trip replaces it, whichever compressor comes on first" {
+  expect race(each("10:03", "10:05", "10:06"), "08:00 900; 10:04 3500") == [:replacement, :needed]
+}
+
+test "a run that was only needed until a replacement came on isn't added demand" {
+  expect race("10:03", "08:00 2000; 12:00 900") == [:replacement, :replacement]
+  expect race("10:03", "08:00 2000; 10:04 2001; 10:05 900") == [:replacement, :needed]
+  expect race("10:05", "08:00 2000; 12:00 900") == [:replacement, :unnecessary]
+}
+
+test "a tripped chiller that is restarted and soon stopped is still missing" {
+  script = "09:00 B-C start; 09:10 A trip; 09:20 A-C start; 11:00 B-C stop"
+  expect verdicts("{script}; 09:30 A-C stop", "08:00 900") == [:replacement, :replacement]
+  expect verdicts("{script}; 10:20 A-C stop", "08:00 900") == [:needed, :replacement]
+}
+
+test "a trip that was written off doesn't explain a later shortfall" {
+  expect verdicts("08:00 B-C running; 09:00 B trip; 10:00 C-C start", "08:00 900; 10:00 1800")
+    == [:needed]
+}
+
 test "a swap is unnecessary only if the others could have covered it" {
   expect verdicts("08:00 C-C running; 08:55 C-C stop; {short_run}", "08:00 1500") == [:swap]
   expect verdicts("08:00 C-C running; 08:55 C-C stop; {short_run}", "08:00 900") == [:unnecessary]
