@@ -1,16 +1,10 @@
 // Checks the rules in NOTES.md on random days, against a model that replays the raw rows minute by
 // minute. The model calls none of the program's code.
 import random
-import ./fixtures { at, small_plant }
+import ./days { Day, Row, capacities, minute_of, names }
 import ./timeline
 
-const names = ["A", "B", "C", "D"]
-const capacities = [1000, 1000, 1000, 2000]
 const minutes = 240
-const hold = 30
-
-data Row { minute: Int, tag: Text, word: Text }
-data Day { rows: List<Row>, demand: List<(Int, Int)> }
 
 // A tidy day has every row, and a messy one has any rows at all.
 fn random_day(seed: u64, is_tidy: Bool) -> Day {
@@ -52,21 +46,6 @@ fn random_day(seed: u64, is_tidy: Bool) -> Day {
   day
 }
 
-fn clock(minute: Int) -> Text { "{(minute / 60).zero_pad(2)}:{(minute % 60).zero_pad(2)}" }
-
-fn minute_of(moment: Moment) -> Int { (moment - at("00:00")) / 1m }
-
-fn Day.reviewed(self) -> Review {
-  log = fixtures.rows(@rows.map(row => "{clock(row.minute)} {row.tag} {row.word}").join(";"))
-  readings = @demand.map(((minute, tons)) => "{clock(minute)} {tons}").join(";")
-  of(
-    small_plant(),
-    events.parse("time,equipment,event\n{log}", small_plant()),
-    fixtures.readings(readings, 1m * hold),
-    Settings {},
-  )
-}
-
 fn Day.times(self, chiller: Int, words: [Str]) -> List<Int> {
   tag = "{names[chiller]}-C"
   @rows.filter(row => row.tag == tag and words.has(row.word)).map(row => row.minute)
@@ -75,10 +54,6 @@ fn Day.times(self, chiller: Int, words: [Str]) -> List<Int> {
 fn Day.is_running(self, chiller: Int, minute: Int) -> Bool {
   on = @times(chiller, ["start", "running"]).last_where(each => each <= minute) else return false
   not @times(chiller, ["stop", "trip"]).any(each => on <= each <= minute)
-}
-
-fn Day.demand_at(self, minute: Int) -> Int? {
-  @demand.last_where(((from, _)) => from <= minute < from + hold).map(((_, tons)) => tons)
 }
 
 data ModelRun { chiller: Int, from: Int, until: Int? }

@@ -1,0 +1,137 @@
+// Random days in the small plant, minute by minute, for the tests that compare it with a model.
+import random
+import ./events
+import ./fixtures { at, small_plant }
+import ./review { Review, Settings }
+
+pub const names = ["A", "B", "C", "D"]
+pub const capacities = [1000, 1000, 1000, 2000]
+const hold = 30
+
+pub data Row { minute: Int, tag: Text, word: Text }
+pub data Day { rows: List<Row>, demand: List<(Int, Int)> }
+
+fn clock(minute: Int) -> Text { "{(minute / 60).zero_pad(2)}:{(minute % 60).zero_pad(2)}" }
+
+pub fn minute_of(moment: Moment) -> Int { (moment - at("00:00")) / 1m }
+
+pub fn Day.reviewed(self) -> Review {
+  log = fixtures.rows(@rows.map(row => "{clock(row.minute)} {row.tag} {row.word}").join(";"))
+  readings = @demand.map(((minute, tons)) => "{clock(minute)} {tons}").join(";")
+  review.of(
+    small_plant(),
+    events.parse("time,equipment,event\n{log}", small_plant()),
+    fixtures.readings(readings, 1m * hold),
+    Settings {},
+  )
+}
+
+pub fn Day.demand_at(self, minute: Int) -> Int? {
+  @demand.last_where(((from, _)) => from <= minute < from + hold).map(((_, tons)) => tons)
+}
+
+pub data TrueAttempt { chiller: Int, began: Int, ended: Int, did_start: Bool }
+
+// `began` is when its attempt did, and is none if it was already on at midnight.
+pub data TrueRun { chiller: Int, began: Int?, from: Int, until: Int, did_trip: Bool }
+
+// A run that trips in the minute that it starts is judged on that minute.
+pub fn TrueRun.minutes(self) -> List<Int> {
+  List.filled_by(max(@until - @from, 1), index => @from + index)
+}
+
+// What really happened, and the whole log of it. Every run ends before the log does.
+pub data Story { day: Day, attempts: List<TrueAttempt> = [], runs: List<TrueRun> = [] }
+
+pub const last_minute = 600
+
+// The capacity that was really running, apart from the runs in `left_out`.
+pub fn Story.capacity(self, minute: Int, left_out: [TrueRun]) -> Int {
+  @runs.sum(run => {
+    if run.from <= minute < run.until and not left_out.has(run) {
+      capacities[run.chiller]
+    } else {
+      0
+    }
+  })
+}
+
+// Returns the runs that started during the day, in order.
+pub fn Story.starts(self) -> List<TrueRun> {
+  @runs.filter(run => run.began is not none).sorted_by(run => (run.from, run.chiller))
+}
+
+// Each chiller goes through whole sequences, with requests and valves, and some of them fail.
+pub fn story(seed: u64) -> Story {
+  var rng = random.new(seed), story = Story { day: Day { rows: [], demand: [] } }
+  story.log(0, "P1", "running")
+  story.log(last_minute, "P1", "stop")
+
+  // It takes a quiet day to write a trip off, and a busy one for attempts to overlap.
+  longest_rest = [20, 90, 240][rng.below(3)]
+  for chiller in 0..4 {
+    var minute = 0
+    if rng.below(2) == 0 {
+      story.log(0, "{names[chiller]}-C", "running")
+      minute = story.run(chiller, none, 0, edit rng)
+    }
+
+    loop {
+      minute += rng.between(1, longest_rest)
+      if minute > last_minute - 60 { break }
+      minute = story.attempt(chiller, minute, edit rng)
+    }
+  }
+
+  var tons = 0
+  for minute in 0..last_minute by 10 {
+    if rng.below(4) == 0 { tons = 1000 * rng.below(4) + rng.below(2) }
+    story.day.demand.push((minute, tons))
+  }
+
+  story
+}
+
+fn Story.log(edit self, minute: Int, tag: Str, word: Str) {
+  @day.rows.push(Row { minute, tag, word })
+}
+
+// Returns the minute in which the chiller is at rest again, as the next two do.
+fn Story.attempt(edit self, chiller: Int, began: Int, edit rng: random.Rng) -> Int {
+  name = names[chiller]
+  is_requested = rng.below(4) > 0
+  if is_requested { @log(began, name, "start") }
+  opened = began + if is_requested { rng.below(3) } else { 0 }
+  @log(opened, "{name}-V1", "open")
+  @log(opened + 1, "{name}-V2", "open")
+  fate = rng.below(12)
+  ended = if fate == 0 { began + 15 } else { rng.between(opened + 1, began + 15) }
+  @attempts.push(TrueAttempt { chiller, began, ended, did_start: fate > 2 })
+  match fate {
+    0 => {}  // It times out.
+    1 => @log(ended, name, "stop")
+    2 => @log(ended, name, "trip")
+    else => {
+      @log(ended, "{name}-C", "start")
+      return @run(chiller, began, ended, edit rng)
+    }
+  }
+
+  @close_valves(chiller, ended + 1)
+}
+
+fn Story.run(edit self, chiller: Int, began: Int?, from: Int, edit rng: random.Rng) -> Int {
+  name = names[chiller]
+  until = min(from + rng.below([10, 70, 400][rng.below(3)]), last_minute - 20)
+  did_trip = rng.below(4) == 0
+  @runs.push(TrueRun { chiller, began, from, until, did_trip })
+  if not did_trip and rng.below(4) > 0 { @log(max(from, until - rng.below(3)), name, "stop") }
+  @log(until, "{name}-C", if did_trip { "trip" } else { "stop" })
+  @close_valves(chiller, until + rng.below(14))
+}
+
+fn Story.close_valves(edit self, chiller: Int, minute: Int) -> Int {
+  @log(minute, "{names[chiller]}-V1", "close")
+  @log(minute + 1, "{names[chiller]}-V2", "close")
+  minute + 1
+}

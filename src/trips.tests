@@ -1,0 +1,144 @@
+// Checks every verdict of a whole day against a model that follows NOTES.md minute by minute. The
+// model works from what really happened, and calls none of the program's code.
+import ./days { Story, TrueRun, capacities, last_minute, minute_of }
+import ./verdicts { Verdict }
+
+const recovery = 60
+const swap_window = 15
+
+data ModelTrip {
+  run: TrueRun,
+  calm_minutes: Int = 0,
+  written_off: Int? = none,
+  made_up: List<(Int, Int)> = [],  // The minute in which a compressor came on, and its tons.
+}
+
+fn ModelTrip.missing(self, minute: Int) -> Int {
+  capacities[@run.chiller] - @made_up.sum(((from, tons)) => if from <= minute { tons } else { 0 })
+}
+
+fn is_soon_stopped(run: TrueRun) -> Bool { not run.did_trip and run.until - run.from < recovery }
+
+data Model { trips: List<ModelTrip> = [], replacements: List<TrueRun> = [] }
+
+fn model_of(story: Story) -> Model {
+  var model = Model {}
+  starts = story.starts()
+  for minute in 0..last_minute {
+    for run in story.runs {
+      if run.did_trip and run.until == minute { model.trips.push(ModelTrip { run }) }
+    }
+
+    for run in starts {
+      if run.began == minute { model.take_up_trips(run) }
+    }
+
+    is_calm = not story.attempts.any(attempt => attempt.began <= minute < attempt.ended)
+      and story.day.demand_at(minute) is some(tons)
+      and tons <= story.capacity(minute, [])
+    for edit trip in model.trips {
+      trip.calm_minutes = if is_calm { trip.calm_minutes + 1 } else { 0 }
+      if trip.calm_minutes == recovery { trip.written_off = trip.written_off else (minute + 1) }
+    }
+  }
+
+  model
+}
+
+fn Model.take_up_trips(edit self, run: TrueRun) {
+  var spare = capacities[run.chiller]
+  for is_own in [true, false] {
+    for edit trip in @trips {
+      if (trip.run.chiller == run.chiller) != is_own or trip.written_off is not none { continue }
+      tons = min(spare, trip.missing(last_minute))
+      if tons == 0 { continue }
+      spare -= tons
+      @replacements.push_unique(run)
+      if not is_soon_stopped(run) { trip.made_up.push((run.from, tons)) }
+    }
+  }
+}
+
+// The capacity that is missing during `run`, for trips that weren't written off before it began.
+fn Model.missing(self, story: Story, run: TrueRun, minute: Int) -> Int {
+  @trips.sum(trip => {
+    is_back = story.runs.any(other => {
+      other.chiller == trip.run.chiller
+        and trip.run.until < other.from <= minute
+        and not is_soon_stopped(other)
+    })
+
+    is_history = trip.written_off is some(off) and run.began is some(began) and off <= began
+    if trip.run == run or minute < trip.run.until or is_back or is_history {
+      0
+    } else {
+      trip.missing(minute)
+    }
+  })
+}
+
+// `left_out` has the run itself, and the later starts that were unnecessary.
+fn Model.verdict(self, story: Story, run: TrueRun, left_out: [TrueRun], is_swap: Bool) -> Verdict {
+  if @replacements.has(run) { return :replacement }
+  var is_short = false, is_needed = false
+  for minute in run.minutes() {
+    demand = story.day.demand_at(minute) else panic("a story has all its readings")
+    shortfall = demand - story.capacity(minute, left_out)
+    if shortfall <= 0 { continue }
+    is_short = true
+    is_needed = is_needed or shortfall > @missing(story, run, minute)
+  }
+
+  if not is_short { return :unnecessary }
+  if is_swap { :swap } else if is_needed { :needed } else { :replacement }
+}
+
+// Each start, in order, takes the earliest stop near it that is still free.
+fn Model.swaps(self, story: Story) -> List<TrueRun> {
+  var free = story.runs.filter(run => not run.did_trip).sorted_by(run => run.until)
+  var swaps = List<TrueRun>()
+  for run in story.starts() {
+    if @replacements.has(run) { continue }
+    began = run.began else panic("a start has an attempt")
+    index = free.find_where(other => {
+      other.chiller != run.chiller
+        and began - swap_window <= other.until <= run.from + swap_window
+        and other.from < run.from
+        and other.until < run.until
+    }) else continue
+
+    free.remove(index)
+    swaps.push(run)
+  }
+
+  swaps
+}
+
+fn expected_verdicts(story: Story) -> List<(Int, Int, Verdict)> {
+  model = model_of(story)
+  swaps = model.swaps(story)
+  var expected = List<(Int, Int, Verdict)>(), unnecessary = List<TrueRun>()
+  for run in reverse story.starts() {
+    verdict = model.verdict(story, run, unnecessary + [run], swaps.has(run))
+    if verdict is :unnecessary { unnecessary.push(run) }
+    expected.push((run.from, run.chiller, verdict))
+  }
+
+  expected.reversed()
+}
+
+test "every start of a whole day gets the model's verdict" (seed: u64) {
+  story = days.story(seed)
+  given = story.day.reviewed().judgments.map(each => {
+    (minute_of(each.start.at), each.start.id.chiller, each.verdict)
+  })
+
+  expect given == expected_verdicts(story)
+}
+
+test "the whole days reach every way that a trip can end" {
+  trips = List.filled_by(30, seed => days.story(u64(seed))).flat_map(story => model_of(story).trips)
+  expect trips.count(trip => trip.made_up.size == 1) >= 10
+  expect trips.count(trip => trip.made_up.size > 1) >= 5
+  expect trips.count(trip => trip.made_up.is_empty() and trip.written_off is not none) >= 5
+}
