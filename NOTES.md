@@ -23,6 +23,7 @@ SPEC.md is a short brief. These are the choices that the owner is most likely to
 - Rows with the same time are taken with starts before stops, so a compressor that starts and trips in one second ends up off. That run is judged at its one instant.
 - A repeated start request, or one for a running chiller, doesn't begin another attempt.
 - A compressor that starts after its attempt has timed out gets a new attempt, and the old one stays failed.
+- A failed start got past the pumps if a pump of each bank ran at some time once its valves were all open, even if that pump then stopped.
 - A pump that trips during an attempt stalls it at the pumps, unless a pump of that bank then starts or the compressor starts anyway.
 - A trip that is logged within `--sequence-limit` after a compressor's stop makes that stop a trip. After a trip, further stops and trips are ignored until the next attempt.
 - A compressor that starts twice with no stop, or stops with no start, only may have been running. It is never counted as cover, and it can keep another start from being called needed. The same goes for a chiller once one of its valves closes, and before its `running` row.

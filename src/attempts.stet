@@ -5,7 +5,7 @@ import ./spans { Span }
 
 pub type Progress =
   | waiting
-  | already(Text)  // This tag was open or running before the attempt began.
+  | already(Text)  // This tag was open or running before the attempt needed it.
   | done(Text, Moment)
   | tripped(Text, Moment)
 
@@ -82,7 +82,7 @@ pub fn assemble(
       current = equipment.new_attempt(chiller, event.at)
     }
 
-    if edit current is some(attempt) { attempt.record(event) }
+    if edit current is some(attempt) { attempt.record(event, equipment) }
     if current is some(attempt) and outcome_of(event) is some(outcome) {
       attempts.push(Attempt { ..attempt, outcome })
       current = none
@@ -115,21 +115,32 @@ fn Attempt.timed_out(self, limit: Duration) -> Attempt {
   Attempt { ..self, outcome: :failed(@began + limit, :timed_out) }
 }
 
-// An ordinary pump stop doesn't undo a step, because a failed start turns its pump off again, and
-// that isn't where it stalled.
-fn Attempt.record(edit self, event: Event) {
+// A pump counts if it runs at some time once the valves are all open. An ordinary stop after that
+// doesn't undo its step, because a failed start turns its pump off again, and that isn't where it
+// stalled.
+fn Attempt.record(edit self, event: Event, equipment: Equipment) {
   if event.action is :start_request and event.at == @began { @is_requested = true }
+  was_at_valves = @stall() is :valves
   for edit step in @valves {
     if event.action is :valve_open and step.tags.has(event.tag) and not step.is_ready() {
       step.progress = :done(event.tag, event.at)
     }
   }
 
+  if was_at_valves and @stall() is not :valves { @forget_stopped_pumps(equipment) }
   for edit step in @pumps {
     if not step.tags.has(event.tag) { continue }
     if event.action is :pump_trip { step.progress = :tripped(event.tag, event.at) }
     if event.action is :pump_start and step.progress is not :done(_, _) {
       step.progress = :done(event.tag, event.at)
+    }
+  }
+}
+
+fn Attempt.forget_stopped_pumps(edit self, equipment: Equipment) {
+  for edit step in @pumps {
+    if step.progress is :already(tag) | :done(tag, _) and not equipment.active.has(tag) {
+      step = equipment.new_step(step.tags)
     }
   }
 }

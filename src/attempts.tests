@@ -1,3 +1,4 @@
+import random
 import ./fixtures { at, log, small_plant }
 
 // Chiller A's attempts, in logs that go on until noon.
@@ -40,6 +41,13 @@ test "a failed attempt stalls at the first stage that it didn't get through" {
   expect only_attempt("{valves_open}; 09:03 P1 start; 09:08 P1 stop").stall() == :compressor
 }
 
+test "a pump that stopped before the valves were open doesn't count" {
+  stopped = "{valves_open}; {each("08:00", "09:00:30")} P1 start; 09:01:30 P1 stop; 09:10 A stop"
+  expect only_attempt(stopped).stall() == :pumps
+  expect only_attempt("{stopped}; {each("08:00", "09:01", "09:03")} P2 start").stall()
+    == :compressor
+}
+
 test "a pump trip stalls the attempt until another pump starts" {
   tripped = "08:00 P1 start; {valves_open}; 09:03 P2 start; 09:04 P2 trip"
   expect only_attempt(tripped).stall() == :pumps
@@ -62,4 +70,73 @@ test "a compressor that starts too late, or twice, has an attempt of its own" {
   expect attempts.map(attempt => attempt.outcome)
     == [:failed(at("09:15"), :timed_out), :started(at("09:15:01")), :started(at("09:16"))]
   expect attempts[1].valves[0].progress == :already("A-V1")
+}
+
+// Chiller D is asked to start in minute 2 and canceled in minute 8. Its valves and pumps change at
+// random before, during and after that, and often in the same minute.
+type Minute = Int where 0 <= it <= 9
+type Pump = p1 | p2 | p3
+type PumpWord = start | stop | trip
+data PumpRow { minute: Minute, word: PumpWord, pump: Pump }
+
+// Whether the attempt got through a bank of pumps, given the minute in which its valves were open.
+// It follows NOTES.md and calls none of the program's code.
+fn has_pump(rows: [PumpRow], bank: [Pump], all_open: Int) -> Bool {
+  own = rows.filter(row => bank.has(row.pump))
+  last_trip =
+    own.filter(row => row.word is :trip and 2 <= row.minute < 8).map(row => row.minute).max()
+  if last_trip is some(tripped)
+      and not own.any(row => row.word is :start and tripped < row.minute <= 8) {
+    return false
+  }
+
+  own.any(on => {
+    on.word is :start and on.minute <= 8 and not own.any(off => {
+      off.pump == on.pump and off.word is not :start and on.minute <= off.minute < all_open
+    })
+  })
+}
+
+fn expect_stall(first: Minute?, second: Minute?, pumps: [PumpRow]) -> Stage {
+  var script = "09:02 D start; 09:08 D stop"
+  for row in pumps {
+    script.add("; 09:0{row.minute} {row.pump.name.upper_ascii()} {row.word.name}")
+  }
+
+  // A valve that opens before the request was left open by an attempt long before.
+  var all_open = 2
+  for (tag, opening) in [("D-V1", first), ("D-V2", second)] {
+    all_open = max(all_open, opening else 9)
+    minute = opening else continue
+    script.add("; {if minute < 2 { "07" } else { "09" }}:0{minute} {tag} open")
+  }
+
+  expected = if all_open > 8 {
+    Stage.valves
+  } else if has_pump(pumps, [:p1, :p2], all_open) and has_pump(pumps, [:p3], all_open) {
+    :compressor
+  } else {
+    :pumps
+  }
+
+  attempts = assemble(small_plant().chillers[3], log(script), 15m, at("12:00"))
+  attempt = attempts.first_where(each => each.began == at("09:02")) else panic("it was requested")
+  expect (script, attempt.outcome, attempt.stall())
+    == (script, :failed(at("09:08"), :canceled), expected)
+  expected
+}
+
+test "a failed start stalls where the model says" (seed: u64) {
+  var rng = random.new(seed), seen = Set<Stage>()
+  for _ in 0..100 {
+    pumps = List.filled_by(rng.below(10), _ => PumpRow {
+      minute: rng.below(10),
+      word: [PumpWord.start, :start, :start, :start, :stop, :stop, :trip][rng.below(7)],
+      pump: Pump.all[rng.below(3)],
+    })
+
+    seen.add(expect_stall(Minute.of(rng.below(11)), Minute.of(rng.below(8)), pumps))
+  }
+
+  expect seen.size == Stage.all.size
 }
