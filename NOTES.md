@@ -8,6 +8,7 @@ SPEC.md is a short brief. These are the choices that the owner is most likely to
 - **Can a replacement be unnecessary?** We never call it that, but the timeline says when the others could have covered it.
 - **What if two runs could each have been covered by the other?** Only the later start is called unnecessary.
 - **Does a start need a pump of its own?** We assume not: a shared pump that is already running will do.
+- **Does a start request for a running chiller mean that its stop was lost?** Not by itself. We take it for a repeat, and go on counting the chiller as cover.
 - **Is nameplate capacity enough?** We assume so. Nothing is taken off for hot weather, or kept in reserve.
 
 ## Rules that must always hold
@@ -26,7 +27,9 @@ SPEC.md is a short brief. These are the choices that the owner is most likely to
 - A failed start got past the pumps if a pump of each bank ran at some time once its valves were all open, even if that pump then stopped.
 - A pump that trips during an attempt stalls it at the pumps, unless a pump of that bank then starts or the compressor starts anyway.
 - A trip that is logged within `--sequence-limit` after a compressor's stop makes that stop a trip. After a trip, further stops and trips are ignored until the next attempt.
-- A compressor that starts twice with no stop, or stops with no start, only may have been running. It is never counted as cover, and it can keep another start from being called needed. The same goes for a chiller once one of its valves closes, and before its `running` row.
+- A compressor that starts twice with no stop, or stops with no start, only may have been running. It is never counted as cover, and it can keep another start from being called needed. The same goes for a chiller before its `running` row.
+- A chiller is in the same doubt from a stop request that its compressor's stop doesn't follow within `--sequence-limit`, and once one of its valves closes. If neither a stop nor a request goes with that valve, the doubt begins `--sequence-limit` earlier.
+- If a valve opens during a run, or one of those signs comes after a start request, the stop could have been at any time, and the whole run is in doubt. A valve's first opening may be logged up to `--sequence-limit` late. Pumps never put a run in doubt.
 - A trip can take several starts to make up, and one large chiller can make up several trips. A chiller makes up its own trip first, and then the oldest.
 - Starts take up open trips in the order that their attempts began, whichever compressor comes on first. The capacity is missing until that compressor does, so another run that was only needed meanwhile is a replacement too.
 - A replacement that is stopped on purpose within `--recovery` leaves the trip open for the next start, even if it was the tripped chiller itself.

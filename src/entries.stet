@@ -2,6 +2,7 @@
 import time
 import ./attempts { Attempt, Step }
 import ./dubai
+import ./events { Event }
 import ./fleet { Stop, Stretch }
 import ./review { Review }
 import ./runs { Run }
@@ -197,11 +198,26 @@ fn gap_entries(chiller: Str, run: Run, first_event: Moment) -> List<Entry> {
   } else if run.ending is :unlogged {
     since = dubai.clock(run.sure.from, dubai.date(run.span.until))
     notes.push((run.span.until, "gap in the logs: no stop for the run from {since}"))
-  } else if run.sure.until < run.span.until {
-    notes.push((run.sure.until, "a valve closed with the compressor on, so it may not be cooling"))
+  } else if run.stop_sign is some(sign) {
+    notes.push((sign.at, stop_sign_note(sign, run)))
   }
 
   notes.map(((at, headline)) => Entry { at, chiller, topic: :other, headline, details: [] })
+}
+
+fn stop_sign_note(sign: Event, run: Run) -> Text {
+  if sign.action is :valve_close and run.sure.until == sign.at {
+    return "a valve closed with the compressor on, so it may not be cooling"
+  }
+
+  missing = match sign.action {
+    :stop_request => Text("no stop after its stop request")
+    :valve_close => "no stop before {sign.tag} closed"
+    else => "no stop before {sign.tag} opened again"
+  }
+
+  since = dubai.clock(run.sure.until, dubai.date(sign.at))
+  "gap in the logs: {missing}, so it may have been off since {since}"
 }
 
 fn length(duration: Duration) -> Text {

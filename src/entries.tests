@@ -24,8 +24,18 @@ test "what the logs leave in doubt is pointed out" {
   ]
   expect headlines_in("08:00 A-C start; 09:00 A-C start")
     .has("gap in the logs: no stop for the run from 08:00:00")
-  expect headlines_in("08:00 A-C running; 09:00 A-V1 close")
-    == ["found running", "a valve closed with the compressor on, so it may not be cooling"]
+  expect headlines_in("08:00 A-C running; 09:00 A-V1 close; 09:01 A-C stop")
+    == ["found running", "a valve closed with the compressor on, so it may not be cooling", "stop"]
+}
+
+test "a sign of a lost stop is pointed out, with the time from which the run is in doubt" {
+  (row, missing, since) = each(
+    ("09:00 A stop", "no stop after its stop request", "09:00:00"),
+    ("09:00 A-V1 close", "no stop before A-V1 closed", "08:45:00"),
+    ("09:00 A-V1 open", "no stop before A-V1 opened again", "08:00:00"),
+  )
+  expect headlines_in("08:00 A-C running; {row}")
+    == ["found running", "gap in the logs: {missing}, so it may have been off since {since}"]
 }
 
 // The headline and the evidence of B's start, with A running beside it.

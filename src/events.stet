@@ -79,3 +79,9 @@ pub fn of_chiller(log: [Event], chiller: Chiller) -> List<Event> {
   own.retain(event => not (event.action is :compressor_running and starts.has(event.at)))
   own
 }
+
+// The events from `first` to `last`, including both. `events` has to be in order.
+pub fn between(events: [Event], first: Moment, last: Moment) -> [Event] {
+  onward = events[events.partition_point(event => event.at < first)..]
+  onward[..onward.partition_point(event => event.at <= last)]
+}

@@ -1,6 +1,6 @@
 // Assembles one chiller's events into the runs of its compressor.
 import ./attempts { Attempt }
-import ./events { Event }
+import ./events { Event, between }
 import ./spans { Span }
 
 pub type Opening = started(attempt: Size) | found_running | unlogged
@@ -8,7 +8,13 @@ pub type Ending = stopped | tripped | unlogged | still_running
 
 // With complete logs the two spans are the same. Where a row is missing, `span` is as long as the
 // run could have been, and `sure` is the part in which the chiller is known to have been cooling.
-pub data Run { span: Span, sure: Span, opening: Opening, ending: Ending }
+pub data Run {
+  span: Span,
+  sure: Span,
+  opening: Opening,
+  ending: Ending,
+  stop_sign: Event? = none,  // The first row to suggest a stop that the compressor didn't log.
+}
 
 pub fn Run.has_logged_end(self) -> Bool { @ending is :stopped | :tripped }
 
@@ -40,6 +46,11 @@ pub fn assemble(events: [Event], attempts: [Attempt], limit: Duration, log: Span
     }
   }
 
+  for edit run in runs {
+    during = between(events, run.sure.from, run.span.until - 1us)
+    run.heed_stop_signs(during, opened_valves(run, attempts), limit)
+  }
+
   runs
 }
 
@@ -51,9 +62,6 @@ fn Run.record(edit self, event: Event) {
       @end(event.at, :unlogged)
       @sure.until = @sure.from
     }
-
-    // A chiller can't cool through a closed valve, and this may be the only sign of a lost stop.
-    :valve_close => @sure.until = min(@sure.until, event.at)
     else => {}
   }
 }
@@ -62,6 +70,52 @@ fn Run.end(edit self, at: Moment, ending: Ending) {
   @span.until = at
   @sure.until = min(@sure.until, at)
   @ending = ending
+}
+
+// The valves that were known to be open when the run started.
+fn opened_valves(run: Run, attempts: [Attempt]) -> List<Text> {
+  :started(attempt) = run.opening else return []
+  attempts[attempt].valves.filter(step => step.is_ready()).flat_map(step => step.tags)
+}
+
+// Cuts the sure part of a run back to the earliest time at which it may have stopped unlogged.
+// `during` has the events of the run.
+fn Run.heed_stop_signs(edit self, during: [Event], opened: [Text], limit: Duration) {
+  sign = during.first_where(event => @is_stop_sign(event, during, opened, limit)) else return
+  @sure.until = max(@sure.from, min(@sure.until, @earliest_stop(sign, during, limit)))
+  @stop_sign = sign
+}
+
+fn Run.is_stop_sign(self, event: Event, during: [Event], opened: [Text], limit: Duration) -> Bool {
+  match event.action {
+    :stop_request => not @ends_soon_after(event, during, limit)
+    :valve_close => true  // A chiller can't cool through a closed valve.
+
+    // A valve's log may lag behind the compressor's, but only once and not for long.
+    :valve_open =>
+      event.at > @sure.from + limit or (event.at > @sure.from and opened.has(event.tag))
+    else => false
+  }
+}
+
+// Whether the compressor's logged stop belongs to the same stop sequence as `event`.
+fn Run.ends_soon_after(self, event: Event, during: [Event], limit: Duration) -> Bool {
+  @has_logged_end()
+    and @span.until <= event.at + limit
+    and not between(during, event.at + 1us, @span.until)
+      .any(later => later.action is :start_request | :valve_open)
+}
+
+fn Run.earliest_stop(self, sign: Event, during: [Event], limit: Duration) -> Moment {
+  if sign.action is :valve_close and @ends_soon_after(sign, during, limit) { return sign.at }
+
+  // If it was being started again, the logs have lost the whole of its stop sequence.
+  was_asked_to_start =
+    between(during, @sure.from + 1us, sign.at).any(event => event.action is :start_request)
+  if was_asked_to_start or sign.action is :valve_open { return @sure.from }
+
+  // A compressor stops after the request, and before its valves close.
+  if sign.action is :stop_request { sign.at } else { sign.at - limit }
 }
 
 // The latest time at which the compressor is known to have been off, and how the run or the attempt

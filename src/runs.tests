@@ -62,5 +62,34 @@ test "a run whose start is missing may go back to when it was last known to be o
 }
 
 test "a run isn't sure after one of its valves has closed" {
-  expect only_run("09:00 A-C start; 10:00 A-V1 close").sure == span("09:00", "10:00")
+  expect only_run("09:00 A-C start; 10:00 A-V1 close; 10:15 A-C stop").sure
+    == span("09:00", "10:00")
+}
+
+test "a stop that is missing may have come a whole sequence before its valve closed" {
+  expect only_run("09:00 A-C start; 10:00 A-V1 close; " + each("", "10:15:01 A-C stop")).sure
+    == span("09:00", "09:45")
+}
+
+test "a run isn't sure after a stop request, unless its stop follows" {
+  requested = "09:00 A-C start; 10:00 A stop"
+  expect only_run("{requested}; 10:15 A-C stop").sure == span("09:00", "10:15")
+  rest = each("", "10:03 A-V1 close", "10:15:01 A-C stop", "10:05 A start; 10:10 A-C stop")
+  expect only_run("{requested}; {rest}").sure == span("09:00", "10:00")
+}
+
+test "a run that is started again is never sure, if nothing shows when it stopped" {
+  again = each(
+    "09:15:01 A-V2 open",
+    "09:05 A-V1 open",
+    "11:00 A start; 11:10 A stop",
+    "11:00 A start; 11:10 A-V1 close",
+  )
+  expect only_run("08:59 A-V1 open; 09:00 A-C start; {again}").sure.length() == 0s
+}
+
+test "a repeated request, or a valve that is logged a little late, isn't a lost stop" {
+  harmless = each("10:00 A start", "09:15 A-V2 open")
+  expect only_run("08:59 A-V1 open; 09:00 A-C start; {harmless}; 10:59 A stop; 11:00 A-C stop").sure
+    == span("09:00", "11:00")
 }

@@ -1,6 +1,6 @@
 // Rebuilds the sequence that followed a compressor's stop or trip.
 import ./attempts { Attempt }
-import ./events { Event }
+import ./events { Event, between }
 import ./plant { Chiller }
 import ./runs { Run }
 
@@ -39,10 +39,4 @@ pub fn of(
     pumps,
     valves,
   }
-}
-
-// Includes both ends.
-fn between(events: [Event], first: Moment, last: Moment) -> [Event] {
-  onward = events[events.partition_point(event => event.at < first)..]
-  onward[..onward.partition_point(event => event.at <= last)]
 }

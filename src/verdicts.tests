@@ -94,6 +94,14 @@ test "a gap in the records leaves a start undecided" {
   expect verdicts("08:30 A-V1 close; {short_run}", "08:00 900") == [:undecided]
 }
 
+test "a chiller that was told to stop isn't cover, though its stop is missing" {
+  script = """
+    08:00 B-C running; 09:00 B stop; 13:00 B start; 13:01 B-V1 open; 13:10 B stop; 13:11 B-V1 close
+    """
+  expect verdicts("{script}; 10:00 C-C start; 10:30 C-C stop", "08:00 1800") == [:undecided]
+  expect verdicts("{script}; 08:10 C-C start; 08:40 C-C stop", "08:00 1800") == [:unnecessary]
+}
+
 test "a shortfall decides a start, whatever else is missing" {
   expect verdicts("09:00 B-C start", "08:00 1500") == [:needed]
   expect verdicts(short_run, "09:15 1500") == [:needed]
