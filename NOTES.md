@@ -22,11 +22,11 @@ SPEC.md is a short brief. These are the choices that the owner is most likely to
 ## Other rules
 - A chiller with no rows is taken to be off, and the logs are taken to cover the time from their first event to their last.
 - Rows with the same time are taken with starts before stops, so a compressor that starts and trips in one second ends up off. That run is judged at its one instant.
-- A repeated start request, or one for a running chiller, doesn't begin another attempt.
+- A repeated start request, or one for a running chiller, doesn't begin another attempt. Nor does a valve's repeated opening. After any row of a stop sequence, either does.
 - A compressor that starts after its attempt has timed out gets a new attempt, and the old one stays failed.
 - A failed start got past the pumps if a pump of each bank ran at some time once its valves were all open, even if that pump then stopped.
 - A pump that trips during an attempt stalls it at the pumps, unless a pump of that bank then starts or the compressor starts anyway.
-- A trip that is logged within `--sequence-limit` after a compressor's stop makes that stop a trip. After a trip, further stops and trips are ignored until the next attempt.
+- A trip that is logged within `--sequence-limit` after a compressor's stop makes that stop a trip. One that soon after a failed attempt is part of that attempt. After a trip, further stops and trips are ignored until the next attempt.
 - A compressor that starts twice with no stop, or stops with no start, only may have been running. It is never counted as cover, and it can keep another start from being called needed. The same goes for a chiller before its `running` row.
 - A chiller is in the same doubt from a stop request that its compressor's stop doesn't follow within `--sequence-limit`, and once one of its valves closes. If neither a stop nor a request goes with that valve, the doubt begins `--sequence-limit` earlier.
 - If a valve opens during a run, or one of those signs comes after a start request, the stop could have been at any time, and the whole run is in doubt. A valve's first opening may be logged up to `--sequence-limit` late. Pumps never put a run in doubt.

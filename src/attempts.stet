@@ -145,24 +145,35 @@ fn Attempt.forget_stopped_pumps(edit self, equipment: Equipment) {
   }
 }
 
-// What the logs have shown so far. `active` has the open valves and the running pumps.
-type Equipment { active: Set<Text> = Set(), is_running: Bool = false }
+// What the logs have shown so far.
+type Equipment {
+  active: Set<Text> = Set(),  // The open valves and the running pumps.
+  opened: Set<Text> = Set(),  // The valves that have opened since the last sign of a stop.
+  is_running: Bool = false,   // The compressor came on, with no sign of a stop since.
+}
 
 fn Equipment.record(edit self, event: Event) {
   match event.action {
     :valve_open | :pump_start => @active.add(event.tag)
     :valve_close | :pump_stop | :pump_trip => @active.swap_remove(event.tag)
     :compressor_start | :compressor_running => @is_running = true
-    :compressor_stop | :trip => @is_running = false
-    :start_request | :stop_request => {}
+    :compressor_stop | :trip | :start_request | :stop_request => {}
   }
+
+  // Any row of a stop sequence will do, or losing the others would hide the next attempt.
+  if event.action is :stop_request | :compressor_stop | :trip | :valve_close {
+    @is_running = false
+    @opened.clear()
+  }
+
+  if event.action is :valve_open { @opened.add(event.tag) }
 }
 
 // A pump never begins an attempt, since it may be starting for another chiller.
 fn Equipment.begins_attempt(self, event: Event) -> Bool {
   if event.action is :compressor_start { return true }
   if @is_running { return false }
-  event.action is :start_request or (event.action is :valve_open and not @active.has(event.tag))
+  event.action is :start_request or (event.action is :valve_open and not @opened.has(event.tag))
 }
 
 fn Equipment.new_attempt(self, chiller: Chiller, began: Moment) -> Attempt {

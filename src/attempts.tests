@@ -34,6 +34,13 @@ test "a valve or the compressor can begin an attempt, but a shared pump can't" {
   expect attempts_in("00:00 A-C running; 00:00 A-V1 open; 09:00 A start").is_empty()
 }
 
+test "a stop sequence that has lost rows doesn't hide the next attempt" {
+  stopped = "07:00 A-V1 open; 07:05 A-C start; 08:00 " + each("A stop", "A-C trip", "A-V2 close")
+  expect attempts_in("{stopped}; 09:00 {each("A start", "A-V1 open")}").map(each => each.began)
+    == [at("07:00"), at("09:00")]
+  expect only_attempt("07:00 A-V1 open; 09:00 A-V1 open").began == at("07:00")
+}
+
 test "a failed attempt stalls at the first stage that it didn't get through" {
   expect only_attempt("09:00 A start; 09:01 A-V1 open; 09:02 P1 start").stall() == :valves
   expect only_attempt("08:00 P1 start; 08:30 P1 stop; {valves_open}").stall() == :pumps

@@ -47,7 +47,7 @@ pub fn assemble(events: [Event], attempts: [Attempt], limit: Duration, log: Span
   }
 
   for edit run in runs {
-    during = between(events, run.sure.from, run.span.until - 1us)
+    during = between(events, run.sure.from, run.span.until)
     run.heed_stop_signs(during, opened_valves(run, attempts), limit)
   }
 
@@ -89,7 +89,7 @@ fn Run.heed_stop_signs(edit self, during: [Event], opened: [Text], limit: Durati
 fn Run.is_stop_sign(self, event: Event, during: [Event], opened: [Text], limit: Duration) -> Bool {
   match event.action {
     :stop_request => not @ends_soon_after(event, during, limit)
-    :valve_close => true  // A chiller can't cool through a closed valve.
+    :valve_close => event.at < @span.until  // A chiller can't cool through a closed valve.
 
     // A valve's log may lag behind the compressor's, but only once and not for long.
     :valve_open =>
@@ -145,9 +145,10 @@ fn record_stop_at_rest(
   log_start: Moment,
 ) {
   rest = last_rest(runs, begun)
-  if rest is some(known) and (known.is_after_trip or event.at <= known.ended + limit) {
+  if rest is some(known) and known.is_after_trip { return }
+  if rest is some(known) and event.action is :trip and event.at <= known.ended + limit {
     // An alarm is often logged a moment after the stop that it caused.
-    if event.action is :trip and known.is_after_run { runs[runs.size - 1].ending = :tripped }
+    if known.is_after_run { runs[runs.size - 1].ending = :tripped }
     return
   }
 

@@ -61,6 +61,13 @@ test "a run whose start is missing may go back to when it was last known to be o
   expect (found.span, found.sure) == (span("06:00", "08:00"), span("07:00", "08:00"))
 }
 
+test "a stop with no start shows a run, however soon it comes after a stop or an attempt" {
+  expect only_run("09:00 A start; 09:10 A stop; 09:11 A-C stop").span == span("09:00", "09:11")
+  expect only_run("09:00 A start; 09:25 A-C stop").span == span("09:00", "09:25")
+  expect runs_in("08:00 A-C start; 09:00 A-C stop; 09:10 A-C stop")[1].span
+    == span("09:00", "09:10")
+}
+
 test "a run isn't sure after one of its valves has closed" {
   expect only_run("09:00 A-C start; 10:00 A-V1 close; 10:15 A-C stop").sure
     == span("09:00", "10:00")
@@ -86,6 +93,7 @@ test "a run that is started again is never sure, if nothing shows when it stoppe
     "11:00 A start; 11:10 A-V1 close",
   )
   expect only_run("08:59 A-V1 open; 09:00 A-C start; {again}").sure.length() == 0s
+  expect only_run("09:00 A-C start; 10:00 A-V1 open; 10:00 A-C stop").sure.length() == 0s
 }
 
 test "a repeated request, or a valve that is logged a little late, isn't a lost stop" {

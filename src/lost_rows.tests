@@ -1,0 +1,120 @@
+// Drops rows from the log of a whole day, and compares the review with what really happened.
+import random
+import ./days { Day, Row, Story, TrueRun, last_minute, minute_of, names }
+import ./fixtures { at }
+import ./review { Review }
+import ./verdicts { Judgment }
+
+const limit = 15
+
+fn has_row(rows: [Row], from: Int, last: Int, words: [Str]) -> Bool {
+  rows.any(row => from <= row.minute <= last and words.has(row.word))
+}
+
+// Whether each gap in one chiller's rows shows. Otherwise they're the whole log of some other day,
+// and no program could tell.
+fn gaps_show(story: Story, chiller: Int, rows: [Row]) -> Bool {
+  compressor = rows.filter(row => row.tag.ends_with("-C"))
+  others = rows.filter(row => not row.tag.ends_with("-C"))
+  attempts = story.attempts.filter(attempt => attempt.chiller == chiller)
+  story.runs.filter(run => run.chiller == chiller).all(run => {
+    has_start = has_row(compressor, run.from, run.from, ["start", "running"])
+    has_stop = has_row(compressor, run.until, run.until, ["stop", "trip"])
+    if not has_start {
+      began = run.began else return has_stop
+      first = others.first_where(row => has_row([row], began, run.from, ["start", "open"]))
+        else return false
+
+      // With no start, a trip this early reads as that of a failed attempt.
+      return has_stop and not (run.did_trip and run.until <= first.minute + 2 * limit)
+    }
+
+    if has_stop { return true }
+
+    // If the next attempt has lost its beginning, its end can pass for this run's.
+    later = rows.first_where(row => {
+      row.minute > run.until and row.word != "close" and (row.word != "stop" or compressor.has(row))
+    })
+
+    if later is some(row) and has_row([row], run.until, run.until + 2 * limit, ["stop", "trip"]) {
+      return false
+    }
+
+    next = attempts.first_where(attempt => attempt.began > run.until)
+    if has_row(others, run.from, (next?.began else last_minute) - 1, ["stop", "close"]) {
+      return true
+    }
+
+    next is some(attempt)
+      and (has_row(others, max(attempt.began, run.from + limit + 1), attempt.ended, ["open"])
+        or has_row(compressor, attempt.ended, attempt.ended, ["start"]))
+  })
+}
+
+// Tries to drop a tenth, a third or all of each chiller's rows.
+fn with_lost_rows(story: Story, seed: u64) -> Day {
+  var rng = random.new(seed), kept = story.day.rows.filter(row => row.tag == "P1")
+  for chiller in 0..4 {
+    var rows = story.day.rows.filter(row => row.tag.starts_with(names[chiller]))
+    for lost in rng.sample(rows, rows.size / [10, 3, 1][rng.below(3)]) {
+      rest = rows.filter(row => row != lost)
+      if gaps_show(story, chiller, rest) { rows = rest }
+    }
+
+    kept.append(rows)
+  }
+
+  Day { rows: kept, demand: story.day.demand }
+}
+
+test "a chiller that is counted on was running, and one that is ruled out wasn't" (seed: u64) {
+  story = days.story(seed)
+  for chiller, history in with_lost_rows(story, seed).reviewed().histories {
+    own = story.runs.filter(run => run.chiller == chiller)
+    midnight = at("00:00")
+    for minute in 0..last_minute {
+      moment = midnight + 1m * minute
+      if own.any(run => run.from <= minute < run.until) {
+        expect history.runs.any(run => run.span.has(moment))
+      } else {
+        expect not history.runs.any(run => run.sure.has(moment))
+      }
+    }
+  }
+}
+
+// The real runs that a judged run stands for. With a stop and a start lost, there are several.
+fn real_runs(story: Story, review: Review, judgment: Judgment) -> List<TrueRun> {
+  id = judgment.start.id
+  span = review.histories[id.chiller].runs[id.run].span.at_least_an_instant()
+  story.runs.filter(run => run.chiller == id.chiller and span.has(at("00:00") + 1m * run.from))
+}
+
+test "lost rows never make a start look unnecessary, or needed" (seed: u64) {
+  story = days.story(seed)
+  review = with_lost_rows(story, seed).reviewed()
+  var left_out = List<TrueRun>()
+  for judgment in reverse review.judgments {
+    runs = real_runs(story, review, judgment)
+    expect runs[0].from == minute_of(judgment.start.at)
+    without = left_out + runs
+    is_short = runs[0].minutes().any(minute => {
+      story.day.demand_at(minute) is some(tons) and tons > story.capacity(minute, without)
+    })
+
+    if judgment.verdict is :needed { expect is_short }
+    if judgment.verdict is :unnecessary {
+      expect not is_short
+      left_out.append(runs)
+    }
+  }
+}
+
+test "days with lost rows still reach every verdict" {
+  judgments = List
+    .filled_by(20, seed => with_lost_rows(days.story(u64(seed)), u64(seed)))
+    .flat_map(day => day.reviewed().judgments)
+  for verdict in verdicts.Verdict.all {
+    expect judgments.count(each => each.verdict == verdict) >= 10
+  }
+}
