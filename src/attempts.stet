@@ -17,8 +17,9 @@ pub type Cause = timed_out | canceled | tripped | valve_closed(Text)
 pub type Outcome =
   | started(Moment)
   | failed(Moment, Cause)
-  | found_running(Moment)  // It worked, but the compressor's start wasn't logged.
-  | unfinished             // The logs end before its time is up.
+  | in_doubt(Moment, Cause)  // It seemed to fail, but the compressor's start may have been lost.
+  | found_running(Moment)    // It worked, but the compressor's start wasn't logged.
+  | unfinished               // The logs end before its time is up.
 
 pub data Attempt {
   began: Moment,
@@ -46,7 +47,7 @@ pub fn Attempt.compressor_start(self) -> Moment? {
 // The time for which it was under way.
 pub fn Attempt.span(self, log_end: Moment) -> Span {
   until = match @outcome {
-    :started(at) | :failed(at, _) | :found_running(at) => at
+    :started(at) | :failed(at, _) | :in_doubt(at, _) | :found_running(at) => at
     :unfinished => log_end
   }
 

@@ -36,7 +36,8 @@ fn attempt_entry(chiller: Str, attempt: Attempt) -> Entry? {
   (topic, headline) = match attempt.outcome {
     :started(_) => return none
     :failed(_, _) => (Topic.failed_start, "FAILED START, stalled at {stall(attempt)}")
-    :found_running(_) => (Topic.other, Text("gap in the logs: an attempt with no compressor start"))
+    :in_doubt(_, _) | :found_running(_) =>
+      (Topic.other, Text("gap in the logs: an attempt with no compressor start"))
     :unfinished => (Topic.other, Text("start still under way when the logs end"))
   }
 
@@ -130,7 +131,8 @@ fn start_sequence(attempt: Attempt) -> Text {
   match attempt.outcome {
     :started(at) => parts.push("compressor on {dubai.clock(at, day)}")
     :found_running(at) => parts.push("found running {dubai.clock(at, day)}")
-    :failed(at, cause) => parts.push("{failure(cause)} {dubai.clock(at, day)}")
+    :failed(at, cause) | :in_doubt(at, cause) =>
+      parts.push("{failure(cause)} {dubai.clock(at, day)}")
     :unfinished => {}
   }
 

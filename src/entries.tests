@@ -28,6 +28,17 @@ test "what the logs leave in doubt is pointed out" {
     == ["found running", "a valve closed with the compressor on, so it may not be cooling", "stop"]
 }
 
+test "an attempt isn't called failed for want of a start that may have been lost" {
+  lost =
+    each("09:00 A-C stop", "12:00 A-C stop", "12:00 A-C running", "09:10 A stop; 09:11 A-C stop")
+  expect headlines_in("09:00 A start; {lost}; 13:00 P1 start")[0]
+    == "gap in the logs: an attempt with no compressor start"
+  expect entries_in("07:00 A-C start; 08:00 A stop; 09:00 A start; 09:00 A-C stop; 13:00 P1 start")
+    .all(entry => entry.topic is not :failed_start)
+  expect entries_in("09:00 A start; 09:10 A stop; 12:00 A-C stop")[0].topic == :failed_start
+  expect entries_in("09:00 A start; 10:00 A start; 10:01 A-C start")[0].topic == :failed_start
+}
+
 test "a sign of a lost stop is pointed out, with the time from which the run is in doubt" {
   (row, missing, since) = each(
     ("09:00 A stop", "no stop after its stop request", "09:00:00"),

@@ -1,6 +1,6 @@
 // Drops rows from the log of a whole day, and compares the review with what really happened.
 import random
-import ./days { Day, Row, Story, TrueRun, last_minute, minute_of, names }
+import ./days { Day, Row, Story, TrueAttempt, TrueRun, last_minute, minute_of, names }
 import ./fixtures { at }
 import ./review { Review }
 import ./verdicts { Judgment }
@@ -22,11 +22,12 @@ fn gaps_show(story: Story, chiller: Int, rows: [Row]) -> Bool {
     has_stop = has_row(compressor, run.until, run.until, ["stop", "trip"])
     if not has_start {
       began = run.began else return has_stop
-      first = others.first_where(row => has_row([row], began, run.from, ["start", "open"]))
+      opening = others.last_where(row => has_row([row], began, run.from, ["start", "open"]))
         else return false
 
-      // With no start, a trip this early reads as that of a failed attempt.
-      return has_stop and not (run.did_trip and run.until <= first.minute + 2 * limit)
+      // With no start, a trip this early reads as that of a failed attempt. Any of its rows may
+      // be the one that begins it, since a valve whose close was lost reads as opening twice.
+      return has_stop and not (run.did_trip and run.until <= opening.minute + 2 * limit)
     }
 
     if has_stop { return true }
@@ -107,6 +108,33 @@ test "lost rows never make a start look unnecessary, or needed" (seed: u64) {
       expect not is_short
       left_out.append(runs)
     }
+  }
+}
+
+test "lost rows never make a start look failed" (seed: u64) {
+  story = days.story(seed)
+  for chiller, history in with_lost_rows(story, seed).reviewed().histories {
+    for attempt in history.attempts.filter(each => each.outcome is :failed(_, _)) {
+      real = story.attempts.last_where(each => {
+        each.chiller == chiller and each.began <= minute_of(attempt.began)
+      })
+
+      expect real?.did_start == false
+    }
+  }
+}
+
+test "with no rows lost, the attempts are the real ones" (seed: u64) {
+  story = days.story(seed)
+  review = story.day.reviewed()
+  for chiller, history in review.histories {
+    found = history.attempts.map(attempt => {
+      span = attempt.span(review.last_event)
+      did_start = attempt.outcome is not :failed(_, _)
+      TrueAttempt { chiller, began: minute_of(span.from), ended: minute_of(span.until), did_start }
+    })
+
+    expect found == story.attempts.filter(attempt => attempt.chiller == chiller)
   }
 }
 

@@ -4,7 +4,7 @@ import ./demand { Demand }
 import ./events { Event }
 import ./fleet { Fleet, Machine, RunId }
 import ./plant { Chiller, Plant }
-import ./runs { Run }
+import ./runs { Run, doubt_failure }
 import ./shutdowns { Shutdown }
 import ./spans { Span }
 import ./swaps { Start }
@@ -78,8 +78,9 @@ fn tries_in(histories: [History], log_end: Moment) -> List<Span> {
 }
 
 fn history_of(chiller: Chiller, events: [Event], limit: Duration, period: Span) -> History {
-  attempts = attempts.assemble(chiller, events, limit, period.until)
+  var attempts = attempts.assemble(chiller, events, limit, period.until)
   runs = runs.assemble(events, attempts, limit, period)
+  for edit attempt in attempts { doubt_failure(edit attempt, runs, limit) }
   shutdowns = runs.map(run => {
     if run.has_logged_end() {
       some(shutdowns.of(run, chiller, events, attempts, limit))

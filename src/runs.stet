@@ -159,3 +159,14 @@ fn record_stop_at_rest(
     ending: if event.action is :trip { :tripped } else { :stopped },
   })
 }
+
+// An attempt hasn't been seen to fail if its compressor may have been running, and it only timed
+// out, or what ended it was part of that run's stop sequence.
+pub fn doubt_failure(edit attempt: Attempt, runs: [Run], limit: Duration) {
+  :failed(at, cause) = attempt.outcome else return
+  run = runs.get(runs.partition_point(each => each.span.until < attempt.began)) else return
+  is_its_stop = run.ending is :stopped and run.span.until <= at + limit
+  if run.span.from <= attempt.began and (cause is :timed_out or is_its_stop) {
+    attempt.outcome = :in_doubt(at, cause)
+  }
+}
