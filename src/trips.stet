@@ -20,14 +20,31 @@ pub data Trip {
 pub fn Trip.owed(self) -> Int { @tons - @shares.sum(share => share.tons) }
 
 // The capacity that the plant is missing at one moment because of this trip.
+pub spec fn Trip.missing(self, at: Moment) -> Int {
+  made_up = @shares.sum(share => if share.at <= at { share.tons } else { 0 })
+  if @stop.at <= at < @back { @tons - made_up } else { 0 }
+}
+
 pub fn Trip.tons_out(self, at: Moment) -> Int {
+  claim result == @missing(at)
+
   if at < @stop.at or at >= @back { return 0 }
   @tons - @shares.sum(share => if share.at <= at { share.tons } else { 0 })
 }
 
-// Whether nothing is missing from `at` on.
-pub fn Trip.is_over(self, at: Moment) -> Bool {
-  at >= @back or (@owed() == 0 and @shares.all(share => share.at <= at))
+pub fn Trip.is_over(self, from: Moment) -> Bool {
+  claim every at: Moment {
+    if result and from <= at { @missing(at) == 0 }
+  }
+
+  from >= @back or (@owed() == 0 and @shares.all(share => share.at <= from))
+}
+
+// A later trip is never written off before an earlier one.
+pub fn is_in_order(trips: [Trip]) -> Bool {
+  every i in 1..trips.size {
+    trips[i - 1].stop.at <= trips[i].stop.at and trips[i - 1].written_off <= trips[i].written_off
+  }
 }
 
 // A replacement that is soon stopped again leaves the trip open for the next one.

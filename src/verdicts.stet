@@ -4,7 +4,7 @@ import ./fleet { Fleet, RunId, Stop, Stretch }
 import ./runs { Run }
 import ./spans { Span }
 import ./swaps { Role, Start }
-import ./trips { Trip }
+import ./trips { Trip, is_in_order }
 
 pub type Doubt = still_running | stop_unlogged | no_reading(Moment) | equipment_unsure(Moment)
 
@@ -43,9 +43,48 @@ spec fn is_met_throughout(run: Run, fleet: Fleet, demand: Demand, left_out: Set<
   }
 }
 
+// The capacity that is missing at one moment, for trips that weren't written off before this
+// start's attempt began.
+spec fn lost_to_trips(start: Start, trips: [Trip], at: Moment) -> Int {
+  trips.sum(trip => {
+    if start.began < trip.written_off and trip.stop.id != start.id { trip.missing(at) } else { 0 }
+  })
+}
+
+// Whether `finding` is true of this start's own run, in the plant without the runs in `left_out`.
+spec fn is_true(
+  finding: Finding,
+  start: Start,
+  trips: [Trip],
+  fleet: Fleet,
+  demand: Demand,
+  left_out: Set<RunId>,
+) -> Bool {
+  machine = fleet.machines.get(start.id.chiller) else return false
+  run = machine.runs.get(start.id.run) else return false
+  is_covered = run.has_logged_end() and is_met_throughout(run, fleet, demand, left_out)
+  match finding {
+    :covered(stretch) => is_covered
+      and run.span.at_least_an_instant().has(stretch.span.from)
+      and fleet.shows(stretch, demand, left_out, stretch.span.from)
+    :short(stretch) => run.sure.at_least_an_instant().has(stretch.span.from)
+      and fleet.shows(stretch, demand, left_out, stretch.span.from)
+      and stretch.demand is some(tons)
+      and tons > stretch.possible
+      and tons > stretch.possible + lost_to_trips(start, trips, stretch.span.from)
+    :short_after_trip(_, _) | :unknown(_) => not is_covered
+  }
+}
+
+spec fn is_dismissed(id: RunId, judgments: [Judgment]) -> Bool {
+  any judgment in judgments { judgment.verdict is :unnecessary and judgment.start.id == id }
+}
+
 // Judges the latest start first, and then leaves it out of the plant if it was unnecessary. So two
-// runs can't each be dismissed because of the other. `starts` and `trips` are in order of time.
+// runs can't each be dismissed because of the other. `starts` is in order of time.
 pub fn judge(starts: [Start], trips: [Trip], fleet: Fleet, demand: Demand) -> Verdicts {
+  require is_in_order(trips)
+
   // Without any of the unnecessary runs, the demand is still met throughout each of them.
   claim every judgment in result.judgments {
     if judgment.verdict is :unnecessary {
@@ -60,14 +99,54 @@ pub fn judge(starts: [Start], trips: [Trip], fleet: Fleet, demand: Demand) -> Ve
     if judgment.start.role is :replacement(_) { judgment.verdict is :replacement }
   }
 
-  // No start goes unjudged, and none is called needed without a shortfall to show for it.
+  // The judgments are of the starts that were given, and the runs left out are the unnecessary
+  // ones.
   claim result.judgments.size == starts.size
+  claim every index in 0..starts.size { result.judgments[index].start == starts[index] }
+  claim every id: RunId {
+    result.unnecessary.has(id) == is_dismissed(id, result.judgments)
+  }
+
+  // None is called needed without a shortfall to show for it.
   claim every judgment in result.judgments {
     if judgment.verdict is :needed { judgment.finding is :short(_) }
   }
 
+  // A start that the others could have covered is called unnecessary, unless it replaced a trip.
+  claim every judgment in result.judgments {
+    if judgment.finding is :covered(_) and judgment.start.role is not :replacement(_) {
+      judgment.verdict is :unnecessary
+    }
+  }
+
+  // Each finding is true with just that run and the later unnecessary ones left out.
+  claim every index, judgment in result.judgments {
+    any left_out: Set<RunId> {
+      is_true(judgment.finding, judgment.start, trips, fleet, demand, left_out)
+        and every id: RunId {
+          left_out.has(id)
+            == (id == judgment.start.id or is_dismissed(id, result.judgments[index + 1..]))
+        }
+    }
+  }
+
   var judgments = List<Judgment>(), left_out = Set<RunId>()
-  for start in reverse starts {
+  for position, start in reverse starts {
+    invariant judgments.size == starts.size - position
+    invariant every index, judgment in judgments {
+      judgment.start == starts[starts.size - 1 - index]
+    }
+
+    invariant every id: RunId { left_out.has(id) == is_dismissed(id, judgments) }
+    invariant every index, judgment in judgments {
+      any without: Set<RunId> {
+        is_true(judgment.finding, judgment.start, trips, fleet, demand, without)
+          and every id: RunId {
+            without.has(id) == (id == judgment.start.id or is_dismissed(id, judgments[..index]))
+          }
+      }
+    }
+
     invariant every judgment in judgments {
       if judgment.verdict is :unnecessary {
         left_out.has(judgment.start.id)
@@ -79,7 +158,7 @@ pub fn judge(starts: [Start], trips: [Trip], fleet: Fleet, demand: Demand) -> Ve
     spec before = left_out
     if not left_out.add(start.id) { panic("each run has one start") }
     run = fleet.run(start.id)
-    finding = examine(run, trips_during(start, run, trips), fleet, demand, left_out)
+    finding = examine(start, trips, fleet, demand, left_out)
     verdict = verdict_for(start.role, finding)
     if verdict is not :unnecessary { left_out.swap_remove(start.id) }
 
@@ -102,28 +181,62 @@ pub fn judge(starts: [Start], trips: [Trip], fleet: Fleet, demand: Demand) -> Ve
 // The trips that hadn't been written off when this start's attempt began, and that may leave the
 // plant short during its run. An earlier trip can, while the start that took it up is under way.
 fn trips_during(start: Start, run: Run, trips: [Trip]) -> List<Trip> {
-  open = trips[trips.partition_point(trip => trip.written_off <= start.began)..]
-  open[..open.partition_point(trip => trip.stop.at <= run.span.until)].filter(
-    trip => trip.stop.id != start.id and not trip.is_over(run.span.from)
-  )
-}
-
-fn tons_out(trips: [Trip], at: Moment) -> Int { trips.sum(trip => trip.tons_out(at)) }
-
-// `left_out` has to include the run itself.
-fn examine(run: Run, trips: [Trip], fleet: Fleet, demand: Demand, left_out: Set<RunId>) -> Finding {
-  claim (result is :covered(_))
-    == (run.has_logged_end() and is_met_throughout(run, fleet, demand, left_out))
-
-  // A shortfall is on record: a reading exceeds all that may have been running or had tripped.
-  claim if result is :short(stretch) {
-    run.sure.at_least_an_instant().has(stretch.span.from)
-      and demand.recorded(stretch.span.from) is some(tons)
-      and tons
-        > fleet.capacity(:possible, left_out, stretch.span.from)
-          + tons_out(trips, stretch.span.from)
+  proved require is_in_order(trips)
+  claim every at: Moment {
+    if run.span.from <= at <= run.span.until {
+      result.sum(trip => trip.missing(at)) == lost_to_trips(start, trips, at)
+    }
   }
 
+  first = trips.partition_point(trip => trip.written_off <= start.began)
+  end = max(first, trips.partition_point(trip => trip.stop.at <= run.span.until))
+  prove every at: Moment {
+    if at <= run.span.until {
+      lost_to_trips(start, trips, at) == lost_to_trips(start, trips[first..end], at)
+    }
+  } by {
+    prove every trip in trips[..first] { trip.written_off <= start.began }
+    prove every trip in trips[end..] { at < trip.stop.at }
+    prove lost_to_trips(start, trips[..first], at) == 0
+    prove lost_to_trips(start, trips[end..], at) == 0
+    prove trips == trips[..first] + trips[first..end] + trips[end..]
+  }
+
+  var during = List<Trip>()
+  for index, trip in trips[first..end] {
+    invariant every at: Moment {
+      if run.span.from <= at {
+        during.sum(each => each.missing(at)) == lost_to_trips(start, trips[first..end][..index], at)
+      }
+    }
+
+    prove start.began < trip.written_off
+    if trip.stop.id != start.id and not trip.is_over(run.span.from) { during.push(trip) }
+  }
+
+  during
+}
+
+fn tons_out(trips: [Trip], at: Moment) -> Int {
+  claim result == trips.sum(trip => trip.missing(at))
+
+  var tons = 0
+  for trip in trips { tons += trip.tons_out(at) }
+  tons
+}
+
+// `left_out` has to include the run itself.
+fn examine(
+  start: Start,
+  trips: [Trip],
+  fleet: Fleet,
+  demand: Demand,
+  left_out: Set<RunId>,
+) -> Finding {
+  proved require is_in_order(trips)
+  claim is_true(result, start, trips, fleet, demand, left_out)
+
+  run = fleet.run(start.id)
   stretches = fleet.stretches(run.span.at_least_an_instant(), demand, left_out)
   uncovered = stretches.first_where(stretch => not stretch.is_covered())
   if uncovered is none and run.has_logged_end() {
@@ -131,7 +244,11 @@ fn examine(run: Run, trips: [Trip], fleet: Fleet, demand: Demand, left_out: Set<
     return :covered(tightest else panic("a run lasts at least an instant"))
   }
 
-  if find_shortfall(stretches, run.sure.at_least_an_instant(), trips) is some(finding) {
+  // The first stretch that isn't covered has a moment at which the demand wasn't met.
+  prove if uncovered is some(stretch) { not is_met(fleet, demand, left_out, stretch.span.from) }
+
+  during = trips_during(start, run, trips)
+  if find_shortfall(stretches, run.sure.at_least_an_instant(), during) is some(finding) {
     return finding
   }
 
