@@ -22,6 +22,14 @@ pub data Stop { id: RunId, at: Moment }
 
 // The ends of the runs that ended in one way, in order.
 pub fn Fleet.stops(self, ending: Ending) -> List<Stop> {
+  claim every chiller, machine in @machines {
+    every run, each in machine.runs {
+      if each.ending == ending {
+        result.has(Stop { id: RunId { chiller, run }, at: each.span.until })
+      }
+    }
+  }
+
   var stops = List<Stop>()
   for chiller, machine in @machines {
     for run, each in machine.runs {
@@ -59,6 +67,12 @@ spec fn Machine.contribution(
   }
 
   if is_running { @capacity } else { 0 }
+}
+
+// Whether there is a reading for this moment, and chillers that are known to be running can meet
+// it.
+pub spec fn is_met(fleet: Fleet, demand: Demand, left_out: Set<RunId>, at: Moment) -> Bool {
+  demand.recorded(at) is some(tons) and tons <= fleet.capacity(:sure, left_out, at)
 }
 
 // Leaving out one run makes no difference outside that run.

@@ -1,5 +1,5 @@
 // Keeps account of the capacity that each trip took away, and of the starts that made it up.
-import ./calm
+import ./calm { is_calm }
 import ./demand { Demand }
 import ./fleet { Fleet, RunId, Stop }
 import ./runs { Run }
@@ -54,6 +54,20 @@ pub fn is_abandoned(run: Run, recovery: Duration) -> Bool {
 
 const far_future = Moment.from_seconds(500_000_000_000)  // Later than any log's time.
 
+// Whether the plant was calm for `recovery` at some time between a trip and `by`.
+pub spec fn had_recovered(
+  trip: Moment,
+  by: Moment,
+  recovery: Duration,
+  tries: [Span],
+  fleet: Fleet,
+  demand: Demand,
+) -> Bool {
+  any span: Span {
+    is_calm(span, tries, fleet, demand) and max(span.from, trip) + recovery <= min(span.until, by)
+  }
+}
+
 // Returns the trips in order, with nothing made up yet. `tries` has the span of every attempt.
 pub fn of(
   fleet: Fleet,
@@ -62,6 +76,24 @@ pub fn of(
   recovery: Duration,
   log_end: Moment,
 ) -> List<Trip> {
+  // No trip is overlooked, and none is written off before the plant has done without it.
+  claim every chiller, machine in fleet.machines {
+    every run, each in machine.runs {
+      if each.ending is :tripped {
+        any trip in result {
+          trip.stop == Stop { id: RunId { chiller, run }, at: each.span.until }
+            and trip.tons == machine.capacity
+        }
+      }
+    }
+  }
+
+  claim every trip in result {
+    trip.shares.is_empty()
+      and (trip.written_off == far_future
+        or had_recovered(trip.stop.at, trip.written_off, recovery, tries, fleet, demand))
+  }
+
   stops = fleet.stops(:tripped)
   first = stops.first() else return []
   calm_spans = calm.spans(Span { from: first.at, until: log_end }, tries, fleet, demand, recovery)
@@ -76,6 +108,12 @@ pub fn of(
 // When the plant has shown that it can do without a tripped chiller, by staying calm for
 // `recovery`.
 fn write_off_time(trip: Moment, calm: [Span], recovery: Duration) -> Moment? {
+  claim if result is some(recovered) {
+    any span in calm {
+      recovered == max(span.from, trip) + recovery and recovered <= span.until
+    }
+  }
+
   for span in calm[calm.partition_point(each => each.until <= trip)..] {
     recovered = max(span.from, trip) + recovery
     if recovered <= span.until { return recovered }

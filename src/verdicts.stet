@@ -1,6 +1,6 @@
 // Judges whether the demand required each start.
 import ./demand { Demand }
-import ./fleet { Fleet, RunId, Stop, Stretch }
+import ./fleet { Fleet, RunId, Stop, Stretch, is_met }
 import ./runs { Run }
 import ./spans { Span }
 import ./swaps { Role, Start }
@@ -30,12 +30,6 @@ pub table verdict_for(role: Role, finding: Finding) -> Verdict {
 pub data Judgment { start: Start, finding: Finding, verdict: Verdict }
 
 pub data Verdicts { judgments: List<Judgment>, unnecessary: Set<RunId> }
-
-// Whether there is a reading for this moment, and chillers that are known to be running can meet
-// it.
-spec fn is_met(fleet: Fleet, demand: Demand, left_out: Set<RunId>, at: Moment) -> Bool {
-  demand.recorded(at) is some(tons) and tons <= fleet.capacity(:sure, left_out, at)
-}
 
 spec fn is_met_throughout(run: Run, fleet: Fleet, demand: Demand, left_out: Set<RunId>) -> Bool {
   every at: Moment {
