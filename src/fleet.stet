@@ -30,6 +30,8 @@ pub fn Fleet.stops(self, ending: Ending) -> List<Stop> {
     }
   }
 
+  claim every i in 1..result.size { result[i - 1].at <= result[i].at }
+
   var stops = List<Stop>()
   for chiller, machine in @machines {
     for run, each in machine.runs {

@@ -61,6 +61,8 @@ pub fn of(plant: Plant, take log: List<Event>, demand: Demand, settings: Setting
 
 // Returns the starts in the order that their attempts began.
 fn starts_in(histories: [History]) -> List<Start> {
+  claim every i in 1..result.size { result[i - 1].began <= result[i].began }
+
   var starts = List<Start>()
   for chiller, history in histories {
     for run, each in history.runs {

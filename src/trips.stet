@@ -2,22 +2,40 @@
 import ./calm { is_calm }
 import ./demand { Demand }
 import ./fleet { Fleet, RunId, Stop }
+import ./plant { Tons }
 import ./runs { Run }
 import ./spans { Span }
 
-// The part of a trip that one start made up, from when its compressor came on.
-pub data Share { by: RunId, at: Moment, tons: Int }
+// The part of a trip that one start made up. Its attempt began at `began`, and its compressor came
+// on at `at`.
+pub data Share { by: RunId, began: Moment, at: Moment, tons: Tons }
 
-pub data Trip {
-  stop: Stop,
-  tons: Int,
-  written_off: Moment,  // An attempt that begins from then on has nothing to do with it.
-  back: Moment,         // When its own chiller came on again, and wasn't soon stopped.
-  shares: List<Share> = [],
+pub type Trip {
+  pub readonly stop: Stop,
+  pub readonly tons: Tons,
+  // An attempt that begins from then on has nothing to do with it.
+  pub readonly written_off: Moment,
+  pub readonly back: Moment,  // When its own chiller came on again, and wasn't soon stopped.
+  pub readonly shares: List<Share> = [],
+  pub readonly owed: Tons,  // The capacity that no start has taken up.
+}
+  claim @owed + @shares.sum(share => share.tons) == @tons
+
+pub fn Trip.make_up(edit self, share: Share) {
+  require share.tons <= @owed
+  claim @is_same_trip(old self) and @shares == old @shares + [share]
+  claim @owed == old @owed - share.tons
+
+  @shares.push(share)
+  @owed -= share.tons
 }
 
-// The capacity that no start has taken up.
-pub fn Trip.owed(self) -> Int { @tons - @shares.sum(share => share.tons) }
+pub spec fn Trip.is_same_trip(self, other: Trip) -> Bool {
+  @stop == other.stop
+    and @tons == other.tons
+    and @written_off == other.written_off
+    and @back == other.back
+}
 
 // The capacity that the plant is missing at one moment because of this trip.
 pub spec fn Trip.missing(self, at: Moment) -> Int {
@@ -37,7 +55,7 @@ pub fn Trip.is_over(self, from: Moment) -> Bool {
     if result and from <= at { @missing(at) == 0 }
   }
 
-  from >= @back or (@owed() == 0 and @shares.all(share => share.at <= from))
+  from >= @back or (@owed == 0 and @shares.all(share => share.at <= from))
 }
 
 // A later trip is never written off before an earlier one.
@@ -52,7 +70,7 @@ pub fn is_abandoned(run: Run, recovery: Duration) -> Bool {
   run.ending is :stopped and run.span.length() < recovery
 }
 
-const far_future = Moment.from_seconds(500_000_000_000)  // Later than any log's time.
+pub const far_future = Moment.from_seconds(500_000_000_000)  // Later than any log's time.
 
 // Whether the plant was calm for `recovery` at some time between a trip and `by`.
 pub spec fn had_recovered(
@@ -94,12 +112,15 @@ pub fn of(
         or had_recovered(trip.stop.at, trip.written_off, recovery, tries, fleet, demand))
   }
 
+  claim every i in 1..result.size { result[i - 1].stop.at <= result[i].stop.at }
+
   stops = fleet.stops(:tripped)
   first = stops.first() else return []
   calm_spans = calm.spans(Span { from: first.at, until: log_end }, tries, fleet, demand, recovery)
   stops.map(stop => Trip {
     stop,
     tons: fleet.machines[stop.id.chiller].capacity,
+    owed: fleet.machines[stop.id.chiller].capacity,
     written_off: write_off_time(stop.at, calm_spans, recovery) else far_future,
     back: return_time(stop.id, fleet, recovery) else far_future,
   })
