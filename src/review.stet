@@ -7,9 +7,9 @@ import ./plant { Chiller, Plant }
 import ./runs { Run, doubt_failure }
 import ./shutdowns { Shutdown }
 import ./spans { Span }
-import ./swaps { Start }
-import ./trips
-import ./verdicts { Judgment, Verdicts }
+import ./swaps { Start, are_shares_given, are_trips_taken_up, was_made_up }
+import ./trips { Trip, far_future, had_recovered }
+import ./verdicts { Judgment, Verdicts, are_findings_true, is_met_throughout }
 
 pub data Settings {
   sequence_limit: Duration = 15m,  // The longest that a start or a stop sequence may take.
@@ -31,6 +31,7 @@ pub data Review {
   histories: List<History>,
   judgments: List<Judgment>,  // One for each compressor start, in order.
   unnecessary: Set<RunId>,
+  trips: List<Trip>,
 }
 
 // `log` has the rows of all the logs, in any order.
@@ -38,30 +39,178 @@ pub fn of(plant: Plant, take log: List<Event>, demand: Demand, settings: Setting
   require not log.is_empty()
 
   merged = events.merge(log)
-  first_event = merged[0].at
-  last_event = merged[merged.size - 1].at
-  period = Span { from: first_event, until: last_event }
+  period = Span { from: merged[0].at, until: merged[merged.size - 1].at }
   histories = plant.chillers.map(chiller => {
     history_of(chiller, events.of_chiller(merged, chiller), settings.sequence_limit, period)
   })
 
-  fleet = Fleet {
-    machines: histories.map(each => Machine { capacity: each.chiller.capacity, runs: each.runs }),
+  conclude(histories, period, demand, settings)
+}
+
+// Whether `start` is that of one of the runs, with the times of that run and its attempt.
+spec fn is_start_in(start: Start, histories: [History]) -> Bool {
+  history = histories.get(start.id.chiller) else return false
+  run = history.runs.get(start.id.run) else return false
+  :started(attempt) = run.opening else return false
+  start.at == run.span.from and history.attempts.get(attempt)?.began == start.began
+}
+
+fn conclude(
+  take histories: List<History>,
+  period: Span,
+  demand: Demand,
+  settings: Settings,
+) -> Review {
+  spec given = old histories
+  claim result.histories == given
+
+  // Every run that started is judged, and nothing else is.
+  claim every judgment in result.judgments { is_start_in(judgment.start, given) }
+  claim every chiller, history in given {
+    every run, each in history.runs {
+      if each.opening is :started(_) {
+        any judgment in result.judgments { judgment.start.id == RunId { chiller, run } }
+      }
+    }
   }
 
+  // The plant would have coped without all of its unnecessary runs.
+  claim every judgment in result.judgments {
+    if judgment.verdict is :unnecessary {
+      result.unnecessary.has(judgment.start.id)
+        and is_met_throughout(
+          fleet_of(given).run(judgment.start.id),
+          fleet_of(given),
+          demand,
+          result.unnecessary,
+        )
+    }
+  }
+
+  // No start is called needed while a trip is open. Before its attempt began, each earlier trip had
+  // been made up in full, or the plant had done without that chiller.
+  claim every judgment in result.judgments {
+    began = judgment.start.began
+    every chiller, history in given {
+      every run, each in history.runs {
+        id = RunId { chiller, run }
+        if judgment.verdict is :needed
+            and each.ending is :tripped
+            and each.span.until <= began < far_future
+            and id != judgment.start.id {
+          had_recovered(
+            each.span.until,
+            began,
+            settings.recovery,
+            tries_in(given, period.until),
+            fleet_of(given),
+            demand,
+          )
+            or any trip in result.trips {
+              trip.stop.id == id
+                and trip.tons == history.chiller.capacity
+                and was_made_up(trip, began)
+            }
+        }
+      }
+    }
+  }
+
+  // Only replacements make up a trip, and a needed start's shortfall is more than trips explain.
+  claim every trip in result.trips {
+    every share in trip.shares {
+      any judgment in result.judgments {
+        judgment.verdict is :replacement
+          and judgment.start.gave(share, fleet_of(given), settings.recovery)
+      }
+    }
+  }
+
+  claim are_findings_true(result.judgments, result.trips, fleet_of(given), demand)
+
+  fleet = fleet_of(histories)
   var starts = starts_in(histories)
-  tries = tries_in(histories, last_event)
-  var trips = trips.of(fleet, tries, demand, settings.recovery, last_event)
+  tries = tries_in(histories, period.until)
+  var trips = trips.of(fleet, tries, demand, settings.recovery, period.until)
+  spec untouched = trips
   swaps.find_replacements(edit starts, edit trips, fleet, settings.recovery)
   starts.sort_by(start => (start.at, start.id.chiller))
+  prove are_trips_taken_up(starts, trips)
+  prove are_shares_given(starts, trips, fleet, settings.recovery)
   swaps.find_swaps(edit starts, fleet, settings.swap_window)
+  prove are_trips_taken_up(starts, trips)
+  prove are_shares_given(starts, trips, fleet, settings.recovery)
   Verdicts { judgments, unnecessary } = verdicts.judge(starts, trips, fleet, demand)
-  Review { first_event, last_event, histories, judgments, unnecessary }
+  prove every trip in trips {
+    trip.written_off == far_future
+      or had_recovered(trip.stop.at, trip.written_off, settings.recovery, tries, fleet, demand)
+  }
+
+  prove every judgment in judgments {
+    every trip in trips {
+      began = judgment.start.began
+      if judgment.verdict is :needed
+          and trip.stop.at <= began < far_future
+          and trip.stop.id != judgment.start.id {
+        was_made_up(trip, began)
+          or had_recovered(trip.stop.at, began, settings.recovery, tries, fleet, demand)
+      }
+    }
+  }
+
+  prove every earlier in untouched {
+    any trip in trips { trip.is_same_trip(earlier) }
+  }
+
+  prove every chiller, history in given {
+    every run, each in history.runs {
+      if each.ending is :tripped {
+        any trip in trips {
+          trip.stop.id == RunId { chiller, run }
+            and trip.stop.at == each.span.until
+            and trip.tons == history.chiller.capacity
+        }
+      }
+    }
+  }
+
+  prove every start in starts {
+    any judgment in judgments { judgment.start == start }
+  }
+
+  Review {
+    first_event: period.from,
+    last_event: period.until,
+    histories,
+    judgments,
+    unnecessary,
+    trips,
+  }
+}
+
+fn fleet_of(histories: [History]) -> Fleet {
+  claim result.machines.size == histories.size
+  claim every chiller, history in histories {
+    result.machines[chiller].capacity == history.chiller.capacity
+      and result.machines[chiller].runs == history.runs
+  }
+
+  Fleet {
+    machines: histories.map(each => Machine { capacity: each.chiller.capacity, runs: each.runs }),
+  }
 }
 
 // Returns the starts in the order that their attempts began.
 fn starts_in(histories: [History]) -> List<Start> {
   claim every i in 1..result.size { result[i - 1].began <= result[i].began }
+  claim every start in result { is_start_in(start, histories) }
+  claim every chiller, history in histories {
+    every run, each in history.runs {
+      if each.opening is :started(_) {
+        any start in result { start.id == RunId { chiller, run } }
+      }
+    }
+  }
 
   var starts = List<Start>()
   for chiller, history in histories {
@@ -76,6 +225,11 @@ fn starts_in(histories: [History]) -> List<Start> {
 }
 
 fn tries_in(histories: [History], log_end: Moment) -> List<Span> {
+  // Every attempt counts, whether or not it worked.
+  claim every history in histories {
+    every attempt in history.attempts { result.has(attempt.span(log_end)) }
+  }
+
   histories.flat_map(history => history.attempts.map(attempt => attempt.span(log_end)))
 }
 

@@ -33,6 +33,31 @@ pub spec fn Start.gave(self, share: Share, fleet: Fleet, recovery: Duration) -> 
     and (run.ending is not :stopped or run.span.until - run.span.from >= recovery)
 }
 
+// A start that follows a trip is its replacement, unless earlier ones have made it up in full.
+pub spec fn are_trips_taken_up(starts: [Start], trips: [Trip]) -> Bool {
+  every start in starts {
+    every trip in trips {
+      if start.follows(trip) and start.role is not :replacement(_) {
+        was_made_up(trip, start.began)
+      }
+    }
+  }
+}
+
+// A trip is only made up by replacements that came after it.
+pub spec fn are_shares_given(
+  starts: [Start],
+  trips: [Trip],
+  fleet: Fleet,
+  recovery: Duration,
+) -> Bool {
+  every trip in trips {
+    every share in trip.shares {
+      trip.stop.at <= share.began and any start in starts { start.gave(share, fleet, recovery) }
+    }
+  }
+}
+
 // Marks the replacements among `starts`, and records in `trips` what each made up. The starts take
 // their turns in the order that their attempts began, so it doesn't matter whose compressor was
 // quicker.
@@ -50,20 +75,8 @@ pub fn find_replacements(
   claim trips.size == old trips.size
     and every i, trip in trips { trip.is_same_trip((old trips)[i]) }
 
-  // A start that follows a trip is its replacement, unless earlier ones have made it up in full.
-  claim every start in starts {
-    every trip in trips {
-      if start.follows(trip) and start.role is not :replacement(_) {
-        was_made_up(trip, start.began)
-      }
-    }
-  }
-
-  claim every trip in trips {
-    every share in trip.shares {
-      trip.stop.at <= share.began and any start in starts { start.gave(share, fleet, recovery) }
-    }
-  }
+  claim are_trips_taken_up(starts, trips)
+  claim are_shares_given(starts, trips, fleet, recovery)
 
   var open = List<Int>(), next = 0
   for turn in 0..starts.size {

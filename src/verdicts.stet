@@ -31,7 +31,12 @@ pub data Judgment { start: Start, finding: Finding, verdict: Verdict }
 
 pub data Verdicts { judgments: List<Judgment>, unnecessary: Set<RunId> }
 
-spec fn is_met_throughout(run: Run, fleet: Fleet, demand: Demand, left_out: Set<RunId>) -> Bool {
+pub spec fn is_met_throughout(
+  run: Run,
+  fleet: Fleet,
+  demand: Demand,
+  left_out: Set<RunId>,
+) -> Bool {
   every at: Moment {
     if run.span.at_least_an_instant().has(at) { is_met(fleet, demand, left_out, at) }
   }
@@ -74,6 +79,23 @@ spec fn is_dismissed(id: RunId, judgments: [Judgment]) -> Bool {
   any judgment in judgments { judgment.verdict is :unnecessary and judgment.start.id == id }
 }
 
+// Whether each finding is true with just that run and the later unnecessary ones left out.
+pub spec fn are_findings_true(
+  judgments: [Judgment],
+  trips: [Trip],
+  fleet: Fleet,
+  demand: Demand,
+) -> Bool {
+  every index, judgment in judgments {
+    any left_out: Set<RunId> {
+      is_true(judgment.finding, judgment.start, trips, fleet, demand, left_out)
+        and every id: RunId {
+          left_out.has(id) == (id == judgment.start.id or is_dismissed(id, judgments[index + 1..]))
+        }
+    }
+  }
+}
+
 // Judges the latest start first, and then leaves it out of the plant if it was unnecessary. So two
 // runs can't each be dismissed because of the other. `starts` is in order of time.
 pub fn judge(starts: [Start], trips: [Trip], fleet: Fleet, demand: Demand) -> Verdicts {
@@ -113,16 +135,7 @@ pub fn judge(starts: [Start], trips: [Trip], fleet: Fleet, demand: Demand) -> Ve
     }
   }
 
-  // Each finding is true with just that run and the later unnecessary ones left out.
-  claim every index, judgment in result.judgments {
-    any left_out: Set<RunId> {
-      is_true(judgment.finding, judgment.start, trips, fleet, demand, left_out)
-        and every id: RunId {
-          left_out.has(id)
-            == (id == judgment.start.id or is_dismissed(id, result.judgments[index + 1..]))
-        }
-    }
-  }
+  claim are_findings_true(result.judgments, trips, fleet, demand)
 
   var judgments = List<Judgment>(), left_out = Set<RunId>()
   for position, start in reverse starts {
