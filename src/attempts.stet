@@ -54,7 +54,7 @@ pub fn Attempt.span(self, log_end: Moment) -> Span {
   Span { from: @began, until }
 }
 
-spec fn compressor_starts(events: [Event]) -> [Moment] {
+pub spec fn compressor_starts(events: [Event]) -> [Moment] {
   events.filter(event => event.action is :compressor_start).map(event => event.at)
 }
 

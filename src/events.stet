@@ -64,8 +64,17 @@ fn words_for(kind: Kind) -> Text {
   Word.all.filter(word => action_of(kind, word) is not none).map(word => word.name).join(", ")
 }
 
+pub spec fn is_in_order(events: [Event]) -> Bool {
+  every j in 0..events.size {
+    every i in 0..j { events[i].at <= events[j].at }
+  }
+}
+
 // Puts the rows of all the logs in one order, and drops those that were exported twice.
 pub fn merge(take events: List<Event>) -> List<Event> {
+  claim is_in_order(result)
+  claim every event: Event { result.has(event) == (old events).has(event) }
+
   events.sort_by(event => (event.at, Int(event.action), event.tag[..]))
   events.dedup()
   events
@@ -74,14 +83,26 @@ pub fn merge(take events: List<Event>) -> List<Event> {
 // The events of one chiller's equipment. A "running" row at the very time of a compressor start
 // only confirms that start, and would otherwise read as an earlier run.
 pub fn of_chiller(log: [Event], chiller: Chiller) -> List<Event> {
+  claim if is_in_order(log) { is_in_order(result) }
+  claim every event in result { log.has(event) and chiller.uses(event.tag) }
+  claim every event in log {
+    if chiller.uses(event.tag) and event.action is not :compressor_running { result.has(event) }
+  }
+
   var own = log.filter(event => chiller.uses(event.tag))
   starts = Set.of(own.filter(event => event.action is :compressor_start).map(event => event.at))
   own.retain(event => not (event.action is :compressor_running and starts.has(event.at)))
   own
 }
 
-// The events from `first` to `last`, including both. `events` has to be in order.
+// The events from `first` to `last`, including both.
 pub fn between(events: [Event], first: Moment, last: Moment) -> [Event] {
+  claim if is_in_order(events) {
+    is_in_order(result) and every event in events {
+      if first <= event.at <= last { result.has(event) }
+    }
+  }
+
   onward = events[events.partition_point(event => event.at < first)..]
   onward[..onward.partition_point(event => event.at <= last)]
 }

@@ -1,7 +1,7 @@
 // Works out what happened in the plant, and what to make of it.
-import ./attempts { Attempt }
+import ./attempts { Attempt, compressor_starts }
 import ./demand { Demand }
-import ./events { Event }
+import ./events { Event, is_in_order }
 import ./fleet { Fleet, Machine, RunId }
 import ./plant { Chiller, Plant }
 import ./runs { Run, doubt_failure }
@@ -234,6 +234,9 @@ fn tries_in(histories: [History], log_end: Moment) -> List<Span> {
 }
 
 fn history_of(chiller: Chiller, events: [Event], limit: Duration, period: Span) -> History {
+  proved require is_in_order(events)
+  claim result.attempts.filter_map(each => each.compressor_start()) == compressor_starts(events)
+
   var attempts = attempts.assemble(chiller, events, limit, period.until)
   runs = runs.assemble(events, attempts, limit, period)
   for edit attempt in attempts { doubt_failure(edit attempt, runs, limit) }

@@ -1,6 +1,6 @@
 // Assembles one chiller's events into the runs of its compressor.
 import ./attempts { Attempt }
-import ./events { Event, between }
+import ./events { Event, between, is_in_order }
 import ./spans { Span }
 
 pub type Opening = started(attempt: Size) | found_running | unlogged
@@ -18,12 +18,83 @@ pub data Run {
 
 pub fn Run.has_logged_end(self) -> Bool { @ending is :stopped | :tripped }
 
+// Whether a chiller that logged this row during `run` can still be counted as cooling.
+spec fn is_harmless(event: Event, run: Run, limit: Duration) -> Bool {
+  match event.action {
+    :compressor_start | :compressor_stop | :trip | :valve_close => false
+    :stop_request => run.ending is :stopped | :tripped and run.span.until <= event.at + limit
+    :valve_open => event.at <= run.sure.from + limit
+    :compressor_running | :start_request | :pump_start | :pump_trip | :pump_stop => true
+  }
+}
+
+spec fn came_on(events: [Event], at: Moment) -> Bool {
+  any event in events {
+    event.at == at and event.action is :compressor_start | :compressor_running
+  }
+}
+
+// Whether the compressor's own rows let the run be sure for as long as it is.
+spec fn is_unbroken(run: Run, events: [Event]) -> Bool {
+  run.sure.until <= run.span.until and every event in events {
+    if run.sure.from < event.at < run.sure.until {
+      event.action is not :compressor_start | :compressor_stop | :trip
+    }
+  }
+}
+
 // Returns the runs in order. They don't overlap. `log` goes from the plant's first event to its
 // last, and `limit` is the longest that a sequence may take.
 pub fn assemble(events: [Event], attempts: [Attempt], limit: Duration, log: Span) -> List<Run> {
+  require limit > 0s
+  proved require is_in_order(events)
+
+  // A chiller is only counted on from a row that shows it on, and until any that puts it in doubt.
+  claim every run in result {
+    if run.sure.from < run.sure.until { came_on(events, run.sure.from) }
+  }
+
+  claim every run in result {
+    every event in events {
+      if run.sure.from < event.at < run.sure.until { is_harmless(event, run, limit) }
+    }
+  }
+
+  var runs = compressor_runs(events, attempts, limit, log)
+  for edit run in runs {
+    during = between(events, run.sure.from, run.span.until)
+    run.heed_stop_signs(during, opened_valves(run, attempts), limit)
+  }
+
+  runs
+}
+
+// The runs as the compressor's own rows show them.
+fn compressor_runs(events: [Event], attempts: [Attempt], limit: Duration, log: Span) -> List<Run> {
+  proved require is_in_order(events)
+  claim every run in result {
+    if run.sure.from < run.sure.until {
+      came_on(events, run.sure.from) and is_unbroken(run, events)
+    }
+  }
+
   var runs = List<Run>()
   end = log.until + 1us
-  for event in events {
+  for index, event in events {
+    invariant every run in runs {
+      if run.sure.from < run.sure.until {
+        came_on(events, run.sure.from) and is_unbroken(run, events[..index])
+      }
+    }
+
+    invariant every position, run in runs {
+      if index < events.size
+          and run.sure.from < run.sure.until
+          and (position < runs.size - 1 or run.ending is not :still_running) {
+        run.sure.until <= events[index].at
+      }
+    }
+
     if edit runs.last() is some(run) and run.ending is :still_running {
       run.record(event)
       if event.action is not :compressor_start { continue }
@@ -44,11 +115,6 @@ pub fn assemble(events: [Event], attempts: [Attempt], limit: Duration, log: Span
       :compressor_stop | :trip => record_stop_at_rest(edit runs, event, begun, limit, log.from)
       else => {}
     }
-  }
-
-  for edit run in runs {
-    during = between(events, run.sure.from, run.span.until)
-    run.heed_stop_signs(during, opened_valves(run, attempts), limit)
   }
 
   runs
@@ -81,6 +147,16 @@ fn opened_valves(run: Run, attempts: [Attempt]) -> List<Text> {
 // Cuts the sure part of a run back to the earliest time at which it may have stopped unlogged.
 // `during` has the events of the run.
 fn Run.heed_stop_signs(edit self, during: [Event], opened: [Text], limit: Duration) {
+  proved require is_in_order(during) and limit > 0s
+  claim @span == old @span and @ending == old @ending and @sure.from == old @sure.from
+  claim @sure.until <= max(@sure.from, old @sure.until)
+  claim every event in during {
+    if @sure.from < event.at < min(@sure.until, @span.until)
+        and event.action is :stop_request | :valve_open | :valve_close {
+      is_harmless(event, self, limit)
+    }
+  }
+
   sign = during.first_where(event => @is_stop_sign(event, during, opened, limit)) else return
   @sure.until = max(@sure.from, min(@sure.until, @earliest_stop(sign, during, limit)))
   @stop_sign = sign
@@ -163,6 +239,8 @@ fn record_stop_at_rest(
 // An attempt hasn't been seen to fail if its compressor may have been running, and it only timed
 // out, or what ended it was part of that run's stop sequence.
 pub fn doubt_failure(edit attempt: Attempt, runs: [Run], limit: Duration) {
+  claim attempt.compressor_start() == (old attempt).compressor_start()
+
   :failed(at, cause) = attempt.outcome else return
   run = runs.get(runs.partition_point(each => each.span.until < attempt.began)) else return
   is_its_stop = run.ending is :stopped and run.span.until <= at + limit
