@@ -65,6 +65,70 @@ test "each option changes the judgment that it is about" with scenarios {
   })
 }
 
+// The lines about starts, for a plant whose chillers have one valve each.
+fn start_lines(log: Str, demand: Str) -> List<Text> {
+  chillers =
+    [1, 2, 3, 4].map(n => "CH-{n},{if n == 4 { 2000 } else { 1000 }},V-{n},P-1|P-2,C-{n}\n")
+  write_file("plant.csv", "chiller,capacity_tr,valves,pumps,compressor\n" + chillers.join(""))
+  write_file("demand.csv", "time,demand_tr\n{rows(demand)}")
+  write_log("machines.csv", "08:00 C-1 running; {log}")
+  run_command("--plant plant.csv --demand demand.csv --hold 24h machines.csv").stdout
+    .lines()
+    .filter(line => line.contains("start: ") or line.contains("FAILED START"))
+    .map(line => Text(line))
+}
+
+test "no start is called needed in place of a trip that is still open" with scenarios {
+  with_tool(() => {
+    expect start_lines(
+      "08:00 C-4 running; 09:00 C-4 trip; 09:40 C-2 start; 10:10 C-3 start; 12:00 C-3 stop",
+      "08:00 900; 09:45 1800; 10:15 2600",
+    )
+      == [
+        "09:40:00  CH-2  start: replacement, took over from CH-4 (tripped 09:00:00)",
+        "10:10:00  CH-3  start: replacement, took over from CH-4 (tripped 09:00:00)",
+      ]
+
+    tripped = "08:00 C-2 running; 09:00 C-2 trip"
+    expect start_lines(
+      "{tripped}; 09:40 C-3 start; 09:50 C-3 stop; 10:10 C-2 start; 12:00 C-2 stop",
+      "08:00 900; 10:15 1800",
+    )
+      == [
+        "09:40:00  CH-3  start: replacement, took over from CH-2 (tripped 09:00:00), short run of 10m",
+        "10:10:00  CH-2  start: replacement, took over from CH-2 (tripped 09:00:00)",
+      ]
+
+    both = "09:58 CH-3 start; 10:01 CH-4 start; 10:05 C-3 start; 12:00 C-3 stop; 12:30 C-4 stop"
+    for clock in ["10:03", "10:06"] {
+      expect start_lines("{tripped}; {both}; {clock} C-4 start", "08:00 900; 10:04 3500") == [
+        "09:58:00  CH-3  start: replacement, took over from CH-2 (tripped 09:00:00)",
+        "10:01:00  CH-4  start: needed",
+      ]
+    }
+  })
+}
+
+test "a lost stop isn't cover, and a stopped pump isn't the compressor's fault" with scenarios {
+  with_tool(() => {
+    lost_stop = """
+      08:00 C-2 running; 09:00 CH-2 stop; 10:00 C-3 start; 10:30 C-3 stop
+      13:00 CH-2 start; 13:01 V-2 open; 13:10 CH-2 stop; 13:11 V-2 close
+      """
+    expect start_lines(lost_stop, "08:00 1800") == [
+      "10:00:00  CH-3  start: undecided, short run of 30m",
+      "13:00:00  CH-2  FAILED START, stalled at the pumps: P-1 or P-2 didn't start",
+    ]
+
+    stopped_pump = """
+      08:00 P-1 running; 09:00 CH-2 start; 09:00:30 C-1 stop; 09:01 P-1 stop; 09:02 V-2 open
+      09:10 CH-2 stop; 09:11 V-2 close
+      """
+    expect start_lines(stopped_pump, "08:00 900")
+      == ["09:00:00  CH-2  FAILED START, stalled at the pumps: P-1 or P-2 didn't start"]
+  })
+}
+
 test "bad input is refused, and nothing is printed" with scenarios {
   with_tool(() => {
     expect run_command("{inputs} x") == refusal(2, "\"x\": no such file or folder")

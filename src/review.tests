@@ -130,6 +130,10 @@ test "each compressor start has one attempt, one judgment and one line" (seed: u
     expect history.attempts.filter_map(each => each.compressor_start()).map(minute_of) == expected
     judged = review.judgments.filter(each => each.start.id.chiller == chiller)
     expect judged.map(each => minute_of(each.start.at)) == expected
+    for run in history.runs {
+      :started(attempt) = run.opening else continue
+      expect history.attempts[attempt].compressor_start() == run.span.from
+    }
   }
 
   expect timeline.render(review, none, 1h).count("compressor on 0") == review.judgments.size

@@ -36,3 +36,9 @@ printf 'time,equipment,event\n2026-01-01 00:00:30,C1,trip\n' > trip.csv
 timeout 30 "$PROGRAM" --plant plant.csv --demand demand.csv events.csv trip.csv > out
 days=$(grep -cx 'Compressor starts: 30 (30 replacement)' out)
 [ "$days" = 365 ] || { echo "only $days days count the starts as replacements"; exit 1; }
+
+# Every short run trips, so there are over 10,000 trips for the starts to consider.
+sed 's/\(,C[0-9]*\),stop$/\1,trip/' events.csv > trips.csv
+timeout 30 "$PROGRAM" --plant plant.csv --demand demand.csv trips.csv > out
+days=$(grep -cx 'Compressor starts: 30 (30 replacement)' out)
+[ "$days" = 364 ] || { echo "$days days after the first count the starts as replacements"; exit 1; }
