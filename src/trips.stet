@@ -15,7 +15,8 @@ pub type Trip {
   pub readonly tons: Tons,
   // An attempt that begins from then on has nothing to do with it.
   pub readonly written_off: Moment,
-  pub readonly back: Moment,  // When its own chiller came on again, and wasn't soon stopped.
+  // When its own chiller may have come on again, and wasn't soon stopped.
+  pub readonly back: Moment,
   pub readonly shares: List<Share> = [],
   pub readonly owed: Tons,  // The capacity that no start has taken up.
 }
@@ -145,5 +146,5 @@ fn write_off_time(trip: Moment, calm: [Span], recovery: Duration) -> Moment? {
 
 fn return_time(tripped: RunId, fleet: Fleet, recovery: Duration) -> Moment? {
   later = fleet.machines[tripped.chiller].runs[tripped.run + 1..]
-  later.first_where(run => not is_abandoned(run, recovery))?.sure.from
+  later.first_where(run => not is_abandoned(run, recovery))?.span.from
 }

@@ -75,6 +75,12 @@ test "a tripped chiller that is restarted and soon stopped is still missing" {
   expect verdicts("{script}; 10:20 A-C stop", "08:00 900") == [:needed, :replacement]
 }
 
+test "a tripped chiller that may be back isn't counted as missing as well" {
+  script = "09:00 B-C start; 09:10 A trip; 10:30 A-C running; 11:00 B-C stop"
+  expect verdicts(script, "08:00 900; 09:30 1001; 10:00 900") == [:needed]
+  expect verdicts(script, "08:00 900") == [:undecided]
+}
+
 test "a trip that was written off doesn't explain a later shortfall" {
   expect verdicts("08:00 B-C running; 09:00 B trip; 10:00 C-C start", "08:00 900; 10:00 1800")
     == [:needed]
