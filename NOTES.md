@@ -32,7 +32,7 @@ SPEC.md is a short brief. These are the choices that the owner is most likely to
 - A chiller is in the same doubt from a stop request that its compressor's stop doesn't follow within `--sequence-limit`, and once one of its valves closes. If neither a stop nor a request goes with that valve, the doubt begins `--sequence-limit` earlier.
 - If a valve opens during a run, or one of those signs comes after a start request, the stop could have been at any time, and the whole run is in doubt. A valve's first opening may be logged up to `--sequence-limit` late. Pumps never put a run in doubt.
 - A trip can take several starts to make up, and one large chiller can make up several trips. A chiller makes up its own trip first, and then the oldest.
-- Starts take up open trips in the order that their attempts began, whichever compressor comes on first. The capacity is missing until that compressor does, so another run that was only needed meanwhile is a replacement too.
+- Starts take up open trips in the order that their attempts began, whichever compressor comes on first, unless they began together. The capacity is missing until that compressor does, so another run that was only needed meanwhile is a replacement too.
 - A replacement that is stopped on purpose within `--recovery` leaves the trip open for the next start, even if it was the tripped chiller itself.
 - A swap pairs one start with one stop of another chiller, whatever their capacities. It is called unnecessary if the others could have covered the new run.
 - The capacity in a start's evidence leaves out later starts that were called unnecessary.

@@ -74,3 +74,28 @@ test "a start names the chiller that it took over from" {
   expect start_of_b("09:05 A trip", "08:00 900").0
     == "start: replacement, stood in for A (tripped 09:05:00)"
 }
+
+test "a start stands in for the trip that is missing when the others fall short" {
+  made_up = "08:00 C-C running; 09:05 C trip; 09:06 C-C start; 09:30 A trip"
+  expect start_of_b(made_up, "08:00 900; 09:30 1500").0
+    == "start: replacement, stood in for A (tripped 09:30:00)"
+}
+
+test "a chiller in doubt counts toward a shortfall's capacity, and not toward cover" {
+  in_doubt = "10:00 B-C stop; 12:00 D-C stop"
+  expect start_of_b(in_doubt, "08:00 900").1.ends_with("demand 900 TR, capacity 1000 TR")
+  expect start_of_b(in_doubt, "08:00 3001").1
+    == "the others fell short at 09:00:00: demand 3001 TR, capacity 3000 TR"
+  expect start_of_b("{in_doubt}; 09:30 A trip", "08:00 2500").1
+    == "the others only fell short because of a trip, at 09:30:00: demand 2500 TR, capacity 2000 TR"
+}
+
+test "a failed start says where it stalled" {
+  (pumps, stall) = each(
+    ("09:03 P3 start", "the pumps: P1 or P2 didn't start"),
+    ("09:03 P1 start; 09:04 P1 trip", "the pumps: P1 tripped"),
+    ("09:03 P1 start", "the compressor: it didn't start"),
+  )
+  expect headlines_in("09:00 A-V1 open; 09:01 A-V2 open; {pumps}; 09:10 A stop")
+    == ["FAILED START, stalled at {stall}"]
+}

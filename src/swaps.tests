@@ -54,11 +54,29 @@ test "the hour without a start is counted from the end of the last attempt" {
   expect roles("{failed}; 10:50 C-C start", "08:00 900") == ["C extra"]
 }
 
+test "an attempt whose end is in doubt is under way for as long as it may have been" {
+  logged = "09:00 A trip; 09:35 D start; " + each("09:50 D-C running", "12:00 D-C stop")
+  expect roles("{logged}; 10:49:59 C-C start", "08:00 900") == ["C replaces A"]
+  expect roles("{logged}; 10:50 C-C start", "08:00 900") == ["C extra"]
+}
+
+test "an attempt that is under way when the logs end keeps a trip open" {
+  events = log("08:00 A-C running; 09:00 A trip; 09:01 B start; 09:10 C-C start")
+  reviewed = review.of(small_plant(), events, readings("08:00 0"), review.Settings { recovery: 5m })
+  expect reviewed.judgments[0].verdict == :replacement
+}
+
+test "of attempts that begin together, the first to come on is the replacement" {
+  expect roles("09:00 A trip; 09:05 C start; 09:05 D start; 09:07 D-C start; 09:08 C-C start")
+    == ["D replaces A", "C extra"]
+}
+
 test "a replacement that is soon stopped again hasn't made up the trip" {
   expect roles("09:00 A trip; 09:05 C-C start; 09:10 C-C stop; 09:40 D-C start")
     == ["C replaces A", "D replaces A"]
   expect roles("09:00 A trip; 09:05 C-C start; 10:05 C-C stop; 10:40 D-C start")
     == ["C replaces A", "D extra"]
+  expect roles("09:00 A trip; 09:01 B trip; 09:05 C-C start; 09:10 C-C stop") == ["C replaces A"]
 }
 
 test "a start doesn't replace its own trip, or one that came after its attempt began" {
