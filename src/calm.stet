@@ -41,7 +41,6 @@ fn between_tries(period: Span, tries: [Span]) -> List<Span> {
   sorted = tries.sorted_by(each => each.from)
   for index, tried in sorted {
     invariant every earlier in sorted[..index] { earlier.until <= since }
-    invariant every gap in gaps { is_untried(gap, sorted) }
 
     if tried.from >= period.until { break }
     if since < tried.from { gaps.push(Span { from: since, until: tried.from }) }

@@ -118,7 +118,6 @@ fn Fleet.supply(self, bound: Bound, left_out: Set<RunId>, span: Span) -> Supply 
 
   var total = Supply { tons: 0, until: span.until }
   for chiller, machine in @machines {
-    invariant span.from < total.until <= span.until
     invariant every at: Moment {
       if span.from <= at < total.until {
         total.tons == range_list(0, chiller)

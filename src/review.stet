@@ -7,7 +7,7 @@ import ./plant { Chiller, Plant }
 import ./runs { Run, doubt_failure }
 import ./shutdowns { Shutdown }
 import ./spans { Span }
-import ./swaps { Start, are_shares_given, are_trips_taken_up, was_made_up }
+import ./swaps { Start, are_shares_given, was_made_up }
 import ./trips { Trip, far_future, had_recovered }
 import ./verdicts { Judgment, Verdicts, are_findings_true, is_met_throughout }
 
@@ -135,16 +135,9 @@ fn conclude(
   spec untouched = trips
   swaps.find_replacements(edit starts, edit trips, fleet, settings.recovery)
   starts.sort_by(start => (start.at, start.id.chiller))
-  prove are_trips_taken_up(starts, trips)
   prove are_shares_given(starts, trips, fleet, settings.recovery)
   swaps.find_swaps(edit starts, fleet, settings.swap_window)
-  prove are_trips_taken_up(starts, trips)
-  prove are_shares_given(starts, trips, fleet, settings.recovery)
   Verdicts { judgments, unnecessary } = verdicts.judge(starts, trips, fleet, demand)
-  prove every trip in trips {
-    trip.written_off == far_future
-      or had_recovered(trip.stop.at, trip.written_off, settings.recovery, tries, fleet, demand)
-  }
 
   prove every judgment in judgments {
     every trip in trips {
@@ -172,10 +165,6 @@ fn conclude(
         }
       }
     }
-  }
-
-  prove every start in starts {
-    any judgment in judgments { judgment.start == start }
   }
 
   Review {

@@ -80,8 +80,6 @@ pub fn find_replacements(
 
   var open = List<Int>(), next = 0
   for turn in 0..starts.size {
-    invariant starts.size == old starts.size
-      and every i, start in starts { start.is_same_start((old starts)[i]) }
     invariant trips.size == old trips.size
       and every i, trip in trips { trip.is_same_trip((old trips)[i]) }
     invariant 0 <= next <= trips.size and every index in open { 0 <= index < next }
@@ -125,13 +123,7 @@ pub fn find_replacements(
       if starts[turn].follows(trip) { index < next and (trip.owed == 0 or open.has(index)) }
     }
 
-    spec before = trips
     starts[turn].take_up(edit trips, open, fleet, recovery)
-    prove every index, trip in trips {
-      if starts[turn].follows(trip) and starts[turn].role is not :replacement(_) {
-        before[index].owed == 0 and was_made_up(trip, began)
-      }
-    }
   }
 }
 

@@ -154,6 +154,7 @@ pub fn judge(starts: [Start], trips: [Trip], fleet: Fleet, demand: Demand) -> Ve
       }
     }
 
+    // Leaving out an earlier run never takes away the cover of one that was already dismissed.
     invariant every judgment in judgments {
       if judgment.verdict is :unnecessary {
         left_out.has(judgment.start.id)
