@@ -5,6 +5,7 @@ SPEC.md is a short brief. These are the choices that the owner is most likely to
 
 - **What do the plant's exports look like?** No sample was given, so the CSV layouts are our own.
 - **How long after a trip is a start still its replacement?** There is no deadline. A trip stays open until starts have made up its capacity, or until the remaining chillers have carried the recorded demand for an unbroken hour (`--recovery`) in which nobody tried a start. An attempt counts as trying from its beginning to its end, whether or not it works.
+- **Which of two overlapping attempts replaces a trip?** The one that began first, even if the other's compressor is quicker. The other can still be needed, but only for demand that the tripped chiller couldn't have met either.
 - **Can a replacement be unnecessary?** We never call it that, but the timeline says when the others could have covered it.
 - **What if two runs could each have been covered by the other?** Only the later start is called unnecessary.
 - **Does a start need a pump of its own?** We assume not: a shared pump that is already running will do.
@@ -32,7 +33,7 @@ SPEC.md is a short brief. These are the choices that the owner is most likely to
 - A chiller is in the same doubt from a stop request that its compressor's stop doesn't follow within `--sequence-limit`, and once one of its valves closes. If neither a stop nor a request goes with that valve, the doubt begins `--sequence-limit` earlier.
 - If a valve opens during a run, or one of those signs comes after a start request, the stop could have been at any time, and the whole run is in doubt. A valve's first opening may be logged up to `--sequence-limit` late. Pumps never put a run in doubt.
 - A trip can take several starts to make up, and one large chiller can make up several trips. A chiller makes up its own trip first, and then the oldest.
-- Starts take up open trips in the order that their attempts began, whichever compressor comes on first, unless they began together. The capacity is missing until that compressor does, so another run that was only needed meanwhile is a replacement too.
+- Of attempts that began together, the first to come on takes up a trip. A trip's capacity is missing until its replacement's compressor comes on, so another run that was only needed meanwhile is a replacement too.
 - A replacement that is stopped on purpose within `--recovery` leaves the trip open for the next start, even if it was the tripped chiller itself.
 - A swap pairs one start with one stop of another chiller, whatever their capacities. It is called unnecessary if the others could have covered the new run.
 - The capacity in a start's evidence leaves out later starts that were called unnecessary.

@@ -64,10 +64,23 @@ An attempt begins with a start request, a valve opening or the compressor itself
 NOTES.md has the finer rules, and the questions that the spec leaves open.
 
 ## What is proved, and what is tested
-Proved, for every input:
-- Each compressor start among a chiller's events belongs to exactly one attempt, and no attempt invents one.
-- A start is called unnecessary only if its run has ended, and at every moment of it there is a demand reading that the other running chillers could meet. That holds with all the unnecessary runs left out together.
-- A start is called needed only if it has a shortfall to show. A shortfall is a reading, during its run, above the capacity of all the others that may have been running, apart from those already called unnecessary, plus what was found to be lost to trips in that run.
-- A start that was matched to a trip is always called a replacement, and so never needed.
+Proved, for every input, about a chiller's events:
+- Merging the logs loses no row and invents none. Picking out a chiller's events loses none but `running` rows.
+- Each compressor start among them belongs to exactly one attempt, and no attempt invents one.
+- A chiller counts as cover only from a row that shows its compressor on. It never counts past a later stop, trip, second start or closed valve, a stop request with no stop within `--sequence-limit`, or a valve that opens more than that long into the run.
 
-These take the runs, readings and matches as given. Reading the files, picking out a chiller's events, rebuilding runs and stop sequences, finding where a start stalled, matching starts with trips and stops, and printing are only tested. The tests include random days, with and without missing rows, that are checked against a minute-by-minute model, and a year of a 20-chiller plant, which takes under a second. That readings are in order, and that a chiller's runs don't overlap, is checked on every run.
+Proved, for any runs, attempts and readings:
+- Each run with a logged start gets a verdict, and nothing else does.
+- A start is called unnecessary only if its run has ended, and at every moment of it there is a demand reading that the other running chillers could meet. That holds with all the unnecessary runs left out together. Every start that is covered in this way, with the later unnecessary runs left out, is called unnecessary unless it was matched to a trip.
+- No start is called needed if its attempt began while a trip was open. Each earlier trip had been made up in full by replacements whose attempts began no later, or the plant had carried its demand for `--recovery` with no attempt under way. No start makes up more than its own capacity, and one that was soon stopped makes up nothing.
+- A start is called needed only if a reading during its own run is above the capacity of all the others that may have been running, apart from later unnecessary runs, plus what was still missing for trips. The demand and capacity in that evidence are those of that moment.
+
+Only tested:
+- Reading the files, printing, stop sequences, and that the order of rows makes no difference.
+- Where an attempt begins and ends, and where a failed one stalled.
+- That each compressor start opens one run, when a chiller may have been running unlogged, and how long before a sign of a lost stop the doubt begins.
+- That a start isn't called a replacement, a swap or undecided when it shouldn't be. That includes which trip it makes up, that a trip is written off as soon as it can be, and when a tripped chiller is back.
+
+The tests compare every verdict of random days with a minute-by-minute model, drop rows from those days and compare the result with what really happened, and check stalls against a model too. They also run a year of a 20-chiller plant, which takes under a second. That readings and trips are in order, and that a chiller's runs don't overlap, is checked on every run.
+
+Some lost rows leave what looks like the whole log of another day, and nothing catches those. A run may lose both its start and its stop, or its start alone if it trips within twice `--sequence-limit` of its attempt beginning. A stop sequence may be lost whole with no later sign of a start but a request, or the next attempt's trip or stop may pass for the stop that was lost.
