@@ -75,6 +75,32 @@ test "a tripped chiller that is restarted and soon stopped is still missing" {
   expect verdicts("{script}; 10:20 A-C stop", "08:00 900") == [:needed, :replacement]
 }
 
+test "a tripped chiller's own restart isn't added demand while its replacement is under way" {
+  script = "09:00 A trip; 09:01 B start; 09:02 A start; 09:03 A-C start; 09:10 B-C start"
+  expect verdicts("{script}; {each("09:03", "12:00")} A-C trip", "08:00 900")
+    == [:replacement, :replacement]
+}
+
+test "a restart that is left out as unnecessary doesn't make the stand-in added demand" {
+  script = """
+    08:00 C-C running; 09:00 B-C start; 09:10 A trip; 11:00 A-C start; 12:15 B-C stop
+    12:30 A-C stop
+    """
+  expect verdicts(script, "08:00 1900; 12:00 900") == [:replacement, :unnecessary]
+}
+
+test "one restart doesn't make up for two tripped chillers" {
+  script = "08:00 C-C running; 08:30 B-C start; 09:00 A trip; 11:00 C trip; 11:05 A-C start"
+  expect verdicts(script, "08:00 1900") == [:replacement, :replacement]
+  expect verdicts("{script}; 12:00 C-C start", "08:00 1900; 12:30 2100")
+    == [:needed, :replacement, :needed]
+}
+
+test "a tripped chiller isn't missing while it runs, however briefly" {
+  script = "09:00 B-C start; 09:10 A trip; 09:20 A-C start; 09:50 A-C stop; 11:00 B-C stop"
+  expect verdicts(script, "08:00 900; 09:25 1500; 09:45 900") == [:needed, :replacement]
+}
+
 test "a tripped chiller that may be back isn't counted as missing as well" {
   script = "09:00 B-C start; 09:10 A trip; 10:30 A-C running; 11:00 B-C stop"
   expect verdicts(script, "08:00 900; 09:30 1001; 10:00 900") == [:needed]
