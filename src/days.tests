@@ -41,9 +41,15 @@ pub fn TrueRun.minutes(self) -> List<Int> {
 }
 
 // What really happened, and the whole log of it. Every run ends before the log does.
-pub data Story { day: Day, attempts: List<TrueAttempt> = [], runs: List<TrueRun> = [] }
+pub data Story {
+  day: Day,
+  is_steady: Bool,
+  attempts: List<TrueAttempt> = [],
+  runs: List<TrueRun> = [],
+}
 
 pub const last_minute = 600
+const last_stop = last_minute - 20
 
 // The capacity that was really running, apart from the runs in `left_out`.
 pub fn Story.capacity(self, minute: Int, left_out: [TrueRun]) -> Int {
@@ -62,8 +68,11 @@ pub fn Story.starts(self) -> List<TrueRun> {
 }
 
 // Each chiller goes through whole sequences, with requests and valves, and some of them fail.
-pub fn story(seed: u64) -> Story {
-  var rng = random.new(seed), story = Story { day: Day { rows: [], demand: [] } }
+//
+// On a steady day, the demand stays at what the chillers that were on at midnight could meet. Only
+// trips take capacity away, apart from runs that are stopped within the hour.
+pub fn story(seed: u64, is_steady: Bool = false) -> Story {
+  var rng = random.new(seed), story = Story { day: Day { rows: [], demand: [] }, is_steady }
   story.log(0, "P1", "running")
   story.log(last_minute, "P1", "stop")
 
@@ -86,7 +95,7 @@ pub fn story(seed: u64) -> Story {
   var tons = 0
   for minute in 0..last_minute by 10 {
     if rng.below(4) == 0 { tons = 1000 * rng.below(4) + rng.below(2) }
-    story.day.demand.push((minute, tons))
+    story.day.demand.push((minute, if is_steady { story.capacity(0, []) } else { tons }))
   }
 
   story
@@ -122,8 +131,9 @@ fn Story.attempt(edit self, chiller: Int, began: Int, edit rng: random.Rng) -> I
 
 fn Story.run(edit self, chiller: Int, began: Int?, from: Int, edit rng: random.Rng) -> Int {
   name = names[chiller]
-  until = min(from + rng.below([10, 70, 400][rng.below(3)]), last_minute - 20)
-  did_trip = rng.below(4) == 0
+  until = min(from + rng.below([10, 70, 400][rng.below(3)]), last_stop)
+  is_relied_on = began is none or until - from >= 60
+  did_trip = rng.below(4) == 0 or (@is_steady and is_relied_on and until < last_stop)
   @runs.push(TrueRun { chiller, began, from, until, did_trip })
   if not did_trip and rng.below(4) > 0 { @log(max(from, until - rng.below(3)), name, "stop") }
   @log(until, "{name}-C", if did_trip { "trip" } else { "stop" })

@@ -1,6 +1,7 @@
 // Checks every verdict of a whole day against a model that follows NOTES.md minute by minute. The
 // model works from what really happened, and calls none of the program's code.
-import ./days { Story, TrueRun, capacities, last_minute, minute_of }
+import random
+import ./days { Day, Story, TrueRun, capacities, last_minute, minute_of }
 import ./verdicts { Verdict }
 
 const recovery = 60
@@ -134,6 +135,31 @@ test "every start of a whole day gets the model's verdict" (seed: u64) {
   })
 
   expect given == expected_verdicts(story)
+}
+
+// The next two say what harm must never be done, and don't go by the model's rules.
+test "however the chillers trip, no start is added demand if the demand never rose" (seed: u64) {
+  judgments = days.story(seed, is_steady: true).day.reviewed().judgments
+  expect judgments.filter(each => each.verdict is :needed).is_empty()
+}
+
+test "a start is needed for a peak that the others couldn't have met without any trips" (
+  seed: u64,
+) {
+  story = days.story(seed, is_steady: true)
+  var rng = random.new(seed)
+  for index, judgment in story.day.reviewed().judgments {
+    if judgment.start.role is not :extra { continue }
+    run = story.starts()[index]
+    peak = rng.choice(run.minutes()) else panic("a run has a minute")
+    others = story.runs.filter(other => {
+      other != run and other.from <= peak and (peak < other.until or other.did_trip)
+    })
+
+    most = Set.of(others.map(other => other.chiller)).keys().sum(chiller => capacities[chiller])
+    demand = story.day.demand.filter(((minute, _)) => minute != peak) + [(peak, most + 1)]
+    expect Day { rows: story.day.rows, demand }.reviewed().judgments[index].verdict == :needed
+  }
 }
 
 test "the whole days reach every way that a trip can end" {
