@@ -34,6 +34,8 @@ SPEC.md is a short brief. These are the choices that the owner is most likely to
 - If a valve opens during a run, or one of those signs comes after a start request, the stop could have been at any time, and the whole run is in doubt. A valve's first opening may be logged up to `--sequence-limit` late. Pumps never put a run in doubt.
 - A trip can take several starts to make up, and one large chiller can make up several trips. A chiller makes up its own trip first, and then the oldest.
 - Of attempts that began together, the first to come on takes up a trip. A trip's capacity is missing until its replacement's compressor comes on, so another run that was only needed meanwhile is a replacement too.
+- A tripped chiller's capacity isn't missing while it runs again, or once it has been back for longer than a brief run. It is still missing during its own restart when that is judged, and during one that was called unnecessary.
+- A tripped chiller that comes back as another's replacement doesn't cancel its own trip as well. Trips never explain a larger shortfall than the tripped chillers that are still out could have met.
 - A replacement that is stopped on purpose within `--recovery` leaves the trip open for the next start, even if it was the tripped chiller itself.
 - A swap pairs one start with one stop of another chiller, whatever their capacities. It is called unnecessary if the others could have covered the new run.
 - The capacity in a start's evidence leaves out later starts that were called unnecessary.

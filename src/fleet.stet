@@ -109,6 +109,19 @@ fn Machine.supply(self, chiller: Int, bound: Bound, left_out: Set<RunId>, span: 
   Supply { tons, until: min(counted.until, span.until) }
 }
 
+// Whether a chiller adds to the `:possible` capacity at one moment.
+pub fn Fleet.may_be_running(self, chiller: Int, left_out: Set<RunId>, at: Moment) -> Bool {
+  claim result == @is_counted(chiller, left_out, at)
+
+  @machines[chiller].supply(chiller, :possible, left_out, Span { from: at, until: at + 1us }).tons
+    > 0
+}
+
+pub spec fn Fleet.is_counted(self, chiller: Int, left_out: Set<RunId>, at: Moment) -> Bool {
+  machine = @machines.get(chiller) else return false
+  machine.contribution(chiller, :possible, left_out, at) > 0
+}
+
 fn Fleet.supply(self, bound: Bound, left_out: Set<RunId>, span: Span) -> Supply {
   require span.from < span.until
   claim span.from < result.until <= span.until

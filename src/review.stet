@@ -8,7 +8,7 @@ import ./runs { Run, doubt_failure }
 import ./shutdowns { Shutdown }
 import ./spans { Span }
 import ./swaps { Start, are_shares_given, was_made_up }
-import ./trips { Trip, far_future, had_recovered }
+import ./trips { Trip, are_spent_comebacks_noted, far_future, had_recovered, note_spent_comebacks }
 import ./verdicts { Judgment, Verdicts, are_findings_true, is_met_throughout }
 
 pub data Settings {
@@ -126,6 +126,7 @@ fn conclude(
     }
   }
 
+  claim are_spent_comebacks_noted(result.trips)
   claim are_findings_true(result.judgments, result.trips, fleet_of(given), demand)
 
   fleet = fleet_of(histories)
@@ -134,6 +135,7 @@ fn conclude(
   var trips = trips.of(fleet, tries, demand, settings.recovery, period.until)
   spec untouched = trips
   swaps.find_replacements(edit starts, edit trips, fleet, settings.recovery)
+  note_spent_comebacks(edit trips)
   starts.sort_by(start => (start.at, start.id.chiller))
   prove are_shares_given(starts, trips, fleet, settings.recovery)
   swaps.find_swaps(edit starts, fleet, settings.swap_window)

@@ -10,13 +10,17 @@ import ./spans { Span }
 // on at `at`.
 pub data Share { by: RunId, began: Moment, at: Moment, tons: Tons }
 
+// The run with which a tripped chiller came back, and wasn't soon stopped.
+pub data Comeback { id: RunId, span: Span }
+
 pub type Trip {
   pub readonly stop: Stop,
   pub readonly tons: Tons,
   // An attempt that begins from then on has nothing to do with it.
   pub readonly written_off: Moment,
-  // When its own chiller may have come on again, and wasn't soon stopped.
-  pub readonly back: Moment,
+  pub readonly back: Comeback?,
+  // Whether the comeback was counted toward making up a trip, and so can't count again.
+  pub readonly is_back_spent: Bool = false,
   pub readonly shares: List<Share> = [],
   pub readonly owed: Tons,  // The capacity that no start has taken up.
 }
@@ -38,25 +42,43 @@ pub spec fn Trip.is_same_trip(self, other: Trip) -> Bool {
     and @back == other.back
 }
 
-// The capacity that the plant is missing at one moment because of this trip.
-pub spec fn Trip.missing(self, at: Moment) -> Int {
-  made_up = @shares.sum(share => if share.at <= at { share.tons } else { 0 })
-  if @stop.at <= at < @back { @tons - made_up } else { 0 }
-}
-
-pub fn Trip.tons_out(self, at: Moment) -> Int {
-  claim result == @missing(at)
-
-  if at < @stop.at or at >= @back { return 0 }
+// The capacity that no replacement had made up by `at`.
+pub fn Trip.unreplaced(self, at: Moment) -> Int {
   @tons - @shares.sum(share => if share.at <= at { share.tons } else { 0 })
 }
 
-pub fn Trip.is_over(self, from: Moment) -> Bool {
+pub fn Trip.is_made_up_by(self, from: Moment) -> Bool {
   claim every at: Moment {
-    if result and from <= at { @missing(at) == 0 }
+    if result and from <= at {
+      @shares.sum(share => if share.at <= at { share.tons } else { 0 }) == @tons
+    }
   }
 
-  from >= @back or (@owed == 0 and @shares.all(share => share.at <= from))
+  @owed == 0 and @shares.all(share => share.at <= from)
+}
+
+pub fn note_spent_comebacks(edit trips: List<Trip>) {
+  claim trips.size == old trips.size and every i, trip in trips {
+    trip.is_same_trip((old trips)[i])
+      and trip.shares == (old trips)[i].shares
+      and trip.owed == (old trips)[i].owed
+  }
+
+  claim are_spent_comebacks_noted(trips)
+
+  givers = Set.of(trips.flat_map(trip => trip.shares.map(share => share.by)))
+  for edit trip in trips {
+    trip.is_back_spent = trip.back is some(back) and givers.has(back.id)
+  }
+}
+
+pub spec fn are_spent_comebacks_noted(trips: [Trip]) -> Bool {
+  every trip in trips {
+    trip.is_back_spent
+      == (trip.back is some(back) and any other in trips {
+        any share in other.shares { share.by == back.id }
+      })
+  }
 }
 
 // A later trip is never written off before an earlier one.
@@ -87,6 +109,22 @@ pub spec fn had_recovered(
   }
 }
 
+// Whether `back` is the first run after the tripped one that wasn't abandoned.
+spec fn is_comeback(back: Comeback?, tripped: RunId, fleet: Fleet, recovery: Duration) -> Bool {
+  machine = fleet.machines.get(tripped.chiller) else return false
+  passed_over = every index, run in machine.runs {
+    if tripped.run < index < (back?.id.run else machine.runs.size) { is_abandoned(run, recovery) }
+  }
+
+  found = back else return passed_over
+  run = machine.runs.get(found.id.run) else return false
+  passed_over
+    and found.id.chiller == tripped.chiller
+    and found.id.run > tripped.run
+    and found.span == run.span
+    and not is_abandoned(run, recovery)
+}
+
 // Returns the trips in order, with nothing made up yet. `tries` has the span of every attempt.
 pub fn of(
   fleet: Fleet,
@@ -113,6 +151,7 @@ pub fn of(
         or had_recovered(trip.stop.at, trip.written_off, recovery, tries, fleet, demand))
   }
 
+  claim every trip in result { is_comeback(trip.back, trip.stop.id, fleet, recovery) }
   claim every i in 1..result.size { result[i - 1].stop.at <= result[i].stop.at }
 
   stops = fleet.stops(:tripped)
@@ -123,7 +162,7 @@ pub fn of(
     tons: fleet.machines[stop.id.chiller].capacity,
     owed: fleet.machines[stop.id.chiller].capacity,
     written_off: write_off_time(stop.at, calm_spans, recovery) else far_future,
-    back: return_time(stop.id, fleet, recovery) else far_future,
+    back: comeback(stop.id, fleet, recovery),
   })
 }
 
@@ -144,7 +183,15 @@ fn write_off_time(trip: Moment, calm: [Span], recovery: Duration) -> Moment? {
   none
 }
 
-fn return_time(tripped: RunId, fleet: Fleet, recovery: Duration) -> Moment? {
-  later = fleet.machines[tripped.chiller].runs[tripped.run + 1..]
-  later.first_where(run => not is_abandoned(run, recovery))?.span.from
+fn comeback(tripped: RunId, fleet: Fleet, recovery: Duration) -> Comeback? {
+  claim is_comeback(result, tripped, fleet, recovery)
+
+  runs = fleet.machines[tripped.chiller].runs
+  for run in tripped.run + 1..runs.size {
+    if not is_abandoned(runs[run], recovery) {
+      return Comeback { id: RunId { ..tripped, run }, span: runs[run].span }
+    }
+  }
+
+  none
 }

@@ -61,21 +61,25 @@ fn Model.take_up_trips(edit self, run: TrueRun) {
 }
 
 // The capacity that is missing during `run`, for trips that weren't written off before it began.
-fn Model.missing(self, story: Story, run: TrueRun, minute: Int) -> Int {
-  @trips.sum(trip => {
-    is_back = story.runs.any(other => {
-      other.chiller == trip.run.chiller
-        and trip.run.until < other.from <= minute
-        and not is_soon_stopped(other)
+fn Model.missing(self, story: Story, run: TrueRun, left_out: [TrueRun], minute: Int) -> Int {
+  var out = 0, unreplaced = 0
+  for trip in @trips {
+    is_history = trip.written_off is some(off) and run.began is some(began) and off <= began
+    if trip.run == run or minute < trip.run.until or is_history { continue }
+    later = story.runs.filter(other => {
+      other.chiller == trip.run.chiller and trip.run.until < other.from <= minute
     })
 
-    is_history = trip.written_off is some(off) and run.began is some(began) and off <= began
-    if trip.run == run or minute < trip.run.until or is_back or is_history {
-      0
-    } else {
-      trip.missing(minute)
+    back = later.first_where(other => not is_soon_stopped(other))
+    is_out = not later.any(other => minute < other.until and not left_out.has(other))
+      and not (back is some(other) and other.until <= minute and other != run)
+    if is_out { out += capacities[trip.run.chiller] }
+    if is_out or (back is some(other) and @replacements.has(other)) {
+      unreplaced += trip.missing(minute)
     }
-  })
+  }
+
+  min(out, unreplaced)
 }
 
 // `left_out` has the run itself, and the later starts that were unnecessary.
@@ -87,7 +91,7 @@ fn Model.verdict(self, story: Story, run: TrueRun, left_out: [TrueRun], is_swap:
     shortfall = demand - story.capacity(minute, left_out)
     if shortfall <= 0 { continue }
     is_short = true
-    is_needed = is_needed or shortfall > @missing(story, run, minute)
+    is_needed = is_needed or shortfall > @missing(story, run, left_out, minute)
   }
 
   if not is_short { return :unnecessary }

@@ -1,6 +1,7 @@
 // Judges whether the demand required each start.
 import ./demand { Demand }
 import ./fleet { Fleet, RunId, Stop, Stretch, is_met }
+import ./losses { Scene }
 import ./runs { Run }
 import ./spans { Span }
 import ./swaps { Role, Start }
@@ -42,14 +43,6 @@ pub spec fn is_met_throughout(
   }
 }
 
-// The capacity that is missing at one moment, for trips that weren't written off before this
-// start's attempt began.
-spec fn lost_to_trips(start: Start, trips: [Trip], at: Moment) -> Int {
-  trips.sum(trip => {
-    if start.began < trip.written_off and trip.stop.id != start.id { trip.missing(at) } else { 0 }
-  })
-}
-
 // Whether `finding` is true of this start's own run, in the plant without the runs in `left_out`.
 spec fn is_true(
   finding: Finding,
@@ -70,7 +63,7 @@ spec fn is_true(
       and fleet.shows(stretch, demand, left_out, stretch.span.from)
       and stretch.demand is some(tons)
       and tons > stretch.possible
-      and tons > stretch.possible + lost_to_trips(start, trips, stretch.span.from)
+      and tons > stretch.possible + Scene { start, fleet, left_out }.lost(trips, stretch.span.from)
     :short_after_trip(_, _) | :unknown(_) => not is_covered
   }
 }
@@ -186,53 +179,6 @@ pub fn judge(starts: [Start], trips: [Trip], fleet: Fleet, demand: Demand) -> Ve
   Verdicts { judgments, unnecessary: left_out }
 }
 
-// The trips that hadn't been written off when this start's attempt began, and that may leave the
-// plant short during its run. An earlier trip can, while the start that took it up is under way.
-fn trips_during(start: Start, run: Run, trips: [Trip]) -> List<Trip> {
-  proved require is_in_order(trips)
-  claim every at: Moment {
-    if run.span.from <= at <= run.span.until {
-      result.sum(trip => trip.missing(at)) == lost_to_trips(start, trips, at)
-    }
-  }
-
-  first = trips.partition_point(trip => trip.written_off <= start.began)
-  end = max(first, trips.partition_point(trip => trip.stop.at <= run.span.until))
-  prove every at: Moment {
-    if at <= run.span.until {
-      lost_to_trips(start, trips, at) == lost_to_trips(start, trips[first..end], at)
-    }
-  } by {
-    prove every trip in trips[..first] { trip.written_off <= start.began }
-    prove every trip in trips[end..] { at < trip.stop.at }
-    prove lost_to_trips(start, trips[..first], at) == 0
-    prove lost_to_trips(start, trips[end..], at) == 0
-    prove trips == trips[..first] + trips[first..end] + trips[end..]
-  }
-
-  var during = List<Trip>()
-  for index, trip in trips[first..end] {
-    invariant every at: Moment {
-      if run.span.from <= at {
-        during.sum(each => each.missing(at)) == lost_to_trips(start, trips[first..end][..index], at)
-      }
-    }
-
-    prove start.began < trip.written_off
-    if trip.stop.id != start.id and not trip.is_over(run.span.from) { during.push(trip) }
-  }
-
-  during
-}
-
-fn tons_out(trips: [Trip], at: Moment) -> Int {
-  claim result == trips.sum(trip => trip.missing(at))
-
-  var tons = 0
-  for trip in trips { tons += trip.tons_out(at) }
-  tons
-}
-
 // `left_out` has to include the run itself.
 fn examine(
   start: Start,
@@ -255,8 +201,9 @@ fn examine(
   // The first stretch that isn't covered has a moment at which the demand wasn't met.
   prove if uncovered is some(stretch) { not is_met(fleet, demand, left_out, stretch.span.from) }
 
-  during = trips_during(start, run, trips)
-  if find_shortfall(stretches, run.sure.at_least_an_instant(), during) is some(finding) {
+  scene = Scene { start, fleet, left_out }
+  during = scene.trips_during(run.span, trips)
+  if find_shortfall(stretches, run.sure.at_least_an_instant(), scene, during) is some(finding) {
     return finding
   }
 
@@ -266,12 +213,12 @@ fn examine(
   :unknown(if stretch.demand is none { :no_reading(at) } else { :equipment_unsure(at) })
 }
 
-fn find_shortfall(stretches: [Stretch], cooling: Span, trips: [Trip]) -> Finding? {
+fn find_shortfall(stretches: [Stretch], cooling: Span, scene: Scene, trips: [Trip]) -> Finding? {
   short = stretches.filter(stretch => cooling.has(stretch.span.from) and stretch.exceeds(0))
-  unexplained = short.first_where(stretch => stretch.exceeds(tons_out(trips, stretch.span.from)))
+  unexplained =
+    short.first_where(stretch => stretch.exceeds(scene.tons_lost(trips, stretch.span.from)))
   if unexplained is some(stretch) { return :short(stretch) }
   first = try short.first()
-  trip = trips.first_where(trip => trip.tons_out(first.span.from) > 0)
-    else panic("a trip explains every shortfall")
+  trip = scene.blame(trips, first.span.from) else panic("a trip explains every shortfall")
   :short_after_trip(first, trip.stop)
 }

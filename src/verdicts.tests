@@ -92,7 +92,7 @@ test "a restart that is left out as unnecessary doesn't make the stand-in added 
 test "one restart doesn't make up for two tripped chillers" {
   script = "08:00 C-C running; 08:30 B-C start; 09:00 A trip; 11:00 C trip; 11:05 A-C start"
   expect verdicts(script, "08:00 1900") == [:replacement, :replacement]
-  expect verdicts("{script}; 12:00 C-C start", "08:00 1900; 12:30 2100")
+  expect verdicts("{script}; 12:00 C-C start; 13:00 P1 stop", "08:00 1900; 12:30 2100")
     == [:needed, :replacement, :needed]
 }
 

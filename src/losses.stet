@@ -1,0 +1,116 @@
+// Works out how much capacity trips were costing the plant during one start's run.
+import ./fleet { Fleet, RunId }
+import ./spans { Span }
+import ./swaps { Start }
+import ./trips { Trip, is_in_order }
+
+// The plant as it is taken for judging `start`. `left_out` includes that start's own run.
+pub data Scene { start: read Start, fleet: read Fleet, left_out: read Set<RunId> }
+
+// Trips cost no more than the tripped chillers that are still `:out`, and no more than what is
+// `:unreplaced` of them.
+type Measure = out | unreplaced
+
+// The capacity that is missing at one moment, for trips that weren't written off before the start's
+// attempt began.
+pub spec fn Scene.lost(self, trips: [Trip], at: Moment) -> Int {
+  min(@total(:out, trips, at), @total(:unreplaced, trips, at))
+}
+
+spec fn Scene.total(self, measure: Measure, trips: [Trip], at: Moment) -> Int {
+  trips.sum(trip => @cost(measure, trip, at))
+}
+
+// A tripped chiller is out whenever it isn't counted as running, up to the end of its comeback. So
+// a run that is left out doesn't bring it back, and a brief one does while it lasts.
+spec fn Scene.cost(self, measure: Measure, trip: Trip, at: Moment) -> Int {
+  if trip.written_off <= @start.began or trip.stop.id == @start.id or at < trip.stop.at { return 0 }
+  has_been_back = trip.back is some(back) and back.span.until <= at and back.id != @start.id
+  is_out = not has_been_back and not @fleet.is_counted(trip.stop.id.chiller, @left_out, at)
+  is_spent = trip.is_back_spent and trip.back is some(back) and back.span.from <= at
+  made_up = trip.shares.sum(share => if share.at <= at { share.tons } else { 0 })
+  match measure {
+    :out => if is_out { trip.tons } else { 0 }
+    :unreplaced => if is_out or is_spent { trip.tons - made_up } else { 0 }
+  }
+}
+
+pub fn Scene.tons_lost(self, trips: [Trip], at: Moment) -> Int {
+  claim result == @lost(trips, at)
+
+  var out = 0, unreplaced = 0
+  for index, trip in trips {
+    invariant out == @total(:out, trips[..index], at)
+    invariant unreplaced == @total(:unreplaced, trips[..index], at)
+
+    if not @is_concerned(trip) or at < trip.stop.at { continue }
+    is_out = @is_out(trip, at)
+    if is_out { out += trip.tons }
+    if is_out or (trip.is_back_spent and trip.back is some(back) and back.span.from <= at) {
+      unreplaced += trip.unreplaced(at)
+    }
+  }
+
+  min(out, unreplaced)
+}
+
+// The trip to name for a loss: one whose chiller is out, and if possible one that isn't made up.
+pub fn Scene.blame(self, trips: [Trip], at: Moment) -> read Trip? {
+  trips.first_where(trip => @is_out(trip, at) and trip.unreplaced(at) > 0)
+    else trips.first_where(trip => @is_out(trip, at))
+}
+
+fn Scene.is_concerned(self, trip: Trip) -> Bool {
+  @start.began < trip.written_off and trip.stop.id != @start.id
+}
+
+fn Scene.has_been_back(self, trip: Trip, at: Moment) -> Bool {
+  trip.back is some(back) and back.span.until <= at and back.id != @start.id
+}
+
+fn Scene.is_out(self, trip: Trip, at: Moment) -> Bool {
+  trip.stop.at <= at
+    and not @has_been_back(trip, at)
+    and not @fleet.may_be_running(trip.stop.id.chiller, @left_out, at)
+}
+
+// The trips that may cost the plant anything from `span.from` to `span.until`, including both.
+pub fn Scene.trips_during(self, span: Span, trips: [Trip]) -> List<Trip> {
+  proved require is_in_order(trips)
+  claim every at: Moment {
+    if span.from <= at <= span.until { @lost(result, at) == @lost(trips, at) }
+  }
+
+  first = trips.partition_point(trip => trip.written_off <= @start.began)
+  end = max(first, trips.partition_point(trip => trip.stop.at <= span.until))
+  prove every measure: Measure {
+    every at: Moment {
+      if at <= span.until {
+        @total(measure, trips, at) == @total(measure, trips[first..end], at)
+      }
+    }
+  } by {
+    prove every trip in trips[..first] { trip.written_off <= @start.began }
+    prove every trip in trips[end..] { at < trip.stop.at }
+    prove @total(measure, trips[..first], at) == 0
+    prove @total(measure, trips[end..], at) == 0
+    prove trips == trips[..first] + trips[first..end] + trips[end..]
+  }
+
+  var during = List<Trip>()
+  for index, trip in trips[first..end] {
+    invariant every measure: Measure {
+      every at: Moment {
+        if span.from <= at {
+          @total(measure, during, at) == @total(measure, trips[first..end][..index], at)
+        }
+      }
+    }
+
+    is_over =
+      @has_been_back(trip, span.from) and (not trip.is_back_spent or trip.is_made_up_by(span.from))
+    if @is_concerned(trip) and not is_over { during.push(trip) }
+  }
+
+  during
+}
