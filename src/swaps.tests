@@ -79,6 +79,14 @@ test "a replacement that is soon stopped again hasn't made up the trip" {
   expect roles("09:00 A trip; 09:01 B trip; 09:05 C-C start; 09:10 C-C stop") == ["C replaces A"]
 }
 
+test "a replacement that may soon have been stopped hasn't made up the trip either" {
+  replaced = "09:00 A trip; 09:05 C-C start"
+  expect roles("{replaced}; 09:40 C-C start") == ["C replaces A", "C replaces A"]
+  expect roles("{replaced}; 09:10 {each("C stop", "C-V1 close")}; 09:40 D-C start")
+    == ["C replaces A", "D replaces A"]
+  expect roles("{replaced}; 10:05 C stop; 10:40 D-C start") == ["C replaces A", "D extra"]
+}
+
 test "a start doesn't replace its own trip, or one that came after its attempt began" {
   expect roles("09:00 C-C start; 09:00 C-C trip") == ["C extra"]
   expect roles("09:00 C start; 09:02 A trip; 09:04 C-C start; 09:10 D-C start")

@@ -107,6 +107,11 @@ test "a tripped chiller that may be back isn't counted as missing as well" {
   expect verdicts(script, "08:00 900") == [:undecided]
 }
 
+test "a restart whose stop is missing doesn't make the stand-in added demand" {
+  script = "09:00 B-C start; 09:10 A trip; 09:20 A-C start; 09:40 A-C start; 09:50 A-C stop"
+  expect verdicts("{script}; 11:00 B-C stop", "08:00 900")[0] == :replacement
+}
+
 test "a trip that was written off doesn't explain a later shortfall" {
   expect verdicts("08:00 B-C running; 09:00 B trip; 10:00 C-C start", "08:00 900; 10:00 1800")
     == [:needed]
