@@ -52,14 +52,14 @@ fn gaps_show(story: Story, chiller: Int, rows: [Row]) -> Bool {
   })
 }
 
-// Tries to drop a tenth, a third or all of each chiller's rows.
-fn with_lost_rows(story: Story, seed: u64) -> Day {
+// Tries to drop a tenth, a third or all of each chiller's rows, apart from those of `kept_words`.
+fn with_lost_rows(story: Story, seed: u64, kept_words: [Str] = []) -> Day {
   var rng = random.new(seed), kept = story.day.rows.filter(row => row.tag == "P1")
   for chiller in 0..4 {
     var rows = story.day.rows.filter(row => row.tag.starts_with(names[chiller]))
     for lost in rng.sample(rows, rows.size / [10, 3, 1][rng.below(3)]) {
       rest = rows.filter(row => row != lost)
-      if gaps_show(story, chiller, rest) { rows = rest }
+      if not kept_words.has(lost.word) and gaps_show(story, chiller, rest) { rows = rest }
     }
 
     kept.append(rows)
@@ -109,6 +109,12 @@ test "lost rows never make a start look unnecessary, or needed" (seed: u64) {
       left_out.append(runs)
     }
   }
+}
+
+// A lost trip reads as a lost stop, so the trips are kept.
+test "lost rows never make a start look needed if the demand never rose" (seed: u64) {
+  day = with_lost_rows(days.story(seed, is_steady: true), seed, kept_words: ["trip"])
+  expect day.reviewed().judgments.filter(each => each.verdict is :needed).is_empty()
 }
 
 test "lost rows never make a start look failed" (seed: u64) {

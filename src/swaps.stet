@@ -21,7 +21,8 @@ pub spec fn was_made_up(trip: Trip, began: Moment) -> Bool {
   trip.owed == 0 and every share in trip.shares { share.began <= began }
 }
 
-// Whether the share is this start's, and the start is a replacement that kept running.
+// Whether the share is this start's, and the start is a replacement that tripped, or is known to
+// have run for `recovery` or to the end of the logs.
 pub spec fn Start.gave(self, share: Share, fleet: Fleet, recovery: Duration) -> Bool {
   machine = fleet.machines.get(@id.chiller) else return false
   run = machine.runs.get(@id.run) else return false
@@ -30,7 +31,9 @@ pub spec fn Start.gave(self, share: Share, fleet: Fleet, recovery: Duration) -> 
     and share.at == @at
     and share.tons <= machine.capacity
     and @role is :replacement(_)
-    and (run.ending is not :stopped or run.span.until - run.span.from >= recovery)
+    and (run.sure.until - run.sure.from >= recovery
+      or run.ending is :tripped
+      or (run.ending is :still_running and run.sure.until == run.span.until))
 }
 
 // A start that follows a trip is its replacement, unless earlier ones have made it up in full.
