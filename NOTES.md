@@ -36,7 +36,7 @@ SPEC.md is a short brief. These are the choices that the owner is most likely to
 - Of attempts that began together, the first to come on takes up a trip. A trip's capacity is missing until its replacement's compressor comes on, so another run that was only needed meanwhile is a replacement too.
 - A tripped chiller's capacity isn't missing while it runs again, or once it has been back for longer than a brief run. It is still missing during its own restart when that is judged, and during one that was called unnecessary.
 - A tripped chiller that comes back as another's replacement doesn't cancel its own trip as well. Trips never explain a larger shortfall than the tripped chillers that are still out could have met.
-- A replacement that is stopped on purpose within `--recovery` leaves the trip open for the next start, even if it was the tripped chiller itself.
+- A replacement that is stopped on purpose within `--recovery` leaves the trip open for the next start, even if it was the tripped chiller itself. So does one that the logs leave in doubt by then, unless it goes on to trip.
 - A swap pairs one start with one stop of another chiller, whatever their capacities. It is called unnecessary if the others could have covered the new run.
 - The capacity in a start's evidence leaves out later starts that were called unnecessary.
 - Demand is rounded up to a whole TR, and isn't interpolated. Two different readings for one time are refused.

@@ -88,9 +88,15 @@ pub fn is_in_order(trips: [Trip]) -> Bool {
   }
 }
 
-// A replacement that is soon stopped again leaves the trip open for the next one.
+// A replacement that may soon have been stopped again leaves the trip open for the next one.
 pub fn is_abandoned(run: Run, recovery: Duration) -> Bool {
-  run.ending is :stopped and run.span.length() < recovery
+  may_have_stopped = match run.ending {
+    :stopped | :unlogged => true
+    :tripped => false
+    :still_running => run.sure.until < run.span.until
+  }
+
+  may_have_stopped and run.sure.length() < recovery
 }
 
 pub const far_future = Moment.from_seconds(500_000_000_000)  // Later than any log's time.
