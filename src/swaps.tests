@@ -87,6 +87,15 @@ test "a replacement that may soon have been stopped hasn't made up the trip eith
   expect roles("{replaced}; 10:05 C stop; 10:40 D-C start") == ["C replaces A", "D extra"]
 }
 
+test "a tripped chiller that is back needs no replacement, though its start is missing" {
+  back = "09:00 A trip; 09:10 A-C running"
+  expect roles("{back}; 09:30 C-C start") == ["C extra"]
+  expect roles("{back}; 09:05 C start; 09:15 C-C start") == ["C replaces A"]
+  expect roles("{back}; 09:20 A-C stop; 09:40 C-C start") == ["C replaces A"]
+  expect roles("{back}; 09:20 A trip; 09:30 C-C start; 09:40 D-C start")
+    == ["C replaces A", "D extra"]
+}
+
 test "a start doesn't replace its own trip, or one that came after its attempt began" {
   expect roles("09:00 C-C start; 09:00 C-C trip") == ["C extra"]
   expect roles("09:00 C start; 09:02 A trip; 09:04 C-C start; 09:10 D-C start")
