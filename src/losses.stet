@@ -25,9 +25,9 @@ spec fn Scene.total(self, measure: Measure, trips: [Trip], at: Moment) -> Int {
 // a run that is left out doesn't bring it back, and a brief one does while it lasts.
 spec fn Scene.cost(self, measure: Measure, trip: Trip, at: Moment) -> Int {
   if trip.written_off <= @start.began or trip.stop.id == @start.id or at < trip.stop.at { return 0 }
-  has_been_back = trip.back is some(back) and back.span.until <= at and back.id != @start.id
+  has_been_back = trip.back is some(back) and back.until <= at and back.id != @start.id
   is_out = not has_been_back and not @fleet.is_counted(trip.stop.id.chiller, @left_out, at)
-  is_spent = trip.is_back_spent and trip.back is some(back) and back.span.from <= at
+  is_spent = trip.is_back_spent and trip.back is some(back) and back.from <= at
   made_up = trip.shares.sum(share => if share.at <= at { share.tons } else { 0 })
   match measure {
     :out => if is_out { trip.tons } else { 0 }
@@ -46,7 +46,7 @@ pub fn Scene.tons_lost(self, trips: [Trip], at: Moment) -> Int {
     if not @is_concerned(trip) or at < trip.stop.at { continue }
     is_out = @is_out(trip, at)
     if is_out { out += trip.tons }
-    if is_out or (trip.is_back_spent and trip.back is some(back) and back.span.from <= at) {
+    if is_out or (trip.is_back_spent and trip.back is some(back) and back.from <= at) {
       unreplaced += trip.unreplaced(at)
     }
   }
@@ -65,7 +65,7 @@ fn Scene.is_concerned(self, trip: Trip) -> Bool {
 }
 
 fn Scene.has_been_back(self, trip: Trip, at: Moment) -> Bool {
-  trip.back is some(back) and back.span.until <= at and back.id != @start.id
+  trip.back is some(back) and back.until <= at and back.id != @start.id
 }
 
 fn Scene.is_out(self, trip: Trip, at: Moment) -> Bool {

@@ -194,7 +194,7 @@ fn fleet_of(histories: [History]) -> Fleet {
 // Returns the starts in the order that their attempts began.
 fn starts_in(histories: [History]) -> List<Start> {
   claim every i in 1..result.size { result[i - 1].began <= result[i].began }
-  claim every start in result { is_start_in(start, histories) }
+  claim every start in result { is_start_in(start, histories) and start.role is :extra }
   claim every chiller, history in histories {
     every run, each in history.runs {
       if each.opening is :started(_) {

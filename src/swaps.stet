@@ -47,6 +47,16 @@ pub spec fn are_trips_taken_up(starts: [Start], trips: [Trip]) -> Bool {
   }
 }
 
+// Whether the start follows each trip that it is said to replace, and that chiller wasn't yet back.
+pub spec fn Start.replaces_open_trips(self, trips: [Trip]) -> Bool {
+  :replacement(stops) = @role else return true
+  not stops.is_empty() and every stop in stops {
+    any trip in trips {
+      trip.stop == stop and @follows(trip) and not trip.was_back_before(@began)
+    }
+  }
+}
+
 // A trip is only made up by replacements that came after it.
 pub spec fn are_shares_given(
   starts: [Start],
@@ -73,6 +83,7 @@ pub fn find_replacements(
   proved require every i in 1..starts.size { starts[i - 1].began <= starts[i].began }
   proved require every i in 1..trips.size { trips[i - 1].stop.at <= trips[i].stop.at }
   proved require every trip in trips { trip.shares.is_empty() }
+  proved require every start in starts { start.role is :extra }
   claim starts.size == old starts.size
     and every i, start in starts { start.is_same_start((old starts)[i]) }
   claim trips.size == old trips.size
@@ -80,6 +91,7 @@ pub fn find_replacements(
 
   claim are_trips_taken_up(starts, trips)
   claim are_shares_given(starts, trips, fleet, recovery)
+  claim every start in starts { start.replaces_open_trips(trips) }
 
   var open = List<Int>(), next = 0
   for turn in 0..starts.size {
@@ -115,6 +127,10 @@ pub fn find_replacements(
       }
     }
 
+    invariant every i, start in starts {
+      if i < turn { start.replaces_open_trips(old trips) } else { start.role is :extra }
+    }
+
     began = starts[turn].began
     while next < trips.size and trips[next].stop.at <= began {
       open.push(next)
@@ -147,6 +163,12 @@ fn Start.take_up(edit self, edit trips: List<Trip>, open: [Int], fleet: Fleet, r
   claim every i, trip in trips {
     every share in trip.shares {
       (old trips)[i].shares.has(share) or (trip.stop.at <= @began and @gave(share, fleet, recovery))
+    }
+  }
+
+  claim if (old self).role is :extra and @role is :replacement(stops) {
+    not stops.is_empty() and every stop in stops {
+      stop.id != @id and any index in open { trips[index].stop == stop }
     }
   }
 

@@ -10,8 +10,9 @@ import ./spans { Span }
 // on at `at`.
 pub data Share { by: RunId, began: Moment, at: Moment, tons: Tons }
 
-// The run with which a tripped chiller came back, and wasn't soon stopped.
-pub data Comeback { id: RunId, span: Span }
+// The run with which a tripped chiller came back, and wasn't soon stopped. The chiller is known to
+// have been on at `from`, and the run ends at `until`.
+pub data Comeback { id: RunId, from: Moment, until: Moment }
 
 pub type Trip {
   pub readonly stop: Stop,
@@ -41,6 +42,8 @@ pub spec fn Trip.is_same_trip(self, other: Trip) -> Bool {
     and @written_off == other.written_off
     and @back == other.back
 }
+
+pub fn Trip.was_back_before(self, at: Moment) -> Bool { @back is some(back) and back.from < at }
 
 // The capacity that no replacement had made up by `at`.
 pub fn Trip.unreplaced(self, at: Moment) -> Int {
@@ -127,7 +130,8 @@ spec fn is_comeback(back: Comeback?, tripped: RunId, fleet: Fleet, recovery: Dur
   passed_over
     and found.id.chiller == tripped.chiller
     and found.id.run > tripped.run
-    and found.span == run.span
+    and found.from == run.sure.from
+    and found.until == run.span.until
     and not is_abandoned(run, recovery)
 }
 
@@ -195,7 +199,8 @@ fn comeback(tripped: RunId, fleet: Fleet, recovery: Duration) -> Comeback? {
   runs = fleet.machines[tripped.chiller].runs
   for run in tripped.run + 1..runs.size {
     if not is_abandoned(runs[run], recovery) {
-      return Comeback { id: RunId { ..tripped, run }, span: runs[run].span }
+      id = RunId { ..tripped, run }
+      return Comeback { id, from: runs[run].sure.from, until: runs[run].span.until }
     }
   }
 
