@@ -4,7 +4,7 @@
 SPEC.md is a short brief. These are the choices that the owner is most likely to want changed.
 
 - **What do the plant's exports look like?** No sample was given, so the CSV layouts are our own.
-- **How long after a trip is a start still its replacement?** There is no deadline. A trip stays open until starts have made up its capacity, or until the remaining chillers have carried the recorded demand for an unbroken hour (`--recovery`) in which nobody tried a start. An attempt counts as trying from its beginning to its end, whether or not it works.
+- **How long after a trip is a start still its replacement?** There is no deadline. A trip stays open until starts have made up its capacity, or its chiller is back, or the remaining chillers have carried the recorded demand for an unbroken hour (`--recovery`) in which nobody tried a start. An attempt counts as trying from its beginning to its end, whether or not it works.
 - **Which of two overlapping attempts replaces a trip?** The one that began first, even if the other's compressor is quicker. The other can still be needed, but only for demand that the tripped chiller couldn't have met either.
 - **Can a replacement be unnecessary?** We never call it that, but the timeline says when the others could have covered it.
 - **What if two runs could each have been covered by the other?** Only the later start is called unnecessary.

@@ -55,7 +55,7 @@ An attempt begins with a start request, a valve opening or the compressor itself
 
 | Verdict | Meaning |
 |-|-|
-| replacement | It made up for a tripped chiller, or it was only needed while a tripped chiller's capacity was missing. A trip stays open until it is made up, or the plant has done without it for `--recovery` (1h). |
+| replacement | It made up for a tripped chiller, or it was only needed while a tripped chiller's capacity was missing. A trip stays open until it is made up, its chiller is back, or the plant has done without it for `--recovery` (1h). |
 | unnecessary | The other running chillers had enough capacity throughout its run. The run is called short up to `--short` (1h). |
 | swap | Another chiller was stopped within `--swap-window` (15m) of it. |
 | needed | At some moment the demand was more than the others could meet. Only this is added demand. |
@@ -72,7 +72,7 @@ Proved, for every input, about a chiller's events:
 Proved, for any runs, attempts and readings:
 - Each run with a logged start gets a verdict, and nothing else does.
 - A start is called unnecessary only if its run has ended, and at every moment of it there is a demand reading that the other running chillers could meet. That holds with all the unnecessary runs left out together. Every start that is covered in this way, with the later unnecessary runs left out, is called unnecessary unless it was matched to a trip.
-- No start is called needed if its attempt began while a trip was open. Each earlier trip had been made up in full by replacements whose attempts began no later, or the plant had carried its demand for `--recovery` with no attempt under way. No start makes up more than its own capacity, and one that was soon stopped makes up nothing.
+- No start is called needed if its attempt began while a trip was open. Each earlier trip had been made up in full by replacements whose attempts began no later, or its chiller was back, or the plant had carried its demand for `--recovery` with no attempt under way. No start makes up more than its own capacity, and one that was soon stopped makes up nothing.
 - A start is called needed only if a reading during its own run is above the capacity of all the others that may have been running, apart from later unnecessary runs, plus what was still missing for trips. The demand and capacity in that evidence are those of that moment.
 
 Only tested:

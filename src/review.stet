@@ -8,7 +8,9 @@ import ./runs { Run, doubt_failure }
 import ./shutdowns { Shutdown }
 import ./spans { Span }
 import ./swaps { Start, are_shares_given, was_made_up }
-import ./trips { Trip, are_spent_comebacks_noted, far_future, had_recovered, note_spent_comebacks }
+import ./trips {
+  Trip, are_spent_comebacks_noted, far_future, had_recovered, is_comeback, note_spent_comebacks,
+}
 import ./verdicts { Judgment, Verdicts, are_findings_true, is_met_throughout }
 
 pub data Settings {
@@ -88,7 +90,7 @@ fn conclude(
   }
 
   // No start is called needed while a trip is open. Before its attempt began, each earlier trip had
-  // been made up in full, or the plant had done without that chiller.
+  // been made up in full, or that chiller was back, or the plant had done without it.
   claim every judgment in result.judgments {
     began = judgment.start.began
     every chiller, history in given {
@@ -109,7 +111,7 @@ fn conclude(
             or any trip in result.trips {
               trip.stop.id == id
                 and trip.tons == history.chiller.capacity
-                and was_made_up(trip, began)
+                and (was_made_up(trip, began) or trip.was_back_before(began))
             }
         }
       }
@@ -124,6 +126,11 @@ fn conclude(
           and judgment.start.gave(share, fleet_of(given), settings.recovery)
       }
     }
+  }
+
+  claim every judgment in result.judgments { judgment.start.replaces_open_trips(result.trips) }
+  claim every trip in result.trips {
+    is_comeback(trip.back, trip.stop.id, fleet_of(given), settings.recovery)
   }
 
   claim are_spent_comebacks_noted(result.trips)
@@ -148,6 +155,7 @@ fn conclude(
           and trip.stop.at <= began < far_future
           and trip.stop.id != judgment.start.id {
         was_made_up(trip, began)
+          or trip.was_back_before(began)
           or had_recovered(trip.stop.at, began, settings.recovery, tries, fleet, demand)
       }
     }

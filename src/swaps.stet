@@ -11,9 +11,12 @@ pub spec fn Start.is_same_start(self, other: Start) -> Bool {
   @id == other.id and @began == other.began and @at == other.at
 }
 
-// Whether this start's attempt began after the trip, and before it was written off.
+// Whether this start's attempt began after the trip, and before it was written off or its chiller
+// was back.
 pub spec fn Start.follows(self, trip: Trip) -> Bool {
-  trip.stop.at <= @began < trip.written_off and trip.stop.id != @id
+  trip.stop.at <= @began < trip.written_off
+    and not trip.was_back_before(@began)
+    and trip.stop.id != @id
 }
 
 // Whether all of the trip's capacity was made up by attempts that began no later than `began`.
@@ -47,13 +50,11 @@ pub spec fn are_trips_taken_up(starts: [Start], trips: [Trip]) -> Bool {
   }
 }
 
-// Whether the start follows each trip that it is said to replace, and that chiller wasn't yet back.
+// Whether the start follows each trip that it is said to replace.
 pub spec fn Start.replaces_open_trips(self, trips: [Trip]) -> Bool {
   :replacement(stops) = @role else return true
   not stops.is_empty() and every stop in stops {
-    any trip in trips {
-      trip.stop == stop and @follows(trip) and not trip.was_back_before(@began)
-    }
+    any trip in trips { trip.stop == stop and @follows(trip) }
   }
 }
 
@@ -103,7 +104,8 @@ pub fn find_replacements(
         trips[index].stop.at <= starts[turn].began
           and (open.has(index)
             or trips[index].owed == 0
-            or trips[index].written_off <= starts[turn].began)
+            or trips[index].written_off <= starts[turn].began
+            or trips[index].was_back_before(starts[turn].began))
       }
     }
 
@@ -137,7 +139,11 @@ pub fn find_replacements(
       next += 1
     }
 
-    open.retain(index => trips[index].owed > 0 and began < trips[index].written_off)
+    open.retain(index => {
+      trip = trips[index]
+      trip.owed > 0 and began < trip.written_off and not trip.was_back_before(began)
+    })
+
     prove every index, trip in trips {
       if starts[turn].follows(trip) { index < next and (trip.owed == 0 or open.has(index)) }
     }
@@ -210,7 +216,8 @@ pub fn find_swaps(edit starts: List<Start>, fleet: Fleet, window: Duration) {
   // It leaves the replacements alone.
   claim starts.size == old starts.size and every i, start in starts {
     start.is_same_start((old starts)[i])
-      and (start.role is :replacement(_)) == ((old starts)[i].role is :replacement(_))
+      and (start.role == (old starts)[i].role
+        or ((old starts)[i].role is :extra and start.role is :swap(_)))
   }
 
   stops = fleet.stops(:stopped)

@@ -119,7 +119,7 @@ pub spec fn had_recovered(
 }
 
 // Whether `back` is the first run after the tripped one that wasn't abandoned.
-spec fn is_comeback(back: Comeback?, tripped: RunId, fleet: Fleet, recovery: Duration) -> Bool {
+pub spec fn is_comeback(back: Comeback?, tripped: RunId, fleet: Fleet, recovery: Duration) -> Bool {
   machine = fleet.machines.get(tripped.chiller) else return false
   passed_over = every index, run in machine.runs {
     if tripped.run < index < (back?.id.run else machine.runs.size) { is_abandoned(run, recovery) }
