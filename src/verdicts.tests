@@ -139,6 +139,14 @@ test "a chiller that was told to stop isn't cover, though its stop is missing" {
   expect verdicts("{script}; 08:10 C-C start; 08:40 C-C stop", "08:00 1800") == [:unnecessary]
 }
 
+test "a chiller that tripped can still show a later run whose start is missing" {
+  tripped = "08:00 C-C running; 09:00 C-C trip"
+  demand = "08:00 900; 12:00 1800"
+  expect verdicts("{tripped}; 15:00 C-C trip; 15:05 B-C start", demand) == [:replacement]
+  expect verdicts("{tripped}; 12:05 B-C start; 12:30 B-C stop; 15:00 C-C stop", demand)
+    == [:undecided]
+}
+
 test "a shortfall decides a start, whatever else is missing" {
   expect verdicts("09:00 B-C start", "08:00 1500") == [:needed]
   expect verdicts(short_run, "09:15 1500") == [:needed]
