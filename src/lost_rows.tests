@@ -22,12 +22,15 @@ fn gaps_show(story: Story, chiller: Int, rows: [Row]) -> Bool {
     has_stop = has_row(compressor, run.until, run.until, ["stop", "trip"])
     if not has_start {
       began = run.began else return has_stop
+      if not has_stop { return false }
       opening = others.last_where(row => has_row([row], began, run.from, ["start", "open"]))
-        else return false
+
+      // With its whole attempt lost, an end this soon reads as part of the sequence before.
+      first = opening else return not rows.any(row => run.until - 2 * limit <= row.minute < began)
 
       // With no start, a trip this early reads as that of a failed attempt. Any of its rows may
       // be the one that begins it, since a valve whose close was lost reads as opening twice.
-      return has_stop and not (run.did_trip and run.until <= opening.minute + 2 * limit)
+      return not (run.did_trip and run.until <= first.minute + 2 * limit)
     }
 
     if has_stop { return true }
