@@ -10,6 +10,7 @@ SPEC.md is a short brief. These are the choices that the owner is most likely to
 - **What if two runs could each have been covered by the other?** Only the later start is called unnecessary.
 - **Does a start need a pump of its own?** We assume not: a shared pump that is already running will do.
 - **Does a start request for a running chiller mean that its stop was lost?** Not by itself. We take it for a repeat, and go on counting the chiller as cover.
+- **Can a chiller that is off log a trip or a stop?** We assume not, once `--sequence-limit` has passed since its last sequence. Such a row is taken for the end of a run whose start was lost. If idle chillers raise or repeat alarms, each is counted as a trip, and the next start may be called its replacement.
 - **Is nameplate capacity enough?** We assume so. Nothing is taken off for hot weather, or kept in reserve.
 
 ## Rules that must always hold
@@ -28,7 +29,7 @@ SPEC.md is a short brief. These are the choices that the owner is most likely to
 - If the compressor may have been running unlogged, an attempt that only timed out, or that ended with that run's stop sequence, is listed as a gap and not as a failed start.
 - A failed start got past the pumps if a pump of each bank ran at some time once its valves were all open, even if that pump then stopped.
 - A pump that trips during an attempt stalls it at the pumps, unless a pump of that bank then starts or the compressor starts anyway.
-- A trip that is logged within `--sequence-limit` after a compressor's stop makes that stop a trip. One that soon after a failed attempt is part of that attempt. After a trip, further stops and trips are ignored until the next attempt.
+- A trip that is logged within `--sequence-limit` after a compressor's stop makes that stop a trip. One that soon after a failed attempt is part of that attempt. Further stops and trips that soon after a trip are part of it.
 - A compressor that starts twice with no stop, or stops with no start, only may have been running. It is never counted as cover, and it can keep another start from being called needed. The same goes for a chiller before its `running` row.
 - A chiller is in the same doubt from a stop request that its compressor's stop doesn't follow within `--sequence-limit`, and once one of its valves closes. If neither a stop nor a request goes with that valve, the doubt begins `--sequence-limit` earlier.
 - If a valve opens during a run, or one of those signs comes after a start request, the stop could have been at any time, and the whole run is in doubt. A valve's first opening may be logged up to `--sequence-limit` late. Pumps never put a run in doubt.

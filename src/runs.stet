@@ -221,8 +221,9 @@ fn record_stop_at_rest(
   log_start: Moment,
 ) {
   rest = last_rest(runs, begun)
-  if rest is some(known) and known.is_after_trip { return }
-  if rest is some(known) and event.action is :trip and event.at <= known.ended + limit {
+  if rest is some(known)
+      and event.at <= known.ended + limit
+      and (known.is_after_trip or event.action is :trip) {
     // An alarm is often logged a moment after the stop that it caused.
     if known.is_after_run { runs[runs.size - 1].ending = :tripped }
     return

@@ -28,7 +28,7 @@ test "a trip and a stop are one ending, whichever is logged first" {
     "09:00 A-C start; " + each(
       "10:00 A trip; 10:00:02 A-C stop",
       "10:00 A-C stop; 10:00:02 A trip",
-      "10:00 A-C trip; 11:00 A-C trip; 11:30 A-C stop",
+      "10:00 A-C trip; 10:10 A-C trip; 10:15 A-C stop",
     )
   )
   expect run.ending == :tripped
@@ -36,9 +36,16 @@ test "a trip and a stop are one ending, whichever is logged first" {
 }
 
 test "a trip during an attempt isn't a run, and doesn't change the run before" {
-  expect runs_in("09:00 A start; 09:05 A-C trip; 10:00 A-C stop").is_empty()
+  expect runs_in("09:00 A start; 09:05 A-C trip; 09:20 A-C stop").is_empty()
   expect runs_in("09:00 A start; 09:20 A-C trip").is_empty()
   expect only_run("08:00 A-C start; 09:00 A-C stop; 09:02 A start; 09:05 A trip").ending == :stopped
+}
+
+test "a stop or a trip that comes too long after a trip shows another run" {
+  runs = runs_in("09:00 A-C start; 10:00 A-C trip; 11:00 A-C trip; 11:30 A-C stop")
+  expect runs.map(run => run.span)
+    == [span("09:00", "10:00"), span("10:00", "11:00"), span("11:00", "11:30")]
+  expect only_run("09:00 A start; 09:05 A-C trip; 10:00 A-C stop").span == span("09:00", "10:00")
 }
 
 test "a run whose stop is missing is never sure" {
