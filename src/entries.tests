@@ -49,6 +49,38 @@ test "a sign of a lost stop is pointed out, with the time from which the run is 
     == ["found running", "gap in the logs: {missing}, so it may have been off since {since}"]
 }
 
+test "a running chiller that stops and starts at one time is restarted" {
+  expect headlines_in("08:00 A-C running; 09:00 A-C trip; 09:00 A-C start; 12:00 A-C stop") == [
+    "found running",
+    "TRIP",
+    "start: replacement, took over from A (tripped 09:00:00)",
+    "stop after 3h00m",
+  ]
+
+  requested = "{each("08:59", "09:00")} A stop; 09:00 A-C stop; 09:00 A start; 09:00 A-C start"
+  expect headlines_in("08:00 A-C running; {requested}; 12:00 A-C stop")
+    == ["found running", "stop", "start: undecided", "stop after 3h00m"]
+}
+
+test "a restart that is requested as the chiller trips is an attempt of its own" {
+  entries = entries_in("08:00 A-C running; 09:00 A-C trip; 09:00 A start; 09:20 A-V1 close")
+  expect entries.map(entry => entry.topic) == [:other, :trip, :failed_start]
+  expect entries_in(
+    "08:00 A-C running; 09:00 A trip; 09:00 A start; 09:05 A stop; 09:06 A-V1 close"
+  )
+      .filter(entry => entry.topic is :trip)
+      .map(entry => entry.details[0])
+    == ["A-V1 not seen closing, A-V2 not seen closing"]
+}
+
+test "a valve or a pump that goes off and on at one time is left on" {
+  reopened = "07:59 A-V1 open; 08:00 A-C start; 09:00 A-C stop; 09:03 A-V1 close; 09:03 A-V1 open"
+  expect entries_in("{reopened}; 09:05 A-C start").all(entry => entry.topic is not :failed_start)
+  (again, stall) = each(("start", "the compressor"), ("running", "the pumps"))
+  pump = "08:00 P1 running; 08:30 P1 trip; 08:30 P1 {again}"
+  expect headlines_in("{pump}; 09:00 A-V1 open; 09:01 A-V2 open; 09:10 A stop")[0].contains(stall)
+}
+
 // The headline and the evidence of B's start, with A running beside it.
 fn start_of_b(script: Str, demand: Str) -> (Text, Text) {
   entries = entries_in("08:00 A-C running; 09:00 B-C start; {script}", demand)
