@@ -44,6 +44,7 @@ pub fn TrueRun.minutes(self) -> List<Int> {
 pub data Story {
   day: Day,
   is_steady: Bool,
+  has_restarts: Bool,
   attempts: List<TrueAttempt> = [],
   runs: List<TrueRun> = [],
 }
@@ -70,9 +71,11 @@ pub fn Story.starts(self) -> List<TrueRun> {
 // Each chiller goes through whole sequences, with requests and valves, and some of them fail.
 //
 // On a steady day, the demand stays at what the chillers that were on at midnight could meet. Only
-// trips take capacity away, apart from runs that are stopped within the hour.
-pub fn story(seed: u64, is_steady: Bool = false) -> Story {
-  var rng = random.new(seed), story = Story { day: Day { rows: [], demand: [] }, is_steady }
+// trips take capacity away, apart from runs that are stopped within the hour. With `has_restarts`,
+// a chiller may be started again in the minute that it stops.
+pub fn story(seed: u64, is_steady: Bool = false, has_restarts: Bool = false) -> Story {
+  var rng = random.new(seed)
+  var story = Story { day: Day { rows: [], demand: [] }, is_steady, has_restarts }
   story.log(0, "P1", "running")
   story.log(last_minute, "P1", "stop")
 
@@ -105,7 +108,7 @@ fn Story.log(edit self, minute: Int, tag: Str, word: Str) {
   @day.rows.push(Row { minute, tag, word })
 }
 
-// Returns the minute in which the chiller is at rest again, as the next two do.
+// Returns the minute in which the chiller is at rest again, as the next four do.
 fn Story.attempt(edit self, chiller: Int, began: Int, edit rng: random.Rng) -> Int {
   name = names[chiller]
   is_requested = rng.below(4) > 0
@@ -113,8 +116,20 @@ fn Story.attempt(edit self, chiller: Int, began: Int, edit rng: random.Rng) -> I
   opened = began + if is_requested { rng.below(3) } else { 0 }
   @log(opened, "{name}-V1", "open")
   @log(opened + 1, "{name}-V2", "open")
+  @finish_attempt(chiller, began, opened + 1, edit rng)
+}
+
+// `ready` is the minute in which the valves are open.
+fn Story.finish_attempt(
+  edit self,
+  chiller: Int,
+  began: Int,
+  ready: Int,
+  edit rng: random.Rng,
+) -> Int {
+  name = names[chiller]
   fate = rng.below(12)
-  ended = if fate == 0 { began + 15 } else { rng.between(opened + 1, began + 15) }
+  ended = if fate == 0 { began + 15 } else { rng.between(ready, began + 15) }
   @attempts.push(TrueAttempt { chiller, began, ended, did_start: fate > 2 })
   match fate {
     0 => {}  // It times out.
@@ -131,13 +146,29 @@ fn Story.attempt(edit self, chiller: Int, began: Int, edit rng: random.Rng) -> I
 
 fn Story.run(edit self, chiller: Int, began: Int?, from: Int, edit rng: random.Rng) -> Int {
   name = names[chiller]
-  until = min(from + rng.below([10, 70, 400][rng.below(3)]), last_stop)
+  shortest = if began == from { 1 } else { 0 }  // Two stops in one minute would read as one row.
+  until = min(from + shortest + rng.below([10, 70, 400][rng.below(3)]), last_stop)
   is_relied_on = began is none or until - from >= 60
   did_trip = rng.below(4) == 0 or (@is_steady and is_relied_on and until < last_stop)
   @runs.push(TrueRun { chiller, began, from, until, did_trip })
   if not did_trip and rng.below(4) > 0 { @log(max(from, until - rng.below(3)), name, "stop") }
   @log(until, "{name}-C", if did_trip { "trip" } else { "stop" })
+  if @has_restarts and from < until <= last_minute - 60 and rng.below(3) == 0 {
+    return @restart(chiller, until, edit rng)
+  }
+
   @close_valves(chiller, until + rng.below(14))
+}
+
+// The valves stay open for it.
+fn Story.restart(edit self, chiller: Int, began: Int, edit rng: random.Rng) -> Int {
+  name = names[chiller]
+  is_at_once = rng.below(2) == 0
+  if not is_at_once or rng.below(2) == 0 { @log(began, name, "start") }
+  if not is_at_once { return @finish_attempt(chiller, began, began + 1, edit rng) }
+  @attempts.push(TrueAttempt { chiller, began, ended: began, did_start: true })
+  @log(began, "{name}-C", "start")
+  @run(chiller, began, began, edit rng)
 }
 
 fn Story.close_valves(edit self, chiller: Int, minute: Int) -> Int {

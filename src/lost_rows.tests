@@ -133,8 +133,11 @@ test "lost rows never make a start look failed" (seed: u64) {
   }
 }
 
-test "with no rows lost, the attempts are the real ones" (seed: u64) {
-  story = days.story(seed)
+test "with no rows lost, the attempts and the runs are the real ones" (
+  seed: u64,
+  has_restarts: Bool,
+) {
+  story = days.story(seed, has_restarts: has_restarts)
   review = story.day.reviewed()
   for chiller, history in review.histories {
     found = history.attempts.map(attempt => {
@@ -144,6 +147,8 @@ test "with no rows lost, the attempts are the real ones" (seed: u64) {
     })
 
     expect found == story.attempts.filter(attempt => attempt.chiller == chiller)
+    expect history.runs.map(run => (minute_of(run.sure.from), minute_of(run.sure.until)))
+      == story.runs.filter(run => run.chiller == chiller).map(run => (run.from, run.until))
   }
 }
 

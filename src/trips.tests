@@ -67,7 +67,7 @@ fn Model.missing(self, story: Story, run: TrueRun, left_out: [TrueRun], minute: 
     is_history = trip.written_off is some(off) and run.began is some(began) and off <= began
     if trip.run == run or minute < trip.run.until or is_history { continue }
     later = story.runs.filter(other => {
-      other.chiller == trip.run.chiller and trip.run.until < other.from <= minute
+      other.chiller == trip.run.chiller and trip.run.from < other.from <= minute
     })
 
     back = later.first_where(other => not is_soon_stopped(other))
@@ -132,8 +132,8 @@ fn expected_verdicts(story: Story) -> List<(Int, Int, Verdict)> {
   expected.reversed()
 }
 
-test "every start of a whole day gets the model's verdict" (seed: u64) {
-  story = days.story(seed)
+test "every start of a whole day gets the model's verdict" (seed: u64, has_restarts: Bool) {
+  story = days.story(seed, has_restarts: has_restarts)
   given = story.day.reviewed().judgments.map(each => {
     (minute_of(each.start.at), each.start.id.chiller, each.verdict)
   })
@@ -142,8 +142,11 @@ test "every start of a whole day gets the model's verdict" (seed: u64) {
 }
 
 // The next two say what harm must never be done, and don't go by the model's rules.
-test "however the chillers trip, no start is added demand if the demand never rose" (seed: u64) {
-  judgments = days.story(seed, is_steady: true).day.reviewed().judgments
+test "however the chillers trip, no start is added demand if the demand never rose" (
+  seed: u64,
+  has_restarts: Bool,
+) {
+  judgments = days.story(seed, is_steady: true, has_restarts: has_restarts).day.reviewed().judgments
   expect judgments.filter(each => each.verdict is :needed).is_empty()
 }
 
