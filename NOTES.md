@@ -24,6 +24,7 @@ SPEC.md is a short brief. These are the choices that the owner is most likely to
 ## Other rules
 - A chiller with no rows is taken to be off, and the logs are taken to cover the time from their first event to their last.
 - Rows with the same time are taken with starts before stops, so a compressor that starts and trips in one second ends up off. That run is judged at its one instant.
+- But a compressor, a valve or a pump that was already on goes off first, so a trip and a start or a start request at one time are a restart. That doesn't apply to a chiller whose rows suggest that it had already stopped, or that had a start request or a valve opening in the last `--sequence-limit`.
 - A repeated start request, or one for a running chiller, doesn't begin another attempt. Nor does a valve's repeated opening. After any row of a stop sequence, either does.
 - A compressor that starts after its attempt has timed out gets a new attempt, and the old one stays failed.
 - If the compressor may have been running unlogged, an attempt that only timed out, or that ended with that run's stop sequence, is listed as a gap and not as a failed start.

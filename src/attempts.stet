@@ -108,7 +108,8 @@ fn outcome_of(event: Event) -> Outcome? {
     :stop_request => :failed(event.at, :canceled)
     :trip => :failed(event.at, :tripped)
     :valve_close => :failed(event.at, :valve_closed(event.tag))
-    :start_request | :valve_open | :pump_start | :pump_trip | :pump_stop | :compressor_stop => none
+    :start_request | :valve_open | :compressor_stop => none
+    :pump_running | :pump_start | :pump_trip | :pump_stop => none
   }
 }
 
@@ -132,7 +133,7 @@ fn Attempt.record(edit self, event: Event, equipment: Equipment) {
   for edit step in @pumps {
     if not step.tags.has(event.tag) { continue }
     if event.action is :pump_trip { step.progress = :tripped(event.tag, event.at) }
-    if event.action is :pump_start and step.progress is not :done(_, _) {
+    if event.action is :pump_start | :pump_running and step.progress is not :done(_, _) {
       step.progress = :done(event.tag, event.at)
     }
   }
@@ -155,7 +156,7 @@ type Equipment {
 
 fn Equipment.record(edit self, event: Event) {
   match event.action {
-    :valve_open | :pump_start => @active.add(event.tag)
+    :valve_open | :pump_start | :pump_running => @active.add(event.tag)
     :valve_close | :pump_stop | :pump_trip => @active.swap_remove(event.tag)
     :compressor_start | :compressor_running => @is_running = true
     :compressor_stop | :trip | :start_request | :stop_request => {}

@@ -27,7 +27,7 @@ pub fn of(review: Review, short: Duration) -> List<Entry> {
   }
 
   entries.append(review.judgments.map(judgment => start_entry(judgment, review, short)))
-  entries.sort_by(entry => entry.at)
+  entries.sort_by(entry => (entry.at, entry.topic is :failed_start))  // A restart follows its trip.
   entries
 }
 

@@ -4,11 +4,13 @@ import ./plant { Chiller, Kind, Plant }
 import ./sheet { Mistake }
 
 // Events with the same time are taken in this order. Starts come before stops, so a compressor
-// that trips in the second that it starts isn't left running and counted as capacity.
+// that trips in the second that it starts isn't left running and counted as capacity. The
+// exceptions are in ties.stet.
 pub type Action =
   | compressor_running  // It was found running. This isn't a start.
   | start_request
   | valve_open
+  | pump_running
   | pump_start
   | compressor_start
   | stop_request
@@ -23,18 +25,19 @@ pub data Event { at: Moment, action: Action, tag: Text }
 type Word = start | stop | trip | running | open | close
 
 table action_of(kind: Kind, word: Word) -> Action? {
-  :chiller                | :start             => :start_request
-  :chiller                | :stop              => :stop_request
-  :chiller or :compressor | :trip              => :trip
-  :chiller or :compressor | :running           => :compressor_running
-  :compressor             | :start             => :compressor_start
-  :compressor             | :stop              => :compressor_stop
-  :pump                   | :start or :running => :pump_start
-  :pump                   | :stop              => :pump_stop
-  :pump                   | :trip              => :pump_trip
-  :valve                  | :open              => :valve_open
-  :valve                  | :close             => :valve_close
-  _                       | _                  => none
+  :chiller                | :start   => :start_request
+  :chiller                | :stop    => :stop_request
+  :chiller or :compressor | :trip    => :trip
+  :chiller or :compressor | :running => :compressor_running
+  :compressor             | :start   => :compressor_start
+  :compressor             | :stop    => :compressor_stop
+  :pump                   | :running => :pump_running
+  :pump                   | :start   => :pump_start
+  :pump                   | :stop    => :pump_stop
+  :pump                   | :trip    => :pump_trip
+  :valve                  | :open    => :valve_open
+  :valve                  | :close   => :valve_close
+  _                       | _        => none
 }
 
 // Unknown equipment is refused and not skipped, since a mistyped tag could hide a stop.

@@ -44,6 +44,15 @@ fn gaps_show(story: Story, chiller: Int, rows: [Row]) -> Bool {
       return false
     }
 
+    // If the next run starts and ends in one minute, it can pass for a restart of this one.
+    if later is some(row)
+        and has_row(compressor, row.minute, row.minute, ["start"])
+        and has_row(compressor, row.minute, row.minute, ["stop", "trip"])
+        and not has_row(others, run.from, row.minute - 1, ["close"])
+        and not has_row(others, run.from, row.minute - limit - 1, ["stop"]) {
+      return false
+    }
+
     next = attempts.first_where(attempt => attempt.began > run.until)
     if has_row(others, run.from, (next?.began else last_minute) - 1, ["stop", "close"]) {
       return true

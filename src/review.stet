@@ -8,6 +8,7 @@ import ./runs { Run, doubt_failure }
 import ./shutdowns { Shutdown }
 import ./spans { Span }
 import ./swaps { Start, are_shares_given, was_made_up }
+import ./ties
 import ./trips {
   Trip, are_spent_comebacks_noted, far_future, had_recovered, is_comeback, note_spent_comebacks,
 }
@@ -43,7 +44,8 @@ pub fn of(plant: Plant, take log: List<Event>, demand: Demand, settings: Setting
   merged = events.merge(log)
   period = Span { from: merged[0].at, until: merged[merged.size - 1].at }
   histories = plant.chillers.map(chiller => {
-    history_of(chiller, events.of_chiller(merged, chiller), settings.sequence_limit, period)
+    own = ties.settle(events.of_chiller(merged, chiller), settings.sequence_limit)
+    history_of(chiller, own, settings.sequence_limit, period)
   })
 
   conclude(histories, period, demand, settings)

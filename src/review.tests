@@ -53,7 +53,9 @@ fn Day.times(self, chiller: Int, words: [Str]) -> List<Int> {
 
 fn Day.is_running(self, chiller: Int, minute: Int) -> Bool {
   on = @times(chiller, ["start", "running"]).last_where(each => each <= minute) else return false
-  not @times(chiller, ["stop", "trip"]).any(each => on <= each <= minute)
+  is_restart = @times(chiller, ["start"]).has(on) and @is_running(chiller, on - 1)
+  not @times(chiller, ["stop", "trip"])
+    .any(each => on <= each <= minute and not (is_restart and each == on))
 }
 
 data ModelRun { chiller: Int, from: Int, until: Int? }

@@ -24,7 +24,8 @@ spec fn is_harmless(event: Event, run: Run, limit: Duration) -> Bool {
     :compressor_start | :compressor_stop | :trip | :valve_close => false
     :stop_request => run.ending is :stopped | :tripped and run.span.until <= event.at + limit
     :valve_open => event.at <= run.sure.from + limit
-    :compressor_running | :start_request | :pump_start | :pump_trip | :pump_stop => true
+    :compressor_running | :start_request => true
+    :pump_running | :pump_start | :pump_trip | :pump_stop => true
   }
 }
 
@@ -62,7 +63,7 @@ pub fn assemble(events: [Event], attempts: [Attempt], limit: Duration, log: Span
 
   var runs = compressor_runs(events, attempts, limit, log)
   for edit run in runs {
-    during = between(events, run.sure.from, run.span.until)
+    during = events_during(Span { from: run.sure.from, until: run.span.until }, events)
     run.heed_stop_signs(during, opened_valves(run, attempts), limit)
   }
 
@@ -138,6 +139,21 @@ fn Run.end(edit self, at: Moment, ending: Ending) {
   @ending = ending
 }
 
+// The events from a run's start to its stop. A restart puts some of another run's at those times.
+fn events_during(run: Span, events: [Event]) -> [Event] {
+  proved require is_in_order(events)
+  claim is_in_order(result) and every event in events {
+    if run.from < event.at < run.until { result.has(event) }
+  }
+
+  around = between(events, run.from, run.until)
+  start = around.find_where(event => event.at == run.from and event.action is :compressor_start)
+  onward = around[(start else 0)..]
+  stop =
+    onward.find_where(event => event.at == run.until and event.action is :compressor_stop | :trip)
+  onward[..(stop else onward.size)]
+}
+
 // The valves that were known to be open when the run started.
 fn opened_valves(run: Run, attempts: [Attempt]) -> List<Text> {
   :started(attempt) = run.opening else return []
@@ -205,8 +221,12 @@ fn last_rest(runs: [Run], begun: [Attempt]) -> Rest? {
   })
 
   attempt = begun.last() else return after_run
-  if after_run is some(rest) and attempt.began <= rest.at { return rest }
   is_after_trip = attempt.outcome is :failed(_, :tripped)
+  if after_run is some(rest) {
+    // A restart that was asked for as the run ended keeps its own trip.
+    if attempt.began < rest.at or (attempt.began == rest.at and not is_after_trip) { return rest }
+  }
+
   ended = if attempt.outcome is :failed(at, _) { at } else { attempt.began }
   Rest { at: attempt.began, ended, is_after_run: false, is_after_trip }
 }
@@ -237,13 +257,18 @@ fn record_stop_at_rest(
   })
 }
 
+// A run that was sure to its end can't hide the start of an attempt that began as it ended.
+fn Run.was_over_by(self, at: Moment) -> Bool {
+  @span.until < at or (@sure.from < at and @sure.until == at and @span.until == at)
+}
+
 // An attempt hasn't been seen to fail if its compressor may have been running, and it only timed
 // out, or what ended it was part of that run's stop sequence.
 pub fn doubt_failure(edit attempt: Attempt, runs: [Run], limit: Duration) {
   claim attempt.compressor_start() == (old attempt).compressor_start()
 
   :failed(at, cause) = attempt.outcome else return
-  run = runs.get(runs.partition_point(each => each.span.until < attempt.began)) else return
+  run = runs.get(runs.partition_point(each => each.was_over_by(attempt.began))) else return
   is_its_stop = run.ending is :stopped and run.span.until <= at + limit
   if run.span.from <= attempt.began and (cause is :timed_out or is_its_stop) {
     attempt.outcome = :in_doubt(at, cause)

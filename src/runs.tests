@@ -1,8 +1,9 @@
 import ./fixtures { at, log, small_plant, span }
+import ./ties
 
 // Chiller A's runs, in logs that go from 06:00 to noon.
 fn runs_in(script: Str) -> List<Run> {
-  events = log(script)
+  events = ties.settle(log(script), 15m)
   attempts = attempts.assemble(small_plant().chillers[0], events, 15m, at("12:00"))
   assemble(events, attempts, 15m, span("06:00", "12:00"))
 }
@@ -38,7 +39,8 @@ test "a trip and a stop are one ending, whichever is logged first" {
 test "a trip during an attempt isn't a run, and doesn't change the run before" {
   expect runs_in("09:00 A start; 09:05 A-C trip; 09:20 A-C stop").is_empty()
   expect runs_in("09:00 A start; 09:20 A-C trip").is_empty()
-  expect only_run("08:00 A-C start; 09:00 A-C stop; 09:02 A start; 09:05 A trip").ending == :stopped
+  again = "{each("09:00", "09:02")} A start; 09:05 A trip"
+  expect only_run("08:00 A-C start; 09:00 A-C stop; {again}").ending == :stopped
 }
 
 test "a stop or a trip that comes too long after a trip shows another run" {

@@ -20,8 +20,15 @@ pub fn of(
   limit: Duration,
 ) -> Shutdown {
   stop = run.span.until
-  next = attempts.get(attempts.partition_point(attempt => attempt.began <= stop))
-  last = if next is some(attempt) { min(stop + limit, attempt.began - 1us) } else { stop + limit }
+  next = attempts.get(
+    attempts.partition_point(attempt => attempt.began < stop or attempt.began <= run.span.from)
+  )
+  last = if next is some(attempt) {
+    min(stop + limit, max(stop, attempt.began - 1us))
+  } else {
+    stop + limit
+  }
+
   around = between(events, max(stop - limit, run.span.from), last)
   request = between(around, run.span.from, stop).last_where(event => event.action is :stop_request)
   after = between(around, stop, last)

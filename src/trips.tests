@@ -38,6 +38,7 @@ fn model_of(story: Story) -> Model {
       and story.day.demand_at(minute) is some(tons)
       and tons <= story.capacity(minute, [])
     for edit trip in model.trips {
+      if story.attempts.any(attempt => attempt.began == minute) { trip.calm_minutes = 0 }
       trip.calm_minutes = if is_calm { trip.calm_minutes + 1 } else { 0 }
       if trip.calm_minutes == recovery { trip.written_off = trip.written_off else (minute + 1) }
     }

@@ -1,0 +1,55 @@
+// Settles the order of a chiller's events that were logged at the same time.
+import ./events { Event, is_in_order }
+
+// Starts come before stops, unless the equipment was already on. Then it can only have gone off and
+// come on again. `limit` is the longest that a sequence may take.
+pub fn settle(events: [Event], limit: Duration) -> List<Event> {
+  claim if is_in_order(events) { is_in_order(result) }
+  claim is_permutation(result, events)
+
+  early = early_stops(events, limit)
+  events.sorted_by(event => (event.at, not early.has(event)))
+}
+
+fn early_stops(events: [Event], limit: Duration) -> Set<Event> {
+  var early = Set<Event>(), settled = List<Event>()
+  for tied in events.chunks_by(event => event.at) {
+    early.extend(tied.filter(event => is_early_stop(event, tied, settled, limit)))
+    settled.append(tied.sorted_by(event => not early.has(event)))
+  }
+
+  early
+}
+
+fn is_early_stop(event: Event, tied: [Event], before: [Event], limit: Duration) -> Bool {
+  match event.action {
+    :stop_request | :trip | :compressor_stop => tied.any(
+      other => other.action is :trip | :compressor_stop
+    )
+      and tied.any(other => other.action is :start_request | :compressor_start)
+      and was_running(before, event.at, limit)
+    :valve_close | :pump_stop | :pump_trip => tied.any(
+      other => other.tag == event.tag and other.action is :valve_open | :pump_start
+    )
+      and before.last_where(other => other.tag == event.tag) is some(last)
+      and last.action is :valve_open | :pump_start | :pump_running
+    else => false
+  }
+}
+
+// Whether the compressor was on until `at`, with no sign of a lost stop or of another attempt.
+fn was_running(before: [Event], at: Moment, limit: Duration) -> Bool {
+  position = before.find_last_where(event => {
+    event.action is :compressor_start | :compressor_running | :compressor_stop | :trip
+  }) else return false
+
+  last = before[position]
+  last.action is :compressor_start | :compressor_running
+    and before[position..].all(event => match event.action {
+      :valve_close => false
+      :stop_request => at <= event.at + limit
+      :start_request => event.at == last.at or at > event.at + limit
+      :valve_open => event.at == last.at or (event.at <= last.at + limit and at > event.at + limit)
+      else => true
+    })
+}
