@@ -42,3 +42,11 @@ sed 's/\(,C[0-9]*\),stop$/\1,trip/' events.csv > trips.csv
 timeout 30 "$PROGRAM" --plant plant.csv --demand demand.csv trips.csv > out
 days=$(grep -cx 'Compressor starts: 30 (30 replacement)' out)
 [ "$days" = 364 ] || { echo "$days days after the first count the starts as replacements"; exit 1; }
+
+# The base chillers' year-long runs are judged too. With a flat demand, they are only ever short
+# because chiller 1 tripped, and each of their readings has to be set against the trips of its time.
+sed '/,C1,/!s/,running$/,start/' trips.csv > long.csv
+sed 's/,[0-9]*$/,22500/' demand.csv > flat.csv
+timeout 10 "$PROGRAM" --plant plant.csv --demand flat.csv long.csv trip.csv > out
+stand_ins=$(grep -c 'start: replacement, stood in for CH1 ' out)
+[ "$stand_ins" = 9 ] || { echo "$stand_ins of the base chillers stood in"; exit 1; }
