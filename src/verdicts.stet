@@ -202,8 +202,7 @@ fn examine(
   prove if uncovered is some(stretch) { not is_met(fleet, demand, left_out, stretch.span.from) }
 
   scene = Scene { start, fleet, left_out }
-  during = scene.trips_during(run.span, trips)
-  if find_shortfall(stretches, run.sure.at_least_an_instant(), scene, during) is some(finding) {
+  if find_shortfall(stretches, run.sure.at_least_an_instant(), scene, trips) is some(finding) {
     return finding
   }
 
@@ -213,12 +212,42 @@ fn examine(
   :unknown(if stretch.demand is none { :no_reading(at) } else { :equipment_unsure(at) })
 }
 
+const batch_size = 500
+
 fn find_shortfall(stretches: [Stretch], cooling: Span, scene: Scene, trips: [Trip]) -> Finding? {
+  proved require is_in_order(trips)
+  claim result is none or result is some(:short(_) | :short_after_trip(_, _))
+  claim if result is some(:short(stretch)) {
+    stretches.has(stretch)
+      and cooling.has(stretch.span.from)
+      and stretch.demand is some(tons)
+      and tons > stretch.possible
+      and tons > stretch.possible + scene.lost(trips, stretch.span.from)
+  }
+
   short = stretches.filter(stretch => cooling.has(stretch.span.from) and stretch.exceeds(0))
-  unexplained =
-    short.first_where(stretch => stretch.exceeds(scene.tons_lost(trips, stretch.span.from)))
-  if unexplained is some(stretch) { return :short(stretch) }
+
+  // A run can last for months, and few of its trips matter to any one batch of its stretches.
+  for batch in short.chunks(batch_size) {
+    if first_unexplained(batch, scene, trips) is some(stretch) { return :short(stretch) }
+  }
+
   first = try short.first()
-  trip = scene.blame(trips, first.span.from) else panic("a trip explains every shortfall")
+  at = first.span.from
+  during = scene.trips_during(Span { from: at, until: at }, trips)
+  trip = scene.blame(during, at) else panic("a trip explains every shortfall")
   :short_after_trip(first, trip.stop)
+}
+
+fn first_unexplained(short: [Stretch], scene: Scene, trips: [Trip]) -> Stretch? {
+  proved require is_in_order(trips)
+  claim if result is some(stretch) {
+    short.has(stretch)
+      and stretch.demand is some(tons)
+      and tons > stretch.possible + scene.lost(trips, stretch.span.from)
+  }
+
+  times = short.map(stretch => stretch.span.from)
+  during = scene.trips_during(Span { from: try times.min(), until: try times.max() }, trips)
+  short.first_where(stretch => stretch.exceeds(scene.tons_lost(during, stretch.span.from)))
 }

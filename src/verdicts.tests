@@ -112,6 +112,17 @@ test "a restart whose stop is missing doesn't make the stand-in added demand" {
   expect verdicts("{script}; 11:00 B-C stop", "08:00 900")[0] == :replacement
 }
 
+test "a long run's one unexplained reading is found, wherever it comes" {
+  peak = each(0, 499, 500, 501, 1199)
+  demand = List.filled_by(1200, second => {
+    tons = if second == peak { 1001 } else { 900 }
+    "10:{(second / 60).zero_pad(2)}:{(second % 60).zero_pad(2)} {tons}"
+  })
+
+  finding = judged("09:00 B-C start; 09:10 A trip; 11:00 B-C stop", demand.join(";"))[0].finding
+  expect finding is :short(stretch) and stretch.span.from == at("10:00") + 1s * peak
+}
+
 test "a trip that was written off doesn't explain a later shortfall" {
   expect verdicts("08:00 B-C running; 09:00 B trip; 10:00 C-C start", "08:00 900; 10:00 1800")
     == [:needed]
