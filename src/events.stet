@@ -89,7 +89,10 @@ pub fn of_chiller(log: [Event], chiller: Chiller) -> List<Event> {
   claim if is_in_order(log) { is_in_order(result) }
   claim every event in result { log.has(event) and chiller.uses(event.tag) }
   claim every event in log {
-    if chiller.uses(event.tag) and event.action is not :compressor_running { result.has(event) }
+    if chiller.uses(event.tag) and not result.has(event) {
+      event.action is :compressor_running
+        and any start in result { start.action is :compressor_start and start.at == event.at }
+    }
   }
 
   var own = log.filter(event => chiller.uses(event.tag))

@@ -1,6 +1,6 @@
 // Finds the starts that took over from another chiller, after its trip or its ordinary stop.
 import ./fleet { Fleet, RunId, Stop }
-import ./trips { Share, Trip, is_abandoned }
+import ./trips { Share, Trip, is_abandoned, is_known_to_run_on }
 
 pub type Role = extra | swap(Stop) | replacement(List<Stop>)
 
@@ -24,8 +24,7 @@ pub spec fn was_made_up(trip: Trip, began: Moment) -> Bool {
   trip.owed == 0 and every share in trip.shares { share.began <= began }
 }
 
-// Whether the share is this start's, and the start is a replacement that tripped, or is known to
-// have run for `recovery` or to the end of the logs.
+// Whether the share is this start's, and the start is a replacement that kept running.
 pub spec fn Start.gave(self, share: Share, fleet: Fleet, recovery: Duration) -> Bool {
   machine = fleet.machines.get(@id.chiller) else return false
   run = machine.runs.get(@id.run) else return false
@@ -34,9 +33,7 @@ pub spec fn Start.gave(self, share: Share, fleet: Fleet, recovery: Duration) -> 
     and share.at == @at
     and share.tons <= machine.capacity
     and @role is :replacement(_)
-    and (run.sure.until - run.sure.from >= recovery
-      or run.ending is :tripped
-      or (run.ending is :still_running and run.sure.until == run.span.until))
+    and is_known_to_run_on(run, recovery)
 }
 
 // A start that follows a trip is its replacement, unless earlier ones have made it up in full.

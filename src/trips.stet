@@ -91,6 +91,13 @@ pub fn is_in_order(trips: [Trip]) -> Bool {
   }
 }
 
+// Whether a run tripped, or is known to have lasted for `recovery` or to the end of the logs.
+pub spec fn is_known_to_run_on(run: Run, recovery: Duration) -> Bool {
+  run.ending is :tripped
+    or run.sure.until - run.sure.from >= recovery
+    or (run.ending is :still_running and run.sure.until >= run.span.until)
+}
+
 // A replacement that may soon have been stopped again leaves the trip open for the next one.
 pub fn is_abandoned(run: Run, recovery: Duration) -> Bool {
   may_have_stopped = match run.ending {
@@ -118,11 +125,13 @@ pub spec fn had_recovered(
   }
 }
 
-// Whether `back` is the first run after the tripped one that wasn't abandoned.
+// Whether `back` is the first run after the tripped one that is known to have run on.
 pub spec fn is_comeback(back: Comeback?, tripped: RunId, fleet: Fleet, recovery: Duration) -> Bool {
   machine = fleet.machines.get(tripped.chiller) else return false
   passed_over = every index, run in machine.runs {
-    if tripped.run < index < (back?.id.run else machine.runs.size) { is_abandoned(run, recovery) }
+    if tripped.run < index < (back?.id.run else machine.runs.size) {
+      not is_known_to_run_on(run, recovery)
+    }
   }
 
   found = back else return passed_over
@@ -132,7 +141,7 @@ pub spec fn is_comeback(back: Comeback?, tripped: RunId, fleet: Fleet, recovery:
     and found.id.run > tripped.run
     and found.from == run.sure.from
     and found.until == run.span.until
-    and not is_abandoned(run, recovery)
+    and is_known_to_run_on(run, recovery)
 }
 
 // Returns the trips in order, with nothing made up yet. `tries` has the span of every attempt.
