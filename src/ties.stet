@@ -7,23 +7,24 @@ pub fn settle(events: [Event], limit: Duration) -> List<Event> {
   claim if is_in_order(events) { is_in_order(result) }
   claim is_permutation(result, events)
 
-  early = early_stops(events, limit)
+  early = early_events(events, limit)
   events.sorted_by(event => (event.at, not early.has(event)))
 }
 
-fn early_stops(events: [Event], limit: Duration) -> Set<Event> {
+fn early_events(events: [Event], limit: Duration) -> Set<Event> {
   var early = Set<Event>(), settled = List<Event>()
   for tied in events.chunks_by(event => event.at) {
-    early.extend(tied.filter(event => is_early_stop(event, tied, settled, limit)))
+    early.extend(tied.filter(event => is_early(event, tied, settled, limit)))
     settled.append(tied.sorted_by(event => not early.has(event)))
   }
 
   early
 }
 
-fn is_early_stop(event: Event, tied: [Event], before: [Event], limit: Duration) -> Bool {
+// Whether `event` belongs to the run that a restart at the same time follows.
+fn is_early(event: Event, tied: [Event], before: [Event], limit: Duration) -> Bool {
   match event.action {
-    :stop_request | :trip | :compressor_stop => tied.any(
+    :compressor_running | :stop_request | :trip | :compressor_stop => tied.any(
       other => other.action is :trip | :compressor_stop
     )
       and tied.any(other => other.action is :start_request | :compressor_start)

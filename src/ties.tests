@@ -37,3 +37,9 @@ test "a chiller is only restarted if nothing suggests that it had already stoppe
   expect not is_restart("08:00 A-C start; {sign}")
   expect not is_restart(each("", "11:50 A-C start; 11:55 A-V1 open"))
 }
+
+test "a running row at the time of a trip and a start request doesn't bring the chiller back" {
+  tied = log("08:00 A-C start; 12:00 A-C running; 12:00 A start; 12:00 A trip")
+  expect settle(tied, 15m).map(event => event.action)
+    == [:compressor_start, :compressor_running, :trip, :start_request]
+}
