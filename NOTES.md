@@ -10,6 +10,12 @@ SPEC.md is a short brief. These are the choices that the owner is most likely to
 - **What if two runs could each have been covered by the other?** Only the later start is called unnecessary.
 - **Does a start need a pump of its own?** We assume not: a shared pump that is already running will do.
 - **Does a start request for a running chiller mean that its stop was lost?** Not by itself. We take it for a repeat, and go on counting the chiller as cover.
+- **Is a swap ever added demand?** We never count it so. That hides a rise in demand when a large chiller takes over from a small one, or when a start follows the stop of an unnecessary run. The alternative is to call a swap needed if the stopped chiller couldn't have met the demand, or was itself unnecessary.
+- **Can a missing stop have been a trip?** We take it for an ordinary stop, so the start that replaced the chiller can be called needed. The alternative is to call such a start undecided.
+- **Is a trip soon after a failed attempt part of it?** We assume so, within `--sequence-limit`. If the compressor's start was lost, it was really a short run that tripped, and the next start can be called needed.
+- **Is a chiller cover when its pumps are all logged off, or a valve was last logged closed before it started?** We go by its compressor, and count it. The alternative is to put its run in doubt, which leaves more starts undecided.
+- **Does another chiller's pump trip stall an attempt?** It does if it is in the same bank, even while another pump of that bank runs. The alternative is to blame the compressor then.
+- **Does a valve that opens just after a canceled or timed-out attempt begin another?** It does, so one slow valve can show as two failed starts. The alternative would hide a quick retry in logs that have no requests.
 - **Can a chiller that is off log a trip or a stop?** We assume not, once `--sequence-limit` has passed since its last sequence. Such a row is taken for the end of a run whose start was lost. If idle chillers raise or repeat alarms, each is counted as a trip, and the next start may be called its replacement.
 - **Is nameplate capacity enough?** We assume so. Nothing is taken off for hot weather, or kept in reserve.
 

@@ -31,10 +31,10 @@ It prints a timeline for each day, or just for `--day 2026-07-14`. Here is part 
     Failed starts: 1
     Trips while running: 1
 
-It exits with 1 for a mistake in the data, 2 for a wrong option or a file that can't be read, and 3 if the output is incomplete.
+It exits with 1 for a mistake in the data, 2 for a wrong option or a file that can't be read, 3 if the output can't be written, and 141 if its pipe is closed.
 
 ## Input
-All files are UTF-8 CSV with a header. Other columns are ignored. A time such as `2026-07-14 09:30:00` is Dubai's, unless it ends in `Z` or an offset. TR is tons of refrigeration.
+All files are UTF-8 CSV with a header. Other columns are ignored, but no two may share a name. A time such as `2026-07-14 09:30:00` is Dubai's, unless it ends in `Z` or an offset. TR is tons of refrigeration.
 
 **The plant** has `chiller,capacity_tr,valves,pumps,compressor`. Valves are separated by spaces, and all have to open. `P-1|P-2 P-5|P-6` is two banks of shared pumps, with one of each needed.
 
@@ -65,22 +65,24 @@ NOTES.md has the finer rules, and the questions that the spec leaves open.
 
 ## What is proved, and what is tested
 Proved, for every input, about a chiller's events:
-- Merging the logs loses no row and invents none. Picking out a chiller's events loses none but `running` rows.
+- Merging the logs loses no row and invents none. Picking out a chiller's events loses none but a `running` row at the very time of a compressor start.
 - Each compressor start among them belongs to exactly one attempt, and no attempt invents one.
 - A chiller counts as cover only from a row that shows its compressor on. It never counts past a later stop, trip, second start or closed valve, a stop request with no stop within `--sequence-limit`, or a valve that opens more than that long into the run.
 
 Proved, for any runs, attempts and readings:
 - Each run with a logged start gets a verdict, and nothing else does.
 - A start is called unnecessary only if its run has ended, and at every moment of it there is a demand reading that the other running chillers could meet. That holds with all the unnecessary runs left out together. Every start that is covered in this way, with the later unnecessary runs left out, is called unnecessary unless it was matched to a trip.
-- No start is called needed if its attempt began while a trip was open. Each earlier trip had been made up in full by replacements whose attempts began no later, or its chiller was back, or the plant had carried its demand for `--recovery` with no attempt under way. No start makes up more than its own capacity, and one that was soon stopped makes up nothing.
-- A start is called needed only if a reading during its own run is above the capacity of all the others that may have been running, apart from later unnecessary runs, plus what was still missing for trips. The demand and capacity in that evidence are those of that moment.
+- No start is called needed if its attempt began while a trip was open. Each earlier trip had been made up in full by replacements whose attempts began no later, or its chiller was back, or the plant had carried its demand for `--recovery` with no attempt under way. No start makes up more than its own capacity, and one that may soon have been stopped makes up nothing, unless it tripped. A chiller is back once it is on in a run that trips, or is known to last for `--recovery` or to the end of the logs.
+- A start is only matched to trips that came before its attempt began, and whose chillers weren't yet back.
+- A start is called needed only if a reading during its own run is above the capacity of all the others that may have been running, apart from later unnecessary runs, plus what was still missing for trips. That is the capacity of the tripped chillers that were still out, or what hadn't been replaced, whichever is less. The demand and capacity in that evidence are those of that moment.
 
 Only tested:
-- Reading the files, printing, stop sequences, and that the order of rows makes no difference.
+- Reading the files, printing, stop sequences, that the order of rows makes no difference, and the order of rows with the same time.
 - Where an attempt begins and ends, and where a failed one stalled.
 - That each compressor start opens one run, when a chiller may have been running unlogged, and how long before a sign of a lost stop the doubt begins.
-- That a start isn't called a replacement, a swap or undecided when it shouldn't be. That includes which trip it makes up, that a trip is written off as soon as it can be, and when a tripped chiller is back.
+- That a start isn't called a replacement, a swap or undecided when it shouldn't be. That includes which open trip it makes up, that a trip is written off as soon as it can be, and that a start only stands in when trips explain all its shortfalls.
+- That no start is called needed on a day whose demand never rose, and on which only trips took away the chillers that were meeting it.
 
-The tests compare every verdict of random days with a minute-by-minute model, drop rows from those days and compare the result with what really happened, and check stalls against a model too. They also run a year of a 20-chiller plant, which takes under a second. That readings and trips are in order, and that a chiller's runs don't overlap, is checked on every run.
+The tests compare every verdict of random days with a minute-by-minute model, drop rows from those days and compare the result with what really happened, and check stalls against a model too. They also run a year of a 20-chiller plant, which takes about a second at most. That readings and trips are in order, and that a chiller's runs don't overlap, is checked on every run.
 
-Some lost rows leave what looks like the whole log of another day, and nothing catches those. A run may lose both its start and its stop, or its start alone if it trips within twice `--sequence-limit` of its attempt beginning. A stop sequence may be lost whole with no later sign of a start but a request, or the next attempt's trip or stop may pass for the stop that was lost.
+Some lost rows leave what looks like the whole log of another day, and nothing catches those. A run may lose both its start and its stop, or its start alone if it trips within twice `--sequence-limit` of its attempt beginning. A stop sequence may be lost whole with no later sign of a start but a request, or the next attempt's trip or stop may pass for the stop that was lost. If the next run starts and ends at one logged time, it may pass for a restart. A run that has lost its whole attempt can be missed if it ends within `--sequence-limit` of the sequence before. A lost trip reads as a lost stop.
