@@ -35,6 +35,7 @@ spec fn Scene.cost(self, measure: Measure, trip: Trip, at: Moment) -> Int {
   }
 }
 
+// `trips` is searched whole, so pass what `trips_during` returns.
 pub fn Scene.tons_lost(self, trips: [Trip], at: Moment) -> Int {
   claim result == @lost(trips, at)
 

@@ -21,21 +21,29 @@ fn early_events(events: [Event], limit: Duration) -> Set<Event> {
   early
 }
 
-// Whether `event` belongs to the run that a restart at the same time follows.
+// Whether `event` has to go ahead of a restart that was logged at the same time.
 fn is_early(event: Event, tied: [Event], before: [Event], limit: Duration) -> Bool {
   match event.action {
-    :compressor_running | :stop_request | :trip | :compressor_stop => tied.any(
-      other => other.action is :trip | :compressor_stop
-    )
-      and tied.any(other => other.action is :start_request | :compressor_start)
-      and was_running(before, event.at, limit)
-    :valve_close | :pump_stop | :pump_trip => tied.any(
-      other => other.tag == event.tag and other.action is :valve_open | :pump_start
-    )
-      and before.last_where(other => other.tag == event.tag) is some(last)
-      and last.action is :valve_open | :pump_start | :pump_running
+    :compressor_running | :stop_request | :trip | :compressor_stop =>
+      has_stop_and_start(tied) and was_running(before, event.at, limit)
+    :valve_close | :pump_stop | :pump_trip =>
+      comes_on(event.tag, tied) and was_on(event.tag, before)
     else => false
   }
+}
+
+fn has_stop_and_start(tied: [Event]) -> Bool {
+  tied.any(event => event.action is :trip | :compressor_stop)
+    and tied.any(event => event.action is :start_request | :compressor_start)
+}
+
+fn comes_on(tag: Str, tied: [Event]) -> Bool {
+  tied.any(event => event.tag == tag and event.action is :valve_open | :pump_start)
+}
+
+fn was_on(tag: Str, before: [Event]) -> Bool {
+  last = before.last_where(event => event.tag == tag) else return false
+  last.action is :valve_open | :pump_start | :pump_running
 }
 
 // Whether the compressor was on until `at`, with no sign of a lost stop or of another attempt.
