@@ -41,6 +41,7 @@ pub fn Scene.tons_lost(self, trips: [Trip], at: Moment) -> Int {
 
   var out = 0, unreplaced = 0
   for index, trip in trips {
+    // Each count is its own measure of the trips so far.
     invariant out == @total(:out, trips[..index], at)
     invariant unreplaced == @total(:unreplaced, trips[..index], at)
 
@@ -91,6 +92,7 @@ pub fn Scene.trips_during(self, span: Span, trips: [Trip]) -> List<Trip> {
       }
     }
   } by {
+    // The trips before the slice are written off, and those after it are still to come.
     prove every trip in trips[..first] { trip.written_off <= @start.began }
     prove every trip in trips[end..] { at < trip.stop.at }
     prove @total(measure, trips[..first], at) == 0

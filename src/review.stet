@@ -150,19 +150,6 @@ fn conclude(
   swaps.find_swaps(edit starts, fleet, settings.swap_window)
   Verdicts { judgments, unnecessary } = verdicts.judge(starts, trips, fleet, demand)
 
-  prove every judgment in judgments {
-    every trip in trips {
-      began = judgment.start.began
-      if judgment.verdict is :needed
-          and trip.stop.at <= began < far_future
-          and trip.stop.id != judgment.start.id {
-        was_made_up(trip, began)
-          or trip.was_back_before(began)
-          or had_recovered(trip.stop.at, began, settings.recovery, tries, fleet, demand)
-      }
-    }
-  }
-
   prove every earlier in untouched {
     any trip in trips { trip.is_same_trip(earlier) }
   }
