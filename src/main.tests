@@ -189,3 +189,90 @@ test "damaged input is reviewed or refused, and never crashes" (
     }
   })
 }
+
+// The plant file's rows for chillers that have one valve each, and share three pumps.
+fn alike(count: Size) -> Text {
+  List
+    .filled_by(count, index => index + 1)
+    .map(n => "CH-{n},1000,V-{n},P-1|P-2|P-3,C-{n}")
+    .join("\n")
+}
+
+fn expect_timeline(chillers: Str, log: Str, demand: Str, expected: Str) {
+  with_tool(() => {
+    write_file("plant.csv", "chiller,capacity_tr,valves,pumps,compressor\n{chillers}\n")
+    write_file("demand.csv", "time,demand_tr\n{rows(demand)}")
+    write_log("log.csv", log)
+    expect run_command("--plant plant.csv --demand demand.csv --hold 24h log.csv")
+      == CommandResult { stdout: expected }
+  })
+}
+
+test "a pump that runs for another chiller doesn't get a start past the pumps" with scenarios {
+  log = """
+    08:00 C-1 running; 08:00 P-1 running; 09:00 CH-2 start; 09:01 V-2 open; 09:10 CH-2 stop
+    09:11 V-2 close; 10:00 CH-3 start; 10:01 V-3 open; 10:02 P-3 start; 10:10 CH-3 stop
+    10:11 P-3 stop; 10:11 V-3 close
+    """
+  expected = """
+    Tuesday 2026-07-14
+
+          00    02    04    06    08    10    12    14    16    18    20    22
+    CH-1  ????????????????????????#######?????????????????????????????????????????
+    CH-2  ????????????????????????...x..??????????????????????????????????????????
+    CH-3  ????????????????????????......x?????????????????????????????????????????
+          . off  ? not known  # running  u unnecessary  x failed start  ! trip
+
+    08:00:00  CH-1  found running
+    09:00:00  CH-2  FAILED START, stalled at the pumps: P-2 or P-3 didn't start
+                      requested, V-2 open 09:01:00, P-1 already on, canceled 09:10:00
+    10:00:00  CH-3  FAILED START, stalled at the compressor: it didn't start
+                      requested, V-3 open 10:01:00, P-3 on 10:02:00, canceled 10:10:00
+
+    Compressor starts: 0
+    Short runs that the others could have covered: 0
+    Failed starts: 2
+    Trips while running: 0
+
+    """
+  expect_timeline(alike(3), log, "08:00 950", expected)
+}
+
+test "a spare pump will do, and so will a bank whose pumps are all running" with scenarios {
+  chillers = """
+    CH-1,1000,V-1,P-1|P-2|P-3 T-1,C-1
+    CH-2,1000,V-2,P-3|P-2|P-1 T-1,C-2
+    CH-3,1000,V-3,P-1|P-2|P-3 T-1,C-3
+    """
+  log = """
+    08:00 C-1 running; 08:00 P-1 running; 08:00 P-3 running; 08:00 T-1 running; 09:00 CH-2 start
+    09:01 V-2 open; 09:10 CH-2 stop; 09:11 V-2 close; 10:00 CH-3 start; 10:01 V-3 open
+    10:04 C-3 start; 11:00 CH-2 start; 11:01 V-2 open; 11:10 CH-2 stop; 11:11 V-2 close
+    """
+  expected = """
+    Tuesday 2026-07-14
+
+          00    02    04    06    08    10    12    14    16    18    20    22
+    CH-1  ????????????????????????##########??????????????????????????????????????
+    CH-2  ????????????????????????...x.....x??????????????????????????????????????
+    CH-3  ????????????????????????......####??????????????????????????????????????
+          . off  ? not known  # running  u unnecessary  x failed start  ! trip
+
+    08:00:00  CH-1  found running
+    09:00:00  CH-2  FAILED START, stalled at the compressor: it didn't start
+                      requested, V-2 open 09:01:00, P-3 already on, T-1 already on, canceled 09:10:00
+    10:00:00  CH-3  start: needed
+                      requested, V-3 open 10:01:00, P-1 already on, T-1 already on,
+                      compressor on 10:04:00
+                      the others fell short at 10:30:00: demand 1900 TR, capacity 1000 TR
+    11:00:00  CH-2  FAILED START, stalled at the pumps: P-2 didn't start
+                      requested, V-2 open 11:01:00, P-3 already on, T-1 already on, canceled 11:10:00
+
+    Compressor starts: 1 (1 needed)
+    Short runs that the others could have covered: 0
+    Failed starts: 2
+    Trips while running: 0
+
+    """
+  expect_timeline(chillers, log, "08:00 950; 10:30 1900", expected)
+}
