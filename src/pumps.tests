@@ -1,0 +1,114 @@
+// Checks the headline of a failed start in random plants, against a model of who has which pump.
+// The model follows NOTES.md, and calls none of the program's code.
+import random
+import ./entries
+import ./events
+import ./fixtures { readings, rows }
+import ./plant
+import ./review
+
+const pumps = ["P1", "P2", "P3", "T1"]
+const banks = ["P1|P2|P3", "P1|P2|P3", "P3|P1|P2", "P2|P1|P3|P2", "P1|P2", "P1|P2|P3|P4"]
+
+data PumpRow { minute: Int, pump: Text, word: Text }
+
+// Another chiller, which runs from one minute to another. Without its start, that isn't known.
+data Other { bank: Text, from: Int, until: Int, has_start: Bool }
+
+fn is_on(log: [PumpRow], pump: Str, minute: Int) -> Bool {
+  if minute < 0 { return false }
+  words = log.filter(row => row.pump == pump and row.minute == minute).map(row => row.word)
+  was_on = is_on(log, pump, minute - 1)
+  if words.is_empty() { return was_on }
+  words.has("start") and (was_on or words.all(word => word == "start"))
+}
+
+fn members(bank: Str) -> Set<Text> { Set.of(bank.split('|').map(pump => Text(pump))) }
+
+// What the headline should say of one bank, given the line of steps.
+fn complaint(bank: Str, steps: Str, log: [PumpRow], others: [Other], all_open: Int) -> Text? {
+  own = members(bank).keys()
+  if own.any(pump => steps.contains("{pump} on ")) { return none }
+  if own.first_where(pump => steps.contains("{pump} tripped")) is some(pump) {
+    return "{pump} tripped"
+  }
+
+  if not own.any(pump => steps.contains("{pump} already on")) {
+    return "{bank.replace("|", " or ")} didn't start"
+  }
+
+  idle = own.filter(pump => not is_on(log, pump, all_open))
+  served = others.count(other => {
+    members(other.bank) == members(bank)
+      and other.has_start
+      and other.from <= all_open < other.until
+  })
+
+  if idle.is_empty() or own.size - idle.size > served { return none }
+  "{idle.join(" or ")} didn't start"
+}
+
+// Chiller X is asked to start in minute 3, and canceled by minute 8. Returns its line of steps and
+// its stall, after checking that.
+fn expect_stall(edit rng: random.Rng) -> (Text, Text) {
+  bank = banks[rng.below(banks.size)]
+  openings = List.filled_by(rng.below(3), _ => rng.between(3, 6))
+  all_open = openings.max() else 3
+  valves = List.filled_by(openings.size, index => "V{index}")
+  var chillers = "chiller,capacity_tr,valves,pumps,compressor\n"
+  chillers.add("X,1000,{valves.join(" ")},{bank} T1,X-C\n")
+  var script = "09:03 X start; 09:0{rng.between(all_open, 8)} X stop"
+  for index, minute in openings { script.add("; 09:0{minute} V{index} open") }
+
+  others = List.filled_by(3, _ => Other {
+    bank: banks[rng.below(banks.size)],
+    from: rng.below(6),
+    until: rng.between(6, 9),
+    has_start: rng.below(4) > 0,
+  })
+
+  for index, other in others {
+    chillers.add("O{index},1000,,{other.bank} T1,C{index}\n")
+    if other.has_start { script.add("; 09:0{other.from} C{index} start") }
+    script.add("; 09:0{other.until} C{index} stop")
+  }
+
+  early =
+    pumps.filter(_ => rng.below(3) > 0).map(pump => PumpRow { minute: 0, pump, word: "start" })
+  log = early + List.filled_by(rng.below(5), _ => PumpRow {
+    minute: rng.between(1, 9),
+    pump: pumps[rng.below(pumps.size)],
+    word: ["start", "start", "stop", "stop", "trip"][rng.below(5)],
+  })
+
+  for row in log { script.add("; 09:0{row.minute} {row.pump} {row.word}") }
+  equipment = plant.parse(chillers + "Y,1000,,P3,Y-C")
+  logged = events.parse("time,equipment,event\n{rows(script)}", equipment)
+  reviewed = review.of(equipment, logged, readings(""), review.Settings {})
+  [entry] = entries.of(reviewed, 1h).filter(each => each.chiller == "X") else panic("X tried once")
+  steps = entry.details[0]
+  complaints = [bank, "T1"].filter_map(each => complaint(each, steps, log, others, all_open))
+  stall = if complaints.is_empty() {
+    Text("the compressor: it didn't start")
+  } else {
+    "the pumps: {complaints.join(", ")}"
+  }
+
+  expect (chillers, script, entry.headline)
+    == (chillers, script, "FAILED START, stalled at {stall}")
+  (steps, stall)
+}
+
+test "the compressor is blamed just when each bank had a pump for the start" (seed: u64) {
+  var rng = random.new(seed)
+  for _ in 0..20 { _ = expect_stall(edit rng) }
+}
+
+test "the random plants have pumps that are spare, and pumps that are taken" {
+  var rng = random.new(0)
+  stalls = List
+    .filled_by(200, _ => expect_stall(edit rng))
+    .filter(((steps, _)) => steps.count("already on") == 2)
+  expect stalls.count(((_, stall)) => stall.starts_with("the pumps")) >= 10
+  expect stalls.count(((_, stall)) => stall.starts_with("the compressor")) >= 10
+}
