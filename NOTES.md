@@ -8,7 +8,6 @@ SPEC.md is a short brief. These are the choices that the owner is most likely to
 - **Which of two overlapping attempts replaces a trip?** The one that began first, even if the other's compressor is quicker. The other can still be needed, but only for demand that the tripped chiller couldn't have met either.
 - **Can a replacement be unnecessary?** We never call it that, but the timeline says when the others could have covered it.
 - **What if two runs could each have been covered by the other?** Only the later start is called unnecessary.
-- **Does a start need a pump of its own?** We assume not: a shared pump that is already running will do.
 - **Does a start request for a running chiller mean that its stop was lost?** Not by itself. We take it for a repeat, and go on counting the chiller as cover.
 - **Is a swap ever added demand?** We never count it so. That hides a rise in demand when a large chiller takes over from a small one, or when a start follows the stop of an unnecessary run. The alternative is to call a swap needed if the stopped chiller couldn't have met the demand, or was itself unnecessary.
 - **Can a missing stop have been a trip?** We take it for an ordinary stop, so the start that replaced the chiller can be called needed. The alternative is to call such a start undecided.
@@ -35,6 +34,7 @@ SPEC.md is a short brief. These are the choices that the owner is most likely to
 - A compressor that starts after its attempt has timed out gets a new attempt, and the old one stays failed.
 - If the compressor may have been running unlogged, an attempt that only timed out, or that ended with that run's stop sequence, is listed as a gap and not as a failed start.
 - A failed start got past the pumps if a pump of each bank ran at some time once its valves were all open, even if that pump then stopped.
+- But a start needs a pump of its own. A bank that is shown as "already on" only counts if all its pumps were running, or more of them than there were other chillers known to be running with the very same bank, in any order. They are counted when the attempt first had all its valves open, after that time's rows. Otherwise it stalled at the pumps, and the headline names those that weren't running then.
 - A pump that trips during an attempt stalls it at the pumps, unless a pump of that bank then starts or the compressor starts anyway.
 - A trip that is logged within `--sequence-limit` after a compressor's stop makes that stop a trip. One that soon after a failed attempt is part of that attempt. Further stops and trips that soon after a trip are part of it.
 - A compressor that starts twice with no stop, or stops with no start, only may have been running. It is never counted as cover, and it can keep another start from being called needed. The same goes for a chiller before its `running` row.

@@ -5,7 +5,8 @@ import ./spans { Span }
 
 pub type Progress =
   | waiting
-  | already(Text)  // This tag was open or running before the attempt needed it.
+  | already(Text)            // This tag was open or running before the attempt needed it.
+  | taken(Text, List<Text>)  // So was this pump, but the bank had none spare. These were idle.
   | done(Text, Moment)
   | tripped(Text, Moment)
 
@@ -33,11 +34,21 @@ pub type Stage = valves | pumps | compressor
 
 pub fn Step.is_ready(self) -> Bool { @progress is :already(_) | :done(_, _) }
 
+fn Step.done_at(self) -> Moment? {
+  if @progress is :done(_, at) { at } else { none }
+}
+
 // The first stage that the attempt didn't get through.
 pub fn Attempt.stall(self) -> Stage {
   if not @valves.all(step => step.is_ready()) { return :valves }
   if not @pumps.all(step => step.is_ready()) { return :pumps }
   :compressor
+}
+
+// When it first had all its valves open, or none if it never did.
+pub fn Attempt.valves_opened(self) -> Moment? {
+  if @stall() is :valves { return none }
+  @valves.filter_map(step => step.done_at()).max() else @began
 }
 
 pub fn Attempt.compressor_start(self) -> Moment? {

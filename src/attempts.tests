@@ -87,7 +87,8 @@ type PumpWord = start | stop | trip
 data PumpRow { minute: Minute, word: PumpWord, pump: Pump }
 
 // Whether the attempt got through a bank of pumps, given the minute in which its valves were open.
-// It follows NOTES.md and calls none of the program's code.
+// It follows NOTES.md and calls none of the program's code. Whether a pump that was already on was
+// there to spare is left to pumps.tests.
 fn has_pump(rows: [PumpRow], bank: [Pump], all_open: Int) -> Bool {
   own = rows.filter(row => bank.has(row.pump))
   last_trip =

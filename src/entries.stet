@@ -117,6 +117,7 @@ fn unready(steps: [Step], verb: Str) -> Text {
     .filter(step => not step.is_ready())
     .map(step => match step.progress {
       :tripped(tag, _) => "{tag} tripped"
+      :taken(_, idle) => "{idle.join(" or ")} didn't {verb}"
       else => "{step.tags.join(" or ")} didn't {verb}"
     })
     .join(", ")
@@ -142,7 +143,7 @@ fn start_sequence(attempt: Attempt) -> Text {
 fn progress(step: Step, state: Str, day: time.Date) -> Text? {
   match step.progress {
     :waiting => none
-    :already(tag) => "{tag} already {state}"
+    :already(tag) | :taken(tag, _) => "{tag} already {state}"
     :done(tag, at) => "{tag} {state} {dubai.clock(at, day)}"
     :tripped(tag, at) => "{tag} tripped {dubai.clock(at, day)}"
   }

@@ -2,10 +2,8 @@
 // The model follows NOTES.md, and calls none of the program's code.
 import random
 import ./entries
-import ./events
 import ./fixtures { readings, rows }
 import ./plant
-import ./review
 
 const pumps = ["P1", "P2", "P3", "T1"]
 const banks = ["P1|P2|P3", "P1|P2|P3", "P3|P1|P2", "P2|P1|P3|P2", "P1|P2", "P1|P2|P3|P4"]

@@ -4,6 +4,7 @@ import ./demand { Demand }
 import ./events { Event, is_in_order }
 import ./fleet { Fleet, Machine, RunId }
 import ./plant { Chiller, Plant }
+import ./pumps
 import ./runs { Run, doubt_failure }
 import ./shutdowns { Shutdown }
 import ./spans { Span }
@@ -48,7 +49,10 @@ pub fn of(plant: Plant, take log: List<Event>, demand: Demand, settings: Setting
     history_of(chiller, own, settings.sequence_limit, period)
   })
 
-  conclude(histories, period, demand, settings)
+  // This comes last, so that where a failed start stalled can't change a verdict.
+  var review = conclude(histories, period, demand, settings)
+  pumps.note_taken(edit review.histories, merged, settings.sequence_limit)
+  review
 }
 
 // Whether `start` is that of one of the runs, with the times of that run and its attempt.
