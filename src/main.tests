@@ -276,3 +276,77 @@ test "a spare pump will do, and so will a bank whose pumps are all running" with
     """
   expect_timeline(chillers, log, "08:00 950; 10:30 1900", expected)
 }
+
+test "an alarm on an idle chiller isn't a trip" with scenarios {
+  log = """
+    00:00 C-1 running; 00:00 V-3 close; 06:00 V-2 open; 06:03 C-2 start; 12:00 C-2 stop
+    12:03 V-2 close; 14:00 CH-3 trip; 14:00 C-3 trip; 14:10 CH-3 trip; 14:30 V-2 open
+    14:33 C-2 start; 14:53 C-2 stop; 14:56 V-2 close
+    """
+  expected = """
+    Tuesday 2026-07-14
+
+          00    02    04    06    08    10    12    14    16    18    20    22
+    CH-1  #############################################???????????????????????????
+    CH-2  ..................##################.......uu???????????????????????????
+    CH-3  ............................................????????????????????????????
+          . off  ? not known  # running  u unnecessary  x failed start  ! trip
+
+    00:00:00  CH-1  found running
+    06:00:00  CH-2  start: needed
+                      V-2 open 06:00:00, compressor on 06:03:00
+                      the others fell short at 06:30:00: demand 1800 TR, capacity 1000 TR
+    12:00:00  CH-2  stop after 5h57m
+                      V-2 closed 12:03:00
+    14:00:00  CH-3  alarm while off
+    14:10:00  CH-3  alarm while off
+    14:30:00  CH-2  start: UNNECESSARY, short run of 20m
+                      V-2 open 14:30:00, compressor on 14:33:00
+                      the others had enough throughout, with least to spare at 14:33:00: demand 900 TR,
+                      capacity 1000 TR
+    14:53:00  CH-2  stop after 20m
+                      V-2 closed 14:56:00
+
+    Compressor starts: 2 (1 needed, 1 unnecessary)
+    Short runs that the others could have covered: 1 (CH-2 14:30:00)
+    Failed starts: 0
+    Trips while running: 0
+
+    """
+  expect_timeline(alike(3), log, "00:00 900; 06:30 1800; 11:30 900", expected)
+}
+
+test "a trip with no start stays a trip if a valve then closes" with scenarios {
+  log = """
+    00:00 C-1 running; 00:00 V-3 close; 08:00 C-3 trip; 08:15 V-3 close; 08:20 V-2 open
+    08:23 C-2 start; 12:00 C-2 stop; 12:03 V-2 close; 12:18 CH-2 trip; 16:00 CH-3 trip
+    """
+  expected = """
+    Tuesday 2026-07-14
+
+          00    02    04    06    08    10    12    14    16    18    20    22
+    CH-1  #################################################???????????????????????
+    CH-2  .........................###########............????????????????????????
+    CH-3  ????????????????????????!.......................????????????????????????
+          . off  ? not known  # running  u unnecessary  x failed start  ! trip
+
+    00:00:00  CH-1  found running
+    08:00:00  CH-3  gap in the logs: no start, so it may have run since the logs began
+    08:00:00  CH-3  TRIP
+                      V-3 closed 08:15:00
+    08:20:00  CH-2  start: replacement, took over from CH-3 (tripped 08:00:00)
+                      V-2 open 08:20:00, compressor on 08:23:00
+                      the others fell short at 08:23:00: demand 1800 TR, capacity 1000 TR
+    12:00:00  CH-2  stop after 3h37m
+                      V-2 closed 12:03:00
+    12:18:00  CH-2  alarm while off
+    16:00:00  CH-3  alarm while off
+
+    Compressor starts: 1 (1 replacement)
+    Short runs that the others could have covered: 0
+    Failed starts: 0
+    Trips while running: 1
+
+    """
+  expect_timeline(alike(3), log, "00:00 1800; 11:30 900", expected)
+}
