@@ -15,7 +15,6 @@ SPEC.md is a short brief. These are the choices that the owner is most likely to
 - **Is a chiller cover when its pumps are all logged off, or a valve was last logged closed before it started?** We go by its compressor, and count it. The alternative is to put its run in doubt, which leaves more starts undecided.
 - **Does another chiller's pump trip stall an attempt?** It does if it is in the same bank, even while another pump of that bank runs. The alternative is to blame the compressor then.
 - **Does a valve that opens just after a canceled or timed-out attempt begin another?** It does, so one slow valve can show as two failed starts. The alternative would hide a quick retry in logs that have no requests.
-- **Can a chiller that is off log a trip or a stop?** We assume not, once `--sequence-limit` has passed since its last sequence. Such a row is taken for the end of a run whose start was lost. If idle chillers raise or repeat alarms, each is counted as a trip, and the next start may be called its replacement.
 - **Is nameplate capacity enough?** We assume so. Nothing is taken off for hot weather, or kept in reserve.
 
 ## Rules that must always hold
@@ -25,6 +24,9 @@ SPEC.md is a short brief. These are the choices that the owner is most likely to
 4. Each compressor start belongs to exactly one attempt.
 5. A gap that shows in the records is never taken as evidence, for a start or against it.
 6. The order of rows and files, and rows that were exported twice, make no difference to the timeline.
+7. Where a failed start stalled changes no verdict.
+8. The trip of a chiller that the logs show running is never taken for an alarm.
+9. An alarm while off never makes a start a replacement.
 
 ## Other rules
 - A chiller with no rows is taken to be off, and the logs are taken to cover the time from their first event to their last.
@@ -37,6 +39,7 @@ SPEC.md is a short brief. These are the choices that the owner is most likely to
 - But a start needs a pump of its own. A bank that is shown as "already on" only counts if all its pumps were running, or more of them than there were other chillers known to be running with the very same bank, in any order. They are counted when the attempt first had all its valves open, after that time's rows. Otherwise it stalled at the pumps, and the headline names those that weren't running then.
 - A pump that trips during an attempt stalls it at the pumps, unless a pump of that bank then starts or the compressor starts anyway.
 - A trip that is logged within `--sequence-limit` after a compressor's stop makes that stop a trip. One that soon after a failed attempt is part of that attempt. Further stops and trips that soon after a trip are part of it.
+- Any other stop or trip of a chiller that is off ends a run whose start was lost. But such a trip is an "alarm while off" if the chiller has valves, each was last logged closed, and no valve closing or compressor stop follows within `--sequence-limit` and before its next attempt. An alarm is listed once for each time. It is no trip and no gap, and has no mark in the chart.
 - A compressor that starts twice with no stop, or stops with no start, only may have been running. It is never counted as cover, and it can keep another start from being called needed. The same goes for a chiller before its `running` row.
 - A chiller is in the same doubt from a stop request that its compressor's stop doesn't follow within `--sequence-limit`, and once one of its valves closes. If neither a stop nor a request goes with that valve, the doubt begins `--sequence-limit` earlier.
 - If a valve opens during a run, or one of those signs comes after a start request, the stop could have been at any time, and the whole run is in doubt. A valve's first opening may be logged up to `--sequence-limit` late. Pumps never put a run in doubt.

@@ -2,6 +2,9 @@
 import random
 import ./days { Day, Row, Story, last_minute, minute_of, names }
 import ./entries
+import ./fixtures
+import ./plant
+import ./review
 import ./timeline
 
 const limit = 15
@@ -71,15 +74,13 @@ fn last_minute_of(day: Day, tag: Str, word: Str, before: Int) -> Int {
     else -1
 }
 
-// Whether the valves show that A was off. It follows NOTES.md, and calls none of the program's
-// code.
-fn has_evidence(day: Day, minute: Int) -> Bool {
-  next_attempt =
-    day.rows.first_where(row => row.minute > minute and ["start", "open"].has(row.word))?.minute
+// Whether the valves show that A was off, given the minutes in which its attempts began. It follows
+// NOTES.md, and calls none of the program's code.
+fn has_evidence(day: Day, began: [Int], minute: Int) -> Bool {
   is_followed = day.rows.any(row => {
     (row.word == "close" or (row.tag == "A-C" and row.word == "stop"))
       and minute <= row.minute <= minute + limit
-      and not (next_attempt is some(began) and began <= row.minute)
+      and not began.any(each => minute < each <= row.minute)
   })
 
   not is_followed and ["A-V1", "A-V2"].all(valve => {
@@ -98,13 +99,14 @@ test "a trip with no start is an alarm just when the valves show it" (seed: u64)
   day = messy_day(seed)
   review = day.reviewed()
   runs = review.histories[0].runs
+  began = review.histories[0].attempts.map(attempt => minute_of(attempt.began))
   for entry in entries.of(review, 1h).filter(each => each.headline == alarm) {
-    expect has_evidence(day, minute_of(entry.at))
+    expect has_evidence(day, began, minute_of(entry.at))
     expect not runs.any(run => run.sure.from <= entry.at <= run.span.until)
   }
 
   for run in runs.filter(each => each.opening is :unlogged and each.ending is :tripped) {
-    expect not has_evidence(day, minute_of(run.span.until))
+    expect not has_evidence(day, began, minute_of(run.span.until))
   }
 }
 
@@ -114,4 +116,34 @@ test "the messy days have both alarms and trips with no start" {
   expect reviews.sum(each => {
     each.histories[0].runs.count(run => run.opening is :unlogged and run.ending is :tripped)
   }) >= 10
+}
+
+fn headlines_in(script: Str, chillers: Str = fixtures.plant_file) -> List<Text> {
+  equipment = plant.parse(chillers)
+  log = events.parse("time,equipment,event\n{fixtures.rows(script)}", equipment)
+  entries.of(review.of(equipment, log, fixtures.readings(""), review.Settings {}), 1h)
+    .map(entry => entry.headline)
+}
+
+const shut = "06:00 A-V1 close; 06:00 A-V2 close"
+
+test "a trip stays a trip if the chiller is logged on, or its valves aren't all known to be shut" {
+  expect headlines_in("{shut}; 09:00 A trip") == [alarm]
+  script = each("{shut}; 07:00 A-C running", "{shut}; 09:00 A-C running", "06:00 A-V1 close")
+  expect headlines_in("{script}; 09:00 A trip")[1..] == ["TRIP"]
+  valveless = "chiller,capacity_tr,valves,pumps,compressor\nA,1000,,P1,A-C"
+  expect headlines_in("09:00 A trip", valveless)[1..] == ["TRIP"]
+}
+
+test "a start that timed out is still a failed start after a later alarm" {
+  expect headlines_in("{shut}; 07:00 A start; 09:00 A trip")
+    == ["FAILED START, stalled at the valves: A-V1 didn't open, A-V2 didn't open", alarm]
+}
+
+test "a stop sequence only speaks for a trip if it comes before the next attempt" {
+  expect headlines_in("{shut}; 09:00 A trip; 09:14 A start; 09:14 A-V1 close")[0] == alarm
+
+  // A request for a chiller that is found running isn't an attempt.
+  expect headlines_in("{shut}; 09:00 A trip; 09:14 A-C running; 09:14 A start; 09:14 A-V1 close")[1]
+    == "TRIP"
 }

@@ -24,6 +24,8 @@ pub fn of(review: Review, short: Duration) -> List<Entry> {
         entries.push(stop_entry(history.chiller.name, run, shutdown))
       }
     }
+
+    entries.append(history.alarms.map(at => note(at, history.chiller.name, "alarm while off")))
   }
 
   entries.append(review.judgments.map(judgment => start_entry(judgment, review, short)))
@@ -205,7 +207,12 @@ fn gap_entries(chiller: Str, run: Run, first_event: Moment) -> List<Entry> {
     notes.push((sign.at, stop_sign_note(sign, run)))
   }
 
-  notes.map(((at, headline)) => Entry { at, chiller, topic: :other, headline, details: [] })
+  notes.map(((at, headline)) => note(at, chiller, headline))
+}
+
+// An entry that isn't counted or marked, and has no line under it.
+fn note(at: Moment, chiller: Str, headline: Str) -> Entry {
+  Entry { at, chiller, topic: :other, headline, details: [] }
 }
 
 fn stop_sign_note(sign: Event, run: Run) -> Text {

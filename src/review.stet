@@ -5,7 +5,7 @@ import ./events { Event, is_in_order }
 import ./fleet { Fleet, Machine, RunId }
 import ./plant { Chiller, Plant }
 import ./pumps
-import ./runs { Run, doubt_failure }
+import ./runs { Activity, Run, doubt_failure }
 import ./shutdowns { Shutdown }
 import ./spans { Span }
 import ./swaps { Start, are_shares_given, was_made_up }
@@ -27,6 +27,7 @@ pub data History {
   attempts: List<Attempt>,
   runs: List<Run>,
   shutdowns: List<Shutdown?>,  // One for each run, which is none if its end isn't in the logs.
+  alarms: List<Moment>,        // When it logged a trip while it was off.
 }
 
 pub data Review {
@@ -230,7 +231,7 @@ fn history_of(chiller: Chiller, events: [Event], limit: Duration, period: Span) 
   claim result.attempts.filter_map(each => each.compressor_start()) == compressor_starts(events)
 
   var attempts = attempts.assemble(chiller, events, limit, period.until)
-  runs = runs.assemble(events, attempts, limit, period)
+  Activity { runs, alarms } = runs.assemble(chiller.valves, events, attempts, limit, period)
   for edit attempt in attempts { doubt_failure(edit attempt, runs, limit) }
   shutdowns = runs.map(run => {
     if run.has_logged_end() {
@@ -240,5 +241,5 @@ fn history_of(chiller: Chiller, events: [Event], limit: Duration, period: Span) 
     }
   })
 
-  History { chiller, attempts, runs, shutdowns }
+  History { chiller, attempts, runs, shutdowns, alarms }
 }

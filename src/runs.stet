@@ -1,4 +1,5 @@
 // Assembles one chiller's events into the runs of its compressor.
+import ./alarms
 import ./attempts { Attempt }
 import ./events { Event, between, is_in_order }
 import ./spans { Span }
@@ -17,6 +18,9 @@ pub data Run {
 }
 
 pub fn Run.has_logged_end(self) -> Bool { @ending is :stopped | :tripped }
+
+// A chiller's runs, which are in order and don't overlap, and the times of its alarms while off.
+pub data Activity { runs: List<Run>, alarms: List<Moment> }
 
 // Whether a chiller that logged this row during `run` can still be counted as cooling.
 spec fn is_harmless(event: Event, run: Run, limit: Duration) -> Bool {
@@ -44,42 +48,56 @@ spec fn is_unbroken(run: Run, events: [Event]) -> Bool {
   }
 }
 
-// Returns the runs in order. They don't overlap. `log` goes from the plant's first event to its
-// last, and `limit` is the longest that a sequence may take.
-pub fn assemble(events: [Event], attempts: [Attempt], limit: Duration, log: Span) -> List<Run> {
+// `log` goes from the plant's first event to its last, and `limit` is the longest that a sequence
+// may take.
+pub fn assemble(
+  valves: [Text],
+  events: [Event],
+  attempts: [Attempt],
+  limit: Duration,
+  log: Span,
+) -> Activity {
   require limit > 0s
   proved require is_in_order(events)
 
   // A chiller is only counted on from a row that shows it on, and until any that puts it in doubt.
-  claim every run in result {
+  claim every run in result.runs {
     if run.sure.from < run.sure.until { came_on(events, run.sure.from) }
   }
 
-  claim every run in result {
+  claim every run in result.runs {
     every event in events {
       if run.sure.from < event.at < run.sure.until { is_harmless(event, run, limit) }
     }
   }
 
-  var runs = compressor_runs(events, attempts, limit, log)
-  for edit run in runs {
+  idle_times = alarms.idle_times(valves, events, attempts, limit)
+  var activity = compressor_runs(events, attempts, idle_times, limit, log)
+  for edit run in activity.runs {
     during = events_during(Span { from: run.sure.from, until: run.span.until }, events)
     run.heed_stop_signs(during, opened_valves(run, attempts), limit)
   }
 
-  runs
+  activity
 }
 
-// The runs as the compressor's own rows show them.
-fn compressor_runs(events: [Event], attempts: [Attempt], limit: Duration, log: Span) -> List<Run> {
+// The runs as the compressor's own rows show them. A trip at one of the `idle_times` doesn't show
+// one.
+fn compressor_runs(
+  events: [Event],
+  attempts: [Attempt],
+  idle_times: Set<Moment>,
+  limit: Duration,
+  log: Span,
+) -> Activity {
   proved require is_in_order(events)
-  claim every run in result {
+  claim every run in result.runs {
     if run.sure.from < run.sure.until {
       came_on(events, run.sure.from) and is_unbroken(run, events)
     }
   }
 
-  var runs = List<Run>()
+  var runs = List<Run>(), alarm_times = List<Moment>()
   end = log.until + 1us
   for index, event in events {
     invariant every run in runs {
@@ -113,12 +131,22 @@ fn compressor_runs(events: [Event], attempts: [Attempt], limit: Duration, log: S
         span = Span { from, until: end }
         runs.push(Run { span, sure: onward, opening: :found_running, ending: :still_running })
       }
-      :compressor_stop | :trip => record_stop_at_rest(edit runs, event, begun, limit, log.from)
+      :compressor_stop | :trip => {
+        rest = last_rest(runs, begun)
+        if rest is some(known) and known.is_continued_by(event, limit) {
+          // A trip is often logged a moment after the stop that it caused.
+          if known.is_after_run { runs[runs.size - 1].ending = :tripped }
+        } else if event.action is :trip and idle_times.has(event.at) {
+          if alarm_times.last() != event.at { alarm_times.push(event.at) }
+        } else {
+          runs.push(unlogged_run(rest?.at else log.from, event))
+        }
+      }
       else => {}
     }
   }
 
-  runs
+  Activity { runs, alarms: alarm_times }
 }
 
 fn Run.record(edit self, event: Event) {
@@ -231,30 +259,19 @@ fn last_rest(runs: [Run], begun: [Attempt]) -> Rest? {
   Rest { at: attempt.began, ended, is_after_run: false, is_after_trip }
 }
 
-// A stop or a trip of a compressor that isn't known to be running is either part of its last
-// sequence, or the end of a run whose start isn't in the logs.
-fn record_stop_at_rest(
-  edit runs: List<Run>,
-  event: Event,
-  begun: [Attempt],
-  limit: Duration,
-  log_start: Moment,
-) {
-  rest = last_rest(runs, begun)
-  if rest is some(known)
-      and event.at <= known.ended + limit
-      and (known.is_after_trip or event.action is :trip) {
-    // An alarm is often logged a moment after the stop that it caused.
-    if known.is_after_run { runs[runs.size - 1].ending = :tripped }
-    return
-  }
+// Whether a stop or a trip is part of the sequence that left the compressor at rest.
+fn Rest.is_continued_by(self, event: Event, limit: Duration) -> Bool {
+  event.at <= @ended + limit and (@is_after_trip or event.action is :trip)
+}
 
-  runs.push(Run {
-    span: Span { from: rest?.at else log_start, until: event.at },
-    sure: Span { from: event.at, until: event.at },
+// A run whose start isn't in the logs, and that only shows by the stop or the trip that ended it.
+fn unlogged_run(from: Moment, last: Event) -> Run {
+  Run {
+    span: Span { from, until: last.at },
+    sure: Span { from: last.at, until: last.at },
     opening: :unlogged,
-    ending: if event.action is :trip { :tripped } else { :stopped },
-  })
+    ending: if last.action is :trip { :tripped } else { :stopped },
+  }
 }
 
 // A run that was sure to its end can't hide the start of an attempt that began as it ended.

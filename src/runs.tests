@@ -4,8 +4,9 @@ import ./ties
 // Chiller A's runs, in logs that go from 06:00 to noon.
 fn runs_in(script: Str) -> List<Run> {
   events = ties.settle(log(script), 15m)
-  attempts = attempts.assemble(small_plant().chillers[0], events, 15m, at("12:00"))
-  assemble(events, attempts, 15m, span("06:00", "12:00"))
+  chiller = small_plant().chillers[0]
+  attempts = attempts.assemble(chiller, events, 15m, at("12:00"))
+  assemble(chiller.valves, events, attempts, 15m, span("06:00", "12:00")).runs
 }
 
 fn only_run(script: Str) -> Run {

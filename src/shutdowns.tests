@@ -5,7 +5,7 @@ fn shutdown_with(script: Str) -> Shutdown {
   chiller = small_plant().chillers[0]
   events = log("09:00 A-C start; 10:00 A-C stop; {script}")
   attempts = attempts.assemble(chiller, events, 15m, at("12:00"))
-  run = runs.assemble(events, attempts, 15m, span("06:00", "12:00"))[0]
+  run = runs.assemble(chiller.valves, events, attempts, 15m, span("06:00", "12:00")).runs[0]
   of(run, chiller, events, attempts, 15m)
 }
 
