@@ -39,6 +39,36 @@ spec fn came_on(events: [Event], at: Moment) -> Bool {
   }
 }
 
+// Whether the compressor's last row shows it on.
+spec fn is_logged_on(events: [Event]) -> Bool {
+  last = events.last() else return false
+  match last.action {
+    :compressor_start | :compressor_running => true
+    :compressor_stop | :trip => false
+    else => is_logged_on(events[..events.size - 1])
+  }
+}
+
+spec fn has_trip_at(runs: [Run], at: Moment) -> Bool {
+  any run in runs { run.ending is :tripped and run.span.until == at }
+}
+
+// Whether each trip of a compressor that was logged on ends a run as a trip.
+spec fn are_trips_kept(runs: [Run], events: [Event]) -> Bool {
+  every index, event in events {
+    if event.action is :trip and is_logged_on(events[..index]) { has_trip_at(runs, event.at) }
+  }
+}
+
+// Whether each alarm is a trip row of a compressor that wasn't logged on.
+spec fn are_alarms_while_off(times: [Moment], events: [Event]) -> Bool {
+  every at in times {
+    any index in 0..events.size {
+      events[index].at == at and events[index].action is :trip and not is_logged_on(events[..index])
+    }
+  }
+}
+
 // Whether the compressor's own rows let the run be sure for as long as it is.
 spec fn is_unbroken(run: Run, events: [Event]) -> Bool {
   run.sure.until <= run.span.until and every event in events {
@@ -71,6 +101,9 @@ pub fn assemble(
     }
   }
 
+  // The trip of a chiller that the logs show running is never taken for an alarm.
+  claim are_trips_kept(result.runs, events) and are_alarms_while_off(result.alarms, events)
+
   idle_times = alarms.idle_times(valves, events, attempts, limit)
   var activity = compressor_runs(events, attempts, idle_times, limit, log)
   for edit run in activity.runs {
@@ -97,6 +130,8 @@ fn compressor_runs(
     }
   }
 
+  claim are_trips_kept(result.runs, events) and are_alarms_while_off(result.alarms, events)
+
   var runs = List<Run>(), alarm_times = List<Moment>()
   end = log.until + 1us
   for index, event in events {
@@ -113,6 +148,10 @@ fn compressor_runs(
         run.sure.until <= events[index].at
       }
     }
+
+    invariant is_logged_on(events[..index]) == (runs.last()?.ending == :still_running)
+    invariant are_trips_kept(runs, events[..index])
+    invariant are_alarms_while_off(alarm_times, events[..index])
 
     if edit runs.last() is some(run) and run.ending is :still_running {
       run.record(event)
