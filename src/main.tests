@@ -350,3 +350,78 @@ test "a trip with no start stays a trip if a valve then closes" with scenarios {
     """
   expect_timeline(alike(3), log, "00:00 1800; 11:30 900", expected)
 }
+
+test "a valve that opens late doesn't make a second failed start" with scenarios {
+  log = """
+    08:00 C-1 running; 08:00 P-1 running; 09:00 CH-2 start; 09:08 CH-2 stop; 09:09 V-2 open
+    09:12 V-2 close; 11:00 CH-3 start; 11:30 V-3 open; 11:35 CH-3 stop; 11:36 V-3 close
+    """
+  expected = """
+    Tuesday 2026-07-14
+
+          00    02    04    06    08    10    12    14    16    18    20    22
+    CH-1  ????????????????????????###########?????????????????????????????????????
+    CH-2  ????????????????????????...x......??????????????????????????????????????
+    CH-3  ????????????????????????.........x??????????????????????????????????????
+          . off  ? not known  # running  u unnecessary  x failed start  ! trip
+
+    08:00:00  CH-1  found running
+    09:00:00  CH-2  FAILED START, stalled at the valves: V-2 didn't open
+                      requested, P-1 already on, canceled 09:08:00, V-2 opened late 09:09:00
+    11:00:00  CH-3  FAILED START, stalled at the valves: V-3 didn't open
+                      requested, P-1 already on, timed out 11:15:00, V-3 opened late 11:30:00
+
+    Compressor starts: 0
+    Short runs that the others could have covered: 0
+    Failed starts: 2
+    Trips while running: 0
+
+    """
+  expect_timeline(alike(3), log, "08:00 950", expected)
+}
+
+test "a late valve's attempt is listed if it has a request, or starts the compressor"
+    with scenarios {
+  chillers = """
+    CH-1,1000,V-1,P-1|P-2,C-1
+    CH-2,1000,EV-2 CV-2,P-1|P-2,C-2
+    """
+  log = """
+    08:00 C-1 running; 08:00 P-1 running; 08:00 P-2 running; 09:00 CH-2 start; 09:08 CH-2 stop
+    09:09 CV-2 open; 09:10 EV-2 open; 09:12 CV-2 close; 09:12 EV-2 close; 11:00 CH-2 start
+    11:08 CH-2 stop; 11:09 EV-2 open; 11:10 CH-2 start; 11:18 CH-2 stop; 11:19 EV-2 close
+    13:00 CH-2 start; 13:01 EV-2 open; 13:16 CV-2 open; 13:19 C-2 start; 16:00 C-2 stop
+    16:03 EV-2 close; 16:03 CV-2 close
+    """
+  expected = """
+    Tuesday 2026-07-14
+
+          00    02    04    06    08    10    12    14    16    18    20    22
+    CH-1  ????????????????????????#########################???????????????????????
+    CH-2  ????????????????????????...x.....x.....x########????????????????????????
+          . off  ? not known  # running  u unnecessary  x failed start  ! trip
+
+    08:00:00  CH-1  found running
+    09:00:00  CH-2  FAILED START, stalled at the valves: EV-2 didn't open, CV-2 didn't open
+                      requested, P-1 already on, canceled 09:08:00, EV-2 opened late 09:10:00,
+                      CV-2 opened late 09:09:00
+    11:00:00  CH-2  FAILED START, stalled at the valves: EV-2 didn't open, CV-2 didn't open
+                      requested, P-1 already on, canceled 11:08:00
+    11:09:00  CH-2  FAILED START, stalled at the valves: CV-2 didn't open
+                      EV-2 open 11:09:00, P-1 already on, canceled 11:18:00
+    13:00:00  CH-2  FAILED START, stalled at the valves: CV-2 didn't open
+                      requested, EV-2 open 13:01:00, P-1 already on, timed out 13:15:00
+    13:16:00  CH-2  start: needed
+                      EV-2 already open, CV-2 open 13:16:00, P-1 already on, compressor on 13:19:00
+                      the others fell short at 13:30:00: demand 1500 TR, capacity 1000 TR
+    16:00:00  CH-2  stop after 2h41m
+                      EV-2 closed 16:03:00, CV-2 closed 16:03:00
+
+    Compressor starts: 1 (1 needed)
+    Short runs that the others could have covered: 0
+    Failed starts: 4
+    Trips while running: 0
+
+    """
+  expect_timeline(chillers, log, "08:00 950; 13:30 1500", expected)
+}
