@@ -1,0 +1,90 @@
+// Draws pairs of attempts, and checks which of them are shown as one failed start with a slow
+// valve.
+import random
+import ./entries
+import ./fixtures { log, readings, small_plant }
+import ./review
+
+const limit = 15
+const valves = ["A-V1", "A-V2"]
+
+fn clock(minute: Int) -> Text {
+  "{(9 + minute / 60).zero_pad(2)}:{(minute % 60).zero_pad(2)}"
+}
+
+type Fate = times_out | is_canceled | trips | starts | loses_its_start
+
+// Returns the rows that end an attempt in this minute.
+fn ending(fate: Fate, minute: Int) -> Text {
+  match fate {
+    :times_out => ""
+    :is_canceled => "{clock(minute)} A stop"
+    :trips => "{clock(minute)} A trip"
+    :starts => "{clock(minute)} A-C start"
+    :loses_its_start => "12:00 A-C stop"
+  }
+}
+
+// The first attempt begins in minute 0 and fails, and a valve begins the second. Returns whether
+// that valve was just slow, after checking how the two are shown.
+fn expect_pair(edit rng: random.Rng) -> Bool {
+  is_requested = rng.below(5) > 0
+  on_time = rng.sample(valves, if is_requested { [0, 0, 1, 1, 2][rng.below(5)] } else { 1 })
+  first_fate = [Fate.times_out, :is_canceled, :trips][rng.below(3)]
+  failed = if first_fate is :times_out { limit } else { rng.between(1, limit) }
+  var script = "13:00 P1 start; {ending(first_fate, failed)}"
+  if is_requested { script.add("; 09:00 A start") }
+  for valve in on_time { script.add("; 09:00 {valve} open") }
+
+  // A valve that was on time has to close before it can open again.
+  began = failed + [2, 5, limit, limit + 1][rng.below(4)]
+  for valve in on_time { script.add("; {clock(failed + 1)} {valve} close") }
+  var openings = Map<Text, Int>()
+  for valve in rng.sample(valves, rng.between(1, 2)) {
+    openings[valve] = if openings.is_empty() { began } else { began + rng.below(3) }
+  }
+
+  for valve, minute in openings { script.add("; {clock(minute)} {valve} open") }
+  ended = began + rng.between(2, limit)
+  has_request = rng.below(5) == 0
+  if has_request {
+    script.add("; {clock([began, began + 1, ended][rng.below(3)])} A start")
+  }
+
+  fate = Fate.all[rng.below(Fate.all.size)]
+  script.add("; {ending(fate, ended)}")
+
+  lacked = valves.filter(valve => not on_time.has(valve))
+  does_fail = fate is :times_out | :is_canceled | :trips
+  is_slow = is_requested
+    and began <= failed + limit
+    and lacked.any(valve => openings.get(valve) == began)
+    and does_fail
+    and not has_request
+  late = lacked.filter_map(valve => {
+    if is_slow {
+      some("{valve} opened late {clock(try openings.get(valve))}:00")
+    } else {
+      none
+    }
+  })
+
+  reviewed = review.of(small_plant(), log(script), readings(""), review.Settings {})
+  shown = entries.of(reviewed, 1h).filter(entry => entry.at < fixtures.at("12:00"))
+  failures: List<Bool> = if is_slow { [true] } else { [true, does_fail] }
+  expect (script, shown.map(entry => entry.topic is :failed_start)) == (script, failures)
+  steps = shown[0].details[0]
+  expect (script, steps.count("late"), steps.ends_with(late.join(", ")))
+    == (script, late.size, true)
+  is_slow
+}
+
+test "a slow valve shows as one failed start, and any other second attempt is listed" (seed: u64) {
+  var rng = random.new(seed)
+  for _ in 0..20 { _ = expect_pair(edit rng) }
+}
+
+test "the random pairs have both slow valves and real second attempts" {
+  var rng = random.new(0)
+  expect 20 <= List.filled_by(200, _ => expect_pair(edit rng)).count(is_slow => is_slow) <= 100
+}
