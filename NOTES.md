@@ -14,7 +14,6 @@ SPEC.md is a short brief. These are the choices that the owner is most likely to
 - **Is a trip soon after a failed attempt part of it?** We assume so, within `--sequence-limit`. If the compressor's start was lost, it was really a short run that tripped, and the next start can be called needed.
 - **Is a chiller cover when its pumps are all logged off, or a valve was last logged closed before it started?** We go by its compressor, and count it. The alternative is to put its run in doubt, which leaves more starts undecided.
 - **Does another chiller's pump trip stall an attempt?** It does if it is in the same bank, even while another pump of that bank runs. The alternative is to blame the compressor then.
-- **Does a valve that opens just after a canceled or timed-out attempt begin another?** It does, so one slow valve can show as two failed starts. The alternative would hide a quick retry in logs that have no requests.
 - **Is nameplate capacity enough?** We assume so. Nothing is taken off for hot weather, or kept in reserve.
 
 ## Rules that must always hold
@@ -24,7 +23,7 @@ SPEC.md is a short brief. These are the choices that the owner is most likely to
 4. Each compressor start belongs to exactly one attempt.
 5. A gap that shows in the records is never taken as evidence, for a start or against it.
 6. The order of rows and files, and rows that were exported twice, make no difference to the timeline.
-7. Where a failed start stalled changes no verdict.
+7. Where a failed start stalled, or a late valve, changes no verdict.
 8. The trip of a chiller that the logs show running is never taken for an alarm.
 9. An alarm while off never makes a start a replacement.
 
@@ -33,6 +32,7 @@ SPEC.md is a short brief. These are the choices that the owner is most likely to
 - Rows with the same time are taken with starts before stops, so a compressor that starts and trips in one second ends up off. That run is judged at its one instant.
 - But a compressor, a valve or a pump that was already on goes off first, so a trip and a start or a start request at one time are a restart. That doesn't apply to a chiller whose rows suggest that it had already stopped, or that had a start request or a valve opening in the last `--sequence-limit`.
 - A repeated start request, or one for a running chiller, doesn't begin another attempt. Nor does a valve's repeated opening. After any row of a stop sequence, either does.
+- A valve that opens after a failed attempt begins another. That one isn't listed, marked or counted if the first was requested and lacked that valve, it opened within `--sequence-limit` after the failure, and the second fails too with no start request in it. The first one's steps then end with "opened late" for each lacking valve that opened in the second, in the plant's order.
 - A compressor that starts after its attempt has timed out gets a new attempt, and the old one stays failed.
 - If the compressor may have been running unlogged, an attempt that only timed out, or that ended with that run's stop sequence, is listed as a gap and not as a failed start.
 - A failed start got past the pumps if a pump of each bank ran at some time once its valves were all open, even if that pump then stopped.

@@ -9,6 +9,7 @@ pub type Progress =
   | taken(Text, List<Text>)  // So was this pump, but the bank had none spare. These were idle.
   | done(Text, Moment)
   | tripped(Text, Moment)
+  | late(Text, Moment)  // This valve only opened once the attempt had failed.
 
 // A valve that has to open, or a bank of pumps of which one has to run.
 pub data Step { tags: List<Text>, progress: Progress }
@@ -24,7 +25,7 @@ pub type Outcome =
 
 pub data Attempt {
   began: Moment,
-  is_requested: Bool,
+  first_request: Moment? = none,
   valves: List<Step>,
   pumps: List<Step>,
   outcome: Outcome = :unfinished,
@@ -37,6 +38,11 @@ pub fn Step.is_ready(self) -> Bool { @progress is :already(_) | :done(_, _) }
 fn Step.done_at(self) -> Moment? {
   if @progress is :done(_, at) { at } else { none }
 }
+
+pub fn Attempt.is_requested(self) -> Bool { @first_request == @began }
+
+// If it has, the next attempt is only those valves opening, and isn't a failed start of its own.
+pub fn Attempt.has_late_valves(self) -> Bool { @valves.any(step => step.progress is :late(_, _)) }
 
 // The first stage that the attempt didn't get through.
 pub fn Attempt.stall(self) -> Stage {
@@ -132,7 +138,7 @@ fn Attempt.timed_out(self, limit: Duration) -> Attempt {
 // doesn't undo its step, because a failed start turns its pump off again, and that isn't where it
 // stalled.
 fn Attempt.record(edit self, event: Event, equipment: Equipment) {
-  if event.action is :start_request and event.at == @began { @is_requested = true }
+  if event.action is :start_request and @first_request is none { @first_request = event.at }
   was_at_valves = @stall() is :valves
   for edit step in @valves {
     if event.action is :valve_open and step.tags.has(event.tag) and not step.is_ready() {
@@ -156,6 +162,33 @@ fn Attempt.forget_stopped_pumps(edit self, equipment: Equipment) {
       step = equipment.new_step(step.tags)
     }
   }
+}
+
+// Marks the slow valves of each failed attempt. The attempts that they began stay in the list.
+pub fn note_late_valves(edit attempts: List<Attempt>, limit: Duration) {
+  for index in 1..attempts.size { attempts[index - 1].note_late(attempts[index], limit) }
+}
+
+fn Attempt.note_late(edit self, next: Attempt, limit: Duration) {
+  if not @is_prolonged_by(next, limit) { return }
+  for index, edit step in @valves {
+    if not step.is_ready() and next.valves[index].progress is :done(tag, at) {
+      step.progress = :late(tag, at)
+    }
+  }
+}
+
+// Whether a valve that this attempt lacked soon began the `next`, and nobody tried again in that
+// one.
+fn Attempt.is_prolonged_by(self, next: Attempt, limit: Duration) -> Bool {
+  :failed(at, _) = @outcome else return false
+  @is_requested()
+    and next.began <= at + limit
+    and next.outcome is :failed(_, _)
+    and next.first_request is none
+    and any index, step in @valves {
+      not step.is_ready() and next.valves[index].done_at() == next.began
+    }
 }
 
 // What the logs have shown so far.
@@ -192,7 +225,6 @@ fn Equipment.begins_attempt(self, event: Event) -> Bool {
 fn Equipment.new_attempt(self, chiller: Chiller, began: Moment) -> Attempt {
   Attempt {
     began,
-    is_requested: false,
     valves: chiller.valves.map(valve => @new_step([valve])),
     pumps: chiller.pump_banks.map(bank => @new_step(bank)),
   }

@@ -17,7 +17,7 @@ const valves_open = "09:00 A start; 09:01 A-V1 open; 09:02 A-V2 open"
 test "a whole start is one attempt" {
   expect only_attempt("{valves_open}; 09:02 A start; 09:03 P2 start; 09:05 A-C start") == Attempt {
     began: at("09:00"),
-    is_requested: true,
+    first_request: at("09:00"),
     valves: [
       Step { tags: ["A-V1"], progress: :done("A-V1", at("09:01")) },
       Step { tags: ["A-V2"], progress: :done("A-V2", at("09:02")) },
@@ -29,7 +29,7 @@ test "a whole start is one attempt" {
 
 test "a valve or the compressor can begin an attempt, but a shared pump can't" {
   expect only_attempt("08:59 P1 start; 09:01 A-V1 open; 09:05 A-C start").began == at("09:01")
-  expect not only_attempt("09:05 A-C start").is_requested
+  expect not only_attempt("09:05 A-C start").is_requested()
   expect attempts_in("09:00 B start; 09:01 P1 start; 09:05 B-C start").is_empty()
   expect attempts_in("00:00 A-C running; 00:00 A-V1 open; 09:00 A start").is_empty()
 }

@@ -17,7 +17,11 @@ pub data Entry { at: Moment, chiller: Text, topic: Topic, headline: Text, detail
 pub fn of(review: Review, short: Duration) -> List<Entry> {
   var entries = List<Entry>()
   for history in review.histories {
-    entries.append(history.attempts.filter_map(each => attempt_entry(history.chiller.name, each)))
+    for index, attempt in history.attempts {
+      if index > 0 and history.attempts[index - 1].has_late_valves() { continue }
+      if attempt_entry(history.chiller.name, attempt) is some(entry) { entries.push(entry) }
+    }
+
     for index, run in history.runs {
       entries.append(gap_entries(history.chiller.name, run, review.first_event))
       if history.shutdowns[index] is some(shutdown) {
@@ -128,7 +132,7 @@ fn unready(steps: [Step], verb: Str) -> Text {
 fn start_sequence(attempt: Attempt) -> Text {
   day = dubai.date(attempt.began)
   var parts = List<Text>()
-  if attempt.is_requested { parts.push("requested") }
+  if attempt.is_requested() { parts.push("requested") }
   parts.append(attempt.valves.filter_map(step => progress(step, "open", day)))
   parts.append(attempt.pumps.filter_map(step => progress(step, "on", day)))
   match attempt.outcome {
@@ -139,12 +143,16 @@ fn start_sequence(attempt: Attempt) -> Text {
     :unfinished => {}
   }
 
+  for step in attempt.valves {
+    if step.progress is :late(tag, at) { parts.push("{tag} opened late {dubai.clock(at, day)}") }
+  }
+
   parts.join(", ")
 }
 
 fn progress(step: Step, state: Str, day: time.Date) -> Text? {
   match step.progress {
-    :waiting => none
+    :waiting | :late(_, _) => none
     :already(tag) | :taken(tag, _) => "{tag} already {state}"
     :done(tag, at) => "{tag} {state} {dubai.clock(at, day)}"
     :tripped(tag, at) => "{tag} tripped {dubai.clock(at, day)}"

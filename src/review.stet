@@ -50,9 +50,14 @@ pub fn of(plant: Plant, take log: List<Event>, demand: Demand, settings: Setting
     history_of(chiller, own, settings.sequence_limit, period)
   })
 
-  // This comes last, so that where a failed start stalled can't change a verdict.
   var review = conclude(histories, period, demand, settings)
+
+  // These come last, so that where a failed start stalled, or a late valve, can't change a verdict.
   pumps.note_taken(edit review.histories, merged, settings.sequence_limit)
+  for edit history in review.histories {
+    attempts.note_late_valves(edit history.attempts, settings.sequence_limit)
+  }
+
   review
 }
 

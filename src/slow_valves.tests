@@ -2,6 +2,7 @@
 // valve.
 import random
 import ./entries
+import ./events
 import ./fixtures { log, readings, small_plant }
 import ./review
 
@@ -87,4 +88,28 @@ test "a slow valve shows as one failed start, and any other second attempt is li
 test "the random pairs have both slow valves and real second attempts" {
   var rng = random.new(0)
   expect 20 <= List.filled_by(200, _ => expect_pair(edit rng)).count(is_slow => is_slow) <= 100
+}
+
+test "a late valve's attempt still keeps a trip open" {
+  script = """
+    08:00 B-C running; 08:00 C-C running; 09:00 C trip; 09:10 A start; 09:20 A stop
+    09:30 A-V1 open; 09:40 A-V1 close
+    """
+  (start, verdict) = each(("10:39", "replacement"), ("10:40", "undecided"))
+  reviewed = review.of(
+    small_plant(),
+    log("{script}; {start} D-C start"),
+    readings("08:00 900"),
+    review.Settings {},
+  )
+  expect entries.of(reviewed, 1h).count(entry => entry.topic is :failed_start) == 1
+  expect reviewed.judgments[0].verdict.name == verdict
+}
+
+test "a valve that opens late on the next day shows its date" {
+  next_day = "time,equipment,event\n2026-07-15 00:01,A-V2,open\n2026-07-15 00:05,A-V2,close"
+  logged = log("23:50 A start; 23:58 A stop") + events.parse(next_day, small_plant())
+  reviewed = review.of(small_plant(), logged, readings(""), review.Settings {})
+  expect entries.of(reviewed, 1h).flat_map(entry => entry.details)
+    == ["requested, canceled 23:58:00, A-V2 opened late 2026-07-15 00:01:00"]
 }
