@@ -425,3 +425,79 @@ test "a late valve's attempt is listed if it has a request, or starts the compre
     """
   expect_timeline(chillers, log, "08:00 950; 13:30 1500", expected)
 }
+
+test "a start that may have replaced a lost trip is undecided" with scenarios {
+  log = """
+    06:00 C-1 running; 06:10 V-2 open; 06:15 C-2 start; 09:03 V-2 close; 09:10 V-3 open
+    09:13 C-3 start; 15:00 C-3 stop; 15:03 V-3 close
+    """
+  expected = """
+    Tuesday 2026-07-14
+
+          00    02    04    06    08    10    12    14    16    18    20    22
+    CH-1  ??????????????????############################??????????????????????????
+    CH-2  ??????????????????#########?????????????????????????????????????????????
+    CH-3  ??????????????????.........##################???????????????????????????
+          . off  ? not known  # running  u unnecessary  x failed start  ! trip
+
+    06:00:00  CH-1  found running
+    06:10:00  CH-2  start: needed
+                      V-2 open 06:10:00, compressor on 06:15:00
+                      the others fell short at 06:15:00: demand 1800 TR, capacity 1000 TR
+    09:03:00  CH-2  gap in the logs: no stop before V-2 closed, so it may have been off since 08:48:00
+    09:10:00  CH-3  start: undecided
+                      V-3 open 09:10:00, compressor on 09:13:00
+                      CH-2 may have tripped by 09:03:00
+    15:00:00  CH-3  stop after 5h47m
+                      V-3 closed 15:03:00
+
+    Compressor starts: 2 (1 needed, 1 undecided)
+    Short runs that the others could have covered: 0
+    Failed starts: 0
+    Trips while running: 0
+
+    """
+  expect_timeline(alike(3), log, "06:00 1800; 12:00 2400", expected)
+}
+
+test "a start is still needed long after a lost stop, or after a requested one" with scenarios {
+  log = """
+    06:00 C-1 running; 06:00 C-2 running; 09:03 V-2 close; 10:03 V-3 open; 10:04 V-4 open
+    10:06 C-3 start; 10:07 C-4 start; 14:00 CH-4 stop; 14:03 V-4 close; 14:30 V-5 open
+    14:33 C-5 start; 16:00 C-5 stop; 16:03 V-5 close
+    """
+  expected = """
+    Tuesday 2026-07-14
+
+          00    02    04    06    08    10    12    14    16    18    20    22
+    CH-1  ??????????????????###############################???????????????????????
+    CH-2  ??????????????????#########?????????????????????????????????????????????
+    CH-3  ??????????????????............###################???????????????????????
+    CH-4  ??????????????????............############??????????????????????????????
+    CH-5  ??????????????????.........................#####????????????????????????
+          . off  ? not known  # running  u unnecessary  x failed start  ! trip
+
+    06:00:00  CH-1  found running
+    06:00:00  CH-2  found running
+    09:03:00  CH-2  gap in the logs: no stop before V-2 closed, so it may have been off since 08:48:00
+    10:03:00  CH-3  start: undecided
+                      V-3 open 10:03:00, compressor on 10:06:00
+                      CH-2 may have tripped by 09:03:00
+    10:04:00  CH-4  start: needed
+                      V-4 open 10:04:00, compressor on 10:07:00
+                      the others fell short at 10:07:00: demand 3400 TR, capacity 3000 TR
+    14:00:00  CH-4  gap in the logs: no stop after its stop request, so it may have been off since 14:00:00
+    14:30:00  CH-5  start: needed
+                      V-5 open 14:30:00, compressor on 14:33:00
+                      the others fell short at 15:00:00: demand 4200 TR, capacity 4000 TR
+    16:00:00  CH-5  stop after 1h27m
+                      V-5 closed 16:03:00
+
+    Compressor starts: 3 (2 needed, 1 undecided)
+    Short runs that the others could have covered: 0
+    Failed starts: 0
+    Trips while running: 0
+
+    """
+  expect_timeline(alike(5), log, "06:00 1800; 10:00 3400; 15:00 4200", expected)
+}
