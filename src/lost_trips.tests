@@ -1,0 +1,94 @@
+// Drops trips and other rows from whole days, and checks the starts around the gaps that they
+// leave.
+import random
+import ./days { Day, Row, minute_of, names }
+import ./entries
+
+const limit = 15
+const recovery = 60
+
+fn has_row(day: Day, chiller: Int, from: Int, last: Int, endings: [Str]) -> Bool {
+  day.rows.any(row => {
+    from <= row.minute <= last
+      and endings.any(ending => "{row.tag} {row.word}" == names[chiller] + ending)
+  })
+}
+
+// Whether a valve's closing goes with a stop that was asked for or logged.
+fn is_explained(day: Day, chiller: Int, closed: Int) -> Bool {
+  has_row(day, chiller, closed - limit, closed, [" stop"])
+    or has_row(day, chiller, closed, closed + limit, ["-C stop", "-C trip", " trip"])
+}
+
+// The minute and the chiller of each closing that may be all that is left of a trip, in order. It
+// follows NOTES.md, and calls none of the program's code.
+fn suspects(day: Day) -> List<(Int, Int)> {
+  var found = List<(Int, Int)>(), is_watched = [false; 4]
+  for row in day.rows.sorted_by(row => (row.minute, row.word == "close")) {
+    chiller = names.find_where(name => row.tag.starts_with(name)) else continue
+    if row.tag.ends_with("-C") { is_watched[chiller] = ["start", "running"].has(row.word) }
+    if row.word == "trip" { is_watched[chiller] = false }
+    if row.word != "close" or not is_watched[chiller] { continue }
+    is_watched[chiller] = false
+    if not is_explained(day, chiller, row.minute) { found.push((row.minute, chiller)) }
+  }
+
+  found.sorted()
+}
+
+fn without_some_endings(seed: u64) -> Day {
+  var rng = random.new(seed)
+  day = days.story(seed).day
+  kept = day.rows.filter(row => {
+    not ["trip", "stop", "close"].has(row.word) or row.tag == "P1" or rng.below(3) > 0
+  })
+
+  Day { rows: kept, demand: day.demand }
+}
+
+const doubt = "may have tripped by"
+
+test "no start near a closing that may have been a trip is needed, and its evidence says why" (
+  seed: u64,
+) {
+  day = without_some_endings(seed)
+  closings = suspects(day)
+  for entry in entries.of(day.reviewed(), 1h) {
+    :start(verdict, _) = entry.topic else continue
+    near = closings.first_where(((closed, _)) => {
+      closed - limit <= minute_of(entry.at) <= closed + recovery
+    })
+
+    if verdict is :needed { expect near is none }
+    if not entry.details[1].contains(doubt) { continue }
+    (closed, chiller) = near else panic("no closing is near this start")
+    clock = "{(closed / 60).zero_pad(2)}:{(closed % 60).zero_pad(2)}:00"
+    expect (verdict, entry.details[1]) == (:undecided, "{names[chiller]} {doubt} {clock}")
+  }
+}
+
+// This says what harm must never be done, and goes by when the chillers really tripped.
+test "no start is called needed soon after a trip whose row was lost" (seed: u64, is_steady: Bool) {
+  story = days.story(seed, is_steady: is_steady)
+  day = Day { rows: story.day.rows.filter(row => row.word != "trip"), demand: story.day.demand }
+  needed = day.reviewed().judgments.filter(each => each.verdict is :needed)
+  for run in story.runs.filter(each => each.did_trip) {
+    closing = day.rows.first_where(row => {
+      row.tag.starts_with(names[run.chiller]) and row.word == "close" and row.minute >= run.until
+    }) else panic("a story closes the valves after each run")
+
+    // Another sequence's stop can pass for this run's, as README.md says.
+    if is_explained(day, run.chiller, closing.minute) { continue }
+    expect not needed.any(each => run.until <= minute_of(each.start.began) <= run.until + recovery)
+  }
+}
+
+test "the days with lost endings have both needed starts and starts in doubt" {
+  evidence = List
+    .filled_by(20, seed => without_some_endings(u64(seed)))
+    .flat_map(day => entries.of(day.reviewed(), 1h))
+    .filter(entry => entry.topic is :start(:needed | :undecided, _))
+    .map(entry => entry.details[1])
+  expect evidence.count(text => text.contains(doubt)) >= 10
+  expect evidence.count(text => text.contains("fell short")) >= 10
+}
