@@ -10,7 +10,6 @@ SPEC.md is a short brief. These are the choices that the owner is most likely to
 - **What if two runs could each have been covered by the other?** Only the later start is called unnecessary.
 - **Does a start request for a running chiller mean that its stop was lost?** Not by itself. We take it for a repeat, and go on counting the chiller as cover.
 - **Is a swap ever added demand?** We never count it so. That hides a rise in demand when a large chiller takes over from a small one, or when a start follows the stop of an unnecessary run. The alternative is to call a swap needed if the stopped chiller couldn't have met the demand, or was itself unnecessary.
-- **Can a missing stop have been a trip?** We take it for an ordinary stop, so the start that replaced the chiller can be called needed. The alternative is to call such a start undecided.
 - **Is a trip soon after a failed attempt part of it?** We assume so, within `--sequence-limit`. If the compressor's start was lost, it was really a short run that tripped, and the next start can be called needed.
 - **Is a chiller cover when its pumps are all logged off, or a valve was last logged closed before it started?** We go by its compressor, and count it. The alternative is to put its run in doubt, which leaves more starts undecided.
 - **Does another chiller's pump trip stall an attempt?** It does if it is in the same bank, even while another pump of that bank runs. The alternative is to blame the compressor then.
@@ -43,6 +42,7 @@ SPEC.md is a short brief. These are the choices that the owner is most likely to
 - A compressor that starts twice with no stop, or stops with no start, only may have been running. It is never counted as cover, and it can keep another start from being called needed. The same goes for a chiller before its `running` row.
 - A chiller is in the same doubt from a stop request that its compressor's stop doesn't follow within `--sequence-limit`, and once one of its valves closes. If neither a stop nor a request goes with that valve, the doubt begins `--sequence-limit` earlier.
 - If a valve opens during a run, or one of those signs comes after a start request, the stop could have been at any time, and the whole run is in doubt. A valve's first opening may be logged up to `--sequence-limit` late. Pumps never put a run in doubt.
+- A chiller may have tripped by the first closing of one of its valves during a run that has a start or `running` row, if it has no stop request in the `--sequence-limit` before that, and no compressor stop or trip in the `--sequence-limit` after. Any start that would be needed is then undecided, if its attempt began from `--sequence-limit` before that closing until `--recovery` after it. Its evidence names the earliest such closing, and in a tie the first chiller in the plant. Other verdicts stay, and no trip is counted.
 - A trip can take several starts to make up, and one large chiller can make up several trips. A chiller makes up its own trip first, and then the oldest.
 - Of attempts that began together, the first to come on takes up a trip. A trip's capacity is missing until its replacement's compressor comes on, so another run that was only needed meanwhile is a replacement too.
 - A tripped chiller's capacity isn't missing while it runs again, or once it has been back for longer than a brief run. It is still missing during its own restart when that is judged, and during one that was called unnecessary.

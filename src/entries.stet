@@ -64,7 +64,7 @@ fn start_entry(judgment: Judgment, review: Review, short: Duration) -> Entry {
     chiller: history.chiller.name,
     topic: :start(judgment.verdict, is_short),
     headline,
-    details: [start_sequence(history.attempts[attempt]), evidence(judgment.finding, day)],
+    details: [start_sequence(history.attempts[attempt]), evidence(judgment.finding, review, day)],
   }
 }
 
@@ -86,16 +86,20 @@ fn took_over(judgment: Judgment, review: Review, day: time.Date) -> Text? {
 }
 
 fn stopped(stop: Stop, how: Str, review: Review, day: time.Date) -> Text {
-  "{review.histories[stop.id.chiller].chiller.name} ({how} {dubai.clock(stop.at, day)})"
+  "{name_of(stop, review)} ({how} {dubai.clock(stop.at, day)})"
 }
 
-fn evidence(finding: Finding, day: time.Date) -> Text {
+fn name_of(stop: Stop, review: Review) -> Str { review.histories[stop.id.chiller].chiller.name }
+
+fn evidence(finding: Finding, review: Review, day: time.Date) -> Text {
   match finding {
     :covered(stretch) =>
       "the others had enough throughout, with least to spare {balance(stretch, stretch.sure, day)}"
     :short(stretch) => "the others fell short {balance(stretch, stretch.possible, day)}"
     :short_after_trip(stretch, _) =>
       "the others only fell short because of a trip, {balance(stretch, stretch.possible, day)}"
+    :short_near_gap(_, closing) =>
+      "{name_of(closing, review)} may have tripped by {dubai.clock(closing.at, day)}"
     :unknown(:still_running) =>
       "the others had enough so far, but it is still running when the logs end"
     :unknown(:stop_unlogged) => "its stop is missing from the logs"

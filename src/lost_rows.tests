@@ -123,7 +123,7 @@ test "lost rows never make a start look unnecessary, or needed" (seed: u64) {
   }
 }
 
-// A lost trip reads as a lost stop, so the trips are kept.
+// A lost trip only puts the starts near it in doubt, so the trips are kept. See lost_trips.tests.
 test "lost rows never make a start look needed if the demand never rose" (seed: u64) {
   day = with_lost_rows(days.story(seed, is_steady: true), seed, kept_words: ["trip"])
   expect day.reviewed().judgments.filter(each => each.verdict is :needed).is_empty()

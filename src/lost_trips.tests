@@ -3,6 +3,9 @@
 import random
 import ./days { Day, Row, minute_of, names }
 import ./entries
+import ./events
+import ./fixtures
+import ./review
 
 const limit = 15
 const recovery = 60
@@ -40,7 +43,8 @@ fn without_some_endings(seed: u64) -> Day {
   var rng = random.new(seed)
   day = days.story(seed).day
   kept = day.rows.filter(row => {
-    not ["trip", "stop", "close"].has(row.word) or row.tag == "P1" or rng.below(3) > 0
+    if row.word == "close" { return rng.below(5) > 0 }
+    not ["trip", "stop"].has(row.word) or row.tag == "P1" or rng.below(2) == 0
   })
 
   Day { rows: kept, demand: day.demand }
@@ -91,4 +95,54 @@ test "the days with lost endings have both needed starts and starts in doubt" {
     .map(entry => entry.details[1])
   expect evidence.count(text => text.contains(doubt)) >= 10
   expect evidence.count(text => text.contains("fell short")) >= 10
+}
+
+// The verdict and the evidence of D's start, with A and B on since 06:00 and too much demand for
+// them.
+fn start_of_d(script: Str) -> (Text, Text) {
+  log = fixtures.log("06:00 A-C running; 06:00 B-C running; {script}")
+  reviewed =
+    review.of(fixtures.small_plant(), log, fixtures.readings("06:00 4000"), review.Settings {})
+  entry = entries.of(reviewed, 1h).first_where(each => each.chiller == "D") else panic("D started")
+  (entry.headline, entry.details[1])
+}
+
+fn is_in_doubt(script: Str) -> Bool { start_of_d(script).1.contains(doubt) }
+
+test "the spans around a closing include both ends" {
+  closed = "09:00 A-V1 close"
+  expect is_in_doubt("{closed}; {each("08:45", "10:00")} D-C start")
+  expect not is_in_doubt("{closed}; {each("08:44:59", "10:00:01")} D-C start")
+  near = each("08:45 A stop", "09:00 A stop", "09:15 A-C stop", "09:15 A trip")
+  expect not is_in_doubt("{closed}; 08:50 D-C start; {near}; 08:55 D-C trip")
+  far = each("08:44:59 A stop", "09:00:01 A stop", "09:15:01 A-C stop")
+  expect is_in_doubt("{closed}; 09:40 D-C start; {far}")
+}
+
+test "only a run's first closing counts, and only once the chiller is logged on" {
+  expect not is_in_doubt("07:00 A-V1 close; 09:00 A-V2 close; 09:10 D-C start")
+  expect not is_in_doubt("09:00 C-V1 close; 09:10 D-C start; 09:30 C-C {each("running", "stop")}")
+  expect is_in_doubt(
+    "08:00 A-V1 open; 09:00 A-V1 close; 09:00 A-V1 open; 09:00 A-C start; 09:10 D-C start"
+  )
+}
+
+test "the evidence names the earliest closing, and in a tie the first chiller" {
+  (closed, named) = each(("09:00", "A"), ("09:01", "B"))
+  expect start_of_d("{closed} A-V1 close; 09:00 B-V1 close; 09:10 D-C start")
+    == ("start: undecided", "{named} {doubt} 09:00:00")
+}
+
+test "a swap or a replacement near such a closing stays as it is" {
+  (ending, verdict) = each(("B-C stop", "swap"), ("B trip", "replacement"))
+  (headline, evidence) = start_of_d("09:00 A-V1 close; 09:05 {ending}; 09:10 D-C start")
+  expect headline.starts_with("start: {verdict}") and evidence.starts_with("the others fell short")
+}
+
+test "a closing on the day before shows its date" {
+  plant = fixtures.small_plant()
+  log = fixtures.log("06:00 A-C running; 23:50 A-V1 close")
+    + events.parse("time,equipment,event\n2026-07-15 00:10,D-C,start", plant)
+  reviewed = review.of(plant, log, fixtures.readings("23:00 4000"), review.Settings {})
+  expect entries.of(reviewed, 1h).last()?.details[1] == "A {doubt} 2026-07-14 23:50:00"
 }

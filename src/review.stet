@@ -3,6 +3,7 @@ import ./attempts { Attempt, compressor_starts }
 import ./demand { Demand }
 import ./events { Event, is_in_order }
 import ./fleet { Fleet, Machine, RunId }
+import ./lost_trips
 import ./plant { Chiller, Plant }
 import ./pumps
 import ./runs { Activity, Run, doubt_failure }
@@ -158,7 +159,8 @@ fn conclude(
   starts.sort_by(start => (start.at, start.id.chiller))
   prove are_shares_given(starts, trips, fleet, settings.recovery)
   swaps.find_swaps(edit starts, fleet, settings.swap_window)
-  Verdicts { judgments, unnecessary } = verdicts.judge(starts, trips, fleet, demand)
+  lost = lost_trips.of(fleet, settings.sequence_limit, settings.recovery)
+  Verdicts { judgments, unnecessary } = verdicts.judge(starts, trips, lost, fleet, demand)
 
   prove every earlier in untouched {
     any trip in trips { trip.is_same_trip(earlier) }

@@ -14,7 +14,8 @@ pub data Run {
   sure: Span,
   opening: Opening,
   ending: Ending,
-  stop_sign: Event? = none,  // The first row to suggest a stop that the compressor didn't log.
+  stop_sign: Event? = none,       // The first row to suggest a stop that the compressor didn't log.
+  possible_trip: Moment? = none,  // When a valve closed, if that may have followed a lost trip.
 }
 
 pub fn Run.has_logged_end(self) -> Bool { @ending is :stopped | :tripped }
@@ -109,6 +110,9 @@ pub fn assemble(
   for edit run in activity.runs {
     during = events_during(Span { from: run.sure.from, until: run.span.until }, events)
     run.heed_stop_signs(during, opened_valves(run, attempts), limit)
+    if run.opening is not :unlogged {
+      run.possible_trip = unexplained_closing(during, events, limit)
+    }
   }
 
   activity
@@ -275,6 +279,16 @@ fn Run.earliest_stop(self, sign: Event, during: [Event], limit: Duration) -> Mom
 
   // A compressor stops after the request, and before its valves close.
   if sign.action is :stop_request { sign.at } else { sign.at - limit }
+}
+
+// The time of a run's first valve closing, if nobody had asked for a stop and none was then logged.
+fn unexplained_closing(during: [Event], events: [Event], limit: Duration) -> Moment? {
+  closed = try during.first_where(event => event.action is :valve_close)?.at
+  was_requested =
+    between(events, closed - limit, closed).any(event => event.action is :stop_request)
+  was_logged =
+    between(events, closed, closed + limit).any(event => event.action is :compressor_stop | :trip)
+  if was_requested or was_logged { none } else { closed }
 }
 
 // The latest time at which the compressor is known to have been off, and how the run or the attempt

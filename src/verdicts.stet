@@ -2,6 +2,7 @@
 import ./demand { Demand }
 import ./fleet { Fleet, RunId, Stop, Stretch, is_met }
 import ./losses { Scene }
+import ./lost_trips { LostTrips }
 import ./runs { Run }
 import ./spans { Span }
 import ./swaps { Role, Start }
@@ -14,6 +15,7 @@ pub type Finding =
   | covered(Stretch)                 // The stretch with the least to spare.
   | short(Stretch)                   // The first shortfall that no trip explains.
   | short_after_trip(Stretch, Stop)  // They would only have been short because of a trip.
+  | short_near_gap(Stretch, Stop)    // As `short`, but that run may have ended in a lost trip.
   | unknown(Doubt)
 
 // Only `:needed` counts as added demand.
@@ -25,6 +27,7 @@ pub table verdict_for(role: Role, finding: Finding) -> Verdict {
   :swap(_)        | _                       => :swap
   :extra          | :short_after_trip(_, _) => :replacement
   :extra          | :short(_)               => :needed
+  :extra          | :short_near_gap(_, _)   => :undecided
   :extra          | :unknown(_)             => :undecided
 }
 
@@ -59,7 +62,8 @@ spec fn is_true(
     :covered(stretch) => is_covered
       and run.span.at_least_an_instant().has(stretch.span.from)
       and fleet.shows(stretch, demand, left_out, stretch.span.from)
-    :short(stretch) => run.sure.at_least_an_instant().has(stretch.span.from)
+    :short(stretch) | :short_near_gap(stretch, _) => run.sure.at_least_an_instant()
+        .has(stretch.span.from)
       and fleet.shows(stretch, demand, left_out, stretch.span.from)
       and stretch.demand is some(tons)
       and tons > stretch.possible
@@ -91,7 +95,13 @@ pub spec fn are_findings_true(
 
 // Judges the latest start first, and then leaves it out of the plant if it was unnecessary. So two
 // runs can't each be dismissed because of the other. `starts` is in order of time.
-pub fn judge(starts: [Start], trips: [Trip], fleet: Fleet, demand: Demand) -> Verdicts {
+pub fn judge(
+  starts: [Start],
+  trips: [Trip],
+  lost_trips: LostTrips,
+  fleet: Fleet,
+  demand: Demand,
+) -> Verdicts {
   require is_in_order(trips)
 
   // Without any of the unnecessary runs, the demand is still met throughout each of them.
@@ -159,7 +169,7 @@ pub fn judge(starts: [Start], trips: [Trip], fleet: Fleet, demand: Demand) -> Ve
     spec before = left_out
     if not left_out.add(start.id) { panic("each run has one start") }
     run = fleet.run(start.id)
-    finding = examine(start, trips, fleet, demand, left_out)
+    finding = allow_for(lost_trips, start, examine(start, trips, fleet, demand, left_out))
     verdict = verdict_for(start.role, finding)
     if verdict is not :unnecessary { left_out.swap_remove(start.id) }
 
@@ -177,6 +187,17 @@ pub fn judge(starts: [Start], trips: [Trip], fleet: Fleet, demand: Demand) -> Ve
 
   judgments.reverse()
   Verdicts { judgments, unnecessary: left_out }
+}
+
+// A start that would be needed may instead have replaced a chiller whose trip was lost.
+fn allow_for(lost_trips: LostTrips, start: Start, finding: Finding) -> Finding {
+  if start.role is :extra
+      and finding is :short(stretch)
+      and lost_trips.first_near(start.began) is some(closing) {
+    return :short_near_gap(stretch, closing)
+  }
+
+  finding
 }
 
 // `left_out` has to include the run itself.
