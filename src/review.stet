@@ -131,6 +131,17 @@ fn conclude(
     }
   }
 
+  // Nor is one called needed if it may have replaced a chiller whose trip is missing from the logs.
+  claim every judgment in result.judgments {
+    every history in given {
+      every run in history.runs {
+        if judgment.verdict is :needed and run.possible_trip is some(closed) {
+          not closed - settings.sequence_limit <= judgment.start.began <= closed + settings.recovery
+        }
+      }
+    }
+  }
+
   // Only replacements make up a trip, and a needed start's shortfall is more than trips explain.
   claim every trip in result.trips {
     every share in trip.shares {

@@ -72,6 +72,17 @@ spec fn is_true(
   }
 }
 
+pub spec fn Judgment.allows_for(self, lost_trips: LostTrips) -> Bool {
+  if @finding is :short_near_gap(_, closing) {
+    return @start.role is :extra
+      and @verdict is :undecided
+      and lost_trips.is_near(closing, @start.began)
+  }
+
+  @verdict is not :needed
+    or every closing in lost_trips.closings { not lost_trips.is_near(closing, @start.began) }
+}
+
 spec fn is_dismissed(id: RunId, judgments: [Judgment]) -> Bool {
   any judgment in judgments { judgment.verdict is :unnecessary and judgment.start.id == id }
 }
@@ -131,6 +142,9 @@ pub fn judge(
     if judgment.verdict is :needed { judgment.finding is :short(_) }
   }
 
+  // None is called needed near a lost trip, and that only changes one that would have been needed.
+  claim every judgment in result.judgments { judgment.allows_for(lost_trips) }
+
   // A start that the others could have covered is called unnecessary, unless it replaced a trip.
   claim every judgment in result.judgments {
     if judgment.finding is :covered(_) and judgment.start.role is not :replacement(_) {
@@ -147,6 +161,7 @@ pub fn judge(
       judgment.start == starts[starts.size - 1 - index]
     }
 
+    invariant every judgment in judgments { judgment.allows_for(lost_trips) }
     invariant every id: RunId { left_out.has(id) == is_dismissed(id, judgments) }
     invariant every index, judgment in judgments {
       any without: Set<RunId> {
@@ -170,6 +185,7 @@ pub fn judge(
     if not left_out.add(start.id) { panic("each run has one start") }
     run = fleet.run(start.id)
     finding = allow_for(lost_trips, start, examine(start, trips, fleet, demand, left_out))
+    prove is_true(finding, start, trips, fleet, demand, left_out)
     verdict = verdict_for(start.role, finding)
     if verdict is not :unnecessary { left_out.swap_remove(start.id) }
 
@@ -191,6 +207,9 @@ pub fn judge(
 
 // A start that would be needed may instead have replaced a chiller whose trip was lost.
 fn allow_for(lost_trips: LostTrips, start: Start, finding: Finding) -> Finding {
+  claim result == finding
+    or (finding is :short(stretch) and result is :short_near_gap(same, _) and same == stretch)
+
   if start.role is :extra
       and finding is :short(stretch)
       and lost_trips.first_near(start.began) is some(closing) {
