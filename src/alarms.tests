@@ -147,3 +147,7 @@ test "a stop sequence only speaks for a trip if it comes before the next attempt
   expect headlines_in("{shut}; 09:00 A trip; 09:14 A-C running; 09:14 A start; 09:14 A-V1 close")[1]
     == "TRIP"
 }
+
+test "a run that has lost every row but its trip can't be told from an alarm" {
+  expect headlines_in("{shut}; 06:30 A-C start; 07:21 A-C stop; 09:40 A-C trip")[2..] == [alarm]
+}

@@ -11,6 +11,20 @@ fn has_row(rows: [Row], from: Int, last: Int, words: [Str]) -> Bool {
   rows.any(row => from <= row.minute <= last and words.has(row.word))
 }
 
+// Whether one chiller's rows show it off, with both valves shut, around a trip in this minute.
+fn reads_as_alarm(rows: [Row], trip: Int) -> Bool {
+  before = rows.filter(row => row.minute < trip)
+  last = before.last_where(row => row.tag.ends_with("-C") or row.word == "trip")
+  next = rows.first_where(row => row.minute >= trip and ["start", "open"].has(row.word))
+  until = min(trip + limit, (next?.minute else last_minute) - 1)
+  not (last is some(row) and ["start", "running"].has(row.word))
+    and ["V1", "V2"].all(
+      valve => before.last_where(row => row.tag.ends_with(valve))?.word == "close"
+    )
+    and not has_row(rows, trip, until, ["close"])
+    and not has_row(rows.filter(row => row.tag.ends_with("-C")), trip, until, ["stop"])
+}
+
 // Whether each gap in one chiller's rows shows. Otherwise they're the whole log of some other day,
 // and no program could tell.
 fn gaps_show(story: Story, chiller: Int, rows: [Row]) -> Bool {
@@ -22,7 +36,7 @@ fn gaps_show(story: Story, chiller: Int, rows: [Row]) -> Bool {
     has_stop = has_row(compressor, run.until, run.until, ["stop", "trip"])
     if not has_start {
       began = run.began else return has_stop
-      if not has_stop { return false }
+      if not has_stop or (run.did_trip and reads_as_alarm(rows, run.until)) { return false }
       opening = others.last_where(row => has_row([row], began, run.from, ["start", "open"]))
 
       // With its whole attempt lost, an end this soon reads as part of the sequence before.
