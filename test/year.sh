@@ -50,3 +50,21 @@ sed 's/,[0-9]*$/,22500/' demand.csv > flat.csv
 timeout 10 "$PROGRAM" --plant plant.csv --demand flat.csv long.csv trip.csv > out
 stand_ins=$(grep -c 'start: replacement, stood in for CH1 ' out)
 [ "$stand_ins" = 9 ] || { echo "$stand_ins of the base chillers stood in"; exit 1; }
+
+# Every short run has lost its stop, so each of their closings may have been a trip. Only the
+# first start comes before them all.
+grep -v ',C[0-9]*,stop$' events.csv > lost.csv
+sed 's/,[0-9]*$/,60000/' demand.csv > high.csv
+timeout 10 "$PROGRAM" --plant plant.csv --demand high.csv lost.csv > out
+in_doubt=$(grep -c ' may have tripped by ' out)
+[ "$in_doubt" = 10949 ] || { echo "$in_doubt starts follow a possible trip"; exit 1; }
+
+# No short run starts, and an alarm follows each failure. P2 is on all year for the base chillers,
+# and only the first attempt sees it come on.
+grep -v ',P1,\|,C[0-9]*,st' events.csv > failed.csv
+awk -F, 'BEGIN { OFS = ","; print "time,equipment,event\n2026-01-01 00:00,P2,running" }
+  $3 == "close" { sub("V", "C", $2); print $1 ":30", $2, "trip" }' events.csv > alarms.csv
+timeout 10 "$PROGRAM" --plant plant.csv --demand demand.csv failed.csv alarms.csv > out
+stalls=$(grep -c "stalled at the pumps: P1 didn't start" out)
+alarms=$(grep -c 'alarm while off' out)
+[ "$stalls $alarms" = '10949 10950' ] || { echo "$stalls stalls and $alarms alarms"; exit 1; }
