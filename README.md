@@ -48,7 +48,7 @@ All files are UTF-8 CSV with a header. Other columns are ignored, but no two may
 | valve | `open`, `close` |
 | pump, compressor | `start`, `stop`, `trip`, `running` |
 
-Give a `running` row to each compressor and pump that is already on when the logs begin. Without one, a chiller is never counted as cover.
+Give a `running` row to each compressor and pump that is already on when the logs begin. Without one, a chiller is never counted as cover. Give a `close` row to each valve that is shut when the logs begin. Without one, an alarm on a chiller that hasn't run yet counts as a trip.
 
 ## Verdicts
 An attempt begins with a start request, a valve opening or the compressor itself. It fails if it is canceled, trips, has a valve close, or doesn't start the compressor within `--sequence-limit` (15m). Each compressor start gets the first verdict that fits:
@@ -59,30 +59,46 @@ An attempt begins with a start request, a valve opening or the compressor itself
 | unnecessary | The other running chillers had enough capacity throughout its run. The run is called short up to `--short` (1h). |
 | swap | Another chiller was stopped within `--swap-window` (15m) of it. |
 | needed | At some moment the demand was more than the others could meet. Only this is added demand. |
-| undecided | The records can't settle it, or the run isn't over. The timeline says why. |
+| undecided | The records can't settle it, or the run isn't over. That includes a start that would be needed, but may have replaced a trip whose row was lost. The timeline says why. |
 
 NOTES.md has the finer rules, and the questions that the spec leaves open.
+
+## What the logs can't settle
+These four rules are simple on purpose, and each can be wrong.
+
+**A start needs a pump of its own.** A failed start stalled at the pumps if a bank that was "already on" had an idle pump, and no more running than there were other chillers known to be running with that very same bank. The logs don't say which chiller a pump serves. So the compressor can still be blamed if another chiller has two pumps, has a bank that only overlaps this one, isn't known to be running, or has its pump come on during the attempt. The pumps can be blamed wrongly if one pump really serves two chillers, or a pump's row was lost.
+
+**A trip row on an idle chiller is an "alarm while off",** and no trip, if each of its valves was last logged closed and no stop sequence follows. A run that has lost every row but its trip looks the same, and its replacement can then be called needed. An alarm still counts as a trip if the chiller has no valves, one of them wasn't last logged closed, or a valve's closing or a compressor stop follows within `--sequence-limit` and before the next attempt. One that comes that soon after a stop makes the stop a trip, and one that soon after a failed attempt is part of it.
+
+**A slow valve is one failed start,** whose steps end with "opened late". A quick retry whose request wasn't logged looks the same, and is hidden if it fails. A slow valve still shows twice if the first attempt wasn't requested, or the valve opens more than `--sequence-limit` after the failure.
+
+**A valve that closes during a run, with no stop request before it and no stop or trip after, may be a lost trip.** A start that would be needed is undecided if its attempt began from `--sequence-limit` before that closing until `--recovery` after it, even if it was only an ordinary stop that was lost. A replacement can still be called needed if it began outside that span, if the run's start or its closings were lost too, or if another sequence's stop request, stop or trip is within `--sequence-limit` of the closing.
+
+No rule catches **a lost start whose run outlasts the logs,** since no stop shows that there was a run. Its attempt reads as a failed start that timed out, and the chiller is taken to be off, so another start can be called needed when it wasn't. A `running` row for that compressor shows the gap.
 
 ## What is proved, and what is tested
 Proved, for every input, about a chiller's events:
 - Merging the logs loses no row and invents none. Picking out a chiller's events loses none but a `running` row at the very time of a compressor start.
 - Each compressor start among them belongs to exactly one attempt, and no attempt invents one.
 - A chiller counts as cover only from a row that shows its compressor on. It never counts past a later stop, trip, second start or closed valve, a stop request with no stop within `--sequence-limit`, or a valve that opens more than that long into the run.
+- A trip row of a compressor that is logged on always ends a run as a trip. Only a trip row of one that isn't logged on is taken for an alarm.
 
 Proved, for any runs, attempts and readings:
 - Each run with a logged start gets a verdict, and nothing else does.
 - A start is called unnecessary only if its run has ended, and at every moment of it there is a demand reading that the other running chillers could meet. That holds with all the unnecessary runs left out together. Every start that is covered in this way, with the later unnecessary runs left out, is called unnecessary unless it was matched to a trip.
 - No start is called needed if its attempt began while a trip was open. Each earlier trip had been made up in full by replacements whose attempts began no later, or its chiller was back, or the plant had carried its demand for `--recovery` with no attempt under way. No start makes up more than its own capacity, and one that may soon have been stopped makes up nothing, unless it tripped. A chiller is back once it is on in a run that trips, or is known to last for `--recovery` or to the end of the logs.
+- No start is called needed if its attempt began from `--sequence-limit` before a closing that was found to be a possible trip until `--recovery` after it. Such a closing only changes a start that would have been needed. Finding those closings is only tested.
 - A start is only matched to trips that came before its attempt began, and whose chillers weren't yet back.
 - A start is called needed only if a reading during its own run is above the capacity of all the others that may have been running, apart from later unnecessary runs, plus what was still missing for trips. That is the capacity of the tripped chillers that were still out, or what hadn't been replaced, whichever is less. The demand and capacity in that evidence are those of that moment.
 
 Only tested:
 - Reading the files, printing, stop sequences, that the order of rows makes no difference, and the order of rows with the same time.
-- Where an attempt begins and ends, and where a failed one stalled.
+- Where an attempt begins and ends, where a failed one stalled, and which valves were late. The count of spare pumps and the late valves are worked out after the verdicts, and so change none.
+- That the valves show a chiller off at each alarm, and that an alarm changes nothing else in the timeline, so that it makes no start a replacement.
 - That each compressor start opens one run, when a chiller may have been running unlogged, and how long before a sign of a lost stop the doubt begins.
 - That a start isn't called a replacement, a swap or undecided when it shouldn't be. That includes which open trip it makes up, that a trip is written off as soon as it can be, and that a start only stands in when trips explain all its shortfalls.
 - That no start is called needed on a day whose demand never rose, and on which only trips took away the chillers that were meeting it.
 
-The tests compare every verdict of random days with a minute-by-minute model, drop rows from those days and compare the result with what really happened, and check stalls against a model too. They also run a year of a 20-chiller plant, which takes about a second at most. That readings and trips are in order, and that a chiller's runs don't overlap, is checked on every run.
+The tests compare every verdict of random days with a minute-by-minute model, drop rows from those days and compare the result with what really happened, and check stalls, slow valves, alarms and lost trips against models too. They also run a year of a 20-chiller plant, which takes about a second at most. That readings and trips are in order, and that a chiller's runs don't overlap, is checked on every run.
 
-Some lost rows leave what looks like the whole log of another day, and nothing catches those. A run may lose both its start and its stop, or its start alone if it trips within twice `--sequence-limit` of its attempt beginning. A stop sequence may be lost whole with no later sign of a start but a request, or the next attempt's trip or stop may pass for the stop that was lost. If the next run starts and ends at one logged time, it may pass for a restart. A run that has lost its whole attempt can be missed if it ends within `--sequence-limit` of the sequence before. A lost trip reads as a lost stop.
+Some lost rows leave what looks like the whole log of another day, and nothing catches those. A run may lose both its start and its stop, or its start alone if it trips within twice `--sequence-limit` of its attempt beginning. A stop sequence may be lost whole with no later sign of a start but a request, or the next attempt's trip or stop may pass for the stop that was lost. If the next run starts and ends at one logged time, it may pass for a restart. A run that has lost its whole attempt can be missed if it ends within `--sequence-limit` of the sequence before.
