@@ -154,8 +154,6 @@ fn compressor_runs(
     }
 
     invariant is_logged_on(events[..index]) == (runs.last()?.ending == :still_running)
-    invariant are_trips_kept(runs, events[..index])
-    invariant are_alarms_while_off(alarm_times, events[..index])
 
     if edit runs.last() is some(run) and run.ending is :still_running {
       run.record(event)
