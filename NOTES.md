@@ -20,6 +20,7 @@ The owner has settled the larger ones, which are now rules below. These small on
 9. An alarm while off never makes a start a replacement.
 
 ## Other rules
+- The CSV layouts are our own, as README.md gives them, and not those of any plant's exports.
 - A chiller with no rows is taken to be off, and the logs are taken to cover the time from their first event to their last.
 - Nameplate capacity is taken to be enough. Nothing is taken off for hot weather, or kept in reserve.
 - Rows with the same time are taken with starts before stops, so a compressor that starts and trips in one second ends up off. That run is judged at its one instant.

@@ -41,7 +41,7 @@ fn Step.done_at(self) -> Moment? {
 
 pub fn Attempt.is_requested(self) -> Bool { @first_request == @began }
 
-// If it has, the next attempt is only those valves opening, and isn't a failed start of its own.
+// The attempt after one with late valves is only their opening, and no failed start of its own.
 pub fn Attempt.has_late_valves(self) -> Bool { @valves.any(step => step.progress is :late(_, _)) }
 
 // The first stage that the attempt didn't get through.

@@ -15,7 +15,7 @@ pub type Finding =
   | covered(Stretch)                 // The stretch with the least to spare.
   | short(Stretch)                   // The first shortfall that no trip explains.
   | short_after_trip(Stretch, Stop)  // They would only have been short because of a trip.
-  | short_near_gap(Stretch, Stop)    // As `short`, but that run may have ended in a lost trip.
+  | short_near_gap(Stretch, Stop)    // As `short`, but near a stop that may have been a trip.
   | unknown(Doubt)
 
 // Only `:needed` counts as added demand.
