@@ -1,12 +1,12 @@
 # Notes
 
 ## Open questions about the spec
-The owner has settled the larger ones, which are now rules below. These small ones are our reading.
+The owner has settled the larger ones, which are now rules below. These small ones, about `--capacity`, are our reading.
 
-- **Does an alarm show that the chiller was off until then?** We take nothing from it, so a later run with no start may still go back to before the alarm.
-- **Is a valve that closes just as the next attempt begins "before" that attempt?** We take it as part of the attempt, so the earlier trip row is still an alarm.
-- **Is an attempt "requested" if a valve began it and the request came later?** We assume not, as in its line of steps, so a slow valve after it still shows as a second failed start.
-- **Can a run's own closing leave its start undecided?** It can, since the rule says any start.
+- **Is a blank named if its chiller's run is a later one that was called unnecessary?** We don't name it. That run is left out of the evidence, so its figure couldn't have settled the start.
+- **Does a chiller with a blank count when a start is put down to derating?** It counts at its rating, like any other that is known to be running. It is never the worst.
+- **If a tripped chiller comes back with a lower figure, is the rest of its trip still missing?** We take it that it isn't, so the rest explains no other run's shortfall. But one that comes back as another's replacement still doesn't cancel its own trip, even at 0 or with a blank.
+- **Are 900.2 and 900.7 different figures for one time?** We compare them after rounding, as we do the demand. A blank differs from any number.
 
 ## Rules that must always hold
 1. A start is called unnecessary only if the other running chillers had enough capacity throughout its run.
@@ -18,15 +18,21 @@ The owner has settled the larger ones, which are now rules below. These small on
 7. Where a failed start stalled, or a late valve, changes no verdict.
 8. The trip of a chiller that the logs show running is never taken for an alarm.
 9. An alarm while off never makes a start a replacement.
+10. A chiller never counts as cover for more than its figure at that moment, nor for anything while that is blank.
+11. At their ratings, the other chillers could have covered all the runs that are put down to derating, left out together.
+12. Figures that only repeat the ratings change nothing but the summary's line on derating.
 
 ## Other rules
 - The CSV layouts are our own, as README.md gives them, and not those of any plant's exports.
 - A chiller with no rows is taken to be off, and the logs are taken to cover the time from their first event to their last.
-- Nameplate capacity is taken to be enough. Nothing is taken off for hot weather, or kept in reserve.
+- A chiller delivers its figure in the `--capacity` file, or else its rating in the plant file. Every comparison with demand uses that moment's figures, including the one that writes off a trip. Nothing is kept in reserve.
+- A chiller at 0 still counts as running. One with a blank covers nothing, but may have delivered its rating.
+- Where the logs would be said to leave in doubt what was running, the evidence names a blank instead, if another chiller that is known to be running has one then. It names the first in the plant.
 - Rows with the same time are taken with starts before stops, so a compressor that starts and trips in one second ends up off. That run is judged at its one instant.
 - But a compressor, a valve or a pump that was already on goes off first, so a trip and a start or a start request at one time are a restart. That doesn't apply to a chiller whose rows suggest that it had already stopped, or that had a start request or a valve opening in the last `--sequence-limit`.
 - A repeated start request, or one for a running chiller, doesn't begin another attempt. Nor does a valve's repeated opening. After any row of a stop sequence, either does. A start request alone doesn't mean that a running chiller's stop was lost, so it still counts as cover.
 - A valve that opens after a failed attempt begins another. That one isn't listed, marked or counted if the first was requested and lacked that valve, it opened within `--sequence-limit` after the failure, and the second fails too with no start request in it. The first one's steps then end with "opened late" for each lacking valve that opened in the second, in the plant's order.
+- An attempt is only "requested" if the request began it. If a valve began it and the request came later, a slow valve after it shows as a second failed start.
 - A compressor that starts after its attempt has timed out gets a new attempt, and the old one stays failed.
 - If the compressor may have been running unlogged, an attempt that only timed out, or that ended with that run's stop sequence, is listed as a gap and not as a failed start.
 - A failed start got past the pumps if a pump of each bank ran at some time once its valves were all open, even if that pump then stopped.
@@ -34,12 +40,15 @@ The owner has settled the larger ones, which are now rules below. These small on
 - A pump that trips during an attempt stalls it at the pumps, unless a pump of that bank then starts or the compressor starts anyway. That holds for another chiller's pump in the same bank, even while a different one runs.
 - A trip that is logged within `--sequence-limit` after a compressor's stop makes that stop a trip. One that soon after a failed attempt is part of that attempt, even if it was really a short run whose start was lost. Further stops and trips that soon after a trip are part of it.
 - Any other stop or trip of a chiller that is off ends a run whose start was lost. But such a trip is an "alarm while off" if the chiller has valves, each was last logged closed, and no valve closing or compressor stop follows within `--sequence-limit` and before its next attempt. An alarm is listed once for each time. It is no trip and no gap, and has no mark in the chart.
+- An alarm doesn't show that the chiller was off until then, so a later run with no start may still go back to before it.
+- A valve that closes just as the next attempt begins is part of that attempt, so an earlier trip row is still an alarm.
 - A compressor that starts twice with no stop, or stops with no start, only may have been running. It is never counted as cover, and it can keep another start from being called needed. The same goes for a chiller before its `running` row.
 - A chiller counts as cover by its compressor, even if its pumps are all logged off, or a valve was last logged closed before it started.
 - A chiller is in the same doubt from a stop request that its compressor's stop doesn't follow within `--sequence-limit`, and once one of its valves closes. If neither a stop nor a request goes with that valve, the doubt begins `--sequence-limit` earlier.
 - If a valve opens during a run, or one of those signs comes after a start request, the stop could have been at any time, and the whole run is in doubt. A valve's first opening may be logged up to `--sequence-limit` late. Pumps never put a run in doubt.
-- A chiller may have tripped by the first closing of one of its valves during a run that has a start or `running` row, if it has no stop request in the `--sequence-limit` before that, and no compressor stop or trip in the `--sequence-limit` after. Any start that would be needed is then undecided, if its attempt began from `--sequence-limit` before that closing until `--recovery` after it. Its evidence names the earliest such closing, and in a tie the first chiller in the plant. Other verdicts stay, and no trip is counted.
+- A chiller may have tripped by the first closing of one of its valves during a run that has a start or `running` row, if it has no stop request in the `--sequence-limit` before that, and no compressor stop or trip in the `--sequence-limit` after. Any start that would be needed is then undecided, if its attempt began from `--sequence-limit` before that closing until `--recovery` after it. Its evidence names the earliest such closing, and in a tie the first chiller in the plant. That goes for the run's own start too. Other verdicts stay, and no trip is counted.
 - There is no deadline for replacing a trip. It stays open until starts have made up its capacity, or its chiller is back, or the remaining chillers have carried the recorded demand for an unbroken `--recovery` in which nobody tried a start. An attempt counts as trying from its beginning to its end, whether or not it works or is listed.
+- A trip takes away the figure that its chiller had just before the run ended, or its rating if that is blank or 0. A replacement makes up the figure that it had when its compressor came on, counting a row at that time. If that is blank or 0, it makes up nothing, but is still the replacement of the first trip that it would have made up. Later figures change neither amount, and a chiller that is back closes its trip whatever its figure.
 - Of two overlapping attempts, the one that began first replaces a trip, even if the other's compressor is quicker. The other can still be needed, but only for demand that the tripped chiller couldn't have met either.
 - A replacement is never called unnecessary, but the timeline says when the others could have covered it.
 - A trip can take several starts to make up, and one large chiller can make up several trips. A chiller makes up its own trip first, and then the oldest.
@@ -49,7 +58,9 @@ The owner has settled the larger ones, which are now rules below. These small on
 - A replacement that is stopped on purpose within `--recovery` leaves the trip open for the next start, even if it was the tripped chiller itself. So does one that the logs leave in doubt by then, unless it goes on to trip.
 - A swap pairs one start with one stop of another chiller, whatever their capacities. It is called unnecessary if the others could have covered the new run. It is never added demand, even when a large chiller takes over from a small one, or the stopped run was unnecessary.
 - If two runs could each have been covered by the other, only the later start is called unnecessary.
-- The capacity in a start's evidence leaves out later starts that were called unnecessary.
+- The capacity in a start's evidence leaves out later starts that were called unnecessary. If it is below the ratings of the same chillers, those are given too.
+- A needed start is put down to derating if its run has a logged end, and every moment of it has a demand reading that the others known to be running could have met at their ratings. The latest start is taken first, and the later runs that are unnecessary or put down to derating are left out. This changes no verdict and no evidence.
+- The worst chiller is the one that was the most TR below its rating at the moment of the evidence, among those that it counts. In a tie it is the first in the plant.
 - Demand is rounded up to a whole TR, and isn't interpolated. Two different readings for one time are refused.
 - A start is listed on the day that its attempt began. A day with nothing to list is left out, unless `--day` asks for it.
 - A pump's stop is listed with each chiller that had just stopped and could use it.
