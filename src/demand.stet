@@ -47,25 +47,37 @@ pub fn parse(text: Str, hold: Duration) -> Demand {
     rows.push((Reading { at, tons }, line))
   })
 
+  Demand { readings: in_order(rows, "demand"), hold }
+}
+
+// Sorts readings, which come with their line numbers, and drops those that were exported twice.
+// `subject` says what they are readings of.
+pub fn in_order(take rows: List<(Reading, Int)>, subject: Str) -> List<Reading> {
   rows.sort_by(((reading, _)) => reading.at)
   var readings = List<Reading>()
   for (reading, line) in rows {
     if readings.last() is some(last) and last.at == reading.at {
       if last == reading { continue }
-      fail Mistake { line, message: "an earlier row gives a different demand for the same time" }
+      fail Mistake { line, message: "an earlier row gives a different {subject} for the same time" }
     }
 
     readings.push(reading)
   }
 
-  Demand { readings, hold }
+  readings
 }
 
 // Rounds up. Capacities are whole tons, so that never changes whether the demand was covered.
 fn parse_tons(cell: Str) -> Tons? {
+  (tons, has_fraction) = try whole_tons(cell)
+  if has_fraction { Tons.of(tons + 1) } else { tons }
+}
+
+// Returns the whole tons in a decimal number, and whether a fraction is left over.
+pub fn whole_tons(cell: Str) -> (Tons, Bool)? {
   (whole, fraction) = cell.cut('.')
   tons = try Tons.of(try whole.parse_digits(10))
   digits = fraction else ""
   if not digits.bytes.all(digit => digit.is_digit()) { return none }
-  if digits.bytes.all(digit => digit == '0') { tons } else { Tons.of(tons + 1) }
+  (tons, digits.bytes.any(digit => digit != '0'))
 }

@@ -1,4 +1,5 @@
 // A small plant, and short ways to write what happens in it on one day.
+import ./capacity { Capacity }
 import ./demand { Demand }
 import ./dubai
 import ./events { Event }
@@ -35,4 +36,9 @@ pub fn span(from: Str, until: Str) -> Span { Span { from: at(from), until: at(un
 // Reads a script such as "09:00 800; 10:00 1200".
 pub fn readings(script: Str, hold: Duration = 24h) -> Demand {
   demand.parse("time,demand_tr\n{rows(script)}", hold)
+}
+
+// Reads a script such as "09:00 A 900; 10:00 A blank".
+pub fn figures(script: Str) -> List<Capacity> {
+  capacity.parse("time,chiller,capacity_tr\n{rows(script).replace("blank", "")}", small_plant())
 }

@@ -1,4 +1,4 @@
-// What the three kinds of CSV input have in common.
+// What the four kinds of CSV input have in common.
 import csv
 
 // A mistake in an input file.
