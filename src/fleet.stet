@@ -1,13 +1,14 @@
 // Sets the capacity of the running chillers beside the recorded demand.
+import ./capacity { Capacity }
 import ./demand { Demand }
-import ./plant { Tons }
 import ./runs { Ending, Run }
 import ./spans { Span }
+import ./plant { Tons }
 
 // The positions of a chiller in the fleet, and of a run among that chiller's.
 pub data RunId { chiller: Int, run: Int }
 
-pub data Machine { capacity: Tons, runs: List<Run> }
+pub data Machine { capacity: Capacity, runs: List<Run> }
   where every run in runs {
     run.span.from <= run.sure.from <= run.sure.until <= run.span.until
   },
@@ -64,11 +65,23 @@ spec fn Machine.contribution(
   left_out: Set<RunId>,
   at: Moment,
 ) -> Int {
-  is_running = any run in 0..@runs.size {
+  if not @is_running(chiller, bound, left_out, at) { return 0 }
+  match @capacity.recorded(at) {
+    some(figure) => figure
+    none => if bound is :sure { 0 } else { @capacity.rating }
+  }
+}
+
+spec fn Machine.is_running(
+  self,
+  chiller: Int,
+  bound: Bound,
+  left_out: Set<RunId>,
+  at: Moment,
+) -> Bool {
+  any run in 0..@runs.size {
     counted_span(@runs[run], bound).has(at) and not left_out.has(RunId { chiller, run })
   }
-
-  if is_running { @capacity } else { 0 }
 }
 
 // Whether there is a reading for this moment, and chillers that are known to be running can meet
@@ -88,6 +101,29 @@ pub proof fn Fleet.same_capacity(self, a: Set<RunId>, b: Set<RunId>, id: RunId, 
   claim @capacity(:sure, a, at) == @capacity(:sure, b, at)
 }
 
+// Whether a chiller is running, and a time until which that stays the same.
+data Status { is_running: Bool, until: Moment }
+
+fn Machine.status(self, chiller: Int, bound: Bound, left_out: Set<RunId>, span: Span) -> Status {
+  require span.from < span.until
+  claim span.from < result.until <= span.until
+  claim every at: Moment {
+    if span.from <= at < result.until {
+      @is_running(chiller, bound, left_out, at) == result.is_running
+    }
+  }
+
+  run = @runs.partition_point(each => counted_span(each, bound).until <= span.from)
+  if run == @runs.size { return Status { is_running: false, until: span.until } }
+  counted = counted_span(@runs[run], bound)
+  if span.from < counted.from {
+    return Status { is_running: false, until: min(counted.from, span.until) }
+  }
+
+  is_running = not left_out.has(RunId { chiller, run })
+  Status { is_running, until: min(counted.until, span.until) }
+}
+
 // A capacity, and a time until which it stays the same.
 data Supply { tons: Int, until: Moment }
 
@@ -98,28 +134,26 @@ fn Machine.supply(self, chiller: Int, bound: Bound, left_out: Set<RunId>, span: 
     if span.from <= at < result.until { @contribution(chiller, bound, left_out, at) == result.tons }
   }
 
-  run = @runs.partition_point(each => counted_span(each, bound).until <= span.from)
-  if run == @runs.size { return Supply { tons: 0, until: span.until } }
-  counted = counted_span(@runs[run], bound)
-  if span.from < counted.from {
-    return Supply { tons: 0, until: min(counted.from, span.until) }
-  }
+  status = @status(chiller, bound, left_out, span)
+  if not status.is_running { return Supply { tons: 0, until: status.until } }
+  figure = @capacity.level(Span { from: span.from, until: status.until })
 
-  tons = if left_out.has(RunId { chiller, run }) { 0 } else { @capacity }
-  Supply { tons, until: min(counted.until, span.until) }
+  // With a blank it covers nothing, but may have delivered its rating.
+  if_blank = if bound is :sure { 0 } else { @capacity.rating }
+  Supply { tons: figure.tons else if_blank, until: figure.until }
 }
 
-// Whether a chiller adds to the `:possible` capacity at one moment.
+// Whether a chiller is counted in the `:possible` capacity at one moment, even if its figure is 0.
 pub fn Fleet.may_be_running(self, chiller: Int, left_out: Set<RunId>, at: Moment) -> Bool {
   claim result == @is_counted(chiller, left_out, at)
 
-  @machines[chiller].supply(chiller, :possible, left_out, Span { from: at, until: at + 1us }).tons
-    > 0
+  instant = Span { from: at, until: at + 1us }
+  @machines[chiller].status(chiller, :possible, left_out, instant).is_running
 }
 
 pub spec fn Fleet.is_counted(self, chiller: Int, left_out: Set<RunId>, at: Moment) -> Bool {
   machine = @machines.get(chiller) else return false
-  machine.contribution(chiller, :possible, left_out, at) > 0
+  machine.is_running(chiller, :possible, left_out, at)
 }
 
 fn Fleet.supply(self, bound: Bound, left_out: Set<RunId>, span: Span) -> Supply {
@@ -191,7 +225,7 @@ pub fn Fleet.stretches(self, span: Span, demand: Demand, left_out: Set<RunId>) -
     sure = @supply(:sure, left_out, rest)
     possible = @supply(:possible, left_out, rest)
 
-    // Demand changes far more often than capacity does, so the capacity is looked up once for
+    // Demand tends to change more often than capacity does, so the capacity is looked up once for
     // these.
     steady_until = min(sure.until, possible.until)
     while from < steady_until {

@@ -3,6 +3,7 @@ import cli
 import io
 import system
 import time
+import ./capacity
 import ./demand
 import ./dubai
 import ./events { Event }
@@ -19,6 +20,7 @@ data Options {
   logs: Logs,  // CSV with time, equipment, event
   plant: cli.File,  // CSV with chiller, capacity_tr, valves, pumps, compressor
   demand: cli.File,  // CSV with time, demand_tr
+  capacity: cli.File?,  // CSV with time, chiller, capacity_tr: what they could really deliver
   day: time.Date?,  // show only this day, such as 2026-07-14
   short: Period = 1h,  // the longest run that is called short
   sequence_limit: Period = 15m,  // the longest that a start or a stop sequence may take
@@ -48,6 +50,7 @@ fn run(options: Options) {
   if log.is_empty() { fail Failure.bad_input("the logs have no events") }
 
   recorded = load(options.demand, text => demand.parse(text, options.hold))
+  capacities = options.capacity.map(file => load(file, text => capacity.parse(text, equipment)))
 
   settings = review.Settings {
     sequence_limit: options.sequence_limit,
@@ -55,7 +58,7 @@ fn run(options: Options) {
     recovery: options.recovery,
   }
 
-  reviewed = review.of(equipment, log, recorded, settings)
+  reviewed = review.of(equipment, log, recorded, settings, capacities)
   first_day = dubai.date(reviewed.first_event)
   last_day = dubai.date(reviewed.last_event)
   if options.day is some(day) and not first_day <= day <= last_day {

@@ -145,6 +145,25 @@ test "bad input is refused, and nothing is printed" with scenarios {
   })
 }
 
+fn write_figures(script: Str) {
+  write_file("capacity.csv", "time,chiller,capacity_tr\n{rows(script).replace("blank", "")}")
+}
+
+test "a mistake in the capacity file is given with its file and line" with scenarios {
+  with_tool(() => {
+    command = "{inputs} --capacity capacity.csv"
+    expect run_command(command) == refusal(2, "\"capacity.csv\": no such file or folder")
+    write_figures("08:00 D 1001; 08:30 A 1001")
+    expect run_command(command) == refusal(
+      1,
+      "capacity.csv: line 3: \"1001\" isn't a number of TR from 0 to A's rating of 1000",
+    )
+    write_figures("08:00 A-C 900")
+    expect run_command(command)
+      == refusal(1, "capacity.csv: line 2: the plant file has no chiller called \"A-C\"")
+  })
+}
+
 test "a reader that goes away ends the tool with 141" with scenarios {
   with_tool(() => {
     process = start_command(inputs)

@@ -1,5 +1,6 @@
 // Works out what happened in the plant, and what to make of it.
 import ./attempts { Attempt, compressor_starts }
+import ./capacity { Capacity }
 import ./demand { Demand }
 import ./events { Event, is_in_order }
 import ./fleet { Fleet, Machine, RunId }
@@ -25,6 +26,7 @@ pub data Settings {
 
 pub data History {
   chiller: Chiller,
+  capacity: Capacity,
   attempts: List<Attempt>,
   runs: List<Run>,
   shutdowns: List<Shutdown?>,  // One for each run, which is none if its end isn't in the logs.
@@ -40,15 +42,29 @@ pub data Review {
   trips: List<Trip>,
 }
 
-// `log` has the rows of all the logs, in any order.
-pub fn of(plant: Plant, take log: List<Event>, demand: Demand, settings: Settings) -> Review {
+// `log` has the rows of all the logs, in any order. `capacities` has one for each chiller, and
+// without it each delivers its rating.
+pub fn of(
+  plant: Plant,
+  take log: List<Event>,
+  demand: Demand,
+  settings: Settings,
+  capacities: List<Capacity>? = none,
+) -> Review {
   require not log.is_empty()
 
   merged = events.merge(log)
   period = Span { from: merged[0].at, until: merged[merged.size - 1].at }
-  histories = plant.chillers.map(chiller => {
+  histories = List.filled_by(plant.chillers.size, index => {
+    chiller = plant.chillers[index]
+    capacity = if capacities is some(all) {
+      all[index]
+    } else {
+      Capacity { rating: chiller.capacity }
+    }
+
     own = ties.settle(events.of_chiller(merged, chiller), settings.sequence_limit)
-    history_of(chiller, own, settings.sequence_limit, period)
+    history_of(chiller, capacity, own, settings.sequence_limit, period)
   })
 
   var review = conclude(histories, period, demand, settings)
@@ -123,7 +139,7 @@ fn conclude(
           )
             or any trip in result.trips {
               trip.stop.id == id
-                and trip.tons == history.chiller.capacity
+                and trip.tons == history.capacity.rating
                 and (was_made_up(trip, began) or trip.was_back_before(began))
             }
         }
@@ -183,7 +199,7 @@ fn conclude(
         any trip in trips {
           trip.stop.id == RunId { chiller, run }
             and trip.stop.at == each.span.until
-            and trip.tons == history.chiller.capacity
+            and trip.tons == history.capacity.rating
         }
       }
     }
@@ -202,13 +218,11 @@ fn conclude(
 fn fleet_of(histories: [History]) -> Fleet {
   claim result.machines.size == histories.size
   claim every chiller, history in histories {
-    result.machines[chiller].capacity == history.chiller.capacity
+    result.machines[chiller].capacity == history.capacity
       and result.machines[chiller].runs == history.runs
   }
 
-  Fleet {
-    machines: histories.map(each => Machine { capacity: each.chiller.capacity, runs: each.runs }),
-  }
+  Fleet { machines: histories.map(each => Machine { capacity: each.capacity, runs: each.runs }) }
 }
 
 // Returns the starts in the order that their attempts began.
@@ -244,7 +258,13 @@ fn tries_in(histories: [History], log_end: Moment) -> List<Span> {
   histories.flat_map(history => history.attempts.map(attempt => attempt.span(log_end)))
 }
 
-fn history_of(chiller: Chiller, events: [Event], limit: Duration, period: Span) -> History {
+fn history_of(
+  chiller: Chiller,
+  take capacity: Capacity,
+  events: [Event],
+  limit: Duration,
+  period: Span,
+) -> History {
   proved require is_in_order(events)
   claim result.attempts.filter_map(each => each.compressor_start()) == compressor_starts(events)
 
@@ -259,5 +279,5 @@ fn history_of(chiller: Chiller, events: [Event], limit: Duration, period: Span) 
     }
   })
 
-  History { chiller, attempts, runs, shutdowns, alarms }
+  History { chiller, capacity, attempts, runs, shutdowns, alarms }
 }

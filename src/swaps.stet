@@ -31,7 +31,7 @@ pub spec fn Start.gave(self, share: Share, fleet: Fleet, recovery: Duration) -> 
   share.by == @id
     and share.began == @began
     and share.at == @at
-    and share.tons <= machine.capacity
+    and share.tons <= machine.capacity.rating
     and @role is :replacement(_)
     and is_known_to_run_on(run, recovery)
 }
@@ -177,15 +177,15 @@ fn Start.take_up(edit self, edit trips: List<Trip>, open: [Int], fleet: Fleet, r
 
   // No ton is counted toward two trips.
   claim (old trips).sum(trip => trip.owed) - trips.sum(trip => trip.owed)
-    <= fleet.machines[@id.chiller].capacity
+    <= fleet.machines[@id.chiller].capacity.rating
 
   // A chiller that comes back makes up its own trip first, and then the oldest.
-  var spare = fleet.machines[@id.chiller].capacity, replaced = List<Stop>()
+  var spare = fleet.machines[@id.chiller].capacity.rating, replaced = List<Stop>()
   is_kept = not is_abandoned(fleet.run(@id), recovery)
   order = open.sorted_by(index => trips[index].stop.id.chiller != @id.chiller)
   for turn, index in order {
     invariant (old trips).sum(trip => trip.owed) - trips.sum(trip => trip.owed) + spare
-      <= fleet.machines[@id.chiller].capacity
+      <= fleet.machines[@id.chiller].capacity.rating
     invariant if replaced.is_empty() {
       trips == old trips and every earlier in order[..turn] {
         trips[earlier].owed == 0 or trips[earlier].stop.id == @id

@@ -158,7 +158,7 @@ pub fn of(
       if each.ending is :tripped {
         any trip in result {
           trip.stop == Stop { id: RunId { chiller, run }, at: each.span.until }
-            and trip.tons == machine.capacity
+            and trip.tons == machine.capacity.rating
         }
       }
     }
@@ -178,8 +178,8 @@ pub fn of(
   calm_spans = calm.spans(Span { from: first.at, until: log_end }, tries, fleet, demand, recovery)
   stops.map(stop => Trip {
     stop,
-    tons: fleet.machines[stop.id.chiller].capacity,
-    owed: fleet.machines[stop.id.chiller].capacity,
+    tons: fleet.machines[stop.id.chiller].capacity.rating,
+    owed: fleet.machines[stop.id.chiller].capacity.rating,
     written_off: write_off_time(stop.at, calm_spans, recovery) else far_future,
     back: comeback(stop.id, fleet, recovery),
   })

@@ -1,14 +1,15 @@
-import ./fixtures { at, log, readings, small_plant, span }
+import ./fixtures { at, figures, log, readings, small_plant, span }
 import ./review
 
 // A is running at 08:00. It has 1000 TR, as B and C do.
-fn judged(script: Str, demand: Str, hold: Duration = 24h) -> List<Judgment> {
+fn judged(script: Str, demand: Str, hold: Duration = 24h, capacity: Str = "") -> List<Judgment> {
   events = log("08:00 A-C running; {script}")
-  review.of(small_plant(), events, readings(demand, hold), review.Settings {}).judgments
+  capacities = if capacity.is_empty() { none } else { some(figures(capacity)) }
+  review.of(small_plant(), events, readings(demand, hold), review.Settings {}, capacities).judgments
 }
 
-fn verdicts(script: Str, demand: Str) -> List<Verdict> {
-  judged(script, demand).map(judgment => judgment.verdict)
+fn verdicts(script: Str, demand: Str, capacity: Str = "") -> List<Verdict> {
+  judged(script, demand, capacity: capacity).map(judgment => judgment.verdict)
 }
 
 const short_run = "09:00 B-C start; 09:30 B-C stop"
@@ -161,4 +162,28 @@ test "a chiller that tripped can still show a later run whose start is missing" 
 test "a shortfall decides a start, whatever else is missing" {
   expect verdicts("09:00 B-C start", "08:00 1500") == [:needed]
   expect verdicts(short_run, "09:15 1500") == [:needed]
+}
+
+test "the others only cover what they could deliver at each moment of the run" {
+  expect verdicts(short_run, "08:00 950", "{each("06:00", "09:29:59")} A 949") == [:needed]
+  expect verdicts(short_run, "08:00 950", "08:00 A 0; 09:00 A 950; 09:30 A 0") == [:unnecessary]
+  expect verdicts(short_run, "08:00 950", "08:00 B 0; 08:00 C 0") == [:unnecessary]
+}
+
+test "a blank is no evidence for a start or against it" {
+  expect verdicts(short_run, each("08:00 1", "08:00 1000"), "09:10 A blank") == [:undecided]
+  expect verdicts(short_run, "08:00 1001", "08:00 A blank") == [:needed]
+  expect verdicts(short_run, "08:00 0", "08:00 A blank") == [:unnecessary]
+}
+
+test "a trip is only written off by what the others could really deliver" {
+  script = "08:00 B-C running; 09:00 B trip; 11:00 C-C start"
+  expect verdicts(script, "08:00 900; 11:00 1800", "08:00 A 900") == [:needed]
+  expect verdicts(script, "08:00 900; 11:00 1800", "08:00 A {each("899", "blank")}")
+    == [:replacement]
+}
+
+test "a tripped chiller isn't missing while it runs, even at 0" {
+  script = "09:00 B-C start; 09:10 A trip; 09:20 A-C start; 09:50 A-C stop; 11:00 B-C stop"
+  expect verdicts(script, "08:00 900", "09:25 A 0; 09:45 A 1000") == [:needed, :replacement]
 }
