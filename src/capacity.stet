@@ -29,6 +29,12 @@ pub fn Capacity.level(self, span: Span) -> Level {
   Level { tons: if next == 0 { @rating } else { @figures[next - 1].tons }, until }
 }
 
+pub fn Capacity.figure(self, at: Moment) -> Tons? {
+  claim result == @recorded(at)
+
+  @level(Span { from: at, until: at + 1us }).tons
+}
+
 // Returns a capacity for each chiller, in the plant's order.
 pub fn parse(text: Str, plant: Plant) -> List<Capacity> {
   var rows = List.filled(plant.chillers.size, List<(Reading, Int)>())

@@ -3,7 +3,7 @@ import time
 import ./attempts { Attempt, Step }
 import ./dubai
 import ./events { Event }
-import ./fleet { Stop, Stretch }
+import ./fleet { Bound, Stop, Stretch }
 import ./review { Review }
 import ./runs { Run }
 import ./shutdowns { Shutdown }
@@ -86,32 +86,40 @@ fn took_over(judgment: Judgment, review: Review, day: time.Date) -> Text? {
 }
 
 fn stopped(stop: Stop, how: Str, review: Review, day: time.Date) -> Text {
-  "{name_of(stop, review)} ({how} {dubai.clock(stop.at, day)})"
+  "{name_of(stop.id.chiller, review)} ({how} {dubai.clock(stop.at, day)})"
 }
 
-fn name_of(stop: Stop, review: Review) -> Str { review.histories[stop.id.chiller].chiller.name }
+fn name_of(chiller: Int, review: Review) -> Str { review.histories[chiller].chiller.name }
 
 fn evidence(finding: Finding, review: Review, day: time.Date) -> Text {
   match finding {
     :covered(stretch) =>
-      "the others had enough throughout, with least to spare {balance(stretch, stretch.sure, day)}"
-    :short(stretch) => "the others fell short {balance(stretch, stretch.possible, day)}"
+      "the others had enough throughout, with least to spare {balance(stretch, :sure, day)}"
+    :short(stretch) => "the others fell short {balance(stretch, :possible, day)}"
     :short_after_trip(stretch, _) =>
-      "the others only fell short because of a trip, {balance(stretch, stretch.possible, day)}"
+      "the others only fell short because of a trip, {balance(stretch, :possible, day)}"
     :short_near_gap(_, closing) =>
-      "{name_of(closing, review)} may have tripped by {dubai.clock(closing.at, day)}"
+      "{name_of(closing.id.chiller, review)} may have tripped by {dubai.clock(closing.at, day)}"
     :unknown(:still_running) =>
       "the others had enough so far, but it is still running when the logs end"
     :unknown(:stop_unlogged) => "its stop is missing from the logs"
     :unknown(:no_reading(at)) => "there is no demand reading for {dubai.clock(at, day)}"
+    :unknown(:no_figure(chiller, at)) =>
+      "the capacity of {name_of(chiller, review)} isn't known at {dubai.clock(at, day)}"
     :unknown(:equipment_unsure(at)) =>
       "the logs leave in doubt what was running at {dubai.clock(at, day)}"
   }
 }
 
-fn balance(stretch: Stretch, capacity: Int, day: time.Date) -> Text {
+fn balance(stretch: Stretch, bound: Bound, day: time.Date) -> Text {
   demand = stretch.demand else panic("a stretch with no reading is evidence of nothing")
-  "at {dubai.clock(stretch.span.from, day)}: demand {demand} TR, capacity {capacity} TR"
+  (capacity, rated) = match bound {
+    :sure => (stretch.sure, stretch.sure_rated)
+    :possible => (stretch.possible, stretch.possible_rated)
+  }
+
+  text = "at {dubai.clock(stretch.span.from, day)}: demand {demand} TR, capacity {capacity} TR"
+  if capacity < rated { "{text} (rated {rated} TR)" } else { text }
 }
 
 fn stall(attempt: Attempt) -> Text {

@@ -1,7 +1,8 @@
-import ./fixtures { log, readings, small_plant }
+import ./fixtures { figures, log, readings, small_plant }
 
-fn entries_in(script: Str, demand: Str = "") -> List<Entry> {
-  of(review.of(small_plant(), log(script), readings(demand), review.Settings {}), 1h)
+fn entries_in(script: Str, demand: Str = "", capacity: Str = "") -> List<Entry> {
+  capacities = if capacity.is_empty() { none } else { some(figures(capacity)) }
+  of(review.of(small_plant(), log(script), readings(demand), review.Settings {}, capacities), 1h)
 }
 
 fn headlines_in(script: Str) -> List<Text> { entries_in(script).map(entry => entry.headline) }
@@ -82,8 +83,8 @@ test "a valve or a pump that goes off and on at one time is left on" {
 }
 
 // The headline and the evidence of B's start, with A running beside it.
-fn start_of_b(script: Str, demand: Str) -> (Text, Text) {
-  entries = entries_in("08:00 A-C running; 09:00 B-C start; {script}", demand)
+fn start_of_b(script: Str, demand: Str, capacity: Str = "") -> (Text, Text) {
+  entries = entries_in("08:00 A-C running; 09:00 B-C start; {script}", demand, capacity)
   entry = entries.first_where(each => each.chiller == "B") else panic("B started")
   (entry.headline, entry.details[1])
 }
@@ -120,6 +121,34 @@ test "a chiller in doubt counts toward a shortfall's capacity, and not toward co
     == "the others fell short at 09:00:00: demand 3001 TR, capacity 3000 TR"
   expect start_of_b("{in_doubt}; 09:30 A trip", "08:00 2500").1
     == "the others only fell short because of a trip, at 09:30:00: demand 2500 TR, capacity 2000 TR"
+}
+
+test "evidence adds the ratings of the chillers that it counts, if they delivered less" {
+  in_doubt = "10:00 B-C stop; 12:00 D-C stop"
+  expect start_of_b(in_doubt, "08:00 900", "08:00 A 950; 08:00 D 1500").1
+    .ends_with("demand 900 TR, capacity 950 TR (rated 1000 TR)")
+  expect start_of_b(in_doubt, "08:00 900", "08:00 B 1; 08:00 C 1; 08:00 D 1500").1
+    .ends_with("demand 900 TR, capacity 1000 TR")
+  expect start_of_b(in_doubt, "08:00 2501", "08:00 A blank; 08:00 D 1500").1
+    == "the others fell short at 09:00:00: demand 2501 TR, capacity 2500 TR (rated 3000 TR)"
+  expect start_of_b("10:00 B-C stop", "08:00 1", "09:30 A 0").1
+    == "the others fell short at 09:30:00: demand 1 TR, capacity 0 TR (rated 1000 TR)"
+}
+
+test "evidence names the first other chiller that is known to be running with a blank" {
+  script = "08:00 C-C running; 10:00 B-C stop"
+  expect start_of_b(script, "08:00 1500", "09:10 C blank; 09:10 A blank").1
+    == "the capacity of A isn't known at 09:10:00"
+  expect start_of_b(script, "08:00 1500", "08:00 B blank; 09:10 C blank; 09:20 A blank").1
+    == "the capacity of C isn't known at 09:10:00"
+  expect start_of_b(script, "09:30 1500", "08:00 A blank").1
+    == "there is no demand reading for 09:00:00"
+}
+
+test "a blank isn't named for a chiller that is off, in doubt, or left out as unnecessary" {
+  script = "10:00 B-C stop; 12:00 D-C stop" + each("", "; 09:00 C-C start; 09:30 C-C stop")
+  expect start_of_b(script, "08:00 1500", "08:00 C blank; 08:00 D blank").1
+    == "the logs leave in doubt what was running at 09:00:00"
 }
 
 test "a failed start says where it stalled" {

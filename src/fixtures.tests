@@ -3,7 +3,8 @@ import ./capacity { Capacity }
 import ./demand { Demand }
 import ./dubai
 import ./events { Event }
-import ./plant { Plant }
+import ./fleet { Stretch }
+import ./plant { Plant, Tons }
 import ./spans { Span }
 
 pub const plant_file = """
@@ -41,4 +42,9 @@ pub fn readings(script: Str, hold: Duration = 24h) -> Demand {
 // Reads a script such as "09:00 A 900; 10:00 A blank".
 pub fn figures(script: Str) -> List<Capacity> {
   capacity.parse("time,chiller,capacity_tr\n{rows(script).replace("blank", "")}", small_plant())
+}
+
+// A stretch in which every chiller delivers its rating.
+pub fn at_ratings(span: Span, demand: Tons?, sure: Int, possible: Int) -> Stretch {
+  Stretch { span, demand, sure, possible, sure_rated: sure, possible_rated: possible }
 }

@@ -1,9 +1,9 @@
 // Sets the capacity of the running chillers beside the recorded demand.
 import ./capacity { Capacity }
 import ./demand { Demand }
+import ./plant { Tons }
 import ./runs { Ending, Run }
 import ./spans { Span }
-import ./plant { Tons }
 
 // The positions of a chiller in the fleet, and of a run among that chiller's.
 pub data RunId { chiller: Int, run: Int }
@@ -72,6 +72,22 @@ spec fn Machine.contribution(
   }
 }
 
+// The ratings of the same chillers, whatever their figures.
+pub spec fn Fleet.rating(self, bound: Bound, left_out: Set<RunId>, at: Moment) -> Int {
+  range_list(0, @machines.size)
+    .sum(chiller => @machines[chiller].rated_contribution(chiller, bound, left_out, at))
+}
+
+spec fn Machine.rated_contribution(
+  self,
+  chiller: Int,
+  bound: Bound,
+  left_out: Set<RunId>,
+  at: Moment,
+) -> Int {
+  if @is_running(chiller, bound, left_out, at) { @capacity.rating } else { 0 }
+}
+
 spec fn Machine.is_running(
   self,
   chiller: Int,
@@ -124,46 +140,67 @@ fn Machine.status(self, chiller: Int, bound: Bound, left_out: Set<RunId>, span: 
   Status { is_running, until: min(counted.until, span.until) }
 }
 
-// A capacity, and a time until which it stays the same.
-data Supply { tons: Int, until: Moment }
+// A capacity, the rating of the same chillers, and a time until which both stay the same.
+data Supply { tons: Int, rated: Int, until: Moment }
 
 fn Machine.supply(self, chiller: Int, bound: Bound, left_out: Set<RunId>, span: Span) -> Supply {
   require span.from < span.until
   claim span.from < result.until <= span.until
   claim every at: Moment {
-    if span.from <= at < result.until { @contribution(chiller, bound, left_out, at) == result.tons }
+    if span.from <= at < result.until {
+      @contribution(chiller, bound, left_out, at) == result.tons
+        and @rated_contribution(chiller, bound, left_out, at) == result.rated
+    }
   }
 
   status = @status(chiller, bound, left_out, span)
-  if not status.is_running { return Supply { tons: 0, until: status.until } }
+  if not status.is_running { return Supply { tons: 0, rated: 0, until: status.until } }
   figure = @capacity.level(Span { from: span.from, until: status.until })
 
   // With a blank it covers nothing, but may have delivered its rating.
   if_blank = if bound is :sure { 0 } else { @capacity.rating }
-  Supply { tons: figure.tons else if_blank, until: figure.until }
+  Supply { tons: figure.tons else if_blank, rated: @capacity.rating, until: figure.until }
 }
 
-// Whether a chiller is counted in the `:possible` capacity at one moment, even if its figure is 0.
-pub fn Fleet.may_be_running(self, chiller: Int, left_out: Set<RunId>, at: Moment) -> Bool {
-  claim result == @is_counted(chiller, left_out, at)
+// Whether a chiller is counted in the capacity at one moment, even if its figure is 0.
+pub fn Fleet.counts(self, chiller: Int, bound: Bound, left_out: Set<RunId>, at: Moment) -> Bool {
+  claim result == @is_counted(chiller, bound, left_out, at)
 
-  instant = Span { from: at, until: at + 1us }
-  @machines[chiller].status(chiller, :possible, left_out, instant).is_running
+  @machines[chiller].status(chiller, bound, left_out, Span { from: at, until: at + 1us }).is_running
 }
 
-pub spec fn Fleet.is_counted(self, chiller: Int, left_out: Set<RunId>, at: Moment) -> Bool {
+pub spec fn Fleet.is_counted(
+  self,
+  chiller: Int,
+  bound: Bound,
+  left_out: Set<RunId>,
+  at: Moment,
+) -> Bool {
   machine = @machines.get(chiller) else return false
-  machine.is_running(chiller, :possible, left_out, at)
+  machine.is_running(chiller, bound, left_out, at)
+}
+
+// The first chiller in the plant that is known to be running, and whose figure is blank.
+pub fn Fleet.first_blank(self, left_out: Set<RunId>, at: Moment) -> Int? {
+  for chiller, machine in @machines {
+    if @counts(chiller, :sure, left_out, at) and machine.capacity.figure(at) is none {
+      return chiller
+    }
+  }
+
+  none
 }
 
 fn Fleet.supply(self, bound: Bound, left_out: Set<RunId>, span: Span) -> Supply {
   require span.from < span.until
   claim span.from < result.until <= span.until
   claim every at: Moment {
-    if span.from <= at < result.until { @capacity(bound, left_out, at) == result.tons }
+    if span.from <= at < result.until {
+      @capacity(bound, left_out, at) == result.tons and @rating(bound, left_out, at) == result.rated
+    }
   }
 
-  var total = Supply { tons: 0, until: span.until }
+  var total = Supply { tons: 0, rated: 0, until: span.until }
   for chiller, machine in @machines {
     invariant every at: Moment {
       if span.from <= at < total.until {
@@ -172,15 +209,34 @@ fn Fleet.supply(self, bound: Bound, left_out: Set<RunId>, span: Span) -> Supply 
       }
     }
 
+    invariant every at: Moment {
+      if span.from <= at < total.until {
+        total.rated == range_list(0, chiller)
+          .sum(each => @machines[each].rated_contribution(each, bound, left_out, at))
+      }
+    }
+
     own = machine.supply(chiller, bound, left_out, span)
-    total = Supply { tons: total.tons + own.tons, until: min(total.until, own.until) }
+    total = Supply {
+      tons: total.tons + own.tons,
+      rated: total.rated + own.rated,
+      until: min(total.until, own.until),
+    }
   }
 
   total
 }
 
-// A span in which neither the demand nor the capacity changes.
-pub data Stretch { span: Span, demand: Tons?, sure: Int, possible: Int }
+// A span in which neither the demand nor the capacity changes. `sure_rated` and `possible_rated`
+// are the ratings of the chillers in `sure` and `possible`.
+pub data Stretch {
+  span: Span,
+  demand: Tons?,
+  sure: Int,
+  possible: Int,
+  sure_rated: Int,
+  possible_rated: Int,
+}
 
 pub fn Stretch.is_covered(self) -> Bool { @demand is some(tons) and tons <= @sure }
 
@@ -199,6 +255,8 @@ pub spec fn Fleet.shows(
   stretch.demand == demand.recorded(at)
     and stretch.sure == @capacity(:sure, left_out, at)
     and stretch.possible == @capacity(:possible, left_out, at)
+    and stretch.sure_rated == @rating(:sure, left_out, at)
+    and stretch.possible_rated == @rating(:possible, left_out, at)
 }
 
 // Cuts `span` into stretches, in order.
@@ -235,6 +293,8 @@ pub fn Fleet.stretches(self, span: Span, demand: Demand, left_out: Set<RunId>) -
         demand: level.tons,
         sure: sure.tons,
         possible: possible.tons,
+        sure_rated: sure.rated,
+        possible_rated: possible.rated,
       })
 
       from = level.until

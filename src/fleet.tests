@@ -1,4 +1,4 @@
-import ./fixtures { figures, readings, span }
+import ./fixtures { at_ratings, figures, readings, span }
 
 fn run(whole: Span, sure: Span) -> Run {
   Run { span: whole, sure, opening: :found_running, ending: :stopped }
@@ -22,18 +22,18 @@ fn two_machines() -> Fleet {
 test "a stretch ends at each change of demand or capacity" {
   expect two_machines().stretches(span("08:30", "11:30"), readings("09:00 900; 10:30 1600"), Set())
     == [
-      Stretch { span: span("08:30", "09:00"), demand: none, sure: 0, possible: 1000 },
-      Stretch { span: span("09:00", "10:00"), demand: 900, sure: 1000, possible: 1000 },
-      Stretch { span: span("10:00", "10:30"), demand: 900, sure: 1500, possible: 1500 },
-      Stretch { span: span("10:30", "11:00"), demand: 1600, sure: 1500, possible: 1500 },
-      Stretch { span: span("11:00", "11:30"), demand: 1600, sure: 500, possible: 500 },
+      at_ratings(span("08:30", "09:00"), none, sure: 0, possible: 1000),
+      at_ratings(span("09:00", "10:00"), 900, sure: 1000, possible: 1000),
+      at_ratings(span("10:00", "10:30"), 900, sure: 1500, possible: 1500),
+      at_ratings(span("10:30", "11:00"), 1600, sure: 1500, possible: 1500),
+      at_ratings(span("11:00", "11:30"), 1600, sure: 500, possible: 500),
     ]
 }
 
 test "a run that is left out adds no capacity" {
   left_out = Set.of([RunId { chiller: 0, run: 0 }])
   expect two_machines().stretches(span("10:00", "10:30"), readings("09:00 500"), left_out)
-    == [Stretch { span: span("10:00", "10:30"), demand: 500, sure: 500, possible: 500 }]
+    == [at_ratings(span("10:00", "10:30"), 500, sure: 500, possible: 500)]
 }
 
 test "a chiller counts for its figure, and a blank is nothing for sure and possibly its rating" {
@@ -49,4 +49,7 @@ test "a chiller counts for its figure, and a blank is nothing for sure and possi
     (span("10:00", "11:00"), 500, 500),
     (span("11:00", "11:30"), 500, 500),
   ]
+
+  expect stretches.map(each => each.sure_rated) == [0, 0, 1000, 1000, 1000, 1500, 500]
+  expect stretches.map(each => each.possible_rated) == [1000, 1000, 1000, 1000, 1000, 1500, 500]
 }

@@ -26,7 +26,8 @@ spec fn Scene.total(self, measure: Measure, trips: [Trip], at: Moment) -> Int {
 spec fn Scene.cost(self, measure: Measure, trip: Trip, at: Moment) -> Int {
   if trip.written_off <= @start.began or trip.stop.id == @start.id or at < trip.stop.at { return 0 }
   has_been_back = trip.back is some(back) and back.until <= at and back.id != @start.id
-  is_out = not has_been_back and not @fleet.is_counted(trip.stop.id.chiller, @left_out, at)
+  is_out =
+    not has_been_back and not @fleet.is_counted(trip.stop.id.chiller, :possible, @left_out, at)
   is_spent = trip.is_back_spent and trip.back is some(back) and back.from <= at
   made_up = trip.shares.sum(share => if share.at <= at { share.tons } else { 0 })
   match measure {
@@ -73,7 +74,7 @@ fn Scene.has_been_back(self, trip: Trip, at: Moment) -> Bool {
 fn Scene.is_out(self, trip: Trip, at: Moment) -> Bool {
   trip.stop.at <= at
     and not @has_been_back(trip, at)
-    and not @fleet.may_be_running(trip.stop.id.chiller, @left_out, at)
+    and not @fleet.counts(trip.stop.id.chiller, :possible, @left_out, at)
 }
 
 // The trips that may cost the plant anything from `span.from` to `span.until`, including both.

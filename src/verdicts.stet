@@ -8,7 +8,12 @@ import ./spans { Span }
 import ./swaps { Role, Start }
 import ./trips { Trip, is_in_order }
 
-pub type Doubt = still_running | stop_unlogged | no_reading(Moment) | equipment_unsure(Moment)
+pub type Doubt =
+  | still_running
+  | stop_unlogged
+  | no_reading(Moment)
+  | no_figure(chiller: Int, at: Moment)
+  | equipment_unsure(Moment)
 
 // How the other chillers would have fared without a run.
 pub type Finding =
@@ -249,7 +254,9 @@ fn examine(
   if run.ending is :unlogged { return :unknown(:stop_unlogged) }
   stretch = uncovered else return :unknown(:still_running)
   at = stretch.span.from
-  :unknown(if stretch.demand is none { :no_reading(at) } else { :equipment_unsure(at) })
+  if stretch.demand is none { return :unknown(:no_reading(at)) }
+  chiller = fleet.first_blank(left_out, at) else return :unknown(:equipment_unsure(at))
+  :unknown(:no_figure(chiller, at))
 }
 
 const batch_size = 500

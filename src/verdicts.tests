@@ -1,4 +1,4 @@
-import ./fixtures { at, figures, log, readings, small_plant, span }
+import ./fixtures { at, at_ratings, figures, log, readings, small_plant, span }
 import ./review
 
 // A is running at 08:00. It has 1000 TR, as B and C do.
@@ -16,7 +16,7 @@ const short_run = "09:00 B-C start; 09:30 B-C stop"
 
 test "a start is unnecessary if the others could just have covered it" {
   expect judged(short_run, "08:00 900; 09:10 1000; 09:20 950; 09:30 1500")[0].finding
-    == :covered(Stretch { span: span("09:10", "09:20"), demand: 1000, sure: 1000, possible: 1000 })
+    == :covered(at_ratings(span("09:10", "09:20"), 1000, sure: 1000, possible: 1000))
   expect verdicts(short_run, "08:00 1000") == [:unnecessary]
 }
 
