@@ -14,6 +14,7 @@ import ./swaps { Start, are_shares_given, was_made_up }
 import ./ties
 import ./trips {
   Trip, are_spent_comebacks_noted, far_future, had_recovered, is_comeback, note_spent_comebacks,
+  taken_by_trip,
 }
 import ./verdicts { Judgment, Verdicts, are_findings_true, is_met_throughout }
 
@@ -139,7 +140,7 @@ fn conclude(
           )
             or any trip in result.trips {
               trip.stop.id == id
-                and trip.tons == history.capacity.rating
+                and trip.tons == taken_by_trip(history.capacity, each.span.until)
                 and (was_made_up(trip, began) or trip.was_back_before(began))
             }
         }
@@ -199,7 +200,7 @@ fn conclude(
         any trip in trips {
           trip.stop.id == RunId { chiller, run }
             and trip.stop.at == each.span.until
-            and trip.tons == history.capacity.rating
+            and trip.tons == taken_by_trip(history.capacity, each.span.until)
         }
       }
     }

@@ -31,7 +31,7 @@ pub spec fn Start.gave(self, share: Share, fleet: Fleet, recovery: Duration) -> 
   share.by == @id
     and share.began == @began
     and share.at == @at
-    and share.tons <= machine.capacity.rating
+    and share.tons <= (machine.capacity.recorded(@at) else 0)
     and @role is :replacement(_)
     and is_known_to_run_on(run, recovery)
 }
@@ -149,7 +149,8 @@ pub fn find_replacements(
   }
 }
 
-// Shares the start's capacity among the trips at the positions in `open`.
+// Shares the figure with which the chiller came on among the trips at the positions in `open`. With
+// a blank or 0, it is still the replacement of the first.
 fn Start.take_up(edit self, edit trips: List<Trip>, open: [Int], fleet: Fleet, recovery: Duration) {
   proved require every index in open { 0 <= index < trips.size and trips[index].stop.at <= @began }
   claim @is_same_start(old self)
@@ -177,15 +178,15 @@ fn Start.take_up(edit self, edit trips: List<Trip>, open: [Int], fleet: Fleet, r
 
   // No ton is counted toward two trips.
   claim (old trips).sum(trip => trip.owed) - trips.sum(trip => trip.owed)
-    <= fleet.machines[@id.chiller].capacity.rating
+    <= (fleet.machines[@id.chiller].capacity.recorded(@at) else 0)
 
   // A chiller that comes back makes up its own trip first, and then the oldest.
-  var spare = fleet.machines[@id.chiller].capacity.rating, replaced = List<Stop>()
+  figure = fleet.machines[@id.chiller].capacity.figure(@at) else 0
+  var spare = figure, replaced = List<Stop>()
   is_kept = not is_abandoned(fleet.run(@id), recovery)
   order = open.sorted_by(index => trips[index].stop.id.chiller != @id.chiller)
   for turn, index in order {
-    invariant (old trips).sum(trip => trip.owed) - trips.sum(trip => trip.owed) + spare
-      <= fleet.machines[@id.chiller].capacity.rating
+    invariant (old trips).sum(trip => trip.owed) - trips.sum(trip => trip.owed) + spare <= figure
     invariant if replaced.is_empty() {
       trips == old trips and every earlier in order[..turn] {
         trips[earlier].owed == 0 or trips[earlier].stop.id == @id

@@ -1,10 +1,11 @@
-import ./fixtures { log, readings, small_plant }
+import ./fixtures { figures, log, readings, small_plant }
 import ./review
 
 // Describes each start's role. A and B are running at 08:00. D is twice the size of the others.
-fn roles(script: Str, demand: Str = "08:00 1800") -> List<Text> {
+fn roles(script: Str, demand: Str = "08:00 1800", capacity: Str = "") -> List<Text> {
   events = log("08:00 A-C running; 08:00 B-C running; {script}")
-  reviewed = review.of(small_plant(), events, readings(demand), review.Settings {})
+  capacities = if capacity.is_empty() { none } else { some(figures(capacity)) }
+  reviewed = review.of(small_plant(), events, readings(demand), review.Settings {}, capacities)
   reviewed.judgments.map(judgment => judgment.start).map(start => match start.role {
     :extra => "{name(start.id)} extra"
     :swap(stop) => "{name(start.id)} swaps {name(stop.id)}"
@@ -100,6 +101,37 @@ test "a start doesn't replace its own trip, or one that came after its attempt b
   expect roles("09:00 C-C start; 09:00 C-C trip") == ["C extra"]
   expect roles("09:00 C start; 09:02 A trip; 09:04 C-C start; 09:10 D-C start")
     == ["C extra", "D replaces A"]
+}
+
+const two_starts_after_trip = "09:00 A trip; 09:05 C-C start; 09:10 D-C start"
+
+test "a trip takes away the figure from just before it, or the rating for a blank or 0" {
+  expect roles(two_starts_after_trip, capacity: "08:59:59 A 600; 09:00 A 1000; 08:00 C 600")
+    == ["C replaces A", "D extra"]
+  figure = each("09:00 A 600", "08:00 A 601", "08:00 A 600; 08:30 A {each("0", "blank")}")
+  expect roles(two_starts_after_trip, capacity: "{figure}; 08:00 C 600")
+    == ["C replaces A", "D replaces A"]
+}
+
+test "a replacement makes up the figure with which it came on" {
+  expect roles(two_starts_after_trip, capacity: "09:05 C 999; 09:06 C 1000")
+    == ["C replaces A", "D replaces A"]
+  expect roles(two_starts_after_trip, capacity: "08:00 C 0; 09:05 C 1000; 09:05:01 C 0")
+    == ["C replaces A", "D extra"]
+}
+
+test "a replacement with a blank or 0 makes up nothing, but replaces the first trip" {
+  figure = each("0", "blank")
+  expect roles("09:01 B trip; {two_starts_after_trip}", capacity: "08:00 C {figure}")
+    == ["C replaces A", "D replaces A+B"]
+  expect roles("09:00 A trip; 09:01 B trip; 09:05 B-C start", capacity: "09:02 B {figure}")
+    == ["B replaces B"]
+}
+
+test "a chiller that is back closes its trip, whatever its figure" {
+  figure = each("400", "0", "blank")
+  expect roles("09:00 A trip; 09:05 A-C start; 09:10 C-C start", capacity: "09:01 A {figure}")
+    == ["A replaces A", "C extra"]
 }
 
 test "a swap may stop the old chiller first or last, and pairs one with one" {

@@ -1,5 +1,6 @@
 // Keeps account of the capacity that each trip took away, and of the starts that made it up.
 import ./calm { is_calm }
+import ./capacity { Capacity }
 import ./demand { Demand }
 import ./fleet { Fleet, RunId, Stop }
 import ./plant { Tons }
@@ -144,6 +145,12 @@ pub spec fn is_comeback(back: Comeback?, tripped: RunId, fleet: Fleet, recovery:
     and is_known_to_run_on(run, recovery)
 }
 
+// The last figure from before the run ended, or the rating if there is none or it is blank or 0.
+pub spec fn taken_by_trip(capacity: Capacity, ended: Moment) -> Int {
+  last = capacity.figures.last_where(figure => figure.at < ended) else return capacity.rating
+  if last.tons is some(tons) and tons > 0 { tons } else { capacity.rating }
+}
+
 // Returns the trips in order, with nothing made up yet. `tries` has the span of every attempt.
 pub fn of(
   fleet: Fleet,
@@ -158,7 +165,7 @@ pub fn of(
       if each.ending is :tripped {
         any trip in result {
           trip.stop == Stop { id: RunId { chiller, run }, at: each.span.until }
-            and trip.tons == machine.capacity.rating
+            and trip.tons == taken_by_trip(machine.capacity, each.span.until)
         }
       }
     }
@@ -176,13 +183,23 @@ pub fn of(
   stops = fleet.stops(:tripped)
   first = stops.first() else return []
   calm_spans = calm.spans(Span { from: first.at, until: log_end }, tries, fleet, demand, recovery)
-  stops.map(stop => Trip {
-    stop,
-    tons: fleet.machines[stop.id.chiller].capacity.rating,
-    owed: fleet.machines[stop.id.chiller].capacity.rating,
-    written_off: write_off_time(stop.at, calm_spans, recovery) else far_future,
-    back: comeback(stop.id, fleet, recovery),
+  stops.map(stop => {
+    tons = tons_taken(fleet.machines[stop.id.chiller].capacity, stop.at)
+    Trip {
+      stop,
+      tons,
+      owed: tons,
+      written_off: write_off_time(stop.at, calm_spans, recovery) else far_future,
+      back: comeback(stop.id, fleet, recovery),
+    }
   })
+}
+
+// A row at the very time of a trip doesn't count, since it may only show the trip itself.
+fn tons_taken(capacity: Capacity, ended: Moment) -> Tons {
+  claim result == taken_by_trip(capacity, ended)
+
+  if capacity.figure(ended - 1us) is some(tons) and tons > 0 { tons } else { capacity.rating }
 }
 
 // When the plant has shown that it can do without a tripped chiller, by staying calm for
