@@ -61,6 +61,10 @@ pub fn Trip.is_made_up_by(self, from: Moment) -> Bool {
   @owed == 0 and @shares.all(share => share.at <= from)
 }
 
+// Whether a share uses up its run. A chiller whose figure is too low to make up its own trip still
+// closes that trip by being back, so what is left of it isn't missing.
+fn Trip.spends(self, share: Share) -> Bool { @owed == 0 or @back?.id != share.by }
+
 pub fn note_spent_comebacks(edit trips: List<Trip>) {
   claim trips.size == old trips.size and every i, trip in trips {
     trip.is_same_trip((old trips)[i])
@@ -70,7 +74,9 @@ pub fn note_spent_comebacks(edit trips: List<Trip>) {
 
   claim are_spent_comebacks_noted(trips)
 
-  givers = Set.of(trips.flat_map(trip => trip.shares.map(share => share.by)))
+  givers = Set.of(
+    trips.flat_map(trip => trip.shares.filter(share => trip.spends(share)).map(share => share.by))
+  )
   for edit trip in trips {
     trip.is_back_spent = trip.back is some(back) and givers.has(back.id)
   }
@@ -80,7 +86,7 @@ pub spec fn are_spent_comebacks_noted(trips: [Trip]) -> Bool {
   every trip in trips {
     trip.is_back_spent
       == (trip.back is some(back) and any other in trips {
-        any share in other.shares { share.by == back.id }
+        any share in other.shares { share.by == back.id and other.spends(share) }
       })
   }
 }

@@ -187,3 +187,24 @@ test "a tripped chiller isn't missing while it runs, even at 0" {
   script = "09:00 B-C start; 09:10 A trip; 09:20 A-C start; 09:50 A-C stop; 11:00 B-C stop"
   expect verdicts(script, "08:00 900", "09:25 A 0; 09:45 A 1000") == [:needed, :replacement]
 }
+
+// C trips, and D makes that up in full. Then A trips and comes back, so nothing is missing.
+test "the part of its trip that a chiller came back without explains no shortfall" {
+  script = """
+    08:00 C-C running; 08:30 B-C start; 09:00 C trip; 09:00 D-C start; 09:10 A trip
+    09:20 A-C start; 11:00 B-C stop
+    """
+  (figure, demand) = each(("1000", 3001), ("600", 2601), ("0", 2001), ("blank", 3001))
+  expect verdicts(script, "08:00 900; 10:00 {demand}", "09:15 A {figure}")
+    == [:needed, :replacement, :replacement]
+}
+
+test "a restart with a low figure still doesn't make up for two tripped chillers" {
+  script = """
+    08:00 C-C running; 08:30 B-C start; 09:00 A trip; 11:00 C trip; 11:05 A-C start
+    11:10 D-C start
+    """
+  figure = each("400", "0", "blank")
+  capacity = "11:00 A {figure}; 11:30 A 1000; 08:00 D 1000"
+  expect verdicts(script, "08:00 900; 12:00 2001; 12:00:01 900", capacity)[0] == :replacement
+}
