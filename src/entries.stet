@@ -1,6 +1,7 @@
 // Puts each thing that happened into words.
 import time
 import ./attempts { Attempt, Step }
+import ./derating { Worst }
 import ./dubai
 import ./events { Event }
 import ./fleet { Bound, Stop, Stretch }
@@ -9,7 +10,11 @@ import ./runs { Run }
 import ./shutdowns { Shutdown }
 import ./verdicts { Finding, Judgment, Verdict }
 
-pub type Topic = start(verdict: Verdict, is_short: Bool) | failed_start | trip | other
+pub type Topic =
+  | start(verdict: Verdict, is_short: Bool, is_derated: Bool)
+  | failed_start
+  | trip
+  | other
 
 pub data Entry { at: Moment, chiller: Text, topic: Topic, headline: Text, details: List<Text> }
 
@@ -58,11 +63,16 @@ fn start_entry(judgment: Judgment, review: Review, short: Duration) -> Entry {
   is_short = run.has_logged_end() and run.span.length() <= short
   var headline = "start: {verdict(judgment.verdict)}"
   if took_over(judgment, review, day) is some(words) { headline.add(", {words}") }
+  worst = review.derated?.get(judgment.start.id)
+  if worst is some(found) {
+    headline.add(", only because of derating, {worst_of(found, review)}")
+  }
+
   if is_short { headline.add(", short run of {length(run.span.length())}") }
   Entry {
     at: judgment.start.began,
     chiller: history.chiller.name,
-    topic: :start(judgment.verdict, is_short),
+    topic: :start(judgment.verdict, is_short, worst is not none),
     headline,
     details: [start_sequence(history.attempts[attempt]), evidence(judgment.finding, review, day)],
   }
@@ -70,6 +80,11 @@ fn start_entry(judgment: Judgment, review: Review, short: Duration) -> Entry {
 
 fn verdict(verdict: Verdict) -> Text {
   if verdict is :unnecessary { verdict.name.upper_ascii() } else { verdict.name }
+}
+
+fn worst_of(worst: Worst, review: Review) -> Text {
+  chiller = review.histories[worst.chiller].chiller
+  "worst {chiller.name} at {worst.figure} of {chiller.capacity} TR"
 }
 
 fn took_over(judgment: Judgment, review: Review, day: time.Date) -> Text? {

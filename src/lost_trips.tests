@@ -58,7 +58,7 @@ test "no start near a closing that may have been a trip is needed, and its evide
   day = without_some_endings(seed)
   closings = suspects(day)
   for entry in entries.of(day.reviewed(), 1h) {
-    :start(verdict, _) = entry.topic else continue
+    :start(verdict, _, _) = entry.topic else continue
     near = closings.first_where(((closed, _)) => {
       closed - limit <= minute_of(entry.at) <= closed + recovery
     })
@@ -91,7 +91,7 @@ test "the days with lost endings have both needed starts and starts in doubt" {
   evidence = List
     .filled_by(20, seed => without_some_endings(u64(seed)))
     .flat_map(day => entries.of(day.reviewed(), 1h))
-    .filter(entry => entry.topic is :start(:needed | :undecided, _))
+    .filter(entry => entry.topic is :start(:needed | :undecided, _, _))
     .map(entry => entry.details[1])
   expect evidence.count(text => text.contains(doubt)) >= 10
   expect evidence.count(text => text.contains("fell short")) >= 10

@@ -2,6 +2,7 @@
 import ./attempts { Attempt, compressor_starts }
 import ./capacity { Capacity }
 import ./demand { Demand }
+import ./derating { Worst }
 import ./events { Event, is_in_order }
 import ./fleet { Fleet, Machine, RunId }
 import ./lost_trips
@@ -41,6 +42,8 @@ pub data Review {
   judgments: List<Judgment>,  // One for each compressor start, in order.
   unnecessary: Set<RunId>,
   trips: List<Trip>,
+  // The needed starts that are put down to derating. It is none if no capacities were given.
+  derated: Map<RunId, Worst>? = none,
 }
 
 // `log` has the rows of all the logs, in any order. `capacities` has one for each chiller, and
@@ -70,7 +73,12 @@ pub fn of(
 
   var review = conclude(histories, period, demand, settings)
 
-  // These come last, so that where a failed start stalled, or a late valve, can't change a verdict.
+  // These come last, so that derating, where a failed start stalled, or a late valve can't change a
+  // verdict.
+  if capacities is not none {
+    review.derated = derating.find(review.judgments, fleet_of(review.histories), demand)
+  }
+
   pumps.note_taken(edit review.histories, merged, settings.sequence_limit)
   for edit history in review.histories {
     attempts.note_late_valves(edit history.attempts, settings.sequence_limit)

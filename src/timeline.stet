@@ -35,7 +35,7 @@ fn render_day(review: Review, day: time.Date, of_day: [Entry]) -> Text {
   }
 
   if not of_day.is_empty() { text.add("\n") }
-  text + summary(of_day)
+  text + summary(of_day, shows_derating: review.derated is not none)
 }
 
 const page_width = 100
@@ -55,23 +55,28 @@ fn wrap(list: Str, indent: Size) -> Text {
   lines.join(",\n") + "\n"
 }
 
-fn summary(of_day: [Entry]) -> Text {
-  starts = of_day.count(entry => entry.topic is :start(_, _))
+fn summary(of_day: [Entry], shows_derating: Bool) -> Text {
+  starts = of_day.count(entry => entry.topic is :start(_, _, _))
   by_verdict = Verdict.all.filter_map(verdict => {
-    count = of_day.count(entry => entry.topic is :start(given, _) and given == verdict)
+    count = of_day.count(entry => entry.topic is :start(given, _, _) and given == verdict)
     if count == 0 { none } else { some("{count} {verdict.name}") }
   })
 
-  short_runs = of_day
-    .filter(entry => entry.topic is :start(:unnecessary, true))
-    .map(entry => "{entry.chiller} {dubai.clock(entry.at, dubai.date(entry.at))}")
-  """
-    Compressor starts: {starts}{in_brackets(by_verdict)}
-    Short runs that the others could have covered: {short_runs.size}{in_brackets(short_runs)}
-    Failed starts: {of_day.count(entry => entry.topic is :failed_start)}
-    Trips while running: {of_day.count(entry => entry.topic is :trip)}
+  short_runs = of_day.filter(entry => entry.topic is :start(:unnecessary, true, _))
+  derated = of_day.filter(entry => entry.topic is :start(_, _, true))
+  var text = "Compressor starts: {starts}{in_brackets(by_verdict)}\n"
+  text.add("Short runs that the others could have covered: {listed(short_runs)}\n")
+  if shows_derating {
+    text.add("Starts needed only because of derating: {listed(derated)}\n")
+  }
 
-    """
+  text.add("Failed starts: {of_day.count(entry => entry.topic is :failed_start)}\n")
+  text + "Trips while running: {of_day.count(entry => entry.topic is :trip)}\n"
+}
+
+fn listed(starts: [Entry]) -> Text {
+  names = starts.map(entry => "{entry.chiller} {dubai.clock(entry.at, dubai.date(entry.at))}")
+  "{starts.size}{in_brackets(names)}"
 }
 
 fn in_brackets(items: [Text]) -> Text {
