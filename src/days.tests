@@ -9,7 +9,10 @@ pub const capacities = [1000, 1000, 1000, 2000]
 const hold = 30
 
 pub data Row { minute: Int, tag: Text, word: Text }
-pub data Day { rows: List<Row>, demand: List<(Int, Int)> }
+pub data Figure { minute: Int, chiller: Int, tons: Int? }
+
+// With no `figures`, it is reviewed without a capacity file.
+pub data Day { rows: List<Row>, demand: List<(Int, Int)>, figures: List<Figure> = [] }
 
 fn clock(minute: Int) -> Text { "{(minute / 60).zero_pad(2)}:{(minute % 60).zero_pad(2)}" }
 
@@ -18,16 +21,40 @@ pub fn minute_of(moment: Moment) -> Int { (moment - at("00:00")) / 1m }
 pub fn Day.reviewed(self) -> Review {
   log = fixtures.rows(@rows.map(row => "{clock(row.minute)} {row.tag} {row.word}").join(";"))
   readings = @demand.map(((minute, tons)) => "{clock(minute)} {tons}").join(";")
+  figures = @figures.map(each => {
+    "{clock(each.minute)} {names[each.chiller]} {each.tons.map(tons => "{tons}") else "blank"}"
+  })
+
   review.of(
     small_plant(),
     events.parse("time,equipment,event\n{log}", small_plant()),
     fixtures.readings(readings, 1m * hold),
     Settings {},
+    if figures.is_empty() { none } else { some(fixtures.figures(figures.join(";"))) },
   )
 }
 
 pub fn Day.demand_at(self, minute: Int) -> Int? {
   @demand.last_where(((from, _)) => from <= minute < from + hold).map(((_, tons)) => tons)
+}
+
+pub fn Day.figure_at(self, chiller: Int, minute: Int) -> Int? {
+  latest = @figures.last_where(each => each.chiller == chiller and each.minute <= minute)
+    else return capacities[chiller]
+  latest.tons
+}
+
+// Gives the day figures, in order. Many are in the very minute of one of that chiller's rows.
+pub fn Day.add_figures(edit self, seed: u64) {
+  var rng = random.new(seed +% 1)
+  for chiller, rating in capacities {
+    own = @rows.filter(row => row.tag == "{names[chiller]}-C").map(row => row.minute)
+    for minute in 0..last_minute {
+      if rng.below(if own.has(minute) { 4 } else { 90 }) > 0 { continue }
+      choices: List<Int?> = [none, 0, 400, 600, rating - 1, rating - 1, rating, rating]
+      @figures.push(Figure { minute, chiller, tons: choices[rng.below(choices.size)] })
+    }
+  }
 }
 
 pub data TrueAttempt { chiller: Int, began: Int, ended: Int, did_start: Bool }
@@ -52,14 +79,22 @@ pub data Story {
 pub const last_minute = 600
 const last_stop = last_minute - 20
 
-// The capacity that was really running, apart from the runs in `left_out`.
+// The chillers that were really running, apart from the runs in `left_out`.
+pub fn Story.running(self, minute: Int, left_out: [TrueRun]) -> List<Int> {
+  @runs
+    .filter(run => run.from <= minute < run.until and not left_out.has(run))
+    .map(run => run.chiller)
+}
+
+// Their ratings.
 pub fn Story.capacity(self, minute: Int, left_out: [TrueRun]) -> Int {
-  @runs.sum(run => {
-    if run.from <= minute < run.until and not left_out.has(run) {
-      capacities[run.chiller]
-    } else {
-      0
-    }
+  @running(minute, left_out).sum(chiller => capacities[chiller])
+}
+
+// What the same chillers could deliver. `is_hopeful` takes a blank as the rating, and not as 0.
+pub fn Story.delivered(self, minute: Int, left_out: [TrueRun], is_hopeful: Bool = false) -> Int {
+  @running(minute, left_out).sum(chiller => {
+    @day.figure_at(chiller, minute) else if is_hopeful { capacities[chiller] } else { 0 }
   })
 }
 

@@ -1,3 +1,4 @@
+import ./days { Story, TrueRun, capacities, minute_of }
 import ./dubai
 import ./entries
 import ./fixtures { figures, log, readings, small_plant }
@@ -82,4 +83,61 @@ test "each day's summary lists the starts whose attempts began on it" {
   line = "covered: 0\nStarts needed only because of derating:"
   expect timeline.render(day, none, 1h).contains("{line} 2 (B 08:56:00, C 12:00:00)\nFailed")
   expect timeline.render(day, dubai.date(day.last_event + 24h), 1h).contains("{line} 0\nFailed")
+}
+
+fn story_with_figures(seed: u64) -> Story {
+  var story = days.story(seed)
+  story.day.add_figures(seed)
+  story
+}
+
+// The first of the running chillers that are the most TR below their ratings.
+fn model_worst(story: Story, minute: Int, left_out: [TrueRun]) -> (Int, Int)? {
+  var worst: (Int, Int)? = none, most = 0
+  for chiller in story.running(minute, left_out) {
+    figure = story.day.figure_at(chiller, minute) else continue
+    if capacities[chiller] - figure > most {
+      most = capacities[chiller] - figure
+      worst = (chiller, figure)
+    }
+  }
+
+  worst
+}
+
+// The verdicts are taken as given, since trips.tests checks those.
+test "a whole day's derating and shortfalls are those of a minute-by-minute model" (seed: u64) {
+  story = story_with_figures(seed)
+  day = story.day.reviewed()
+  var unnecessary = List<TrueRun>(), put_down = List<TrueRun>()
+  for index, run in reverse story.starts() {
+    judgment = day.judgments[index]
+    var expected: (Int, Int)? = none
+    if judgment.verdict is :needed {
+      :short(evidence) = judgment.finding else panic("a needed start has a shortfall")
+      moment = minute_of(evidence.span.from)
+      expect evidence.possible == story.delivered(moment, unnecessary + [run], is_hopeful: true)
+      expect evidence.possible_rated == story.capacity(moment, unnecessary + [run])
+      left_out = unnecessary + put_down + [run]
+      is_covered = run.minutes().all(minute => {
+        story.day.demand_at(minute) is some(tons) and tons <= story.capacity(minute, left_out)
+      })
+
+      if is_covered {
+        expected = model_worst(story, moment, unnecessary + [run]) else panic("one was derated")
+        put_down.push(run)
+      }
+    }
+
+    if judgment.verdict is :unnecessary { unnecessary.push(run) }
+    expect day.derated?.get(judgment.start.id).map(each => (each.chiller, Int(each.figure)))
+      == expected
+  }
+}
+
+test "the days with figures reach derating, and blanks that leave a start undecided" {
+  reviews = List.filled_by(40, seed => story_with_figures(u64(seed)).day.reviewed())
+  judgments = reviews.flat_map(day => day.judgments)
+  expect reviews.sum(day => day.derated?.size else 0) >= 10
+  expect judgments.count(each => each.finding is :unknown(:no_figure(_, _))) >= 10
 }

@@ -1,7 +1,7 @@
 // Checks the rules in NOTES.md on random days, against a model that replays the raw rows minute by
 // minute. The model calls none of the program's code.
 import random
-import ./days { Day, Row, capacities, minute_of, names }
+import ./days { Day, Figure, Row, capacities, last_minute, minute_of, names }
 import ./timeline
 
 const minutes = 240
@@ -76,7 +76,9 @@ fn Day.is_covered(self, run: ModelRun, others: [ModelRun]) -> Bool {
     for chiller in 0..4 {
       is_left_out = chiller == run.chiller
         or others.any(other => other.chiller == chiller and other.from <= minute < other.end())
-      if @is_running(chiller, minute) and not is_left_out { capacity += capacities[chiller] }
+      if @is_running(chiller, minute) and not is_left_out {
+        capacity += @figure_at(chiller, minute) else 0
+      }
     }
 
     tons = @demand_at(minute) else return false
@@ -91,11 +93,48 @@ fn Day.unnecessary_runs(self, review: Review) -> List<ModelRun> {
 }
 
 test "the plant would have coped without all of its unnecessary starts" (seed: u64, is_tidy: Bool) {
-  day = random_day(seed, is_tidy)
+  expect_coped(random_day(seed, is_tidy))
+}
+
+test "it would have coped on the real figures, with nothing from a blank" (
+  seed: u64,
+  is_tidy: Bool,
+) {
+  var day = random_day(seed, is_tidy)
+  day.add_figures(seed)
+  expect_coped(day)
+}
+
+fn expect_coped(day: Day) {
   unnecessary = day.unnecessary_runs(day.reviewed())
   for run in unnecessary {
     expect run.until is not none and day.is_covered(run, unnecessary)
   }
+}
+
+test "at their ratings, the others would have coped without all the runs put down to derating" (
+  seed: u64,
+  is_tidy: Bool,
+) {
+  var day = random_day(seed, is_tidy)
+  day.add_figures(seed)
+  review = day.reviewed()
+  derated = review.judgments.filter(each => review.derated?.has(each.start.id) == true)
+  runs = derated.map(each => day.run_of(each))
+  day.figures = []
+  expect derated.all(each => each.verdict is :needed)
+  for run in runs { expect run.until is not none and day.is_covered(run, runs) }
+}
+
+test "figures that repeat the ratings only add a line to the summary" (seed: u64, is_tidy: Bool) {
+  var day = random_day(seed, is_tidy)
+  without = timeline.render(day.reviewed(), none, 1h)
+  day.add_figures(seed)
+  for edit figure in day.figures { figure.tons = capacities[figure.chiller] }
+  day.figures.push(Figure { minute: 2 * last_minute, chiller: 0, tons: capacities[0] })
+  line = "Starts needed only because of derating: 0"
+  expect timeline.render(day.reviewed(), none, 1h)
+    == without.replace("\nFailed starts:", "\n{line}\nFailed starts:")
 }
 
 test "with whole records, no unnecessary start is missed and no finished run is undecided" (
@@ -141,12 +180,18 @@ test "each compressor start has one attempt, one judgment and one line" (seed: u
   expect timeline.render(review, none, 1h).count("compressor on 0") == review.judgments.size
 }
 
-test "order and repeated rows don't change the timeline" (seed: u64) {
-  day = random_day(seed, is_tidy: false)
-  var rng = random.new(seed)
-  var jumbled = Day { rows: day.rows + day.rows, demand: day.demand + day.demand }
+test "order and repeated rows don't change the timeline" (seed: u64, has_figures: Bool) {
+  var day = random_day(seed, is_tidy: false), rng = random.new(seed)
+  if has_figures { day.add_figures(seed) }
+  var jumbled = Day {
+    rows: day.rows + day.rows,
+    demand: day.demand + day.demand,
+    figures: day.figures + day.figures,
+  }
+
   rng.shuffle(edit jumbled.rows)
   rng.shuffle(edit jumbled.demand)
+  rng.shuffle(edit jumbled.figures)
   expect timeline.render(jumbled.reviewed(), none, 1h) == timeline.render(day.reviewed(), none, 1h)
 }
 

@@ -1,7 +1,7 @@
 // Checks every verdict of a whole day against a model that follows NOTES.md minute by minute. The
 // model works from what really happened, and calls none of the program's code.
 import random
-import ./days { Day, Story, TrueRun, capacities, last_minute, minute_of }
+import ./days { Day, Figure, Story, TrueRun, capacities, last_minute, minute_of }
 import ./verdicts { Verdict }
 
 const recovery = 60
@@ -9,34 +9,52 @@ const swap_window = 15
 
 data ModelTrip {
   run: TrueRun,
+  tons: Int,
   calm_minutes: Int = 0,
   written_off: Int? = none,
   made_up: List<(Int, Int)> = [],  // The minute in which a compressor came on, and its tons.
 }
 
 fn ModelTrip.missing(self, minute: Int) -> Int {
-  capacities[@run.chiller] - @made_up.sum(((from, tons)) => if from <= minute { tons } else { 0 })
+  @tons - @made_up.sum(((from, tons)) => if from <= minute { tons } else { 0 })
 }
 
 fn is_soon_stopped(run: TrueRun) -> Bool { not run.did_trip and run.until - run.from < recovery }
 
-data Model { trips: List<ModelTrip> = [], replacements: List<TrueRun> = [] }
+// The run with which the tripped chiller came back.
+fn ModelTrip.back(self, story: Story) -> TrueRun? {
+  story.runs.first_where(other => {
+    other.chiller == @run.chiller and @run.from < other.from and not is_soon_stopped(other)
+  })
+}
+
+data Model {
+  trips: List<ModelTrip> = [],
+  replacements: List<TrueRun> = [],
+  covering_others: List<TrueRun> = [],  // Those that replaced another chiller.
+}
 
 fn model_of(story: Story) -> Model {
   var model = Model {}
   starts = story.starts()
   for minute in 0..last_minute {
     for run in story.runs {
-      if run.did_trip and run.until == minute { model.trips.push(ModelTrip { run }) }
+      if run.did_trip and run.until == minute {
+        figure = story.day.figure_at(run.chiller, minute - 1) else 0
+        model.trips.push(ModelTrip {
+          run,
+          tons: if figure == 0 { capacities[run.chiller] } else { figure },
+        })
+      }
     }
 
     for run in starts {
-      if run.began == minute { model.take_up_trips(run) }
+      if run.began == minute { model.take_up_trips(story, run, minute) }
     }
 
     is_calm = not story.attempts.any(attempt => attempt.began <= minute < attempt.ended)
       and story.day.demand_at(minute) is some(tons)
-      and tons <= story.capacity(minute, [])
+      and tons <= story.delivered(minute, [])
     for edit trip in model.trips {
       if story.attempts.any(attempt => attempt.began == minute) { trip.calm_minutes = 0 }
       trip.calm_minutes = if is_calm { trip.calm_minutes + 1 } else { 0 }
@@ -47,15 +65,20 @@ fn model_of(story: Story) -> Model {
   model
 }
 
-fn Model.take_up_trips(edit self, run: TrueRun) {
-  var spare = capacities[run.chiller]
+fn Model.take_up_trips(edit self, story: Story, run: TrueRun, began: Int) {
+  var spare = story.day.figure_at(run.chiller, run.from) else 0
   for is_own in [true, false] {
     for edit trip in @trips {
       if (trip.run.chiller == run.chiller) != is_own or trip.written_off is not none { continue }
+      is_back = trip.back(story) is some(back) and back.from < began
+      if is_back or trip.missing(last_minute) == 0 or (spare == 0 and @replacements.has(run)) {
+        continue
+      }
+
       tons = min(spare, trip.missing(last_minute))
-      if tons == 0 { continue }
       spare -= tons
       @replacements.push_unique(run)
+      if not is_own { @covering_others.push_unique(run) }
       if not is_soon_stopped(run) { trip.made_up.push((run.from, tons)) }
     }
   }
@@ -74,8 +97,11 @@ fn Model.missing(self, story: Story, run: TrueRun, left_out: [TrueRun], minute: 
     back = later.first_where(other => not is_soon_stopped(other))
     is_out = not later.any(other => minute < other.until and not left_out.has(other))
       and not (back is some(other) and other.until <= minute and other != run)
-    if is_out { out += capacities[trip.run.chiller] }
-    if is_out or (back is some(other) and @replacements.has(other)) {
+    if is_out { out += trip.tons }
+
+    // Being back closes its trip, but doesn't hurry the others that make it up, or count twice.
+    is_awaited = back is some(other) and @replacements.has(other) and trip.missing(last_minute) == 0
+    if is_out or is_awaited or (back is some(other) and @covering_others.has(other)) {
       unreplaced += trip.missing(minute)
     }
   }
@@ -86,17 +112,19 @@ fn Model.missing(self, story: Story, run: TrueRun, left_out: [TrueRun], minute: 
 // `left_out` has the run itself, and the later starts that were unnecessary.
 fn Model.verdict(self, story: Story, run: TrueRun, left_out: [TrueRun], is_swap: Bool) -> Verdict {
   if @replacements.has(run) { return :replacement }
-  var is_short = false, is_needed = false
+  var is_covered = true, is_short = false, is_needed = false
   for minute in run.minutes() {
     demand = story.day.demand_at(minute) else panic("a story has all its readings")
-    shortfall = demand - story.capacity(minute, left_out)
+    is_covered = is_covered and demand <= story.delivered(minute, left_out)
+    shortfall = demand - story.delivered(minute, left_out, is_hopeful: true)
     if shortfall <= 0 { continue }
     is_short = true
     is_needed = is_needed or shortfall > @missing(story, run, left_out, minute)
   }
 
-  if not is_short { return :unnecessary }
-  if is_swap { :swap } else if is_needed { :needed } else { :replacement }
+  if is_covered { return :unnecessary }
+  if is_swap { return :swap }
+  if not is_short { :undecided } else if is_needed { :needed } else { :replacement }
 }
 
 // Each start, in order, takes the earliest stop near it that is still free.
@@ -133,8 +161,7 @@ fn expected_verdicts(story: Story) -> List<(Int, Int, Verdict)> {
   expected.reversed()
 }
 
-test "every start of a whole day gets the model's verdict" (seed: u64, has_restarts: Bool) {
-  story = days.story(seed, has_restarts: has_restarts)
+fn expect_model_verdicts(story: Story) {
   given = story.day.reviewed().judgments.map(each => {
     (minute_of(each.start.at), each.start.id.chiller, each.verdict)
   })
@@ -142,13 +169,33 @@ test "every start of a whole day gets the model's verdict" (seed: u64, has_resta
   expect given == expected_verdicts(story)
 }
 
-// The next two say what harm must never be done, and don't go by the model's rules.
+test "every start of a whole day gets the model's verdict" (seed: u64, has_restarts: Bool) {
+  expect_model_verdicts(days.story(seed, has_restarts: has_restarts))
+}
+
+test "so does every start of a day with figures" (seed: u64, has_restarts: Bool) {
+  var story = days.story(seed, has_restarts: has_restarts)
+  story.day.add_figures(seed)
+  expect_model_verdicts(story)
+}
+
+// The next three say what harm must never be done, and don't go by the model's rules.
 test "however the chillers trip, no start is added demand if the demand never rose" (
   seed: u64,
   has_restarts: Bool,
 ) {
   judgments = days.story(seed, is_steady: true, has_restarts: has_restarts).day.reviewed().judgments
   expect judgments.filter(each => each.verdict is :needed).is_empty()
+}
+
+test "nor is one if the chillers were fouled all day" (seed: u64, has_restarts: Bool) {
+  var story = days.story(seed, is_steady: true, has_restarts: has_restarts), rng = random.new(seed)
+  for chiller, rating in capacities {
+    story.day.figures.push(Figure { minute: 0, chiller, tons: rating - 250 * rng.below(5) })
+  }
+
+  story.day.demand = story.day.demand.map(((minute, _)) => (minute, story.delivered(0, [])))
+  expect story.day.reviewed().judgments.filter(each => each.verdict is :needed).is_empty()
 }
 
 test "a start is needed for a peak that the others couldn't have met without any trips" (
