@@ -74,12 +74,27 @@ pub fn note_spent_comebacks(edit trips: List<Trip>) {
 
   claim are_spent_comebacks_noted(trips)
 
-  givers = Set.of(
-    trips.flat_map(trip => trip.shares.filter(share => trip.spends(share)).map(share => share.by))
-  )
+  givers = spent_runs(trips)
   for edit trip in trips {
     trip.is_back_spent = trip.back is some(back) and givers.has(back.id)
   }
+}
+
+fn spent_runs(trips: [Trip]) -> Set<RunId> {
+  claim every id: RunId {
+    result.has(id) == any trip in trips {
+      any share in trip.shares { share.by == id and trip.spends(share) }
+    }
+  }
+
+  var runs = Set<RunId>()
+  for trip in trips {
+    for share in trip.shares {
+      if trip.spends(share) { runs.add(share.by) }
+    }
+  }
+
+  runs
 }
 
 pub spec fn are_spent_comebacks_noted(trips: [Trip]) -> Bool {
@@ -205,7 +220,9 @@ pub fn of(
 fn tons_taken(capacity: Capacity, ended: Moment) -> Tons {
   claim result == taken_by_trip(capacity, ended)
 
-  if capacity.figure(ended - 1us) is some(tons) and tons > 0 { tons } else { capacity.rating }
+  earlier = capacity.figures.partition_point(figure => figure.at < ended)
+  if earlier > 0 and capacity.figures[earlier - 1].tons is some(tons) and tons > 0 { return tons }
+  capacity.rating
 }
 
 // When the plant has shown that it can do without a tripped chiller, by staying calm for
