@@ -72,6 +72,16 @@ spec fn Machine.contribution(
   }
 }
 
+// A chiller is never cover for more than the figure that stands, nor for anything if that is blank.
+pub proof fn Machine.covers_within_figure(self, chiller: Int, left_out: Set<RunId>, at: Moment) {
+  claim every row, figure in @capacity.figures {
+    next = @capacity.figures.get(row + 1)
+    if figure.at <= at and not (next is some(later) and later.at <= at) {
+      @contribution(chiller, :sure, left_out, at) <= (figure.tons else 0)
+    }
+  }
+}
+
 // The ratings of the same chillers, whatever their figures.
 pub spec fn Fleet.rating(self, bound: Bound, left_out: Set<RunId>, at: Moment) -> Int {
   range_list(0, @machines.size)
@@ -115,6 +125,19 @@ pub proof fn Fleet.same_capacity(self, a: Set<RunId>, b: Set<RunId>, id: RunId, 
 
   require a.has(id) == b.has(id) or not @run(id).span.has(at)
   claim @capacity(:sure, a, at) == @capacity(:sure, b, at)
+}
+
+// The ratings add up to no less without `b` than without `a`, if `a` has each run of `b` that is
+// under way.
+pub proof fn Fleet.no_less_rated(self, a: Set<RunId>, b: Set<RunId>, at: Moment) {
+  require every chiller, machine in @machines {
+    every run, each in machine.runs {
+      id = RunId { chiller, run }
+      if b.has(id) and each.span.has(at) { a.has(id) }
+    }
+  }
+
+  claim @rating(:sure, a, at) <= @rating(:sure, b, at)
 }
 
 // Whether a chiller is running, and a time until which that stays the same.
