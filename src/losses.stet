@@ -93,11 +93,15 @@ pub fn Scene.trips_during(self, span: Span, trips: [Trip]) -> List<Trip> {
       }
     }
   } by {
-    // The trips before the slice are written off, and those after it are still to come.
+    // The trips before the slice are written off.
     prove every trip in trips[..first] { trip.written_off <= @start.began }
-    prove every trip in trips[end..] { at < trip.stop.at }
     prove @total(measure, trips[..first], at) == 0
+
+    // Those after it are still to come.
+    prove every trip in trips[end..] { at < trip.stop.at }
     prove @total(measure, trips[end..], at) == 0
+
+    // So the slice has the whole total.
     prove trips == trips[..first] + trips[first..end] + trips[end..]
   }
 
