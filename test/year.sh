@@ -68,3 +68,18 @@ timeout 10 "$PROGRAM" --plant plant.csv --demand demand.csv failed.csv alarms.cs
 stalls=$(grep -c "stalled at the pumps: P1 didn't start" out)
 alarms=$(grep -c 'alarm while off' out)
 [ "$stalls $alarms" = '10949 10950' ] || { echo "$stalls stalls and $alarms alarms"; exit 1; }
+
+# Every chiller has a figure for each quarter of an hour. The base chillers fall 1000 TR or more
+# below their ratings, so the runs that were unnecessary are now needed.
+awk -F, 'NR == 1 { print "time,chiller,capacity_tr" }
+  NR % 15 == 2 { for (c = 1; c <= 20; c++) print $1 ",CH" c "," 2399 - (NR + c) % 7 }' \
+  demand.csv > capacity.csv
+timeout 30 "$PROGRAM" --plant plant.csv --demand demand.csv --capacity capacity.csv events.csv > out
+days=$(grep -c '^Starts needed only because of derating: 20 ' out)
+[ "$days" = 365 ] || { echo "only $days days have 20 starts put down to derating"; exit 1; }
+
+# Every short run trips, and comes back with a blank, so no trip is ever made up.
+sed 's/\(,CH1[1-9],\|,CH20,\).*/\1/' capacity.csv > blanks.csv
+timeout 30 "$PROGRAM" --plant plant.csv --demand demand.csv --capacity blanks.csv trips.csv > out
+days=$(grep -cx 'Compressor starts: 30 (30 replacement)' out)
+[ "$days" = 364 ] || { echo "$days days count the starts with blanks as replacements"; exit 1; }
