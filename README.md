@@ -31,6 +31,25 @@ It prints a timeline for each day, or just for `--day 2026-07-14`. Here is part 
     Failed starts: 1
     Trips while running: 1
 
+Each chiller is taken to deliver its *rating*, the capacity in the plant file. To judge by what they could really deliver, add `--capacity`:
+
+    tmp/main --plant sample/plant.csv --demand sample/demand.csv --capacity sample/capacity.csv \
+      sample/chillers.csv sample/valves.csv sample/pumps.csv
+
+CH-2 is fouled and CH-1 was limited by hand that morning, so the short run was needed after all:
+
+    08:10:00  CH-3  start: needed, only because of derating, worst CH-1 at 1500 of 2500 TR, short run of 31m
+                      requested, EV-3 open 08:10:40, CV-3 open 08:10:55, P-3 on 08:11:30,
+                      compressor on 08:14:00
+                      the others fell short at 08:30:00: demand 3800 TR,
+                      capacity 3750 TR (rated 5000 TR)
+
+    Compressor starts: 5 (3 needed, 1 replacement, 1 swap)
+    Short runs that the others could have covered: 0
+    Starts needed only because of derating: 1 (CH-3 08:10:00)
+    Failed starts: 1
+    Trips while running: 1
+
 It exits with 1 for a mistake in the data, 2 for a wrong option or a file that can't be read, 3 if the output can't be written, and 141 if its pipe is closed.
 
 ## Input
@@ -39,6 +58,8 @@ All files are UTF-8 CSV with a header. Other columns are ignored, but no two may
 **The plant** has `chiller,capacity_tr,valves,pumps,compressor`. Valves are separated by spaces, and all have to open. `P-1|P-2 P-5|P-6` is two banks of shared pumps, with one of each needed.
 
 **The demand** has `time,demand_tr`. A reading stands until the next, for at most `--hold` (30m). A blank is a gap.
+
+**The capacity file** has `time,chiller,capacity_tr`. A figure is rounded down to a whole TR, and must then be from 0 to the chiller's rating. It stands until that chiller's next row, whatever `--hold` is, and before its first row a chiller has its rating. A blank is a gap: the chiller covers nothing, but may have delivered its rating. Two different figures for one chiller and time are a mistake. The rows don't extend the time that the logs cover.
 
 **The logs** have `time,equipment,event`, in any number of files and any order, with a row for each change.
 
@@ -60,6 +81,8 @@ An attempt begins with a start request, a valve opening or the compressor itself
 | swap | Another chiller was stopped within `--swap-window` (15m) of it. |
 | needed | At some moment the demand was more than the others could meet. Only this is added demand. |
 | undecided | The records can't settle it, or the run isn't over. That includes a start that would be needed, but may have replaced a trip whose row was lost. The timeline says why. |
+
+With `--capacity`, a needed start is also **put down to derating** if its run has ended, and the others could have covered all of it at their ratings. Its headline names the chiller that was the most TR below its rating at the moment of the evidence. Of two runs that could each have been covered by the other, only the later is put down to derating.
 
 NOTES.md has the finer rules, and the questions that the spec leaves open.
 
@@ -83,13 +106,15 @@ Proved, for every input, about a chiller's events:
 - A chiller counts as cover only from a row that shows its compressor on. It never counts past a later stop, trip, second start or closed valve, a stop request with no stop within `--sequence-limit`, or a valve that opens more than that long into the run.
 - A trip row of a compressor that is logged on always ends a run as a trip. Only a trip row of one that isn't logged on is taken for an alarm.
 
-Proved, for any runs, attempts and readings:
+Proved, for any runs, attempts, readings and figures:
+- A chiller never counts as cover for more than its figure at that moment, nor for anything while that is blank. Wherever this list sets the running chillers beside the demand, it goes by that moment's figures. A blank counts as the rating toward a shortfall.
 - Each run with a logged start gets a verdict, and nothing else does.
 - A start is called unnecessary only if its run has ended, and at every moment of it there is a demand reading that the other running chillers could meet. That holds with all the unnecessary runs left out together. Every start that is covered in this way, with the later unnecessary runs left out, is called unnecessary unless it was matched to a trip.
-- No start is called needed if its attempt began while a trip was open. Each earlier trip had been made up in full by replacements whose attempts began no later, or its chiller was back, or the plant had carried its demand for `--recovery` with no attempt under way. No start makes up more than its own capacity, and one that may soon have been stopped makes up nothing, unless it tripped. A chiller is back once it is on in a run that trips, or is known to last for `--recovery` or to the end of the logs.
+- No start is called needed if its attempt began while a trip was open. Each earlier trip had been made up in full by replacements whose attempts began no later, or its chiller was back, or the plant had carried its demand for `--recovery` with no attempt under way. A trip takes away the figure from just before it, or the rating if that is blank or 0. No start makes up more than the figure with which it came on, and one that may soon have been stopped makes up nothing, unless it tripped. A chiller is back once it is on in a run that trips, or is known to last for `--recovery` or to the end of the logs.
 - No start is called needed if its attempt began from `--sequence-limit` before a closing that was found to be a possible trip until `--recovery` after it. Such a closing only changes a start that would have been needed. Finding those closings is only tested.
 - A start is only matched to trips that came before its attempt began, and whose chillers weren't yet back.
-- A start is called needed only if a reading during its own run is above the capacity of all the others that may have been running, apart from later unnecessary runs, plus what was still missing for trips. That is the capacity of the tripped chillers that were still out, or what hadn't been replaced, whichever is less. The demand and capacity in that evidence are those of that moment.
+- A start is called needed only if a reading during its own run is above the capacity of all the others that may have been running, apart from later unnecessary runs, plus what was still missing for trips. That is what trips took away from the chillers that were still out, or what hadn't been replaced, whichever is less. The demand, capacity and ratings in that evidence are those of that moment.
+- Only a needed start whose run has ended is put down to derating. At their ratings, the other chillers known to be running could have met a demand reading at every moment of those runs, with all of them left out together.
 
 Only tested:
 - Reading the files, printing, stop sequences, that the order of rows makes no difference, and the order of rows with the same time.
@@ -97,8 +122,11 @@ Only tested:
 - That the valves show a chiller off at each alarm, and that an alarm changes nothing else in the timeline, so that it makes no start a replacement.
 - That each compressor start opens one run, when a chiller may have been running unlogged, and how long before a sign of a lost stop the doubt begins.
 - That a start isn't called a replacement, a swap or undecided when it shouldn't be. That includes which open trip it makes up, that a trip is written off as soon as it can be, and that a start only stands in when trips explain all its shortfalls.
+- That a replacement makes up all of its figure that it can, and that a chiller which is back with a lower figure leaves none of its own trip missing.
+- That every start that should be put down to derating is, which chiller is the worst, and which blank is named. Derating is worked out after the verdicts, and so changes none.
+- That figures which only repeat the ratings change nothing but the summary's line on derating.
 - That no start is called needed on a day whose demand never rose, and on which only trips took away the chillers that were meeting it.
 
-The tests compare every verdict of random days with a minute-by-minute model, drop rows from those days and compare the result with what really happened, and check stalls, slow valves, alarms and lost trips against models too. They also run a year of a 20-chiller plant, which takes about a second at most. That readings and trips are in order, and that a chiller's runs don't overlap, is checked on every run.
+The tests compare every verdict of random days, with and without figures, with a minute-by-minute model, drop rows from those days and compare the result with what really happened, and check stalls, slow valves, alarms, lost trips and derating against models too. They also run a year of a 20-chiller plant, which takes a second or two at most, even with figures for every quarter of an hour. That readings, figures and trips are in order, that no figure is above its rating, and that a chiller's runs don't overlap, is checked on every run.
 
 Some lost rows leave what looks like the whole log of another day, and nothing catches those. A run may lose both its start and its stop, or its start alone if it trips within twice `--sequence-limit` of its attempt beginning. A stop sequence may be lost whole with no later sign of a start but a request, or the next attempt's trip or stop may pass for the stop that was lost. If the next run starts and ends at one logged time, it may pass for a restart. A run that has lost its whole attempt can be missed if it ends within `--sequence-limit` of the sequence before.

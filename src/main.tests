@@ -187,11 +187,29 @@ test "the sample day has the summary that README.md shows" with scenarios {
   })
 }
 
+test "with its figures, the sample day has the lines that README.md shows" with scenarios {
+  with_tool(() => {
+    for (name, contents) in sample { write_file(name, contents) }
+    files = "--plant plant.csv --demand demand.csv chillers.csv valves.csv pumps.csv"
+    timeline = run_command("{files} --capacity capacity.csv").stdout
+    expect timeline.contains("CH-3  start: needed, only because of derating, worst CH-1 at 1500 of")
+    expect timeline.contains("capacity 3750 TR (rated 5000 TR)")
+    expect timeline.lines().last_items(5) == [
+      "Compressor starts: 5 (3 needed, 1 replacement, 1 swap)",
+      "Short runs that the others could have covered: 0",
+      "Starts needed only because of derating: 1 (CH-3 08:10:00)",
+      "Failed starts: 1",
+      "Trips while running: 1",
+    ]
+  })
+}
+
 // Changes one byte of one input, or cuts that input off there.
 test "damaged input is reviewed or refused, and never crashes" (
   file: u8,
   position: u16,
   new_byte: u8?,
+  has_figures: Bool,
 ) with scenarios {
   with_tool(() => {
     for (name, contents) in sample { write_file(name, contents) }
@@ -200,7 +218,9 @@ test "damaged input is reviewed or refused, and never crashes" (
     index = Int(position) % damaged.size
     if new_byte is some(byte) { damaged[index] = byte } else { damaged.truncate(index) }
     write_file(name, damaged)
-    result = run_command("--plant plant.csv --demand demand.csv chillers.csv valves.csv pumps.csv")
+    files = "--plant plant.csv --demand demand.csv chillers.csv valves.csv pumps.csv"
+    option = if has_figures or name == "capacity.csv" { " --capacity capacity.csv" } else { "" }
+    result = run_command(files + option)
     if damaged.utf8() is none {
       expect result.exit_code == 2
     } else {
