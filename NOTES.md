@@ -1,12 +1,11 @@
 # Notes
 
 ## Open questions about the spec
-The owner has settled the larger ones, which are now rules below. These small ones, about `--capacity`, are our reading.
+The owner has settled the earlier ones, which are now rules below. These, about `--reserve`, are our reading.
 
-- **Is a blank named if its chiller's run is a later one that was called unnecessary?** We don't name it. That run is left out of the evidence, so its figure couldn't have settled the start.
-- **Does a chiller with a blank count when a start is put down to derating?** It counts at its rating, like any other that is known to be running. It is never the worst.
-- **If a tripped chiller comes back with a lower figure, is the rest of its trip still missing?** We take it that it isn't, so the rest explains no other run's shortfall. But one that comes back as another's replacement still doesn't cancel its own trip, even at 0 or with a blank.
-- **Are 900.2 and 900.7 different figures for one time?** We compare them after rounding, as we do the demand. A blank differs from any number.
+- **What if a gap in the records hides whether the others had the reserve?** That happens when another chiller has a blank or only may have been running, or when the reserve was only lacking while the run itself is in doubt. "Reserve" would take the gap as evidence, against rule 5, and "unnecessary" would break rule 13. So the start is undecided, even if it took over from a stopped chiller. Its evidence names the gap at the first moment that the reserve isn't known to have been there.
+- **Which moment and capacity does a reserve start's evidence give, if there is a gap as well?** As for a needed start, it is the first moment at which the others lacked the reserve whatever the gap hides. The capacity counts all that may have been running, and a blank as the rating.
+- **How is a reserve run drawn if part of it is in doubt?** Like a needed run, with that part as not known.
 
 ## Rules that must always hold
 1. A start is called unnecessary only if the other running chillers had enough capacity throughout its run.
@@ -21,13 +20,17 @@ The owner has settled the larger ones, which are now rules below. These small on
 10. A chiller never counts as cover for more than its figure at that moment, nor for anything while that is blank.
 11. At their ratings, the other chillers could have covered all the runs that are put down to derating, left out together.
 12. Figures that only repeat the ratings change nothing but the summary's line on derating.
+13. A start is only called unnecessary if the others had the reserve as well, throughout its run.
+14. `--reserve` changes nothing about a start that wouldn't be called unnecessary without it.
+15. With a reserve of 0, every timeline is as it is without the option.
 
 ## Other rules
 - The CSV layouts are our own, as README.md gives them, and not those of any plant's exports.
 - A chiller with no rows is taken to be off, and the logs are taken to cover the time from their first event to their last.
-- A chiller delivers its figure in the `--capacity` file, or else its rating in the plant file. Every comparison with demand uses that moment's figures, including the one that writes off a trip. Nothing is kept in reserve.
+- A chiller delivers its figure in the `--capacity` file, or else its rating in the plant file. Every comparison with demand uses that moment's figures, including the one that writes off a trip.
+- Two figures for one chiller and time are compared after rounding, as the demand is. A blank differs from any number.
 - A chiller at 0 still counts as running. One with a blank covers nothing, but may have delivered its rating.
-- Where the logs would be said to leave in doubt what was running, the evidence names a blank instead, if another chiller that is known to be running has one then. It names the first in the plant.
+- Where the logs would be said to leave in doubt what was running, the evidence names a blank instead, if another chiller that is known to be running has one then. It names the first in the plant, and never one whose run is a later one that is left out as unnecessary.
 - Rows with the same time are taken with starts before stops, so a compressor that starts and trips in one second ends up off. That run is judged at its one instant.
 - But a compressor, a valve or a pump that was already on goes off first, so a trip and a start or a start request at one time are a restart. That doesn't apply to a chiller whose rows suggest that it had already stopped, or that had a start request or a valve opening in the last `--sequence-limit`.
 - A repeated start request, or one for a running chiller, doesn't begin another attempt. Nor does a valve's repeated opening. After any row of a stop sequence, either does. A start request alone doesn't mean that a running chiller's stop was lost, so it still counts as cover.
@@ -48,19 +51,23 @@ The owner has settled the larger ones, which are now rules below. These small on
 - If a valve opens during a run, or one of those signs comes after a start request, the stop could have been at any time, and the whole run is in doubt. A valve's first opening may be logged up to `--sequence-limit` late. Pumps never put a run in doubt.
 - A chiller may have tripped by the first closing of one of its valves during a run that has a start or `running` row, if it has no stop request in the `--sequence-limit` before that, and no compressor stop or trip in the `--sequence-limit` after. Any start that would be needed is then undecided, if its attempt began from `--sequence-limit` before that closing until `--recovery` after it. Its evidence names the earliest such closing, and in a tie the first chiller in the plant. That goes for the run's own start too. Other verdicts stay, and no trip is counted.
 - There is no deadline for replacing a trip. It stays open until starts have made up its capacity, or its chiller is back, or the remaining chillers have carried the recorded demand for an unbroken `--recovery` in which nobody tried a start. An attempt counts as trying from its beginning to its end, whether or not it works or is listed.
-- A trip takes away the figure that its chiller had just before the run ended, or its rating if that is blank or 0. A replacement makes up the figure that it had when its compressor came on, counting a row at that time. If that is blank or 0, it makes up nothing, but is still the replacement of the first trip that it would have made up. Later figures change neither amount, and a chiller that is back closes its trip whatever its figure.
+- A trip takes away the figure that its chiller had just before the run ended, or its rating if that is blank or 0. A replacement makes up the figure that it had when its compressor came on, counting a row at that time. If that is blank or 0, it makes up nothing, but is still the replacement of the first trip that it would have made up. Later figures change neither amount, and a chiller that is back closes its trip whatever its figure. If that figure is lower, the rest of its trip isn't missing, and explains no other run's shortfall.
 - Of two overlapping attempts, the one that began first replaces a trip, even if the other's compressor is quicker. The other can still be needed, but only for demand that the tripped chiller couldn't have met either.
 - A replacement is never called unnecessary, but the timeline says when the others could have covered it.
 - A trip can take several starts to make up, and one large chiller can make up several trips. A chiller makes up its own trip first, and then the oldest.
 - Of attempts that began together, the first to come on takes up a trip. A trip's capacity is missing until its replacement's compressor comes on, so another run that was only needed meanwhile is a replacement too.
 - A tripped chiller's capacity isn't missing while it runs again, or once it has been back for longer than a brief run. It is still missing during its own restart when that is judged, and during one that was called unnecessary.
-- A tripped chiller that comes back as another's replacement doesn't cancel its own trip as well. Trips never explain a larger shortfall than the tripped chillers that are still out could have met.
+- A tripped chiller that comes back as another's replacement doesn't cancel its own trip as well, even at 0 or with a blank. Trips never explain a larger shortfall than the tripped chillers that are still out could have met.
 - A replacement that is stopped on purpose within `--recovery` leaves the trip open for the next start, even if it was the tripped chiller itself. So does one that the logs leave in doubt by then, unless it goes on to trip.
-- A swap pairs one start with one stop of another chiller, whatever their capacities. It is called unnecessary if the others could have covered the new run. It is never added demand, even when a large chiller takes over from a small one, or the stopped run was unnecessary.
+- A swap pairs one start with one stop of another chiller, whatever their capacities. If the others could have covered the new run, it is called unnecessary, or reserve if they lacked that. It is never added demand, even when a large chiller takes over from a small one, or the stopped run was unnecessary.
 - If two runs could each have been covered by the other, only the later start is called unnecessary.
 - The capacity in a start's evidence leaves out later starts that were called unnecessary. If it is below the ratings of the same chillers, those are given too.
 - A needed start is put down to derating if its run has a logged end, and every moment of it has a demand reading that the others known to be running could have met at their ratings. The latest start is taken first, and the later runs that are unnecessary or put down to derating are left out. This changes no verdict and no evidence.
+- A chiller with a blank counts at its rating for derating, like any other that is known to be running. It is never the worst.
 - The worst chiller is the one that was the most TR below its rating at the moment of the evidence, among those that it counts. In a tie it is the first in the plant.
+- The reserve at a moment is `--reserve` percent of the demand, rounded up to a whole TR. A start that would be unnecessary is called reserve if the others had less than the demand plus the reserve at some moment of its run. Exactly that much is enough.
+- Wherever these rules leave out an unnecessary run, they mean one that is unnecessary with a reserve of 0. So the reserve plays no part in trips, swaps or derating, and a start that stays unnecessary keeps its evidence.
+- A reserve start isn't added demand, and isn't among the short runs that the others could have covered. It is drawn as running, and counted after the needed starts.
 - Demand is rounded up to a whole TR, and isn't interpolated. Two different readings for one time are refused.
 - A start is listed on the day that its attempt began. A day with nothing to list is left out, unless `--day` asks for it.
 - A pump's stop is listed with each chiller that had just stopped and could use it.
