@@ -2,6 +2,7 @@
 import random
 import ./events
 import ./fixtures { at, small_plant }
+import ./reserve { Percent }
 import ./review { Review, Settings }
 
 pub const names = ["A", "B", "C", "D"]
@@ -18,7 +19,7 @@ fn clock(minute: Int) -> Text { "{(minute / 60).zero_pad(2)}:{(minute % 60).zero
 
 pub fn minute_of(moment: Moment) -> Int { (moment - at("00:00")) / 1m }
 
-pub fn Day.reviewed(self) -> Review {
+pub fn Day.reviewed(self, reserve: Percent = 0) -> Review {
   log = fixtures.rows(@rows.map(row => "{clock(row.minute)} {row.tag} {row.word}").join(";"))
   readings = @demand.map(((minute, tons)) => "{clock(minute)} {tons}").join(";")
   figures = @figures.map(each => {
@@ -29,7 +30,7 @@ pub fn Day.reviewed(self) -> Review {
     small_plant(),
     events.parse("time,equipment,event\n{log}", small_plant()),
     fixtures.readings(readings, 1m * hold),
-    Settings {},
+    Settings { reserve },
     if figures.is_empty() { none } else { some(fixtures.figures(figures.join(";"))) },
   )
 }

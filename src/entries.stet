@@ -5,10 +5,11 @@ import ./derating { Worst }
 import ./dubai
 import ./events { Event }
 import ./fleet { Bound, Stop, Stretch }
+import ./plant { Tons }
 import ./review { Review }
 import ./runs { Run }
 import ./shutdowns { Shutdown }
-import ./verdicts { Finding, Judgment, Verdict }
+import ./verdicts { Doubt, Finding, Judgment, Verdict }
 
 pub type Topic =
   | start(verdict: Verdict, is_short: Bool, is_derated: Bool)
@@ -115,25 +116,33 @@ fn evidence(finding: Finding, review: Review, day: time.Date) -> Text {
       "the others only fell short because of a trip, {balance(stretch, :possible, day)}"
     :short_near_gap(_, closing) =>
       "{name_of(closing.id.chiller, review)} may have tripped by {dubai.clock(closing.at, day)}"
-    :unknown(:still_running) =>
-      "the others had enough so far, but it is still running when the logs end"
-    :unknown(:stop_unlogged) => "its stop is missing from the logs"
-    :unknown(:no_reading(at)) => "there is no demand reading for {dubai.clock(at, day)}"
-    :unknown(:no_figure(chiller, at)) =>
-      "the capacity of {name_of(chiller, review)} isn't known at {dubai.clock(at, day)}"
-    :unknown(:equipment_unsure(at)) =>
-      "the logs leave in doubt what was running at {dubai.clock(at, day)}"
+    :lacks_reserve(stretch, reserve) =>
+      "the others lacked the reserve {balance(stretch, :possible, day, reserve)}"
+    :unknown(doubt) | :reserve_unknown(doubt) => gap(doubt, review, day)
   }
 }
 
-fn balance(stretch: Stretch, bound: Bound, day: time.Date) -> Text {
+fn gap(doubt: Doubt, review: Review, day: time.Date) -> Text {
+  match doubt {
+    :still_running => "the others had enough so far, but it is still running when the logs end"
+    :stop_unlogged => "its stop is missing from the logs"
+    :no_reading(at) => "there is no demand reading for {dubai.clock(at, day)}"
+    :no_figure(chiller, at) =>
+      "the capacity of {name_of(chiller, review)} isn't known at {dubai.clock(at, day)}"
+    :equipment_unsure(at) => "the logs leave in doubt what was running at {dubai.clock(at, day)}"
+  }
+}
+
+fn balance(stretch: Stretch, bound: Bound, day: time.Date, reserve: Tons? = none) -> Text {
   demand = stretch.demand else panic("a stretch with no reading is evidence of nothing")
   (capacity, rated) = match bound {
     :sure => (stretch.sure, stretch.sure_rated)
     :possible => (stretch.possible, stretch.possible_rated)
   }
 
-  text = "at {dubai.clock(stretch.span.from, day)}: demand {demand} TR, capacity {capacity} TR"
+  var text = "at {dubai.clock(stretch.span.from, day)}: demand {demand} TR"
+  if reserve is some(tons) { text.add(", reserve {tons} TR") }
+  text.add(", capacity {capacity} TR")
   if capacity < rated { "{text} (rated {rated} TR)" } else { text }
 }
 

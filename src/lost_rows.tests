@@ -180,6 +180,13 @@ test "days with lost rows still reach every verdict" {
     .filled_by(20, seed => with_lost_rows(days.story(u64(seed)), u64(seed)))
     .flat_map(day => day.reviewed().judgments)
   for verdict in verdicts.Verdict.all {
-    expect judgments.count(each => each.verdict == verdict) >= 10
+    if verdict is not :reserve {
+      expect judgments.count(each => each.verdict == verdict) >= 10
+    }
   }
+
+  with_reserve = List
+    .filled_by(40, seed => with_lost_rows(days.story(u64(seed)), u64(seed)))
+    .flat_map(day => day.reviewed(reserve: 100).judgments)
+  expect with_reserve.count(each => each.verdict is :reserve) >= 10
 }

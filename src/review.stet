@@ -8,6 +8,7 @@ import ./fleet { Fleet, Machine, RunId }
 import ./lost_trips
 import ./plant { Chiller, Plant }
 import ./pumps
+import ./reserve { Percent }
 import ./runs { Activity, Run, doubt_failure }
 import ./shutdowns { Shutdown }
 import ./spans { Span }
@@ -24,6 +25,7 @@ pub data Settings {
   swap_window: Duration = 15m,     // How close a start and a stop have to be to make a swap.
   // How long the plant has to do without a tripped chiller to write it off.
   recovery: Duration = 1h,
+  reserve: Percent = 0,
 }
 
 pub data History {
@@ -73,8 +75,8 @@ pub fn of(
 
   var review = conclude(histories, period, demand, settings)
 
-  // These come last, so that derating, where a failed start stalled, or a late valve can't change a
-  // verdict.
+  // These follow the verdicts, so that derating, where a failed start stalled, or a late valve
+  // can't change one.
   if capacities is not none {
     review.derated = derating.find(review.judgments, fleet_of(review.histories), demand)
   }
@@ -82,6 +84,14 @@ pub fn of(
   pumps.note_taken(edit review.histories, merged, settings.sequence_limit)
   for edit history in review.histories {
     attempts.note_late_valves(edit history.attempts, settings.sequence_limit)
+  }
+
+  // This follows the rest, so that the reserve plays no part in trips, swaps or derating.
+  if settings.reserve > 0 {
+    Verdicts { judgments, unnecessary } =
+      reserve.allow_for(review.judgments, settings.reserve, fleet_of(review.histories), demand)
+    review.judgments = judgments
+    review.unnecessary = unnecessary
   }
 
   review

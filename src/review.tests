@@ -200,6 +200,13 @@ test "the random days reach every verdict" {
     .filled_by(20, seed => random_day(u64(seed), seed % 2 == 0))
     .flat_map(day => day.reviewed().judgments)
   for verdict in verdicts.Verdict.all {
-    expect judgments.count(each => each.verdict == verdict) >= 10
+    if verdict is not :reserve {
+      expect judgments.count(each => each.verdict == verdict) >= 10
+    }
   }
+
+  with_reserve = List
+    .filled_by(40, seed => random_day(u64(seed), seed % 2 == 0))
+    .flat_map(day => day.reviewed(reserve: 100).judgments)
+  expect with_reserve.count(each => each.verdict is :reserve) >= 10
 }

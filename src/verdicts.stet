@@ -3,6 +3,7 @@ import ./demand { Demand }
 import ./fleet { Fleet, RunId, Stop, Stretch, is_met }
 import ./losses { Scene }
 import ./lost_trips { LostTrips }
+import ./plant { Tons }
 import ./runs { Run }
 import ./spans { Span }
 import ./swaps { Role, Start }
@@ -22,13 +23,17 @@ pub type Finding =
   | short_after_trip(Stretch, Stop)  // They would only have been short because of a trip.
   | short_near_gap(Stretch, Stop)    // As `short`, but near a stop that may have been a trip.
   | unknown(Doubt)
+  | lacks_reserve(Stretch, Tons)  // Covered, but this is the first stretch without that reserve.
+  | reserve_unknown(Doubt)        // Covered, but a gap hides whether they had the reserve.
 
 // Only `:needed` counts as added demand.
-pub type Verdict = needed | unnecessary | replacement | swap | undecided
+pub type Verdict = needed | reserve | unnecessary | replacement | swap | undecided
 
 pub table verdict_for(role: Role, finding: Finding) -> Verdict {
   :replacement(_) | _                       => :replacement
   _               | :covered(_)             => :unnecessary
+  _               | :lacks_reserve(_, _)    => :reserve
+  _               | :reserve_unknown(_)     => :undecided
   :swap(_)        | _                       => :swap
   :extra          | :short_after_trip(_, _) => :replacement
   :extra          | :short(_)               => :needed
@@ -74,6 +79,7 @@ spec fn is_true(
       and tons > stretch.possible
       and tons > stretch.possible + Scene { start, fleet, left_out }.lost(trips, stretch.span.from)
     :short_after_trip(_, _) | :unknown(_) => not is_covered
+    :lacks_reserve(_, _) | :reserve_unknown(_) => false  // The reserve is allowed for afterward.
   }
 }
 
@@ -255,8 +261,13 @@ fn examine(
   stretch = uncovered else return :unknown(:still_running)
   at = stretch.span.from
   if stretch.demand is none { return :unknown(:no_reading(at)) }
-  chiller = fleet.first_blank(left_out, at) else return :unknown(:equipment_unsure(at))
-  :unknown(:no_figure(chiller, at))
+  :unknown(doubt_at(fleet, left_out, at))
+}
+
+// The gap to name for a moment that has a reading, and still settles nothing.
+pub fn doubt_at(fleet: Fleet, left_out: Set<RunId>, at: Moment) -> Doubt {
+  chiller = fleet.first_blank(left_out, at) else return :equipment_unsure(at)
+  :no_figure(chiller, at)
 }
 
 const batch_size = 500
