@@ -8,6 +8,7 @@ import ./demand
 import ./dubai
 import ./events { Event }
 import ./plant
+import ./reserve { Percent }
 import ./review
 import ./sheet { Mistake }
 import ./timeline
@@ -21,6 +22,7 @@ data Options {
   plant: cli.File,  // CSV with chiller, capacity_tr, valves, pumps, compressor
   demand: cli.File,  // CSV with time, demand_tr
   capacity: cli.File?,  // CSV with time, chiller, capacity_tr: what they could really deliver
+  reserve: Percent = 0,  // the share of the demand that the plant keeps in hand
   day: time.Date?,  // show only this day, such as 2026-07-14
   short: Period = 1h,  // the longest run that is called short
   sequence_limit: Period = 15m,  // the longest that a start or a stop sequence may take
@@ -29,7 +31,7 @@ data Options {
   hold: Period = 30m,  // the longest that one demand reading stands
 }
 
-Options is cli.Cli { logs as "EVENTS" }
+Options is cli.Cli { logs as "EVENTS", reserve as "--reserve PERCENT" }
 
 type Failure = bad_input(Text) | read_failed(Text) | write_failed(Text)
 
@@ -56,6 +58,7 @@ fn run(options: Options) {
     sequence_limit: options.sequence_limit,
     swap_window: options.swap_window,
     recovery: options.recovery,
+    reserve: options.reserve,
   }
 
   reviewed = review.of(equipment, log, recorded, settings, capacities)
