@@ -2,6 +2,7 @@
 import random
 import ./days { Day, Row, Story, TrueAttempt, TrueRun, last_minute, minute_of, names }
 import ./fixtures { at }
+import ./reserve { Percent }
 import ./review { Review }
 import ./verdicts { Judgment }
 
@@ -134,6 +135,27 @@ test "lost rows never make a start look unnecessary, or needed" (seed: u64) {
       expect not is_short
       left_out.append(runs)
     }
+  }
+}
+
+test "lost rows never make a start look as if it kept the reserve, or as if it didn't" (
+  seed: u64,
+  percent: Percent,
+) {
+  story = days.story(seed)
+  day = with_lost_rows(story, seed)
+  before = day.reviewed()
+  var left_out = List<TrueRun>()
+  for index, judgment in reverse day.reviewed(percent).judgments {
+    if before.judgments[index].verdict is not :unnecessary { continue }
+    runs = real_runs(story, before, judgment)
+    left_out.append(runs)
+    is_lacking = runs[0].minutes().any(minute => {
+      story.day.demand_at(minute) is some(tons)
+        and (100 + percent) * tons > 100 * story.capacity(minute, left_out)
+    })
+
+    if judgment.verdict is not :undecided { expect (judgment.verdict is :reserve) == is_lacking }
   }
 }
 

@@ -1,3 +1,4 @@
+import ./days { Story, TrueRun, minute_of }
 import ./entries { Entry }
 import ./fixtures { figures, log, readings, small_plant }
 import ./review
@@ -86,4 +87,81 @@ test "a lack that no gap could explain decides a start, and is its evidence" {
     == lacked("10:00:00: demand 1900 TR, reserve 190 TR, capacity 1950 TR (rated 2000 TR)")
   expect first_start("{long_run}; 12:00 C-C stop", "08:00 950", "08:00 C 44")
     == lacked("09:00:00: demand 950 TR, reserve 95 TR, capacity 1044 TR (rated 2000 TR)")
+}
+
+// The demand is lowered so that more starts are covered, and more figures are blank.
+fn story_with_figures(seed: u64) -> Story {
+  var story = days.story(seed)
+  story.day.demand = story.day.demand.map(((minute, tons)) => (minute, tons / 2))
+  story.day.add_figures(seed)
+  for edit figure in story.day.figures {
+    if figure.minute % 3 == 0 { figure.tons = none }
+  }
+
+  story
+}
+
+// Returns the demand and its reserve.
+fn model_wanted(story: Story, minute: Int, percent: Int) -> (Int, Int) {
+  tons = story.day.demand_at(minute) else panic("a story has all its readings")
+  (tons, (tons * percent + 99) / 100)
+}
+
+// The verdicts without a reserve are taken as given, since trips.tests checks those.
+test "a whole day's reserve starts and their evidence are those of a minute-by-minute model" (
+  seed: u64,
+  percent: Percent,
+) {
+  story = story_with_figures(seed)
+  before = story.day.reviewed().judgments
+  after = story.day.reviewed(percent)
+  var left_out = List<TrueRun>()
+  for index, run in reverse story.starts() {
+    judgment = after.judgments[index]
+    expect after.unnecessary.has(judgment.start.id) == (judgment.verdict is :unnecessary)
+    if before[index].verdict is not :unnecessary {
+      expect judgment == before[index]
+      continue
+    }
+
+    left_out.push(run)
+    if first_lack(story, run, left_out, percent, is_hopeful: true) is some(minute) {
+      expect judgment.verdict == :reserve
+      :lacks_reserve(stretch, reserve) = judgment.finding else panic("a reserve start has a lack")
+      expect minute_of(stretch.span.from) == minute
+      expect (Int(reading(stretch)), Int(reserve)) == model_wanted(story, minute, percent)
+      expect stretch.possible == story.delivered(minute, left_out, is_hopeful: true)
+      expect stretch.possible_rated == story.capacity(minute, left_out)
+    } else if first_lack(story, run, left_out, percent, is_hopeful: false) is some(minute) {
+      expect judgment.verdict == :undecided
+      expect judgment.finding is :reserve_unknown(:no_figure(chiller, at))
+        and minute_of(at) == minute
+        and story.day.figure_at(chiller, minute) is none
+    } else {
+      expect judgment == before[index]
+    }
+  }
+}
+
+fn first_lack(
+  story: Story,
+  run: TrueRun,
+  left_out: [TrueRun],
+  percent: Int,
+  is_hopeful: Bool,
+) -> Int? {
+  for minute in run.minutes() {
+    (tons, reserve) = model_wanted(story, minute, percent)
+    if story.delivered(minute, left_out, is_hopeful) < tons + reserve { return minute }
+  }
+
+  none
+}
+
+test "the days with figures reach reserve starts, and blanks that hide one" {
+  judgments = List
+    .filled_by(60, seed => story_with_figures(u64(seed)))
+    .flat_map(story => story.day.reviewed(reserve: 100).judgments)
+  expect judgments.count(each => each.verdict is :reserve) >= 10
+  expect judgments.count(each => each.finding is :reserve_unknown(_)) >= 5
 }

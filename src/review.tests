@@ -2,6 +2,7 @@
 // minute. The model calls none of the program's code.
 import random
 import ./days { Day, Figure, Row, capacities, last_minute, minute_of, names }
+import ./entries
 import ./timeline
 
 const minutes = 240
@@ -69,8 +70,9 @@ fn Day.run_of(self, judgment: Judgment) -> ModelRun {
 
 fn ModelRun.end(self) -> Int { max(@until else (minutes + 1), @from + 1) }
 
-// Whether the demand is on record and met throughout `run`, with it and `others` left out.
-fn Day.is_covered(self, run: ModelRun, others: [ModelRun]) -> Bool {
+// Whether the demand is on record and met throughout `run`, with it and `others` left out, and with
+// `percent` of it to spare.
+fn Day.is_covered(self, run: ModelRun, others: [ModelRun], percent: Int = 0) -> Bool {
   for minute in run.from..run.end() {
     var capacity = 0
     for chiller in 0..4 {
@@ -82,7 +84,7 @@ fn Day.is_covered(self, run: ModelRun, others: [ModelRun]) -> Bool {
     }
 
     tons = @demand_at(minute) else return false
-    if tons > capacity { return false }
+    if (100 + percent) * tons > 100 * capacity { return false }
   }
 
   true
@@ -105,10 +107,34 @@ test "it would have coped on the real figures, with nothing from a blank" (
   expect_coped(day)
 }
 
-fn expect_coped(day: Day) {
-  unnecessary = day.unnecessary_runs(day.reviewed())
+test "it would have had its reserve as well" (seed: u64, is_tidy: Bool, percent: Percent) {
+  var day = random_day(seed, is_tidy)
+  if each(false, true) { day.add_figures(seed) }
+  expect_coped(day, percent)
+}
+
+fn expect_coped(day: Day, percent: Percent = 0) {
+  unnecessary = day.unnecessary_runs(day.reviewed(percent))
   for run in unnecessary {
-    expect run.until is not none and day.is_covered(run, unnecessary)
+    expect run.until is not none and day.is_covered(run, unnecessary, percent)
+  }
+}
+
+test "the reserve changes no line but those of starts that would be unnecessary" (
+  seed: u64,
+  is_tidy: Bool,
+  percent: Percent,
+) {
+  var day = random_day(seed, is_tidy)
+  if each(false, true) { day.add_figures(seed) }
+  before = entries.of(day.reviewed(), 1h)
+  after = entries.of(day.reviewed(percent), 1h)
+  expect after.size == before.size
+  for index, entry in after {
+    if entry == before[index] { continue }
+    expect before[index].topic is :start(:unnecessary, _, _)
+    expect entry.topic is :start(:reserve | :undecided, _, false)
+    expect entry.headline.cut(',').1 == before[index].headline.cut(',').1
   }
 }
 
