@@ -140,6 +140,18 @@ pub proof fn Fleet.no_less_rated(self, a: Set<RunId>, b: Set<RunId>, at: Moment)
   claim @rating(:sure, a, at) <= @rating(:sure, b, at)
 }
 
+// So do the figures.
+pub proof fn Fleet.no_less_capacity(self, a: Set<RunId>, b: Set<RunId>, at: Moment) {
+  require every chiller, machine in @machines {
+    every run, each in machine.runs {
+      id = RunId { chiller, run }
+      if b.has(id) and each.span.has(at) { a.has(id) }
+    }
+  }
+
+  claim @capacity(:sure, a, at) <= @capacity(:sure, b, at)
+}
+
 // Whether a chiller is running, and a time until which that stays the same.
 data Status { is_running: Bool, until: Moment }
 

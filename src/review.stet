@@ -8,7 +8,7 @@ import ./fleet { Fleet, Machine, RunId }
 import ./lost_trips
 import ./plant { Chiller, Plant }
 import ./pumps
-import ./reserve { Percent }
+import ./reserve { Percent, had_reserve }
 import ./runs { Activity, Run, doubt_failure }
 import ./shutdowns { Shutdown }
 import ./spans { Span }
@@ -58,6 +58,22 @@ pub fn of(
   capacities: List<Capacity>? = none,
 ) -> Review {
   require not log.is_empty()
+
+  // The plant would have had its reserve without all of its unnecessary runs. For a reserve of 0,
+  // `conclude` says so.
+  claim every judgment in result.judgments {
+    if settings.reserve > 0 and judgment.verdict is :unnecessary {
+      id = judgment.start.id
+      result.unnecessary.has(id)
+        and had_reserve(
+          id,
+          settings.reserve,
+          fleet_of(result.histories),
+          demand,
+          result.unnecessary,
+        )
+    }
+  }
 
   merged = events.merge(log)
   period = Span { from: merged[0].at, until: merged[merged.size - 1].at }

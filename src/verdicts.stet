@@ -94,7 +94,7 @@ pub spec fn Judgment.allows_for(self, lost_trips: LostTrips) -> Bool {
     or every closing in lost_trips.closings { not lost_trips.is_near(closing, @start.began) }
 }
 
-spec fn is_dismissed(id: RunId, judgments: [Judgment]) -> Bool {
+pub spec fn is_dismissed(id: RunId, judgments: [Judgment]) -> Bool {
   any judgment in judgments { judgment.verdict is :unnecessary and judgment.start.id == id }
 }
 
