@@ -95,7 +95,6 @@ pub fn allow_for(given: [Judgment], percent: Percent, fleet: Fleet, demand: Dema
 
   var judgments = copy given, left_out = Set<RunId>(), unnecessary = Set<RunId>()
   for index, judgment in reverse given {
-    invariant judgments.size == given.size
     invariant every other in 0..index { judgments[other] == given[other] }
     invariant every other, each in judgments {
       follows_from(each, given, other, percent, fleet, demand)
@@ -103,6 +102,8 @@ pub fn allow_for(given: [Judgment], percent: Percent, fleet: Fleet, demand: Dema
 
     invariant every id: RunId { left_out.has(id) == is_dismissed(id, given[index..]) }
     invariant every id: RunId { unnecessary.has(id) == is_dismissed(id, judgments[index..]) }
+
+    // Leaving out an earlier run never takes away the reserve of one that has stayed unnecessary.
     invariant every id in unnecessary {
       left_out.has(id) and had_reserve(id, percent, fleet, demand, unnecessary)
     }
