@@ -31,6 +31,13 @@ function event(m, tag, word) { print at(m) "," tag "," word > "events.csv" }'
 days=$(grep -cx 'Compressor starts: 30 (10 needed, 20 unnecessary)' out)
 [ "$days" = 365 ] || { echo "only $days days have the expected summary"; exit 1; }
 
+# Outside those hours, the base chillers have just over 4% to spare.
+timeout 30 "$PROGRAM" --plant plant.csv --demand demand.csv --reserve 4 events.csv > reserved
+cmp -s out reserved || { echo "a reserve that was always there changed the timeline"; exit 1; }
+timeout 30 "$PROGRAM" --plant plant.csv --demand demand.csv --reserve 5 events.csv > out
+days=$(grep -cx 'Compressor starts: 30 (10 needed, 20 reserve)' out)
+[ "$days" = 365 ] || { echo "only $days days have 20 reserve starts"; exit 1; }
+
 # A trip on the first day that is never made up, so that every later start has to consider it.
 printf 'time,equipment,event\n2026-01-01 00:00:30,C1,trip\n' > trip.csv
 timeout 30 "$PROGRAM" --plant plant.csv --demand demand.csv events.csv trip.csv > out
