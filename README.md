@@ -50,6 +50,17 @@ CH-2 is fouled and CH-1 was limited by hand that morning, so the short run was n
     Failed starts: 1
     Trips while running: 1
 
+A plant may add a chiller before the others reach full load, on purpose. To allow for that, give the share of the demand that it keeps in hand as `--reserve PERCENT`, a whole number from 0 (the default) to 100. With `--reserve 35` in the first command, the short run kept that reserve:
+
+    08:10:00  CH-3  start: reserve, short run of 31m
+                      requested, EV-3 open 08:10:40, CV-3 open 08:10:55, P-3 on 08:11:30,
+                      compressor on 08:14:00
+                      the others lacked the reserve at 08:30:00: demand 3800 TR, reserve 1330 TR,
+                      capacity 5000 TR
+
+    Compressor starts: 5 (2 needed, 1 reserve, 1 replacement, 1 swap)
+    Short runs that the others could have covered: 0
+
 It exits with 1 for a mistake in the data, 2 for a wrong option or a file that can't be read, 3 if the output can't be written, and 141 if its pipe is closed.
 
 ## Input
@@ -77,12 +88,15 @@ An attempt begins with a start request, a valve opening or the compressor itself
 | Verdict | Meaning |
 |-|-|
 | replacement | It made up for a tripped chiller, or it was only needed while a tripped chiller's capacity was missing. A trip stays open until it is made up, its chiller is back, or the plant has done without it for `--recovery` (1h). |
-| unnecessary | The other running chillers had enough capacity throughout its run. The run is called short up to `--short` (1h). |
+| unnecessary | The other running chillers had enough capacity throughout its run, and the reserve as well. The run is called short up to `--short` (1h). |
+| reserve | They could have met the demand throughout, but at some moment had less than the demand plus the reserve. The evidence gives the first such moment, and the chart draws the run as running. |
 | swap | Another chiller was stopped within `--swap-window` (15m) of it. |
 | needed | At some moment the demand was more than the others could meet. Only this is added demand. |
 | undecided | The records can't settle it, or the run isn't over. That includes a start that would be needed, but may have replaced a trip whose row was lost. The timeline says why. |
 
 With `--capacity`, a needed start is also **put down to derating** if its run has ended, and the others could have covered all of it at their ratings. Its headline names the chiller that was the most TR below its rating at the moment of the evidence. Of two runs that could each have been covered by the other, only the later is put down to derating.
+
+The **reserve** at a moment is `--reserve` percent of the demand, rounded up to a whole TR, and exactly that much is enough. It only changes starts that would be unnecessary without it, and those runs are still left out when an earlier start is judged. So it plays no part in trips, swaps or derating. If a blank figure, or a run that the logs leave in doubt, hides whether the others had the reserve, the start is undecided, even if it took over from a stopped chiller.
 
 NOTES.md has the finer rules, and the questions that the spec leaves open.
 
@@ -106,7 +120,7 @@ Proved, for every input, about a chiller's events:
 - A chiller counts as cover only from a row that shows its compressor on. It never counts past a later stop, trip, second start or closed valve, a stop request with no stop within `--sequence-limit`, or a valve that opens more than that long into the run.
 - A trip row of a compressor that is logged on always ends a run as a trip. Only a trip row of one that isn't logged on is taken for an alarm.
 
-Proved, for any runs, attempts, readings and figures:
+Proved, for any runs, attempts, readings and figures, before the reserve is allowed for:
 - A chiller never counts as cover for more than its figure at that moment, nor for anything while that is blank. Wherever this list sets the running chillers beside the demand, it goes by that moment's figures. A blank counts as the rating toward a shortfall.
 - Each run with a logged start gets a verdict, and nothing else does.
 - A start is called unnecessary only if its run has ended, and at every moment of it there is a demand reading that the other running chillers could meet. That holds with all the unnecessary runs left out together. Every start that is covered in this way, with the later unnecessary runs left out, is called unnecessary unless it was matched to a trip.
@@ -115,6 +129,11 @@ Proved, for any runs, attempts, readings and figures:
 - A start is only matched to trips that came before its attempt began, and whose chillers weren't yet back.
 - A start is called needed only if a reading during its own run is above the capacity of all the others that may have been running, apart from later unnecessary runs, plus what was still missing for trips. That is what trips took away from the chillers that were still out, or what hadn't been replaced, whichever is less. The demand, capacity and ratings in that evidence are those of that moment.
 - Only a needed start whose run has ended is put down to derating. At their ratings, the other chillers known to be running could have met a demand reading at every moment of those runs, with all of them left out together.
+
+Proved, about allowing for the reserve:
+- A start stays unnecessary only if, at every moment of its run, the others known to be running could have met a demand reading and its reserve. That holds with all the runs that stay unnecessary left out together.
+- Only an unnecessary start gets another verdict or other evidence, and none becomes needed or a swap. One that stays unnecessary keeps its evidence.
+- A start becomes reserve only if, while its own run is known to be on, all the others that may have been running had less than the demand plus the reserve, with a blank counted as the rating. It becomes undecided only if they aren't known to have had the reserve throughout. Both leave out the later runs that are unnecessary without a reserve. The demand, reserve, capacity and ratings in a reserve start's evidence are those of its moment.
 
 Only tested:
 - Reading the files, printing, stop sequences, that the order of rows makes no difference, and the order of rows with the same time.
@@ -125,8 +144,10 @@ Only tested:
 - That a replacement makes up all of its figure that it can, and that a chiller which is back with a lower figure leaves none of its own trip missing.
 - That every start that should be put down to derating is, which chiller is the worst, and which blank is named. Derating is worked out after the verdicts, and so changes none.
 - That figures which only repeat the ratings change nothing but the summary's line on derating.
+- That every start that should be reserve is, and isn't undecided, that its evidence gives the first such moment, and which gap is named.
+- That a reserve of 0 leaves the timeline as it was, and that a larger one changes no entry but those of starts that would be unnecessary. The reserve is allowed for last, and not at all if it is 0.
 - That no start is called needed on a day whose demand never rose, and on which only trips took away the chillers that were meeting it.
 
-The tests compare every verdict of random days, with and without figures, with a minute-by-minute model, drop rows from those days and compare the result with what really happened, and check stalls, slow valves, alarms, lost trips and derating against models too. They also run a year of a 20-chiller plant, which takes a second or two at most, even with figures for every quarter of an hour. That readings, figures and trips are in order, that no figure is above its rating, and that a chiller's runs don't overlap, is checked on every run.
+The tests compare every verdict of random days, with and without figures, with a minute-by-minute model, drop rows from those days and compare the result with what really happened, and check stalls, slow valves, alarms, lost trips, derating and the reserve against models too. They also run a year of a 20-chiller plant, which takes a second or two at most, even with figures for every quarter of an hour. That readings, figures and trips are in order, that no figure is above its rating, and that a chiller's runs don't overlap, is checked on every run.
 
 Some lost rows leave what looks like the whole log of another day, and nothing catches those. A run may lose both its start and its stop, or its start alone if it trips within twice `--sequence-limit` of its attempt beginning. A stop sequence may be lost whole with no later sign of a start but a request, or the next attempt's trip or stop may pass for the stop that was lost. If the next run starts and ends at one logged time, it may pass for a restart. A run that has lost its whole attempt can be missed if it ends within `--sequence-limit` of the sequence before.

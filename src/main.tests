@@ -204,6 +204,20 @@ test "with its figures, the sample day has the lines that README.md shows" with 
   })
 }
 
+test "with a reserve, the sample day has the lines that README.md shows" with scenarios {
+  with_tool(() => {
+    for (name, contents) in sample { write_file(name, contents) }
+    files = "--plant plant.csv --demand demand.csv chillers.csv valves.csv pumps.csv"
+    timeline = run_command("{files} --reserve 35").stdout
+    expect timeline.contains("CH-3  start: reserve, short run of 31m")
+    expect timeline.contains("lacked the reserve at 08:30:00: demand 3800 TR, reserve 1330 TR,\n")
+    expect timeline.lines().last_items(4)[..2] == [
+      "Compressor starts: 5 (2 needed, 1 reserve, 1 replacement, 1 swap)",
+      "Short runs that the others could have covered: 0",
+    ]
+  })
+}
+
 // Changes one byte of one input, or cuts that input off there.
 test "damaged input is reviewed or refused, and never crashes" (
   file: u8,
