@@ -1,0 +1,65 @@
+# Reviews
+
+## 2027-01-07, of 8b1be34
+
+### What was tried
+- 20,000 random plants with figures, blanks and a reserve. Half had arbitrary rows, many with tied times, and half were checked against a separate minute-by-minute model of unnecessary, reserve and needed. None panicked or differed from the model. Shuffling and repeating rows changed nothing, and the reserve changed only unnecessary starts.
+- The edges of `--reserve` and of the durations, time formats, odd and damaged CSV, and a full disk. Nothing was wrong.
+- Most of the gaps that README.md and NOTES.md name, and years of 20 chillers with up to 10 million figures.
+
+No wrong verdict was found on complete logs, beyond the choices listed for the owner. Rows below are on 2026-07-14.
+
+### Bugs, worst first
+**1. A failed restart is blamed on valves that were open, if the chiller was running when the logs began.** With sample/plant.csv and sample/demand.csv:
+
+    time,equipment,event
+    2026-07-14 00:00,COMP-1,running
+    2026-07-14 00:00,P-1,running
+    2026-07-14 10:00,COMP-1,trip
+    2026-07-14 10:20,CH-1,start
+    2026-07-14 10:24,COMP-1,trip
+
+- *Right answer:* it stalled at the compressor, or at least isn't blamed on the valves. CH-1 ran for ten hours through them, and they never closed. No row is missing: README.md asks for opening rows for running compressors and pumps and for shut valves, but none for open valves, and the sample's CH-1 has none. With an `open` row at 00:00, the same day stalls at the compressor. Showing where starts stalled is one of SPEC.md's two results, and this sends the engineer to the wrong equipment.
+- *It printed:* `FAILED START, stalled at the valves: EV-1 didn't open, CV-1 didn't open`, straight under the trip's `EV-1 not seen closing, CV-1 not seen closing`.
+
+**2. A year takes minutes if the chillers' figures aren't logged in the same second.** Take 20 chillers of 2500 TR with no valves or pumps, numbered n = 0 to 19. On each day of 2026, chiller n starts at 01:00 plus 10n minutes, and stops at 23:00 less 10n minutes. The demand is 30000 TR, read every 5 minutes. Each chiller's figures cycle from 2394 to 2400 TR, and are logged either together or n seconds late, as when they are polled in turn.
+
+| A figure every | Rows | Together | n seconds late |
+|-|-|-|-|
+| 15 minutes | 0.7 million | 2.7 s | 30 s |
+| 5 minutes | 2.1 million | 7.7 s | 97 s |
+| minute | 10.5 million | 46 s | 8 min 55 s |
+
+- *Right answer:* about the same time in both columns, since there are just as many rows, and nothing asks for their times to agree. Without `--capacity` the year takes 0.3 s.
+- *It did:* as in the table. `--day` doesn't help (29 s for the first row).
+
+**3. A restart shows a failed start that never happened, if a valve closes at the time of the request.** The plant is `A,1000,VA,,CA`, with a demand of 800 TR at 00:00 and `--hold 24h`. The log, kept to the minute, is `08:00 VA open`, `08:01 CA start`, `10:00 CA trip`, `10:00 VA close`, `10:00 A start`, `10:01 VA open`, `10:03 CA start`.
+
+- *Right answer:* a trip, and one requested restart at 10:00 that worked. NOTES.md says that at one time "a valve … that was already on goes off first, so a trip and … a start request at one time are a restart". That is what it prints if the valve reopens at 10:00, or if the rows have seconds. Another line of NOTES.md, about alarms, makes a closing at an attempt's beginning part of that attempt, so the two lines need reconciling too.
+- *It printed:* `FAILED START, stalled at the compressor: it didn't start` at 10:00, and then a start with no request at 10:01. The one closing is listed both under the trip and as the cause of the failure.
+
+### For the owner to decide
+Each of these was seen. They follow README.md or NOTES.md, or fall between their rules, but could mislead an engineer. Chillers are of 1000 TR unless it says otherwise.
+
+*A start is called unnecessary, though the cover may not have been cooling:*
+- A's only pump trips at 09:00, and its compressor logs nothing. B runs from 09:05 to 09:45 for 800 TR, and is UNNECESSARY. So it is if A's valve was last logged closed before A started. Nothing in the timeline points to either.
+- A's whole stop sequence is lost, and its next attempt trips. It counts as cover all the while, with no gap shown.
+- A demand file that is cut short inside its last number, as from `1800` to `18`, is read as it stands. That turned a needed start into an UNNECESSARY one.
+
+*A start is counted as added demand, though the demand never rose or others may have met it:*
+- At a flat 800 TR, A starts at 10:00 and B at 10:05, and C stops at 10:10 and A at 10:30. A is UNNECESSARY and yet takes the swap with C. B, which really took over, is needed.
+- A (2000 TR) logs a figure of 100 two seconds before it trips, at a flat 1800 TR. The trip takes away only 100 TR, so the second of the two chillers that replace it is needed. That goes against the spirit of rule 3.
+- B is requested at 09:00, its valve opens, and its compressor's start is lost. It is requested again at 12:00, and stops at 15:00. It is only taken to have maybe run from 12:00, so 09:00 is a FAILED START and C's start at 10:00 is needed. With no later row for B, the answers are the same and no gap is shown.
+- A chiller with no rows is off, with no warning. If its rows were left out, the next start is needed against "capacity 0 TR".
+- A run that has lost all but its trip is an alarm, and its replacement is needed.
+
+*A start is called a replacement, and so escapes being judged:*
+- With hourly readings and the default `--hold` of 30m, no trip is ever written off. Six days after one, two 20-minute runs at 500 TR both "took over" from it, and aren't among the short runs. The gaps in the demand decide that, and aren't mentioned (see rule 5).
+- A replacement whose figure is still 0 when it comes on, and 1000 a minute later, makes up nothing. A later start for a real rise in demand is then a replacement too.
+- An alarm 14 minutes after a requested, complete stop makes it a TRIP, and a spare run 50 minutes after the stop its replacement.
+
+*A failed start is misplaced or hidden:*
+- A `running` row that repeats a pump's state during an attempt, as at the top of each day's export, is printed as that pump coming on. That moves the stall from the pumps to the compressor. So does sharing the running pump with a chiller whose bank only overlaps.
+- A retry with no logged request, whose compressor trips, shows only as "opened late" on the first failure. Its trip appears nowhere.
+
+*The reserve:* a swap that is UNNECESSARY without `--reserve` is undecided with it, if another chiller's blank hides the reserve. The ticket doesn't provide for that, and it is the first open question in NOTES.md.
