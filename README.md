@@ -114,29 +114,39 @@ These four rules are simple on purpose, and each can be wrong.
 No rule catches **a lost start whose run outlasts the logs,** since no stop shows that there was a run. Its attempt reads as a failed start that timed out, and the chiller is taken to be off, so another start can be called needed when it wasn't. A `running` row for that compressor shows the gap.
 
 ## What is proved, and what is tested
-Proved, for every input, about a chiller's events:
+The proofs hold for every input.
+
+Proved, about a chiller's events:
 - Merging the logs loses no row and invents none. Picking out a chiller's events loses none but a `running` row at the very time of a compressor start.
 - Each compressor start among them belongs to exactly one attempt, and no attempt invents one.
 - A chiller counts as cover only from a row that shows its compressor on. It never counts past a later stop, trip, second start or closed valve, a stop request with no stop within `--sequence-limit`, or a valve that opens more than that long into the run.
 - A trip row of a compressor that is logged on always ends a run as a trip. Only a trip row of one that isn't logged on is taken for an alarm.
 
-Proved, for any runs, attempts, readings and figures, before the reserve is allowed for:
-- A chiller never counts as cover for more than its figure at that moment, nor for anything while that is blank. Wherever this list sets the running chillers beside the demand, it goes by that moment's figures. A blank counts as the rating toward a shortfall.
+Proved, about the verdicts before the reserve is allowed for. "The others" are the other chillers at that moment's figures, without any later run that is unnecessary.
 - Each run with a logged start gets a verdict, and nothing else does.
-- A start is called unnecessary only if its run has ended, and at every moment of it there is a demand reading that the other running chillers could meet. That holds with all the unnecessary runs left out together. Every start that is covered in this way, with the later unnecessary runs left out, is called unnecessary unless it was matched to a trip.
-- No start is called needed if its attempt began while a trip was open. Each earlier trip had been made up in full by replacements whose attempts began no later, or its chiller was back, or the plant had carried its demand for `--recovery` with no attempt under way. A trip takes away the figure from just before it, or the rating if that is blank or 0. No start makes up more than the figure with which it came on, and one that may soon have been stopped makes up nothing, unless it tripped. A chiller is back once it is on in a run that trips, or is known to last for `--recovery` or to the end of the logs.
-- No start is called needed if its attempt began from `--sequence-limit` before a closing that was found to be a possible trip until `--recovery` after it. Such a closing only changes a start that would have been needed. Finding those closings is only tested.
+- A chiller never counts as cover for more than its figure at that moment, nor for anything while that is blank.
+- A start is called unnecessary only if its run has ended, and every moment of it has a demand reading that the others known to be running could meet. That still holds with all the unnecessary runs left out together.
+- Every start that is covered in this way is called unnecessary, unless it was matched to a trip.
+- A start is called needed only if, at some moment of its run, the demand was more than all the others that may have been running could meet, even with the capacity that was missing for trips. A blank counts as the rating here. The demand, capacity and ratings in its evidence are those of that moment.
+- No start is called needed if its attempt began while a trip was open.
+- No start is called needed if its attempt began from `--sequence-limit` before a possible lost trip until `--recovery` after it. No other verdict changes for that. Finding those lost trips is only tested.
 - A start is only matched to trips that came before its attempt began, and whose chillers weren't yet back.
-- A start is called needed only if a reading during its own run is above the capacity of all the others that may have been running, apart from later unnecessary runs, plus what was still missing for trips. That is what trips took away from the chillers that were still out, or what hadn't been replaced, whichever is less. The demand, capacity and ratings in that evidence are those of that moment.
-- Only a needed start whose run has ended is put down to derating. At their ratings, the other chillers known to be running could have met a demand reading at every moment of those runs, with all of them left out together.
+- Only a needed start whose run has ended is put down to derating. At their ratings, the chillers known to be running could have met the demand throughout those runs, with all of them left out together.
 
-Proved, about allowing for the reserve:
-- A start stays unnecessary only if, at every moment of its run, the others known to be running could have met a demand reading and its reserve. That holds with all the runs that stay unnecessary left out together.
+In those rules:
+- A trip is *open* until it is made up in full, its chiller is back, or the plant has carried its demand for `--recovery` with no attempt under way.
+- A trip takes away the figure from just before it, or the rating if that is blank or 0. A replacement *makes up* no more than the figure with which it came on, and counts from when its attempt began.
+- A replacement only makes anything up, and a tripped chiller is only *back*, in a run that trips, or that is known to last for `--recovery` or to the end of the logs.
+- The capacity that is *missing* for trips is what they took from the chillers that are still out, or what hasn't been replaced yet, whichever is less.
+
+Proved, about the reserve:
+- A start stays unnecessary only if the others known to be running could have met the demand and the reserve at every moment of its run. That still holds with all such runs left out together.
 - Only an unnecessary start gets another verdict or other evidence, and none becomes needed or a swap. One that stays unnecessary keeps its evidence.
-- A start becomes reserve only if, while its own run is known to be on, all the others that may have been running had less than the demand plus the reserve, with a blank counted as the rating. It becomes undecided only if they aren't known to have had the reserve throughout. Both leave out the later runs that are unnecessary without a reserve. The demand, reserve, capacity and ratings in a reserve start's evidence are those of its moment.
+- A start only stops being unnecessary if the others aren't known to have had the reserve throughout. Whether it is then called reserve or undecided is only tested.
+- Where the evidence says that the others lacked the reserve, they did, even counting all that may have been running, and a blank as the rating. Its numbers are those of the moment that it names, when the run is known to have been on.
 
 Only tested:
-- Reading the files, printing, stop sequences, that the order of rows makes no difference, and the order of rows with the same time.
+- Reading the files and options, passing them to the proved steps, printing, stop sequences, that the order of rows makes no difference, and the order of rows with the same time.
 - Where an attempt begins and ends, where a failed one stalled, and which valves were late. The count of spare pumps and the late valves are worked out after the verdicts, and so change none.
 - That the valves show a chiller off at each alarm, and that an alarm changes nothing else in the timeline, so that it makes no start a replacement.
 - That each compressor start opens one run, when a chiller may have been running unlogged, and how long before a sign of a lost stop the doubt begins.
@@ -144,10 +154,12 @@ Only tested:
 - That a replacement makes up all of its figure that it can, and that a chiller which is back with a lower figure leaves none of its own trip missing.
 - That every start that should be put down to derating is, which chiller is the worst, and which blank is named. Derating is worked out after the verdicts, and so changes none.
 - That figures which only repeat the ratings change nothing but the summary's line on derating.
-- That every start that should be reserve is, and isn't undecided, that its evidence gives the first such moment, and which gap is named.
+- That a reserve start's evidence gives the first moment without the reserve, and which gap an undecided one names.
 - That a reserve of 0 leaves the timeline as it was, and that a larger one changes no entry but those of starts that would be unnecessary. The reserve is allowed for last, and not at all if it is 0.
 - That no start is called needed on a day whose demand never rose, and on which only trips took away the chillers that were meeting it.
 
-The tests compare every verdict of random days, with and without figures, with a minute-by-minute model, drop rows from those days and compare the result with what really happened, and check stalls, slow valves, alarms, lost trips, derating and the reserve against models too. They also run a year of a 20-chiller plant, which takes a second or two at most, even with figures for every quarter of an hour. That readings, figures and trips are in order, that no figure is above its rating, and that a chiller's runs don't overlap, is checked on every run.
+The tests compare every verdict of random days, with and without figures, with a minute-by-minute model, drop rows from those days and compare the result with what really happened, and check stalls, slow valves, alarms, lost trips, derating and the reserve against models too. They also run a year of a 20-chiller plant, with figures for every quarter of an hour. That takes seconds, but over ten times as long if the chillers' figures have different times (see REVIEWS.md).
+
+That readings, figures and trips are in order, that no figure is above its rating, and that a chiller's runs don't overlap, is checked on every run.
 
 Some lost rows leave what looks like the whole log of another day, and nothing catches those. A run may lose both its start and its stop, or its start alone if it trips within twice `--sequence-limit` of its attempt beginning. A stop sequence may be lost whole with no later sign of a start but a request, or the next attempt's trip or stop may pass for the stop that was lost. If the next run starts and ends at one logged time, it may pass for a restart. A run that has lost its whole attempt can be missed if it ends within `--sequence-limit` of the sequence before.
