@@ -139,7 +139,7 @@ In those rules:
 - A replacement only makes anything up, and a tripped chiller is only *back*, in a run that trips, or that is known to last for `--recovery` or to the end of the logs.
 - The capacity that is *missing* for trips is what they took from the chillers that are still out, or what hasn't been replaced yet, whichever is less.
 
-Proved, about the reserve:
+Proved, about the reserve. "The others" still leave out every later run that is unnecessary with a reserve of 0.
 - A start stays unnecessary only if the others known to be running could have met the demand and the reserve at every moment of its run. That still holds with all such runs left out together.
 - Only an unnecessary start gets another verdict or other evidence, and none becomes needed or a swap. One that stays unnecessary keeps its evidence.
 - A start only stops being unnecessary if the others aren't known to have had the reserve throughout. Whether it is then called reserve or undecided is only tested.
