@@ -63,3 +63,60 @@ Each of these was seen. They follow README.md or NOTES.md, or fall between their
 - A retry with no logged request, whose compressor trips, shows only as "opened late" on the first failure. Its trip appears nowhere.
 
 *The reserve:* a swap that is UNNECESSARY without `--reserve` is undecided with it, if another chiller's blank hides the reserve. The ticket doesn't provide for that, and it is the first open question in NOTES.md.
+
+## 2027-01-07, a second review, of c39c3a3
+
+The code is the same as above, so those bugs stand, and aren't repeated here.
+
+### What was tried
+This review looked at sequences that overlap, at several trips and swaps in one day, and at the printed timeline.
+
+- 10,000 simulated plants with complete logs that run past midnight, each logged to the second and again to the minute. Every printed start, stall, stop and trip matched what really happened, apart from the order in bug 4. Their sequences never overlap, so overlaps were tried by hand (bugs 1 and 2).
+- 9,000 days of flat demand, with trips, planned swaps or both. Only days with both had a needed start (81 of 3,000, see the first item for the owner).
+- The same log twice, a demand file from a pipe, stray quotes and commas, more time formats, a repeated option, and exports that each have their own opening rows.
+- 20 chillers with a tenth of their runs tripping. Ten years took 16 s with hourly readings and 27 s with one a minute, and a year with one every 5 seconds took 12 s.
+
+Below, chillers are of 1000 TR with no valves or pumps unless it says otherwise, and `CA` is the compressor of A. Rows are on 2026-07-14, with `--hold 24h`. No row is missing from any bug's log.
+
+### Bugs, worst first
+**1. A restart that is requested between a trip and its compressor's stop invents a run, which changes another start's verdict.** The demand is 800 TR at 00:00 and 1500 TR at 10:10. The log is `08:00 CA start`, `10:00:00 A trip`, `10:00:20 A start`, `10:00:30 CA stop`, `10:05 CA start`, `10:10 CB start`, `12:00 CB stop`, `13:00 CA stop`.
+
+- *Right answer:* one trip, A's restart as its replacement, and B needed, since the demand rose. NOTES.md says that further stops within `--sequence-limit` of a trip "are part of it". That is what it prints if the request is at 10:00:40.
+- *It printed:* `gap in the logs: no start, so it may have run since 10:00:20` and a `stop` for A. B is then `start: swap, took over from A (stopped 10:00:30)`, so the added demand isn't counted.
+- It also hides a restart that fails. With `11:00 CB start` in place of the last four rows, it prints a second gap and `Failed starts: 0`, where the later request gives 1.
+
+**2. A start request between a stop request and its compressor's stop makes that stop "missing", and hides a failed start.** The demand is 800 TR. The log is `08:00 CA start`, `10:00:00 A stop`, `10:00:20 A start`, `10:00:30 CA stop`, `11:00 CB start`, as when an operator takes back a stop too late.
+
+- *Right answer:* an ordinary stop, and a failed start that timed out. NOTES.md only doubts a stop request "that its compressor's stop doesn't follow within `--sequence-limit`", and this one follows in 30 seconds. That is what it prints if the start request is at 10:00:40.
+- *It printed:* `gap in the logs: no stop after its stop request`, though the same timeline has `stop after 2h00m`, `requested 10:00:00`. The attempt is listed as another gap, with `Failed starts: 0`.
+- It can change a verdict hours earlier. Add a repeated request, `08:00:05 A start`, and a run of B from 08:30 to 09:00. That run is undecided, where the later request gives UNNECESSARY.
+
+**3. A needed start is put down to a trip that was replaced in full four hours earlier.** The demand is 800 TR at 00:00, 3800 TR at 12:00 and 800 TR at 18:00. `CA`, `CB` and `CC` are `running` at 00:00, and then come `01:00 CX start`, `02:00 CA trip`, `04:00 CB trip`, `04:05 CA start`, `06:00 CB start`, `08:00 CC trip`, `08:05 CD start`, `20:00 CX stop`.
+
+- *Right answer:* X is needed. At 12:00, A and B are back and D has replaced C, so the others have the same 3000 TR as before any trip. By NOTES.md a trip's capacity is missing "until its replacement's compressor comes on", and not while its chiller runs again. X is needed if either the four rows from 02:00 to 06:00 or the two from 08:00 are left out. README.md's "whichever is less" can be read to allow this, so that line may need to change too.
+- *It printed:* `start: replacement, stood in for C (tripped 08:00:00)` and `the others only fell short because of a trip, at 12:00:00`, though it also says that D took over from C at 08:05.
+
+**4. A run that begins and ends at one logged time is listed backwards.** This is minor. The log is `10:00 CA start`, `10:00 CA trip`. It turned up in 20 of the simulated logs that were kept to the minute.
+
+- *Right answer:* the start and then the trip. NOTES.md takes starts before stops, and a trip that is followed by a start is how a restart is shown.
+- *It printed:* `TRIP after 0s` and then `start: needed`, so the last word on A is that it started.
+
+### For the owner to decide
+Each of these was seen, and follows README.md or NOTES.md or falls between their rules.
+
+*A start that made good a trip is counted as added demand, against the spirit of rule 3:*
+- **A planned swap takes the trip, and the real replacement is needed.** At a flat 1800 TR, A and D are running, and A trips at 09:58. B is requested at 10:00 to relieve D, which stops at 10:10. A is restarted at 10:30, and is needed. If B is requested at 09:57, they are a swap and a replacement.
+- **A standby is requested two seconds before the trip's row.** At 800 TR, B is requested at 09:59:58 and A trips at 10:00. C starts at 10:40 for a rise to 1500 TR. B is needed and C is the replacement, which is the wrong way round.
+
+*A failed start that never happened:*
+- A retry that is requested before the last sequence's valves have closed fails on that closing, "at the compressor", and the start that follows has no request. That is the first review's bug 3 without the tie. The sample's valves take three minutes to close.
+- So does a restart that is requested between a chiller's `trip` row and its compressor's own, 30 seconds apart. NOTES.md gives such a row both to the trip and to the attempt.
+- If each export begins with the `close` rows that README.md advises, one at midnight fails an attempt that was requested at 23:59:40. An `open` row there for a running chiller puts its whole run in doubt.
+
+*Others:*
+- A chiller that is stopped and started again five minutes later is needed, and so added demand, at a flat 800 TR.
+- A stop request that is taken back, with the compressor never stopping, leaves the rest of the run in doubt, even after a `running` row two days later.
+- A pump that trips two seconds before its compressor appears nowhere. The trip's entry can show another chiller's pump going off in its place.
+- `--capacity` given twice uses only the last file, with no warning. With an empty second file, the sample's needed run at 08:10 is UNNECESSARY again.
+- A plant file can name one bank twice, as in `P1|P2 P1|P2` for a chiller that needs both pumps. One pump then does for both, and the stall is put at the compressor.
+- A stray `"` that begins a cell in an ignored column swallows the rows up to the next `"` that ends one. A compressor start went missing that way, with no warning.
