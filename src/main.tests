@@ -1122,3 +1122,79 @@ test "a reserve is a whole number from 0 to 100" with scenarios {
     }
   })
 }
+
+test "a restart that is requested before a tripped compressor stops invents no run" with scenarios {
+  log = """
+    08:00:00 CA start; 10:00:00 A trip; 10:00:20 A start; 10:00:30 CA stop; 10:05:00 CA start
+    10:10:00 CB start; 12:00:00 CB stop; 13:00:00 CA stop
+    """
+  expected = """
+    Tuesday 2026-07-14
+
+       00    02    04    06    08    10    12    14    16    18    20    22
+    A  ????????????????????????######!########?????????????????????????????????
+    B  ????????????????????????......######...?????????????????????????????????
+       . off  ? not known  # running  u unnecessary  x failed start  ! trip
+
+    08:00:00  A  start: needed
+                   compressor on 08:00:00
+                   the others fell short at 08:00:00: demand 800 TR, capacity 0 TR
+    10:00:00  A  TRIP after 2h00m
+    10:00:20  A  start: replacement, took over from A (tripped 10:00:00)
+                   requested, compressor on 10:05:00
+                   the others fell short at 10:05:00: demand 800 TR, capacity 0 TR
+    10:10:00  B  start: needed
+                   compressor on 10:10:00
+                   the others fell short at 10:10:00: demand 1500 TR, capacity 1000 TR
+    12:00:00  B  stop after 1h50m
+    13:00:00  A  stop after 2h55m
+
+    Compressor starts: 3 (2 needed, 1 replacement)
+    Short runs that the others could have covered: 0
+    Failed starts: 0
+    Trips while running: 1
+
+    """
+  chillers = "A,1000,,,CA\nB,1000,,,CB"
+  expect_timeline(chillers, log, "00:00 800; 10:10 1500; 12:00 800", expected)
+}
+
+test "a start request doesn't part a stop request from its stop" with scenarios {
+  log = """
+    08:00:00 CA start; 08:00:05 A start; 08:30:00 CB start; 09:00:00 CB stop; 10:00:00 A stop
+    10:00:20 A start; 10:00:30 CA stop; 11:00:00 CB start; 12:00:00 CB stop
+    """
+  expected = """
+    Tuesday 2026-07-14
+
+       00    02    04    06    08    10    12    14    16    18    20    22
+    A  ????????????????????????######x.....????????????????????????????????????
+    B  ????????????????????????.uu......###????????????????????????????????????
+       . off  ? not known  # running  u unnecessary  x failed start  ! trip
+
+    08:00:00  A  start: needed
+                   compressor on 08:00:00
+                   the others fell short at 08:00:00: demand 800 TR, capacity 0 TR
+    08:30:00  B  start: UNNECESSARY, short run of 30m
+                   compressor on 08:30:00
+                   the others had enough throughout, with least to spare at 08:30:00: demand 800 TR,
+                   capacity 1000 TR
+    09:00:00  B  stop after 30m
+    10:00:20  A  FAILED START, stalled at the compressor: it didn't start
+                   requested, timed out 10:15:20
+    10:00:30  A  stop after 2h00m
+                   requested 10:00:00
+    11:00:00  B  start: needed, short run of 1h00m
+                   compressor on 11:00:00
+                   the others fell short at 11:00:00: demand 800 TR, capacity 0 TR
+    12:00:00  B  stop after 1h00m
+
+    Compressor starts: 3 (2 needed, 1 unnecessary)
+    Short runs that the others could have covered: 1 (B 08:30:00)
+    Failed starts: 1
+    Trips while running: 0
+
+    """
+  chillers = "A,1000,,,CA\nB,1000,,,CB"
+  expect_timeline(chillers, log, "00:00 800", expected)
+}
