@@ -23,6 +23,7 @@ The owner has settled the earlier ones, which are now rules below. These, about 
 13. A start is only called unnecessary if the others had the reserve as well, throughout its run.
 14. `--reserve` changes nothing about a start that wouldn't be called unnecessary without it.
 15. With a reserve of 0, every timeline is as it is without the option.
+16. A compressor stop that follows its trip or stop request in time never shows as a gap.
 
 ## Other rules
 - The CSV layouts are our own, as README.md gives them, and not those of any plant's exports.
@@ -32,7 +33,7 @@ The owner has settled the earlier ones, which are now rules below. These, about 
 - A chiller at 0 still counts as running. One with a blank covers nothing, but may have delivered its rating.
 - Where the logs would be said to leave in doubt what was running, the evidence names a blank instead, if another chiller that is known to be running has one then. It names the first in the plant, and never one whose run is a later one that is left out as unnecessary.
 - Rows with the same time are taken with starts before stops, so a compressor that starts and trips in one second ends up off. That run is judged at its one instant.
-- But a compressor, a valve or a pump that was already on goes off first, so a trip and a start or a start request at one time are a restart. That doesn't apply to a chiller whose rows suggest that it had already stopped, or that had a start request or a valve opening in the last `--sequence-limit`.
+- But a compressor, a valve or a pump that was already on goes off first, so a trip and a start or a start request at one time are a restart. That doesn't apply to a chiller whose rows suggest that it had already stopped, or that had a start request or a valve opening in the last `--sequence-limit`. It does apply to a compressor's stop and start at one time, if its own last row shows it on, no valve has closed since, and it had a trip or a stop request in the last `--sequence-limit`.
 - A repeated start request, or one for a running chiller, doesn't begin another attempt. Nor does a valve's repeated opening. After any row of a stop sequence, either does. A start request alone doesn't mean that a running chiller's stop was lost, so it still counts as cover.
 - A valve that opens after a failed attempt begins another. That one isn't listed, marked or counted if the first was requested and lacked that valve, it opened within `--sequence-limit` after the failure, and the second fails too with no start request in it. The first one's steps then end with "opened late" for each lacking valve that opened in the second, in the plant's order.
 - An attempt is only "requested" if the request began it. If a valve began it and the request came later, a slow valve after it shows as a second failed start.
@@ -42,13 +43,14 @@ The owner has settled the earlier ones, which are now rules below. These, about 
 - But a start needs a pump of its own. A bank that is shown as "already on" only counts if all its pumps were running, or more of them than there were other chillers known to be running with the very same bank, in any order. They are counted when the attempt first had all its valves open, after that time's rows. Otherwise it stalled at the pumps, and the headline names those that weren't running then.
 - A pump that trips during an attempt stalls it at the pumps, unless a pump of that bank then starts or the compressor starts anyway. That holds for another chiller's pump in the same bank, even while a different one runs.
 - A trip that is logged within `--sequence-limit` after a compressor's stop makes that stop a trip. One that soon after a failed attempt is part of that attempt, even if it was really a short run whose start was lost. Further stops and trips that soon after a trip are part of it.
+- A compressor's stop within `--sequence-limit` after a trip or a stop request belongs to that, even if an attempt began between them. The trip may be a run's or an attempt's, but not an alarm. A stop request only has one stop. The attempt goes on as usual, and a trip row that fails it doesn't make the stop a trip.
 - Any other stop or trip of a chiller that is off ends a run whose start was lost. But such a trip is an "alarm while off" if the chiller has valves, each was last logged closed, and no valve closing or compressor stop follows within `--sequence-limit` and before its next attempt. An alarm is listed once for each time. It is no trip and no gap, and has no mark in the chart.
 - An alarm doesn't show that the chiller was off until then, so a later run with no start may still go back to before it.
 - A valve that closes just as the next attempt begins is part of that attempt, so an earlier trip row is still an alarm.
 - A compressor that starts twice with no stop, or stops with no start, only may have been running. It is never counted as cover, and it can keep another start from being called needed. The same goes for a chiller before its `running` row.
 - A chiller counts as cover by its compressor, even if its pumps are all logged off, or a valve was last logged closed before it started.
 - A chiller is in the same doubt from a stop request that its compressor's stop doesn't follow within `--sequence-limit`, and once one of its valves closes. If neither a stop nor a request goes with that valve, the doubt begins `--sequence-limit` earlier.
-- If a valve opens during a run, or one of those signs comes after a start request, the stop could have been at any time, and the whole run is in doubt. A valve's first opening may be logged up to `--sequence-limit` late. Pumps never put a run in doubt.
+- If a valve opens during a run, or one of those signs comes after a start request, the stop could have been at any time, and the whole run is in doubt. But after a stop request that the compressor followed in time, a start request means nothing, and a valve that opens without having closed only puts the run in doubt from that stop request. A valve's first opening may be logged up to `--sequence-limit` late. Pumps never put a run in doubt.
 - A chiller may have tripped by the first closing of one of its valves during a run that has a start or `running` row, if it has no stop request in the `--sequence-limit` before that, and no compressor stop or trip in the `--sequence-limit` after. Any start that would be needed is then undecided, if its attempt began from `--sequence-limit` before that closing until `--recovery` after it. Its evidence names the earliest such closing, and in a tie the first chiller in the plant. That goes for the run's own start too. Other verdicts stay, and no trip is counted.
 - There is no deadline for replacing a trip. It stays open until starts have made up its capacity, or its chiller is back, or the remaining chillers have carried the recorded demand for an unbroken `--recovery` in which nobody tried a start. An attempt counts as trying from its beginning to its end, whether or not it works or is listed.
 - A trip takes away the figure that its chiller had just before the run ended, or its rating if that is blank or 0. A replacement makes up the figure that it had when its compressor came on, counting a row at that time. If that is blank or 0, it makes up nothing, but is still the replacement of the first trip that it would have made up. Later figures change neither amount, and a chiller that is back closes its trip whatever its figure. If that figure is lower, the rest of its trip isn't missing, and explains no other run's shortfall.

@@ -101,13 +101,15 @@ The **reserve** at a moment is `--reserve` percent of the demand, rounded up to 
 NOTES.md has the finer rules, and the questions that the spec leaves open.
 
 ## What the logs can't settle
-These four rules are simple on purpose, and each can be wrong.
+These five rules are simple on purpose, and each can be wrong.
 
 **A start needs a pump of its own.** A failed start stalled at the pumps if a bank that was "already on" had an idle pump, and no more running than there were other chillers known to be running with that very same bank. The logs don't say which chiller a pump serves. So the compressor can still be blamed if another chiller has two pumps, has a bank that only overlaps this one, isn't known to be running, or has its pump come on during the attempt. The pumps can be blamed wrongly if one pump really serves two chillers, or a pump's row was lost.
 
 **A trip row on an idle chiller is an "alarm while off",** and no trip, if each of its valves was last logged closed and no stop sequence follows. A run that has lost every row but its trip looks the same, and its replacement can then be called needed. An alarm still counts as a trip if the chiller has no valves, one of them wasn't last logged closed, or a valve's closing or a compressor stop follows within `--sequence-limit` and before the next attempt. One that comes that soon after a stop makes the stop a trip, and one that soon after a failed attempt is part of it.
 
 **A slow valve is one failed start,** whose steps end with "opened late". A quick retry whose request wasn't logged looks the same, and is hidden if it fails. A slow valve still shows twice if the first attempt wasn't requested, or the valve opens more than `--sequence-limit` after the failure.
+
+**A restart may be requested before the last stop has finished.** A compressor's stop within `--sequence-limit` after a trip or a stop request belongs to that, even if an attempt began between them. A quick restart that worked looks the same, if its compressor's start was lost and it stopped again that soon. It then shows as a failed start, with no run. If the stop before it was lost too, the chiller counts as cover until the second stop. A restart that starts and stops at one logged time can pass for that late stop and a start.
 
 **A valve that closes during a run, with no stop request before it and no stop or trip after, may be a lost trip.** A start that would be needed is undecided if its attempt began from `--sequence-limit` before that closing until `--recovery` after it, even if it was only an ordinary stop that was lost. A replacement can still be called needed if it began outside that span, if the run's start or its closings were lost too, or if another sequence's stop request, stop or trip is within `--sequence-limit` of the closing.
 

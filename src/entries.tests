@@ -74,6 +74,16 @@ test "a restart that is requested as the chiller trips is an attempt of its own"
     == ["A-V1 not seen closing, A-V2 not seen closing"]
 }
 
+test "an early restart whose start may have been lost isn't called failed" {
+  script = "08:00 A-C start; 09:00 A stop; 09:01 A start; 09:02 A-C stop; 12:00 A-C stop"
+  expect headlines_in(script)[1..] == [
+    "gap in the logs: an attempt with no compressor start",
+    "stop after 1h02m",
+    "gap in the logs: no start, so it may have run since 09:02:00",
+    "stop",
+  ]
+}
+
 test "a valve or a pump that goes off and on at one time is left on" {
   reopened = "07:59 A-V1 open; 08:00 A-C start; 09:00 A-C stop; 09:03 A-V1 close; 09:03 A-V1 open"
   expect entries_in("{reopened}; 09:05 A-C start").all(entry => entry.topic is not :failed_start)

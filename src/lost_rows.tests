@@ -26,6 +26,14 @@ fn reads_as_alarm(rows: [Row], trip: Int) -> Bool {
     and not has_row(rows.filter(row => row.tag.ends_with("-C")), trip, until, ["stop"])
 }
 
+// Whether a compressor stop reads as the answer to a trip or a stop request from before its own
+// attempt `began`.
+fn reads_as_late_stop(rows: [Row], began: Int, stop: Int) -> Bool {
+  last =
+    rows.last_where(row => row.minute < began and ["stop", "trip"].has(row.word)) else return false
+  stop <= last.minute + limit and (last.word == "trip" or not last.tag.ends_with("-C"))
+}
+
 // Whether each gap in one chiller's rows shows. Otherwise they're the whole log of some other day,
 // and no program could tell.
 fn gaps_show(story: Story, chiller: Int, rows: [Row]) -> Bool {
@@ -38,6 +46,7 @@ fn gaps_show(story: Story, chiller: Int, rows: [Row]) -> Bool {
     if not has_start {
       began = run.began else return has_stop
       if not has_stop or (run.did_trip and reads_as_alarm(rows, run.until)) { return false }
+      if not run.did_trip and reads_as_late_stop(rows, began, run.until) { return false }
       opening = others.last_where(row => has_row([row], began, run.from, ["start", "open"]))
 
       // With its whole attempt lost, an end this soon reads as part of the sequence before.

@@ -14,6 +14,7 @@ pub data Run {
   sure: Span,
   opening: Opening,
   ending: Ending,
+  stop_request: Moment? = none,   // When it was asked to stop, if the compressor then did in time.
   stop_sign: Event? = none,       // The first row to suggest a stop that the compressor didn't log.
   possible_trip: Moment? = none,  // When a valve closed, if that may have followed a lost trip.
 }
@@ -157,10 +158,14 @@ fn compressor_runs(
 
     if edit runs.last() is some(run) and run.ending is :still_running {
       run.record(event)
+      if run.has_logged_end() {
+        run.stop_request = heeded_requests(events, index, run.sure.from, limit).first()
+      }
+
       if event.action is not :compressor_start { continue }
     }
 
-    begun = attempts[..attempts.partition_point(attempt => attempt.began <= event.at)]
+    begun = begun_by(attempts, event.at)
     onward = Span { from: event.at, until: end }
     match event.action {
       :compressor_start => {
@@ -173,14 +178,23 @@ fn compressor_runs(
         runs.push(Run { span, sure: onward, opening: :found_running, ending: :still_running })
       }
       :compressor_stop | :trip => {
-        rest = last_rest(runs, begun)
+        // A stop ends what was running when it was asked for, and not an attempt that began since.
+        since = runs.last().map(run => run.span.until + 1us) else log.from
+        request = if event.action is :compressor_stop {
+          if follows_trip(event.at, runs, begun, limit) { continue }
+          heeded_requests(events, index, since, limit).last()
+        } else {
+          none
+        }
+
+        rest = last_rest(runs, begun_by(begun, request else event.at))
         if rest is some(known) and known.is_continued_by(event, limit) {
           // A trip is often logged a moment after the stop that it caused.
           if known.is_after_run { runs[runs.size - 1].ending = :tripped }
         } else if event.action is :trip and idle_times.has(event.at) {
           if alarm_times.last() != event.at { alarm_times.push(event.at) }
         } else {
-          runs.push(unlogged_run(rest?.at else log.from, event))
+          runs.push(unlogged_run(rest?.at else log.from, request, event))
         }
       }
       else => {}
@@ -189,6 +203,41 @@ fn compressor_runs(
 
   Activity { runs, alarms: alarm_times }
 }
+
+fn begun_by(attempts: [Attempt], at: Moment) -> [Attempt] {
+  attempts[..attempts.partition_point(attempt => attempt.began <= at)]
+}
+
+// The times of the stop requests, from `since` until the row at `end`, that the compressor's stop
+// followed within `limit`. That row is the stop itself, or a trip that came before it.
+fn heeded_requests(events: [Event], end: Size, since: Moment, limit: Duration) -> List<Moment> {
+  at = events[end].at
+  next = between(events[end..], at, at + limit)
+      .first_where(event => event.action is :compressor_start | :compressor_stop)
+    else return []
+  if next.action is not :compressor_stop { return [] }
+  between(events[..end], max(since, next.at - limit), at)
+    .filter(event => event.action is :stop_request)
+    .map(event => event.at)
+}
+
+// Whether the last run, or an attempt since, tripped no more than `limit` before `at`.
+fn follows_trip(at: Moment, runs: [Run], begun: [Attempt], limit: Duration) -> Bool {
+  var since = at - limit
+  if runs.last() is some(run) and since <= run.span.until {
+    if run.ending is :tripped { return true }
+    since = run.span.until
+  }
+
+  // An attempt lasts no longer than `limit`.
+  begun[begun.partition_point(attempt => attempt.began < since - limit)..].any(
+    attempt => attempt.outcome is :failed(tripped, :tripped) and since <= tripped <= at
+  )
+}
+
+// Whether an attempt that began at this time came after the run's stop request, and so is a restart
+// even if the compressor had yet to stop.
+fn Run.was_stopping_by(self, at: Moment) -> Bool { @stop_request is some(asked) and asked < at }
 
 fn Run.record(edit self, event: Event) {
   match event.action {
@@ -259,16 +308,18 @@ fn Run.is_stop_sign(self, event: Event, during: [Event], opened: [Text], limit: 
   }
 }
 
-// Whether the compressor's logged stop belongs to the same stop sequence as `event`.
+// Whether the compressor's logged stop belongs to the same stop sequence as `event`. Nothing that
+// comes after the stop's own request parts the two.
 fn Run.ends_soon_after(self, event: Event, during: [Event], limit: Duration) -> Bool {
   @has_logged_end()
     and @span.until <= event.at + limit
-    and not between(during, event.at + 1us, @span.until)
+    and not between(during, event.at + 1us, @stop_request else @span.until)
       .any(later => later.action is :start_request | :valve_open)
 }
 
 fn Run.earliest_stop(self, sign: Event, during: [Event], limit: Duration) -> Moment {
   if sign.action is :valve_close and @ends_soon_after(sign, during, limit) { return sign.at }
+  if @stop_request is some(asked) and asked < sign.at { return asked }
 
   // If it was being started again, the logs have lost the whole of its stop sequence.
   was_asked_to_start =
@@ -301,12 +352,16 @@ fn last_rest(runs: [Run], begun: [Attempt]) -> Rest? {
 
   attempt = begun.last() else return after_run
   is_after_trip = attempt.outcome is :failed(_, :tripped)
+  ended = if attempt.outcome is :failed(at, _) { at } else { attempt.began }
   if after_run is some(rest) {
-    // A restart that was asked for as the run ended keeps its own trip.
+    // A restart that was asked for before the compressor stopped, or as it did, keeps its own trip.
+    if attempt.began < rest.at < ended and runs[runs.size - 1].was_stopping_by(attempt.began) {
+      return Rest { at: rest.at, ended, is_after_run: false, is_after_trip }
+    }
+
     if attempt.began < rest.at or (attempt.began == rest.at and not is_after_trip) { return rest }
   }
 
-  ended = if attempt.outcome is :failed(at, _) { at } else { attempt.began }
   Rest { at: attempt.began, ended, is_after_run: false, is_after_trip }
 }
 
@@ -316,18 +371,22 @@ fn Rest.is_continued_by(self, event: Event, limit: Duration) -> Bool {
 }
 
 // A run whose start isn't in the logs, and that only shows by the stop or the trip that ended it.
-fn unlogged_run(from: Moment, last: Event) -> Run {
+fn unlogged_run(from: Moment, stop_request: Moment?, last: Event) -> Run {
   Run {
     span: Span { from, until: last.at },
     sure: Span { from: last.at, until: last.at },
     opening: :unlogged,
     ending: if last.action is :trip { :tripped } else { :stopped },
+    stop_request,
   }
 }
 
-// A run that was sure to its end can't hide the start of an attempt that began as it ended.
+// A run can't hide the start of a restart, nor of an attempt that began as it ended if it was sure
+// until then.
 fn Run.was_over_by(self, at: Moment) -> Bool {
-  @span.until < at or (@sure.from < at and @sure.until == at and @span.until == at)
+  @span.until < at
+    or @was_stopping_by(at)
+    or (@sure.from < at and @sure.until == at and @span.until == at)
 }
 
 // An attempt hasn't been seen to fail if its compressor may have been running, and it only timed
@@ -336,9 +395,14 @@ pub fn doubt_failure(edit attempt: Attempt, runs: [Run], limit: Duration) {
   claim attempt.compressor_start() == (old attempt).compressor_start()
 
   :failed(at, cause) = attempt.outcome else return
-  run = runs.get(runs.partition_point(each => each.was_over_by(attempt.began))) else return
+  over = runs.partition_point(each => each.was_over_by(attempt.began))
+  run = runs.get(over) else return
+
+  // A restart that was asked for early may have started once the run before had ended.
+  is_next_unseen =
+    over > 0 and run.opening is not :started(_) and run.span.from == runs[over - 1].span.until
   is_its_stop = run.ending is :stopped and run.span.until <= at + limit
-  if run.span.from <= attempt.began and (cause is :timed_out or is_its_stop) {
+  if (run.span.from <= attempt.began or is_next_unseen) and (cause is :timed_out or is_its_stop) {
     attempt.outcome = :in_doubt(at, cause)
   }
 }

@@ -90,9 +90,31 @@ test "a stop that is missing may have come a whole sequence before its valve clo
 
 test "a run isn't sure after a stop request, unless its stop follows" {
   requested = "09:00 A-C start; 10:00 A stop"
-  expect only_run("{requested}; 10:15 A-C stop").sure == span("09:00", "10:15")
-  rest = each("", "10:03 A-V1 close", "10:15:01 A-C stop", "10:05 A start; 10:10 A-C stop")
+  expect only_run("{requested}; {each("", "10:05 A start")}; 10:15 A-C stop").sure
+    == span("09:00", "10:15")
+  rest = each(
+    "",
+    "10:03 A-V1 close",
+    "10:15:01 A-C stop",
+    "10:05 A start; 10:15:01 A-C stop",
+    "10:05 A start; 10:10 A-C trip",
+    "10:05 A start; 10:06 A-V1 open; 10:10 A-C stop",
+  )
   expect only_run("{requested}; {rest}").sure == span("09:00", "10:00")
+}
+
+test "a restart that is requested early changes nothing else about the stop" {
+  run = only_run("09:00 A-C start; 10:00 A stop; 10:01 A-V1 close; 10:02 A start; 10:03 A-C stop")
+  expect run.sure == span("09:00", "10:01")
+  expect only_run("10:00 A stop; 10:01 A start; 10:02 A-C stop").span == span("06:00", "10:02")
+  tripped = only_run("09:00 A-C start; 10:00 A stop; 10:01 A start; 10:02 A trip; 10:03 A-C stop")
+  expect (tripped.sure, tripped.ending) == (span("09:00", "10:02"), :tripped)
+}
+
+test "a stop still shows the restart's own run if it is too late, or the last stop was logged" {
+  (ending, stop) = each(("A trip", "10:15:01"), ("A stop; 10:00 A-C stop", "10:10:00"))
+  expect runs_in("09:00 A-C start; 10:00 {ending}; 10:01 A start; {stop} A-C stop")[1].span
+    == span("10:01", stop)
 }
 
 test "a run that is started again is never sure, if nothing shows when it stopped" {

@@ -20,13 +20,17 @@ pub fn of(
   limit: Duration,
 ) -> Shutdown {
   stop = run.span.until
-  next = attempts.get(
+  following =
     attempts.partition_point(attempt => attempt.began < stop or attempt.began <= run.span.from)
-  )
-  last = if next is some(attempt) {
-    min(stop + limit, max(stop, attempt.began - 1us))
-  } else {
-    stop + limit
+  next = attempts.get(following)
+  var last = stop + limit
+  if next is some(attempt) { last = min(last, max(stop, attempt.began - 1us)) }
+
+  // A restart that was asked for before the compressor stopped only counts from when it works.
+  if following > 0
+      and attempts[following - 1].compressor_start() is some(at)
+      and at > run.span.from {
+    last = min(last, max(stop, at - 1us))
   }
 
   around = between(events, max(stop - limit, run.span.from), last)

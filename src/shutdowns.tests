@@ -23,3 +23,9 @@ test "events that are too early, too late or part of the next attempt are left o
   expect shutdown_with("09:30 A stop; 09:59 P1 stop; 10:16 A-V1 close") == nothing
   expect shutdown_with("10:02 A start; 10:03 A stop; 10:04 P1 stop; 10:05 A-V1 close") == nothing
 }
+
+test "the stop sequence of an early restart's own run is left out" {
+  restart = "09:58 A stop; 09:59 A start; 10:02 A-C start; 10:05 A-C stop; 10:06 A-V1 close"
+  shutdown = shutdown_with("{restart}; 10:06 P1 stop")
+  expect shutdown.valves.is_empty() and shutdown.pumps.is_empty()
+}

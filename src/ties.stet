@@ -24,6 +24,7 @@ fn early_events(events: [Event], limit: Duration) -> Set<Event> {
 // Whether `event` has to go ahead of a restart that was logged at the same time.
 fn is_early(event: Event, tied: [Event], before: [Event], limit: Duration) -> Bool {
   match event.action {
+    :compressor_stop if is_awaited(event, tied, before, limit) => true
     :compressor_running | :stop_request | :trip | :compressor_stop =>
       has_stop_and_start(tied) and was_running(before, event.at, limit)
     :valve_close | :pump_stop | :pump_trip =>
@@ -35,6 +36,20 @@ fn is_early(event: Event, tied: [Event], before: [Event], limit: Duration) -> Bo
 fn has_stop_and_start(tied: [Event]) -> Bool {
   tied.any(event => event.action is :trip | :compressor_stop)
     and tied.any(event => event.action is :start_request | :compressor_start)
+}
+
+// Whether the compressor starts at the time of a stop that was due. Its own last row shows it on,
+// no valve has closed since, and a trip or a stop request came no more than `limit` ago.
+fn is_awaited(stop: Event, tied: [Event], before: [Event], limit: Duration) -> Bool {
+  if not tied.any(event => event.action is :compressor_start) { return false }
+  position = before.find_last_where(event => {
+    event.tag == stop.tag or event.action is :compressor_running | :valve_close
+  }) else return false
+
+  before[position].action is :compressor_start | :compressor_running
+    and before[position..].any(
+      event => event.action is :trip | :stop_request and stop.at <= event.at + limit
+    )
 }
 
 fn comes_on(tag: Str, tied: [Event]) -> Bool {
