@@ -1198,3 +1198,47 @@ test "a start request doesn't part a stop request from its stop" with scenarios 
   chillers = "A,1000,,,CA\nB,1000,,,CB"
   expect_timeline(chillers, log, "00:00 800", expected)
 }
+
+test "valves that close after a restart's request, and reopen, don't fail it" with scenarios {
+  log = """
+    08:00 VA open; 08:01 CA start; 08:30 VB1 open; 08:30 VB2 open; 08:31 CB start; 10:00 CA trip
+    10:00 VA close; 10:00 A start; 10:01 VA open; 10:03 CA start; 14:00 CB trip; 14:01 B start
+    14:02 VB1 close; 14:03 VB2 close; 14:04 VB1 open; 14:05 VB2 open; 14:07 CB start; 18:00 CB stop
+    18:02 VB1 close; 18:03 VB2 close
+    """
+  expected = """
+    Tuesday 2026-07-14
+
+       00    02    04    06    08    10    12    14    16    18    20    22
+    A  ????????????????????????######!########################?????????????????
+    B  ????????????????????????.#################!###########??????????????????
+       . off  ? not known  # running  u unnecessary  x failed start  ! trip
+
+    08:00:00  A  start: needed
+                   VA open 08:00:00, compressor on 08:01:00
+                   the others fell short at 08:01:00: demand 800 TR, capacity 0 TR
+    08:30:00  B  start: needed
+                   VB1 open 08:30:00, VB2 open 08:30:00, compressor on 08:31:00
+                   the others fell short at 08:31:00: demand 1800 TR, capacity 1000 TR
+    10:00:00  A  TRIP after 1h59m
+                   VA closed 10:00:00
+    10:00:00  A  start: replacement, took over from A (tripped 10:00:00)
+                   requested, VA open 10:01:00, compressor on 10:03:00
+                   the others fell short at 10:03:00: demand 1800 TR, capacity 1000 TR
+    14:00:00  B  TRIP after 5h29m
+                   VB1 closed 14:02:00, VB2 closed 14:03:00
+    14:01:00  B  start: replacement, took over from B (tripped 14:00:00)
+                   requested, VB1 open 14:04:00, VB2 open 14:05:00, compressor on 14:07:00
+                   the others fell short at 14:07:00: demand 1800 TR, capacity 1000 TR
+    18:00:00  B  stop after 3h53m
+                   VB1 closed 18:02:00, VB2 closed 18:03:00
+
+    Compressor starts: 4 (2 needed, 2 replacement)
+    Short runs that the others could have covered: 0
+    Failed starts: 0
+    Trips while running: 2
+
+    """
+  chillers = "A,1000,VA,,CA\nB,1000,VB1 VB2,,CB"
+  expect_timeline(chillers, log, "00:00 800; 08:30 1800; 18:00 800", expected)
+}
