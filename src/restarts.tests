@@ -1,7 +1,7 @@
 // Draws restarts that are requested before the last stop has finished. No row is missing, so the
 // review has to show just what happened.
 import random
-import ./attempts { Outcome }
+import ./attempts { Outcome, Progress }
 import ./entries
 import ./fixtures { at, log, readings, small_plant }
 import ./review { Review }
@@ -86,4 +86,64 @@ test "a compressor's stop belongs to its trip or stop request, whenever the rest
 ) {
   var rng = random.new(seed)
   for _ in 0..20 { expect_late_stop(edit rng) }
+}
+
+const valves = ["A-V1", "A-V2"]
+const opened = "07:59 A-V1 open; 07:59 A-V2 open; 08:00 A-C start"
+
+// Each of these leaves A's valves open, and ends at 10:00.
+const first_sequences = [
+  "{opened}; 10:00 A-C trip",
+  "{opened}; 10:00 A-C stop",
+  "{opened}; 09:58 A stop; 10:00 A-C stop",
+  "09:50 A start; 09:51 A-V1 open; 09:51 A-V2 open; 10:00 A stop",
+  "09:50 A start; 09:51 A-V1 open; 09:51 A-V2 open; 10:00 A trip",
+  "09:45 A start; 09:51 A-V1 open; 09:51 A-V2 open",
+]
+
+// The valves close for the first sequence, before or after the request. One reopens, and the other
+// does unless it sticks.
+fn expect_late_closings(edit rng: random.Rng) {
+  first = rng.below(first_sequences.size)
+  was_running = first < 3
+  began = rng.between(if was_running { 0 } else { 1 }, limit)
+  fate = Fate.all[rng.below(Fate.all.size)]
+  stuck = if fate is :starts { none } else { valves.get(rng.below(4)) }
+  var script = "{first_sequences[first]}; {clock(began)} A start", ready = began
+  var closings = List<Text>(), steps = List<Progress>()
+  for valve in valves {
+    closed = rng.between(0, limit - if valve == stuck { 1 } else { 0 })
+    closings.push("{valve} closed {clock(closed)}:00")
+    script.add("; {clock(closed)} {valve} close")
+    if valve == stuck {
+      steps.push(:waiting)
+      ready = max(ready, closed + 1)
+      continue
+    }
+
+    // At the first sequence's own time, an opening would read as part of that.
+    reopened = min(max(max(began, closed) + rng.below(3), 1), began + limit)
+    script.add("; {clock(reopened)} {valve} open")
+    steps.push(:done(valve, at(clock(reopened))))
+    ready = max(ready, reopened)
+  }
+
+  (last_rows, outcome) = ending(fate, began, rng.between(ready, began + limit))
+  script.add("; {last_rows}")
+  review = reviewed(script)
+  [_, restart] = review.histories[0].attempts else panic("expected two attempts in {script}")
+  expect (script, restart.first_request, restart.outcome) == (script, at(clock(began)), outcome)
+  expect (script, restart.valves.map(step => step.progress)) == (script, steps)
+  expect gaps_in(review).is_empty()
+  if was_running {
+    stop = entries.of(review, 1h).first_where(entry => entry.headline.ends_with("after 2h00m"))
+    expect (script, stop?.details[0].ends_with(closings.join(", "))) == (script, true)
+  }
+}
+
+test "valves that were still to close belong to the last sequence, and the restart reopens them" (
+  seed: u64,
+) {
+  var rng = random.new(seed)
+  for _ in 0..20 { expect_late_closings(edit rng) }
 }
