@@ -1,8 +1,11 @@
 # Notes
 
 ## Open questions about the spec
-The owner has settled the earlier ones, which are now rules below. These, about `--reserve`, are our reading.
+The owner has settled the earlier ones, which are now rules below. These are our reading.
 
+- **Can a valve that a restart has opened still close for the sequence before?** No. That closing is the restart's own and fails it, however soon it comes, and even if the valve opens again.
+- **Does a request that is repeated before any valve has closed count as "requested again"?** No, since a repeated request changes nothing. Only one that comes between a closing and the first reopening does.
+- **What if a valve opens between a stop request and its stop, with no closing logged?** The stop still belongs to its request. But that valve's rows show a gap of their own, so by rule 5 the run is in doubt from the request, and the gap names the valve.
 - **What if a gap in the records hides whether the others had the reserve?** That happens when another chiller has a blank or only may have been running, or when the reserve was only lacking while the run itself is in doubt. "Reserve" would take the gap as evidence, against rule 5, and "unnecessary" would break rule 13. So the start is undecided, even if it took over from a stopped chiller. Its evidence names the gap at the first moment that the reserve isn't known to have been there.
 - **Which moment and capacity does a reserve start's evidence give, if there is a gap as well?** As for a needed start, it is the first moment at which the others lacked the reserve whatever the gap hides. The capacity counts all that may have been running, and a blank as the rating.
 - **How is a reserve run drawn if part of it is in doubt?** Like a needed run, with that part as not known.
@@ -44,13 +47,14 @@ The owner has settled the earlier ones, which are now rules below. These, about 
 - A pump that trips during an attempt stalls it at the pumps, unless a pump of that bank then starts or the compressor starts anyway. That holds for another chiller's pump in the same bank, even while a different one runs.
 - A trip that is logged within `--sequence-limit` after a compressor's stop makes that stop a trip. One that soon after a failed attempt is part of that attempt, even if it was really a short run whose start was lost. Further stops and trips that soon after a trip are part of it.
 - A compressor's stop within `--sequence-limit` after a trip or a stop request belongs to that, even if an attempt began between them. The trip may be a run's or an attempt's, but not an alarm. A stop request only has one stop. The attempt goes on as usual, and a trip row that fails it doesn't make the stop a trip.
+- Valves that close within `--sequence-limit` after a stop, a trip or a failed start belong to that, if one of them reopens before the next attempt otherwise ends or is requested again. They are listed with the stop, and the attempt needs them all to reopen. If none does, the first closing during the attempt fails it. A running chiller's stop request counts as a stop here, and an alarm doesn't.
 - Any other stop or trip of a chiller that is off ends a run whose start was lost. But such a trip is an "alarm while off" if the chiller has valves, each was last logged closed, and no valve closing or compressor stop follows within `--sequence-limit` and before its next attempt. An alarm is listed once for each time. It is no trip and no gap, and has no mark in the chart.
 - An alarm doesn't show that the chiller was off until then, so a later run with no start may still go back to before it.
-- A valve that closes just as the next attempt begins is part of that attempt, so an earlier trip row is still an alarm.
+- A valve that closes just as the next attempt begins, or later, doesn't keep an earlier trip row from being an alarm. Nor does a compressor stop.
 - A compressor that starts twice with no stop, or stops with no start, only may have been running. It is never counted as cover, and it can keep another start from being called needed. The same goes for a chiller before its `running` row.
 - A chiller counts as cover by its compressor, even if its pumps are all logged off, or a valve was last logged closed before it started.
 - A chiller is in the same doubt from a stop request that its compressor's stop doesn't follow within `--sequence-limit`, and once one of its valves closes. If neither a stop nor a request goes with that valve, the doubt begins `--sequence-limit` earlier.
-- If a valve opens during a run, or one of those signs comes after a start request, the stop could have been at any time, and the whole run is in doubt. But after a stop request that the compressor followed in time, a start request means nothing, and a valve that opens without having closed only puts the run in doubt from that stop request. A valve's first opening may be logged up to `--sequence-limit` late. Pumps never put a run in doubt.
+- If a valve opens during a run, or one of those signs comes after a start request, the stop could have been at any time, and the whole run is in doubt. But nothing after a stop request that the compressor followed in time puts the run in doubt from before that request. A valve's first opening may be logged up to `--sequence-limit` late. Pumps never put a run in doubt.
 - A chiller may have tripped by the first closing of one of its valves during a run that has a start or `running` row, if it has no stop request in the `--sequence-limit` before that, and no compressor stop or trip in the `--sequence-limit` after. Any start that would be needed is then undecided, if its attempt began from `--sequence-limit` before that closing until `--recovery` after it. Its evidence names the earliest such closing, and in a tie the first chiller in the plant. That goes for the run's own start too. Other verdicts stay, and no trip is counted.
 - There is no deadline for replacing a trip. It stays open until starts have made up its capacity, or its chiller is back, or the remaining chillers have carried the recorded demand for an unbroken `--recovery` in which nobody tried a start. An attempt counts as trying from its beginning to its end, whether or not it works or is listed.
 - A trip takes away the figure that its chiller had just before the run ended, or its rating if that is blank or 0. A replacement makes up the figure that it had when its compressor came on, counting a row at that time. If that is blank or 0, it makes up nothing, but is still the replacement of the first trip that it would have made up. Later figures change neither amount, and a chiller that is back closes its trip whatever its figure. If that figure is lower, the rest of its trip isn't missing, and explains no other run's shortfall.

@@ -83,7 +83,7 @@ All files are UTF-8 CSV with a header. Other columns are ignored, but no two may
 Give a `running` row to each compressor and pump that is already on when the logs begin. Without one, a chiller is never counted as cover. Give a `close` row to each valve that is shut when the logs begin. Without one, an alarm on a chiller that hasn't run yet counts as a trip.
 
 ## Verdicts
-An attempt begins with a start request, a valve opening or the compressor itself. It fails if it is canceled, trips, has a valve close, or doesn't start the compressor within `--sequence-limit` (15m). Each compressor start gets the first verdict that fits:
+An attempt begins with a start request, a valve opening or the compressor itself. It fails if it is canceled, trips, has a valve close (other than for the sequence before), or doesn't start the compressor within `--sequence-limit` (15m). Each compressor start gets the first verdict that fits:
 
 | Verdict | Meaning |
 |-|-|
@@ -110,6 +110,8 @@ These five rules are simple on purpose, and each can be wrong.
 **A slow valve is one failed start,** whose steps end with "opened late". A quick retry whose request wasn't logged looks the same, and is hidden if it fails. A slow valve still shows twice if the first attempt wasn't requested, or the valve opens more than `--sequence-limit` after the failure.
 
 **A restart may be requested before the last stop has finished.** A compressor's stop within `--sequence-limit` after a trip or a stop request belongs to that, even if an attempt began between them. A quick restart that worked looks the same, if its compressor's start was lost and it stopped again that soon. It then shows as a failed start, with no run. If the stop before it was lost too, the chiller counts as cover until the second stop. A restart that starts and stops at one logged time can pass for that late stop and a start.
+
+Valves that close that soon after a stop, a trip or a failed start belong to it too, if one of them reopens before the new attempt otherwise ends or is requested again. A restart that really failed on such a closing looks the same, if a retry whose request wasn't logged follows. The two are then one attempt, and the first failure is hidden. The other way round, late closings still fail a restart if the valves only reopen after a second request, and so does a second trip row for the one trip.
 
 **A valve that closes during a run, with no stop request before it and no stop or trip after, may be a lost trip.** A start that would be needed is undecided if its attempt began from `--sequence-limit` before that closing until `--recovery` after it, even if it was only an ordinary stop that was lost. A replacement can still be called needed if it began outside that span, if the run's start or its closings were lost too, or if another sequence's stop request, stop or trip is within `--sequence-limit` of the closing.
 

@@ -1,5 +1,5 @@
 // Assembles one chiller's events into attempts to start it.
-import ./events { Event }
+import ./events { Event, between }
 import ./plant { Chiller }
 import ./spans { Span }
 
@@ -29,6 +29,7 @@ pub data Attempt {
   valves: List<Step>,
   pumps: List<Step>,
   outcome: Outcome = :unfinished,
+  earlier_closings: List<Event> = [],  // These came during it, but belong to the sequence before.
 }
 
 pub type Stage = valves | pumps | compressor
@@ -86,13 +87,16 @@ pub fn assemble(
   // Each compressor start belongs to exactly one attempt, and no attempt invents one.
   claim result.filter_map(attempt => attempt.compressor_start()) == compressor_starts(events)
 
-  var attempts = List<Attempt>(), current: Attempt? = none, equipment = Equipment {}
+  var attempts = List<Attempt>()
+  var current: Attempt? = none
+  var equipment = Equipment { valves: chiller.valves }
   for index, event in events {
     invariant attempts.filter_map(attempt => attempt.compressor_start())
       == compressor_starts(events[..index])
 
     if current is some(attempt) and event.at > attempt.began + limit {
       attempts.push(attempt.timed_out(limit))
+      equipment.last_end = attempt.began + limit
       current = none
     }
 
@@ -100,9 +104,18 @@ pub fn assemble(
       current = equipment.new_attempt(chiller, event.at)
     }
 
+    if edit current is some(attempt)
+        and attempt.may_disown(event, equipment, limit)
+        and attempt.does_valve_reopen(events[index..], equipment, limit) {
+      attempt.disown(event)
+      equipment.record(event)
+      continue
+    }
+
     if edit current is some(attempt) { attempt.record(event, equipment) }
     if current is some(attempt) and outcome_of(event) is some(outcome) {
       attempts.push(Attempt { ..attempt, outcome })
+      if outcome is :failed(at, _) { equipment.last_end = at }
       current = none
     }
 
@@ -132,6 +145,49 @@ fn outcome_of(event: Event) -> Outcome? {
 
 fn Attempt.timed_out(self, limit: Duration) -> Attempt {
   Attempt { ..self, outcome: :failed(@began + limit, :timed_out) }
+}
+
+// Whether `event` is a closing that may belong to the last stop, trip or failed start. It can't if
+// this attempt opened that valve.
+fn Attempt.may_disown(self, event: Event, equipment: Equipment, limit: Duration) -> Bool {
+  event.action is :valve_close
+    and equipment.last_end is some(ended)
+    and event.at <= ended + limit
+    and not @valves.any(step => step.tags.has(event.tag) and step.progress is :done(_, _))
+}
+
+fn Attempt.disown(edit self, closing: Event) {
+  @earlier_closings.push(closing)
+  for edit step in @valves {
+    if step.tags.has(closing.tag) { step.progress = :waiting }
+  }
+}
+
+// Whether a valve that closed for the last sequence reopens, before this attempt otherwise ends or
+// is requested again. `onward` has the events from one such closing on.
+fn Attempt.does_valve_reopen(self, onward: [Event], equipment: Equipment, limit: Duration) -> Bool {
+  var attempt = copy self, state = copy equipment
+  for event in between(onward, onward[0].at, @began + limit) {
+    if attempt.may_disown(event, state, limit) {
+      attempt.disown(event)
+    } else if event.action is :start_request or outcome_of(event) is not none {
+      return false
+    }
+
+    attempt.record(event, state)
+    state.record(event)
+    if attempt.has_reopened(state, since: onward[0].at - limit) { return true }
+  }
+
+  false
+}
+
+fn Attempt.has_reopened(self, equipment: Equipment, since: Moment) -> Bool {
+  @valves.any(step => {
+    step.progress is :done(tag, _)
+      and equipment.closings.get(tag) is some(last)
+      and since <= last.at
+  })
 }
 
 // A pump counts if it runs at some time once the valves are all open. An ordinary stop after that
@@ -193,9 +249,12 @@ fn Attempt.is_prolonged_by(self, next: Attempt, limit: Duration) -> Bool {
 
 // What the logs have shown so far.
 type Equipment {
-  active: Set<Text> = Set(),  // The open valves and the running pumps.
-  opened: Set<Text> = Set(),  // The valves that have opened since the last sign of a stop.
-  is_running: Bool = false,   // The compressor came on, with no sign of a stop since.
+  valves: List<Text>,
+  active: Set<Text> = Set(),           // The open valves and the running pumps.
+  opened: Set<Text> = Set(),           // The valves that have opened since the last sign of a stop.
+  is_running: Bool = false,            // The compressor came on, with no sign of a stop since.
+  closings: Map<Text, Event> = Map(),  // The last of each valve.
+  last_end: Moment? = none,            // When the chiller last stopped, tripped or failed to start.
 }
 
 fn Equipment.record(edit self, event: Event) {
@@ -206,6 +265,9 @@ fn Equipment.record(edit self, event: Event) {
     :compressor_stop | :trip | :start_request | :stop_request => {}
   }
 
+  if @is_end(event) { @last_end = event.at }
+  if event.action is :valve_close { @closings[event.tag] = event }
+
   // Any row of a stop sequence will do, or losing the others would hide the next attempt.
   if event.action is :stop_request | :compressor_stop | :trip | :valve_close {
     @is_running = false
@@ -213,6 +275,16 @@ fn Equipment.record(edit self, event: Event) {
   }
 
   if event.action is :valve_open { @opened.add(event.tag) }
+}
+
+// Whether valves may close because of this row. They won't for an alarm.
+fn Equipment.is_end(self, event: Event) -> Bool {
+  match event.action {
+    :compressor_stop => true
+    :stop_request => @is_running
+    :trip => @is_running or @valves.any(valve => @active.has(valve) or not @closings.has(valve))
+    else => false
+  }
 }
 
 // A pump never begins an attempt, since it may be starting for another chiller.
@@ -227,6 +299,9 @@ fn Equipment.new_attempt(self, chiller: Chiller, began: Moment) -> Attempt {
     began,
     valves: chiller.valves.map(valve => @new_step([valve])),
     pumps: chiller.pump_banks.map(bank => @new_step(bank)),
+
+    // A valve that closes and reopens at this very time has already closed.
+    earlier_closings: @closings.values().filter(closing => closing.at == began),
   }
 }
 

@@ -79,6 +79,40 @@ test "a compressor that starts too late, or twice, has an attempt of its own" {
   expect attempts[1].valves[0].progress == :already("A-V1")
 }
 
+const restarted = "08:00 A-V1 open; 08:00 A-V2 open; 08:01 A-C start; 09:00 A trip; 09:05 A start"
+
+fn restart_with(script: Str) -> Attempt { attempts_in("{restarted}; {script}")[1] }
+
+test "a closing still fails a restart if no valve reopens before it ends or is requested again" {
+  next = each("A start", "A stop", "A trip", "A-C start", "A-C running")
+  later = each("", "09:20:01 A-V1 open", "09:07 {next}; 09:08 A-V1 open")
+  expect restart_with("09:06 A-V1 close; {later}").outcome
+    == :failed(at("09:06"), :valve_closed("A-V1"))
+}
+
+test "so does one that comes too late, or of a valve that the restart itself opened" {
+  closed = each("09:15:01 A-V1 close", "09:06 A-V1 close; 09:07 A-V1 open; 09:08 A-V1 close")
+  expect restart_with("{closed}; 09:16 A-V1 open").outcome is :failed(_, :valve_closed("A-V1"))
+  expect restart_with("09:06 A-V1 close; 09:15:01 A-V2 close; 09:16 A-V1 open").outcome
+    == :failed(at("09:06"), :valve_closed("A-V1"))
+}
+
+test "a request that is repeated before the valves close changes nothing" {
+  expect restart_with("09:06 A start; 09:07 A-V1 close; 09:08 A-V1 open; 09:09 A-C start").outcome
+    == :started(at("09:09"))
+}
+
+test "an alarm, or a stop request for an idle chiller, leaves no valve to close" {
+  script = "08:00 A-V1 close; 08:00 A-V2 close; 09:00 A {each("trip", "stop")}; 09:05 A start"
+  expect attempts_in("{script}; 09:06 A-V1 close; 09:07 A-V1 open")[0].outcome
+    == :failed(at("09:06"), :valve_closed("A-V1"))
+}
+
+test "a restart needs its pump once the valves have reopened" {
+  script = "08:00 P1 start; 09:06 A-V1 close; 09:06 P1 stop; 09:07 A-V1 open"
+  expect restart_with(script).stall() == :pumps
+}
+
 // Chiller D is asked to start in minute 2 and canceled in minute 8. Its valves and pumps change at
 // random before, during and after that, and often in the same minute.
 type Minute = Int where 0 <= it <= 9

@@ -12,6 +12,7 @@ pub data Shutdown {
 }
 
 // Looks `limit` to each side of the run's end, but not beyond the run's start or the next attempt.
+// Only the closings that the restart has left to this stop come from later.
 pub fn of(
   run: Run,
   chiller: Chiller,
@@ -20,17 +21,16 @@ pub fn of(
   limit: Duration,
 ) -> Shutdown {
   stop = run.span.until
-  following =
-    attempts.partition_point(attempt => attempt.began < stop or attempt.began <= run.span.from)
-  next = attempts.get(following)
-  var last = stop + limit
-  if next is some(attempt) { last = min(last, max(stop, attempt.began - 1us)) }
+  later = attempts[attempts.partition_point(attempt => attempt.began <= run.span.from)..]
+  var last = stop + limit, late_closings = List<Event>()
+  if later.first_where(attempt => attempt.began >= stop) is some(next) {
+    last = min(last, max(stop, next.began - 1us))
+  }
 
-  // A restart that was asked for before the compressor stopped only counts from when it works.
-  if following > 0
-      and attempts[following - 1].compressor_start() is some(at)
-      and at > run.span.from {
-    last = min(last, max(stop, at - 1us))
+  // A restart may have been asked for before the compressor stopped.
+  if later.first_where(attempt => attempt.span(stop).until >= stop) is some(restart) {
+    if restart.compressor_start() is some(at) { last = min(last, max(stop, at - 1us)) }
+    late_closings = restart.earlier_closings.filter(event => event.at <= stop + limit)
   }
 
   around = between(events, max(stop - limit, run.span.from), last)
@@ -41,7 +41,8 @@ pub fn of(
   })
 
   valves = chiller.valves.filter_map(valve => {
-    around.last_where(event => event.action is :valve_close and event.tag == valve)
+    late_closings.last_where(event => event.tag == valve)
+      else around.last_where(event => event.action is :valve_close and event.tag == valve)
   })
 
   Shutdown {

@@ -29,3 +29,9 @@ test "the stop sequence of an early restart's own run is left out" {
   shutdown = shutdown_with("{restart}; 10:06 P1 stop")
   expect shutdown.valves.is_empty() and shutdown.pumps.is_empty()
 }
+
+test "a closing that a restart leaves to the stop is listed, and the restart's own isn't" {
+  requested = each("10:01 A start", "09:58 A stop; 09:59 A start")
+  script = "{requested}; 10:02 A-V1 close; 10:03 A-V1 open; 10:04 A-V1 close"
+  expect shutdown_with(script).valves == log("10:02 A-V1 close")
+}
