@@ -1242,3 +1242,79 @@ test "valves that close after a restart's request, and reopen, don't fail it" wi
   chillers = "A,1000,VA,,CA\nB,1000,VB1 VB2,,CB"
   expect_timeline(chillers, log, "00:00 800; 08:30 1800; 18:00 800", expected)
 }
+
+test "a start doesn't stand in on the strength of a lost stop" with scenarios {
+  log = """
+    00:00 CA running; 00:00 CB running; 00:00 CD running; 08:00 B stop; 10:00 CC start
+    12:00 CD trip; 14:00 CC stop
+    """
+  expected = """
+    Tuesday 2026-07-14
+
+       00    02    04    06    08    10    12    14    16    18    20    22
+    A  ###########################################?????????????????????????????
+    B  ########################????????????????????????????????????????????????
+    C  ..............................############??????????????????????????????
+    D  ####################################!.....??????????????????????????????
+       . off  ? not known  # running  u unnecessary  x failed start  ! trip
+
+    00:00:00  A  found running
+    00:00:00  B  found running
+    00:00:00  D  found running
+    08:00:00  B  gap in the logs: no stop after its stop request, so it may have been off since 08:00:00
+    10:00:00  C  start: undecided
+                   compressor on 10:00:00
+                   the logs leave in doubt what was running at 10:00:00
+    12:00:00  D  TRIP
+    14:00:00  C  stop after 4h00m
+
+    Compressor starts: 1 (1 undecided)
+    Short runs that the others could have covered: 0
+    Failed starts: 0
+    Trips while running: 1
+
+    """
+  chillers = "A,1000,,,CA\nB,1000,,,CB\nC,1000,,,CC\nD,1000,,,CD"
+  expect_timeline(chillers, log, "00:00 1800; 10:00 2800", expected)
+}
+
+test "nor does it if a reading is missing, and its evidence names that gap" with scenarios {
+  log = """
+    00:00 CA running; 00:00 CB running; 00:00 CD running; 10:00 CC start; 10:30 CX start
+    12:00 CB trip; 12:00 CD trip; 12:30 CX stop; 14:00 CC stop
+    """
+  expected = """
+    Tuesday 2026-07-14
+
+       00    02    04    06    08    10    12    14    16    18    20    22
+    A  ###########################################?????????????????????????????
+    B  ####################################!.....??????????????????????????????
+    C  ..............................############??????????????????????????????
+    D  ####################################!.....??????????????????????????????
+    X  ...............................#######....??????????????????????????????
+       . off  ? not known  # running  u unnecessary  x failed start  ! trip
+
+    00:00:00  A  found running
+    00:00:00  B  found running
+    00:00:00  D  found running
+    10:00:00  C  start: undecided
+                   compressor on 10:00:00
+                   there is no demand reading for 13:00:00
+    10:30:00  X  start: replacement, stood in for B (tripped 12:00:00)
+                   compressor on 10:30:00
+                   the others only fell short because of a trip, at 12:00:00: demand 2800 TR,
+                   capacity 2000 TR
+    12:00:00  B  TRIP
+    12:00:00  D  TRIP
+    12:30:00  X  stop after 2h00m
+    14:00:00  C  stop after 4h00m
+
+    Compressor starts: 2 (1 replacement, 1 undecided)
+    Short runs that the others could have covered: 0
+    Failed starts: 0
+    Trips while running: 2
+
+    """
+  chillers = "A,1000,,,CA\nB,1000,,,CB\nC,1000,,,CC\nD,1000,,,CD\nX,1000,,,CX"
+  expect_timeline(chillers, log, "00:00 2800; 12:30 1800; 13:00,; 13:30 1800", expected)
+}
