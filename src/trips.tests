@@ -112,19 +112,21 @@ fn Model.missing(self, story: Story, run: TrueRun, left_out: [TrueRun], minute: 
 // `left_out` has the run itself, and the later starts that were unnecessary.
 fn Model.verdict(self, story: Story, run: TrueRun, left_out: [TrueRun], is_swap: Bool) -> Verdict {
   if @replacements.has(run) { return :replacement }
-  var is_covered = true, is_short = false, is_needed = false
+  var is_covered = true, is_short = false, is_needed = false, is_explained = true
   for minute in run.minutes() {
     demand = story.day.demand_at(minute) else panic("a story has all its readings")
     is_covered = is_covered and demand <= story.delivered(minute, left_out)
+    missing = @missing(story, run, left_out, minute)
+    is_explained = is_explained and demand <= story.delivered(minute, left_out) + missing
     shortfall = demand - story.delivered(minute, left_out, is_hopeful: true)
     if shortfall <= 0 { continue }
     is_short = true
-    is_needed = is_needed or shortfall > @missing(story, run, left_out, minute)
+    is_needed = is_needed or shortfall > missing
   }
 
   if is_covered { return :unnecessary }
   if is_swap { return :swap }
-  if not is_short { :undecided } else if is_needed { :needed } else { :replacement }
+  if is_needed { :needed } else if is_short and is_explained { :replacement } else { :undecided }
 }
 
 // Each start, in order, takes the earliest stop near it that is still free.

@@ -56,6 +56,17 @@ pub spec fn is_met_throughout(
   }
 }
 
+// Whether every moment that the run may have been on has a reading which the others known to be
+// running could have met, with the capacity that was missing for trips.
+spec fn is_met_but_for_trips(run: Run, scene: Scene, trips: [Trip], demand: Demand) -> Bool {
+  every at: Moment {
+    if run.span.at_least_an_instant().has(at) {
+      demand.recorded(at) is some(tons)
+        and tons <= scene.fleet.capacity(:sure, scene.left_out, at) + scene.lost(trips, at)
+    }
+  }
+}
+
 // Whether `finding` is true of this start's own run, in the plant without the runs in `left_out`.
 spec fn is_true(
   finding: Finding,
@@ -78,7 +89,10 @@ spec fn is_true(
       and stretch.demand is some(tons)
       and tons > stretch.possible
       and tons > stretch.possible + Scene { start, fleet, left_out }.lost(trips, stretch.span.from)
-    :short_after_trip(_, _) | :unknown(_) => not is_covered
+    :short_after_trip(_, _) => not is_covered
+      and (start.role is not :extra
+        or is_met_but_for_trips(run, Scene { start, fleet, left_out }, trips, demand))
+    :unknown(_) => not is_covered
     :lacks_reserve(_, _) | :reserve_unknown(_) => false  // The reserve is allowed for afterward.
   }
 }
@@ -151,6 +165,13 @@ pub fn judge(
   // None is called needed without a shortfall to show for it.
   claim every judgment in result.judgments {
     if judgment.verdict is :needed { judgment.finding is :short(_) }
+  }
+
+  // No start stands in for a trip on the strength of a gap. `is_true` says what this finding takes.
+  claim every judgment in result.judgments {
+    if judgment.verdict is :replacement and judgment.start.role is not :replacement(_) {
+      judgment.start.role is :extra and judgment.finding is :short_after_trip(_, _)
+    }
   }
 
   // None is called needed near a lost trip, and that only changes one that would have been needed.
