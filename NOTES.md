@@ -6,6 +6,7 @@ The owner has settled the earlier ones, which are now rules below. These are our
 - **Can a valve that a restart has opened still close for the sequence before?** No. That closing is the restart's own and fails it, however soon it comes, and even if the valve opens again.
 - **Does a request that is repeated before any valve has closed count as "requested again"?** No, since a repeated request changes nothing. Only one that comes between a closing and the first reopening does.
 - **What if a valve opens between a stop request and its stop, with no closing logged?** The stop still belongs to its request. But that valve's rows show a gap of their own, so by rule 5 the run is in doubt from the request, and the gap names the valve.
+- **Is a tripped chiller missing while it only may be running again?** No, as before, and it isn't cover either. So a start that needs one or the other in order to stand in is undecided.
 - **What if a gap in the records hides whether the others had the reserve?** That happens when another chiller has a blank or only may have been running, or when the reserve was only lacking while the run itself is in doubt. "Reserve" would take the gap as evidence, against rule 5, and "unnecessary" would break rule 13. So the start is undecided, even if it took over from a stopped chiller. Its evidence names the gap at the first moment that the reserve isn't known to have been there.
 - **Which moment and capacity does a reserve start's evidence give, if there is a gap as well?** As for a needed start, it is the first moment at which the others lacked the reserve whatever the gap hides. The capacity counts all that may have been running, and a blank as the rating.
 - **How is a reserve run drawn if part of it is in doubt?** Like a needed run, with that part as not known.
@@ -27,6 +28,7 @@ The owner has settled the earlier ones, which are now rules below. These are our
 14. `--reserve` changes nothing about a start that wouldn't be called unnecessary without it.
 15. With a reserve of 0, every timeline is as it is without the option.
 16. A compressor stop that follows its trip or stop request in time never shows as a gap.
+17. No start stands in for a trip on the strength of a gap.
 
 ## Other rules
 - The CSV layouts are our own, as README.md gives them, and not those of any plant's exports.
@@ -59,6 +61,7 @@ The owner has settled the earlier ones, which are now rules below. These are our
 - There is no deadline for replacing a trip. It stays open until starts have made up its capacity, or its chiller is back, or the remaining chillers have carried the recorded demand for an unbroken `--recovery` in which nobody tried a start. An attempt counts as trying from its beginning to its end, whether or not it works or is listed.
 - A trip takes away the figure that its chiller had just before the run ended, or its rating if that is blank or 0. A replacement makes up the figure that it had when its compressor came on, counting a row at that time. If that is blank or 0, it makes up nothing, but is still the replacement of the first trip that it would have made up. Later figures change neither amount, and a chiller that is back closes its trip whatever its figure. If that figure is lower, the rest of its trip isn't missing, and explains no other run's shortfall.
 - Of two overlapping attempts, the one that began first replaces a trip, even if the other's compressor is quicker. The other can still be needed, but only for demand that the tripped chiller couldn't have met either.
+- A start only "stood in" for a trip if every moment that it may have been running has a reading which the others known to be running could have met, with the capacity missing for trips. Otherwise it is undecided. Its evidence names the gap at the first moment that fails, or says that its own stop is missing. This doesn't apply to a start that "took over".
 - A replacement is never called unnecessary, but the timeline says when the others could have covered it.
 - A trip can take several starts to make up, and one large chiller can make up several trips. A chiller makes up its own trip first, and then the oldest.
 - Of attempts that began together, the first to come on takes up a trip. A trip's capacity is missing until its replacement's compressor comes on, so another run that was only needed meanwhile is a replacement too.

@@ -87,7 +87,7 @@ An attempt begins with a start request, a valve opening or the compressor itself
 
 | Verdict | Meaning |
 |-|-|
-| replacement | It made up for a tripped chiller, or it was only needed while a tripped chiller's capacity was missing. A trip stays open until it is made up, its chiller is back, or the plant has done without it for `--recovery` (1h). |
+| replacement | It made up for a tripped chiller, or it was only needed while a tripped chiller's capacity was missing, and no gap leaves that in doubt. A trip stays open until it is made up, its chiller is back, or the plant has done without it for `--recovery` (1h). |
 | unnecessary | The other running chillers had enough capacity throughout its run, and the reserve as well. The run is called short up to `--short` (1h). |
 | reserve | They could have met the demand throughout, but at some moment had less than the demand plus the reserve. The evidence gives the first such moment, and the chart draws the run as running. |
 | swap | Another chiller was stopped within `--swap-window` (15m) of it. |

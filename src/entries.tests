@@ -130,7 +130,27 @@ test "a chiller in doubt counts toward a shortfall's capacity, and not toward co
   expect start_of_b(in_doubt, "08:00 3001").1
     == "the others fell short at 09:00:00: demand 3001 TR, capacity 3000 TR"
   expect start_of_b("{in_doubt}; 09:30 A trip", "08:00 2500").1
+    == "the logs leave in doubt what was running at 09:00:00"
+  expect start_of_b("{in_doubt}; 08:00 C-C running; 08:55 C-C stop; 09:30 A trip", "08:00 2500").1
     == "the others only fell short because of a trip, at 09:30:00: demand 2500 TR, capacity 2000 TR"
+}
+
+test "a start that would stand in names the first gap that the trips don't explain" {
+  script = "08:00 C-C running; 09:05 A trip; 11:00 B-C stop"
+  expect start_of_b(script, "08:00 1500", "10:00 C blank")
+    == ("start: undecided", "the capacity of C isn't known at 10:00:00")
+  expect start_of_b("{script}; 10:30 B-V1 close", "08:00 1500; 10:45 2001")
+    == ("start: undecided", "the logs leave in doubt what was running at 10:45:00")
+  expect start_of_b(script, "08:00 1500; 10:00 1000", "10:00 C blank").0
+    == "start: replacement, stood in for A (tripped 09:05:00)"
+}
+
+test "a start that took over keeps its evidence, whatever gap comes later" {
+  (ending, verdict) = each(("trip", "replacement"), ("stop", "swap"))
+  script = "08:00 C-C running; 08:55 C-C {ending}; 09:05 A trip; 11:00 B-C stop"
+  (headline, evidence) = start_of_b(script, "08:00 900; 10:00,")
+  expect headline.starts_with("start: {verdict}, took over from C")
+  expect evidence.starts_with("the others only fell short because of a trip, at 09:05:00")
 }
 
 test "evidence adds the ratings of the chillers that it counts, if they delivered less" {

@@ -275,9 +275,12 @@ pub data Stretch {
 
 pub fn Stretch.is_covered(self) -> Bool { @demand is some(tons) and tons <= @sure }
 
-// Whether the demand is more than all that may be running could meet, even with `extra` tons.
-pub fn Stretch.exceeds(self, extra: Int) -> Bool {
-  @demand is some(tons) and tons > @possible + extra
+// Whether the demand is more than all that may be running could meet.
+pub fn Stretch.is_short(self) -> Bool { @demand is some(tons) and tons > @possible }
+
+// Whether there is a reading, and the capacity at `bound` could meet it with `extra` tons.
+pub fn Stretch.is_within(self, bound: Bound, extra: Int) -> Bool {
+  @demand is some(tons) and tons <= extra + if bound is :sure { @sure } else { @possible }
 }
 
 pub spec fn Fleet.shows(

@@ -1,6 +1,6 @@
 // Judges whether the demand required each start.
 import ./demand { Demand }
-import ./fleet { Fleet, RunId, Stop, Stretch, is_met }
+import ./fleet { Bound, Fleet, RunId, Stop, Stretch, is_met }
 import ./losses { Scene }
 import ./lost_trips { LostTrips }
 import ./plant { Tons }
@@ -273,13 +273,25 @@ fn examine(
   // The first stretch that isn't covered has a moment at which the demand wasn't met.
   prove if uncovered is some(stretch) { not is_met(fleet, demand, left_out, stretch.span.from) }
 
-  scene = Scene { start, fleet, left_out }
-  if find_shortfall(stretches, run.sure.at_least_an_instant(), scene, trips) is some(finding) {
-    return finding
+  cooling = run.sure.at_least_an_instant()
+  short = stretches.filter(stretch => cooling.has(stretch.span.from) and stretch.is_short())
+  var unsettled = uncovered
+  if short.first() is some(first) {
+    // Trips have to explain the whole run, without help from a gap, for it to have stood in.
+    scene = Scene { start, fleet, left_out }
+    unsettled = first_unexplained(stretches, :sure, scene, trips)
+    if unsettled is not none
+        and first_unexplained(short, :possible, scene, trips) is some(stretch) {
+      return :short(stretch)
+    }
+
+    if unsettled is none or start.role is not :extra {
+      return :short_after_trip(first, trip_to_blame(first.span.from, scene, trips))
+    }
   }
 
   if run.ending is :unlogged { return :unknown(:stop_unlogged) }
-  stretch = uncovered else return :unknown(:still_running)
+  stretch = unsettled else return :unknown(:still_running)
   at = stretch.span.from
   if stretch.demand is none { return :unknown(:no_reading(at)) }
   :unknown(doubt_at(fleet, left_out, at))
@@ -293,40 +305,47 @@ pub fn doubt_at(fleet: Fleet, left_out: Set<RunId>, at: Moment) -> Doubt {
 
 const batch_size = 500
 
-fn find_shortfall(stretches: [Stretch], cooling: Span, scene: Scene, trips: [Trip]) -> Finding? {
-  proved require is_in_order(trips)
-  claim result is none or result is some(:short(_) | :short_after_trip(_, _))
-  claim if result is some(:short(stretch)) {
-    stretches.has(stretch)
-      and cooling.has(stretch.span.from)
-      and stretch.demand is some(tons)
-      and tons > stretch.possible
-      and tons > stretch.possible + scene.lost(trips, stretch.span.from)
-  }
-
-  short = stretches.filter(stretch => cooling.has(stretch.span.from) and stretch.exceeds(0))
-
-  // A run can last for months, and few of its trips matter to any one batch of its stretches.
-  for batch in short.chunks(batch_size) {
-    if first_unexplained(batch, scene, trips) is some(stretch) { return :short(stretch) }
-  }
-
-  first = try short.first()
-  at = first.span.from
-  during = scene.trips_during(Span { from: at, until: at }, trips)
-  trip = scene.blame(during, at) else panic("a trip explains every shortfall")
-  :short_after_trip(first, trip.stop)
-}
-
-fn first_unexplained(short: [Stretch], scene: Scene, trips: [Trip]) -> Stretch? {
+// The first of `stretches` that has no reading, or one that is more than the capacity at `bound`
+// and what is missing for trips.
+fn first_unexplained(stretches: [Stretch], bound: Bound, scene: Scene, trips: [Trip]) -> Stretch? {
   proved require is_in_order(trips)
   claim if result is some(stretch) {
-    short.has(stretch)
-      and stretch.demand is some(tons)
-      and tons > stretch.possible + scene.lost(trips, stretch.span.from)
+    stretches.has(stretch) and not stretch.is_within(bound, scene.lost(trips, stretch.span.from))
+  } else {
+    every stretch in stretches {
+      stretch.is_within(bound, scene.lost(trips, stretch.span.from))
+    }
   }
 
-  times = short.map(stretch => stretch.span.from)
+  // A run can last for months, and few of its trips matter to any one batch of its stretches.
+  for batch in stretches.chunks(batch_size) {
+    if first_in_batch(batch, bound, scene, trips) is some(stretch) { return stretch }
+  }
+
+  none
+}
+
+fn first_in_batch(batch: [Stretch], bound: Bound, scene: Scene, trips: [Trip]) -> Stretch? {
+  proved require is_in_order(trips)
+  claim if result is some(stretch) {
+    batch.has(stretch) and not stretch.is_within(bound, scene.lost(trips, stretch.span.from))
+  } else {
+    every stretch in batch {
+      stretch.is_within(bound, scene.lost(trips, stretch.span.from))
+    }
+  }
+
+  unmet = batch.filter(stretch => not stretch.is_within(bound, 0))
+  times = unmet.map(stretch => stretch.span.from)
   during = scene.trips_during(Span { from: try times.min(), until: try times.max() }, trips)
-  short.first_where(stretch => stretch.exceeds(scene.tons_lost(during, stretch.span.from)))
+  unmet.first_where(stretch => {
+    not stretch.is_within(bound, scene.tons_lost(during, stretch.span.from))
+  })
+}
+
+fn trip_to_blame(at: Moment, scene: Scene, trips: [Trip]) -> Stop {
+  proved require is_in_order(trips)
+
+  during = scene.trips_during(Span { from: at, until: at }, trips)
+  scene.blame(during, at)?.stop else panic("a trip explains every shortfall")
 }

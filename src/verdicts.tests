@@ -110,7 +110,7 @@ test "a tripped chiller that may be back isn't counted as missing as well" {
 
 test "a restart whose stop is missing doesn't make the stand-in added demand" {
   script = "09:00 B-C start; 09:10 A trip; 09:20 A-C start; 09:40 A-C start; 09:50 A-C stop"
-  expect verdicts("{script}; 11:00 B-C stop", "08:00 900")[0] == :replacement
+  expect verdicts("{script}; 11:00 B-C stop", "08:00 900")[0] == :undecided
 }
 
 test "a long run's one unexplained reading is found, wherever it comes" {
@@ -122,6 +122,17 @@ test "a long run's one unexplained reading is found, wherever it comes" {
 
   finding = judged("09:00 B-C start; 09:10 A trip; 11:00 B-C stop", demand.join(";"))[0].finding
   expect finding is :short(stretch) and stretch.span.from == at("10:00") + 1s * peak
+}
+
+test "so is a long stand-in's one missing reading" {
+  gap = each(0, 499, 500, 501, 1199)
+  demand = List.filled_by(1201, second => {
+    "10:{(second / 60).zero_pad(2)}:{(second % 60).zero_pad(2)},{if second == gap { "" } else { "900" }}"
+  })
+
+  script = "09:00 B-C start; 09:10 A trip; 11:00 B-C stop"
+  expect judged(script, "08:00 900; {demand.join(";")}")[0].finding
+    == :unknown(:no_reading(at("10:00") + 1s * gap))
 }
 
 test "a trip that was written off doesn't explain a later shortfall" {
