@@ -1318,3 +1318,49 @@ test "nor does it if a reading is missing, and its evidence names that gap" with
   chillers = "A,1000,,,CA\nB,1000,,,CB\nC,1000,,,CC\nD,1000,,,CD\nX,1000,,,CX"
   expect_timeline(chillers, log, "00:00 2800; 12:30 1800; 13:00,; 13:30 1800", expected)
 }
+
+test "a trip that was made good doesn't explain a later shortfall" with scenarios {
+  log = """
+    00:00 CA running; 00:00 CB running; 00:00 CC running; 01:00 CX start; 02:00 CA trip
+    04:00 CB trip; 04:05 CA start; 06:00 CB start; 08:00 CC trip; 08:05 CD start; 20:00 CX stop
+    """
+  expected = """
+    Tuesday 2026-07-14
+
+       00    02    04    06    08    10    12    14    16    18    20    22
+    A  ######!.....#################################################???????????
+    B  ############!.....###########################################???????????
+    C  ########################!...................................????????????
+    D  ........................#####################################???????????
+    X  ...#########################################################????????????
+       . off  ? not known  # running  u unnecessary  x failed start  ! trip
+
+    00:00:00  A  found running
+    00:00:00  B  found running
+    00:00:00  C  found running
+    01:00:00  X  start: needed
+                   compressor on 01:00:00
+                   the others fell short at 12:00:00: demand 3800 TR, capacity 3000 TR
+    02:00:00  A  TRIP
+    04:00:00  B  TRIP
+    04:05:00  A  start: replacement, took over from B (tripped 04:00:00)
+                   compressor on 04:05:00
+                   the others fell short at 12:00:00: demand 3800 TR, capacity 3000 TR
+    06:00:00  B  start: needed
+                   compressor on 06:00:00
+                   the others fell short at 12:00:00: demand 3800 TR, capacity 3000 TR
+    08:00:00  C  TRIP
+    08:05:00  D  start: replacement, took over from C (tripped 08:00:00)
+                   compressor on 08:05:00
+                   the others fell short at 12:00:00: demand 3800 TR, capacity 3000 TR
+    20:00:00  X  stop after 19h00m
+
+    Compressor starts: 4 (2 needed, 2 replacement)
+    Short runs that the others could have covered: 0
+    Failed starts: 0
+    Trips while running: 3
+
+    """
+  chillers = "A,1000,,,CA\nB,1000,,,CB\nC,1000,,,CC\nD,1000,,,CD\nX,1000,,,CX"
+  expect_timeline(chillers, log, "00:00 800; 12:00 3800; 18:00 800", expected)
+}
