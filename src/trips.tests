@@ -2,6 +2,10 @@
 // model works from what really happened, and calls none of the program's code.
 import random
 import ./days { Day, Figure, Story, TrueRun, capacities, last_minute, minute_of }
+import ./events
+import ./fixtures
+import ./plant
+import ./review
 import ./verdicts { Verdict }
 
 const recovery = 60
@@ -12,7 +16,8 @@ data ModelTrip {
   tons: Int,
   calm_minutes: Int = 0,
   written_off: Int? = none,
-  made_up: List<(Int, Int)> = [],  // The minute in which a compressor came on, and its tons.
+  made_up: List<(Int, Int)> = [],    // The minute in which a compressor came on, and its tons.
+  by_others: List<(Int, Int)> = [],  // Those of chillers that weren't coming back from a trip.
 }
 
 fn ModelTrip.missing(self, minute: Int) -> Int {
@@ -67,6 +72,7 @@ fn model_of(story: Story) -> Model {
 
 fn Model.take_up_trips(edit self, story: Story, run: TrueRun, began: Int) {
   var spare = story.day.figure_at(run.chiller, run.from) else 0
+  is_coming_back = @trips.any(trip => trip.back(story) == run)
   for is_own in [true, false] {
     for edit trip in @trips {
       if (trip.run.chiller == run.chiller) != is_own or trip.written_off is not none { continue }
@@ -79,7 +85,9 @@ fn Model.take_up_trips(edit self, story: Story, run: TrueRun, began: Int) {
       spare -= tons
       @replacements.push_unique(run)
       if not is_own { @covering_others.push_unique(run) }
-      if not is_soon_stopped(run) { trip.made_up.push((run.from, tons)) }
+      if is_soon_stopped(run) { continue }
+      trip.made_up.push((run.from, tons))
+      if not is_coming_back { trip.by_others.push((run.from, tons)) }
     }
   }
 }
@@ -97,7 +105,9 @@ fn Model.missing(self, story: Story, run: TrueRun, left_out: [TrueRun], minute: 
     back = later.first_where(other => not is_soon_stopped(other))
     is_out = not later.any(other => minute < other.until and not left_out.has(other))
       and not (back is some(other) and other.until <= minute and other != run)
-    if is_out { out += trip.tons }
+    if is_out {
+      out += trip.tons - trip.by_others.sum(((from, tons)) => if from <= minute { tons } else { 0 })
+    }
 
     // Being back closes its trip, but doesn't hurry the others that make it up, or count twice.
     is_awaited = back is some(other) and @replacements.has(other) and trip.missing(last_minute) == 0
@@ -181,7 +191,7 @@ test "so does every start of a day with figures" (seed: u64, has_restarts: Bool)
   expect_model_verdicts(story)
 }
 
-// The next three say what harm must never be done, and don't go by the model's rules.
+// The next four say what harm must never be done, and don't go by the model's rules.
 test "however the chillers trip, no start is added demand if the demand never rose" (
   seed: u64,
   has_restarts: Bool,
@@ -217,6 +227,44 @@ test "a start is needed for a peak that the others couldn't have met without any
     demand = story.day.demand.filter(((minute, _)) => minute != peak) + [(peak, most + 1)]
     expect Day { rows: story.day.rows, demand }.reviewed().judgments[index].verdict == :needed
   }
+}
+
+// X runs all day beside three others, at a low demand. The others trip, and each time they are
+// brought back to three: by a restart, by a spare, or by two that come back in either order.
+fn trips_made_good(edit rng: random.Rng) -> Text {
+  var running: List<Text> = ["R1", "R2", "R3"], spares: List<Text> = ["S1", "S2", "S3", "S4"]
+  var script = "00:00 R1 running; 00:00 R2 running; 00:00 R3 running; 00:30 X-C start"
+  for round in 0..rng.between(1, 4) {
+    [first, second, third] =
+      [1, 3, 5].map(hour => (5 * round + hour).zero_pad(2)) else panic("there are three")
+    rng.shuffle(edit running)
+    script.add("; {first}:00 {running[0]} trip")
+    match rng.below(3) {
+      0 => script.add("; {first}:05 {running[0]}-C start")
+      1 => {
+        running[0] = spares.pop() else panic("each round has a spare")
+        script.add("; {first}:05 {running[0]}-C start")
+      }
+      else => {
+        script.add("; {second}:00 {running[1]} trip")
+        back = rng.sample(running[..2], 2)
+        script.add("; {second}:05 {back[0]}-C start; {third}:00 {back[1]}-C start")
+      }
+    }
+  }
+
+  "{script}; 23:00 X-C stop"
+}
+
+test "once the others are back to their strength, no trip explains a peak above it" (seed: u64) {
+  var rng = random.new(seed)
+  script = trips_made_good(edit rng)
+  chillers = ["X", "R1", "R2", "R3", "S1", "S2", "S3", "S4"].map(name => "{name},1000,,,{name}-C\n")
+  equipment = plant.parse("chiller,capacity_tr,valves,pumps,compressor\n" + chillers.join(""))
+  log = events.parse("time,equipment,event\n{fixtures.rows(script)}", equipment)
+  reviewed =
+    review.of(equipment, log, fixtures.readings("00:00 800; 22:00 3001"), review.Settings {})
+  expect (script, reviewed.judgments[0].verdict) == (script, :needed)
 }
 
 test "the whole days reach every way that a trip can end" {
