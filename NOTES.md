@@ -7,6 +7,7 @@ The owner has settled the earlier ones, which are now rules below. These are our
 - **Does a request that is repeated before any valve has closed count as "requested again"?** No, since a repeated request changes nothing. Only one that comes between a closing and the first reopening does.
 - **What if a valve opens between a stop request and its stop, with no closing logged?** The stop still belongs to its request. But that valve's rows show a gap of their own, so by rule 5 the run is in doubt from the request, and the gap names the valve.
 - **Is a tripped chiller missing while it only may be running again?** No, as before, and it isn't cover either. So a start that needs one or the other in order to stand in is undecided.
+- **Is a chiller still "coming back" from a trip that was written off or replaced long ago?** Yes, in its first run since that isn't soon stopped. What it makes up then doesn't lower the limit on what is missing. So a start can still stand in for a trip that such a chiller made good, but only if another tripped chiller also came back as a replacement, with its own trip not made up. That errs on the side of rule 3.
 - **What if a gap in the records hides whether the others had the reserve?** That happens when another chiller has a blank or only may have been running, or when the reserve was only lacking while the run itself is in doubt. "Reserve" would take the gap as evidence, against rule 5, and "unnecessary" would break rule 13. So the start is undecided, even if it took over from a stopped chiller. Its evidence names the gap at the first moment that the reserve isn't known to have been there.
 - **Which moment and capacity does a reserve start's evidence give, if there is a gap as well?** As for a needed start, it is the first moment at which the others lacked the reserve whatever the gap hides. The capacity counts all that may have been running, and a blank as the rating.
 - **How is a reserve run drawn if part of it is in doubt?** Like a needed run, with that part as not known.
@@ -66,7 +67,7 @@ The owner has settled the earlier ones, which are now rules below. These are our
 - A trip can take several starts to make up, and one large chiller can make up several trips. A chiller makes up its own trip first, and then the oldest.
 - Of attempts that began together, the first to come on takes up a trip. A trip's capacity is missing until its replacement's compressor comes on, so another run that was only needed meanwhile is a replacement too.
 - A tripped chiller's capacity isn't missing while it runs again, or once it has been back for longer than a brief run. It is still missing during its own restart when that is judged, and during one that was called unnecessary.
-- A tripped chiller that comes back as another's replacement doesn't cancel its own trip as well, even at 0 or with a blank. Trips never explain a larger shortfall than the tripped chillers that are still out could have met.
+- A tripped chiller that comes back as another's replacement doesn't cancel its own trip as well, even at 0 or with a blank. The capacity missing for trips is never more than they took from the chillers still out, less what has been made up of those trips by chillers that weren't themselves coming back from one.
 - A replacement that is stopped on purpose within `--recovery` leaves the trip open for the next start, even if it was the tripped chiller itself. So does one that the logs leave in doubt by then, unless it goes on to trip.
 - A swap pairs one start with one stop of another chiller, whatever their capacities. If the others could have covered the new run, it is called unnecessary, or reserve if they lacked that. It is never added demand, even when a large chiller takes over from a small one, or the stopped run was unnecessary.
 - If two runs could each have been covered by the other, only the later start is called unnecessary.

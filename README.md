@@ -141,7 +141,7 @@ In those rules:
 - A trip is *open* until it is made up in full, its chiller is back, or the plant has carried its demand for `--recovery` with no attempt under way.
 - A trip takes away the figure from just before it, or the rating if that is blank or 0. A replacement *makes up* no more than the figure with which it came on, and counts from when its attempt began.
 - A replacement only makes anything up, and a tripped chiller is only *back*, in a run that trips, or that is known to last for `--recovery` or to the end of the logs.
-- The capacity that is *missing* for trips is what they took from the chillers that are still out, or what hasn't been replaced yet, whichever is less.
+- The capacity that is *missing* for trips is the smaller of two amounts. One is what hasn't been replaced yet. The other is what they took from the chillers that are still out, less what has been made up of those trips by chillers that weren't themselves coming back from one.
 
 Proved, about the reserve. "The others" still leave out every later run that is unnecessary with a reserve of 0.
 - A start stays unnecessary only if the others known to be running could have met the demand and the reserve at every moment of its run. That still holds with all such runs left out together.

@@ -7,8 +7,9 @@ import ./trips { Trip, is_in_order }
 // The plant as it is taken for judging `start`. `left_out` includes that start's own run.
 pub data Scene { start: read Start, fleet: read Fleet, left_out: read Set<RunId> }
 
-// Trips cost no more than the tripped chillers that are still `:out`, and no more than what is
-// `:unreplaced` of them.
+// Trips cost no more than what is `:unreplaced` of them. Nor do they cost more than they took from
+// the chillers that are still `:out`, less what was made up by chillers that weren't coming back
+// from one.
 type Measure = out | unreplaced
 
 // The capacity that is missing at one moment, for trips that weren't written off before the start's
@@ -30,8 +31,10 @@ spec fn Scene.cost(self, measure: Measure, trip: Trip, at: Moment) -> Int {
     not has_been_back and not @fleet.is_counted(trip.stop.id.chiller, :possible, @left_out, at)
   is_spent = trip.is_back_spent and trip.back is some(back) and back.from <= at
   made_up = trip.shares.sum(share => if share.at <= at { share.tons } else { 0 })
+  relieved =
+    trip.shares.sum(share => if share.at <= at and not share.is_comeback { share.tons } else { 0 })
   match measure {
-    :out => if is_out { trip.tons } else { 0 }
+    :out => if is_out { trip.tons - relieved } else { 0 }
     :unreplaced => if is_out or is_spent { trip.tons - made_up } else { 0 }
   }
 }
@@ -48,7 +51,7 @@ pub fn Scene.tons_lost(self, trips: [Trip], at: Moment) -> Int {
 
     if not @is_concerned(trip) or at < trip.stop.at { continue }
     is_out = @is_out(trip, at)
-    if is_out { out += trip.tons }
+    if is_out { out += trip.unrelieved(at) }
     if is_out or (trip.is_back_spent and trip.back is some(back) and back.from <= at) {
       unreplaced += trip.unreplaced(at)
     }

@@ -1,6 +1,8 @@
 // Finds the starts that took over from another chiller, after its trip or its ordinary stop.
 import ./fleet { Fleet, RunId, Stop }
-import ./trips { Share, Trip, is_abandoned, is_known_to_run_on }
+import ./trips {
+  Share, Trip, is_abandoned, is_coming_back, is_known_to_run_on, is_yet_to_come_back,
+}
 
 pub type Role = extra | swap(Stop) | replacement(List<Stop>)
 
@@ -32,6 +34,7 @@ pub spec fn Start.gave(self, share: Share, fleet: Fleet, recovery: Duration) -> 
     and share.began == @began
     and share.at == @at
     and share.tons <= (machine.capacity.recorded(@at) else 0)
+    and share.is_comeback == is_yet_to_come_back(machine.runs[..@id.run], recovery)
     and @role is :replacement(_)
     and is_known_to_run_on(run, recovery)
 }
@@ -198,7 +201,8 @@ fn Start.take_up(edit self, edit trips: List<Trip>, open: [Int], fleet: Fleet, r
     tons = min(spare, trip.owed)
     replaced.push(trip.stop)
     if is_kept {
-      trip.make_up(Share { by: @id, began: @began, at: @at, tons })
+      is_comeback = is_coming_back(@id, fleet, recovery)
+      trip.make_up(Share { by: @id, began: @began, at: @at, tons, is_comeback })
     }
 
     spare -= tons

@@ -8,8 +8,8 @@ import ./runs { Run }
 import ./spans { Span }
 
 // The part of a trip that one start made up. Its attempt began at `began`, and its compressor came
-// on at `at`.
-pub data Share { by: RunId, began: Moment, at: Moment, tons: Tons }
+// on at `at`. With `is_comeback`, that chiller was coming back from a trip of its own.
+pub data Share { by: RunId, began: Moment, at: Moment, tons: Tons, is_comeback: Bool }
 
 // The run with which a tripped chiller came back, and wasn't soon stopped. The chiller is known to
 // have been on at `from`, and the run ends at `until`.
@@ -49,6 +49,12 @@ pub fn Trip.was_back_before(self, at: Moment) -> Bool { @back is some(back) and 
 // The capacity that no replacement had made up by `at`.
 pub fn Trip.unreplaced(self, at: Moment) -> Int {
   @tons - @shares.sum(share => if share.at <= at { share.tons } else { 0 })
+}
+
+// The same, without what was made up by chillers that were coming back from a trip.
+pub fn Trip.unrelieved(self, at: Moment) -> Int {
+  @tons
+    - @shares.sum(share => if share.at <= at and not share.is_comeback { share.tons } else { 0 })
 }
 
 pub fn Trip.is_made_up_by(self, from: Moment) -> Bool {
@@ -129,6 +135,22 @@ pub fn is_abandoned(run: Run, recovery: Duration) -> Bool {
   }
 
   may_have_stopped and run.sure.length() < recovery
+}
+
+// Whether a chiller tripped in one of these runs, and isn't known to have run on in a later one.
+pub spec fn is_yet_to_come_back(runs: [Run], recovery: Duration) -> Bool {
+  any tripped, run in runs {
+    run.ending is :tripped
+      and every later in runs[tripped + 1..] { not is_known_to_run_on(later, recovery) }
+  }
+}
+
+// Whether this run, if it is kept, is the one with which its chiller comes back from a trip.
+pub fn is_coming_back(id: RunId, fleet: Fleet, recovery: Duration) -> Bool {
+  claim result == is_yet_to_come_back(fleet.machines[id.chiller].runs[..id.run], recovery)
+
+  earlier = fleet.machines[id.chiller].runs[..id.run]
+  earlier.last_where(run => not is_abandoned(run, recovery))?.ending == :tripped
 }
 
 pub const far_future = Moment.from_seconds(500_000_000_000)  // Later than any log's time.
