@@ -1364,3 +1364,31 @@ test "a trip that was made good doesn't explain a later shortfall" with scenario
   chillers = "A,1000,,,CA\nB,1000,,,CB\nC,1000,,,CC\nD,1000,,,CD\nX,1000,,,CX"
   expect_timeline(chillers, log, "00:00 800; 12:00 3800; 18:00 800", expected)
 }
+
+test "the valves of a chiller that was found running are open until they log otherwise"
+    with scenarios {
+  log = """
+    00:00 CA running; 00:00 P1 running; 10:00 CA trip; 10:20 A start; 10:24 CA trip
+    """
+  expected = """
+    Tuesday 2026-07-14
+
+       00    02    04    06    08    10    12    14    16    18    20    22
+    A  ##############################!x????????????????????????????????????????
+       . off  ? not known  # running  u unnecessary  x failed start  ! trip
+
+    00:00:00  A  found running
+    10:00:00  A  TRIP
+                   VA1 not seen closing, VA2 not seen closing
+    10:20:00  A  FAILED START, stalled at the compressor: it didn't start
+                   requested, VA1 already open, VA2 already open, P1 already on, tripped 10:24:00
+
+    Compressor starts: 0
+    Short runs that the others could have covered: 0
+    Failed starts: 1
+    Trips while running: 1
+
+    """
+  chillers = "A,1000,VA1 VA2,P1|P2,CA"
+  expect_timeline(chillers, log, "00:00 800", expected)
+}
