@@ -206,6 +206,12 @@ test "with no rows lost, the attempts and the runs are the real ones" (
   }
 }
 
+test "no start is blamed on its valves on a day when every valve worked" (seed: u64) {
+  for history in days.story(seed, has_restarts: true).day.reviewed().histories {
+    expect history.attempts.all(attempt => attempt.stall() is not :valves)
+  }
+}
+
 test "days with lost rows still reach every verdict" {
   judgments = List
     .filled_by(20, seed => with_lost_rows(days.story(u64(seed)), u64(seed)))

@@ -93,6 +93,7 @@ const opened = "07:59 A-V1 open; 07:59 A-V2 open; 08:00 A-C start"
 
 // Each of these leaves A's valves open, and ends at 10:00.
 const first_sequences = [
+  "08:00 A-C running; 10:00 A-C trip",
   "{opened}; 10:00 A-C trip",
   "{opened}; 10:00 A-C stop",
   "{opened}; 09:58 A stop; 10:00 A-C stop",
@@ -105,7 +106,7 @@ const first_sequences = [
 // does unless it sticks.
 fn expect_late_closings(edit rng: random.Rng) {
   first = rng.below(first_sequences.size)
-  was_running = first < 3
+  was_running = first < 4
   began = rng.between(if was_running { 0 } else { 1 }, limit)
   fate = Fate.all[rng.below(Fate.all.size)]
   stuck = if fate is :starts { none } else { valves.get(rng.below(4)) }
@@ -131,12 +132,16 @@ fn expect_late_closings(edit rng: random.Rng) {
   (last_rows, outcome) = ending(fate, began, rng.between(ready, began + limit))
   script.add("; {last_rows}")
   review = reviewed(script)
-  [_, restart] = review.histories[0].attempts else panic("expected two attempts in {script}")
+  [restart] = review.histories[0].attempts.filter(attempt => attempt.began >= at("10:00"))
+    else panic("expected one restart in {script}")
   expect (script, restart.first_request, restart.outcome) == (script, at(clock(began)), outcome)
   expect (script, restart.valves.map(step => step.progress)) == (script, steps)
   expect gaps_in(review).is_empty()
   if was_running {
-    stop = entries.of(review, 1h).first_where(entry => entry.headline.ends_with("after 2h00m"))
+    stop = entries.of(review, 1h).first_where(entry => {
+      entry.at == at("10:00") and ["TRIP", "stop"].any(word => entry.headline.starts_with(word))
+    })
+
     expect (script, stop?.details[0].ends_with(closings.join(", "))) == (script, true)
   }
 }
