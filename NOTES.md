@@ -45,6 +45,7 @@ The owner has settled the earlier ones, which are now rules below. These are our
 - An attempt is only "requested" if the request began it. If a valve began it and the request came later, a slow valve after it shows as a second failed start.
 - A compressor that starts after its attempt has timed out gets a new attempt, and the old one stays failed.
 - If the compressor may have been running unlogged, an attempt that only timed out, or that ended with that run's stop sequence, is listed as a gap and not as a failed start.
+- Once a chiller has had a `running` row, each of its valves with no row yet is "already open" in its attempts, and goes off first if it closes and opens at one time. If its first row is an opening during the attempt, that time is shown instead.
 - A failed start got past the pumps if a pump of each bank ran at some time once its valves were all open, even if that pump then stopped.
 - But a start needs a pump of its own. A bank that is shown as "already on" only counts if all its pumps were running, or more of them than there were other chillers known to be running with the very same bank, in any order. They are counted when the attempt first had all its valves open, after that time's rows. Otherwise it stalled at the pumps, and the headline names those that weren't running then.
 - A pump that trips during an attempt stalls it at the pumps, unless a pump of that bank then starts or the compressor starts anyway. That holds for another chiller's pump in the same bank, even while a different one runs.

@@ -80,7 +80,7 @@ All files are UTF-8 CSV with a header. Other columns are ignored, but no two may
 | valve | `open`, `close` |
 | pump, compressor | `start`, `stop`, `trip`, `running` |
 
-Give a `running` row to each compressor and pump that is already on when the logs begin. Without one, a chiller is never counted as cover. Give a `close` row to each valve that is shut when the logs begin. Without one, an alarm on a chiller that hasn't run yet counts as a trip.
+Give a `running` row to each compressor and pump that is already on when the logs begin. Without one, a chiller is never counted as cover. With one, its valves are taken to be open until they have rows of their own. Give a `close` row to each valve that is shut when the logs begin. Without one, an alarm on a chiller that hasn't run yet counts as a trip.
 
 ## Verdicts
 An attempt begins with a start request, a valve opening or the compressor itself. It fails if it is canceled, trips, has a valve close (other than for the sequence before), or doesn't start the compressor within `--sequence-limit` (15m). Each compressor start gets the first verdict that fits:

@@ -88,11 +88,18 @@ fn has_evidence(day: Day, began: [Int], minute: Int) -> Bool {
   })
 }
 
-// A valve that closes and opens at one time is left as it was.
+// A valve that closes and opens at one time is left as it was. Before its first row, it is open if
+// the chiller was found running.
 fn was_open(day: Day, valve: Str, before: Int) -> Bool {
   opened = last_minute_of(day, valve, "open", before)
   closed = last_minute_of(day, valve, "close", before)
-  opened > closed or (opened >= 0 and opened == closed and was_open(day, valve, opened))
+  if opened != closed { return opened > closed }
+  if opened >= 0 { return was_open(day, valve, opened) }
+  day.rows.any(row => {
+    row.word == "running"
+      and row.minute < before
+      and last_minute_of(day, "A-C", "start", row.minute + 1) != row.minute
+  })
 }
 
 test "a trip with no start is an alarm just when the valves show it" (seed: u64) {

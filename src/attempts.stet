@@ -6,7 +6,8 @@ import ./spans { Span }
 pub type Progress =
   | waiting
   | already(Text)            // This tag was open or running before the attempt needed it.
-  | taken(Text, List<Text>)  // So was this pump, but the bank had none spare. These were idle.
+  | presumed(Text)           // This valve has no row yet, and its chiller was found running.
+  | taken(Text, List<Text>)  // This pump was on, but the bank had none spare. These were idle.
   | done(Text, Moment)
   | tripped(Text, Moment)
   | late(Text, Moment)  // This valve only opened once the attempt had failed.
@@ -34,7 +35,7 @@ pub data Attempt {
 
 pub type Stage = valves | pumps | compressor
 
-pub fn Step.is_ready(self) -> Bool { @progress is :already(_) | :done(_, _) }
+pub fn Step.is_ready(self) -> Bool { @progress is :already(_) | :presumed(_) | :done(_, _) }
 
 fn Step.done_at(self) -> Moment? {
   if @progress is :done(_, at) { at } else { none }
@@ -195,6 +196,12 @@ fn Attempt.has_reopened(self, equipment: Equipment, since: Moment) -> Bool {
 // stalled.
 fn Attempt.record(edit self, event: Event, equipment: Equipment) {
   if event.action is :start_request and @first_request is none { @first_request = event.at }
+  for edit step in @valves {
+    if event.action is :valve_open and step.progress is :presumed(tag) and tag == event.tag {
+      step.progress = :waiting  // Its own row shows that it wasn't open yet.
+    }
+  }
+
   was_at_valves = @stall() is :valves
   for edit step in @valves {
     if event.action is :valve_open and step.tags.has(event.tag) and not step.is_ready() {
@@ -250,9 +257,10 @@ fn Attempt.is_prolonged_by(self, next: Attempt, limit: Duration) -> Bool {
 // What the logs have shown so far.
 type Equipment {
   valves: List<Text>,
-  active: Set<Text> = Set(),           // The open valves and the running pumps.
-  opened: Set<Text> = Set(),           // The valves that have opened since the last sign of a stop.
-  is_running: Bool = false,            // The compressor came on, with no sign of a stop since.
+  active: Set<Text> = Set(),  // The open valves and the running pumps.
+  opened: Set<Text> = Set(),  // The valves that have opened since the last sign of a stop.
+  is_running: Bool = false,   // The compressor came on, with no sign of a stop since.
+  was_found_running: Bool = false,
   closings: Map<Text, Event> = Map(),  // The last of each valve.
   last_end: Moment? = none,            // When the chiller last stopped, tripped or failed to start.
 }
@@ -265,6 +273,7 @@ fn Equipment.record(edit self, event: Event) {
     :compressor_stop | :trip | :start_request | :stop_request => {}
   }
 
+  if event.action is :compressor_running { @was_found_running = true }
   if @is_end(event) { @last_end = event.at }
   if event.action is :valve_close { @closings[event.tag] = event }
 
@@ -297,11 +306,20 @@ fn Equipment.begins_attempt(self, event: Event) -> Bool {
 fn Equipment.new_attempt(self, chiller: Chiller, began: Moment) -> Attempt {
   Attempt {
     began,
-    valves: chiller.valves.map(valve => @new_step([valve])),
+    valves: chiller.valves.map(valve => @valve_step(valve)),
     pumps: chiller.pump_banks.map(bank => @new_step(bank)),
 
     // A valve that closes and reopens at this very time has already closed.
     earlier_closings: @closings.values().filter(closing => closing.at == began),
+  }
+}
+
+fn Equipment.valve_step(self, valve: Str) -> Step {
+  has_row = @active.has(valve) or @closings.has(valve)
+  if @was_found_running and not has_row {
+    Step { tags: [valve], progress: :presumed(valve) }
+  } else {
+    @new_step([valve])
   }
 }
 

@@ -189,7 +189,7 @@ fn start_sequence(attempt: Attempt) -> Text {
 fn progress(step: Step, state: Str, day: time.Date) -> Text? {
   match step.progress {
     :waiting | :late(_, _) => none
-    :already(tag) | :taken(tag, _) => "{tag} already {state}"
+    :already(tag) | :presumed(tag) | :taken(tag, _) => "{tag} already {state}"
     :done(tag, at) => "{tag} {state} {dubai.clock(at, day)}"
     :tripped(tag, at) => "{tag} tripped {dubai.clock(at, day)}"
   }

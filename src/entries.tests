@@ -181,6 +181,18 @@ test "a blank isn't named for a chiller that is off, in doubt, or left out as un
     == "the logs leave in doubt what was running at 09:00:00"
 }
 
+test "only a valve with no row is open because its chiller was found running" {
+  (rows, steps) = each(
+    ("09:01 A-V1 close", "A-V2 already open"),
+    ("07:00 A-V1 close", "A-V2 already open"),
+    ("10:01 A-V1 open", "A-V1 open 10:01:00, A-V2 already open"),
+  )
+  restart = "09:00 A trip; 10:00 A start; 10:05 A stop; {rows}"
+  expect entries_in("08:00 A-C running; {restart}").last()?.details[0]
+    == "requested, {steps}, canceled 10:05:00"
+  expect entries_in("08:00 A-C start; {restart}").last()?.details[0].contains("already") == false
+}
+
 test "a failed start says where it stalled" {
   (pumps, stall) = each(
     ("09:03 P3 start", "the pumps: P1 or P2 didn't start"),

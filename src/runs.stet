@@ -272,10 +272,12 @@ fn events_during(run: Span, events: [Event]) -> [Event] {
   onward[..(stop else onward.size)]
 }
 
-// The valves that were known to be open when the run started.
+// The valves that were logged open when the run started.
 fn opened_valves(run: Run, attempts: [Attempt]) -> List<Text> {
   :started(attempt) = run.opening else return []
-  attempts[attempt].valves.filter(step => step.is_ready()).flat_map(step => step.tags)
+  attempts[attempt].valves
+    .filter(step => step.progress is :already(_) | :done(_, _))
+    .flat_map(step => step.tags)
 }
 
 // Cuts the sure part of a run back to the earliest time at which it may have stopped unlogged.

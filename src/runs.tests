@@ -133,3 +133,8 @@ test "a repeated request, or a valve that is logged a little late, isn't a lost 
   expect only_run("08:59 A-V1 open; 09:00 A-C start; {harmless}; 10:59 A stop; 11:00 A-C stop").sure
     == span("09:00", "11:00")
 }
+
+test "a valve that was only taken to be open may still log its first opening late" {
+  script = "07:00 A-C running; 08:00 A trip; 09:00 A-C start; 09:05 A-V1 open; 11:00 A-C stop"
+  expect runs_in(script)[1].sure == span("09:00", "11:00")
+}

@@ -27,8 +27,7 @@ fn is_early(event: Event, tied: [Event], before: [Event], limit: Duration) -> Bo
     :compressor_stop if is_awaited(event, tied, before, limit) => true
     :compressor_running | :stop_request | :trip | :compressor_stop =>
       has_stop_and_start(tied) and was_running(before, event.at, limit)
-    :valve_close | :pump_stop | :pump_trip =>
-      comes_on(event.tag, tied) and was_on(event.tag, before)
+    :valve_close | :pump_stop | :pump_trip => comes_on(event.tag, tied) and was_on(event, before)
     else => false
   }
 }
@@ -56,8 +55,12 @@ fn comes_on(tag: Str, tied: [Event]) -> Bool {
   tied.any(event => event.tag == tag and event.action is :valve_open | :pump_start)
 }
 
-fn was_on(tag: Str, before: [Event]) -> Bool {
-  last = before.last_where(event => event.tag == tag) else return false
+// Whether what goes `off` was on. A valve with no row yet was, if its chiller was found running.
+fn was_on(off: Event, before: [Event]) -> Bool {
+  last = before.last_where(event => event.tag == off.tag)
+    else return off.action is :valve_close
+      and before.any(event => event.action is :compressor_running)
+
   last.action is :valve_open | :pump_start | :pump_running
 }
 
