@@ -1392,3 +1392,32 @@ test "the valves of a chiller that was found running are open until they log oth
   chillers = "A,1000,VA1 VA2,P1|P2,CA"
   expect_timeline(chillers, log, "00:00 800", expected)
 }
+
+test "a pump's running row isn't the start's own pump coming on" with scenarios {
+  log = """
+    00:00 CA running; 08:00 P1 running; 08:00 B start; 08:01 VB open; 08:10 B stop; 08:11 VB close
+    11:58 B start; 11:59 VB open; 12:00 P1 running; 12:08 B stop; 12:09 VB close
+    """
+  expected = """
+    Tuesday 2026-07-14
+
+       00    02    04    06    08    10    12    14    16    18    20    22
+    A  #####################################???????????????????????????????????
+    B  ........................x..........x????????????????????????????????????
+       . off  ? not known  # running  u unnecessary  x failed start  ! trip
+
+    00:00:00  A  found running
+    08:00:00  B  FAILED START, stalled at the pumps: P2 didn't start
+                   requested, VB open 08:01:00, P1 already on, canceled 08:10:00
+    11:58:00  B  FAILED START, stalled at the pumps: P2 didn't start
+                   requested, VB open 11:59:00, P1 already on, canceled 12:08:00
+
+    Compressor starts: 0
+    Short runs that the others could have covered: 0
+    Failed starts: 2
+    Trips while running: 0
+
+    """
+  chillers = "A,1000,VA,P1|P2,CA\nB,1000,VB,P1|P2,CB"
+  expect_timeline(chillers, log, "00:00 1200", expected)
+}
