@@ -46,6 +46,37 @@ fn complaint(bank: Str, steps: Str, log: [PumpRow], others: [Other], all_open: I
   "{idle.join(" or ")} didn't start"
 }
 
+fn entry_of_x(chillers: Str, script: Str, log: [PumpRow]) -> entries.Entry {
+  equipment = plant.parse("{chillers}Y,1000,,P3,Y-C")
+  pump_rows = log.map(row => "; 09:0{row.minute} {row.pump} {row.word}").join("")
+  logged = events.parse("time,equipment,event\n{rows("{script}{pump_rows}")}", equipment)
+  reviewed = review.of(equipment, logged, readings(""), review.Settings {})
+  [entry] = entries.of(reviewed, 1h).filter(each => each.chiller == "X") else panic("X tried once")
+  entry
+}
+
+// Repeats that pumps are on, as each export might. A pump that came on in minute 0, and logs
+// nothing else by minute 3, may only be found running then.
+fn with_running_rows(log: [PumpRow], edit rng: random.Rng) -> List<PumpRow> {
+  var noisy = copy log
+  for edit row in noisy {
+    is_quiet = not log.any(other => other.pump == row.pump and 0 < other.minute <= 3)
+    if row.minute == 0 and is_quiet and rng.below(2) == 0 {
+      row = PumpRow { minute: 3, pump: row.pump, word: "running" }
+    }
+  }
+
+  for pump in pumps {
+    for minute in 1..=9 {
+      if is_on(log, pump, minute - 1) and is_on(log, pump, minute) and rng.below(3) == 0 {
+        noisy.push(PumpRow { minute, pump, word: "running" })
+      }
+    }
+  }
+
+  noisy
+}
+
 // Chiller X is asked to start in minute 3, and canceled by minute 8. Returns its line of steps and
 // its stall, after checking that.
 fn expect_stall(edit rng: random.Rng) -> (Text, Text) {
@@ -79,11 +110,11 @@ fn expect_stall(edit rng: random.Rng) -> (Text, Text) {
     word: ["start", "start", "stop", "stop", "trip"][rng.below(5)],
   })
 
-  for row in log { script.add("; 09:0{row.minute} {row.pump} {row.word}") }
-  equipment = plant.parse(chillers + "Y,1000,,P3,Y-C")
-  logged = events.parse("time,equipment,event\n{rows(script)}", equipment)
-  reviewed = review.of(equipment, logged, readings(""), review.Settings {})
-  [entry] = entries.of(reviewed, 1h).filter(each => each.chiller == "X") else panic("X tried once")
+  entry = entry_of_x(chillers, script, log)
+
+  // Rows that only say which pumps are on tell the same story.
+  expect (script, entry_of_x(chillers, script, with_running_rows(log, edit rng))) == (script, entry)
+
   steps = entry.details[0]
   complaints = [bank, "T1"].filter_map(each => complaint(each, steps, log, others, all_open))
   stall = if complaints.is_empty() {
