@@ -48,6 +48,7 @@ The owner has settled the earlier ones, which are now rules below. These are our
 - Once a chiller has had a `running` row, each of its valves with no row yet is "already open" in its attempts, and goes off first if it closes and opens at one time. If its first row is an opening during the attempt, that time is shown instead.
 - A failed start got past the pumps if a pump of each bank ran at some time once its valves were all open, even if that pump then stopped.
 - But a start needs a pump of its own. A bank that is shown as "already on" only counts if all its pumps were running, or more of them than there were other chillers known to be running with the very same bank, in any order. They are counted when the attempt first had all its valves open, after that time's rows. Otherwise it stalled at the pumps, and the headline names those that weren't running then.
+- A pump's `running` row at the time that an attempt begins shows it "already on". One for a pump that is already logged on changes nothing. Any other during the attempt counts as that pump coming on.
 - A pump that trips during an attempt stalls it at the pumps, unless a pump of that bank then starts or the compressor starts anyway. That holds for another chiller's pump in the same bank, even while a different one runs.
 - A trip that is logged within `--sequence-limit` after a compressor's stop makes that stop a trip. One that soon after a failed attempt is part of that attempt, even if it was really a short run whose start was lost. Further stops and trips that soon after a trip are part of it.
 - A compressor's stop within `--sequence-limit` after a trip or a stop request belongs to that, even if an attempt began between them. The trip may be a run's or an attempt's, but not an alarm. A stop request only has one stop. The attempt goes on as usual, and a trip row that fails it doesn't make the stop a trip.

@@ -212,6 +212,16 @@ fn Attempt.record(edit self, event: Event, equipment: Equipment) {
   if was_at_valves and @stall() is not :valves { @forget_stopped_pumps(equipment) }
   for edit step in @pumps {
     if not step.tags.has(event.tag) { continue }
+
+    // A running row only shows a pump coming on if it is news, and comes once the attempt has
+    // begun.
+    if event.action is :pump_running and equipment.active.has(event.tag) { continue }
+    if event.action is :pump_running and event.at == @began {
+      first = step.tags.first_where(tag => tag == event.tag or equipment.active.has(tag))
+      step.progress = :already(first else panic("the bank has this pump"))
+      continue
+    }
+
     if event.action is :pump_trip { step.progress = :tripped(event.tag, event.at) }
     if event.action is :pump_start | :pump_running and step.progress is not :done(_, _) {
       step.progress = :done(event.tag, event.at)

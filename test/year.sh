@@ -67,14 +67,14 @@ in_doubt=$(grep -c ' may have tripped by ' out)
 [ "$in_doubt" = 10949 ] || { echo "$in_doubt starts follow a possible trip"; exit 1; }
 
 # No short run starts, and an alarm follows each failure. P2 is on all year for the base chillers,
-# and only the first attempt sees it come on.
+# from the very time that the first attempt begins.
 grep -v ',P1,\|,C[0-9]*,st' events.csv > failed.csv
 awk -F, 'BEGIN { OFS = ","; print "time,equipment,event\n2026-01-01 00:00,P2,running" }
   $3 == "close" { sub("V", "C", $2); print $1 ":30", $2, "trip" }' events.csv > alarms.csv
 timeout 10 "$PROGRAM" --plant plant.csv --demand demand.csv failed.csv alarms.csv > out
 stalls=$(grep -c "stalled at the pumps: P1 didn't start" out)
 alarms=$(grep -c 'alarm while off' out)
-[ "$stalls $alarms" = '10949 10950' ] || { echo "$stalls stalls and $alarms alarms"; exit 1; }
+[ "$stalls $alarms" = '10950 10950' ] || { echo "$stalls stalls and $alarms alarms"; exit 1; }
 
 # Every chiller has a figure for each quarter of an hour. The base chillers fall 1000 TR or more
 # below their ratings, so the runs that were unnecessary are now needed.
