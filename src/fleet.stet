@@ -31,6 +31,7 @@ pub fn Fleet.stops(self, ending: Ending) -> List<Stop> {
     }
   }
 
+  claim every stop in result { @changes_at(stop.at) }
   claim every i in 1..result.size { result[i - 1].at <= result[i].at }
 
   var stops = List<Stop>()
@@ -50,6 +51,25 @@ pub type Bound = sure | possible
 
 fn counted_span(run: Run, bound: Bound) -> Span {
   if bound is :sure { run.sure } else { run.span }
+}
+
+// Whether a run, or the sure part of one, begins or ends at this moment.
+pub spec fn Fleet.changes_at(self, at: Moment) -> Bool {
+  any machine in @machines {
+    machine.changes_at(:sure, at) or machine.changes_at(:possible, at)
+  }
+}
+
+spec fn Machine.changes_at(self, bound: Bound, at: Moment) -> Bool {
+  any run in @runs {
+    counted_span(run, bound).from == at or counted_span(run, bound).until == at
+  }
+}
+
+pub spec fn Fleet.is_steady(self, span: Span) -> Bool {
+  every at: Moment {
+    if span.from < at < span.until { not @changes_at(at) }
+  }
 }
 
 // The capacity of the chillers that are running at one moment, apart from the runs in `left_out`.
@@ -164,6 +184,10 @@ fn Machine.status(self, chiller: Int, bound: Bound, left_out: Set<RunId>, span: 
     }
   }
 
+  claim every at: Moment {
+    if span.from < at < result.until { not @changes_at(bound, at) }
+  }
+
   run = @runs.partition_point(each => counted_span(each, bound).until <= span.from)
   if run == @runs.size { return Status { is_running: false, until: span.until } }
   counted = counted_span(@runs[run], bound)
@@ -186,6 +210,10 @@ fn Machine.supply(self, chiller: Int, bound: Bound, left_out: Set<RunId>, span: 
       @contribution(chiller, bound, left_out, at) == result.tons
         and @rated_contribution(chiller, bound, left_out, at) == result.rated
     }
+  }
+
+  claim every at: Moment {
+    if span.from < at < result.until { not @changes_at(bound, at) }
   }
 
   status = @status(chiller, bound, left_out, span)
@@ -215,6 +243,17 @@ pub spec fn Fleet.is_counted(
   machine.is_running(chiller, bound, left_out, at)
 }
 
+// The same chillers may be running throughout a steady span.
+pub proof fn Fleet.same_count(self, chiller: Int, left_out: Set<RunId>, span: Span, at: Moment) {
+  require @is_steady(span) and span.has(at)
+  claim @is_counted(chiller, :possible, left_out, at)
+    == @is_counted(chiller, :possible, left_out, span.from)
+
+  if @machines.get(chiller) is some(machine) {
+    prove every run in machine.runs { @changes_at(run.span.from) and @changes_at(run.span.until) }
+  }
+}
+
 // The first chiller in the plant that is known to be running, and whose figure is blank.
 pub fn Fleet.first_blank(self, left_out: Set<RunId>, at: Moment) -> Int? {
   for chiller, machine in @machines {
@@ -232,6 +271,12 @@ fn Fleet.supply(self, bound: Bound, left_out: Set<RunId>, span: Span) -> Supply 
   claim every at: Moment {
     if span.from <= at < result.until {
       @capacity(bound, left_out, at) == result.tons and @rating(bound, left_out, at) == result.rated
+    }
+  }
+
+  claim every machine in @machines {
+    every at: Moment {
+      if span.from < at < result.until { not machine.changes_at(bound, at) }
     }
   }
 
@@ -314,6 +359,8 @@ pub fn Fleet.stretches(self, span: Span, demand: Demand, left_out: Set<RunId>) -
       if stretch.span.has(at) { @shows(stretch, demand, left_out, at) }
     }
   }
+
+  claim every stretch in result { @is_steady(stretch.span) }
 
   var stretches = List<Stretch>(), from = span.from
   while from < span.until {

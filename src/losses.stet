@@ -2,7 +2,7 @@
 import ./fleet { Fleet, RunId }
 import ./spans { Span }
 import ./swaps { Start }
-import ./trips { Trip, is_in_order }
+import ./trips { Trip, are_timed_by_runs, is_in_order }
 
 // The plant as it is taken for judging `start`. `left_out` includes that start's own run.
 pub data Scene { start: read Start, fleet: read Fleet, left_out: read Set<RunId> }
@@ -15,7 +15,34 @@ type Measure = out | unreplaced
 // The capacity that is missing at one moment, for trips that weren't written off before the start's
 // attempt began.
 pub spec fn Scene.lost(self, trips: [Trip], at: Moment) -> Int {
+  claim result >= 0
+
   min(@total(:out, trips, at), @total(:unreplaced, trips, at))
+}
+
+// What is missing only changes when a run begins or ends.
+pub proof fn Scene.same_loss(self, trips: [Trip], span: Span, at: Moment) {
+  require are_timed_by_runs(trips, @fleet) and @fleet.is_steady(span) and span.has(at)
+  claim @lost(trips, at) == @lost(trips, span.from)
+
+  prove every measure: Measure {
+    every trip in trips { @cost(measure, trip, at) == @cost(measure, trip, span.from) }
+  } by {
+    @fleet.same_count(trip.stop.id.chiller, @left_out, span, at)
+    prove every share in trip.shares { (share.at <= at) == (share.at <= span.from) }
+    prove trip.shares.sum(share => if share.at <= at { share.tons } else { 0 })
+      == trip.shares.sum(share => if share.at <= span.from { share.tons } else { 0 })
+    prove trip.shares.sum(share => if share.at <= at and not share.is_comeback {
+      share.tons
+    } else {
+      0
+    })
+      == trip.shares.sum(share => if share.at <= span.from and not share.is_comeback {
+        share.tons
+      } else {
+        0
+      })
+  }
 }
 
 spec fn Scene.total(self, measure: Measure, trips: [Trip], at: Moment) -> Int {

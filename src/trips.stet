@@ -119,6 +119,19 @@ pub fn is_in_order(trips: [Trip]) -> Bool {
   }
 }
 
+// Whether each trip, comeback and share begins and ends when some run does.
+pub spec fn are_timed_by_runs(trips: [Trip], fleet: Fleet) -> Bool {
+  every trip in trips {
+    fleet.changes_at(trip.stop.at)
+      and (if trip.back is some(back) {
+        fleet.changes_at(back.from) and fleet.changes_at(back.until)
+      } else {
+        true
+      })
+      and every share in trip.shares { fleet.changes_at(share.at) }
+  }
+}
+
 // Whether a run tripped, or is known to have lasted for `recovery` or to the end of the logs.
 pub spec fn is_known_to_run_on(run: Run, recovery: Duration) -> Bool {
   run.ending is :tripped
@@ -220,6 +233,7 @@ pub fn of(
         or had_recovered(trip.stop.at, trip.written_off, recovery, tries, fleet, demand))
   }
 
+  claim every trip in result { fleet.changes_at(trip.stop.at) }
   claim every trip in result { is_comeback(trip.back, trip.stop.id, fleet, recovery) }
   claim every i in 1..result.size { result[i - 1].stop.at <= result[i].stop.at }
 

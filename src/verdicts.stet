@@ -7,7 +7,7 @@ import ./plant { Tons }
 import ./runs { Run }
 import ./spans { Span }
 import ./swaps { Role, Start }
-import ./trips { Trip, is_in_order }
+import ./trips { Trip, are_timed_by_runs, is_in_order }
 
 pub type Doubt =
   | still_running
@@ -139,6 +139,7 @@ pub fn judge(
   demand: Demand,
 ) -> Verdicts {
   require is_in_order(trips)
+  proved require are_timed_by_runs(trips, fleet)
 
   // Without any of the unnecessary runs, the demand is still met throughout each of them.
   claim every judgment in result.judgments {
@@ -259,7 +260,7 @@ fn examine(
   demand: Demand,
   left_out: Set<RunId>,
 ) -> Finding {
-  proved require is_in_order(trips)
+  proved require is_in_order(trips) and are_timed_by_runs(trips, fleet)
   claim is_true(result, start, trips, fleet, demand, left_out)
 
   run = fleet.run(start.id)
@@ -285,6 +286,18 @@ fn examine(
       return :short(stretch)
     }
 
+    // No run begins or ends within a stretch, so what is missing at its beginning is missing
+    // throughout.
+    prove every stretch in stretches {
+      every at: Moment {
+        if stretch.span.has(at) {
+          scene.lost(trips, at) == scene.lost(trips, stretch.span.from)
+        }
+      }
+    } by {
+      if stretch.span.has(at) { scene.same_loss(trips, stretch.span, at) }
+    }
+
     if unsettled is none or start.role is not :extra {
       return :short_after_trip(first, trip_to_blame(first.span.from, scene, trips))
     }
@@ -303,18 +316,21 @@ pub fn doubt_at(fleet: Fleet, left_out: Set<RunId>, at: Moment) -> Doubt {
   :no_figure(chiller, at)
 }
 
+// Whether the stretch has a reading that the capacity at `bound` could meet, with what is missing
+// for trips.
+spec fn is_explained(stretch: Stretch, bound: Bound, scene: Scene, trips: [Trip]) -> Bool {
+  capacity = if bound is :sure { stretch.sure } else { stretch.possible }
+  stretch.demand is some(tons) and tons <= capacity + scene.lost(trips, stretch.span.from)
+}
+
 const batch_size = 500
 
-// The first of `stretches` that has no reading, or one that is more than the capacity at `bound`
-// and what is missing for trips.
 fn first_unexplained(stretches: [Stretch], bound: Bound, scene: Scene, trips: [Trip]) -> Stretch? {
   proved require is_in_order(trips)
   claim if result is some(stretch) {
-    stretches.has(stretch) and not stretch.is_within(bound, scene.lost(trips, stretch.span.from))
+    stretches.has(stretch) and not is_explained(stretch, bound, scene, trips)
   } else {
-    every stretch in stretches {
-      stretch.is_within(bound, scene.lost(trips, stretch.span.from))
-    }
+    every stretch in stretches { is_explained(stretch, bound, scene, trips) }
   }
 
   // A run can last for months, and few of its trips matter to any one batch of its stretches.
@@ -328,11 +344,9 @@ fn first_unexplained(stretches: [Stretch], bound: Bound, scene: Scene, trips: [T
 fn first_in_batch(batch: [Stretch], bound: Bound, scene: Scene, trips: [Trip]) -> Stretch? {
   proved require is_in_order(trips)
   claim if result is some(stretch) {
-    batch.has(stretch) and not stretch.is_within(bound, scene.lost(trips, stretch.span.from))
+    batch.has(stretch) and not is_explained(stretch, bound, scene, trips)
   } else {
-    every stretch in batch {
-      stretch.is_within(bound, scene.lost(trips, stretch.span.from))
-    }
+    every stretch in batch { is_explained(stretch, bound, scene, trips) }
   }
 
   unmet = batch.filter(stretch => not stretch.is_within(bound, 0))
