@@ -248,10 +248,6 @@ pub proof fn Fleet.same_count(self, chiller: Int, left_out: Set<RunId>, span: Sp
   require @is_steady(span) and span.has(at)
   claim @is_counted(chiller, :possible, left_out, at)
     == @is_counted(chiller, :possible, left_out, span.from)
-
-  if @machines.get(chiller) is some(machine) {
-    prove every run in machine.runs { @changes_at(run.span.from) and @changes_at(run.span.until) }
-  }
 }
 
 // The first chiller in the plant that is known to be running, and whose figure is blank.

@@ -29,19 +29,6 @@ pub proof fn Scene.same_loss(self, trips: [Trip], span: Span, at: Moment) {
     every trip in trips { @cost(measure, trip, at) == @cost(measure, trip, span.from) }
   } by {
     @fleet.same_count(trip.stop.id.chiller, @left_out, span, at)
-    prove every share in trip.shares { (share.at <= at) == (share.at <= span.from) }
-    prove trip.shares.sum(share => if share.at <= at { share.tons } else { 0 })
-      == trip.shares.sum(share => if share.at <= span.from { share.tons } else { 0 })
-    prove trip.shares.sum(share => if share.at <= at and not share.is_comeback {
-      share.tons
-    } else {
-      0
-    })
-      == trip.shares.sum(share => if share.at <= span.from and not share.is_comeback {
-        share.tons
-      } else {
-        0
-      })
   }
 }
 

@@ -188,12 +188,7 @@ pub fn judge(
   claim are_findings_true(result.judgments, trips, fleet, demand)
 
   var judgments = List<Judgment>(), left_out = Set<RunId>()
-  for position, start in reverse starts {
-    invariant judgments.size == starts.size - position
-    invariant every index, judgment in judgments {
-      judgment.start == starts[starts.size - 1 - index]
-    }
-
+  for start in reverse starts {
     invariant every judgment in judgments { judgment.allows_for(lost_trips) }
     invariant every id: RunId { left_out.has(id) == is_dismissed(id, judgments) }
     invariant every index, judgment in judgments {
