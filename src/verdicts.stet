@@ -276,9 +276,12 @@ fn examine(
     // Trips have to explain the whole run, without help from a gap, for it to have stood in.
     scene = Scene { start, fleet, left_out }
     unsettled = first_unexplained(stretches, :sure, scene, trips)
-    if unsettled is not none
-        and first_unexplained(short, :possible, scene, trips) is some(stretch) {
-      return :short(stretch)
+    if unsettled is some(unmet) {
+      // With no gap there, a second search would only find the same stretch.
+      if unmet.sure == unmet.possible and short.has(unmet) { return :short(unmet) }
+      if first_unexplained(short, :possible, scene, trips) is some(stretch) {
+        return :short(stretch)
+      }
     }
 
     // No run begins or ends within a stretch, so what is missing at its beginning is missing
