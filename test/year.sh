@@ -50,6 +50,18 @@ timeout 30 "$PROGRAM" --plant plant.csv --demand demand.csv trips.csv > out
 days=$(grep -cx 'Compressor starts: 30 (30 replacement)' out)
 [ "$days" = 364 ] || { echo "$days days after the first count the starts as replacements"; exit 1; }
 
+# Each of those trips is followed by a restart that fails. It is requested before the compressor
+# stops, and before the valve closes and reopens.
+awk -F, 'BEGIN { OFS = "," } { print } $3 == "trip" {
+  n = substr($2, 2)
+  print $1 ":10", "CH" n, "start"; print $1 ":20", $2, "stop"
+  print $1 ":30", "V" n, "close"; print $1 ":40", "V" n, "open"
+}' trips.csv > early.csv
+timeout 30 "$PROGRAM" --plant plant.csv --demand demand.csv early.csv > out
+days=$(grep -cx 'Failed starts: 30' out)
+gaps=$(grep -c 'gap in the logs' out || true)
+[ "$days $gaps" = '365 0' ] || { echo "$days days have 30 failed restarts, with $gaps gaps"; exit 1; }
+
 # The base chillers' year-long runs are judged too. With a flat demand, they are only ever short
 # because chiller 1 tripped, and each of their readings has to be set against the trips of its time.
 sed '/,C1,/!s/,running$/,start/' trips.csv > long.csv
