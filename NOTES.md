@@ -8,9 +8,7 @@ The owner has settled the earlier ones, which are now rules below. These are our
 - **What if a valve opens between a stop request and its stop, with no closing logged?** The stop still belongs to its request. But that valve's rows show a gap of their own, so by rule 5 the run is in doubt from the request, and the gap names the valve.
 - **Is a tripped chiller missing while it only may be running again?** No, as before, and it isn't cover either. So a start that needs one or the other in order to stand in is undecided.
 - **Is a chiller still "coming back" from a trip that was written off or replaced long ago?** Yes, in its first run since that isn't soon stopped. What it makes up then doesn't lower the limit on what is missing. So a start can still stand in for a trip that such a chiller made good, but only if another tripped chiller also came back as a replacement, with its own trip not made up. That errs on the side of rule 3.
-- **What if a gap in the records hides whether the others had the reserve?** That happens when another chiller has a blank or only may have been running, or when the reserve was only lacking while the run itself is in doubt. "Reserve" would take the gap as evidence, against rule 5, and "unnecessary" would break rule 13. So the start is undecided, even if it took over from a stopped chiller. Its evidence names the gap at the first moment that the reserve isn't known to have been there.
-- **Which moment and capacity does a reserve start's evidence give, if there is a gap as well?** As for a needed start, it is the first moment at which the others lacked the reserve whatever the gap hides. The capacity counts all that may have been running, and a blank as the rating.
-- **How is a reserve run drawn if part of it is in doubt?** Like a needed run, with that part as not known.
+- **Does rule 17 cover gaps from before the run?** No. The capacity missing for trips is worked out as before, so a trip with a blank takes away its rating, and missing readings can keep a trip from being written off.
 
 ## Rules that must always hold
 1. A start is called unnecessary only if the other running chillers had enough capacity throughout its run.
@@ -79,6 +77,9 @@ The owner has settled the earlier ones, which are now rules below. These are our
 - The worst chiller is the one that was the most TR below its rating at the moment of the evidence, among those that it counts. In a tie it is the first in the plant.
 - The reserve at a moment is `--reserve` percent of the demand, rounded up to a whole TR. A start that would be unnecessary is called reserve if the others had less than the demand plus the reserve at some moment of its run. Exactly that much is enough.
 - Wherever these rules leave out an unnecessary run, they mean one that is unnecessary with a reserve of 0. So the reserve plays no part in trips, swaps or derating, and a start that stays unnecessary keeps its evidence.
+- If a gap hides whether the others had the reserve, the start is undecided, even if it took over from a stopped chiller. That happens when another chiller has a blank or only may have been running, or when the reserve was only lacking while the run itself is in doubt. Its evidence names the gap at the first moment that the reserve isn't known to have been there.
+- A reserve start's evidence gives the first moment at which the others lacked the reserve, whatever a gap hides. The capacity counts all that may have been running, and a blank as the rating.
+- A reserve run that is partly in doubt is drawn like a needed one, with that part as not known.
 - A reserve start isn't added demand, and isn't among the short runs that the others could have covered. It is drawn as running, and counted after the needed starts.
 - Demand is rounded up to a whole TR, and isn't interpolated. Two different readings for one time are refused.
 - A start is listed on the day that its attempt began. A day with nothing to list is left out, unless `--day` asks for it.

@@ -111,7 +111,7 @@ These five rules are simple on purpose, and each can be wrong.
 
 **A restart may be requested before the last stop has finished.** A compressor's stop within `--sequence-limit` after a trip or a stop request belongs to that, even if an attempt began between them. A quick restart that worked looks the same, if its compressor's start was lost and it stopped again that soon. It then shows as a failed start, with no run. If the stop before it was lost too, the chiller counts as cover until the second stop. A restart that starts and stops at one logged time can pass for that late stop and a start.
 
-Valves that close that soon after a stop, a trip or a failed start belong to it too, if one of them reopens before the new attempt otherwise ends or is requested again. A restart that really failed on such a closing looks the same, if a retry whose request wasn't logged follows. The two are then one attempt, and the first failure is hidden. The other way round, late closings still fail a restart if the valves only reopen after a second request, and so does a second trip row for the one trip.
+Valves that close that soon after a stop, a trip or a failed start belong to it too, if one of them reopens before the new attempt otherwise ends or is requested again. A restart that really failed on such a closing looks the same, if a retry whose request wasn't logged follows. The two are then one attempt, and the first failure is hidden. The other way round, late closings still fail a restart if the valves only reopen after a second request, and so does a second trip row for the one trip. A valve that stayed open, and then closes because the restart has failed, can be said not to have opened.
 
 **A valve that closes during a run, with no stop request before it and no stop or trip after, may be a lost trip.** A start that would be needed is undecided if its attempt began from `--sequence-limit` before that closing until `--recovery` after it, even if it was only an ordinary stop that was lost. A replacement can still be called needed if it began outside that span, if the run's start or its closings were lost too, or if another sequence's stop request, stop or trip is within `--sequence-limit` of the closing.
 
@@ -132,6 +132,7 @@ Proved, about the verdicts before the reserve is allowed for. "The others" are t
 - A start is called unnecessary only if its run has ended, and every moment of it has a demand reading that the others known to be running could meet. That still holds with all the unnecessary runs left out together.
 - Every start that is covered in this way is called unnecessary, unless it was matched to a trip.
 - A start is called needed only if, at some moment of its run, the demand was more than all the others that may have been running could meet, even with the capacity that was missing for trips. A blank counts as the rating here. The demand, capacity and ratings in its evidence are those of that moment.
+- A start that took over from no chiller is a replacement, and so "stood in", only if every moment that it may have been running has a demand reading which the others known to be running could have met, with the capacity that was missing for trips.
 - No start is called needed if its attempt began while a trip was open.
 - No start is called needed if its attempt began from `--sequence-limit` before a possible lost trip until `--recovery` after it. No other verdict changes for that. Finding those lost trips is only tested.
 - A start is only matched to trips that came before its attempt began, and whose chillers weren't yet back.
@@ -152,9 +153,10 @@ Proved, about the reserve. "The others" still leave out every later run that is 
 Only tested:
 - Reading the files and options, passing them to the proved steps, printing, stop sequences, that the order of rows makes no difference, and the order of rows with the same time.
 - Where an attempt begins and ends, where a failed one stalled, and which valves were late. The count of spare pumps and the late valves are worked out after the verdicts, and so change none.
+- Which sequence a late compressor stop or valve closing belongs to, and that a stop which follows its trip or stop request in time shows as no gap.
 - That the valves show a chiller off at each alarm, and that an alarm changes nothing else in the timeline, so that it makes no start a replacement.
 - That each compressor start opens one run, when a chiller may have been running unlogged, and how long before a sign of a lost stop the doubt begins.
-- That a start isn't called a replacement, a swap or undecided when it shouldn't be. That includes which open trip it makes up, that a trip is written off as soon as it can be, and that a start only stands in when trips explain all its shortfalls.
+- That a start isn't called a replacement, a swap or undecided when it shouldn't be. That includes which open trip it makes up, that a trip is written off as soon as it can be, which trip a start stood in for, and which gap it names if it is undecided.
 - That a replacement makes up all of its figure that it can, and that a chiller which is back with a lower figure leaves none of its own trip missing.
 - That every start that should be put down to derating is, which chiller is the worst, and which blank is named. Derating is worked out after the verdicts, and so changes none.
 - That figures which only repeat the ratings change nothing but the summary's line on derating.
@@ -162,7 +164,7 @@ Only tested:
 - That a reserve of 0 leaves the timeline as it was, and that a larger one changes no entry but those of starts that would be unnecessary. The reserve is allowed for last, and not at all if it is 0.
 - That no start is called needed on a day whose demand never rose, and on which only trips took away the chillers that were meeting it.
 
-The tests compare every verdict of random days, with and without figures, with a minute-by-minute model, drop rows from those days and compare the result with what really happened, and check stalls, slow valves, alarms, lost trips, derating and the reserve against models too. They also run a year of a 20-chiller plant, with figures for every quarter of an hour. That takes seconds, but over ten times as long if the chillers' figures have different times (see REVIEWS.md).
+The tests compare every verdict of random days, with and without figures, with a minute-by-minute model, drop rows from those days and compare the result with what really happened, and check stalls, slow valves, early restarts, alarms, lost trips, derating and the reserve against models too. They also run a year of a 20-chiller plant, with figures for every quarter of an hour. That takes seconds, but over ten times as long if the chillers' figures have different times (see REVIEWS.md).
 
 That readings, figures and trips are in order, that no figure is above its rating, and that a chiller's runs don't overlap, is checked on every run.
 

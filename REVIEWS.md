@@ -120,3 +120,6 @@ Each of these was seen, and follows README.md or NOTES.md or falls between their
 - `--capacity` given twice uses only the last file, with no warning. With an empty second file, the sample's needed run at 08:10 is UNNECESSARY again.
 - A plant file can name one bank twice, as in `P1|P2 P1|P2` for a chiller that needs both pumps. One pump then does for both, and the stall is put at the compressor.
 - A stray `"` that begins a cell in an ignored column swallows the rows up to the next `"` that ends one. A compressor start went missing that way, with no warning.
+
+## Since those reviews
+The first review's bugs 1 and 3 are fixed, and so are the second's bugs 1 to 3, the repeated `running` row of a pump, and the retry that is requested before the valves have closed. The first review's bug 2 and the second's bug 4 are still open.
