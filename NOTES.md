@@ -1,15 +1,5 @@
 # Notes
 
-## Open questions about the spec
-The owner has settled the earlier ones, which are now rules below. These are our reading.
-
-- **Can a valve that a restart has opened still close for the sequence before?** No. That closing is the restart's own and fails it, however soon it comes, and even if the valve opens again.
-- **Does a request that is repeated before any valve has closed count as "requested again"?** No, since a repeated request changes nothing. Only one that comes between a closing and the first reopening does.
-- **What if a valve opens between a stop request and its stop, with no closing logged?** The stop still belongs to its request. But that valve's rows show a gap of their own, so by rule 5 the run is in doubt from the request, and the gap names the valve.
-- **Is a tripped chiller missing while it only may be running again?** No, as before, and it isn't cover either. So a start that needs one or the other in order to stand in is undecided.
-- **Is a chiller still "coming back" from a trip that was written off or replaced long ago?** Yes, in its first run since that isn't soon stopped. What it makes up then doesn't lower the limit on what is missing. So a start can still stand in for a trip that such a chiller made good, but only if another tripped chiller also came back as a replacement, with its own trip not made up. That errs on the side of rule 3.
-- **Does rule 17 cover gaps from before the run?** No. The capacity missing for trips is worked out as before, so a trip with a blank takes away its rating, and missing readings can keep a trip from being written off.
-
 ## Rules that must always hold
 1. A start is called unnecessary only if the other running chillers had enough capacity throughout its run.
 2. Leaving out all the unnecessary starts together would not have left the plant short.
@@ -50,24 +40,24 @@ The owner has settled the earlier ones, which are now rules below. These are our
 - A pump that trips during an attempt stalls it at the pumps, unless a pump of that bank then starts or the compressor starts anyway. That holds for another chiller's pump in the same bank, even while a different one runs.
 - A trip that is logged within `--sequence-limit` after a compressor's stop makes that stop a trip. One that soon after a failed attempt is part of that attempt, even if it was really a short run whose start was lost. Further stops and trips that soon after a trip are part of it.
 - A compressor's stop within `--sequence-limit` after a trip or a stop request belongs to that, even if an attempt began between them. The trip may be a run's or an attempt's, but not an alarm. A stop request only has one stop. The attempt goes on as usual, and a trip row that fails it doesn't make the stop a trip.
-- Valves that close within `--sequence-limit` after a stop, a trip or a failed start belong to that, if one of them reopens before the next attempt otherwise ends or is requested again. They are listed with the stop, and the attempt needs them all to reopen. If none does, the first closing during the attempt fails it. A running chiller's stop request counts as a stop here, and an alarm doesn't.
+- Valves that close within `--sequence-limit` after a stop, a trip or a failed start belong to that, if one of them reopens before the next attempt otherwise ends or is requested again. They are listed with the stop, and the attempt needs them all to reopen. If none does, the first closing during the attempt fails it. A running chiller's stop request counts as a stop here, and an alarm doesn't. A request only counts as a new one if it comes between a closing and the first reopening. The closing of a valve that the attempt has itself opened always fails it.
 - Any other stop or trip of a chiller that is off ends a run whose start was lost. But such a trip is an "alarm while off" if the chiller has valves, each was last logged closed, and no valve closing or compressor stop follows within `--sequence-limit` and before its next attempt. An alarm is listed once for each time. It is no trip and no gap, and has no mark in the chart.
 - An alarm doesn't show that the chiller was off until then, so a later run with no start may still go back to before it.
 - A valve that closes just as the next attempt begins, or later, doesn't keep an earlier trip row from being an alarm. Nor does a compressor stop.
 - A compressor that starts twice with no stop, or stops with no start, only may have been running. It is never counted as cover, and it can keep another start from being called needed. The same goes for a chiller before its `running` row.
 - A chiller counts as cover by its compressor, even if its pumps are all logged off, or a valve was last logged closed before it started.
 - A chiller is in the same doubt from a stop request that its compressor's stop doesn't follow within `--sequence-limit`, and once one of its valves closes. If neither a stop nor a request goes with that valve, the doubt begins `--sequence-limit` earlier.
-- If a valve opens during a run, or one of those signs comes after a start request, the stop could have been at any time, and the whole run is in doubt. But nothing after a stop request that the compressor followed in time puts the run in doubt from before that request. A valve's first opening may be logged up to `--sequence-limit` late. Pumps never put a run in doubt.
+- If a valve opens during a run, or one of those signs comes after a start request, the stop could have been at any time, and the whole run is in doubt. But nothing after a stop request that the compressor followed in time puts the run in doubt from before that request. So a valve that opens between the two, with no closing logged, leaves the stop with its request, and shows as a gap from that request which names the valve. A valve's first opening may be logged up to `--sequence-limit` late. Pumps never put a run in doubt.
 - A chiller may have tripped by the first closing of one of its valves during a run that has a start or `running` row, if it has no stop request in the `--sequence-limit` before that, and no compressor stop or trip in the `--sequence-limit` after. Any start that would be needed is then undecided, if its attempt began from `--sequence-limit` before that closing until `--recovery` after it. Its evidence names the earliest such closing, and in a tie the first chiller in the plant. That goes for the run's own start too. Other verdicts stay, and no trip is counted.
 - There is no deadline for replacing a trip. It stays open until starts have made up its capacity, or its chiller is back, or the remaining chillers have carried the recorded demand for an unbroken `--recovery` in which nobody tried a start. An attempt counts as trying from its beginning to its end, whether or not it works or is listed.
 - A trip takes away the figure that its chiller had just before the run ended, or its rating if that is blank or 0. A replacement makes up the figure that it had when its compressor came on, counting a row at that time. If that is blank or 0, it makes up nothing, but is still the replacement of the first trip that it would have made up. Later figures change neither amount, and a chiller that is back closes its trip whatever its figure. If that figure is lower, the rest of its trip isn't missing, and explains no other run's shortfall.
 - Of two overlapping attempts, the one that began first replaces a trip, even if the other's compressor is quicker. The other can still be needed, but only for demand that the tripped chiller couldn't have met either.
-- A start only "stood in" for a trip if every moment that it may have been running has a reading which the others known to be running could have met, with the capacity missing for trips. Otherwise it is undecided. Its evidence names the gap at the first moment that fails, or says that its own stop is missing. This doesn't apply to a start that "took over".
+- A start only "stood in" for a trip if every moment that it may have been running has a reading which the others known to be running could have met, with the capacity missing for trips. Otherwise it is undecided. Its evidence names the gap at the first moment that fails, or says that its own stop is missing. This doesn't apply to a start that "took over". Nor does it apply to gaps from before the run, such as a blank at the trip, or missing readings that kept the trip open.
 - A replacement is never called unnecessary, but the timeline says when the others could have covered it.
 - A trip can take several starts to make up, and one large chiller can make up several trips. A chiller makes up its own trip first, and then the oldest.
 - Of attempts that began together, the first to come on takes up a trip. A trip's capacity is missing until its replacement's compressor comes on, so another run that was only needed meanwhile is a replacement too.
-- A tripped chiller's capacity isn't missing while it runs again, or once it has been back for longer than a brief run. It is still missing during its own restart when that is judged, and during one that was called unnecessary.
-- A tripped chiller that comes back as another's replacement doesn't cancel its own trip as well, even at 0 or with a blank. The capacity missing for trips is never more than they took from the chillers still out, less what has been made up of those trips by chillers that weren't themselves coming back from one.
+- A tripped chiller's capacity isn't missing while it runs again, or once it has been back for longer than a brief run. It is still missing during its own restart when that is judged, and during one that was called unnecessary. While it only may be running again, it is neither missing nor cover, so a start that needs one or the other in order to stand in is undecided.
+- A tripped chiller that comes back as another's replacement doesn't cancel its own trip as well, even at 0 or with a blank. The capacity missing for trips is never more than they took from the chillers still out, less what has been made up of those trips by chillers that weren't themselves coming back from one. A chiller is coming back in its first run since a trip that isn't soon stopped, however long ago that trip was written off or replaced.
 - A replacement that is stopped on purpose within `--recovery` leaves the trip open for the next start, even if it was the tripped chiller itself. So does one that the logs leave in doubt by then, unless it goes on to trip.
 - A swap pairs one start with one stop of another chiller, whatever their capacities. If the others could have covered the new run, it is called unnecessary, or reserve if they lacked that. It is never added demand, even when a large chiller takes over from a small one, or the stopped run was unnecessary.
 - If two runs could each have been covered by the other, only the later start is called unnecessary.
