@@ -5,11 +5,12 @@ import ./demand { Demand }
 import ./derating { Worst }
 import ./events { Event, is_in_order }
 import ./fleet { Fleet, Machine, RunId }
+import ./lost_starts
 import ./lost_trips
 import ./plant { Chiller, Plant }
 import ./pumps
 import ./reserve { Percent, had_reserve }
-import ./runs { Activity, Run, doubt_failure }
+import ./runs { Activity, Run }
 import ./shutdowns { Shutdown }
 import ./spans { Span }
 import ./swaps { Start, are_shares_given, was_made_up }
@@ -305,7 +306,7 @@ fn history_of(
 
   var attempts = attempts.assemble(chiller, events, limit, period.until)
   Activity { runs, alarms } = runs.assemble(chiller.valves, events, attempts, limit, period)
-  for edit attempt in attempts { doubt_failure(edit attempt, runs, limit) }
+  for edit attempt in attempts { lost_starts.allow_for(edit attempt, runs, limit) }
   shutdowns = runs.map(run => {
     if run.has_logged_end() {
       some(shutdowns.of(run, chiller, events, attempts, limit))

@@ -2,6 +2,7 @@
 import ./alarms
 import ./attempts { Attempt }
 import ./events { Event, between, is_in_order }
+import ./lost_stops { is_harmless }
 import ./spans { Span }
 
 pub type Opening = started(attempt: Size) | found_running | unlogged
@@ -23,17 +24,6 @@ pub fn Run.has_logged_end(self) -> Bool { @ending is :stopped | :tripped }
 
 // A chiller's runs, which are in order and don't overlap, and the times of its alarms while off.
 pub data Activity { runs: List<Run>, alarms: List<Moment> }
-
-// Whether a chiller that logged this row during `run` can still be counted as cooling.
-spec fn is_harmless(event: Event, run: Run, limit: Duration) -> Bool {
-  match event.action {
-    :compressor_start | :compressor_stop | :trip | :valve_close => false
-    :stop_request => run.ending is :stopped | :tripped and run.span.until <= event.at + limit
-    :valve_open => event.at <= run.sure.from + limit
-    :compressor_running | :start_request => true
-    :pump_running | :pump_start | :pump_trip | :pump_stop => true
-  }
-}
 
 spec fn came_on(events: [Event], at: Moment) -> Bool {
   any event in events {
@@ -108,13 +98,7 @@ pub fn assemble(
 
   idle_times = alarms.idle_times(valves, events, attempts, limit)
   var activity = compressor_runs(events, attempts, idle_times, limit, log)
-  for edit run in activity.runs {
-    during = events_during(Span { from: run.sure.from, until: run.span.until }, events)
-    run.heed_stop_signs(during, opened_valves(run, attempts), limit)
-    if run.opening is not :unlogged {
-      run.possible_trip = unexplained_closing(during, events, limit)
-    }
-  }
+  for edit run in activity.runs { lost_stops.allow_for(edit run, events, attempts, limit) }
 
   activity
 }
@@ -237,7 +221,7 @@ fn follows_trip(at: Moment, runs: [Run], begun: [Attempt], limit: Duration) -> B
 
 // Whether an attempt that began at this time came after the run's stop request, and so is a restart
 // even if the compressor had yet to stop.
-fn Run.was_stopping_by(self, at: Moment) -> Bool { @stop_request is some(asked) and asked < at }
+pub fn Run.was_stopping_by(self, at: Moment) -> Bool { @stop_request is some(asked) and asked < at }
 
 fn Run.record(edit self, event: Event) {
   match event.action {
@@ -255,91 +239,6 @@ fn Run.end(edit self, at: Moment, ending: Ending) {
   @span.until = at
   @sure.until = min(@sure.until, at)
   @ending = ending
-}
-
-// The events from a run's start to its stop. A restart puts some of another run's at those times.
-fn events_during(run: Span, events: [Event]) -> [Event] {
-  proved require is_in_order(events)
-  claim is_in_order(result) and every event in events {
-    if run.from < event.at < run.until { result.has(event) }
-  }
-
-  around = between(events, run.from, run.until)
-  start = around.find_where(event => event.at == run.from and event.action is :compressor_start)
-  onward = around[(start else 0)..]
-  stop =
-    onward.find_where(event => event.at == run.until and event.action is :compressor_stop | :trip)
-  onward[..(stop else onward.size)]
-}
-
-// The valves that were logged open when the run started.
-fn opened_valves(run: Run, attempts: [Attempt]) -> List<Text> {
-  :started(attempt) = run.opening else return []
-  attempts[attempt].valves
-    .filter(step => step.progress is :already(_) | :done(_, _))
-    .flat_map(step => step.tags)
-}
-
-// Cuts the sure part of a run back to the earliest time at which it may have stopped unlogged.
-// `during` has the events of the run.
-fn Run.heed_stop_signs(edit self, during: [Event], opened: [Text], limit: Duration) {
-  proved require is_in_order(during) and limit > 0s
-  claim @span == old @span and @ending == old @ending and @sure.from == old @sure.from
-  claim @sure.until <= max(@sure.from, old @sure.until)
-  claim every event in during {
-    if @sure.from < event.at < min(@sure.until, @span.until)
-        and event.action is :stop_request | :valve_open | :valve_close {
-      is_harmless(event, self, limit)
-    }
-  }
-
-  sign = during.first_where(event => @is_stop_sign(event, during, opened, limit)) else return
-  @sure.until = max(@sure.from, min(@sure.until, @earliest_stop(sign, during, limit)))
-  @stop_sign = sign
-}
-
-fn Run.is_stop_sign(self, event: Event, during: [Event], opened: [Text], limit: Duration) -> Bool {
-  match event.action {
-    :stop_request => not @ends_soon_after(event, during, limit)
-    :valve_close => event.at < @span.until  // A chiller can't cool through a closed valve.
-
-    // A valve's log may lag behind the compressor's, but only once and not for long.
-    :valve_open =>
-      event.at > @sure.from + limit or (event.at > @sure.from and opened.has(event.tag))
-    else => false
-  }
-}
-
-// Whether the compressor's logged stop belongs to the same stop sequence as `event`. Nothing that
-// comes after the stop's own request parts the two.
-fn Run.ends_soon_after(self, event: Event, during: [Event], limit: Duration) -> Bool {
-  @has_logged_end()
-    and @span.until <= event.at + limit
-    and not between(during, event.at + 1us, @stop_request else @span.until)
-      .any(later => later.action is :start_request | :valve_open)
-}
-
-fn Run.earliest_stop(self, sign: Event, during: [Event], limit: Duration) -> Moment {
-  if sign.action is :valve_close and @ends_soon_after(sign, during, limit) { return sign.at }
-  if @stop_request is some(asked) and asked < sign.at { return asked }
-
-  // If it was being started again, the logs have lost the whole of its stop sequence.
-  was_asked_to_start =
-    between(during, @sure.from + 1us, sign.at).any(event => event.action is :start_request)
-  if was_asked_to_start or sign.action is :valve_open { return @sure.from }
-
-  // A compressor stops after the request, and before its valves close.
-  if sign.action is :stop_request { sign.at } else { sign.at - limit }
-}
-
-// The time of a run's first valve closing, if nobody had asked for a stop and none was then logged.
-fn unexplained_closing(during: [Event], events: [Event], limit: Duration) -> Moment? {
-  closed = try during.first_where(event => event.action is :valve_close)?.at
-  was_requested =
-    between(events, closed - limit, closed).any(event => event.action is :stop_request)
-  was_logged =
-    between(events, closed, closed + limit).any(event => event.action is :compressor_stop | :trip)
-  if was_requested or was_logged { none } else { closed }
 }
 
 // The latest time at which the compressor is known to have been off, and how the run or the attempt
@@ -380,31 +279,5 @@ fn unlogged_run(from: Moment, stop_request: Moment?, last: Event) -> Run {
     opening: :unlogged,
     ending: if last.action is :trip { :tripped } else { :stopped },
     stop_request,
-  }
-}
-
-// A run can't hide the start of a restart, nor of an attempt that began as it ended if it was sure
-// until then.
-fn Run.was_over_by(self, at: Moment) -> Bool {
-  @span.until < at
-    or @was_stopping_by(at)
-    or (@sure.from < at and @sure.until == at and @span.until == at)
-}
-
-// An attempt hasn't been seen to fail if its compressor may have been running, and it only timed
-// out, or what ended it was part of that run's stop sequence.
-pub fn doubt_failure(edit attempt: Attempt, runs: [Run], limit: Duration) {
-  claim attempt.compressor_start() == (old attempt).compressor_start()
-
-  :failed(at, cause) = attempt.outcome else return
-  over = runs.partition_point(each => each.was_over_by(attempt.began))
-  run = runs.get(over) else return
-
-  // A restart that was asked for early may have started once the run before had ended.
-  is_next_unseen =
-    over > 0 and run.opening is not :started(_) and run.span.from == runs[over - 1].span.until
-  is_its_stop = run.ending is :stopped and run.span.until <= at + limit
-  if (run.span.from <= attempt.began or is_next_unseen) and (cause is :timed_out or is_its_stop) {
-    attempt.outcome = :in_doubt(at, cause)
   }
 }
