@@ -63,6 +63,14 @@ pub fn Attempt.compressor_start(self) -> Moment? {
   if @outcome is :started(at) { at } else { none }
 }
 
+pub fn Attempt.failed_at(self) -> Moment? {
+  if @outcome is :failed(at, _) { at } else { none }
+}
+
+pub fn Attempt.tripped_at(self) -> Moment? {
+  if @outcome is :failed(at, :tripped) { at } else { none }
+}
+
 // The time for which it was under way.
 pub fn Attempt.span(self, log_end: Moment) -> Span {
   until = match @outcome {
@@ -71,6 +79,10 @@ pub fn Attempt.span(self, log_end: Moment) -> Span {
   }
 
   Span { from: @began, until }
+}
+
+pub fn begun_by(attempts: [Attempt], at: Moment) -> [Attempt] {
+  attempts[..attempts.partition_point(attempt => attempt.began <= at)]
 }
 
 pub spec fn compressor_starts(events: [Event]) -> [Moment] {

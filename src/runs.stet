@@ -1,8 +1,9 @@
 // Assembles one chiller's events into the runs of its compressor.
 import ./alarms
-import ./attempts { Attempt }
-import ./events { Event, between, is_in_order }
+import ./attempts { Attempt, begun_by }
+import ./events { Event, is_in_order }
 import ./lost_stops { is_harmless }
+import ./sequences { SoFar }
 import ./spans { Span }
 
 pub type Opening = started(attempt: Size) | found_running | unlogged
@@ -21,6 +22,10 @@ pub data Run {
 }
 
 pub fn Run.has_logged_end(self) -> Bool { @ending is :stopped | :tripped }
+
+// Whether an attempt that began at this time came after the run's stop request, and so is a restart
+// even if the compressor had yet to stop.
+pub fn Run.was_stopping_by(self, at: Moment) -> Bool { @stop_request is some(asked) and asked < at }
 
 // A chiller's runs, which are in order and don't overlap, and the times of its alarms while off.
 pub data Activity { runs: List<Run>, alarms: List<Moment> }
@@ -143,43 +148,28 @@ fn compressor_runs(
     if edit runs.last() is some(run) and run.ending is :still_running {
       run.record(event)
       if run.has_logged_end() {
-        run.stop_request = heeded_requests(events, index, run.sure.from, limit).first()
+        run.stop_request = sequences.stopping_since(events, index, run.sure.from, limit)
       }
 
       if event.action is not :compressor_start { continue }
     }
 
-    begun = begun_by(attempts, event.at)
+    so_far = SoFar { runs, attempts: begun_by(attempts, event.at), log_start: log.from }
     onward = Span { from: event.at, until: end }
     match event.action {
       :compressor_start => {
-        opening = Opening.started(begun.size - 1)
+        opening = Opening.started(so_far.attempts.size - 1)
         runs.push(Run { span: onward, sure: onward, opening, ending: :still_running })
       }
       :compressor_running => {
-        from = last_rest(runs, begun)?.at else log.from
-        span = Span { from, until: end }
+        span = Span { from: so_far.last_off(), until: end }
         runs.push(Run { span, sure: onward, opening: :found_running, ending: :still_running })
       }
-      :compressor_stop | :trip => {
-        // A stop ends what was running when it was asked for, and not an attempt that began since.
-        since = runs.last().map(run => run.span.until + 1us) else log.from
-        request = if event.action is :compressor_stop {
-          if follows_trip(event.at, runs, begun, limit) { continue }
-          heeded_requests(events, index, since, limit).last()
-        } else {
-          none
-        }
-
-        rest = last_rest(runs, begun_by(begun, request else event.at))
-        if rest is some(known) and known.is_continued_by(event, limit) {
-          // A trip is often logged a moment after the stop that it caused.
-          if known.is_after_run { runs[runs.size - 1].ending = :tripped }
-        } else if event.action is :trip and idle_times.has(event.at) {
-          if alarm_times.last() != event.at { alarm_times.push(event.at) }
-        } else {
-          runs.push(unlogged_run(rest?.at else log.from, request, event))
-        }
+      :compressor_stop | :trip => match so_far.owner_of(events, index, idle_times, limit) {
+        :known_sequence => {}
+        :last_stop => runs[runs.size - 1].ending = :tripped
+        :alarm => if alarm_times.last() != event.at { alarm_times.push(event.at) }
+        :unlogged_run(from, request) => runs.push(unlogged_run(from, request, event))
       }
       else => {}
     }
@@ -187,41 +177,6 @@ fn compressor_runs(
 
   Activity { runs, alarms: alarm_times }
 }
-
-fn begun_by(attempts: [Attempt], at: Moment) -> [Attempt] {
-  attempts[..attempts.partition_point(attempt => attempt.began <= at)]
-}
-
-// The times of the stop requests, from `since` until the row at `end`, that the compressor's stop
-// followed within `limit`. That row is the stop itself, or a trip that came before it.
-fn heeded_requests(events: [Event], end: Size, since: Moment, limit: Duration) -> List<Moment> {
-  at = events[end].at
-  next = between(events[end..], at, at + limit)
-      .first_where(event => event.action is :compressor_start | :compressor_stop)
-    else return []
-  if next.action is not :compressor_stop { return [] }
-  between(events[..end], max(since, next.at - limit), at)
-    .filter(event => event.action is :stop_request)
-    .map(event => event.at)
-}
-
-// Whether the last run, or an attempt since, tripped no more than `limit` before `at`.
-fn follows_trip(at: Moment, runs: [Run], begun: [Attempt], limit: Duration) -> Bool {
-  var since = at - limit
-  if runs.last() is some(run) and since <= run.span.until {
-    if run.ending is :tripped { return true }
-    since = run.span.until
-  }
-
-  // An attempt lasts no longer than `limit`.
-  begun[begun.partition_point(attempt => attempt.began < since - limit)..].any(
-    attempt => attempt.outcome is :failed(tripped, :tripped) and since <= tripped <= at
-  )
-}
-
-// Whether an attempt that began at this time came after the run's stop request, and so is a restart
-// even if the compressor had yet to stop.
-pub fn Run.was_stopping_by(self, at: Moment) -> Bool { @stop_request is some(asked) and asked < at }
 
 fn Run.record(edit self, event: Event) {
   match event.action {
@@ -239,36 +194,6 @@ fn Run.end(edit self, at: Moment, ending: Ending) {
   @span.until = at
   @sure.until = min(@sure.until, at)
   @ending = ending
-}
-
-// The latest time at which the compressor is known to have been off, and how the run or the attempt
-// that shows it ended.
-data Rest { at: Moment, ended: Moment, is_after_run: Bool, is_after_trip: Bool }
-
-fn last_rest(runs: [Run], begun: [Attempt]) -> Rest? {
-  after_run = runs.last().map(run => {
-    at = run.span.until
-    Rest { at, ended: at, is_after_run: true, is_after_trip: run.ending is :tripped }
-  })
-
-  attempt = begun.last() else return after_run
-  is_after_trip = attempt.outcome is :failed(_, :tripped)
-  ended = if attempt.outcome is :failed(at, _) { at } else { attempt.began }
-  if after_run is some(rest) {
-    // A restart that was asked for before the compressor stopped, or as it did, keeps its own trip.
-    if attempt.began < rest.at < ended and runs[runs.size - 1].was_stopping_by(attempt.began) {
-      return Rest { at: rest.at, ended, is_after_run: false, is_after_trip }
-    }
-
-    if attempt.began < rest.at or (attempt.began == rest.at and not is_after_trip) { return rest }
-  }
-
-  Rest { at: attempt.began, ended, is_after_run: false, is_after_trip }
-}
-
-// Whether a stop or a trip is part of the sequence that left the compressor at rest.
-fn Rest.is_continued_by(self, event: Event, limit: Duration) -> Bool {
-  event.at <= @ended + limit and (@is_after_trip or event.action is :trip)
 }
 
 // A run whose start isn't in the logs, and that only shows by the stop or the trip that ended it.

@@ -44,6 +44,17 @@ test "a trip during an attempt isn't a run, and doesn't change the run before" {
   expect only_run("08:00 A-C start; 09:00 A-C stop; {again}").ending == :stopped
 }
 
+test "a stop that is logged just before an attempt's trip is part of that trip" {
+  expect runs_in("09:00 A start; 09:05 A-C stop; 09:05:02 A trip").is_empty()
+}
+
+test "a run is stopping from its first request, but one with no start only from its last" {
+  requests = "10:00 A stop; 10:01 A start; 10:02 A stop; 10:03 A-C stop"
+  expect only_run("09:00 A-C start; {requests}").stop_request == at("10:00")
+  unlogged = only_run(requests)
+  expect (unlogged.stop_request, unlogged.span) == (at("10:02"), span("10:01", "10:03"))
+}
+
 test "a stop or a trip that comes too long after a trip shows another run" {
   runs = runs_in("09:00 A-C start; 10:00 A-C trip; 11:00 A-C trip; 11:30 A-C stop")
   expect runs.map(run => run.span)
