@@ -5,12 +5,15 @@ import ./spans { Span }
 
 pub type Progress =
   | waiting
-  | already(Text)            // This tag was open or running before the attempt needed it.
-  | presumed(Text)           // This valve has no row yet, and its chiller was found running.
-  | taken(Text, List<Text>)  // This pump was on, but the bank had none spare. These were idle.
+  | already(Text)   // This tag was open or running before the attempt needed it.
+  | presumed(Text)  // This valve has no row yet, and its chiller was found running.
   | done(Text, Moment)
   | tripped(Text, Moment)
-  | late(Text, Moment)  // This valve only opened once the attempt had failed.
+
+  // `assemble` never gives these two. pumps.stet and slow_valves.stet fill them in for failed
+  // attempts, once the verdicts have been given.
+  | taken(Text, List<Text>)  // This pump was on, but the bank had none spare. These were idle.
+  | late(Text, Moment)       // This valve only opened once the attempt had failed.
 
 // A valve that has to open, or a bank of pumps of which one has to run.
 pub data Step { tags: List<Text>, progress: Progress }
@@ -37,14 +40,11 @@ pub type Stage = valves | pumps | compressor
 
 pub fn Step.is_ready(self) -> Bool { @progress is :already(_) | :presumed(_) | :done(_, _) }
 
-fn Step.done_at(self) -> Moment? {
+pub fn Step.done_at(self) -> Moment? {
   if @progress is :done(_, at) { at } else { none }
 }
 
 pub fn Attempt.is_requested(self) -> Bool { @first_request == @began }
-
-// The attempt after one with late valves is only their opening, and no failed start of its own.
-pub fn Attempt.has_late_valves(self) -> Bool { @valves.any(step => step.progress is :late(_, _)) }
 
 // The first stage that the attempt didn't get through.
 pub fn Attempt.stall(self) -> Stage {
@@ -247,33 +247,6 @@ fn Attempt.forget_stopped_pumps(edit self, equipment: Equipment) {
       step = equipment.new_step(step.tags)
     }
   }
-}
-
-// Marks the slow valves of each failed attempt. The attempts that they began stay in the list.
-pub fn note_late_valves(edit attempts: List<Attempt>, limit: Duration) {
-  for index in 1..attempts.size { attempts[index - 1].note_late(attempts[index], limit) }
-}
-
-fn Attempt.note_late(edit self, next: Attempt, limit: Duration) {
-  if not @is_prolonged_by(next, limit) { return }
-  for index, edit step in @valves {
-    if not step.is_ready() and next.valves[index].progress is :done(tag, at) {
-      step.progress = :late(tag, at)
-    }
-  }
-}
-
-// Whether a valve that this attempt lacked soon began the `next`, and nobody tried again in that
-// one.
-fn Attempt.is_prolonged_by(self, next: Attempt, limit: Duration) -> Bool {
-  :failed(at, _) = @outcome else return false
-  @is_requested()
-    and next.began <= at + limit
-    and next.outcome is :failed(_, _)
-    and next.first_request is none
-    and any index, step in @valves {
-      not step.is_ready() and next.valves[index].done_at() == next.began
-    }
 }
 
 // What the logs have shown so far.

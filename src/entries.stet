@@ -9,6 +9,7 @@ import ./plant { Tons }
 import ./review { Review }
 import ./runs { Run }
 import ./shutdowns { Shutdown }
+import ./slow_valves
 import ./verdicts { Doubt, Finding, Judgment, Verdict }
 
 pub type Topic =
@@ -24,7 +25,7 @@ pub fn of(review: Review, short: Duration) -> List<Entry> {
   var entries = List<Entry>()
   for history in review.histories {
     for index, attempt in history.attempts {
-      if index > 0 and history.attempts[index - 1].has_late_valves() { continue }
+      if slow_valves.is_late_opening(history.attempts, index) { continue }
       if attempt_entry(history.chiller.name, attempt) is some(entry) { entries.push(entry) }
     }
 

@@ -12,6 +12,7 @@ import ./pumps
 import ./reserve { Percent, had_reserve }
 import ./runs { Activity, Run }
 import ./shutdowns { Shutdown }
+import ./slow_valves
 import ./spans { Span }
 import ./swaps { Start, are_shares_given, was_made_up }
 import ./ties
@@ -100,7 +101,7 @@ pub fn of(
 
   pumps.note_taken(edit review.histories, merged, settings.sequence_limit)
   for edit history in review.histories {
-    attempts.note_late_valves(edit history.attempts, settings.sequence_limit)
+    slow_valves.note_late(edit history.attempts, settings.sequence_limit)
   }
 
   // This follows the rest, so that the reserve plays no part in trips, swaps or derating.
