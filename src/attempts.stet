@@ -1,4 +1,5 @@
 // Assembles one chiller's events into attempts to start it.
+import ./equipment_state { Equipment }
 import ./events { Event, between }
 import ./plant { Chiller }
 import ./spans { Span }
@@ -102,34 +103,28 @@ pub fn assemble(
 
   var attempts = List<Attempt>()
   var current: Attempt? = none
-  var equipment = Equipment { valves: chiller.valves }
+  var equipment = Equipment(chiller.valves)
   for index, event in events {
     invariant attempts.filter_map(attempt => attempt.compressor_start())
       == compressor_starts(events[..index])
 
     if current is some(attempt) and event.at > attempt.began + limit {
       attempts.push(attempt.timed_out(limit))
-      equipment.last_end = attempt.began + limit
+      equipment.record_failure(attempt.began + limit)
       current = none
     }
 
     if current is none and equipment.begins_attempt(event) {
-      current = equipment.new_attempt(chiller, event.at)
+      current = Attempt(chiller, event.at, equipment)
     }
 
-    if edit current is some(attempt)
-        and attempt.may_disown(event, equipment, limit)
-        and attempt.does_valve_reopen(events[index..], equipment, limit) {
-      attempt.disown(event)
-      equipment.record(event)
-      continue
-    }
-
-    if edit current is some(attempt) { attempt.record(event, equipment) }
-    if current is some(attempt) and outcome_of(event) is some(outcome) {
-      attempts.push(Attempt { ..attempt, outcome })
-      if outcome is :failed(at, _) { equipment.last_end = at }
-      current = none
+    if edit current is some(attempt) {
+      is_earlier = attempt.is_earlier_closing(events[index..], equipment, limit)
+      if attempt.advance(event, is_earlier, equipment) is some(outcome) {
+        attempts.push(Attempt { ..attempt, outcome })
+        if outcome is :failed(at, _) { equipment.record_failure(at) }
+        current = none
+      }
     }
 
     equipment.record(event)
@@ -143,182 +138,145 @@ pub fn assemble(
   attempts
 }
 
-// Returns none if an attempt carries on after this event.
-fn outcome_of(event: Event) -> Outcome? {
-  match event.action {
-    :compressor_start => :started(event.at)
-    :compressor_running => :found_running(event.at)
-    :stop_request => :failed(event.at, :canceled)
-    :trip => :failed(event.at, :tripped)
-    :valve_close => :failed(event.at, :valve_closed(event.tag))
-    :start_request | :valve_open | :compressor_stop => none
-    :pump_running | :pump_start | :pump_trip | :pump_stop => none
+fn Attempt.new(chiller: Chiller, began: Moment, equipment: Equipment) -> Attempt {
+  Attempt {
+    began,
+    valves: chiller.valves.map(valve => Step.of_valve(valve, equipment)),
+    pumps: chiller.pump_banks.map(bank => Step.of_bank(bank, equipment)),
+
+    // A valve that closes and reopens at this very time has already closed.
+    earlier_closings: equipment.closings.values().filter(closing => closing.at == began),
   }
+}
+
+fn Step.of_valve(valve: Str, equipment: Equipment) -> Step {
+  progress = if equipment.active.has(valve) {
+    Progress.already(valve)
+  } else if equipment.is_presumed_open(valve) {
+    :presumed(valve)
+  } else {
+    :waiting
+  }
+
+  Step { tags: [valve], progress }
+}
+
+fn Step.of_bank(take tags: List<Text>, equipment: Equipment) -> Step {
+  running = tags.first_where(tag => equipment.active.has(tag))
+  Step { progress: if running is some(tag) { :already(tag) } else { :waiting }, tags }
 }
 
 fn Attempt.timed_out(self, limit: Duration) -> Attempt {
   Attempt { ..self, outcome: :failed(@began + limit, :timed_out) }
 }
 
-// Whether `event` is a closing that may belong to the last stop, trip or failed start. It can't if
-// this attempt opened that valve.
-fn Attempt.may_disown(self, event: Event, equipment: Equipment, limit: Duration) -> Bool {
-  event.action is :valve_close
-    and equipment.last_end is some(ended)
-    and event.at <= ended + limit
-    and not @valves.any(step => step.tags.has(event.tag) and step.progress is :done(_, _))
+// Takes the attempt through one row, and returns its outcome if that row ends it. `equipment` is as
+// it was before the row, and `is_earlier` says that a closing belongs to the sequence before.
+fn Attempt.advance(edit self, event: Event, is_earlier: Bool, equipment: Equipment) -> Outcome? {
+  claim @outcome == old @outcome
+  claim if event.action is :compressor_start {
+    result is some(:started(at)) and at == event.at
+  } else {
+    result is not some(:started(_))
+  }
+
+  match event.action {
+    :compressor_start => return :started(event.at)
+    :compressor_running => return :found_running(event.at)
+    :stop_request => return :failed(event.at, :canceled)
+    :trip => return :failed(event.at, :tripped)
+    :valve_close if is_earlier => @record_earlier_closing(event)
+    :valve_close => return :failed(event.at, :valve_closed(event.tag))
+    :start_request => @first_request = @first_request else event.at
+    :valve_open => @record_opening(event, equipment)
+    :pump_running | :pump_start | :pump_trip => for edit bank in @pumps {
+      if bank.tags.has(event.tag) { bank.record_pump(event, @began, equipment) }
+    }
+
+    // A failed start turns its pump off again, and that isn't where it stalled.
+    :pump_stop => {}
+    :compressor_stop => {}  // sequences.stet says what this belongs to.
+  }
+
+  none
 }
 
-fn Attempt.disown(edit self, closing: Event) {
-  @earlier_closings.push(closing)
-  for edit step in @valves {
-    if step.tags.has(closing.tag) { step.progress = :waiting }
+fn Attempt.valve(self, tag: Str) -> edit Step {
+  @valves.first_where(step => step.tags.has(tag)) else panic("the valve is this chiller's")
+}
+
+fn Attempt.record_opening(edit self, opening: Event, equipment: Equipment) {
+  // A presumed valve's own row shows that it wasn't open yet.
+  edit valve = @valve(opening.tag)
+  if valve.progress is not :waiting | :presumed(_) { return }
+  valve.progress = :done(opening.tag, opening.at)
+
+  // A pump only counts if it runs at some time once the valves are all open.
+  if @stall() is :valves { return }
+  for edit bank in @pumps {
+    if bank.progress is :already(tag) | :done(tag, _) and not equipment.active.has(tag) {
+      bank = Step.of_bank(bank.tags, equipment)
+    }
   }
 }
 
-// Whether a valve that closed for the last sequence reopens, before this attempt otherwise ends or
-// is requested again. `onward` has the events from one such closing on.
-fn Attempt.does_valve_reopen(self, onward: [Event], equipment: Equipment, limit: Duration) -> Bool {
-  var attempt = copy self, state = copy equipment
-  for event in between(onward, onward[0].at, @began + limit) {
-    if attempt.may_disown(event, state, limit) {
-      attempt.disown(event)
-    } else if event.action is :start_request or outcome_of(event) is not none {
-      return false
+// `event` is the start, the trip or a running row of one of this bank's pumps.
+fn Step.record_pump(edit self, event: Event, began: Moment, equipment: Equipment) {
+  // A running row only shows a pump coming on if it is news, and comes once the attempt has begun.
+  match event.action {
+    :pump_trip => @progress = :tripped(event.tag, event.at)
+    :pump_running if equipment.active.has(event.tag) => {}
+    :pump_running if event.at == began => {
+      first = @tags.first_where(tag => tag == event.tag or equipment.active.has(tag))
+      @progress = :already(first else panic("the bank has this pump"))
     }
+    else => if @progress is not :done(_, _) { @progress = :done(event.tag, event.at) }
+  }
+}
 
-    attempt.record(event, state)
-    state.record(event)
-    if attempt.has_reopened(state, since: onward[0].at - limit) { return true }
+fn Attempt.record_earlier_closing(edit self, closing: Event) {
+  @earlier_closings.push(closing)
+  @valve(closing.tag).progress = :waiting
+}
+
+// Whether the first row of `onward` is a closing that belongs to the last stop, trip or failed
+// start. That takes one of its valves reopening before this attempt ends or is requested again, so
+// this tries the rows ahead on a copy, with every closing that may be earlier taken to be so.
+fn Attempt.is_earlier_closing(self, onward: [Event], before: Equipment, limit: Duration) -> Bool {
+  closing = onward[0]
+  if not @may_be_earlier_closing(closing, before, limit) { return false }
+
+  // That sequence may have closed other valves already, as long as `limit` before this one.
+  sequence_start = closing.at - limit
+  var trial = copy self, equipment = copy before
+  for event in between(onward, closing.at, @began + limit) {
+    is_earlier = trial.may_be_earlier_closing(event, equipment, limit)
+    outcome = trial.advance(event, is_earlier, equipment)
+    if outcome is not none or event.action is :start_request { return false }
+    equipment.record(event)
+    if trial.has_reopened(equipment, closed_since: sequence_start) { return true }
   }
 
   false
 }
 
-fn Attempt.has_reopened(self, equipment: Equipment, since: Moment) -> Bool {
+// A closing isn't the last sequence's if it comes too late, or if this attempt opened that valve.
+fn Attempt.may_be_earlier_closing(
+  self,
+  event: Event,
+  equipment: Equipment,
+  limit: Duration,
+) -> Bool {
+  event.action is :valve_close
+    and equipment.last_end is some(ended)
+    and event.at <= ended + limit
+    and @valve(event.tag).progress is not :done(_, _)
+}
+
+fn Attempt.has_reopened(self, equipment: Equipment, closed_since: Moment) -> Bool {
   @valves.any(step => {
     step.progress is :done(tag, _)
       and equipment.closings.get(tag) is some(last)
-      and since <= last.at
+      and closed_since <= last.at
   })
-}
-
-// A pump counts if it runs at some time once the valves are all open. An ordinary stop after that
-// doesn't undo its step, because a failed start turns its pump off again, and that isn't where it
-// stalled.
-fn Attempt.record(edit self, event: Event, equipment: Equipment) {
-  if event.action is :start_request and @first_request is none { @first_request = event.at }
-  for edit step in @valves {
-    if event.action is :valve_open and step.progress is :presumed(tag) and tag == event.tag {
-      step.progress = :waiting  // Its own row shows that it wasn't open yet.
-    }
-  }
-
-  was_at_valves = @stall() is :valves
-  for edit step in @valves {
-    if event.action is :valve_open and step.tags.has(event.tag) and not step.is_ready() {
-      step.progress = :done(event.tag, event.at)
-    }
-  }
-
-  if was_at_valves and @stall() is not :valves { @forget_stopped_pumps(equipment) }
-  for edit step in @pumps {
-    if not step.tags.has(event.tag) { continue }
-
-    // A running row only shows a pump coming on if it is news, and comes once the attempt has
-    // begun.
-    if event.action is :pump_running and equipment.active.has(event.tag) { continue }
-    if event.action is :pump_running and event.at == @began {
-      first = step.tags.first_where(tag => tag == event.tag or equipment.active.has(tag))
-      step.progress = :already(first else panic("the bank has this pump"))
-      continue
-    }
-
-    if event.action is :pump_trip { step.progress = :tripped(event.tag, event.at) }
-    if event.action is :pump_start | :pump_running and step.progress is not :done(_, _) {
-      step.progress = :done(event.tag, event.at)
-    }
-  }
-}
-
-fn Attempt.forget_stopped_pumps(edit self, equipment: Equipment) {
-  for edit step in @pumps {
-    if step.progress is :already(tag) | :done(tag, _) and not equipment.active.has(tag) {
-      step = equipment.new_step(step.tags)
-    }
-  }
-}
-
-// What the logs have shown so far.
-type Equipment {
-  valves: List<Text>,
-  active: Set<Text> = Set(),  // The open valves and the running pumps.
-  opened: Set<Text> = Set(),  // The valves that have opened since the last sign of a stop.
-  is_running: Bool = false,   // The compressor came on, with no sign of a stop since.
-  was_found_running: Bool = false,
-  closings: Map<Text, Event> = Map(),  // The last of each valve.
-  last_end: Moment? = none,            // When the chiller last stopped, tripped or failed to start.
-}
-
-fn Equipment.record(edit self, event: Event) {
-  match event.action {
-    :valve_open | :pump_start | :pump_running => @active.add(event.tag)
-    :valve_close | :pump_stop | :pump_trip => @active.swap_remove(event.tag)
-    :compressor_start | :compressor_running => @is_running = true
-    :compressor_stop | :trip | :start_request | :stop_request => {}
-  }
-
-  if event.action is :compressor_running { @was_found_running = true }
-  if @is_end(event) { @last_end = event.at }
-  if event.action is :valve_close { @closings[event.tag] = event }
-
-  // Any row of a stop sequence will do, or losing the others would hide the next attempt.
-  if event.action is :stop_request | :compressor_stop | :trip | :valve_close {
-    @is_running = false
-    @opened.clear()
-  }
-
-  if event.action is :valve_open { @opened.add(event.tag) }
-}
-
-// Whether valves may close because of this row. They won't for an alarm.
-fn Equipment.is_end(self, event: Event) -> Bool {
-  match event.action {
-    :compressor_stop => true
-    :stop_request => @is_running
-    :trip => @is_running or @valves.any(valve => @active.has(valve) or not @closings.has(valve))
-    else => false
-  }
-}
-
-// A pump never begins an attempt, since it may be starting for another chiller.
-fn Equipment.begins_attempt(self, event: Event) -> Bool {
-  if event.action is :compressor_start { return true }
-  if @is_running { return false }
-  event.action is :start_request or (event.action is :valve_open and not @opened.has(event.tag))
-}
-
-fn Equipment.new_attempt(self, chiller: Chiller, began: Moment) -> Attempt {
-  Attempt {
-    began,
-    valves: chiller.valves.map(valve => @valve_step(valve)),
-    pumps: chiller.pump_banks.map(bank => @new_step(bank)),
-
-    // A valve that closes and reopens at this very time has already closed.
-    earlier_closings: @closings.values().filter(closing => closing.at == began),
-  }
-}
-
-fn Equipment.valve_step(self, valve: Str) -> Step {
-  has_row = @active.has(valve) or @closings.has(valve)
-  if @was_found_running and not has_row {
-    Step { tags: [valve], progress: :presumed(valve) }
-  } else {
-    @new_step([valve])
-  }
-}
-
-fn Equipment.new_step(self, take tags: List<Text>) -> Step {
-  active = tags.first_where(tag => @active.has(tag))
-  Step { progress: if active is some(tag) { :already(tag) } else { :waiting }, tags }
 }

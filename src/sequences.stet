@@ -1,6 +1,6 @@
 // Says which sequence a compressor's stop, a trip or a stop request belongs to. A restart may be
-// requested before the last stop has finished, so that isn't always the latest one. A valve's
-// closing is settled in attempts.stet. Here `limit` is the longest that a sequence may take.
+// requested before the last stop has finished, so that isn't always the latest one. For a valve's
+// closing, see `Attempt.is_earlier_closing`. Here `limit` is the longest that a sequence may take.
 import ./attempts { Attempt, begun_by }
 import ./events { Event, between }
 import ./runs { Run }
