@@ -1,7 +1,7 @@
 // Works out how much capacity trips were costing the plant during one start's run.
 import ./fleet { Fleet, RunId }
 import ./spans { Span }
-import ./swaps { Start }
+import ./starts { Start }
 import ./trips { Trip, are_timed_by_runs, is_in_order }
 
 // The plant as it is taken for judging `start`. `left_out` includes that start's own run.

@@ -9,12 +9,14 @@ import ./lost_starts
 import ./lost_trips
 import ./plant { Chiller, Plant }
 import ./pumps
+import ./replacements { are_shares_given, gave, replaces_open_trips, was_made_up }
 import ./reserve { Percent, had_reserve }
 import ./runs { Activity, Run }
 import ./shutdowns { Shutdown }
 import ./slow_valves
 import ./spans { Span }
-import ./swaps { Start, are_shares_given, was_made_up }
+import ./starts { Start }
+import ./swaps
 import ./ties
 import ./trips {
   Trip, are_spent_comebacks_noted, far_future, had_recovered, is_comeback, note_spent_comebacks,
@@ -200,12 +202,12 @@ fn conclude(
     every share in trip.shares {
       any judgment in result.judgments {
         judgment.verdict is :replacement
-          and judgment.start.gave(share, fleet_of(given), settings.recovery)
+          and gave(judgment.start, share, fleet_of(given), settings.recovery)
       }
     }
   }
 
-  claim every judgment in result.judgments { judgment.start.replaces_open_trips(result.trips) }
+  claim every judgment in result.judgments { replaces_open_trips(judgment.start, result.trips) }
   claim every trip in result.trips {
     is_comeback(trip.back, trip.stop.id, fleet_of(given), settings.recovery)
   }
@@ -218,11 +220,11 @@ fn conclude(
   tries = tries_in(histories, period.until)
   var trips = trips.of(fleet, tries, demand, settings.recovery, period.until)
   spec untouched = trips
-  swaps.find_replacements(edit starts, edit trips, fleet, settings.recovery)
+  replacements.find(edit starts, edit trips, fleet, settings.recovery)
   note_spent_comebacks(edit trips)
   starts.sort_by(start => (start.at, start.id.chiller))
   prove are_shares_given(starts, trips, fleet, settings.recovery)
-  swaps.find_swaps(edit starts, fleet, settings.swap_window)
+  swaps.find(edit starts, fleet, settings.swap_window)
   lost = lost_trips.of(fleet, settings.sequence_limit, settings.recovery)
   Verdicts { judgments, unnecessary } = verdicts.judge(starts, trips, lost, fleet, demand)
 

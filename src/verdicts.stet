@@ -6,7 +6,7 @@ import ./lost_trips { LostTrips }
 import ./plant { Tons }
 import ./runs { Run }
 import ./spans { Span }
-import ./swaps { Role, Start }
+import ./starts { Role, Start }
 import ./trips { Trip, are_timed_by_runs, is_in_order }
 
 pub type Doubt =
