@@ -7,23 +7,30 @@ import ./trips { Trip, are_timed_by_runs, is_in_order }
 // The plant as it is taken for judging `start`. `left_out` includes that start's own run.
 pub data Scene { start: read Start, fleet: read Fleet, left_out: read Set<RunId> }
 
-// Trips cost no more than what is `:unreplaced` of them. Nor do they cost more than they took from
-// the chillers that are still `:out`, less what was made up by chillers that weren't coming back
-// from one.
-type Measure = out | unreplaced
+// What is missing is the smaller of two measures, since either can be too large alone.
+// - `:owed` is what is owed for the trips, unless the chiller is back and has no share in any.
+// - `:out` is what is owed for the chillers that are still out, leaving aside comebacks' shares.
+//
+// Say that A trips during the run, and the plant does without it. Then B trips, and A comes back as
+// B's replacement, so both measures have one chiller missing. If B now comes back too, nothing is
+// missing and nobody is out. But no share has made up A's trip, so `:owed` still counts it.
+//
+// Say instead that a spare had made up A's trip. Then nothing is missing or owed once A has
+// replaced B. But B is out, and its only share is a comeback's, so `:out` still counts it.
+type Measure = out | owed
 
 // The capacity that is missing at one moment, for trips that weren't written off before the start's
 // attempt began.
-pub spec fn Scene.lost(self, trips: [Trip], at: Moment) -> Int {
+pub spec fn Scene.missing(self, trips: [Trip], at: Moment) -> Int {
   claim result >= 0
 
-  min(@total(:out, trips, at), @total(:unreplaced, trips, at))
+  min(@total(:out, trips, at), @total(:owed, trips, at))
 }
 
 // What is missing only changes when a run begins or ends.
 pub proof fn Scene.same_loss(self, trips: [Trip], span: Span, at: Moment) {
   require are_timed_by_runs(trips, @fleet) and @fleet.is_steady(span) and span.has(at)
-  claim @lost(trips, at) == @lost(trips, span.from)
+  claim @missing(trips, at) == @missing(trips, span.from)
 
   prove every measure: Measure {
     every trip in trips { @cost(measure, trip, at) == @cost(measure, trip, span.from) }
@@ -40,43 +47,45 @@ spec fn Scene.total(self, measure: Measure, trips: [Trip], at: Moment) -> Int {
 // a run that is left out doesn't bring it back, and a brief one does while it lasts.
 spec fn Scene.cost(self, measure: Measure, trip: Trip, at: Moment) -> Int {
   if trip.written_off <= @start.began or trip.stop.id == @start.id or at < trip.stop.at { return 0 }
-  has_been_back = trip.back is some(back) and back.until <= at and back.id != @start.id
+  has_been_back = trip.comeback is some(back) and back.until <= at and back.id != @start.id
   is_out =
     not has_been_back and not @fleet.is_counted(trip.stop.id.chiller, :possible, @left_out, at)
-  is_spent = trip.is_back_spent and trip.back is some(back) and back.from <= at
+  has_share = trip.comeback_has_share and trip.comeback is some(back) and back.from <= at
   made_up = trip.shares.sum(share => if share.at <= at { share.tons } else { 0 })
-  relieved =
-    trip.shares.sum(share => if share.at <= at and not share.is_comeback { share.tons } else { 0 })
+  made_up_by_others = trip.shares.sum(share => {
+    if share.at <= at and not share.is_by_comeback { share.tons } else { 0 }
+  })
+
   match measure {
-    :out => if is_out { trip.tons - relieved } else { 0 }
-    :unreplaced => if is_out or is_spent { trip.tons - made_up } else { 0 }
+    :out => if is_out { trip.tons - made_up_by_others } else { 0 }
+    :owed => if is_out or has_share { trip.tons - made_up } else { 0 }
   }
 }
 
 // `trips` is searched whole, so pass what `trips_during` returns.
-pub fn Scene.tons_lost(self, trips: [Trip], at: Moment) -> Int {
-  claim result == @lost(trips, at)
+pub fn Scene.tons_missing(self, trips: [Trip], at: Moment) -> Int {
+  claim result == @missing(trips, at)
 
-  var out = 0, unreplaced = 0
+  var out = 0, owed = 0
   for index, trip in trips {
     // Each count is its own measure of the trips so far.
     invariant out == @total(:out, trips[..index], at)
-    invariant unreplaced == @total(:unreplaced, trips[..index], at)
+    invariant owed == @total(:owed, trips[..index], at)
 
     if not @is_concerned(trip) or at < trip.stop.at { continue }
     is_out = @is_out(trip, at)
-    if is_out { out += trip.unrelieved(at) }
-    if is_out or (trip.is_back_spent and trip.back is some(back) and back.from <= at) {
-      unreplaced += trip.unreplaced(at)
+    if is_out { out += trip.owed_but_for_comebacks(at) }
+    if is_out or (trip.comeback_has_share and trip.comeback is some(back) and back.from <= at) {
+      owed += trip.owed_at(at)
     }
   }
 
-  min(out, unreplaced)
+  min(out, owed)
 }
 
 // The trip to name for a loss: one whose chiller is out, and if possible one that isn't made up.
 pub fn Scene.blame(self, trips: [Trip], at: Moment) -> read Trip? {
-  trips.first_where(trip => @is_out(trip, at) and trip.unreplaced(at) > 0)
+  trips.first_where(trip => @is_out(trip, at) and trip.owed_at(at) > 0)
     else trips.first_where(trip => @is_out(trip, at))
 }
 
@@ -85,7 +94,7 @@ fn Scene.is_concerned(self, trip: Trip) -> Bool {
 }
 
 fn Scene.has_been_back(self, trip: Trip, at: Moment) -> Bool {
-  trip.back is some(back) and back.until <= at and back.id != @start.id
+  trip.comeback is some(back) and back.until <= at and back.id != @start.id
 }
 
 fn Scene.is_out(self, trip: Trip, at: Moment) -> Bool {
@@ -98,7 +107,7 @@ fn Scene.is_out(self, trip: Trip, at: Moment) -> Bool {
 pub fn Scene.trips_during(self, span: Span, trips: [Trip]) -> List<Trip> {
   proved require is_in_order(trips)
   claim every at: Moment {
-    if span.from <= at <= span.until { @lost(result, at) == @lost(trips, at) }
+    if span.from <= at <= span.until { @missing(result, at) == @missing(trips, at) }
   }
 
   first = trips.partition_point(trip => trip.written_off <= @start.began)
@@ -132,8 +141,8 @@ pub fn Scene.trips_during(self, span: Span, trips: [Trip]) -> List<Trip> {
       }
     }
 
-    is_over =
-      @has_been_back(trip, span.from) and (not trip.is_back_spent or trip.is_made_up_by(span.from))
+    is_over = @has_been_back(trip, span.from)
+      and (not trip.comeback_has_share or trip.is_made_up_by(span.from))
     if @is_concerned(trip) and not is_over { during.push(trip) }
   }
 

@@ -1,9 +1,8 @@
 // Finds the starts that took over from a tripped chiller.
-import ./fleet { Fleet, RunId, Stop }
+import ./comebacks { is_abandoned, is_known_to_run_on, is_yet_to_come_back }
+import ./fleet { Fleet, Stop }
 import ./starts { Start }
-import ./trips {
-  Share, Trip, is_abandoned, is_coming_back, is_known_to_run_on, is_yet_to_come_back,
-}
+import ./trips { Share, Trip }
 
 // Whether the start's attempt began after the trip, and before it was written off or its chiller
 // was back.
@@ -26,7 +25,7 @@ pub spec fn gave(start: Start, share: Share, fleet: Fleet, recovery: Duration) -
     and share.began == start.began
     and share.at == start.at
     and share.tons <= (machine.capacity.recorded(start.at) else 0)
-    and share.is_comeback == is_yet_to_come_back(machine.runs[..start.id.run], recovery)
+    and share.is_by_comeback == is_yet_to_come_back(machine.runs[..start.id.run], recovery)
     and start.role is :replacement(_)
     and is_known_to_run_on(run, recovery)
 }
@@ -200,8 +199,8 @@ fn take_up(
     tons = min(spare, trip.owed)
     replaced.push(trip.stop)
     if is_kept {
-      is_comeback = is_coming_back(start.id, fleet, recovery)
-      trip.make_up(Share { by: start.id, began: start.began, at: start.at, tons, is_comeback })
+      is_by_comeback = comebacks.is_comeback(start.id, fleet, recovery)
+      trip.make_up(Share { by: start.id, began: start.began, at: start.at, tons, is_by_comeback })
     }
 
     spare -= tons

@@ -1,6 +1,7 @@
 // Works out what happened in the plant, and what to make of it.
 import ./attempts { Attempt, compressor_starts }
 import ./capacity { Capacity }
+import ./comebacks { is_first_to_run_on }
 import ./demand { Demand }
 import ./derating { Worst }
 import ./events { Event, is_in_order }
@@ -19,8 +20,7 @@ import ./starts { Start }
 import ./swaps
 import ./ties
 import ./trips {
-  Trip, are_spent_comebacks_noted, far_future, had_recovered, is_comeback, note_spent_comebacks,
-  taken_by_trip,
+  Trip, are_comeback_shares_noted, far_future, had_recovered, note_comeback_shares, taken_by_trip,
 }
 import ./verdicts { Judgment, Verdicts, are_findings_true, is_met_throughout }
 
@@ -209,10 +209,10 @@ fn conclude(
 
   claim every judgment in result.judgments { replaces_open_trips(judgment.start, result.trips) }
   claim every trip in result.trips {
-    is_comeback(trip.back, trip.stop.id, fleet_of(given), settings.recovery)
+    is_first_to_run_on(trip.comeback, trip.stop.id, fleet_of(given), settings.recovery)
   }
 
-  claim are_spent_comebacks_noted(result.trips)
+  claim are_comeback_shares_noted(result.trips)
   claim are_findings_true(result.judgments, result.trips, fleet_of(given), demand)
 
   fleet = fleet_of(histories)
@@ -221,7 +221,7 @@ fn conclude(
   var trips = trips.of(fleet, tries, demand, settings.recovery, period.until)
   spec untouched = trips
   replacements.find(edit starts, edit trips, fleet, settings.recovery)
-  note_spent_comebacks(edit trips)
+  note_comeback_shares(edit trips)
   starts.sort_by(start => (start.at, start.id.chiller))
   prove are_shares_given(starts, trips, fleet, settings.recovery)
   swaps.find(edit starts, fleet, settings.swap_window)

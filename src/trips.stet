@@ -1,30 +1,29 @@
-// Keeps account of the capacity that each trip took away, and of the starts that made it up.
+// Keeps account of the capacity that each trip took away. Three words are used for it throughout:
+// - A *share* is the part of a trip that one replacement made up.
+// - What no share has made up is still *owed*.
+// - The *comeback* is the run with which the tripped chiller itself came back. It can be a
+//   replacement too, and so have shares, in its own trip or in others.
 import ./calm { is_calm }
 import ./capacity { Capacity }
+import ./comebacks { Comeback, is_first_to_run_on }
 import ./demand { Demand }
 import ./fleet { Fleet, RunId, Stop }
 import ./plant { Tons }
-import ./runs { Run }
 import ./spans { Span }
 
-// The part of a trip that one start made up. Its attempt began at `began`, and its compressor came
-// on at `at`. With `is_comeback`, that chiller was coming back from a trip of its own.
-pub data Share { by: RunId, began: Moment, at: Moment, tons: Tons, is_comeback: Bool }
-
-// The run with which a tripped chiller came back, and wasn't soon stopped. The chiller is known to
-// have been on at `from`, and the run ends at `until`.
-pub data Comeback { id: RunId, from: Moment, until: Moment }
+// The replacement's attempt began at `began`, and its compressor came on at `at`.
+pub data Share { by: RunId, began: Moment, at: Moment, tons: Tons, is_by_comeback: Bool }
 
 pub type Trip {
   pub readonly stop: Stop,
   pub readonly tons: Tons,
   // An attempt that begins from then on has nothing to do with it.
   pub readonly written_off: Moment,
-  pub readonly back: Comeback?,
-  // Whether the comeback was counted toward making up a trip, and so can't count again.
-  pub readonly is_back_spent: Bool = false,
+  pub readonly comeback: Comeback?,
+  // A comeback that has a share in any trip can't also cancel what is owed for this one.
+  pub readonly comeback_has_share: Bool = false,
   pub readonly shares: List<Share> = [],
-  pub readonly owed: Tons,  // The capacity that no start has taken up.
+  pub readonly owed: Tons,  // This counts all the shares, however late they came on.
 }
   claim @owed + @shares.sum(share => share.tons) == @tons
 
@@ -41,20 +40,19 @@ pub spec fn Trip.is_same_trip(self, other: Trip) -> Bool {
   @stop == other.stop
     and @tons == other.tons
     and @written_off == other.written_off
-    and @back == other.back
+    and @comeback == other.comeback
 }
 
-pub fn Trip.was_back_before(self, at: Moment) -> Bool { @back is some(back) and back.from < at }
+pub fn Trip.was_back_before(self, at: Moment) -> Bool { @comeback is some(back) and back.from < at }
 
-// The capacity that no replacement had made up by `at`.
-pub fn Trip.unreplaced(self, at: Moment) -> Int {
+pub fn Trip.owed_at(self, at: Moment) -> Int {
   @tons - @shares.sum(share => if share.at <= at { share.tons } else { 0 })
 }
 
-// The same, without what was made up by chillers that were coming back from a trip.
-pub fn Trip.unrelieved(self, at: Moment) -> Int {
+// What would have been owed at this moment, if comebacks had no shares.
+pub fn Trip.owed_but_for_comebacks(self, at: Moment) -> Int {
   @tons
-    - @shares.sum(share => if share.at <= at and not share.is_comeback { share.tons } else { 0 })
+    - @shares.sum(share => if share.at <= at and not share.is_by_comeback { share.tons } else { 0 })
 }
 
 pub fn Trip.is_made_up_by(self, from: Moment) -> Bool {
@@ -67,47 +65,47 @@ pub fn Trip.is_made_up_by(self, from: Moment) -> Bool {
   @owed == 0 and @shares.all(share => share.at <= from)
 }
 
-// Whether a share uses up its run. A chiller whose figure is too low to make up its own trip still
-// closes that trip by being back, so what is left of it isn't missing.
-fn Trip.spends(self, share: Share) -> Bool { @owed == 0 or @back?.id != share.by }
+// A share doesn't count for `comeback_has_share` if it is the tripped chiller's own, and too small
+// to make the trip up. That chiller still closes its trip by being back, so the rest isn't missing.
+fn Trip.counts(self, share: Share) -> Bool { @owed == 0 or @comeback?.id != share.by }
 
-pub fn note_spent_comebacks(edit trips: List<Trip>) {
+pub fn note_comeback_shares(edit trips: List<Trip>) {
   claim trips.size == old trips.size and every i, trip in trips {
     trip.is_same_trip((old trips)[i])
       and trip.shares == (old trips)[i].shares
       and trip.owed == (old trips)[i].owed
   }
 
-  claim are_spent_comebacks_noted(trips)
+  claim are_comeback_shares_noted(trips)
 
-  givers = spent_runs(trips)
+  with_shares = runs_with_shares(trips)
   for edit trip in trips {
-    trip.is_back_spent = trip.back is some(back) and givers.has(back.id)
+    trip.comeback_has_share = trip.comeback is some(back) and with_shares.has(back.id)
   }
 }
 
-fn spent_runs(trips: [Trip]) -> Set<RunId> {
+fn runs_with_shares(trips: [Trip]) -> Set<RunId> {
   claim every id: RunId {
     result.has(id) == any trip in trips {
-      any share in trip.shares { share.by == id and trip.spends(share) }
+      any share in trip.shares { share.by == id and trip.counts(share) }
     }
   }
 
   var runs = Set<RunId>()
   for trip in trips {
     for share in trip.shares {
-      if trip.spends(share) { runs.add(share.by) }
+      if trip.counts(share) { runs.add(share.by) }
     }
   }
 
   runs
 }
 
-pub spec fn are_spent_comebacks_noted(trips: [Trip]) -> Bool {
+pub spec fn are_comeback_shares_noted(trips: [Trip]) -> Bool {
   every trip in trips {
-    trip.is_back_spent
-      == (trip.back is some(back) and any other in trips {
-        any share in other.shares { share.by == back.id and other.spends(share) }
+    trip.comeback_has_share
+      == (trip.comeback is some(back) and any other in trips {
+        any share in other.shares { share.by == back.id and other.counts(share) }
       })
   }
 }
@@ -123,47 +121,13 @@ pub fn is_in_order(trips: [Trip]) -> Bool {
 pub spec fn are_timed_by_runs(trips: [Trip], fleet: Fleet) -> Bool {
   every trip in trips {
     fleet.changes_at(trip.stop.at)
-      and (if trip.back is some(back) {
+      and (if trip.comeback is some(back) {
         fleet.changes_at(back.from) and fleet.changes_at(back.until)
       } else {
         true
       })
       and every share in trip.shares { fleet.changes_at(share.at) }
   }
-}
-
-// Whether a run tripped, or is known to have lasted for `recovery` or to the end of the logs.
-pub spec fn is_known_to_run_on(run: Run, recovery: Duration) -> Bool {
-  run.ending is :tripped
-    or run.sure.until - run.sure.from >= recovery
-    or (run.ending is :still_running and run.sure.until >= run.span.until)
-}
-
-// A replacement that may soon have been stopped again leaves the trip open for the next one.
-pub fn is_abandoned(run: Run, recovery: Duration) -> Bool {
-  may_have_stopped = match run.ending {
-    :stopped | :unlogged => true
-    :tripped => false
-    :still_running => run.sure.until < run.span.until
-  }
-
-  may_have_stopped and run.sure.length() < recovery
-}
-
-// Whether a chiller tripped in one of these runs, and isn't known to have run on in a later one.
-pub spec fn is_yet_to_come_back(runs: [Run], recovery: Duration) -> Bool {
-  any tripped, run in runs {
-    run.ending is :tripped
-      and every later in runs[tripped + 1..] { not is_known_to_run_on(later, recovery) }
-  }
-}
-
-// Whether this run, if it is kept, is the one with which its chiller comes back from a trip.
-pub fn is_coming_back(id: RunId, fleet: Fleet, recovery: Duration) -> Bool {
-  claim result == is_yet_to_come_back(fleet.machines[id.chiller].runs[..id.run], recovery)
-
-  earlier = fleet.machines[id.chiller].runs[..id.run]
-  earlier.last_where(run => not is_abandoned(run, recovery))?.ending == :tripped
 }
 
 pub const far_future = Moment.from_seconds(500_000_000_000)  // Later than any log's time.
@@ -180,25 +144,6 @@ pub spec fn had_recovered(
   any span: Span {
     is_calm(span, tries, fleet, demand) and max(span.from, trip) + recovery <= min(span.until, by)
   }
-}
-
-// Whether `back` is the first run after the tripped one that is known to have run on.
-pub spec fn is_comeback(back: Comeback?, tripped: RunId, fleet: Fleet, recovery: Duration) -> Bool {
-  machine = fleet.machines.get(tripped.chiller) else return false
-  passed_over = every index, run in machine.runs {
-    if tripped.run < index < (back?.id.run else machine.runs.size) {
-      not is_known_to_run_on(run, recovery)
-    }
-  }
-
-  found = back else return passed_over
-  run = machine.runs.get(found.id.run) else return false
-  passed_over
-    and found.id.chiller == tripped.chiller
-    and found.id.run > tripped.run
-    and found.from == run.sure.from
-    and found.until == run.span.until
-    and is_known_to_run_on(run, recovery)
 }
 
 // The last figure from before the run ended, or the rating if there is none or it is blank or 0.
@@ -234,7 +179,10 @@ pub fn of(
   }
 
   claim every trip in result { fleet.changes_at(trip.stop.at) }
-  claim every trip in result { is_comeback(trip.back, trip.stop.id, fleet, recovery) }
+  claim every trip in result {
+    is_first_to_run_on(trip.comeback, trip.stop.id, fleet, recovery)
+  }
+
   claim every i in 1..result.size { result[i - 1].stop.at <= result[i].stop.at }
 
   stops = fleet.stops(:tripped)
@@ -247,7 +195,7 @@ pub fn of(
       tons,
       owed: tons,
       written_off: write_off_time(stop.at, calm_spans, recovery) else far_future,
-      back: comeback(stop.id, fleet, recovery),
+      comeback: comebacks.after(stop.id, fleet, recovery),
     }
   })
 }
@@ -273,20 +221,6 @@ fn write_off_time(trip: Moment, calm: [Span], recovery: Duration) -> Moment? {
   for span in calm[calm.partition_point(each => each.until <= trip)..] {
     recovered = max(span.from, trip) + recovery
     if recovered <= span.until { return recovered }
-  }
-
-  none
-}
-
-fn comeback(tripped: RunId, fleet: Fleet, recovery: Duration) -> Comeback? {
-  claim is_comeback(result, tripped, fleet, recovery)
-
-  runs = fleet.machines[tripped.chiller].runs
-  for run in tripped.run + 1..runs.size {
-    if not is_abandoned(runs[run], recovery) {
-      id = RunId { ..tripped, run }
-      return Comeback { id, from: runs[run].sure.from, until: runs[run].span.until }
-    }
   }
 
   none

@@ -20,7 +20,7 @@ data ModelTrip {
   by_others: List<(Int, Int)> = [],  // Those of chillers that weren't coming back from a trip.
 }
 
-fn ModelTrip.missing(self, minute: Int) -> Int {
+fn ModelTrip.owed(self, minute: Int) -> Int {
   @tons - @made_up.sum(((from, tons)) => if from <= minute { tons } else { 0 })
 }
 
@@ -72,29 +72,29 @@ fn model_of(story: Story) -> Model {
 
 fn Model.take_up_trips(edit self, story: Story, run: TrueRun, began: Int) {
   var spare = story.day.figure_at(run.chiller, run.from) else 0
-  is_coming_back = @trips.any(trip => trip.back(story) == run)
+  is_comeback = @trips.any(trip => trip.back(story) == run)
   for is_own in [true, false] {
     for edit trip in @trips {
       if (trip.run.chiller == run.chiller) != is_own or trip.written_off is not none { continue }
       is_back = trip.back(story) is some(back) and back.from < began
-      if is_back or trip.missing(last_minute) == 0 or (spare == 0 and @replacements.has(run)) {
+      if is_back or trip.owed(last_minute) == 0 or (spare == 0 and @replacements.has(run)) {
         continue
       }
 
-      tons = min(spare, trip.missing(last_minute))
+      tons = min(spare, trip.owed(last_minute))
       spare -= tons
       @replacements.push_unique(run)
       if not is_own { @covering_others.push_unique(run) }
       if is_soon_stopped(run) { continue }
       trip.made_up.push((run.from, tons))
-      if not is_coming_back { trip.by_others.push((run.from, tons)) }
+      if not is_comeback { trip.by_others.push((run.from, tons)) }
     }
   }
 }
 
 // The capacity that is missing during `run`, for trips that weren't written off before it began.
 fn Model.missing(self, story: Story, run: TrueRun, left_out: [TrueRun], minute: Int) -> Int {
-  var out = 0, unreplaced = 0
+  var out = 0, owed = 0
   for trip in @trips {
     is_history = trip.written_off is some(off) and run.began is some(began) and off <= began
     if trip.run == run or minute < trip.run.until or is_history { continue }
@@ -110,13 +110,13 @@ fn Model.missing(self, story: Story, run: TrueRun, left_out: [TrueRun], minute: 
     }
 
     // Being back closes its trip, but doesn't hurry the others that make it up, or count twice.
-    is_awaited = back is some(other) and @replacements.has(other) and trip.missing(last_minute) == 0
+    is_awaited = back is some(other) and @replacements.has(other) and trip.owed(last_minute) == 0
     if is_out or is_awaited or (back is some(other) and @covering_others.has(other)) {
-      unreplaced += trip.missing(minute)
+      owed += trip.owed(minute)
     }
   }
 
-  min(out, unreplaced)
+  min(out, owed)
 }
 
 // `left_out` has the run itself, and the later starts that were unnecessary.

@@ -62,7 +62,7 @@ spec fn is_met_but_for_trips(run: Run, scene: Scene, trips: [Trip], demand: Dema
   every at: Moment {
     if run.span.at_least_an_instant().has(at) {
       demand.recorded(at) is some(tons)
-        and tons <= scene.fleet.capacity(:sure, scene.left_out, at) + scene.lost(trips, at)
+        and tons <= scene.fleet.capacity(:sure, scene.left_out, at) + scene.missing(trips, at)
     }
   }
 }
@@ -88,7 +88,8 @@ spec fn is_true(
       and fleet.shows(stretch, demand, left_out, stretch.span.from)
       and stretch.demand is some(tons)
       and tons > stretch.possible
-      and tons > stretch.possible + Scene { start, fleet, left_out }.lost(trips, stretch.span.from)
+      and tons
+        > stretch.possible + Scene { start, fleet, left_out }.missing(trips, stretch.span.from)
     :short_after_trip(_, _) => not is_covered
       and (start.role is not :extra
         or is_met_but_for_trips(run, Scene { start, fleet, left_out }, trips, demand))
@@ -289,7 +290,7 @@ fn examine(
     prove every stretch in stretches {
       every at: Moment {
         if stretch.span.has(at) {
-          scene.lost(trips, at) == scene.lost(trips, stretch.span.from)
+          scene.missing(trips, at) == scene.missing(trips, stretch.span.from)
         }
       }
     } by {
@@ -318,7 +319,7 @@ pub fn doubt_at(fleet: Fleet, left_out: Set<RunId>, at: Moment) -> Doubt {
 // for trips.
 spec fn is_explained(stretch: Stretch, bound: Bound, scene: Scene, trips: [Trip]) -> Bool {
   capacity = if bound is :sure { stretch.sure } else { stretch.possible }
-  stretch.demand is some(tons) and tons <= capacity + scene.lost(trips, stretch.span.from)
+  stretch.demand is some(tons) and tons <= capacity + scene.missing(trips, stretch.span.from)
 }
 
 const batch_size = 500
@@ -351,7 +352,7 @@ fn first_in_batch(batch: [Stretch], bound: Bound, scene: Scene, trips: [Trip]) -
   times = unmet.map(stretch => stretch.span.from)
   during = scene.trips_during(Span { from: try times.min(), until: try times.max() }, trips)
   unmet.first_where(stretch => {
-    not stretch.is_within(bound, scene.tons_lost(during, stretch.span.from))
+    not stretch.is_within(bound, scene.tons_missing(during, stretch.span.from))
   })
 }
 
