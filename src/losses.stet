@@ -1,5 +1,5 @@
 // Works out how much capacity trips were costing the plant during one start's run.
-import ./fleet { Fleet, RunId }
+import ./fleet { Fleet, RunId, Stretch }
 import ./spans { Span }
 import ./starts { Start }
 import ./trips { Trip, are_timed_by_runs, is_in_order }
@@ -28,7 +28,7 @@ pub spec fn Scene.missing(self, trips: [Trip], at: Moment) -> Int {
 }
 
 // What is missing only changes when a run begins or ends.
-pub proof fn Scene.same_loss(self, trips: [Trip], span: Span, at: Moment) {
+proof fn Scene.same_missing(self, trips: [Trip], span: Span, at: Moment) {
   require are_timed_by_runs(trips, @fleet) and @fleet.is_steady(span) and span.has(at)
   claim @missing(trips, at) == @missing(trips, span.from)
 
@@ -36,6 +36,19 @@ pub proof fn Scene.same_loss(self, trips: [Trip], span: Span, at: Moment) {
     every trip in trips { @cost(measure, trip, at) == @cost(measure, trip, span.from) }
   } by {
     @fleet.same_count(trip.stop.id.chiller, @left_out, span, at)
+  }
+}
+
+// So what is missing at the beginning of a stretch is missing throughout it.
+pub proof fn Scene.same_missing_throughout(self, trips: [Trip], stretches: [Stretch]) {
+  require are_timed_by_runs(trips, @fleet)
+  require every stretch in stretches { @fleet.is_steady(stretch.span) }
+  claim every stretch in stretches {
+    every at: Moment {
+      if stretch.span.has(at) { @missing(trips, at) == @missing(trips, stretch.span.from) }
+    }
+  } by {
+    if stretch.span.has(at) { @same_missing(trips, stretch.span, at) }
   }
 }
 

@@ -262,51 +262,77 @@ fn examine(
   run = fleet.run(start.id)
   stretches = fleet.stretches(run.span.at_least_an_instant(), demand, left_out)
   uncovered = stretches.first_where(stretch => not stretch.is_covered())
-  if uncovered is none and run.has_logged_end() {
-    tightest = stretches.min_by(stretch => stretch.sure - (stretch.demand else 0))
-    return :covered(tightest else panic("a run lasts at least an instant"))
-  }
+  if uncovered is none and run.has_logged_end() { return :covered(tightest(stretches)) }
 
   // The first stretch that isn't covered has a moment at which the demand wasn't met.
   prove if uncovered is some(stretch) { not is_met(fleet, demand, left_out, stretch.span.from) }
 
+  // A shortfall only counts while the run is known to have been on.
   cooling = run.sure.at_least_an_instant()
   short = stretches.filter(stretch => cooling.has(stretch.span.from) and stretch.is_short())
-  var unsettled = uncovered
-  if short.first() is some(first) {
-    // Trips have to explain the whole run, without help from a gap, for it to have stood in.
-    scene = Scene { start, fleet, left_out }
-    unsettled = first_unexplained(stretches, :sure, scene, trips)
-    if unsettled is some(unmet) {
-      // With no gap there, a second search would only find the same stretch.
-      if unmet.sure == unmet.possible and short.has(unmet) { return :short(unmet) }
-      if first_unexplained(short, :possible, scene, trips) is some(stretch) {
-        return :short(stretch)
-      }
-    }
+  if short.is_empty() {
+    return :unknown(doubt_about(run, uncovered, fleet, left_out))
+  }
 
-    // No run begins or ends within a stretch, so what is missing at its beginning is missing
-    // throughout.
-    prove every stretch in stretches {
-      every at: Moment {
-        if stretch.span.has(at) {
-          scene.missing(trips, at) == scene.missing(trips, stretch.span.from)
-        }
-      }
-    } by {
-      if stretch.span.has(at) { scene.same_loss(trips, stretch.span, at) }
-    }
+  scene = Scene { start, fleet, left_out }
+  proof scene.same_missing_throughout(trips, stretches)
+  explain_shortfall(run, stretches, short, scene, trips)
+}
 
-    if unsettled is none or start.role is not :extra {
-      return :short_after_trip(first, trip_to_blame(first.span.from, scene, trips))
+// The stretch with the least to spare.
+fn tightest(stretches: [Stretch]) -> Stretch {
+  stretches.min_by(stretch => stretch.sure - (stretch.demand else 0))
+    else panic("a run lasts at least an instant")
+}
+
+// Finds whether trips explain why the others were `short` in some of the run's `stretches`.
+fn explain_shortfall(
+  run: Run,
+  stretches: [Stretch],
+  short: [Stretch],
+  scene: Scene,
+  trips: [Trip],
+) -> Finding {
+  proved require is_in_order(trips)
+  claim match result {
+    :short(stretch) => short.has(stretch) and not is_explained(stretch, :possible, scene, trips)
+    :short_after_trip(_, _) => scene.start.role is not :extra
+      or every stretch in stretches { is_explained(stretch, :sure, scene, trips) }
+    :unknown(_) => true
+    else => false
+  }
+
+  // Trips have to explain the whole run, without help from a gap, for it to have stood in.
+  if first_unexplained(stretches, :sure, scene, trips) is some(unmet) {
+    if first_beyond_doubt(short, unmet, scene, trips) is some(stretch) { return :short(stretch) }
+    if scene.start.role is :extra {
+      return :unknown(doubt_about(run, unmet, scene.fleet, scene.left_out))
     }
   }
 
-  if run.ending is :unlogged { return :unknown(:stop_unlogged) }
-  stretch = unsettled else return :unknown(:still_running)
+  :short_after_trip(short[0], trip_to_blame(short[0].span.from, scene, trips))
+}
+
+// The first of the `short` stretches that trips don't explain, whatever a gap hides. `unmet` is the
+// run's first stretch that they aren't known to explain.
+fn first_beyond_doubt(short: [Stretch], unmet: Stretch, scene: Scene, trips: [Trip]) -> Stretch? {
+  proved require is_in_order(trips) and not is_explained(unmet, :sure, scene, trips)
+  claim if result is some(stretch) {
+    short.has(stretch) and not is_explained(stretch, :possible, scene, trips)
+  }
+
+  // This is only for speed. With no gap there, a second search would find the same stretch.
+  if unmet.sure == unmet.possible and short.has(unmet) { return unmet }
+  first_unexplained(short, :possible, scene, trips)
+}
+
+// The gap to name for a run that the records don't settle. `unmet` is its first stretch that isn't
+// known to have been met, if it has one.
+fn doubt_about(run: Run, unmet: Stretch?, fleet: Fleet, left_out: Set<RunId>) -> Doubt {
+  if run.ending is :unlogged { return :stop_unlogged }
+  stretch = unmet else return :still_running
   at = stretch.span.from
-  if stretch.demand is none { return :unknown(:no_reading(at)) }
-  :unknown(doubt_at(fleet, left_out, at))
+  if stretch.demand is none { :no_reading(at) } else { doubt_at(fleet, left_out, at) }
 }
 
 // The gap to name for a moment that has a reading, and still settles nothing.
