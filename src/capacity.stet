@@ -1,7 +1,7 @@
 // What each chiller could really deliver, which may be less than its rating in the plant file.
-import ./demand { Level, Reading }
 import ./dubai
 import ./plant { Chiller, Plant, Tons }
+import ./series { Level, Reading }
 import ./sheet { Mistake }
 import ./spans { Span }
 
@@ -48,8 +48,8 @@ pub fn parse(text: Str, plant: Plant) -> List<Capacity> {
 
   var capacities = List<Capacity>()
   for chiller, own in take rows {
-    figures = demand.in_order(own, "capacity for {plant.chillers[chiller].name}")
-    capacities.push(Capacity { rating: plant.chillers[chiller].capacity, figures })
+    figures = series.in_order(own, "capacity for {plant.chillers[chiller].name}")
+    capacities.push(Capacity { rating: plant.chillers[chiller].rating, figures })
   }
 
   capacities
@@ -58,9 +58,9 @@ pub fn parse(text: Str, plant: Plant) -> List<Capacity> {
 // Rounds down, so that a chiller is never counted on for more than it could deliver.
 fn parse_figure(cell: Str, chiller: Chiller, line: Int) -> Tons? {
   if cell.is_empty() { return none }
-  if demand.whole_tons(cell) is some((tons, _)) and tons <= chiller.capacity { return tons }
+  if series.whole_tons(cell) is some((tons, _)) and tons <= chiller.rating { return tons }
   fail Mistake {
     line,
-    message: "\"{cell}\" isn't a number of TR from 0 to {chiller.name}'s rating of {chiller.capacity}",
+    message: "\"{cell}\" isn't a number of TR from 0 to {chiller.name}'s rating of {chiller.rating}",
   }
 }

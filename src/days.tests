@@ -6,7 +6,7 @@ import ./reserve { Percent }
 import ./review { Review, Settings }
 
 pub const names = ["A", "B", "C", "D"]
-pub const capacities = [1000, 1000, 1000, 2000]
+pub const ratings = [1000, 1000, 1000, 2000]
 const hold = 30
 
 pub data Row { minute: Int, tag: Text, word: Text }
@@ -41,14 +41,14 @@ pub fn Day.demand_at(self, minute: Int) -> Int? {
 
 pub fn Day.figure_at(self, chiller: Int, minute: Int) -> Int? {
   latest = @figures.last_where(each => each.chiller == chiller and each.minute <= minute)
-    else return capacities[chiller]
+    else return ratings[chiller]
   latest.tons
 }
 
 // Gives the day figures, in order. Many are in the very minute of one of that chiller's rows.
 pub fn Day.add_figures(edit self, seed: u64) {
   var rng = random.new(seed +% 1)
-  for chiller, rating in capacities {
+  for chiller, rating in ratings {
     own = @rows.filter(row => row.tag == "{names[chiller]}-C").map(row => row.minute)
     for minute in 0..last_minute {
       if rng.below(if own.has(minute) { 4 } else { 90 }) > 0 { continue }
@@ -88,14 +88,14 @@ pub fn Story.running(self, minute: Int, left_out: [TrueRun]) -> List<Int> {
 }
 
 // Their ratings.
-pub fn Story.capacity(self, minute: Int, left_out: [TrueRun]) -> Int {
-  @running(minute, left_out).sum(chiller => capacities[chiller])
+pub fn Story.rated(self, minute: Int, left_out: [TrueRun]) -> Int {
+  @running(minute, left_out).sum(chiller => ratings[chiller])
 }
 
 // What the same chillers could deliver. `is_hopeful` takes a blank as the rating, and not as 0.
 pub fn Story.delivered(self, minute: Int, left_out: [TrueRun], is_hopeful: Bool = false) -> Int {
   @running(minute, left_out).sum(chiller => {
-    @day.figure_at(chiller, minute) else if is_hopeful { capacities[chiller] } else { 0 }
+    @day.figure_at(chiller, minute) else if is_hopeful { ratings[chiller] } else { 0 }
   })
 }
 
@@ -134,7 +134,7 @@ pub fn story(seed: u64, is_steady: Bool = false, has_restarts: Bool = false) -> 
   var tons = 0
   for minute in 0..last_minute by 10 {
     if rng.below(4) == 0 { tons = 1000 * rng.below(4) + rng.below(2) }
-    story.day.demand.push((minute, if is_steady { story.capacity(0, []) } else { tons }))
+    story.day.demand.push((minute, if is_steady { story.rated(0, []) } else { tons }))
   }
 
   story

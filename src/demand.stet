@@ -1,11 +1,9 @@
 // The recorded demand for cooling.
 import ./dubai
 import ./plant { Tons }
+import ./series { Level, Reading }
 import ./sheet { Mistake }
 import ./spans { Span }
-
-// `tons` is none if the meter gave no value.
-pub data Reading { at: Moment, tons: Tons? }
 
 pub type Demand { readings: List<Reading>, hold: Duration }
   where every i in 1..readings.size { readings[i - 1].at < readings[i].at }
@@ -15,8 +13,6 @@ pub spec fn Demand.recorded(self, at: Moment) -> Tons? {
   latest = try @readings.last_where(reading => reading.at <= at)
   if at < latest.at + @hold { latest.tons } else { none }
 }
-
-pub data Level { tons: Tons?, until: Moment }
 
 // Returns the demand at the start of `span`, and a time until which it stays the same.
 pub fn Demand.level(self, span: Span) -> Level {
@@ -47,37 +43,11 @@ pub fn parse(text: Str, hold: Duration) -> Demand {
     rows.push((Reading { at, tons }, line))
   })
 
-  Demand { readings: in_order(rows, "demand"), hold }
-}
-
-// Sorts readings, which come with their line numbers, and drops those that were exported twice.
-// `subject` says what they are readings of.
-pub fn in_order(take rows: List<(Reading, Int)>, subject: Str) -> List<Reading> {
-  rows.sort_by(((reading, _)) => reading.at)
-  var readings = List<Reading>()
-  for (reading, line) in rows {
-    if readings.last() is some(last) and last.at == reading.at {
-      if last == reading { continue }
-      fail Mistake { line, message: "an earlier row gives a different {subject} for the same time" }
-    }
-
-    readings.push(reading)
-  }
-
-  readings
+  Demand { readings: series.in_order(rows, "demand"), hold }
 }
 
 // Rounds up. Capacities are whole tons, so that never changes whether the demand was covered.
 fn parse_tons(cell: Str) -> Tons? {
-  (tons, has_fraction) = try whole_tons(cell)
+  (tons, has_fraction) = try series.whole_tons(cell)
   if has_fraction { Tons.of(tons + 1) } else { tons }
-}
-
-// Returns the whole tons in a decimal number, and whether a fraction is left over.
-pub fn whole_tons(cell: Str) -> (Tons, Bool)? {
-  (whole, fraction) = cell.cut('.')
-  tons = try Tons.of(try whole.parse_digits(10))
-  digits = fraction else ""
-  if not digits.bytes.all(digit => digit.is_digit()) { return none }
-  (tons, digits.bytes.any(digit => digit != '0'))
 }

@@ -1,4 +1,4 @@
-import ./days { Story, TrueRun, capacities, minute_of }
+import ./days { Story, TrueRun, ratings, minute_of }
 import ./dubai
 import ./entries
 import ./fixtures { figures, log, readings, small_plant }
@@ -96,8 +96,8 @@ fn model_worst(story: Story, minute: Int, left_out: [TrueRun]) -> (Int, Int)? {
   var worst: (Int, Int)? = none, most = 0
   for chiller in story.running(minute, left_out) {
     figure = story.day.figure_at(chiller, minute) else continue
-    if capacities[chiller] - figure > most {
-      most = capacities[chiller] - figure
+    if ratings[chiller] - figure > most {
+      most = ratings[chiller] - figure
       worst = (chiller, figure)
     }
   }
@@ -117,10 +117,10 @@ test "a whole day's derating and shortfalls are those of a minute-by-minute mode
       :short(evidence) = judgment.finding else panic("a needed start has a shortfall")
       moment = minute_of(evidence.span.from)
       expect evidence.possible == story.delivered(moment, unnecessary + [run], is_hopeful: true)
-      expect evidence.possible_rated == story.capacity(moment, unnecessary + [run])
+      expect evidence.possible_rated == story.rated(moment, unnecessary + [run])
       left_out = unnecessary + put_down + [run]
       is_covered = run.minutes().all(minute => {
-        story.day.demand_at(minute) is some(tons) and tons <= story.capacity(minute, left_out)
+        story.day.demand_at(minute) is some(tons) and tons <= story.rated(minute, left_out)
       })
 
       if is_covered {

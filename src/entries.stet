@@ -86,7 +86,7 @@ fn verdict(verdict: Verdict) -> Text {
 
 fn worst_of(worst: Worst, review: Review) -> Text {
   chiller = review.histories[worst.chiller].chiller
-  "worst {chiller.name} at {worst.figure} of {chiller.capacity} TR"
+  "worst {chiller.name} at {worst.figure} of {chiller.rating} TR"
 }
 
 fn took_over(judgment: Judgment, review: Review, day: time.Date) -> Text? {

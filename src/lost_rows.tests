@@ -136,7 +136,7 @@ test "lost rows never make a start look unnecessary, or needed" (seed: u64) {
     expect runs[0].from == minute_of(judgment.start.at)
     without = left_out + runs
     is_short = runs[0].minutes().any(minute => {
-      story.day.demand_at(minute) is some(tons) and tons > story.capacity(minute, without)
+      story.day.demand_at(minute) is some(tons) and tons > story.rated(minute, without)
     })
 
     if judgment.verdict is :needed { expect is_short }
@@ -161,7 +161,7 @@ test "lost rows never make a start look as if it kept the reserve, or as if it d
     left_out.append(runs)
     is_lacking = runs[0].minutes().any(minute => {
       story.day.demand_at(minute) is some(tons)
-        and (100 + percent) * tons > 100 * story.capacity(minute, left_out)
+        and (100 + percent) * tons > 100 * story.rated(minute, left_out)
     })
 
     if judgment.verdict is not :undecided { expect (judgment.verdict is :reserve) == is_lacking }

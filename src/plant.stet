@@ -8,7 +8,7 @@ pub type Kind = chiller | valve | pump | compressor
 
 pub data Chiller {
   name: Text,
-  capacity: Tons,
+  rating: Tons,                  // The most that it can deliver. See also capacity.stet.
   valves: List<Text>,            // All of these have to open.
   pump_banks: List<List<Text>>,  // One pump of each bank has to run.
   compressor: Text,
@@ -30,7 +30,7 @@ pub fn parse(text: Str) -> Plant {
     plant.add(
       Chiller {
         name: cells[0],
-        capacity: parse_capacity(cells[1]) else fail Mistake {
+        rating: parse_rating(cells[1]) else fail Mistake {
           line,
           message: "the capacity \"{cells[1]}\" isn't a whole number of TR from 1 to a billion",
         },
@@ -46,7 +46,7 @@ pub fn parse(text: Str) -> Plant {
   plant
 }
 
-fn parse_capacity(cell: Str) -> Tons? {
+fn parse_rating(cell: Str) -> Tons? {
   tons = try cell.to_int()
   if tons == 0 { none } else { Tons.of(tons) }
 }

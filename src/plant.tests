@@ -4,7 +4,7 @@ test "chillers have their own valves and compressor, and share pumps" {
   plant = with_rows("A,2500,A-V1 A-V2,P1|P2 P3,A-C\nB,1000,,P1|P2,B-C")
   expect plant.chillers[0] == Chiller {
     name: "A",
-    capacity: 2500,
+    rating: 2500,
     valves: ["A-V1", "A-V2"],
     pump_banks: [["P1", "P2"], ["P3"]],
     compressor: "A-C",

@@ -131,7 +131,7 @@ test "a whole day's reserve starts and their evidence are those of a minute-by-m
       expect minute_of(stretch.span.from) == minute
       expect (Int(reading(stretch)), Int(reserve)) == model_wanted(story, minute, percent)
       expect stretch.possible == story.delivered(minute, left_out, is_hopeful: true)
-      expect stretch.possible_rated == story.capacity(minute, left_out)
+      expect stretch.possible_rated == story.rated(minute, left_out)
     } else if first_lack(story, run, left_out, percent, is_hopeful: false) is some(minute) {
       expect judgment.verdict == :undecided
       expect judgment.finding is :reserve_unknown(:no_figure(chiller, at))

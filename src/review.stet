@@ -34,7 +34,7 @@ pub data Settings {
 
 pub data History {
   chiller: Chiller,
-  capacity: Capacity,
+  capacity: Capacity,  // What it could really deliver at each moment.
   attempts: List<Attempt>,
   runs: List<Run>,
   shutdowns: List<Shutdown?>,  // One for each run, which is none if its end isn't in the logs.
@@ -86,7 +86,7 @@ pub fn of(
     capacity = if capacities is some(all) {
       all[index]
     } else {
-      Capacity { rating: chiller.capacity }
+      Capacity { rating: chiller.rating }
     }
 
     own = ties.settle(events.of_chiller(merged, chiller), settings.sequence_limit)

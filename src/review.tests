@@ -1,7 +1,7 @@
 // Checks the rules in NOTES.md on random days, against a model that replays the raw rows minute by
 // minute. The model calls none of the program's code.
 import random
-import ./days { Day, Figure, Row, capacities, last_minute, minute_of, names }
+import ./days { Day, Figure, Row, ratings, last_minute, minute_of, names }
 import ./entries
 import ./timeline
 
@@ -156,8 +156,8 @@ test "figures that repeat the ratings only add a line to the summary" (seed: u64
   var day = random_day(seed, is_tidy)
   without = timeline.render(day.reviewed(), none, 1h)
   day.add_figures(seed)
-  for edit figure in day.figures { figure.tons = capacities[figure.chiller] }
-  day.figures.push(Figure { minute: 2 * last_minute, chiller: 0, tons: capacities[0] })
+  for edit figure in day.figures { figure.tons = ratings[figure.chiller] }
+  day.figures.push(Figure { minute: 2 * last_minute, chiller: 0, tons: ratings[0] })
   line = "Starts needed only because of derating: 0"
   expect timeline.render(day.reviewed(), none, 1h)
     == without.replace("\nFailed starts:", "\n{line}\nFailed starts:")

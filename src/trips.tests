@@ -1,7 +1,7 @@
 // Checks every verdict of a whole day against a model that follows NOTES.md minute by minute. The
 // model works from what really happened, and calls none of the program's code.
 import random
-import ./days { Day, Figure, Story, TrueRun, capacities, last_minute, minute_of }
+import ./days { Day, Figure, Story, TrueRun, ratings, last_minute, minute_of }
 import ./events
 import ./fixtures
 import ./plant
@@ -48,7 +48,7 @@ fn model_of(story: Story) -> Model {
         figure = story.day.figure_at(run.chiller, minute - 1) else 0
         model.trips.push(ModelTrip {
           run,
-          tons: if figure == 0 { capacities[run.chiller] } else { figure },
+          tons: if figure == 0 { ratings[run.chiller] } else { figure },
         })
       }
     }
@@ -202,7 +202,7 @@ test "however the chillers trip, no start is added demand if the demand never ro
 
 test "nor is one if the chillers were fouled all day" (seed: u64, has_restarts: Bool) {
   var story = days.story(seed, is_steady: true, has_restarts: has_restarts), rng = random.new(seed)
-  for chiller, rating in capacities {
+  for chiller, rating in ratings {
     story.day.figures.push(Figure { minute: 0, chiller, tons: rating - 250 * rng.below(5) })
   }
 
@@ -223,7 +223,7 @@ test "a start is needed for a peak that the others couldn't have met without any
       other != run and other.from <= peak and (peak < other.until or other.did_trip)
     })
 
-    most = Set.of(others.map(other => other.chiller)).keys().sum(chiller => capacities[chiller])
+    most = Set.of(others.map(other => other.chiller)).keys().sum(chiller => ratings[chiller])
     demand = story.day.demand.filter(((minute, _)) => minute != peak) + [(peak, most + 1)]
     expect Day { rows: story.day.rows, demand }.reviewed().judgments[index].verdict == :needed
   }
