@@ -2,9 +2,7 @@
 import random
 import ./days { Day, Row, Story, last_minute, minute_of, names }
 import ./entries
-import ./fixtures
-import ./plant
-import ./review
+import ./fixtures { headlines_in }
 import ./timeline
 
 const limit = 15
@@ -125,21 +123,13 @@ test "the messy days have both alarms and trips with no start" {
   }) >= 10
 }
 
-fn headlines_in(script: Str, chillers: Str = fixtures.plant_file) -> List<Text> {
-  equipment = plant.parse(chillers)
-  log = events.parse("time,equipment,event\n{fixtures.rows(script)}", equipment)
-  entries.of(review.of(equipment, log, fixtures.readings(""), review.Settings {}), 1h)
-    .map(entry => entry.headline)
-}
-
 const shut = "06:00 A-V1 close; 06:00 A-V2 close"
 
 test "a trip stays a trip if the chiller is logged on, or its valves aren't all known to be shut" {
   expect headlines_in("{shut}; 09:00 A trip") == [alarm]
   script = each("{shut}; 07:00 A-C running", "{shut}; 09:00 A-C running", "06:00 A-V1 close")
   expect headlines_in("{script}; 09:00 A trip")[1..] == ["TRIP"]
-  valveless = "chiller,capacity_tr,valves,pumps,compressor\nA,1000,,P1,A-C"
-  expect headlines_in("09:00 A trip", valveless)[1..] == ["TRIP"]
+  expect headlines_in("09:00 A trip", chillers: "A,1000,,P1,A-C")[1..] == ["TRIP"]
 }
 
 test "a start that timed out is still a failed start after a later alarm" {

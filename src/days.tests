@@ -1,7 +1,6 @@
 // Random days in the small plant, minute by minute, for the tests that compare it with a model.
 import random
-import ./events
-import ./fixtures { at, small_plant }
+import ./fixtures { at }
 import ./reserve { Percent }
 import ./review { Review, Settings }
 
@@ -20,19 +19,14 @@ fn clock(minute: Int) -> Text { "{(minute / 60).zero_pad(2)}:{(minute % 60).zero
 pub fn minute_of(moment: Moment) -> Int { (moment - at("00:00")) / 1m }
 
 pub fn Day.reviewed(self, reserve: Percent = 0) -> Review {
-  log = fixtures.rows(@rows.map(row => "{clock(row.minute)} {row.tag} {row.word}").join(";"))
+  log = @rows.map(row => "{clock(row.minute)} {row.tag} {row.word}").join(";")
   readings = @demand.map(((minute, tons)) => "{clock(minute)} {tons}").join(";")
   figures = @figures.map(each => {
     "{clock(each.minute)} {names[each.chiller]} {each.tons.map(tons => "{tons}") else "blank"}"
   })
 
-  review.of(
-    small_plant(),
-    events.parse("time,equipment,event\n{log}", small_plant()),
-    fixtures.readings(readings, 1m * hold),
-    Settings { reserve },
-    if figures.is_empty() { none } else { some(fixtures.figures(figures.join(";"))) },
-  )
+  given = if figures.is_empty() { none } else { some(figures.join(";")) }
+  fixtures.reviewed(log, readings, given, Settings { reserve }, 1m * hold)
 }
 
 pub fn Day.demand_at(self, minute: Int) -> Int? {

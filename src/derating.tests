@@ -1,18 +1,11 @@
 import ./days { Story, TrueRun, ratings, minute_of }
 import ./dubai
-import ./entries
-import ./fixtures { figures, log, readings, small_plant }
-import ./review
+import ./fixtures { entries_in, reviewed }
 import ./timeline
 
 // A is running at 08:00. It is rated at 1000 TR, as B and C are, and D at 2000 TR.
-fn reviewed(script: Str, demand: Str, capacity: Str) -> review.Review {
-  events = log("08:00 A-C running; {script}")
-  review.of(small_plant(), events, readings(demand), review.Settings {}, figures(capacity))
-}
-
 fn starts(script: Str, demand: Str, capacity: Str) -> List<Text> {
-  entries.of(reviewed(script, demand, capacity), 1h)
+  entries_in("08:00 A-C running; {script}", demand, capacity)
     .filter_map(entry => entry.headline.strip_prefix("start: ").map(rest => Text(rest)))
 }
 
@@ -78,7 +71,7 @@ test "a chiller in doubt can be the worst, and a blank counts as the rating" {
 }
 
 test "each day's summary lists the starts whose attempts began on it" {
-  script = "08:56 B start; {long_run}; 12:00 C-C start; 14:00 C-C stop"
+  script = "08:00 A-C running; 08:56 B start; {long_run}; 12:00 C-C start; 14:00 C-C stop"
   day = reviewed(script, "08:00 1000", "08:00 A 900")
   line = "covered: 0\nStarts needed only because of derating:"
   expect timeline.render(day, none, 1h).contains("{line} 2 (B 08:56:00, C 12:00:00)\nFailed")

@@ -1,11 +1,4 @@
-import ./fixtures { figures, log, readings, small_plant }
-
-fn entries_in(script: Str, demand: Str = "", capacity: Str = "") -> List<Entry> {
-  capacities = if capacity.is_empty() { none } else { some(figures(capacity)) }
-  of(review.of(small_plant(), log(script), readings(demand), review.Settings {}, capacities), 1h)
-}
-
-fn headlines_in(script: Str) -> List<Text> { entries_in(script).map(entry => entry.headline) }
+import ./fixtures { entries_in, headlines_in }
 
 test "a stop shows the length of the run and its sequence" {
   entry =
@@ -93,7 +86,7 @@ test "a valve or a pump that goes off and on at one time is left on" {
 }
 
 // The headline and the evidence of B's start, with A running beside it.
-fn start_of_b(script: Str, demand: Str, capacity: Str = "") -> (Text, Text) {
+fn start_of_b(script: Str, demand: Str, capacity: Str? = none) -> (Text, Text) {
   entries = entries_in("08:00 A-C running; 09:00 B-C start; {script}", demand, capacity)
   entry = entries.first_where(each => each.chiller == "B") else panic("B started")
   (entry.headline, entry.details[1])

@@ -1,13 +1,11 @@
 // These are the two examples beside `Measure`. The demand peaks at noon, and D's start only stands
 // in for a trip if enough is missing then.
-import ./fixtures { log, readings, small_plant }
-import ./review
+import ./fixtures { reviewed }
 import ./verdicts { Verdict }
 
 fn verdict_of_d(script: Str, peak: Int) -> Verdict {
-  events = log("00:00 A-C running; 00:00 B-C running; 01:00 D-C start; 20:00 D-C stop; {script}")
-  demand = readings("00:00 800; 12:00 {peak}; 13:00 800")
-  review.of(small_plant(), events, demand, review.Settings {}).judgments[0].verdict
+  log = "00:00 A-C running; 00:00 B-C running; 01:00 D-C start; 20:00 D-C stop; {script}"
+  reviewed(log, "00:00 800; 12:00 {peak}; 13:00 800").judgments[0].verdict
 }
 
 const a_replaces_b = "02:00 A trip; 04:00 B trip; 04:05 A-C start"

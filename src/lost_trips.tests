@@ -3,9 +3,7 @@
 import random
 import ./days { Day, Row, minute_of, names }
 import ./entries
-import ./events
-import ./fixtures
-import ./review
+import ./fixtures { entries_in }
 
 const limit = 15
 const recovery = 60
@@ -100,10 +98,9 @@ test "the days with lost endings have both needed starts and starts in doubt" {
 // The verdict and the evidence of D's start, with A and B on since 06:00 and too much demand for
 // them.
 fn start_of_d(script: Str) -> (Text, Text) {
-  log = fixtures.log("06:00 A-C running; 06:00 B-C running; {script}")
-  reviewed =
-    review.of(fixtures.small_plant(), log, fixtures.readings("06:00 4000"), review.Settings {})
-  entry = entries.of(reviewed, 1h).first_where(each => each.chiller == "D") else panic("D started")
+  entry = entries_in("06:00 A-C running; 06:00 B-C running; {script}", "06:00 4000")
+      .first_where(each => each.chiller == "D")
+    else panic("D started")
   (entry.headline, entry.details[1])
 }
 
@@ -140,9 +137,6 @@ test "a swap or a replacement near such a closing stays as it is" {
 }
 
 test "a closing on the day before shows its date" {
-  plant = fixtures.small_plant()
-  log = fixtures.log("06:00 A-C running; 23:50 A-V1 close")
-    + events.parse("time,equipment,event\n2026-07-15 00:10,D-C,start", plant)
-  reviewed = review.of(plant, log, fixtures.readings("23:00 4000"), review.Settings {})
-  expect entries.of(reviewed, 1h).last()?.details[1] == "A {doubt} 2026-07-14 23:50:00"
+  script = "06:00 A-C running; 23:50 A-V1 close; 2026-07-15 00:10 D-C start"
+  expect entries_in(script, "23:00 4000").last()?.details[1] == "A {doubt} 2026-07-14 23:50:00"
 }

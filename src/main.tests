@@ -1,16 +1,16 @@
 // These tests run the real main on a simulated machine.
 import server/scenarios { CommandResult, run_command, start_command, write_file }
-import ./fixtures { rows }
+import ./fixtures { capacity_file, demand_file, log_file, plant_file, small_chillers }
 
 const inputs = "--plant plant.csv --demand demand.csv valves.csv machines.csv"
 
-fn write_log(name: Str, script: Str) { write_file(name, "time,equipment,event\n{rows(script)}") }
+fn write_log(name: Str, script: Str) { write_file(name, log_file(script)) }
 
 fn with_tool(scene: fn()) {
-  scenarios.run(main, autostart: false, files: [("plant.csv", fixtures.plant_file)], () => {
+  scenarios.run(main, autostart: false, files: [("plant.csv", plant_file(small_chillers))], () => {
     write_log("valves.csv", "09:01 A-V1 open; 09:01 A-V2 open; 09:31 B-V1 open")
     write_log("machines.csv", "09:02 P1 start; 09:04 A-C start; 09:30 B start; 09:40 B stop")
-    write_file("demand.csv", "time,demand_tr\n{rows("09:00 800")}")
+    write_file("demand.csv", demand_file("09:00 800"))
     scene()
   })
 }
@@ -70,7 +70,7 @@ fn start_lines(log: Str, demand: Str) -> List<Text> {
   chillers =
     [1, 2, 3, 4].map(n => "CH-{n},{if n == 4 { 2000 } else { 1000 }},V-{n},P-1|P-2,C-{n}\n")
   write_file("plant.csv", "chiller,capacity_tr,valves,pumps,compressor\n" + chillers.join(""))
-  write_file("demand.csv", "time,demand_tr\n{rows(demand)}")
+  write_file("demand.csv", demand_file(demand))
   write_log("machines.csv", "08:00 C-1 running; {log}")
   run_command("--plant plant.csv --demand demand.csv --hold 24h machines.csv").stdout
     .lines()
@@ -145,9 +145,7 @@ test "bad input is refused, and nothing is printed" with scenarios {
   })
 }
 
-fn write_figures(script: Str) {
-  write_file("capacity.csv", "time,chiller,capacity_tr\n{rows(script)}")
-}
+fn write_figures(script: Str) { write_file("capacity.csv", capacity_file(script)) }
 
 test "a mistake in the capacity file is given with its file and line" with scenarios {
   with_tool(() => {
@@ -254,7 +252,7 @@ fn alike(count: Size) -> Text {
 fn expect_timeline(chillers: Str, log: Str, demand: Str, expected: Str) {
   with_tool(() => {
     write_file("plant.csv", "chiller,capacity_tr,valves,pumps,compressor\n{chillers}\n")
-    write_file("demand.csv", "time,demand_tr\n{rows(demand)}")
+    write_file("demand.csv", demand_file(demand))
     write_log("log.csv", log)
     expect run_command("--plant plant.csv --demand demand.csv --hold 24h log.csv")
       == CommandResult { stdout: expected }
@@ -560,8 +558,8 @@ fn expect_with_options(options: Str, log: Str, demand: Str, expected: Str, capac
   with_tool(() => {
     chillers = "CH-1,1000,,,C-1\nCH-2,1000,,,C-2\nCH-3,1000,,,C-3\nCH-4,2000,,,C-4\n"
     write_file("plant.csv", "chiller,capacity_tr,valves,pumps,compressor\n{chillers}")
-    write_file("demand.csv", "time,demand_tr\n{rows(demand)}")
-    write_file("capacity.csv", "time,chiller,capacity_tr\n{capacity.replace("blank", "")}")
+    write_file("demand.csv", demand_file(demand))
+    write_file("capacity.csv", capacity_file(capacity))
     write_log("log.csv", log)
     files = "--plant plant.csv --demand demand.csv"
     expect run_command("{files} {options} --hold 24h log.csv") == CommandResult { stdout: expected }
@@ -580,12 +578,12 @@ test "starts are judged by each moment's figures, in any order and past the end 
     """
   demand = "06:00 950"
   capacity = """
-    2026-07-14 19:20:00,CH-1,950
-    2026-07-14T09:10:00Z,CH-1,900.7
-    2026-07-14 19:30:00,CH-1,500
-    2026-07-14 18:00:00,CH-1,980
-    2026-07-14 19:20:00,CH-1,950
-    2026-07-15 06:00:00,CH-1,1000
+    2026-07-14 19:20:00 CH-1 950
+    2026-07-14T09:10:00Z CH-1 900.7
+    2026-07-14 19:30:00 CH-1 500
+    2026-07-14 18:00:00 CH-1 980
+    2026-07-14 19:20:00 CH-1 950
+    2026-07-15 06:00:00 CH-1 1000
     """
   expected = """
     Tuesday 2026-07-14
@@ -657,7 +655,7 @@ test "two starts that would cover each other at their ratings aren't both put do
     Trips while running: 0
 
     """
-  expect_with_capacity(log, demand, rows(capacity), expected)
+  expect_with_capacity(log, demand, capacity, expected)
 }
 
 test "derating names the worst chiller, and doesn't explain a peak above the ratings"
@@ -698,7 +696,7 @@ test "derating names the worst chiller, and doesn't explain a peak above the rat
     Trips while running: 0
 
     """
-  expect_with_capacity(log, demand, rows(capacity), expected)
+  expect_with_capacity(log, demand, capacity, expected)
 }
 
 test "a chiller with a blank covers nothing, but may have delivered its rating" with scenarios {
@@ -741,7 +739,7 @@ test "a chiller with a blank covers nothing, but may have delivered its rating" 
     Trips while running: 0
 
     """
-  expect_with_capacity(log, demand, rows(capacity), expected)
+  expect_with_capacity(log, demand, capacity, expected)
 }
 
 test "a replacement makes up only the figure with which it came on" with scenarios {
@@ -781,7 +779,7 @@ test "a replacement makes up only the figure with which it came on" with scenari
     Trips while running: 1
 
     """
-  expect_with_capacity(log, demand, rows(capacity), expected)
+  expect_with_capacity(log, demand, capacity, expected)
 }
 
 test "a trip takes away only the figure from just before it" with scenarios {
@@ -820,7 +818,7 @@ test "a trip takes away only the figure from just before it" with scenarios {
     Trips while running: 1
 
     """
-  expect_with_capacity(log, demand, rows(capacity), expected)
+  expect_with_capacity(log, demand, capacity, expected)
 }
 
 test "derating keeps a trip open, and a replacement at 0 makes up none of it" with scenarios {
@@ -861,7 +859,7 @@ test "derating keeps a trip open, and a replacement at 0 makes up none of it" wi
     Trips while running: 1
 
     """
-  expect_with_capacity(log, demand, rows(capacity), expected)
+  expect_with_capacity(log, demand, capacity, expected)
 }
 
 test "a start that only kept the reserve is drawn as running, and counted apart" with scenarios {
@@ -1020,7 +1018,7 @@ test "the reserve goes by the real capacities, and plays no part in derating" wi
     """
   capacity = "09:30 CH-1 900"
   options = "--capacity capacity.csv --reserve 10"
-  expect_with_options(options, log, demand, expected, rows(capacity))
+  expect_with_options(options, log, demand, expected, capacity)
 }
 
 test "a swap can be reserve, and a replacement or an unfinished run stays as it was"

@@ -1,9 +1,8 @@
 // Checks the headline of a failed start in random plants, against a model of who has which pump.
 // The model follows NOTES.md, and calls none of the program's code.
 import random
-import ./entries
-import ./fixtures { readings, rows }
-import ./plant
+import ./entries { Entry }
+import ./fixtures { entries_in }
 
 const pumps = ["P1", "P2", "P3", "T1"]
 const banks = ["P1|P2|P3", "P1|P2|P3", "P3|P1|P2", "P2|P1|P3|P2", "P1|P2", "P1|P2|P3|P4"]
@@ -46,12 +45,10 @@ fn complaint(bank: Str, steps: Str, log: [PumpRow], others: [Other], all_open: I
   "{idle.join(" or ")} didn't start"
 }
 
-fn entry_of_x(chillers: Str, script: Str, log: [PumpRow]) -> entries.Entry {
-  equipment = plant.parse("{chillers}Y,1000,,P3,Y-C")
+fn entry_of_x(chillers: Str, script: Str, log: [PumpRow]) -> Entry {
   pump_rows = log.map(row => "; 09:0{row.minute} {row.pump} {row.word}").join("")
-  logged = events.parse("time,equipment,event\n{rows("{script}{pump_rows}")}", equipment)
-  reviewed = review.of(equipment, logged, readings(""), review.Settings {})
-  [entry] = entries.of(reviewed, 1h).filter(each => each.chiller == "X") else panic("X tried once")
+  shown = entries_in("{script}{pump_rows}", chillers: "{chillers}Y,1000,,P3,Y-C")
+  [entry] = shown.filter(each => each.chiller == "X") else panic("X tried once")
   entry
 }
 
@@ -84,8 +81,7 @@ fn expect_stall(edit rng: random.Rng) -> (Text, Text) {
   openings = List.filled_by(rng.below(3), _ => rng.between(3, 6))
   all_open = openings.max() else 3
   valves = List.filled_by(openings.size, index => "V{index}")
-  var chillers = "chiller,capacity_tr,valves,pumps,compressor\n"
-  chillers.add("X,1000,{valves.join(" ")},{bank} T1,X-C\n")
+  var chillers = "X,1000,{valves.join(" ")},{bank} T1,X-C\n"
   var script = "09:03 X start; 09:0{rng.between(all_open, 8)} X stop"
   for index, minute in openings { script.add("; 09:0{minute} V{index} open") }
 

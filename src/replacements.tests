@@ -1,5 +1,5 @@
-import ./fixtures { log, readings, small_plant }
-import ./review
+import ./fixtures { reviewed }
+import ./review { Settings }
 import ./roles { roles }
 
 test "starts replace a trip until its capacity is made up" {
@@ -49,9 +49,9 @@ test "an attempt whose end is in doubt is under way for as long as it may have b
 }
 
 test "an attempt that is under way when the logs end keeps a trip open" {
-  events = log("08:00 A-C running; 09:00 A trip; 09:01 B start; 09:10 C-C start")
-  reviewed = review.of(small_plant(), events, readings("08:00 0"), review.Settings { recovery: 5m })
-  expect reviewed.judgments[0].verdict == :replacement
+  script = "08:00 A-C running; 09:00 A trip; 09:01 B start; 09:10 C-C start"
+  day = reviewed(script, "08:00 0", settings: Settings { recovery: 5m })
+  expect day.judgments[0].verdict == :replacement
 }
 
 test "of attempts that begin together, the first to come on is the replacement" {

@@ -1,14 +1,12 @@
 import ./days { Story, TrueRun, minute_of }
 import ./entries { Entry }
-import ./fixtures { figures, log, readings, small_plant }
-import ./review
+import ./fixtures { reviewed }
+import ./review { Settings }
 
 // A is running at 08:00. It is rated at 1000 TR, as B and C are, and D at 2000 TR.
 fn starts(script: Str, demand: Str, capacity: Str = "", reserve: Percent = 10) -> List<Entry> {
-  events = log("08:00 A-C running; {script}")
-  settings = review.Settings { reserve }
-  entries.of(review.of(small_plant(), events, readings(demand), settings, figures(capacity)), 1h)
-    .filter(entry => entry.topic is :start(_, _, _))
+  day = reviewed("08:00 A-C running; {script}", demand, capacity, Settings { reserve })
+  entries.of(day, 1h).filter(entry => entry.topic is :start(_, _, _))
 }
 
 fn headlines(script: Str, demand: Str, capacity: Str = "", reserve: Percent = 10) -> List<Text> {

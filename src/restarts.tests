@@ -3,7 +3,7 @@
 import random
 import ./attempts { Outcome, Progress }
 import ./entries
-import ./fixtures { at, log, readings, small_plant }
+import ./fixtures { at, reviewed }
 import ./review { Review }
 
 const limit = 15
@@ -25,9 +25,9 @@ fn ending(fate: Fate, began: Int, minute: Int) -> (Text, Outcome) {
 }
 
 // B makes a short run at 08:30, which A could have covered if it was running.
-fn reviewed(script: Str) -> Review {
-  events = log("06:00 P1 running; 08:30 B-C start; 09:00 B-C stop; {script}; 13:00 P1 stop")
-  review.of(small_plant(), events, readings("06:00 800"), review.Settings {})
+fn beside_short_run(script: Str) -> Review {
+  log = "06:00 P1 running; 08:30 B-C start; 09:00 B-C stop; {script}; 13:00 P1 stop"
+  reviewed(log, "06:00 800")
 }
 
 fn gaps_in(review: Review) -> List<Text> {
@@ -71,7 +71,7 @@ fn expect_late_stop(edit rng: random.Rng) {
 
   if fate is :starts { ends.push((at("12:00"), false)) }
 
-  review = reviewed(script)
+  review = beside_short_run(script)
   history = review.histories[0]
   expect (script, gaps_in(review)) == (script, [])
   expect (script, history.runs.map(run => (run.sure.until, run.ending is :tripped)))
@@ -131,7 +131,7 @@ fn expect_late_closings(edit rng: random.Rng) {
 
   (last_rows, outcome) = ending(fate, began, rng.between(ready, began + limit))
   script.add("; {last_rows}")
-  review = reviewed(script)
+  review = beside_short_run(script)
   [restart] = review.histories[0].attempts.filter(attempt => attempt.began >= at("10:00"))
     else panic("expected one restart in {script}")
   expect (script, restart.first_request, restart.outcome) == (script, at(clock(began)), outcome)

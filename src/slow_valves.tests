@@ -2,9 +2,7 @@
 // valve.
 import random
 import ./entries
-import ./events
-import ./fixtures { log, readings, small_plant }
-import ./review
+import ./fixtures { at, entries_in, reviewed }
 
 const limit = 15
 const valves = ["A-V1", "A-V2"]
@@ -70,8 +68,7 @@ fn expect_pair(edit rng: random.Rng) -> Bool {
     }
   })
 
-  reviewed = review.of(small_plant(), log(script), readings(""), review.Settings {})
-  shown = entries.of(reviewed, 1h).filter(entry => entry.at < fixtures.at("12:00"))
+  shown = entries_in(script).filter(entry => entry.at < at("12:00"))
   failures: List<Bool> = if is_slow { [true] } else { [true, does_fail] }
   expect (script, shown.map(entry => entry.topic is :failed_start)) == (script, failures)
   steps = shown[0].details[0]
@@ -96,20 +93,13 @@ test "a late valve's attempt still keeps a trip open" {
     09:30 A-V1 open; 09:40 A-V1 close
     """
   (start, verdict) = each(("10:39", "replacement"), ("10:40", "undecided"))
-  reviewed = review.of(
-    small_plant(),
-    log("{script}; {start} D-C start"),
-    readings("08:00 900"),
-    review.Settings {},
-  )
-  expect entries.of(reviewed, 1h).count(entry => entry.topic is :failed_start) == 1
-  expect reviewed.judgments[0].verdict.name == verdict
+  day = reviewed("{script}; {start} D-C start", "08:00 900")
+  expect entries.of(day, 1h).count(entry => entry.topic is :failed_start) == 1
+  expect day.judgments[0].verdict.name == verdict
 }
 
 test "a valve that opens late on the next day shows its date" {
-  next_day = "time,equipment,event\n2026-07-15 00:01,A-V2,open\n2026-07-15 00:05,A-V2,close"
-  logged = log("23:50 A start; 23:58 A stop") + events.parse(next_day, small_plant())
-  reviewed = review.of(small_plant(), logged, readings(""), review.Settings {})
-  expect entries.of(reviewed, 1h).flat_map(entry => entry.details)
+  next_day = "2026-07-15 00:01 A-V2 open; 2026-07-15 00:05 A-V2 close"
+  expect entries_in("23:50 A start; 23:58 A stop; {next_day}").flat_map(entry => entry.details)
     == ["requested, canceled 23:58:00, A-V2 opened late 2026-07-15 00:01:00"]
 }

@@ -2,10 +2,7 @@
 // model works from what really happened, and calls none of the program's code.
 import random
 import ./days { Day, Figure, Story, TrueRun, ratings, last_minute, minute_of }
-import ./events
-import ./fixtures
-import ./plant
-import ./review
+import ./fixtures { reviewed }
 import ./verdicts { Verdict }
 
 const recovery = 60
@@ -260,11 +257,8 @@ test "once the others are back to their strength, no trip explains a peak above 
   var rng = random.new(seed)
   script = trips_made_good(edit rng)
   chillers = ["X", "R1", "R2", "R3", "S1", "S2", "S3", "S4"].map(name => "{name},1000,,,{name}-C\n")
-  equipment = plant.parse("chiller,capacity_tr,valves,pumps,compressor\n" + chillers.join(""))
-  log = events.parse("time,equipment,event\n{fixtures.rows(script)}", equipment)
-  reviewed =
-    review.of(equipment, log, fixtures.readings("00:00 800; 22:00 3001"), review.Settings {})
-  expect (script, reviewed.judgments[0].verdict) == (script, :needed)
+  day = reviewed(script, "00:00 800; 22:00 3001", chillers: chillers.join(""))
+  expect (script, day.judgments[0].verdict) == (script, :needed)
 }
 
 test "the whole days reach every way that a trip can end" {

@@ -1,14 +1,11 @@
-import ./fixtures { at, at_ratings, figures, log, readings, small_plant, span }
-import ./review
+import ./fixtures { at, at_ratings, reviewed, span }
 
 // A is running at 08:00. It has 1000 TR, as B and C do.
-fn judged(script: Str, demand: Str, hold: Duration = 24h, capacity: Str = "") -> List<Judgment> {
-  events = log("08:00 A-C running; {script}")
-  capacities = if capacity.is_empty() { none } else { some(figures(capacity)) }
-  review.of(small_plant(), events, readings(demand, hold), review.Settings {}, capacities).judgments
+fn judged(script: Str, demand: Str, hold: Duration = 24h, capacity: Str? = none) -> List<Judgment> {
+  reviewed("08:00 A-C running; {script}", demand, capacity, hold: hold).judgments
 }
 
-fn verdicts(script: Str, demand: Str, capacity: Str = "") -> List<Verdict> {
+fn verdicts(script: Str, demand: Str, capacity: Str? = none) -> List<Verdict> {
   judged(script, demand, capacity: capacity).map(judgment => judgment.verdict)
 }
 
