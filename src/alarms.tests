@@ -1,11 +1,10 @@
 // Checks which trip rows of random days are taken for alarms, and that an alarm changes nothing.
 import random
-import ./days { Day, Row, Story, last_minute, minute_of, names }
+import ./days { Day, Row, Story, last_minute, names }
 import ./entries
-import ./fixtures { headlines_in }
+import ./fixtures { headlines_in, limit, minute_of }
 import ./timeline
 
-const limit = 15
 const alarm = "alarm while off"
 
 // Whether the chiller was really off, with its last sequence over and its valves shut.

@@ -118,12 +118,12 @@ test "a restart needs its pump once the valves have reopened" {
 type Minute = Int where 0 <= it <= 9
 type Pump = p1 | p2 | p3
 type PumpWord = start | stop | trip
-data PumpRow { minute: Minute, word: PumpWord, pump: Pump }
+data PumpChange { minute: Minute, word: PumpWord, pump: Pump }
 
 // Whether the attempt got through a bank of pumps, given the minute in which its valves were open.
 // It follows NOTES.md and calls none of the program's code. Whether a pump that was already on was
 // there to spare is left to pumps.tests.
-fn has_pump(rows: [PumpRow], bank: [Pump], all_open: Int) -> Bool {
+fn has_pump(rows: [PumpChange], bank: [Pump], all_open: Int) -> Bool {
   own = rows.filter(row => bank.has(row.pump))
   last_trip =
     own.filter(row => row.word is :trip and 2 <= row.minute < 8).map(row => row.minute).max()
@@ -139,7 +139,7 @@ fn has_pump(rows: [PumpRow], bank: [Pump], all_open: Int) -> Bool {
   })
 }
 
-fn expect_stall(first: Minute?, second: Minute?, pumps: [PumpRow]) -> Stage {
+fn expect_stall(first: Minute?, second: Minute?, pumps: [PumpChange]) -> Stage {
   var script = "09:02 D start; 09:08 D stop"
   for row in pumps {
     script.add("; 09:0{row.minute} {row.pump.name.upper_ascii()} {row.word.name}")
@@ -171,7 +171,7 @@ fn expect_stall(first: Minute?, second: Minute?, pumps: [PumpRow]) -> Stage {
 test "a failed start stalls where the model says" (seed: u64) {
   var rng = random.new(seed), seen = Set<Stage>()
   for _ in 0..100 {
-    pumps = List.filled_by(rng.below(10), _ => PumpRow {
+    pumps = List.filled_by(rng.below(10), _ => PumpChange {
       minute: rng.below(10),
       word: [PumpWord.start, :start, :start, :start, :stop, :stop, :trip][rng.below(7)],
       pump: Pump.all[rng.below(3)],

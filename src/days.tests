@@ -1,6 +1,6 @@
 // Random days in the small plant, minute by minute, for the tests that compare it with a model.
 import random
-import ./fixtures { at }
+import ./fixtures { clock }
 import ./reserve { Percent }
 import ./review { Review, Settings }
 
@@ -13,10 +13,6 @@ pub data Figure { minute: Int, chiller: Int, tons: Int? }
 
 // With no `figures`, it is reviewed without a capacity file.
 pub data Day { rows: List<Row>, demand: List<(Int, Int)>, figures: List<Figure> = [] }
-
-fn clock(minute: Int) -> Text { "{(minute / 60).zero_pad(2)}:{(minute % 60).zero_pad(2)}" }
-
-pub fn minute_of(moment: Moment) -> Int { (moment - at("00:00")) / 1m }
 
 pub fn Day.reviewed(self, reserve: Percent = 0) -> Review {
   log = @rows.map(row => "{clock(row.minute)} {row.tag} {row.word}").join(";")
@@ -132,6 +128,12 @@ pub fn story(seed: u64, is_steady: Bool = false, has_restarts: Bool = false) -> 
   }
 
   story
+}
+
+pub fn story_with_figures(seed: u64, has_restarts: Bool = false) -> Story {
+  var drawn = story(seed, has_restarts: has_restarts)
+  drawn.day.add_figures(seed)
+  drawn
 }
 
 fn Story.log(edit self, minute: Int, tag: Str, word: Str) {

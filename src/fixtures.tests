@@ -16,9 +16,21 @@ pub const small_chillers = """
   D,2000,D-V1 D-V2,P1|P2 P3,D-C
   """
 
+pub const valves_of_a = ["A-V1", "A-V2"]
+pub const long_run = "09:00 B-C start; 11:00 B-C stop"
+
+// The defaults in minutes. The models mustn't take these from the program.
+pub const limit = 15
+pub const recovery = 60
+
 pub fn small_plant() -> Plant { plant.parse(plant_file(small_chillers)) }
 
 pub fn at(clock: Str) -> Moment { dubai.parse("2026-07-14 {clock}") else panic("not a time") }
+
+// The tests that draw their rows count in minutes from midnight.
+pub fn clock(minute: Int) -> Text { "{(minute / 60).zero_pad(2)}:{(minute % 60).zero_pad(2)}" }
+
+pub fn minute_of(moment: Moment) -> Int { (moment - at("00:00")) / 1m }
 
 pub fn span(from: Str, until: Str) -> Span { Span { from: at(from), until: at(until) } }
 

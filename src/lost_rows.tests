@@ -1,14 +1,12 @@
 // Drops rows from the log of a whole day, and compares the review with what really happened.
 import random
-import ./days { Day, Row, Story, TrueAttempt, TrueRun, last_minute, minute_of, names }
-import ./fixtures { at }
+import ./days { Day, Row, Story, TrueAttempt, TrueRun, last_minute, names }
+import ./fixtures { at, limit, minute_of }
 import ./reserve { Percent }
 import ./review { Review }
 import ./verdicts { Judgment }
 
-const limit = 15
-
-fn has_row(rows: [Row], from: Int, last: Int, words: [Str]) -> Bool {
+fn has_word(rows: [Row], from: Int, last: Int, words: [Str]) -> Bool {
   rows.any(row => from <= row.minute <= last and words.has(row.word))
 }
 
@@ -22,8 +20,8 @@ fn reads_as_alarm(rows: [Row], trip: Int) -> Bool {
     and ["V1", "V2"].all(
       valve => before.last_where(row => row.tag.ends_with(valve))?.word == "close"
     )
-    and not has_row(rows, trip, until, ["close"])
-    and not has_row(rows.filter(row => row.tag.ends_with("-C")), trip, until, ["stop"])
+    and not has_word(rows, trip, until, ["close"])
+    and not has_word(rows.filter(row => row.tag.ends_with("-C")), trip, until, ["stop"])
 }
 
 // Whether a compressor stop reads as the answer to a trip or a stop request from before its own
@@ -41,13 +39,13 @@ fn gaps_show(story: Story, chiller: Int, rows: [Row]) -> Bool {
   others = rows.filter(row => not row.tag.ends_with("-C"))
   attempts = story.attempts.filter(attempt => attempt.chiller == chiller)
   story.runs.filter(run => run.chiller == chiller).all(run => {
-    has_start = has_row(compressor, run.from, run.from, ["start", "running"])
-    has_stop = has_row(compressor, run.until, run.until, ["stop", "trip"])
+    has_start = has_word(compressor, run.from, run.from, ["start", "running"])
+    has_stop = has_word(compressor, run.until, run.until, ["stop", "trip"])
     if not has_start {
       began = run.began else return has_stop
       if not has_stop or (run.did_trip and reads_as_alarm(rows, run.until)) { return false }
       if not run.did_trip and reads_as_late_stop(rows, began, run.until) { return false }
-      opening = others.last_where(row => has_row([row], began, run.from, ["start", "open"]))
+      opening = others.last_where(row => has_word([row], began, run.from, ["start", "open"]))
 
       // With its whole attempt lost, an end this soon reads as part of the sequence before.
       first = opening else return not rows.any(row => run.until - 2 * limit <= row.minute < began)
@@ -64,27 +62,27 @@ fn gaps_show(story: Story, chiller: Int, rows: [Row]) -> Bool {
       row.minute > run.until and row.word != "close" and (row.word != "stop" or compressor.has(row))
     })
 
-    if later is some(row) and has_row([row], run.until, run.until + 2 * limit, ["stop", "trip"]) {
+    if later is some(row) and has_word([row], run.until, run.until + 2 * limit, ["stop", "trip"]) {
       return false
     }
 
     // If the next run starts and ends in one minute, it can pass for a restart of this one.
     if later is some(row)
-        and has_row(compressor, row.minute, row.minute, ["start"])
-        and has_row(compressor, row.minute, row.minute, ["stop", "trip"])
-        and not has_row(others, run.from, row.minute - 1, ["close"])
-        and not has_row(others, run.from, row.minute - limit - 1, ["stop"]) {
+        and has_word(compressor, row.minute, row.minute, ["start"])
+        and has_word(compressor, row.minute, row.minute, ["stop", "trip"])
+        and not has_word(others, run.from, row.minute - 1, ["close"])
+        and not has_word(others, run.from, row.minute - limit - 1, ["stop"]) {
       return false
     }
 
     next = attempts.first_where(attempt => attempt.began > run.until)
-    if has_row(others, run.from, (next?.began else last_minute) - 1, ["stop", "close"]) {
+    if has_word(others, run.from, (next?.began else last_minute) - 1, ["stop", "close"]) {
       return true
     }
 
     next is some(attempt)
-      and (has_row(others, max(attempt.began, run.from + limit + 1), attempt.ended, ["open"])
-        or has_row(compressor, attempt.ended, attempt.ended, ["start"]))
+      and (has_word(others, max(attempt.began, run.from + limit + 1), attempt.ended, ["open"])
+        or has_word(compressor, attempt.ended, attempt.ended, ["start"]))
   })
 }
 

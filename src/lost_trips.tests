@@ -1,14 +1,11 @@
 // Drops trips and other rows from whole days, and checks the starts around the gaps that they
 // leave.
 import random
-import ./days { Day, Row, minute_of, names }
+import ./days { Day, Row, names }
 import ./entries
-import ./fixtures { entries_in }
+import ./fixtures { clock, entries_in, limit, minute_of, recovery }
 
-const limit = 15
-const recovery = 60
-
-fn has_row(day: Day, chiller: Int, from: Int, last: Int, endings: [Str]) -> Bool {
+fn did_log(day: Day, chiller: Int, from: Int, last: Int, endings: [Str]) -> Bool {
   day.rows.any(row => {
     from <= row.minute <= last
       and endings.any(ending => "{row.tag} {row.word}" == names[chiller] + ending)
@@ -17,8 +14,8 @@ fn has_row(day: Day, chiller: Int, from: Int, last: Int, endings: [Str]) -> Bool
 
 // Whether a valve's closing goes with a stop that was asked for or logged.
 fn is_explained(day: Day, chiller: Int, closed: Int) -> Bool {
-  has_row(day, chiller, closed - limit, closed, [" stop"])
-    or has_row(day, chiller, closed, closed + limit, ["-C stop", "-C trip", " trip"])
+  did_log(day, chiller, closed - limit, closed, [" stop"])
+    or did_log(day, chiller, closed, closed + limit, ["-C stop", "-C trip", " trip"])
 }
 
 // The minute and the chiller of each closing that may be all that is left of a trip, in order. It
@@ -64,8 +61,8 @@ test "no start near a closing that may have been a trip is needed, and its evide
     if verdict is :needed { expect near is none }
     if not entry.details[1].contains(doubt) { continue }
     (closed, chiller) = near else panic("no closing is near this start")
-    clock = "{(closed / 60).zero_pad(2)}:{(closed % 60).zero_pad(2)}:00"
-    expect (verdict, entry.details[1]) == (:undecided, "{names[chiller]} {doubt} {clock}")
+    expect (verdict, entry.details[1])
+      == (:undecided, "{names[chiller]} {doubt} {clock(closed)}:00")
   }
 }
 

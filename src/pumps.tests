@@ -76,7 +76,7 @@ fn with_running_rows(log: [PumpRow], edit rng: random.Rng) -> List<PumpRow> {
 
 // Chiller X is asked to start in minute 3, and canceled by minute 8. Returns its line of steps and
 // its stall, after checking that.
-fn expect_stall(edit rng: random.Rng) -> (Text, Text) {
+fn expect_headline(edit rng: random.Rng) -> (Text, Text) {
   bank = banks[rng.below(banks.size)]
   openings = List.filled_by(rng.below(3), _ => rng.between(3, 6))
   all_open = openings.max() else 3
@@ -126,13 +126,13 @@ fn expect_stall(edit rng: random.Rng) -> (Text, Text) {
 
 test "the compressor is blamed just when each bank had a pump for the start" (seed: u64) {
   var rng = random.new(seed)
-  for _ in 0..20 { _ = expect_stall(edit rng) }
+  for _ in 0..20 { _ = expect_headline(edit rng) }
 }
 
 test "the random plants have pumps that are spare, and pumps that are taken" {
   var rng = random.new(0)
   stalls = List
-    .filled_by(200, _ => expect_stall(edit rng))
+    .filled_by(200, _ => expect_headline(edit rng))
     .filter(((steps, _)) => steps.count("already on") == 2)
   expect stalls.count(((_, stall)) => stall.starts_with("the pumps")) >= 10
   expect stalls.count(((_, stall)) => stall.starts_with("the compressor")) >= 10

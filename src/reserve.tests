@@ -1,6 +1,6 @@
-import ./days { Story, TrueRun, minute_of }
+import ./days { Story, TrueRun }
 import ./entries { Entry }
-import ./fixtures { reviewed }
+import ./fixtures { minute_of, long_run, reviewed }
 import ./review { Settings }
 
 // A is running at 08:00. It is rated at 1000 TR, as B and C are, and D at 2000 TR.
@@ -21,8 +21,6 @@ fn first_start(script: Str, demand: Str, capacity: Str = "") -> Text {
 }
 
 fn lacked(balance: Str) -> Text { "reserve; the others lacked the reserve at {balance}" }
-
-const long_run = "09:00 B-C start; 11:00 B-C stop"
 
 test "the reserve is rounded up, and exactly that much is enough" {
   (reserve, most) = each((1, 990), (10, 909), (25, 800), (100, 500))
@@ -88,7 +86,7 @@ test "a lack that no gap could explain decides a start, and is its evidence" {
 }
 
 // The demand is lowered so that more starts are covered, and more figures are blank.
-fn story_with_figures(seed: u64) -> Story {
+fn quiet_story_with_blanks(seed: u64) -> Story {
   var story = days.story(seed)
   story.day.demand = story.day.demand.map(((minute, tons)) => (minute, tons / 2))
   story.day.add_figures(seed)
@@ -110,7 +108,7 @@ test "a whole day's reserve starts and their evidence are those of a minute-by-m
   seed: u64,
   percent: Percent,
 ) {
-  story = story_with_figures(seed)
+  story = quiet_story_with_blanks(seed)
   before = story.day.reviewed().judgments
   after = story.day.reviewed(percent)
   var left_out = List<TrueRun>()
@@ -158,7 +156,7 @@ fn first_lack(
 
 test "the days with figures reach reserve starts, and blanks that hide one" {
   judgments = List
-    .filled_by(60, seed => story_with_figures(u64(seed)))
+    .filled_by(60, seed => quiet_story_with_blanks(u64(seed)))
     .flat_map(story => story.day.reviewed(reserve: 100).judgments)
   expect judgments.count(each => each.verdict is :reserve) >= 10
   expect judgments.count(each => each.finding is :reserve_unknown(_)) >= 5

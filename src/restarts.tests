@@ -1,27 +1,17 @@
 // Draws restarts that are requested before the last stop has finished. No row is missing, so the
 // review has to show just what happened.
 import random
-import ./attempts { Outcome, Progress }
+import ./attempts { Progress }
 import ./entries
-import ./fixtures { at, reviewed }
+import ./fates { Fate }
+import ./fixtures { at, clock, limit, reviewed, valves_of_a }
 import ./review { Review }
 
-const limit = 15
+const ten = 10 * 60  // Chiller A's stop sequence begins at 10:00.
+const deadline = ten + limit
 
-// Minutes are counted from 10:00, when chiller A's stop sequence begins.
-fn clock(minute: Int) -> Text { "10:{minute.zero_pad(2)}" }
-
-type Fate = starts | trips | is_canceled | times_out
-
-// The rows that end an attempt in this minute, and its outcome.
-fn ending(fate: Fate, began: Int, minute: Int) -> (Text, Outcome) {
-  ended = at(clock(minute))
-  match fate {
-    :starts => ("{clock(minute)} A-C start; 12:00 A-C stop", :started(ended))
-    :trips => ("{clock(minute)} A trip", :failed(ended, :tripped))
-    :is_canceled => ("{clock(minute)} A stop", :failed(ended, :canceled))
-    :times_out => ("", :failed(at(clock(began + limit)), :timed_out))
-  }
+fn draw_fate(edit rng: random.Rng) -> Fate {
+  [Fate.starts, :trips, :is_canceled, :times_out][rng.below(4)]
 }
 
 // B makes a short run at 08:30, which A could have covered if it was running.
@@ -43,11 +33,11 @@ fn expect_late_stop(edit rng: random.Rng) {
   ][rng.below(4)]
   was_running = before.starts_with("08:00")
   did_trip = not was_running or rng.below(2) == 0
-  began = rng.between(1, limit)
-  stopped = [began, rng.between(began, limit), limit][rng.below(3)]
+  began = rng.between(ten + 1, deadline)
+  stopped = [began, rng.between(began, deadline), deadline][rng.below(3)]
 
   // Only the compressor's start has to wait for its stop, which may be logged at the same time.
-  fate = Fate.all[rng.below(Fate.all.size)]
+  fate = draw_fate(edit rng)
   is_early = fate is :is_canceled and rng.below(2) == 0
   least = if is_early {
     began
@@ -57,19 +47,21 @@ fn expect_late_stop(edit rng: random.Rng) {
     stopped + 1
   }
 
-  ended = [least, rng.between(least, began + limit)][rng.below(2)]
-  (last_rows, outcome) = ending(fate, began, max(ended, began + 1))
-  script = """
+  ended = max([least, rng.between(least, began + limit)][rng.below(2)], began + 1)
+  var script = """
     {before}; 10:00 A {if did_trip { "trip" } else { "stop" }}; {clock(began)} A start
-    {clock(stopped)} A-C stop; {last_rows}
+    {clock(stopped)} A-C stop; {fate.row(ended)}
     """
 
   var ends = List<(Moment, Bool)>()
   if was_running {
-    ends.push((at(clock(if did_trip { 0 } else { stopped })), did_trip))
+    ends.push((at(clock(if did_trip { ten } else { stopped })), did_trip))
   }
 
-  if fate is :starts { ends.push((at("12:00"), false)) }
+  if fate is :starts {
+    script.add("; 12:00 A-C stop")
+    ends.push((at("12:00"), false))
+  }
 
   review = beside_short_run(script)
   history = review.histories[0]
@@ -77,7 +69,7 @@ fn expect_late_stop(edit rng: random.Rng) {
   expect (script, history.runs.map(run => (run.sure.until, run.ending is :tripped)))
     == (script, ends)
   expect (script, history.attempts.last()?.began, history.attempts.last()?.outcome)
-    == (script, at(clock(began)), outcome)
+    == (script, at(clock(began)), fate.outcome(began, ended))
   expect review.judgments.any(each => each.verdict is :unnecessary) == was_running
 }
 
@@ -88,7 +80,6 @@ test "a compressor's stop belongs to its trip or stop request, whenever the rest
   for _ in 0..20 { expect_late_stop(edit rng) }
 }
 
-const valves = ["A-V1", "A-V2"]
 const opened = "07:59 A-V1 open; 07:59 A-V2 open; 08:00 A-C start"
 
 // Each of these leaves A's valves open, and ends at 10:00.
@@ -107,13 +98,13 @@ const first_sequences = [
 fn expect_late_closings(edit rng: random.Rng) {
   first = rng.below(first_sequences.size)
   was_running = first < 4
-  began = rng.between(if was_running { 0 } else { 1 }, limit)
-  fate = Fate.all[rng.below(Fate.all.size)]
-  stuck = if fate is :starts { none } else { valves.get(rng.below(4)) }
+  began = rng.between(if was_running { ten } else { ten + 1 }, deadline)
+  fate = draw_fate(edit rng)
+  stuck = if fate is :starts { none } else { valves_of_a.get(rng.below(4)) }
   var script = "{first_sequences[first]}; {clock(began)} A start", ready = began
   var closings = List<Text>(), steps = List<Progress>()
-  for valve in valves {
-    closed = rng.between(0, limit - if valve == stuck { 1 } else { 0 })
+  for valve in valves_of_a {
+    closed = rng.between(ten, deadline - if valve == stuck { 1 } else { 0 })
     closings.push("{valve} closed {clock(closed)}:00")
     script.add("; {clock(closed)} {valve} close")
     if valve == stuck {
@@ -123,18 +114,20 @@ fn expect_late_closings(edit rng: random.Rng) {
     }
 
     // At the first sequence's own time, an opening would read as part of that.
-    reopened = min(max(max(began, closed) + rng.below(3), 1), began + limit)
+    reopened = min(max(max(began, closed) + rng.below(3), ten + 1), began + limit)
     script.add("; {clock(reopened)} {valve} open")
     steps.push(:done(valve, at(clock(reopened))))
     ready = max(ready, reopened)
   }
 
-  (last_rows, outcome) = ending(fate, began, rng.between(ready, began + limit))
-  script.add("; {last_rows}")
+  ended = rng.between(ready, began + limit)
+  script.add("; {fate.row(ended)}")
+  if fate is :starts { script.add("; 12:00 A-C stop") }
   review = beside_short_run(script)
   [restart] = review.histories[0].attempts.filter(attempt => attempt.began >= at("10:00"))
     else panic("expected one restart in {script}")
-  expect (script, restart.first_request, restart.outcome) == (script, at(clock(began)), outcome)
+  expect (script, restart.first_request, restart.outcome)
+    == (script, at(clock(began)), fate.outcome(began, ended))
   expect (script, restart.valves.map(step => step.progress)) == (script, steps)
   expect gaps_in(review).is_empty()
   if was_running {

@@ -1,8 +1,9 @@
 // Checks the rules in NOTES.md on random days, against a model that replays the raw rows minute by
 // minute. The model calls none of the program's code.
 import random
-import ./days { Day, Figure, Row, ratings, last_minute, minute_of, names }
+import ./days { Day, Figure, Row, ratings, last_minute, names }
 import ./entries
+import ./fixtures { minute_of }
 import ./timeline
 
 const minutes = 240

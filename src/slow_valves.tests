@@ -2,36 +2,19 @@
 // valve.
 import random
 import ./entries
-import ./fixtures { at, entries_in, reviewed }
+import ./fates { Fate }
+import ./fixtures { at, clock, entries_in, limit, reviewed, valves_of_a }
 
-const limit = 15
-const valves = ["A-V1", "A-V2"]
+const first_began = 9 * 60
 
-fn clock(minute: Int) -> Text {
-  "{(9 + minute / 60).zero_pad(2)}:{(minute % 60).zero_pad(2)}"
-}
-
-type Fate = times_out | is_canceled | trips | starts | loses_its_start
-
-// Returns the rows that end an attempt in this minute.
-fn ending(fate: Fate, minute: Int) -> Text {
-  match fate {
-    :times_out => ""
-    :is_canceled => "{clock(minute)} A stop"
-    :trips => "{clock(minute)} A trip"
-    :starts => "{clock(minute)} A-C start"
-    :loses_its_start => "12:00 A-C stop"
-  }
-}
-
-// The first attempt begins in minute 0 and fails, and a valve begins the second. Returns whether
+// The first attempt begins at 09:00 and fails, and a valve begins the second. Returns whether
 // that valve was just slow, after checking how the two are shown.
 fn expect_pair(edit rng: random.Rng) -> Bool {
   is_requested = rng.below(5) > 0
-  on_time = rng.sample(valves, if is_requested { [0, 0, 1, 1, 2][rng.below(5)] } else { 1 })
+  on_time = rng.sample(valves_of_a, if is_requested { [0, 0, 1, 1, 2][rng.below(5)] } else { 1 })
   first_fate = [Fate.times_out, :is_canceled, :trips][rng.below(3)]
-  failed = if first_fate is :times_out { limit } else { rng.between(1, limit) }
-  var script = "13:00 P1 start; {ending(first_fate, failed)}"
+  failed = first_began + if first_fate is :times_out { limit } else { rng.between(1, limit) }
+  var script = "13:00 P1 start; {first_fate.row(failed)}"
   if is_requested { script.add("; 09:00 A start") }
   for valve in on_time { script.add("; 09:00 {valve} open") }
 
@@ -39,7 +22,7 @@ fn expect_pair(edit rng: random.Rng) -> Bool {
   began = failed + [2, 5, limit, limit + 1][rng.below(4)]
   for valve in on_time { script.add("; {clock(failed + 1)} {valve} close") }
   var openings = Map<Text, Int>()
-  for valve in rng.sample(valves, rng.between(1, 2)) {
+  for valve in rng.sample(valves_of_a, rng.between(1, 2)) {
     openings[valve] = if openings.is_empty() { began } else { began + rng.below(3) }
   }
 
@@ -51,9 +34,9 @@ fn expect_pair(edit rng: random.Rng) -> Bool {
   }
 
   fate = Fate.all[rng.below(Fate.all.size)]
-  script.add("; {ending(fate, ended)}")
+  script.add("; {fate.row(ended)}")
 
-  lacked = valves.filter(valve => not on_time.has(valve))
+  lacked = valves_of_a.filter(valve => not on_time.has(valve))
   does_fail = fate is :times_out | :is_canceled | :trips
   is_slow = is_requested
     and began <= failed + limit

@@ -1,11 +1,10 @@
 // Checks every verdict of a whole day against a model that follows NOTES.md minute by minute. The
 // model works from what really happened, and calls none of the program's code.
 import random
-import ./days { Day, Figure, Story, TrueRun, ratings, last_minute, minute_of }
-import ./fixtures { reviewed }
+import ./days { Day, Figure, Story, TrueRun, ratings, last_minute }
+import ./fixtures { minute_of, recovery, reviewed }
 import ./verdicts { Verdict }
 
-const recovery = 60
 const swap_window = 15
 
 data ModelTrip {
@@ -183,9 +182,7 @@ test "every start of a whole day gets the model's verdict" (seed: u64, has_resta
 }
 
 test "so does every start of a day with figures" (seed: u64, has_restarts: Bool) {
-  var story = days.story(seed, has_restarts: has_restarts)
-  story.day.add_figures(seed)
-  expect_model_verdicts(story)
+  expect_model_verdicts(days.story_with_figures(seed, has_restarts))
 }
 
 // The next four say what harm must never be done, and don't go by the model's rules.
