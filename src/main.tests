@@ -1,17 +1,14 @@
 // These tests run the real main on a simulated machine.
 import server/scenarios { CommandResult, run_command, start_command, write_file }
-import ./fixtures { capacity_file, demand_file, log_file, plant_file, small_chillers }
+import ./command { Inputs, alike, bare_chillers, on_machine }
+import ./fixtures { capacity_file, log_file, small_chillers }
 
-const inputs = "--plant plant.csv --demand demand.csv valves.csv machines.csv"
-
-fn write_log(name: Str, script: Str) { write_file(name, log_file(script)) }
-
-fn with_tool(scene: fn()) {
-  scenarios.run(main, autostart: false, files: [("plant.csv", plant_file(small_chillers))], () => {
-    write_log("valves.csv", "09:01 A-V1 open; 09:01 A-V2 open; 09:31 B-V1 open")
-    write_log("machines.csv", "09:02 P1 start; 09:04 A-C start; 09:30 B start; 09:40 B stop")
-    write_file("demand.csv", demand_file("09:00 800"))
-    scene()
+// Runs `scene` with the arguments for a morning whose valves have a log of their own.
+fn with_morning(scene: fn(Str)) {
+  on_machine(() => {
+    write_file("valves.csv", log_file("09:01 A-V1 open; 09:01 A-V2 open; 09:31 B-V1 open"))
+    log = "09:02 P1 start; 09:04 A-C start; 09:30 B start; 09:40 B stop"
+    scene("valves.csv {Inputs { chillers: small_chillers, log, demand: "09:00 800" }.write()}")
   })
 }
 
@@ -42,128 +39,120 @@ test "separate logs become one timeline" with scenarios {
     Trips while running: 0
 
     """
-  with_tool(() => {
+  with_morning(inputs => {
     expect run_command(inputs) == CommandResult { stdout: expected }
     expect run_command("{inputs} valves.csv --day 2026-07-14") == CommandResult { stdout: expected }
     expect run_command("{inputs} --sequence-limit 5m").stdout.contains("timed out 09:35:00")
   })
 }
 
+fn timeline_with(log: Str, options: Str = "") -> Text {
+  Inputs { chillers: small_chillers, log, demand: "09:00 800" }.timeline(options)
+}
+
 test "each option changes the judgment that it is about" with scenarios {
-  with_tool(() => {
-    write_log("valves.csv", "")
-    write_log("machines.csv", "08:00 A-C running; 09:00 B-C start; 09:25 B-C stop")
-    expect run_command(inputs).stdout.contains("could have covered: 1 (B 09:00:00)")
-    expect run_command("{inputs} --short 24m").stdout.contains("could have covered: 0\n")
-    expect run_command("{inputs} --hold 24m").stdout.contains("(1 undecided)")
-    write_log("machines.csv", "08:00 A-C running; 09:00 A-C stop; 09:20 B-C start")
-    expect run_command(inputs).stdout.contains("(1 needed)")
-    expect run_command("{inputs} --swap-window 20m").stdout.contains("(1 swap)")
-    write_log("machines.csv", "08:00 A-C running; 08:00 C-C running; 09:00 A trip; 09:20 B-C start")
-    expect run_command(inputs).stdout.contains("(1 replacement)")
-    expect run_command("{inputs} --recovery 20m").stdout.contains("(1 undecided)")
-  })
+  covered = "08:00 A-C running; 09:00 B-C start; 09:25 B-C stop"
+  expect timeline_with(covered).contains("could have covered: 1 (B 09:00:00)")
+  expect timeline_with(covered, "--short 24m").contains("could have covered: 0\n")
+  expect timeline_with(covered, "--hold 24m").contains("(1 undecided)")
+  after_stop = "08:00 A-C running; 09:00 A-C stop; 09:20 B-C start"
+  expect timeline_with(after_stop).contains("(1 needed)")
+  expect timeline_with(after_stop, "--swap-window 20m").contains("(1 swap)")
+  after_trip = "08:00 A-C running; 08:00 C-C running; 09:00 A trip; 09:20 B-C start"
+  expect timeline_with(after_trip).contains("(1 replacement)")
+  expect timeline_with(after_trip, "--recovery 20m").contains("(1 undecided)")
 }
 
 // The lines about starts, for a plant whose chillers have one valve each.
 fn start_lines(log: Str, demand: Str) -> List<Text> {
   chillers =
     [1, 2, 3, 4].map(n => "CH-{n},{if n == 4 { 2000 } else { 1000 }},V-{n},P-1|P-2,C-{n}\n")
-  write_file("plant.csv", "chiller,capacity_tr,valves,pumps,compressor\n" + chillers.join(""))
-  write_file("demand.csv", demand_file(demand))
-  write_log("machines.csv", "08:00 C-1 running; {log}")
-  run_command("--plant plant.csv --demand demand.csv --hold 24h machines.csv").stdout
+  Inputs { chillers: chillers.join(""), log: "08:00 C-1 running; {log}", demand }.timeline()
     .lines()
     .filter(line => line.contains("start: ") or line.contains("FAILED START"))
     .map(line => Text(line))
 }
 
 test "no start is called needed in place of a trip that is still open" with scenarios {
-  with_tool(() => {
-    expect start_lines(
-      "08:00 C-4 running; 09:00 C-4 trip; 09:40 C-2 start; 10:10 C-3 start; 12:00 C-3 stop",
-      "08:00 900; 09:45 1800; 10:15 2600",
-    )
-      == [
-        "09:40:00  CH-2  start: replacement, took over from CH-4 (tripped 09:00:00)",
-        "10:10:00  CH-3  start: replacement, took over from CH-4 (tripped 09:00:00)",
-      ]
+  expect start_lines(
+    "08:00 C-4 running; 09:00 C-4 trip; 09:40 C-2 start; 10:10 C-3 start; 12:00 C-3 stop",
+    "08:00 900; 09:45 1800; 10:15 2600",
+  )
+    == [
+      "09:40:00  CH-2  start: replacement, took over from CH-4 (tripped 09:00:00)",
+      "10:10:00  CH-3  start: replacement, took over from CH-4 (tripped 09:00:00)",
+    ]
 
-    tripped = "08:00 C-2 running; 09:00 C-2 trip"
-    expect start_lines(
-      "{tripped}; 09:40 C-3 start; 09:50 C-3 stop; 10:10 C-2 start; 12:00 C-2 stop",
-      "08:00 900; 10:15 1800",
-    )
-      == [
-        "09:40:00  CH-3  start: replacement, took over from CH-2 (tripped 09:00:00), short run of 10m",
-        "10:10:00  CH-2  start: replacement, took over from CH-2 (tripped 09:00:00)",
-      ]
+  tripped = "08:00 C-2 running; 09:00 C-2 trip"
+  expect start_lines(
+    "{tripped}; 09:40 C-3 start; 09:50 C-3 stop; 10:10 C-2 start; 12:00 C-2 stop",
+    "08:00 900; 10:15 1800",
+  )
+    == [
+      "09:40:00  CH-3  start: replacement, took over from CH-2 (tripped 09:00:00), short run of 10m",
+      "10:10:00  CH-2  start: replacement, took over from CH-2 (tripped 09:00:00)",
+    ]
 
-    both = "09:58 CH-3 start; 10:01 CH-4 start; 10:05 C-3 start; 12:00 C-3 stop; 12:30 C-4 stop"
-    for clock in ["10:03", "10:06"] {
-      expect start_lines("{tripped}; {both}; {clock} C-4 start", "08:00 900; 10:04 3500") == [
-        "09:58:00  CH-3  start: replacement, took over from CH-2 (tripped 09:00:00)",
-        "10:01:00  CH-4  start: needed",
-      ]
-    }
-  })
+  both = "09:58 CH-3 start; 10:01 CH-4 start; 10:05 C-3 start; 12:00 C-3 stop; 12:30 C-4 stop"
+  for clock in ["10:03", "10:06"] {
+    expect start_lines("{tripped}; {both}; {clock} C-4 start", "08:00 900; 10:04 3500") == [
+      "09:58:00  CH-3  start: replacement, took over from CH-2 (tripped 09:00:00)",
+      "10:01:00  CH-4  start: needed",
+    ]
+  }
 }
 
 test "a lost stop isn't cover, and a stopped pump isn't the compressor's fault" with scenarios {
-  with_tool(() => {
-    lost_stop = """
-      08:00 C-2 running; 09:00 CH-2 stop; 10:00 C-3 start; 10:30 C-3 stop
-      13:00 CH-2 start; 13:01 V-2 open; 13:10 CH-2 stop; 13:11 V-2 close
-      """
-    expect start_lines(lost_stop, "08:00 1800") == [
-      "10:00:00  CH-3  start: undecided, short run of 30m",
-      "13:00:00  CH-2  FAILED START, stalled at the pumps: P-1 or P-2 didn't start",
-    ]
+  lost_stop = """
+    08:00 C-2 running; 09:00 CH-2 stop; 10:00 C-3 start; 10:30 C-3 stop
+    13:00 CH-2 start; 13:01 V-2 open; 13:10 CH-2 stop; 13:11 V-2 close
+    """
+  expect start_lines(lost_stop, "08:00 1800") == [
+    "10:00:00  CH-3  start: undecided, short run of 30m",
+    "13:00:00  CH-2  FAILED START, stalled at the pumps: P-1 or P-2 didn't start",
+  ]
 
-    stopped_pump = """
-      08:00 P-1 running; 09:00 CH-2 start; 09:00:30 C-1 stop; 09:01 P-1 stop; 09:02 V-2 open
-      09:10 CH-2 stop; 09:11 V-2 close
-      """
-    expect start_lines(stopped_pump, "08:00 900")
-      == ["09:00:00  CH-2  FAILED START, stalled at the pumps: P-1 or P-2 didn't start"]
-  })
+  stopped_pump = """
+    08:00 P-1 running; 09:00 CH-2 start; 09:00:30 C-1 stop; 09:01 P-1 stop; 09:02 V-2 open
+    09:10 CH-2 stop; 09:11 V-2 close
+    """
+  expect start_lines(stopped_pump, "08:00 900")
+    == ["09:00:00  CH-2  FAILED START, stalled at the pumps: P-1 or P-2 didn't start"]
 }
 
 test "bad input is refused, and nothing is printed" with scenarios {
-  with_tool(() => {
+  with_morning(inputs => {
     expect run_command("{inputs} x") == refusal(2, "\"x\": no such file or folder")
     expect run_command("{inputs} --sequence-limit 0s").exit_code == 2
     expect run_command("--plant plant.csv --demand demand.csv").exit_code == 2
     expect run_command("{inputs} --day 2026-07-15")
       == refusal(1, "the logs go from 2026-07-14 to 2026-07-14, and don't cover 2026-07-15")
-    write_log("valves.csv", "09:00 Z open")
+    write_file("valves.csv", log_file("09:00 Z open"))
     expect run_command(inputs)
       == refusal(1, "valves.csv: line 2: the plant file has no equipment called \"Z\"")
-    write_log("valves.csv", "")
-    write_log("machines.csv", "")
+    write_file("valves.csv", log_file(""))
+    write_file("log.csv", log_file(""))
     expect run_command(inputs) == refusal(1, "the logs have no events")
   })
 }
 
-fn write_figures(script: Str) { write_file("capacity.csv", capacity_file(script)) }
-
 test "a mistake in the capacity file is given with its file and line" with scenarios {
-  with_tool(() => {
-    command = "{inputs} --capacity capacity.csv"
-    expect run_command(command) == refusal(2, "\"capacity.csv\": no such file or folder")
-    write_figures("08:00 D 1001; 08:30 A 1001")
-    expect run_command(command) == refusal(
+  with_morning(inputs => {
+    arguments = "{inputs} --capacity capacity.csv"
+    expect run_command(arguments) == refusal(2, "\"capacity.csv\": no such file or folder")
+    write_file("capacity.csv", capacity_file("08:00 D 1001; 08:30 A 1001"))
+    expect run_command(arguments) == refusal(
       1,
       "capacity.csv: line 3: \"1001\" isn't a number of TR from 0 to A's rating of 1000",
     )
-    write_figures("08:00 A-C 900")
-    expect run_command(command)
+    write_file("capacity.csv", capacity_file("08:00 A-C 900"))
+    expect run_command(arguments)
       == refusal(1, "capacity.csv: line 2: the plant file has no chiller called \"A-C\"")
   })
 }
 
 test "a reader that goes away ends the tool with 141" with scenarios {
-  with_tool(() => {
+  with_morning(inputs => {
     process = start_command(inputs)
     process.close_output()
     expect process.wait_for_exit(1m) == 141
@@ -172,10 +161,17 @@ test "a reader that goes away ends the tool with 141" with scenarios {
 
 const sample: [(Str, [u8])] = embed "../sample/"
 
-test "the sample day has the summary that README.md shows" with scenarios {
-  with_tool(() => {
+// Runs `scene` with the arguments of README.md's first example.
+fn with_sample(scene: fn(Str)) {
+  on_machine(() => {
     for (name, contents) in sample { write_file(name, contents) }
-    result = run_command("--plant plant.csv --demand demand.csv chillers.csv valves.csv pumps.csv")
+    scene("--plant plant.csv --demand demand.csv chillers.csv valves.csv pumps.csv")
+  })
+}
+
+test "the sample day has the summary that README.md shows" with scenarios {
+  with_sample(files => {
+    result = run_command(files)
     expect result.stdout.lines().last_items(4) == [
       "Compressor starts: 5 (2 needed, 1 unnecessary, 1 replacement, 1 swap)",
       "Short runs that the others could have covered: 1 (CH-3 08:10:00)",
@@ -186,9 +182,7 @@ test "the sample day has the summary that README.md shows" with scenarios {
 }
 
 test "with its figures, the sample day has the lines that README.md shows" with scenarios {
-  with_tool(() => {
-    for (name, contents) in sample { write_file(name, contents) }
-    files = "--plant plant.csv --demand demand.csv chillers.csv valves.csv pumps.csv"
+  with_sample(files => {
     timeline = run_command("{files} --capacity capacity.csv").stdout
     expect timeline.contains("CH-3  start: needed, only because of derating, worst CH-1 at 1500 of")
     expect timeline.contains("capacity 3750 TR (rated 5000 TR)")
@@ -203,9 +197,7 @@ test "with its figures, the sample day has the lines that README.md shows" with 
 }
 
 test "with a reserve, the sample day has the lines that README.md shows" with scenarios {
-  with_tool(() => {
-    for (name, contents) in sample { write_file(name, contents) }
-    files = "--plant plant.csv --demand demand.csv chillers.csv valves.csv pumps.csv"
+  with_sample(files => {
     timeline = run_command("{files} --reserve 35").stdout
     expect timeline.contains("CH-3  start: reserve, short run of 31m")
     expect timeline.contains("lacked the reserve at 08:30:00: demand 3800 TR, reserve 1330 TR,\n")
@@ -223,14 +215,12 @@ test "damaged input is reviewed or refused, and never crashes" (
   new_byte: u8?,
   has_figures: Bool,
 ) with scenarios {
-  with_tool(() => {
-    for (name, contents) in sample { write_file(name, contents) }
+  with_sample(files => {
     (name, contents) = sample[Int(file) % sample.size]
     var damaged = copy contents
     index = Int(position) % damaged.size
     if new_byte is some(byte) { damaged[index] = byte } else { damaged.truncate(index) }
     write_file(name, damaged)
-    files = "--plant plant.csv --demand demand.csv chillers.csv valves.csv pumps.csv"
     option = if has_figures or name == "capacity.csv" { " --capacity capacity.csv" } else { "" }
     result = run_command(files + option)
     if damaged.utf8() is none {
@@ -238,24 +228,6 @@ test "damaged input is reviewed or refused, and never crashes" (
     } else {
       expect result.exit_code == if result.stdout.is_empty() { 1 } else { 0 }
     }
-  })
-}
-
-// The plant file's rows for chillers that have one valve each, and share three pumps.
-fn alike(count: Size) -> Text {
-  List
-    .filled_by(count, index => index + 1)
-    .map(n => "CH-{n},1000,V-{n},P-1|P-2|P-3,C-{n}")
-    .join("\n")
-}
-
-fn expect_timeline(chillers: Str, log: Str, demand: Str, expected: Str) {
-  with_tool(() => {
-    write_file("plant.csv", "chiller,capacity_tr,valves,pumps,compressor\n{chillers}\n")
-    write_file("demand.csv", demand_file(demand))
-    write_log("log.csv", log)
-    expect run_command("--plant plant.csv --demand demand.csv --hold 24h log.csv")
-      == CommandResult { stdout: expected }
   })
 }
 
@@ -286,7 +258,7 @@ test "a pump that runs for another chiller doesn't get a start past the pumps" w
     Trips while running: 0
 
     """
-  expect_timeline(alike(3), log, "08:00 950", expected)
+  expect Inputs { chillers: alike(3), log, demand: "08:00 950" }.timeline() == expected
 }
 
 test "a spare pump will do, and so will a bank whose pumps are all running" with scenarios {
@@ -325,7 +297,7 @@ test "a spare pump will do, and so will a bank whose pumps are all running" with
     Trips while running: 0
 
     """
-  expect_timeline(chillers, log, "08:00 950; 10:30 1900", expected)
+  expect Inputs { chillers, log, demand: "08:00 950; 10:30 1900" }.timeline() == expected
 }
 
 test "an alarm on an idle chiller isn't a trip" with scenarios {
@@ -364,7 +336,8 @@ test "an alarm on an idle chiller isn't a trip" with scenarios {
     Trips while running: 0
 
     """
-  expect_timeline(alike(3), log, "00:00 900; 06:30 1800; 11:30 900", expected)
+  expect Inputs { chillers: alike(3), log, demand: "00:00 900; 06:30 1800; 11:30 900" }.timeline()
+    == expected
 }
 
 test "a trip with no start stays a trip if a valve then closes" with scenarios {
@@ -399,7 +372,7 @@ test "a trip with no start stays a trip if a valve then closes" with scenarios {
     Trips while running: 1
 
     """
-  expect_timeline(alike(3), log, "00:00 1800; 11:30 900", expected)
+  expect Inputs { chillers: alike(3), log, demand: "00:00 1800; 11:30 900" }.timeline() == expected
 }
 
 test "a valve that opens late doesn't make a second failed start" with scenarios {
@@ -428,7 +401,7 @@ test "a valve that opens late doesn't make a second failed start" with scenarios
     Trips while running: 0
 
     """
-  expect_timeline(alike(3), log, "08:00 950", expected)
+  expect Inputs { chillers: alike(3), log, demand: "08:00 950" }.timeline() == expected
 }
 
 test "a late valve's attempt is listed if it has a request, or starts the compressor"
@@ -474,7 +447,7 @@ test "a late valve's attempt is listed if it has a request, or starts the compre
     Trips while running: 0
 
     """
-  expect_timeline(chillers, log, "08:00 950; 13:30 1500", expected)
+  expect Inputs { chillers, log, demand: "08:00 950; 13:30 1500" }.timeline() == expected
 }
 
 test "a start that may have replaced a lost trip is undecided" with scenarios {
@@ -508,7 +481,7 @@ test "a start that may have replaced a lost trip is undecided" with scenarios {
     Trips while running: 0
 
     """
-  expect_timeline(alike(3), log, "06:00 1800; 12:00 2400", expected)
+  expect Inputs { chillers: alike(3), log, demand: "06:00 1800; 12:00 2400" }.timeline() == expected
 }
 
 test "a start is still needed long after a lost stop, or after a requested one" with scenarios {
@@ -550,24 +523,8 @@ test "a start is still needed long after a lost stop, or after a requested one" 
     Trips while running: 0
 
     """
-  expect_timeline(alike(5), log, "06:00 1800; 10:00 3400; 15:00 4200", expected)
-}
-
-// For a plant with no valves or pumps. `capacity` has the rows of capacity.csv.
-fn expect_with_options(options: Str, log: Str, demand: Str, expected: Str, capacity: Str = "") {
-  with_tool(() => {
-    chillers = "CH-1,1000,,,C-1\nCH-2,1000,,,C-2\nCH-3,1000,,,C-3\nCH-4,2000,,,C-4\n"
-    write_file("plant.csv", "chiller,capacity_tr,valves,pumps,compressor\n{chillers}")
-    write_file("demand.csv", demand_file(demand))
-    write_file("capacity.csv", capacity_file(capacity))
-    write_log("log.csv", log)
-    files = "--plant plant.csv --demand demand.csv"
-    expect run_command("{files} {options} --hold 24h log.csv") == CommandResult { stdout: expected }
-  })
-}
-
-fn expect_with_capacity(log: Str, demand: Str, capacity: Str, expected: Str) {
-  expect_with_options("--capacity capacity.csv", log, demand, expected, capacity)
+  expect Inputs { chillers: alike(5), log, demand: "06:00 1800; 10:00 3400; 15:00 4200" }.timeline()
+    == expected
 }
 
 test "starts are judged by each moment's figures, in any order and past the end of the logs"
@@ -577,7 +534,7 @@ test "starts are judged by each moment's figures, in any order and past the end 
     13:40 C-2 stop; 19:00 C-3 start; 19:30 C-3 stop
     """
   demand = "06:00 950"
-  capacity = """
+  figures = """
     2026-07-14 19:20:00 CH-1 950
     2026-07-14T09:10:00Z CH-1 900.7
     2026-07-14 19:30:00 CH-1 500
@@ -618,14 +575,14 @@ test "starts are judged by each moment's figures, in any order and past the end 
     Trips while running: 0
 
     """
-  expect_with_capacity(log, demand, capacity, expected)
+  expect Inputs { chillers: bare_chillers, log, demand, figures }.timeline() == expected
 }
 
 test "two starts that would cover each other at their ratings aren't both put down to derating"
     with scenarios {
   log = "08:00 C-1 running; 09:00 C-2 start; 09:05 C-3 start; 14:30 C-3 stop; 15:00 C-2 stop"
   demand = "08:00 800; 09:10 1900; 14:00 800"
-  capacity = "06:00 CH-1 900; 06:00 CH-2 900; 06:00 CH-3 900"
+  figures = "06:00 CH-1 900; 06:00 CH-2 900; 06:00 CH-3 900"
   expected = """
     Tuesday 2026-07-14
 
@@ -655,7 +612,7 @@ test "two starts that would cover each other at their ratings aren't both put do
     Trips while running: 0
 
     """
-  expect_with_capacity(log, demand, capacity, expected)
+  expect Inputs { chillers: bare_chillers, log, demand, figures }.timeline() == expected
 }
 
 test "derating names the worst chiller, and doesn't explain a peak above the ratings"
@@ -665,7 +622,7 @@ test "derating names the worst chiller, and doesn't explain a peak above the rat
     18:00 C-3 stop
     """
   demand = "08:00 2700; 17:00 3001; 17:30 2700"
-  capacity = "08:00 CH-1 850; 08:00 CH-4 1900; 13:00 CH-4 1800"
+  figures = "08:00 CH-1 850; 08:00 CH-4 1900; 13:00 CH-4 1800"
   expected = """
     Tuesday 2026-07-14
 
@@ -696,7 +653,7 @@ test "derating names the worst chiller, and doesn't explain a peak above the rat
     Trips while running: 0
 
     """
-  expect_with_capacity(log, demand, capacity, expected)
+  expect Inputs { chillers: bare_chillers, log, demand, figures }.timeline() == expected
 }
 
 test "a chiller with a blank covers nothing, but may have delivered its rating" with scenarios {
@@ -705,7 +662,7 @@ test "a chiller with a blank covers nothing, but may have delivered its rating" 
     14:20 C-2 stop; 17:00 C-3 start; 19:00 C-3 stop
     """
   demand = "08:00 1900; 14:00 2100; 17:30 3100; 18:30 1900"
-  capacity = "09:00 CH-1 blank"
+  figures = "09:00 CH-1 blank"
   expected = """
     Tuesday 2026-07-14
 
@@ -739,7 +696,7 @@ test "a chiller with a blank covers nothing, but may have delivered its rating" 
     Trips while running: 0
 
     """
-  expect_with_capacity(log, demand, capacity, expected)
+  expect Inputs { chillers: bare_chillers, log, demand, figures }.timeline() == expected
 }
 
 test "a replacement makes up only the figure with which it came on" with scenarios {
@@ -748,7 +705,7 @@ test "a replacement makes up only the figure with which it came on" with scenari
     15:00 C-4 stop; 16:00 C-3 stop
     """
   demand = "08:00 1900; 12:00 2400; 14:30 900"
-  capacity = "08:00 CH-2 950; 09:00 CH-2 0; 09:10 CH-3 500; 12:00 CH-3 1000"
+  figures = "08:00 CH-2 950; 09:00 CH-2 0; 09:10 CH-3 500; 12:00 CH-3 1000"
   expected = """
     Tuesday 2026-07-14
 
@@ -779,7 +736,7 @@ test "a replacement makes up only the figure with which it came on" with scenari
     Trips while running: 1
 
     """
-  expect_with_capacity(log, demand, capacity, expected)
+  expect Inputs { chillers: bare_chillers, log, demand, figures }.timeline() == expected
 }
 
 test "a trip takes away only the figure from just before it" with scenarios {
@@ -788,7 +745,7 @@ test "a trip takes away only the figure from just before it" with scenarios {
     15:00 C-3 stop; 16:00 C-2 stop
     """
   demand = "08:00 1900; 12:00 2400; 14:30 900"
-  capacity = "08:00 CH-4 1000; 09:00 CH-4 2000"
+  figures = "08:00 CH-4 1000; 09:00 CH-4 2000"
   expected = """
     Tuesday 2026-07-14
 
@@ -818,7 +775,7 @@ test "a trip takes away only the figure from just before it" with scenarios {
     Trips while running: 1
 
     """
-  expect_with_capacity(log, demand, capacity, expected)
+  expect Inputs { chillers: bare_chillers, log, demand, figures }.timeline() == expected
 }
 
 test "derating keeps a trip open, and a replacement at 0 makes up none of it" with scenarios {
@@ -827,7 +784,7 @@ test "derating keeps a trip open, and a replacement at 0 makes up none of it" wi
     15:00 C-4 stop; 16:00 C-3 stop
     """
   demand = "08:00 900; 12:00 2400; 14:30 700"
-  capacity = "08:00 CH-1 800; 08:00 CH-3 0; 11:05 CH-3 1000"
+  figures = "08:00 CH-1 800; 08:00 CH-3 0; 11:05 CH-3 1000"
   expected = """
     Tuesday 2026-07-14
 
@@ -859,7 +816,7 @@ test "derating keeps a trip open, and a replacement at 0 makes up none of it" wi
     Trips while running: 1
 
     """
-  expect_with_capacity(log, demand, capacity, expected)
+  expect Inputs { chillers: bare_chillers, log, demand, figures }.timeline() == expected
 }
 
 test "a start that only kept the reserve is drawn as running, and counted apart" with scenarios {
@@ -900,7 +857,8 @@ test "a start that only kept the reserve is drawn as running, and counted apart"
     Trips while running: 0
 
     """
-  expect_with_options("--reserve 10", log, demand, expected)
+  inputs = Inputs { chillers: bare_chillers, log, demand }
+  expect inputs.timeline("--hold 24h --reserve 10") == expected
 }
 
 test "the reserve is rounded up to a whole TR, and its evidence is the first moment without it"
@@ -935,7 +893,8 @@ test "the reserve is rounded up to a whole TR, and its evidence is the first mom
     Trips while running: 0
 
     """
-  expect_with_options("--reserve 10", log, demand, expected)
+  inputs = Inputs { chillers: bare_chillers, log, demand }
+  expect inputs.timeline("--hold 24h --reserve 10") == expected
 }
 
 test "a later run is left out of the evidence, whether it is reserve or unnecessary"
@@ -982,7 +941,8 @@ test "a later run is left out of the evidence, whether it is reserve or unnecess
     Trips while running: 0
 
     """
-  expect_with_options("--reserve 20", log, demand, expected)
+  inputs = Inputs { chillers: bare_chillers, log, demand }
+  expect inputs.timeline("--hold 24h --reserve 20") == expected
 }
 
 test "the reserve goes by the real capacities, and plays no part in derating" with scenarios {
@@ -1016,9 +976,8 @@ test "the reserve goes by the real capacities, and plays no part in derating" wi
     Trips while running: 0
 
     """
-  capacity = "09:30 CH-1 900"
-  options = "--capacity capacity.csv --reserve 10"
-  expect_with_options(options, log, demand, expected, capacity)
+  inputs = Inputs { chillers: bare_chillers, log, demand, figures: "09:30 CH-1 900" }
+  expect inputs.timeline("--hold 24h --reserve 10") == expected
 }
 
 test "a swap can be reserve, and a replacement or an unfinished run stays as it was"
@@ -1066,7 +1025,8 @@ test "a swap can be reserve, and a replacement or an unfinished run stays as it 
     Trips while running: 1
 
     """
-  expect_with_options("--reserve 10", log, demand, expected)
+  inputs = Inputs { chillers: bare_chillers, log, demand }
+  expect inputs.timeline("--hold 24h --reserve 10") == expected
 }
 
 test "with a reserve of 0, the timeline is as before" with scenarios {
@@ -1107,11 +1067,12 @@ test "with a reserve of 0, the timeline is as before" with scenarios {
     Trips while running: 0
 
     """
-  expect_with_options("--reserve 0", log, demand, expected)
+  inputs = Inputs { chillers: bare_chillers, log, demand }
+  expect inputs.timeline("--hold 24h --reserve 0") == expected
 }
 
 test "a reserve is a whole number from 0 to 100" with scenarios {
-  with_tool(() => {
+  with_morning(inputs => {
     expect run_command("{inputs} --reserve 100").exit_code == 0
     for wrong in ["101", "7.5", "-1", "10%", "ten", "1e1", "99999999999999999999"] {
       result = run_command("{inputs} --reserve {wrong}")
@@ -1154,7 +1115,7 @@ test "a restart that is requested before a tripped compressor stops invents no r
 
     """
   chillers = "A,1000,,,CA\nB,1000,,,CB"
-  expect_timeline(chillers, log, "00:00 800; 10:10 1500; 12:00 800", expected)
+  expect Inputs { chillers, log, demand: "00:00 800; 10:10 1500; 12:00 800" }.timeline() == expected
 }
 
 test "a start request doesn't part a stop request from its stop" with scenarios {
@@ -1194,7 +1155,7 @@ test "a start request doesn't part a stop request from its stop" with scenarios 
 
     """
   chillers = "A,1000,,,CA\nB,1000,,,CB"
-  expect_timeline(chillers, log, "00:00 800", expected)
+  expect Inputs { chillers, log, demand: "00:00 800" }.timeline() == expected
 }
 
 test "valves that close after a restart's request, and reopen, don't fail it" with scenarios {
@@ -1238,7 +1199,7 @@ test "valves that close after a restart's request, and reopen, don't fail it" wi
 
     """
   chillers = "A,1000,VA,,CA\nB,1000,VB1 VB2,,CB"
-  expect_timeline(chillers, log, "00:00 800; 08:30 1800; 18:00 800", expected)
+  expect Inputs { chillers, log, demand: "00:00 800; 08:30 1800; 18:00 800" }.timeline() == expected
 }
 
 test "a start doesn't stand in on the strength of a lost stop" with scenarios {
@@ -1273,7 +1234,7 @@ test "a start doesn't stand in on the strength of a lost stop" with scenarios {
 
     """
   chillers = "A,1000,,,CA\nB,1000,,,CB\nC,1000,,,CC\nD,1000,,,CD"
-  expect_timeline(chillers, log, "00:00 1800; 10:00 2800", expected)
+  expect Inputs { chillers, log, demand: "00:00 1800; 10:00 2800" }.timeline() == expected
 }
 
 test "nor does it if a reading is missing, and its evidence names that gap" with scenarios {
@@ -1314,7 +1275,8 @@ test "nor does it if a reading is missing, and its evidence names that gap" with
 
     """
   chillers = "A,1000,,,CA\nB,1000,,,CB\nC,1000,,,CC\nD,1000,,,CD\nX,1000,,,CX"
-  expect_timeline(chillers, log, "00:00 2800; 12:30 1800; 13:00,; 13:30 1800", expected)
+  expect Inputs { chillers, log, demand: "00:00 2800; 12:30 1800; 13:00,; 13:30 1800" }.timeline()
+    == expected
 }
 
 test "a trip that was made good doesn't explain a later shortfall" with scenarios {
@@ -1360,7 +1322,7 @@ test "a trip that was made good doesn't explain a later shortfall" with scenario
 
     """
   chillers = "A,1000,,,CA\nB,1000,,,CB\nC,1000,,,CC\nD,1000,,,CD\nX,1000,,,CX"
-  expect_timeline(chillers, log, "00:00 800; 12:00 3800; 18:00 800", expected)
+  expect Inputs { chillers, log, demand: "00:00 800; 12:00 3800; 18:00 800" }.timeline() == expected
 }
 
 test "the valves of a chiller that was found running are open until they log otherwise"
@@ -1388,7 +1350,7 @@ test "the valves of a chiller that was found running are open until they log oth
 
     """
   chillers = "A,1000,VA1 VA2,P1|P2,CA"
-  expect_timeline(chillers, log, "00:00 800", expected)
+  expect Inputs { chillers, log, demand: "00:00 800" }.timeline() == expected
 }
 
 test "a pump's running row isn't the start's own pump coming on" with scenarios {
@@ -1417,5 +1379,5 @@ test "a pump's running row isn't the start's own pump coming on" with scenarios 
 
     """
   chillers = "A,1000,VA,P1|P2,CA\nB,1000,VB,P1|P2,CB"
-  expect_timeline(chillers, log, "00:00 1200", expected)
+  expect Inputs { chillers, log, demand: "00:00 1200" }.timeline() == expected
 }
