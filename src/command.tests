@@ -37,3 +37,13 @@ pub fn Inputs.timeline(self, options: Str = "--hold 24h") -> Text {
   expect (result.exit_code, result.stderr) == (0, "")
   result.stdout
 }
+
+// The lines about starts, for four chillers with one valve each. CH-1 is running at 08:00.
+pub fn start_lines(log: Str, demand: Str) -> List<Text> {
+  chillers =
+    [1, 2, 3, 4].map(n => "CH-{n},{if n == 4 { 2000 } else { 1000 }},V-{n},P-1|P-2,C-{n}\n")
+  Inputs { chillers: chillers.join(""), log: "08:00 C-1 running; {log}", demand }.timeline()
+    .lines()
+    .filter(line => line.contains("start: ") or line.contains("FAILED START"))
+    .map(line => Text(line))
+}
