@@ -46,6 +46,52 @@ test "separate logs become one timeline" with scenarios {
   })
 }
 
+test "logs may differ in their columns, case and time zones, and repeat each other" with scenarios {
+  machines = """
+    Event,Time,Equipment,Note
+    STOP,2026-07-14T06:24:00Z,CA,
+    stop,2026-07-14 10:23,A,by hand
+    start,2026-07-14 10:04,CB,
+    start,2026-07-14T10:00:00+04:00,B,
+    running,2026-07-14 00:00,CA,
+    stop,2026-07-14 18:00,CB,
+    """
+  log = """
+    00:00 P1 running; 10:01 VB open; 10:02 P2 start; 10:04 CB start; 10:25 P1 stop; 10:26 VA close
+    18:01 P2 stop
+    """
+  expected = """
+    Tuesday 2026-07-14
+
+       00    02    04    06    08    10    12    14    16    18    20    22
+    A  ################################......................??????????????????
+    B  ..............................########################??????????????????
+       . off  ? not known  # running  u unnecessary  x failed start  ! trip
+
+    00:00:00  A  found running
+    10:00:00  B  start: swap, took over from A (stopped 10:24:00)
+                   requested, VB open 10:01:00, P2 on 10:02:00, compressor on 10:04:00
+                   the others fell short at 10:24:00: demand 800 TR, capacity 0 TR
+    10:24:00  A  stop
+                   requested 10:23:00, P1 off 10:25:00, VA closed 10:26:00
+    18:00:00  B  stop after 7h56m
+                   P2 off 18:01:00, VB not seen closing
+
+    Compressor starts: 1 (1 swap)
+    Short runs that the others could have covered: 0
+    Failed starts: 0
+    Trips while running: 0
+
+    """
+  chillers = "A,1000,VA,P1|P2,CA\nB,1000,VB,P1|P2,CB"
+  on_machine(() => {
+    write_file("machines.csv", machines)
+    files = Inputs { chillers, log, demand: "00:00 800" }.write()
+    expect run_command("machines.csv {files} --hold 24h --swap-window 20m")
+      == CommandResult { stdout: expected }
+  })
+}
+
 fn timeline_with(log: Str, options: Str = "") -> Text {
   Inputs { chillers: small_chillers, log, demand: "09:00 800" }.timeline(options)
 }
@@ -76,6 +122,15 @@ test "bad input is refused, and nothing is printed" with scenarios {
     write_file("valves.csv", log_file(""))
     write_file("log.csv", log_file(""))
     expect run_command(inputs) == refusal(1, "the logs have no events")
+  })
+}
+
+test "one row of unknown equipment refuses the whole log" with scenarios {
+  chillers = "A,1000,,,CA\nB,1000,,,CB"
+  inputs = Inputs { chillers, log: "08:00 CA start; 09:00 CZ stop", demand: "08:00 800" }
+  on_machine(() => {
+    expect run_command(inputs.write())
+      == refusal(1, "log.csv: line 3: the plant file has no equipment called \"CZ\"")
   })
 }
 

@@ -202,3 +202,42 @@ test "the valves of a chiller that was found running are open until they log oth
   chillers = "A,1000,VA1 VA2,P1|P2,CA"
   expect Inputs { chillers, log, demand: "00:00 800" }.timeline() == expected
 }
+
+test "a tripped pump stalls a start, and a late compressor gets an attempt of its own"
+    with scenarios {
+  chillers = "A,1000,,,CA\nB,1000,VB,P1|P2,CB"
+  log = """
+    00:00 CA running; 08:00 B start; 08:01 VB open; 08:02 P1 start; 08:03 P1 trip; 08:07 VB close
+    09:00 B start; 09:01 VB open; 09:02 P2 start; 09:06 CB start; 09:30 B stop; 09:31 CB stop
+    09:32 P2 stop; 09:33 VB close
+    """
+  demand = "00:00 800"
+  expected = """
+    Tuesday 2026-07-14
+
+       00    02    04    06    08    10    12    14    16    18    20    22
+    A  #############################???????????????????????????????????????????
+    B  ........................x..xu???????????????????????????????????????????
+       . off  ? not known  # running  u unnecessary  x failed start  ! trip
+
+    00:00:00  A  found running
+    08:00:00  B  FAILED START, stalled at the pumps: P1 tripped
+                   requested, VB open 08:01:00, P1 tripped 08:03:00, timed out 08:05:00
+    09:00:00  B  FAILED START, stalled at the compressor: it didn't start
+                   requested, VB open 09:01:00, P2 on 09:02:00, timed out 09:05:00
+    09:06:00  B  start: UNNECESSARY
+                   VB already open, P2 already on, compressor on 09:06:00
+                   the others had enough throughout, with least to spare at 09:06:00: demand 800 TR,
+                   capacity 1000 TR
+    09:31:00  B  stop after 25m
+                   requested 09:30:00, P2 off 09:32:00, VB closed 09:33:00
+
+    Compressor starts: 1 (1 unnecessary)
+    Short runs that the others could have covered: 0
+    Failed starts: 2
+    Trips while running: 0
+
+    """
+  expect Inputs { chillers, log, demand }.timeline("--hold 24h --sequence-limit 5m --short 20m")
+    == expected
+}

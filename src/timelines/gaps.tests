@@ -173,3 +173,51 @@ test "nor does it if a reading is missing, and its evidence names that gap" with
   expect Inputs { chillers, log, demand: "00:00 2800; 12:30 1800; 13:00,; 13:30 1800" }.timeline()
     == expected
 }
+
+test "each kind of lost start or stop is pointed out" with scenarios {
+  chillers = "A,1000,VA,,CA\nB,1000,VB,,CB\nC,1000,VC,,CC\nD,1000,VD,,CD"
+  log = """
+    00:00 CA running; 02:00 CB start; 04:00 CB start; 06:00 CB stop; 08:00 C start; 08:01 VC open
+    10:00 CC stop; 10:02 VC close; 12:00 VA close; 12:01 CA stop; 13:55 D start; 14:00 VD open
+    """
+  demand = "00:00 800"
+  expected = """
+    Tuesday 2026-07-14
+
+       00    02    04    06    08    10    12    14    16    18    20    22
+    A  ####################################?.....??????????????????????????????
+    B  ......#?????uuuuuu........................??????????????????????????????
+    C  ........................??????............??????????????????????????????
+    D  ..........................................??????????????????????????????
+       . off  ? not known  # running  u unnecessary  x failed start  ! trip
+
+    00:00:00  A  found running
+    02:00:00  B  start: undecided
+                   compressor on 02:00:00
+                   its stop is missing from the logs
+    04:00:00  B  gap in the logs: no stop for the run from 02:00:00
+    04:00:00  B  start: UNNECESSARY
+                   compressor on 04:00:00
+                   the others had enough throughout, with least to spare at 04:00:00: demand 800 TR,
+                   capacity 1000 TR
+    06:00:00  B  stop after 2h00m
+                   VB not seen closing
+    08:00:00  C  gap in the logs: an attempt with no compressor start
+                   requested, VC open 08:01:00, timed out 08:15:00
+    10:00:00  C  gap in the logs: no start, so it may have run since 08:00:00
+    10:00:00  C  stop
+                   VC closed 10:02:00
+    12:00:00  A  a valve closed with the compressor on, so it may not be cooling
+    12:01:00  A  stop
+                   VA closed 12:00:00
+    13:55:00  D  start still under way when the logs end
+                   requested, VD open 14:00:00
+
+    Compressor starts: 2 (1 unnecessary, 1 undecided)
+    Short runs that the others could have covered: 0
+    Failed starts: 0
+    Trips while running: 0
+
+    """
+  expect Inputs { chillers, log, demand }.timeline() == expected
+}

@@ -121,3 +121,43 @@ test "valves that close after a restart's request, and reopen, don't fail it" wi
   chillers = "A,1000,VA,,CA\nB,1000,VB1 VB2,,CB"
   expect Inputs { chillers, log, demand: "00:00 800; 08:30 1800; 18:00 800" }.timeline() == expected
 }
+
+test "a trip row belongs to the run, the stop or the restart that it follows" with scenarios {
+  chillers = "A,1000,VA,,CA"
+  log = """
+    00:00 CA running; 06:00 CA trip; 06:00 CA start; 09:00 CA stop; 09:02 A trip; 09:03 VA close
+    11:00 A start; 11:01 VA open; 11:03 CA start; 14:00 A stop; 14:01 A start; 14:02 CA stop
+    14:05 A trip; 14:06 VA close
+    """
+  demand = "00:00 800"
+  expected = """
+    Tuesday 2026-07-14
+
+       00    02    04    06    08    10    12    14    16    18    20    22
+    A  ##################!########!.....#########x?????????????????????????????
+       . off  ? not known  # running  u unnecessary  x failed start  ! trip
+
+    00:00:00  A  found running
+    06:00:00  A  TRIP
+                   VA not seen closing
+    06:00:00  A  start: replacement, took over from A (tripped 06:00:00)
+                   VA already open, compressor on 06:00:00
+                   the others fell short at 06:00:00: demand 800 TR, capacity 0 TR
+    09:00:00  A  TRIP after 3h00m
+                   VA closed 09:03:00
+    11:00:00  A  start: replacement, took over from A (tripped 09:00:00)
+                   requested, VA open 11:01:00, compressor on 11:03:00
+                   the others fell short at 11:03:00: demand 800 TR, capacity 0 TR
+    14:01:00  A  FAILED START, stalled at the compressor: it didn't start
+                   requested, VA already open, tripped 14:05:00
+    14:02:00  A  stop after 2h59m
+                   requested 14:00:00, VA closed 14:06:00
+
+    Compressor starts: 2 (2 replacement)
+    Short runs that the others could have covered: 0
+    Failed starts: 1
+    Trips while running: 2
+
+    """
+  expect Inputs { chillers, log, demand }.timeline() == expected
+}

@@ -151,3 +151,43 @@ test "a trip with no start stays a trip if a valve then closes" with scenarios {
     """
   expect Inputs { chillers: alike(3), log, demand: "00:00 1800; 11:30 900" }.timeline() == expected
 }
+
+test "one large chiller makes up two trips, and a third is written off" with scenarios {
+  chillers = "A,1000,,,CA\nB,1000,,,CB\nC,1000,,,CC\nD,2000,,,CD"
+  log = """
+    08:00 CA running; 08:00 CB running; 08:00 CC running; 08:10 CA trip; 08:12 CB trip
+    08:20 CD start; 09:00 CC trip; 09:30 CA start; 10:30 CA stop
+    """
+  demand = "08:00 2800; 08:30 2800; 09:00 1900; 09:30 2100; 10:00 2100"
+  expected = """
+    Tuesday 2026-07-14
+
+       00    02    04    06    08    10    12    14    16    18    20    22
+    A  ????????????????????????!...####????????????????????????????????????????
+    B  ????????????????????????!......?????????????????????????????????????????
+    C  ????????????????????????###!...?????????????????????????????????????????
+    D  ????????????????????????.#######????????????????????????????????????????
+       . off  ? not known  # running  u unnecessary  x failed start  ! trip
+
+    08:00:00  A  found running
+    08:00:00  B  found running
+    08:00:00  C  found running
+    08:10:00  A  TRIP
+    08:12:00  B  TRIP
+    08:20:00  D  start: replacement, took over from A (tripped 08:10:00) and B (tripped 08:12:00)
+                   compressor on 08:20:00
+                   the others fell short at 08:20:00: demand 2800 TR, capacity 1000 TR
+    09:00:00  C  TRIP
+    09:30:00  A  start: needed, short run of 1h00m
+                   compressor on 09:30:00
+                   the others fell short at 09:30:00: demand 2100 TR, capacity 2000 TR
+    10:30:00  A  stop after 1h00m
+
+    Compressor starts: 2 (1 needed, 1 replacement)
+    Short runs that the others could have covered: 0
+    Failed starts: 0
+    Trips while running: 3
+
+    """
+  expect Inputs { chillers, log, demand }.timeline("--recovery 30m") == expected
+}
