@@ -72,7 +72,7 @@ fn last_minute_of(day: Day, tag: Str, word: Str, before: Int) -> Int {
 }
 
 // Whether the valves show that A was off, given the minutes in which its attempts began. It follows
-// NOTES.md, and calls none of the program's code.
+// README.md and NOTES.md, and calls none of the program's code.
 fn has_evidence(day: Day, began: [Int], minute: Int) -> Bool {
   is_followed = day.rows.any(row => {
     (row.word == "close" or (row.tag == "A-C" and row.word == "stop"))

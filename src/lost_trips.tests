@@ -19,7 +19,7 @@ fn is_explained(day: Day, chiller: Int, closed: Int) -> Bool {
 }
 
 // The minute and the chiller of each closing that may be all that is left of a trip, in order. It
-// follows NOTES.md, and calls none of the program's code.
+// follows README.md and NOTES.md, and calls none of the program's code.
 fn suspects(day: Day) -> List<(Int, Int)> {
   var found = List<(Int, Int)>(), is_watched = [false; 4]
   for row in day.rows.sorted_by(row => (row.minute, row.word == "close")) {

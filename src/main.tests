@@ -190,7 +190,7 @@ test "the sample day has the summary that README.md shows" with scenarios {
   })
 }
 
-test "with its figures, the sample day has the lines that README.md shows" with scenarios {
+test "with its figures, the sample's short run is needed, as README.md says" with scenarios {
   with_sample(files => {
     timeline = run_command("{files} --capacity capacity.csv").stdout
     expect timeline.contains("CH-3  start: needed, only because of derating, worst CH-1 at 1500 of")
@@ -205,7 +205,7 @@ test "with its figures, the sample day has the lines that README.md shows" with 
   })
 }
 
-test "with a reserve, the sample day has the lines that README.md shows" with scenarios {
+test "with a reserve of 35, the sample's short run kept it, as README.md says" with scenarios {
   with_sample(files => {
     timeline = run_command("{files} --reserve 35").stdout
     expect timeline.contains("CH-3  start: reserve, short run of 31m")

@@ -1,5 +1,5 @@
-// Checks every verdict of a whole day against a model that follows NOTES.md minute by minute. The
-// model works from what really happened, and calls none of the program's code.
+// Checks every verdict of a whole day against a model that follows README.md and NOTES.md minute by
+// minute. The model works from what really happened, and calls none of the program's code.
 import random
 import ./days { Day, Figure, Story, TrueRun, ratings, last_minute }
 import ./fixtures { minute_of, recovery, reviewed }
