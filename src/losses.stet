@@ -154,9 +154,10 @@ pub fn Scene.trips_during(self, span: Span, trips: [Trip]) -> List<Trip> {
       }
     }
 
+    // Most trips are over, so it is quicker to ask that first.
     is_over = @has_been_back(trip, span.from)
       and (not trip.comeback_has_share or trip.is_made_up_by(span.from))
-    if @is_concerned(trip) and not is_over { during.push(trip) }
+    if not is_over and @is_concerned(trip) { during.push(trip) }
   }
 
   during
